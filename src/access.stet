@@ -1,0 +1,95 @@
+// Who is calling, and what they may do with each table. Both sides read everything, and each writes
+// only its own part. The admin hands out accounts, and sees nothing of anyone's hours.
+
+import error
+import json { Json }
+import keys
+import sql { Row }
+import server/auth
+import server/http { SignedIn, Staff }
+import server/tables
+import server/verbs { NoDatabase }
+
+// ## Callers
+
+// The library knows a role by its number, and takes the highest for its `Staff`. The two sides have
+// no rank between them.
+pub type Role = manager | council | admin
+pub Role is Json
+pub Role is Row
+
+// The first migration adds this account.
+const admin_id: Str = "1"
+
+data TokenOwner is Row { id: Int, role: Role }
+
+// The admin's token is a setting. Every other is stored, as its hash.
+pub fn sign_in(request: http.SignInRequest, admin_token: keys.Key) -> auth.SignIn<Text> {
+  proof = auth.verify_key("ADMIN_TOKEN", request.bearer(), admin_token) catch e {
+    return auth.key_unavailable(e)
+  }
+
+  if proof is not none {
+    return auth.by_proof_lookup(proof, _ => :found(copy admin_id, Int(Role.admin)))
+  }
+
+  auth.by_hash(request.bearer(), hash => {
+    owner = Accounts.whole().find_by_token<TokenOwner>("token_hash", hash) else return :unknown
+    :found("{owner.id}", Int(owner.role))
+  })
+}
+
+pub type Side = manager | council
+pub Side is Json
+pub Side is Row
+
+// Someone from either side.
+pub check Party { pub readonly account_id: Int, pub readonly side: Side }
+pub check Manager { pub readonly party: Party }
+
+// An account's role never changes, so the one from `sign_in` needn't be read again.
+fn party_of(caller: SignedIn<Text>) -> Party {
+  account_id = caller.id.to_int() else panic("sign_in gives an account's number")
+  match Role.all[caller.role] {
+    :manager => Party { account_id, side: :manager }
+    :council => Party { account_id, side: :council }
+    :admin => fail error.forbidden("This is for managers and the council.")
+  }
+}
+
+pub Party is verbs.Caller<Text> {
+  checks = ["not admin"]
+  fn admit(take by: SignedIn<Text>, _given: (), edit _tx: NoDatabase) -> Party { party_of(by) }
+}
+
+pub Manager is verbs.Caller<Text> {
+  checks = ["not admin", "not council"]
+  fn admit(take by: SignedIn<Text>, _given: (), edit _tx: NoDatabase) -> Manager {
+    party = party_of(by)
+    if party.side is not :manager { fail error.forbidden("Only a manager may do this.") }
+    Manager { party }
+  }
+}
+
+// ## Tables
+
+pub type Accounts {}
+
+Accounts is tables.Shared {
+  name = "account"
+  fixed = ["role"]
+}
+
+// These leave out the admin's own account, whose token is a setting.
+pub fn accounts_to_manage(_: Staff<Text>) -> sql.Writable<Accounts, sql.Everyone> {
+  Accounts.rows().where("role <> 'admin'")
+}
+
+pub type Departments {}
+Departments is tables.Shared { name = "department" }
+
+pub fn departments(_: Party) -> sql.Rows<Departments> { Departments.rows().read_only() }
+
+pub fn departments_to_edit(_: Manager) -> sql.Writable<Departments, sql.Everyone> {
+  Departments.rows()
+}

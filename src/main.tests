@@ -1,0 +1,56 @@
+// These tests run the real server beside an empty database, on a simulated network and clock. The
+// clock starts on Monday 2027-03-01, just after 10:00 at the plant.
+import json
+import keys { FakeKeys }
+import server/db { Schema }
+import server/scenarios { Reply, TestClient, anonymous, as_user }
+import server/test_db
+
+with scenarios
+
+const admin_token: Str = "the admin's token for tests"
+
+// The test database accepts any client, so its password is empty.
+with Keys, KeyChecks =
+  FakeKeys.with_keys([("DATABASE_URL", "".bytes), ("ADMIN_TOKEN", admin_token.bytes)])
+
+fn with_server(scene: fn()) { test_db.run(main, database.Migrations.steps, scene) }
+
+fn with_token(name: Str, token: Str) -> TestClient {
+  as_user(name).with_header("authorization", "Bearer {token}")
+}
+
+fn admin() -> TestClient { with_token("admin", admin_token) }
+
+fn add_account(name: Str, role: Str) -> TestClient {
+  body = json.object().text("name", name).text("role", role).finish()
+  id = admin().post("/accounts", body).int_at("id")
+  with_token(name, admin().post("/accounts/{id}/token", "").text_at("token"))
+}
+
+// ## Accounts and the plant
+
+test "only the admin hands out tokens, and a new token ends the last one" {
+  with_server(() => {
+    manager = add_account("Meier", "manager")
+    expect manager.get("/departments").status() == 200
+    expect anonymous().get("/departments").status() == 401
+    expect manager.post("/accounts", `{"name":"Me","role":"council"}`).status() == 403
+    expect manager.post("/accounts/2/token", "").status() == 403
+    expect admin().post("/accounts/1/token", "").status() == 404
+    expect admin().post("/accounts/2/token", "").status() == 201
+    expect manager.get("/departments").status() == 401
+  })
+}
+
+test "managers name the departments, and both sides see them" {
+  with_server(() => {
+    (manager, council) = (add_account("Meier", "manager"), add_account("Roth", "council"))
+    expect manager.put("/departments/paint", `{"name":"Paint"}`).status() == 204
+    expect manager.put("/departments/paint", `{"name":"Paint shop"}`).status() == 204
+    expect manager.put("/departments/a%20b", `{"name":"Spaced"}`).status() == 404
+    expect council.put("/departments/press", `{"name":"Press"}`).status() == 403
+    expect council.get("/departments").json_at("items") == `[{"code":"paint","name":"Paint shop"}]`
+    expect admin().get("/departments").status() == 403
+  })
+}

@@ -1,0 +1,28 @@
+// The plant's departments.
+import json { Json }
+import sql { Row }
+import server/db { Page, Tx }
+import server/http
+import server/owned
+import server/verbs { Verbs }
+import ./access { Manager, Party }
+import ./values { Code, Name }
+
+pub fn add_routes(edit router: http.Router<Text>) {
+  router.change("PUT /departments/:code", put_department)
+  router.read("GET /departments", list_departments)
+}
+
+data Named is Json { name: Name }
+data Department is Json, Row { code: Text, name: Text }
+
+fn put_department(manager: Manager, edit tx: Tx, code: Code, named: Named) {
+  tx.execute("""
+    insert into {access.departments_to_edit(manager)} (code, name) values ({code}, {named.name})
+    on conflict (code) do update set name = excluded.name
+    """)
+}
+
+fn list_departments(party: Party, paging: owned.Wanted<100>) -> Page<Department> {
+  db.page<Department>(access.departments(party), "code", paging.page())
+}

@@ -1,0 +1,10 @@
+// The small values that the API takes, with their limits.
+
+pub type Name = Text where 1 <= it.char_count() <= 200
+
+// A department's code or an employee's personnel number.
+pub type Code = Text where is_code(it), "must be 1 to 40 letters, digits, dashes or underscores"
+
+fn is_code(text: Str) -> Bool {
+  1 <= text.size <= 40 and text.bytes.all(c => c.is_letter() or c.is_digit() or c is '-' | '_')
+}
