@@ -80,6 +80,13 @@ Accounts is tables.Shared {
   fixed = ["role"]
 }
 
+pub data Account is Json, Row { id: Int, name: Text, role: Role, has_token: Bool }
+
+// Each side can see who may act for the other.
+pub fn accounts(_: SignedIn<Text>) -> sql.Rows<Account> {
+  "select id, name, role, role = 'admin' or token_hash is not null as has_token from {Accounts.rows()}"
+}
+
 // These leave out the admin's own account, whose token is a setting.
 pub fn accounts_to_manage(_: Staff<Text>) -> sql.Writable<Accounts, sql.Everyone> {
   Accounts.rows().where("role <> 'admin'")
@@ -93,3 +100,9 @@ pub fn departments(_: Party) -> sql.Rows<Departments> { Departments.rows().read_
 pub fn departments_to_edit(_: Manager) -> sql.Writable<Departments, sql.Everyone> {
   Departments.rows()
 }
+
+pub type Employees {}
+Employees is tables.Shared { name = "employee" }
+
+pub fn employees(_: Party) -> sql.Rows<Employees> { Employees.rows().read_only() }
+pub fn employees_to_edit(_: Manager) -> sql.Writable<Employees, sql.Everyone> { Employees.rows() }

@@ -28,5 +28,9 @@ pub Migrations is db.Schema {
       "create_department",
       "create table department (code text primary key, name text not null)",
     ),
+    db.step(
+      "create_employee",
+      "create table employee (number text primary key, name text not null)",
+    ),
   ]
 }

@@ -54,3 +54,23 @@ test "managers name the departments, and both sides see them" {
     expect admin().get("/departments").status() == 403
   })
 }
+
+test "managers name the employees, and both sides see them" {
+  with_server(() => {
+    (manager, council) = (add_account("Meier", "manager"), add_account("Roth", "council"))
+    expect manager.put("/employees/0042", `{"name":"Anna Groß"}`).status() == 204
+    expect council.put("/employees/0043", `{"name":"Bo"}`).status() == 403
+    expect council.get("/employees").json_at("items") == `[{"number":"0042","name":"Anna Groß"}]`
+  })
+}
+
+test "someone who leaves the council loses access, and stays on the list" {
+  with_server(() => {
+    (manager, council) = (add_account("Meier", "manager"), add_account("Roth", "council"))
+    expect manager.delete("/accounts/3/token").status() == 403
+    expect admin().delete("/accounts/3/token").status() == 204
+    expect council.get("/employees").status() == 401
+    expect manager.get("/accounts").json_at("items.2")
+      == `{"id":3,"name":"Roth","role":"council","has_token":false}`
+  })
+}

@@ -1,4 +1,4 @@
-// The plant's departments.
+// The plant's departments and employees. They can be renamed, but are never removed.
 import json { Json }
 import sql { Row }
 import server/db { Page, Tx }
@@ -11,6 +11,8 @@ import ./values { Code, Name }
 pub fn add_routes(edit router: http.Router<Text>) {
   router.change("PUT /departments/:code", put_department)
   router.read("GET /departments", list_departments)
+  router.change("PUT /employees/:number", put_employee)
+  router.read("GET /employees", list_employees)
 }
 
 data Named is Json { name: Name }
@@ -25,4 +27,17 @@ fn put_department(manager: Manager, edit tx: Tx, code: Code, named: Named) {
 
 fn list_departments(party: Party, paging: owned.Wanted<100>) -> Page<Department> {
   db.page<Department>(access.departments(party), "code", paging.page())
+}
+
+data Employee is Json, Row { number: Text, name: Text }
+
+fn put_employee(manager: Manager, edit tx: Tx, number: Code, named: Named) {
+  tx.execute("""
+    insert into {access.employees_to_edit(manager)} (number, name) values ({number}, {named.name})
+    on conflict (number) do update set name = excluded.name
+    """)
+}
+
+fn list_employees(party: Party, paging: owned.Wanted<100>) -> Page<Employee> {
+  db.page<Employee>(access.employees(party), "number", paging.page())
 }
