@@ -8,3 +8,13 @@ pub type Code = Text where is_code(it), "must be 1 to 40 letters, digits, dashes
 fn is_code(text: Str) -> Bool {
   1 <= text.size <= 40 and text.bytes.all(c => c.is_letter() or c.is_digit() or c is '-' | '_')
 }
+
+// A working day may run past midnight. This is far more than the law allows, since a day that broke
+// the law has to be recorded too.
+pub const longest_day_minutes = 48 * 60
+
+// A part of one person's working day.
+pub type Minutes = Int where 0 <= it <= longest_day_minutes
+pub type SomeMinutes = Int where 1 <= it <= longest_day_minutes
+
+pub type HeadCount = Int where 1 <= it <= 100_000

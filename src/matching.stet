@@ -1,0 +1,137 @@
+// Shares out one department's approvals for one date among the people who worked overtime there.
+// An approval has a place for each head, and a place covers one person's minutes, up to a limit.
+
+import ./values { HeadCount, Minutes, SomeMinutes }
+
+// One person's overtime on that date.
+pub data Overtime { minutes: Minutes, began_at: Moment }
+
+// What the council agreed to for one line of a request.
+pub data Consent { head_count: HeadCount, minutes_each: SomeMinutes, given_at: Moment }
+
+pub fn Consent.is_late_for(self, overtime: Overtime) -> Bool { @given_at > overtime.began_at }
+
+// `covered[c][p]` is the minutes of person p that consent c covers, and `uncovered[p]` is the rest.
+pub data Matching { covered: List<List<Minutes>>, uncovered: List<Minutes> }
+
+// Where people or consents tie, the earlier in its list comes first.
+pub fn share_out(consents: [Consent], people: [Overtime]) -> Matching {
+  claim has_shape(result, consents, people)
+
+  // No minute is covered twice, and none goes missing.
+  claim every p in 0..people.size { adds_up(result, people, p) }
+
+  // Each consent stays within both its hours and its head count.
+  claim every c in 0..consents.size { is_within(result.covered[c], consents[c]) }
+
+  // Nobody's minutes are left without consent while a place is free for them, or their own has
+  // room.
+  claim every c in 0..consents.size {
+    is_exhausted(result.covered[c], result.uncovered, consents[c])
+  }
+
+  var matching = Matching {
+    covered: List.filled(consents.size, List.filled(people.size, Minutes(0))),
+    uncovered: people.map(person => person.minutes),
+  }
+
+  // Consent in advance goes first, so that late consent can never take over its minutes. Giving the
+  // longest places to the longest overtime covers everyone if there's a fitting place for each.
+  longest_first =
+    positions(consents.size).sorted_by(c => (-consents[c].minutes_each, consents[c].given_at))
+  for c in longest_first {
+    invariant is_sound(matching, consents, people)
+
+    matching.fill_places(c, consents, people, :in_advance)
+  }
+
+  // Going by age means that one more late consent never changes what the others cover.
+  oldest_first =
+    positions(consents.size).sorted_by(c => (consents[c].given_at, -consents[c].minutes_each))
+  prove every c in 0..consents.size { oldest_first.has(c) }
+  for at, c in oldest_first {
+    invariant is_sound(matching, consents, people)
+    invariant every done in oldest_first[..at] {
+      is_exhausted(matching.covered[done], matching.uncovered, consents[done])
+    }
+
+    matching.fill_places(c, consents, people, :late_too)
+  }
+
+  matching
+}
+
+type Round = in_advance | late_too
+
+// Gives the free places of consent c to those who have the most overtime still uncovered.
+fn Matching.fill_places(edit self, c: Int, consents: [Consent], people: [Overtime], round: Round) {
+  proved require 0 <= c < consents.size and is_sound(self, consents, people)
+  claim is_sound(self, consents, people)
+  claim every other in 0..consents.size { other == c or @covered[other] == (old @covered)[other] }
+  claim every p in 0..people.size { @uncovered[p] <= (old @uncovered)[p] }
+  claim if round is :late_too { is_exhausted(@covered[c], @uncovered, consents[c]) }
+
+  consent = consents[c]
+  var free = consent.head_count - @covered[c].count(minutes => minutes > 0)
+  if free == 0 { return }
+
+  queue = positions(people.size).sorted_by(p => -@uncovered[p])
+  prove every p in 0..people.size { queue.has(p) }
+  for at, p in queue {
+    invariant is_sound(self, consents, people)
+    invariant free == consent.head_count - @covered[c].count(minutes => minutes > 0)
+    invariant if round is :late_too {
+      every done in queue[..at] { @covered[c][done] > 0 or @uncovered[done] == 0 }
+    }
+
+    if free == 0 { break }
+    if @covered[c][p] > 0 or @uncovered[p] == 0 { continue }
+    if round is :in_advance and consent.is_late_for(people[p]) { continue }
+
+    minutes = min(@uncovered[p], consent.minutes_each)
+    @covered[c][p] = minutes
+    @uncovered[p] -= minutes
+    free -= 1
+  }
+}
+
+fn positions(size: Size) -> List<Int> { List.filled_by(size, i => i) }
+
+// ## The terms of the claims
+
+pub spec fn has_shape(matching: Matching, consents: [Consent], people: [Overtime]) -> Bool {
+  matching.uncovered.size == people.size
+    and matching.covered.size == consents.size
+    and every row in matching.covered { row.size == people.size }
+}
+
+pub spec fn adds_up(matching: Matching, people: [Overtime], p: Int) -> Bool {
+  matching.covered.sum(row => row.get(p) else 0) + matching.uncovered[p] == people[p].minutes
+}
+
+pub spec fn is_within(row: [Minutes], consent: Consent) -> Bool {
+  row.count(minutes => minutes > 0) <= consent.head_count
+    and every minutes in row { minutes <= consent.minutes_each }
+}
+
+pub spec fn is_exhausted(row: [Minutes], uncovered: [Minutes], consent: Consent) -> Bool {
+  every p in 0..row.size {
+    uncovered[p] == 0
+      or row[p] == consent.minutes_each
+      or (row[p] == 0 and row.count(minutes => minutes > 0) == consent.head_count)
+  }
+}
+
+// What holds at every step. A place that's taken is used in full, unless its holder needs no more.
+spec fn is_sound(matching: Matching, consents: [Consent], people: [Overtime]) -> Bool {
+  has_shape(matching, consents, people)
+    and (every p in 0..people.size { adds_up(matching, people, p) })
+    and (every c in 0..consents.size { is_within(matching.covered[c], consents[c]) })
+    and every c in 0..consents.size {
+      every p in 0..people.size {
+        matching.covered[c][p] == 0
+          or matching.covered[c][p] == consents[c].minutes_each
+          or matching.uncovered[p] == 0
+      }
+    }
+}

@@ -1,0 +1,63 @@
+import ./values { HeadCount, Minutes, SomeMinutes }
+
+fn at(hour: Int) -> Moment { Moment.epoch() + 1h * hour }
+
+fn consent(head_count: HeadCount, minutes_each: SomeMinutes, hour: Int = 9) -> Consent {
+  Consent { head_count, minutes_each, given_at: at(hour) }
+}
+
+// Everyone's overtime begins at 16:00.
+fn worked(minutes: [Minutes]) -> List<Overtime> {
+  minutes.map(each_one => Overtime { minutes: each_one, began_at: at(16) })
+}
+
+test "one person can't use another's hours" {
+  expect share_out([consent(2, 60)], worked([100, 20]))
+    == Matching { covered: [[60, 20]], uncovered: [40, 0] }
+}
+
+test "spare hours don't stretch the head count, and a tie goes to the first" {
+  expect share_out([consent(2, 120)], worked([30, 30, 45]))
+    == Matching { covered: [[30, 0, 45]], uncovered: [0, 30, 0] }
+}
+
+test "a second approval extends the first" {
+  expect share_out([consent(1, 60), consent(1, 60, 12)], worked([90]))
+    == Matching { covered: [[60], [30]], uncovered: [0] }
+}
+
+test "consent in advance is used before a longer one that's late" {
+  expect share_out([consent(1, 120, 20), consent(1, 60)], worked([90])).covered == [[30], [60]]
+}
+
+test "a place goes first to someone for whom it's in advance" {
+  people = [Overtime { minutes: 60, began_at: at(8) }, Overtime { minutes: 10, began_at: at(16) }]
+  expect share_out([consent(1, 60)], people).covered == [[0, 10]]
+}
+
+test "there may be no consent, or no overtime" {
+  expect share_out([], worked([5])) == Matching { covered: [], uncovered: [5] }
+  expect share_out([consent(1, 60)], []) == Matching { covered: [[]], uncovered: [] }
+}
+
+test "everyone is covered if there's a long enough place for each" (
+  places: List<(SomeMinutes, Minutes)>,
+) {
+  consents = places.map(((minutes_each, _)) => consent(1, minutes_each))
+  people = worked(places.reversed().map(((minutes_each, minutes)) => min(minutes, minutes_each)))
+  expect share_out(consents, people).uncovered.all(minutes => minutes == 0)
+}
+
+type Few = Int where 1 <= it <= 3
+type Hour = Int where 14 <= it <= 18
+
+test "one more late consent changes nothing that the others cover" (
+  given: List<(Few, SomeMinutes, Hour)>,
+  overtime: List<(Minutes, Hour)>,
+  late: (Few, SomeMinutes),
+) {
+  consents = given.map(((heads, minutes, hour)) => consent(heads, minutes, hour))
+  people = overtime.map(((minutes, hour)) => Overtime { minutes, began_at: at(hour) })
+  after = share_out(consents + [consent(late.0, late.1, 23)], people)
+  expect after.covered[..consents.size] == share_out(consents, people).covered
+}
