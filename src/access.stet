@@ -106,3 +106,22 @@ Employees is tables.Shared { name = "employee" }
 
 pub fn employees(_: Party) -> sql.Rows<Employees> { Employees.rows().read_only() }
 pub fn employees_to_edit(_: Manager) -> sql.Writable<Employees, sql.Everyone> { Employees.rows() }
+
+pub type Requests {}
+
+Requests is tables.Shared {
+  name = "request"
+  fixed = ["reason", "asked_by", "asked_at"]
+}
+
+pub fn requests(_: Party) -> sql.Rows<Requests> { Requests.rows().read_only() }
+
+pub fn requests_to_make(_: Manager) -> sql.Writable<Requests, sql.Everyone> {
+  Requests.rows().restrict_to("status <> 'decided'")
+}
+
+pub type Lines {}
+Lines is tables.Shared { name = "request_line" }
+
+pub fn lines(_: Party) -> sql.Rows<Lines> { Lines.rows().read_only() }
+pub fn lines_to_add(_: Manager) -> sql.Writable<Lines, sql.Everyone> { Lines.rows() }

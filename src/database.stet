@@ -1,5 +1,6 @@
 // The tables. `stet test` checks every statement in the program against them.
 import server/db
+import server/db_rules
 import server/idempotency_sql
 
 pub type Migrations {}
@@ -32,5 +33,31 @@ pub Migrations is db.Schema {
       "create_employee",
       "create table employee (number text primary key, name text not null)",
     ),
+    db.step(
+      "create_request",
+      """
+        create table request (
+          id bigserial primary key,
+          reason text not null,
+          status text not null default 'pending' check (status in ('pending', 'withdrawn', 'decided')),
+          asked_by bigint not null references account,
+          asked_at timestamptz not null default now(),
+          ended_by bigint references account,
+          ended_at timestamptz,
+          check (num_nulls(ended_by, ended_at) = case when status = 'pending' then 2 else 0 end));
+        create index request_by_status on request (status, id);
+        create table request_line (
+          request_id bigint not null references request,
+          line bigint not null,
+          department text not null references department,
+          date date not null,
+          head_count bigint not null check (head_count > 0),
+          minutes_each bigint not null check (minutes_each > 0),
+          primary key (request_id, line));
+        create index request_line_by_date on request_line (date, department)
+        """,
+    ),
+    db_rules.on_update("request_ends_once", "request", "old.status = 'pending'"),
+    db_rules.on_update("line_is_never_edited", "request_line", "false"),
   ]
 }

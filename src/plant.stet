@@ -1,4 +1,5 @@
 // The plant's departments and employees. They can be renamed, but are never removed.
+import error
 import json { Json }
 import sql { Row }
 import server/db { Page, Tx }
@@ -27,6 +28,13 @@ fn put_department(manager: Manager, edit tx: Tx, code: Code, named: Named) {
 
 fn list_departments(party: Party, paging: owned.Wanted<100>) -> Page<Department> {
   db.page<Department>(access.departments(party), "code", paging.page())
+}
+
+pub fn check_departments(party: Party, edit tx: Tx, codes: [Text]) {
+  known = tx.all<Text>("select code from {access.departments(party)} where code = any({codes})")
+  if not Set.of(known).has_all(Set.of(codes)) {
+    fail error.bad_request("There's no such department.", code: "unknown_department")
+  }
 }
 
 data Employee is Json, Row { number: Text, name: Text }

@@ -1,0 +1,126 @@
+// Managers ask for overtime. A request is never edited, so the council answers just what it read.
+import error
+import format
+import json { Json }
+import sql { Row }
+import time { Date }
+import server/db { Page, Tx }
+import server/http { Created }
+import server/owned
+import server/row
+import server/verbs { Verbs }
+import ./access { Manager, Party }
+import ./plant
+import ./values { Code, Day, HeadCount, Remark, SomeMinutes, max_lines }
+
+pub fn add_routes(edit router: http.Router<Text>) {
+  router.change("POST /requests", ask)
+  router.read("GET /requests", list_requests)
+  router.query("GET /requests/:id", show_request)
+  router.change("POST /requests/:id/withdrawal", withdraw)
+}
+
+pub type Status = pending | withdrawn | decided
+pub Status is Json
+pub Status is Row
+
+// ## Asking
+
+data NewLine is Json {
+  department: Code,
+  date: Day,
+  head_count: HeadCount,
+  minutes_each: SomeMinutes,
+}
+
+type NewLines = List<NewLine> where 1 <= it.size <= max_lines
+data NewRequest is Json { reason: Remark, lines: NewLines }
+data Added is Json, Row { id: Int }
+
+// A request's lines are numbered from 1.
+pub data Line is Row {
+  request_id: Int,
+  line: Int,
+  department: Text,
+  date: Date,
+  head_count: HeadCount,
+  minutes_each: SomeMinutes,
+}
+
+// A date may be in the past, which is how a manager asks for consent afterward.
+fn ask(manager: Manager, edit tx: Tx, new: NewRequest) -> Created<Added> {
+  plant.check_departments(manager.party, edit tx, new.lines.map(line => line.department))
+  added = row.required(tx.execute_one<Added>("""
+    insert into {access.requests_to_make(manager)} (reason, asked_by)
+    values ({new.reason}, {manager.party.account_id}) returning *
+    """))
+
+  lines = List.filled_by(new.lines.size, at => {
+    NewLine { department, date, head_count, minutes_each } = new.lines[at]
+    Line { request_id: added.id, line: at + 1, department, date, head_count, minutes_each }
+  })
+
+  _ = tx.insert_all(access.lines_to_add(manager), lines)
+  Created(added)
+}
+
+fn withdraw(manager: Manager, edit tx: Tx, id: Int) {
+  check_pending(manager.party, edit tx, id)
+  tx.must_change("""
+    update {access.requests_to_make(manager)}
+    set status = 'withdrawn', ended_by = {manager.party.account_id}, ended_at = now()
+    where id = {id}
+    """)
+}
+
+pub fn check_pending(party: Party, edit tx: Tx, id: Int) {
+  request = error.found(tx.find<Request>(access.requests(party), id))
+  if request.status is not :pending {
+    fail error.conflict("That request is already {request.status}.", code: "not_pending")
+  }
+}
+
+// ## Reading
+
+// `ended_by` and `ended_at` say who withdrew or decided it, and when.
+data Request is Json, Row {
+  id: Int,
+  reason: Text,
+  status: Status,
+  asked_by: Int,
+  asked_at: Moment,
+  ended_by: Int?,
+  ended_at: Moment?,
+}
+
+data Filter is http.Query { status: Status? = none }
+
+fn list_requests(party: Party, filter: Filter, paging: owned.Wanted<100>) -> Page<Request> {
+  var rows = access.requests(party)
+  if filter.status is some(status) { rows = rows.where("status = {status}") }
+  db.page<Request>(rows, "id", paging.page())
+}
+
+pub fn lines_of(party: Party, edit tx: Tx, id: Int) -> List<Line> {
+  tx.all<Line>("select * from {access.lines(party)} where request_id = {id} order by line")
+}
+
+data LineView is Json {
+  line: Int,
+  department: Text,
+  date: Date,
+  head_count: Int,
+  minutes_each: Int,
+}
+
+data RequestView is Json { request: format.Flat<Request>, lines: List<LineView> }
+
+fn show_request(party: Party, edit tx: Tx, id: Int) -> RequestView {
+  request = error.found(tx.find<Request>(access.requests(party), id))
+  lines = lines_of(party, edit tx, id).map(asked => {
+    Line { line, department, date, head_count, minutes_each, .. } = asked
+    LineView { line, department, date, head_count, minutes_each }
+  })
+
+  RequestView { request: format.Flat(request), lines }
+}
