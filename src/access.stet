@@ -9,6 +9,7 @@ import server/auth
 import server/http { SignedIn, Staff }
 import server/tables
 import server/verbs { NoDatabase }
+import ./approvals { Approval }
 
 // ## Callers
 
@@ -46,6 +47,7 @@ pub Side is Row
 // Someone from either side.
 pub check Party { pub readonly account_id: Int, pub readonly side: Side }
 pub check Manager { pub readonly party: Party }
+pub check Council { pub readonly party: Party }
 
 // An account's role never changes, so the one from `sign_in` needn't be read again.
 fn party_of(caller: SignedIn<Text>) -> Party {
@@ -68,6 +70,15 @@ pub Manager is verbs.Caller<Text> {
     party = party_of(by)
     if party.side is not :manager { fail error.forbidden("Only a manager may do this.") }
     Manager { party }
+  }
+}
+
+pub Council is verbs.Caller<Text> {
+  checks = ["not admin", "not manager"]
+  fn admit(take by: SignedIn<Text>, _given: (), edit _tx: NoDatabase) -> Council {
+    party = party_of(by)
+    if party.side is not :council { fail error.forbidden("Only the council may do this.") }
+    Council { party }
   }
 }
 
@@ -120,8 +131,25 @@ pub fn requests_to_make(_: Manager) -> sql.Writable<Requests, sql.Everyone> {
   Requests.rows().restrict_to("status <> 'decided'")
 }
 
+pub fn requests_to_decide(_: Council) -> sql.Writable<Requests, sql.Everyone> { Requests.rows() }
+
 pub type Lines {}
 Lines is tables.Shared { name = "request_line" }
 
 pub fn lines(_: Party) -> sql.Rows<Lines> { Lines.rows().read_only() }
 pub fn lines_to_add(_: Manager) -> sql.Writable<Lines, sql.Everyone> { Lines.rows() }
+
+pub type Approvals {}
+Approvals is tables.Shared { name = "approval" }
+
+pub fn approved_lines(party: Party) -> sql.Rows<Approval> {
+  """
+    select approval.*, department, date, ended_at as decided_at
+    from {Approvals.rows()}
+      join {lines(party)} using (request_id, line)
+      join {requests(party)} on request.id = approval.request_id
+    where status = 'decided' and ended_at is not null
+    """
+}
+
+pub fn approvals_to_give(_: Council) -> sql.Writable<Approvals, sql.Everyone> { Approvals.rows() }

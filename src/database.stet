@@ -59,5 +59,41 @@ pub Migrations is db.Schema {
     ),
     db_rules.on_update("request_ends_once", "request", "old.status = 'pending'"),
     db_rules.on_update("line_is_never_edited", "request_line", "false"),
+    db.step(
+      "create_approval",
+      """
+        alter table request add column note text;
+        create table approval (
+          request_id bigint not null,
+          line bigint not null,
+          head_count bigint not null check (head_count > 0),
+          minutes_each bigint not null check (minutes_each > 0),
+          time_off_percent bigint check (time_off_percent > 0),
+          time_off_due_on date,
+          check ((time_off_percent is null) = (time_off_due_on is null)),
+          primary key (request_id, line),
+          foreign key (request_id, line) references request_line)
+        """,
+    ),
+    db_rules.on_insert(
+      "approval_is_within_request",
+      "approval",
+      """
+        exists (
+          select 1 from request_line asked
+          where asked.request_id = new.request_id and asked.line = new.line
+            and asked.head_count >= new.head_count and asked.minutes_each >= new.minutes_each)
+        """,
+    ),
+    db_rules.on_update(
+      "only_the_council_decides",
+      "request",
+      """
+        new.status <> 'decided'
+          or exists (select 1 from account where account.id = new.ended_by and role = 'council')
+        """,
+    ),
+    db_rules.on_update("approval_is_never_edited", "approval", "false"),
+    db_rules.on_delete("approval_is_never_removed", "approval", "false"),
   ]
 }

@@ -2,6 +2,8 @@
 // clock starts on Monday 2027-03-01, just after 10:00 at the plant.
 import json
 import keys { FakeKeys }
+import sql
+import tasks
 import server/db { Schema }
 import server/scenarios { Reply, TestClient, anonymous, as_user }
 import server/test_db
@@ -150,5 +152,105 @@ test "a retry doesn't ask twice, even if a reply is lost" {
     _ = simulate(only: [:lost_reply], () => keyed.ask([line("2027-03-02", 1, 60)]))
     expect keyed.ask([line("2027-03-02", 1, 60)]).status() == 201
     expect sides.council.get("/requests").int_at("items.size") == 1
+  })
+}
+
+// ## Decisions
+
+fn approval(number: Int, head_count: Int, minutes_each: Int, time_off: (Int, Str)? = none) -> Text {
+  terms = json.object()
+    .int("line", number)
+    .int("head_count", head_count)
+    .int("minutes_each", minutes_each)
+  (percent, due_on) = time_off else return terms.finish()
+  terms.object("time_off", json.object().int("percent", percent).text("due_on", due_on)).finish()
+}
+
+fn Sides.decide(self, id: Int, approved: [Text], refused: [Int] = []) -> Reply {
+  body = `{"approved":[` + approved.join(",") + `],"refused":` + json.encode(refused) + "}"
+  @council.post("/requests/{id}/decision", body)
+}
+
+test "the council trims one line, requires time off, and refuses another" {
+  with_server(() => {
+    sides = set_up_plant()
+    id = sides.ask([line("2027-03-02", 3, 120), line("2027-03-03", 1, 30)]).int_at("id")
+    expect sides.decide(id, [approval(1, 2, 90, (150, "2027-04-30"))], [2]).status() == 204
+
+    shown = sides.manager.get("/requests/{id}")
+    expect shown.text_at("status") == "decided" and shown.int_at("ended_by") == 3
+    expect shown.int_at("lines.0.head_count") == 3
+    expect shown.int_at("lines.0.approval.head_count") == 2
+    expect shown.int_at("lines.0.approval.minutes_each") == 90
+    expect shown.json_at("lines.0.approval.time_off") == `{"percent":150,"due_on":"2027-04-30"}`
+    expect not shown.json_at("lines.1").contains("approval")
+  })
+}
+
+test "only the council decides, on every line, within what was asked, and once" {
+  with_server(() => {
+    sides = set_up_plant()
+    id = sides.ask([line("2027-03-02", 3, 120), line("2027-03-03", 1, 30)]).int_at("id")
+    expect sides.manager.post("/requests/{id}/decision", `{"refused":[1,2]}`).status() == 403
+    expect sides.decide(99, [], [1]).status() == 404
+    expect is_refused(sides.decide(id, [approval(1, 4, 60)], [2]), 400, "more_than_asked")
+    expect is_refused(sides.decide(id, [approval(1, 1, 121)], [2]), 400, "more_than_asked")
+    expect is_refused(sides.decide(id, [approval(1, 3, 120)]), 400, "lines_not_answered")
+    expect is_refused(sides.decide(id, [approval(1, 3, 120)], [1, 2]), 400, "lines_not_answered")
+    expect is_refused(sides.decide(id, [approval(3, 1, 1)], [1]), 400, "lines_not_answered")
+    too_early = approval(1, 3, 120, (100, "2027-03-02"))
+    expect is_refused(sides.decide(id, [too_early], [2]), 400, "due_too_early")
+
+    expect sides.council.post("/requests/{id}/decision", `{"refused":[2,1],"note":"No"}`).status()
+      == 204
+    expect sides.manager.get("/requests/{id}").text_at("note") == "No"
+    expect is_refused(sides.decide(id, [approval(1, 3, 120)], [2]), 409, "not_pending")
+    expect is_refused(sides.manager.post("/requests/{id}/withdrawal", ""), 409, "not_pending")
+  })
+}
+
+test "of two decisions and a withdrawal at once, only one counts" {
+  with_server(() => {
+    sides = set_up_plant()
+    id = sides.ask([line("2027-03-02", 3, 120)]).int_at("id")
+    statuses = simulate(only: [], () => tasks.map_index(3, i => match i {
+      0 => sides.decide(id, [approval(1, 3, 120)]).status()
+      1 => sides.decide(id, [], [1]).status()
+      else => sides.manager.post("/requests/{id}/withdrawal", "").status()
+    }))
+
+    expect statuses.sorted() == [204, 409, 409]
+    shown = sides.council.get("/requests/{id}")
+    expect shown.contains("approval") == (statuses[0] == 204)
+    expect (shown.text_at("status") == "withdrawn") == (statuses[2] == 204)
+  })
+}
+
+// Whether the database itself refuses a write that no route should send.
+fn database_refuses(statement: Sql) -> Bool {
+  with db.Pool = db.new_pool(), db.Db = test_db.of_scene() {
+    _ = db.execute(db.unchecked(statement)) catch _ { return true }
+  }
+
+  false
+}
+
+test "the database keeps a decision within the request, the council's, and final" {
+  with_server(() => {
+    sides = set_up_plant()
+    for _ in 0..2 { _ = sides.ask([line("2027-03-02", 3, 120)]) }
+    _ = sides.decide(1, [approval(1, 2, 60)])
+    expect database_refuses("update approval set head_count = 3")
+    expect database_refuses("delete from approval")
+    expect database_refuses("update request_line set date = '2027-03-09'")
+    expect database_refuses("update request set ended_at = '2027-01-01' where id = 1")
+    expect database_refuses("insert into approval values (2, 1, 4, 120)")
+    expect database_refuses("insert into approval values (2, 1, 3, 121)")
+    expect database_refuses(
+      "update request set status = 'decided', ended_by = 2, ended_at = now() where id = 2"
+    )
+    expect not database_refuses(
+      "update request set status = 'decided', ended_by = 3, ended_at = now() where id = 2"
+    )
   })
 }

@@ -10,6 +10,7 @@ import server/owned
 import server/row
 import server/verbs { Verbs }
 import ./access { Manager, Party }
+import ./approvals { Approval, TimeOffTerms }
 import ./plant
 import ./values { Code, Day, HeadCount, Remark, SomeMinutes, max_lines }
 
@@ -91,6 +92,7 @@ data Request is Json, Row {
   asked_at: Moment,
   ended_by: Int?,
   ended_at: Moment?,
+  note: Text?,
 }
 
 data Filter is http.Query { status: Status? = none }
@@ -105,22 +107,37 @@ pub fn lines_of(party: Party, edit tx: Tx, id: Int) -> List<Line> {
   tx.all<Line>("select * from {access.lines(party)} where request_id = {id} order by line")
 }
 
+data ApprovalView is Json { head_count: Int, minutes_each: Int, time_off: TimeOffTerms? }
+
+// In a request that's decided, a line with no approval was refused.
 data LineView is Json {
   line: Int,
   department: Text,
   date: Date,
   head_count: Int,
   minutes_each: Int,
+  approval: ApprovalView?,
 }
 
 data RequestView is Json { request: format.Flat<Request>, lines: List<LineView> }
 
 fn show_request(party: Party, edit tx: Tx, id: Int) -> RequestView {
   request = error.found(tx.find<Request>(access.requests(party), id))
+  approved =
+    tx.all<Approval>("select * from {access.approved_lines(party)} where request_id = {id}")
+  views = Map.of(approved, approval => (approval.line, view_of(approval)))
   lines = lines_of(party, edit tx, id).map(asked => {
     Line { line, department, date, head_count, minutes_each, .. } = asked
-    LineView { line, department, date, head_count, minutes_each }
+    LineView { line, department, date, head_count, minutes_each, approval: views.get(line) }
   })
 
   RequestView { request: format.Flat(request), lines }
+}
+
+fn view_of(approval: Approval) -> ApprovalView {
+  ApprovalView {
+    head_count: approval.head_count,
+    minutes_each: approval.minutes_each,
+    time_off: approval.time_off(),
+  }
 }

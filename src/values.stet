@@ -26,3 +26,6 @@ pub type Minutes = Int where 0 <= it <= longest_day_minutes
 pub type SomeMinutes = Int where 1 <= it <= longest_day_minutes
 
 pub type HeadCount = Int where 1 <= it <= 100_000
+
+// Of the overtime, as time off. 100 is a minute for a minute.
+pub type Percent = Int where 1 <= it <= 1_000
