@@ -1,0 +1,92 @@
+// One person's working day, as a timesheet gives it, and the overtime in it.
+import json { Json }
+import time { Date }
+import ./calendar
+import ./matching { Overtime }
+import ./values { Minutes, SomeMinutes, longest_day_minutes }
+
+// A stretch of work with no break in it.
+pub data Period { start: Moment, end: Moment }
+
+// `minutes` leaves out the breaks.
+pub data Shift { start: Moment, minutes: SomeMinutes }
+
+pub type Periods = List<Period> where it.size <= 50
+
+// A day with no `scheduled` shift is a free one, so all of its work is overtime. `time_off_minutes`
+// is the part of the shift that was taken off in return for earlier overtime.
+pub data Workday { scheduled: Shift? = none, worked: Periods, time_off_minutes: Minutes = 0 }
+pub Workday is Json { is_saved = true }
+
+pub type Fault =
+  | in_the_future
+  | not_whole_minutes
+  | periods_out_of_order
+  | day_too_long
+  | wrong_date
+  | time_off_not_free
+
+// The rest between two working days, by section 5 of the Working Time Act.
+const daily_rest = 11h
+
+// A working day that has been checked against its date.
+pub type Checked { day: Workday }
+
+pub fn check(take day: Workday, date: Date, now: Moment) -> Checked fails Fault {
+  if date > calendar.date_at(now) { fail Fault.in_the_future }
+
+  // A shift and its first work can be on either side of a midnight.
+  if day.scheduled is some(shift)
+      and time.days_between(date, calendar.date_at(shift.start)).abs() > 1 {
+    fail Fault.wrong_date
+  }
+
+  for at, period in day.worked {
+    if not is_whole_minute(period.start) or not is_whole_minute(period.end) {
+      fail Fault.not_whole_minutes
+    }
+
+    if period.end <= period.start or (at > 0 and period.start < day.worked[at - 1].end) {
+      fail Fault.periods_out_of_order
+    }
+
+    if period.end > now { fail Fault.in_the_future }
+    if period.end - day.worked[0].start > 1m * longest_day_minutes { fail Fault.day_too_long }
+
+    // Otherwise the next day's work could be listed here, and use this date's approvals.
+    begins_a_day = at == 0 or period.start - day.worked[at - 1].end >= daily_rest
+    if begins_a_day and calendar.date_at(period.start) != date { fail Fault.wrong_date }
+  }
+
+  if day.time_off_minutes > 0
+      and day.worked_minutes() + day.time_off_minutes > day.scheduled_minutes() {
+    fail Fault.time_off_not_free
+  }
+
+  Checked { day }
+}
+
+pub fn Checked.overtime(self) -> Overtime? {
+  minutes = @day.worked_minutes() - @day.scheduled_minutes()
+  if minutes <= 0 { return none }
+  Overtime { minutes, began_at: @day.start_of_overtime() }
+}
+
+// Someone who came in early began their overtime then. Anyone else began it once they had worked
+// their scheduled minutes.
+fn Workday.start_of_overtime(self) -> Moment {
+  if @scheduled is some(shift) and @worked[0].start < shift.start { return @worked[0].start }
+
+  var left = @scheduled_minutes()
+  for period in @worked {
+    if period.minutes() > left { return period.start + 1m * left }
+    left -= period.minutes()
+  }
+
+  panic("more was worked than scheduled")
+}
+
+fn Workday.scheduled_minutes(self) -> Int { @scheduled?.minutes else 0 }
+fn Workday.worked_minutes(self) -> Int { @worked.sum(period => period.minutes()) }
+fn Period.minutes(self) -> Int { (@end - @start).seconds() / 60 }
+fn is_whole_minute(moment: Moment) -> Bool { moment.micros() % 60_000_000 == 0 }

@@ -1,0 +1,93 @@
+import time { Date }
+import ./matching { Overtime }
+import ./values { Minutes, SomeMinutes }
+
+fn moment(text: Str) -> Moment { time.parse(text) else panic("that's a time") }
+fn date(text: Str) -> Date { Date.parse(text) else panic("that's a date") }
+
+// On 2027-02-01, at the plant. An hour from 24 on is in the days after.
+fn at(hour: Int) -> Moment { moment("2027-02-01T00:00:00+01:00") + 1h * hour }
+
+fn day_of(hours: [(Int, Int)], time_off_minutes: Minutes = 0) -> Workday {
+  worked = hours.map(((start, end)) => Period { start: at(start), end: at(end) })
+  Workday { scheduled: Shift { start: at(7), minutes: 480 }, worked, time_off_minutes }
+}
+
+fn overtime_in(day: Workday, on: Str = "2027-02-01", now: Moment = at(9000)) -> Overtime? {
+  check(day, date(on), now).overtime()
+}
+
+test "overtime begins when the scheduled minutes have been worked" {
+  expect overtime_in(day_of([(7, 12), (13, 18)])) == Overtime { minutes: 120, began_at: at(16) }
+  expect overtime_in(day_of([(7, 15), (17, 18)])) == Overtime { minutes: 60, began_at: at(17) }
+  expect overtime_in(day_of([(9, 17)])) is none
+  expect overtime_in(day_of([])) is none
+}
+
+test "overtime before the shift begins on arrival" {
+  expect overtime_in(day_of([(5, 15)])) == Overtime { minutes: 120, began_at: at(5) }
+}
+
+test "the nights when the clocks change are an hour shorter and an hour longer" {
+  spring = Period {
+    start: moment("2027-03-27T22:00:00+01:00"),
+    end: moment("2027-03-28T06:00:00+02:00"),
+  }
+
+  autumn = Period {
+    start: moment("2027-10-30T22:00:00+02:00"),
+    end: moment("2027-10-31T06:00:00+01:00"),
+  }
+
+  expect overtime_in(Workday { worked: [spring] }, "2027-03-27")?.minutes == 420
+  expect overtime_in(Workday { worked: [autumn] }, "2027-10-30")?.minutes == 540
+}
+
+test "work belongs to the plant's date on which it began" {
+  expect overtime_in(day_of([(0, 9)])) succeeds
+  expect overtime_in(day_of([(22, 26), (27, 32)])) succeeds
+  expect overtime_in(day_of([(-1, 9)])) fails :wrong_date
+  expect overtime_in(day_of([(24, 30)])) fails :wrong_date
+  expect overtime_in(day_of([(7, 15), (31, 39)])) fails :wrong_date
+  expect overtime_in(day_of([]), "2027-02-03") fails :wrong_date
+}
+
+test "an impossible day is refused" {
+  expect overtime_in(day_of([(7, 12), (11, 15)])) fails :periods_out_of_order
+  expect overtime_in(day_of([(7, 7)])) fails :periods_out_of_order
+  expect overtime_in(day_of([(7, 55)])) succeeds
+  expect overtime_in(day_of([(7, 56)])) fails :day_too_long
+  expect overtime_in(day_of([(7, 15)]), now: at(14)) fails :in_the_future
+  expect overtime_in(day_of([], 480), now: at(-1)) fails :in_the_future
+  expect overtime_in(Workday {
+    worked: [Period { start: at(7), end: at(8) + 1s }],
+  }) fails :not_whole_minutes
+}
+
+test "time off is a part of the shift that wasn't worked" {
+  expect overtime_in(day_of([(7, 13)], 120)) is none
+  expect overtime_in(day_of([(7, 13)], 121)) fails :time_off_not_free
+  expect overtime_in(Workday { worked: [], time_off_minutes: 1 }) fails :time_off_not_free
+}
+
+type Gap = Int where 0 <= it <= 60
+type Length = Int where 1 <= it <= 200
+type Stretches = List<(Gap, Length)> where it.size <= 8
+
+test "overtime agrees with a list of each minute worked" (stretches: Stretches, scheduled: Length) {
+  var day = Workday { scheduled: Shift { start: at(7), minutes: scheduled }, worked: [] }
+  var clock = at(7), minutes = List<Moment>()
+  for (gap, length) in stretches {
+    start = clock + 1m * gap
+    clock = start + 1m * length
+    day.worked.push(Period { start, end: clock })
+    for minute in 0..length { minutes.push(start + 1m * minute) }
+  }
+
+  expect overtime_in(day)?.began_at == minutes.get(scheduled)
+  expect (overtime_in(day)?.minutes else 0) == max(minutes.size - scheduled, 0)
+}
+
+test "no timesheet makes the check panic" (day: Workday, on: Date, now: Moment) {
+  _ = check(day, on, now).overtime() catch _ {}
+}
