@@ -153,3 +153,16 @@ pub fn approved_lines(party: Party) -> sql.Rows<Approval> {
 }
 
 pub fn approvals_to_give(_: Council) -> sql.Writable<Approvals, sql.Everyone> { Approvals.rows() }
+
+pub type Timesheets {}
+Timesheets is tables.Shared { name = "timesheet" }
+
+pub fn timesheet_versions(_: Party) -> sql.Rows<Timesheets> { Timesheets.rows().read_only() }
+
+pub fn current_timesheets(party: Party) -> sql.Rows<Timesheets> {
+  timesheet_versions(party).where("is_current")
+}
+
+pub fn timesheets_to_submit(_: Manager) -> sql.Writable<Timesheets, sql.Everyone> {
+  Timesheets.rows()
+}

@@ -95,5 +95,46 @@ pub Migrations is db.Schema {
     ),
     db_rules.on_update("approval_is_never_edited", "approval", "false"),
     db_rules.on_delete("approval_is_never_removed", "approval", "false"),
+    db.step(
+      "create_timesheet",
+      """
+        create table timesheet (
+          id bigserial primary key,
+          employee text not null references employee,
+          date date not null,
+          department text not null references department,
+          workday jsonb not null,
+          started_at timestamptz,
+          ended_at timestamptz,
+          overtime_minutes bigint not null check (overtime_minutes >= 0),
+          overtime_began_at timestamptz,
+          time_off_minutes bigint not null check (time_off_minutes >= 0),
+          submitted_by bigint not null references account,
+          submitted_at timestamptz not null default now(),
+          is_current boolean not null default true,
+          check ((overtime_minutes = 0) = (overtime_began_at is null)),
+          check (overtime_minutes = 0 or time_off_minutes = 0));
+        create unique index one_timesheet_a_day on timesheet (employee, date) where is_current;
+        create index timesheet_by_employee on timesheet (employee, date, id);
+        create index timesheet_by_date on timesheet (date, id)
+        """,
+    ),
+    db_rules.on_insert(
+      "no_minute_on_two_timesheets",
+      "timesheet",
+      """
+        not exists (
+          select 1 from timesheet other
+          where other.employee = new.employee and other.is_current and other.date <> new.date
+            and other.date between new.date - 3 and new.date + 3
+            and other.started_at < new.ended_at and other.ended_at > new.started_at)
+        """,
+    ),
+    db_rules.on_update(
+      "timesheet_is_only_replaced",
+      "timesheet",
+      "old.is_current and not new.is_current",
+    ),
+    db_rules.on_delete("timesheet_is_never_removed", "timesheet", "false"),
   ]
 }

@@ -15,12 +15,14 @@ import ./database
 import ./decisions
 import ./plant
 import ./requests
+import ./timesheets
 
 fn add_routes(edit router: http.Router<Text>) {
   accounts.add_routes(edit router)
   plant.add_routes(edit router)
   requests.add_routes(edit router)
   decisions.add_routes(edit router)
+  timesheets.add_routes(edit router)
   router.health("/healthz", () => true)
 }
 

@@ -4,9 +4,11 @@ import json
 import keys { FakeKeys }
 import sql
 import tasks
+import time
 import server/db { Schema }
 import server/scenarios { Reply, TestClient, anonymous, as_user }
 import server/test_db
+import ./workday
 
 with scenarios
 
@@ -252,5 +254,93 @@ test "the database keeps a decision within the request, the council's, and final
     expect not database_refuses(
       "update request set status = 'decided', ended_by = 3, ended_at = now() where id = 2"
     )
+  })
+}
+
+// ## Timesheets
+
+// This hour of a winter's date at the plant.
+fn at(date: Str, hour: Int) -> Moment {
+  (time.parse("{date}T00:00:00+01:00") else panic("that's a date")) + 1h * hour
+}
+
+// An eight-hour shift from `hour`, with `extra` minutes of overtime, or of time off if it's
+// negative.
+fn Sides.work(
+  self,
+  employee: Str,
+  date: Str,
+  extra: Int,
+  department: Str = "paint",
+  hour: Int = 7,
+) -> Reply {
+  start = at(date, hour)
+  worked: List<workday.Period> = if extra == -480 {
+    []
+  } else {
+    [workday.Period { start, end: start + 8h + 1m * extra }]
+  }
+
+  body = json.object()
+    .text("department", department)
+    .put("scheduled", workday.Shift { start, minutes: 480 })
+    .put("worked", worked)
+    .int("time_off_minutes", max(-extra, 0))
+  @manager.put("/timesheets/{employee}/{date}", body.finish())
+}
+
+test "a correction replaces a timesheet, and the council sees both versions" {
+  with_server(() => {
+    sides = set_up_plant()
+    for extra in [90, 30] {
+      expect sides.work("ann", "2027-02-01", extra).status() == 204
+    }
+
+    expect sides.work("bo", "2027-02-02", 0, "press").status() == 204
+
+    listed = sides.council.get("/timesheets?employee=ann")
+    expect listed.int_at("items.size") == 2
+    expect listed.int_at("items.0.overtime_minutes") == 90
+    expect listed.json_at("items.0.is_current") == "false"
+    expect listed.int_at("items.1.overtime_minutes") == 30
+    expect listed.text_at("items.1.workday.worked.0.end") == "2027-02-01T14:30:00.000Z"
+    for filter in ["department=press", "from=2027-02-02", "to=2027-02-01&is_current=true"] {
+      expect sides.council.get("/timesheets?{filter}").int_at("items.size") == 1
+    }
+  })
+}
+
+test "a timesheet is a manager's, for known people and past time" {
+  with_server(() => {
+    sides = set_up_plant()
+    expect Sides { ..sides, manager: sides.council }.work("ann", "2027-02-01", 0).status() == 403
+    expect sides.work("nobody", "2027-02-01", 0).status() == 404
+    expect is_refused(sides.work("ann", "2027-02-01", 0, "foundry"), 400, "unknown_department")
+    expect is_refused(sides.work("ann", "2027-03-01", 0), 400, "in_the_future")
+    expect is_refused(sides.work("ann", "2027-02-01", 0, hour: 24), 400, "wrong_date")
+    expect sides.council.get("/timesheets").int_at("items.size") == 0
+  })
+}
+
+test "no minute is on two timesheets, even if they come at once" {
+  with_server(() => {
+    sides = set_up_plant()
+    replies = simulate(only: [], () => tasks.map_index(2, i => match i {
+      0 => sides.work("ann", "2027-02-01", 61, hour: 22)
+      else => sides.work("ann", "2027-02-02", 0)
+    }))
+
+    expect replies.count(reply => reply.status() == 204) == 1
+    expect replies.count(reply => is_refused(reply, 409, "overlap")) == 1
+    expect sides.work("ann", "2027-02-01", 60, hour: 22).status() == 204
+    expect sides.work("ann", "2027-02-02", 0).status() == 204
+    expect database_refuses("""
+      insert into timesheet (employee, date, department, workday, started_at, ended_at,
+        overtime_minutes, time_off_minutes, submitted_by)
+      select employee, date + 1, department, workday, started_at, ended_at, 0, 0, 2
+      from timesheet where date = '2027-02-02' and is_current
+      """)
+    expect database_refuses("update timesheet set department = 'press'")
+    expect database_refuses("delete from timesheet")
   })
 }

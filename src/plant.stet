@@ -46,6 +46,12 @@ fn put_employee(manager: Manager, edit tx: Tx, number: Code, named: Named) {
     """)
 }
 
+pub fn check_employee(party: Party, edit tx: Tx, number: Str) {
+  _ = error.found(
+    tx.one<Text>("select number from {access.employees(party)} where number = {number}")
+  )
+}
+
 fn list_employees(party: Party, paging: owned.Wanted<100>) -> Page<Employee> {
   db.page<Employee>(access.employees(party), "number", paging.page())
 }

@@ -6,10 +6,10 @@ import ./matching { Overtime }
 import ./values { Minutes, SomeMinutes, longest_day_minutes }
 
 // A stretch of work with no break in it.
-pub data Period { start: Moment, end: Moment }
+pub data Period is Json { start: Moment, end: Moment }
 
 // `minutes` leaves out the breaks.
-pub data Shift { start: Moment, minutes: SomeMinutes }
+pub data Shift is Json { start: Moment, minutes: SomeMinutes }
 
 pub type Periods = List<Period> where it.size <= 50
 

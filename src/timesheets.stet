@@ -1,0 +1,128 @@
+// Managers submit one timesheet for each person and date. A correction replaces it, and the earlier
+// versions are kept for both sides to see.
+import error
+import json { Json }
+import sql { Row }
+import time { Date }
+import server/db { Page, Tx }
+import server/http
+import server/owned
+import server/verbs { Verbs }
+import ./access { Manager, Party }
+import ./plant
+import ./values { Code, Day, Minutes }
+import ./workday { Fault, Periods, Shift, Workday }
+
+pub fn add_routes(edit router: http.Router<Text>) {
+  router.change("PUT /timesheets/:employee/:date", submit)
+  router.read("GET /timesheets", list_timesheets)
+}
+
+data Submitted is Json {
+  department: Code,
+  scheduled: Shift? = none,
+  worked: Periods,
+  time_off_minutes: Minutes = 0,
+}
+
+// The columns after `workday` are worked out from it, so that a report needn't read it.
+data NewVersion is Row {
+  employee: Text,
+  date: Date,
+  department: Text,
+  submitted_by: Int,
+  workday: json.AsText<Workday>,
+  started_at: Moment?,
+  ended_at: Moment?,
+  overtime_minutes: Int,
+  overtime_began_at: Moment?,
+  time_off_minutes: Int,
+}
+
+fn submit(manager: Manager, edit tx: Tx, employee: Code, date: Day, sheet: Submitted) {
+  plant.check_employee(manager.party, edit tx, employee)
+  plant.check_departments(manager.party, edit tx, [sheet.department])
+  Submitted { department, scheduled, worked, time_off_minutes } = sheet
+  day = Workday { scheduled, worked, time_off_minutes }
+  checked = workday.check(day, date, Clock.now()) catch fault { fail refusal(fault) }
+  overtime = checked.overtime()
+  new = NewVersion {
+    employee,
+    date,
+    department,
+    submitted_by: manager.party.account_id,
+    workday: json.AsText(day),
+    started_at: worked.first()?.start,
+    ended_at: worked.last()?.end,
+    overtime_minutes: overtime?.minutes else 0,
+    overtime_began_at: overtime?.began_at,
+    time_off_minutes,
+  }
+
+  check_no_overlap(manager.party, edit tx, new)
+  versions = access.timesheets_to_submit(manager)
+  tx.execute("""
+    update {versions} set is_current = false
+    where employee = {employee} and date = {date} and is_current
+    """)
+  tx.insert(versions, new)
+}
+
+fn refusal(fault: Fault) -> error.Error {
+  reason: error.Sentence = match fault {
+    :in_the_future => "A timesheet is for time that has passed."
+    :not_whole_minutes => "Give times in whole minutes."
+    :periods_out_of_order => "Each period has to end after it starts, and before the next starts."
+    :day_too_long => "A working day can't span more than 48 hours."
+    :wrong_date => "Work belongs to the date on which it began at the plant."
+    :time_off_not_free => "Time off has to be scheduled time that wasn't worked."
+  }
+
+  error.bad_request(reason, code: "{fault}")
+}
+
+// A rule of the database refuses this too, but can't name the other timesheet. A working day
+// reaches two dates ahead, or three when the clocks go forward.
+fn check_no_overlap(party: Party, edit tx: Tx, new: NewVersion) {
+  other = tx.one<Int>("""
+    select id from {access.current_timesheets(party)}
+    where employee = {new.employee} and date <> {new.date}
+      and date between {new.date}::date - 3 and {new.date}::date + 3
+      and started_at < {new.ended_at} and ended_at > {new.started_at}
+    limit 1
+    """)
+  if other is some(id) {
+    fail error.conflict("Timesheet {id} already has some of that time.", code: "overlap")
+  }
+}
+
+data Version is Json, Row {
+  id: Int,
+  employee: Text,
+  date: Date,
+  department: Text,
+  workday: json.AsText<Workday>,
+  overtime_minutes: Int,
+  overtime_began_at: Moment?,
+  submitted_by: Int,
+  submitted_at: Moment,
+  is_current: Bool,
+}
+
+data Filter is http.Query {
+  employee: Code? = none,
+  department: Code? = none,
+  from: Day? = none,
+  to: Day? = none,
+  is_current: Bool? = none,
+}
+
+fn list_timesheets(party: Party, filter: Filter, paging: owned.Wanted<100>) -> Page<Version> {
+  var rows = access.timesheet_versions(party)
+  if filter.employee is some(employee) { rows = rows.where("employee = {employee}") }
+  if filter.department is some(department) { rows = rows.where("department = {department}") }
+  if filter.from is some(from) { rows = rows.where("date >= {from}") }
+  if filter.to is some(to) { rows = rows.where("date <= {to}") }
+  if filter.is_current is some(is_current) { rows = rows.where("is_current = {is_current}") }
+  db.page<Version>(rows, "date, id", paging.page())
+}
