@@ -10,6 +10,7 @@ import server/http { SignedIn, Staff }
 import server/tables
 import server/verbs { NoDatabase }
 import ./approvals { Approval }
+import ./usage { Worked }
 
 // ## Callers
 
@@ -161,6 +162,13 @@ pub fn timesheet_versions(_: Party) -> sql.Rows<Timesheets> { Timesheets.rows().
 
 pub fn current_timesheets(party: Party) -> sql.Rows<Timesheets> {
   timesheet_versions(party).where("is_current")
+}
+
+pub fn overtime(party: Party) -> sql.Rows<Worked> {
+  """
+    select employee, department, date, overtime_minutes, overtime_began_at
+    from {current_timesheets(party)} where overtime_began_at is not null
+    """
 }
 
 pub fn timesheets_to_submit(_: Manager) -> sql.Writable<Timesheets, sql.Everyone> {

@@ -6,7 +6,7 @@ import sql
 import tasks
 import time
 import server/db { Schema }
-import server/scenarios { Reply, TestClient, anonymous, as_user }
+import server/scenarios { Reply, TestClient, anonymous, as_user, kill, start, wait }
 import server/test_db
 import ./workday
 
@@ -274,16 +274,16 @@ fn Sides.work(
   department: Str = "paint",
   hour: Int = 7,
 ) -> Reply {
-  start = at(date, hour)
+  begins = at(date, hour)
   worked: List<workday.Period> = if extra == -480 {
     []
   } else {
-    [workday.Period { start, end: start + 8h + 1m * extra }]
+    [workday.Period { start: begins, end: begins + 8h + 1m * extra }]
   }
 
   body = json.object()
     .text("department", department)
-    .put("scheduled", workday.Shift { start, minutes: 480 })
+    .put("scheduled", workday.Shift { start: begins, minutes: 480 })
     .put("worked", worked)
     .int("time_off_minutes", max(-extra, 0))
   @manager.put("/timesheets/{employee}/{date}", body.finish())
@@ -342,5 +342,73 @@ test "no minute is on two timesheets, even if they come at once" {
       """)
     expect database_refuses("update timesheet set department = 'press'")
     expect database_refuses("delete from timesheet")
+  })
+}
+
+// ## Matching
+
+// Time passes quickest while the server is off.
+fn skip_to(date: Str, hour: Int) {
+  kill()
+  wait(at(date, hour) - Clock.now())
+  start([])
+}
+
+// Asks for one line, and has it approved in full. Returns the request's id.
+fn Sides.agree(
+  self,
+  date: Str,
+  head_count: Int,
+  minutes_each: Int,
+  time_off: (Int, Str)? = none,
+) -> Int {
+  id = @ask([line(date, head_count, minutes_each)]).int_at("id")
+  expect @decide(id, [approval(1, head_count, minutes_each, time_off)]).status() == 204
+  id
+}
+
+fn Sides.approval_at(self, id: Int, path: Str) -> Text {
+  @council.get("/requests/{id}").json_at("lines.0.approval.{path}")
+}
+
+test "consent is late for those whose overtime had begun, even on the same day" {
+  with_server(() => {
+    sides = set_up_plant()
+    id = sides.agree("2027-03-01", 2, 60)
+    skip_to("2027-03-02", 9)
+    _ = sides.work("ann", "2027-03-01", 60)  // from 15:00
+    expect sides.approval_at(id, "is_late") == "false"
+
+    _ = sides.work("bo", "2027-03-01", 90, hour: 2)  // from 10:00, just before the consent
+    expect sides.approval_at(id, "is_late") == "true"
+    expect sides.approval_at(id, "used_by.0.is_late") == "false"
+    expect sides.approval_at(id, "used_by.1.is_late") == "true"
+    expect sides.approval_at(id, "used_by.1.minutes") == "60"
+  })
+}
+
+test "asking in advance doesn't make a late answer timely" {
+  with_server(() => {
+    sides = set_up_plant()
+    id = sides.ask([line("2027-03-02", 1, 60)]).int_at("id")
+    skip_to("2027-03-03", 0)
+    _ = sides.decide(id, [approval(1, 1, 60)])
+    expect sides.approval_at(id, "is_late") == "true"
+    _ = sides.work("ann", "2027-03-02", 60)
+    expect sides.approval_at(id, "used_by.0.is_late") == "true"
+  })
+}
+
+test "an approval is for its own department and date, and shares them with other requests" {
+  with_server(() => {
+    sides = set_up_plant()
+    (first, second) = (sides.agree("2027-02-01", 2, 60), sides.agree("2027-02-01", 2, 60))
+    _ = sides.work("ann", "2027-02-02", 60)
+    _ = sides.work("bo", "2027-02-01", 60, "press")
+    expect sides.approval_at(first, "used_by") == "[]"
+
+    _ = sides.work("ann", "2027-02-01", 70)
+    expect sides.approval_at(first, "used_by.0.minutes") == "60"
+    expect sides.approval_at(second, "used_by.0.minutes") == "10"
   })
 }

@@ -12,6 +12,7 @@ import server/verbs { Verbs }
 import ./access { Manager, Party }
 import ./approvals { Approval, TimeOffTerms }
 import ./plant
+import ./usage { Outcome, Use, Worked }
 import ./values { Code, Day, HeadCount, Remark, SomeMinutes, max_lines }
 
 pub fn add_routes(edit router: http.Router<Text>) {
@@ -107,7 +108,13 @@ pub fn lines_of(party: Party, edit tx: Tx, id: Int) -> List<Line> {
   tx.all<Line>("select * from {access.lines(party)} where request_id = {id} order by line")
 }
 
-data ApprovalView is Json { head_count: Int, minutes_each: Int, time_off: TimeOffTerms? }
+data ApprovalView is Json {
+  head_count: Int,
+  minutes_each: Int,
+  time_off: TimeOffTerms?,
+  is_late: Bool,
+  used_by: List<Use>,
+}
 
 // In a request that's decided, a line with no approval was refused.
 data LineView is Json {
@@ -123,9 +130,8 @@ data RequestView is Json { request: format.Flat<Request>, lines: List<LineView> 
 
 fn show_request(party: Party, edit tx: Tx, id: Int) -> RequestView {
   request = error.found(tx.find<Request>(access.requests(party), id))
-  approved =
-    tx.all<Approval>("select * from {access.approved_lines(party)} where request_id = {id}")
-  views = Map.of(approved, approval => (approval.line, view_of(approval)))
+  views =
+    Map.of(outcomes_of(party, edit tx, id), outcome => (outcome.approval.line, view_of(outcome)))
   lines = lines_of(party, edit tx, id).map(asked => {
     Line { line, department, date, head_count, minutes_each, .. } = asked
     LineView { line, department, date, head_count, minutes_each, approval: views.get(line) }
@@ -134,10 +140,26 @@ fn show_request(party: Party, edit tx: Tx, id: Int) -> RequestView {
   RequestView { request: format.Flat(request), lines }
 }
 
-fn view_of(approval: Approval) -> ApprovalView {
+// Other requests for the same departments and dates have a share in the overtime.
+fn outcomes_of(party: Party, edit tx: Tx, id: Int) -> List<Outcome> {
+  lines = access.lines(party).where("request_id = {id}")
+  approved = tx.all<Approval>("""
+    select * from {access.approved_lines(party)}
+    where (date, department) in (select date, department from {lines})
+    """)
+  worked = tx.all<Worked>("""
+    select * from {access.overtime(party)}
+    where (date, department) in (select date, department from {lines})
+    """)
+  usage.match_up(approved, worked).outcomes.filter(outcome => outcome.approval.request_id == id)
+}
+
+fn view_of(outcome: Outcome) -> ApprovalView {
   ApprovalView {
-    head_count: approval.head_count,
-    minutes_each: approval.minutes_each,
-    time_off: approval.time_off(),
+    head_count: outcome.approval.head_count,
+    minutes_each: outcome.approval.minutes_each,
+    time_off: outcome.approval.time_off(),
+    is_late: outcome.is_late(),
+    used_by: outcome.used_by,
   }
 }
