@@ -13,6 +13,7 @@ import ./access { Role }
 import ./accounts
 import ./database
 import ./decisions
+import ./months
 import ./plant
 import ./requests
 import ./timesheets
@@ -23,6 +24,7 @@ fn add_routes(edit router: http.Router<Text>) {
   requests.add_routes(edit router)
   decisions.add_routes(edit router)
   timesheets.add_routes(edit router)
+  months.add_routes(edit router)
   router.health("/healthz", () => true)
 }
 

@@ -412,3 +412,64 @@ test "an approval is for its own department and date, and shares them with other
     expect sides.approval_at(second, "used_by.0.minutes") == "10"
   })
 }
+
+// ## Reports
+
+fn Sides.total(self, month: Str, name: Str) -> Int {
+  @council.get("/months/{month}").int_at("report.total_minutes.{name}")
+}
+
+test "both sides see the same hours without consent, unused approvals and time off" {
+  with_server(() => {
+    sides = set_up_plant()
+    id = sides.ask([line("2027-03-02", 2, 120), line("2027-03-03", 2, 60)]).int_at("id")
+    expect sides.council.get("/months/2027-03").json_at("pending_requests") == "[{id}]"
+    _ = sides.decide(id, [approval(1, 1, 90, (100, "2027-03-31")), approval(2, 2, 60)])
+    skip_to("2027-03-10", 9)
+    _ = sides.work("ann", "2027-03-02", 120)
+    _ = sides.work("bo", "2027-03-02", 45)
+    _ = sides.work("bo", "2027-03-03", 20)
+    _ = sides.work("ann", "2027-03-05", -60)
+
+    shown = sides.council.get("/months/2027-03")
+    expect shown.body == sides.manager.get("/months/2027-03").body
+    expect shown.json_at("pending_requests") == "[]"
+    expect shown.int_at("report.total_minutes.with_consent_in_advance") == 110
+    expect shown.int_at("report.without_consent.0.minutes") == 30
+    expect shown.json_at("report.without_consent.1")
+      == `{"date":"2027-03-02","department":"paint","employee":"bo","minutes":45}`
+    expect shown.int_at("report.unused_approvals.size") == 1
+    expect shown.int_at("report.unused_approvals.0.unused_heads") == 1
+    expect shown.int_at("report.unused_approvals.0.unused_minutes") == 100
+    expect shown.int_at("report.time_off_owed.0.minutes") == 30
+
+    _ = sides.agree("2027-03-02", 2, 45)
+    expect sides.total("2027-03", "with_consent_in_advance") == 110
+    expect sides.total("2027-03", "with_late_consent") == 75
+    expect sides.total("2027-03", "without_consent") == 0
+    expect admin().get("/months/2027-03").status() == 403
+    expect sides.council.get("/months/2027-13").status() == 404
+  })
+}
+
+test "time off is followed from month to month, and through a correction" {
+  with_server(() => {
+    sides = set_up_plant()
+    _ = sides.agree("2026-11-30", 1, 120, (150, "2027-01-31"))
+    _ = sides.work("ann", "2026-11-30", 120)
+    _ = sides.work("ann", "2027-02-01", -100)
+    _ = sides.work("bo", "2027-02-02", -480)
+    expect sides.total("2026-12", "time_off_owed") == 180
+    expect sides.total("2026-12", "time_off_overdue") == 0
+    expect sides.total("2027-01", "time_off_overdue") == 180
+    expect sides.council.get("/time-off").int_at("owed.0.minutes") == 80
+    expect sides.council.get("/time-off?employee=ann").int_at("owed.size") == 1
+    expect sides.council.get("/time-off?employee=bo").int_at("owed.size") == 0
+    expect sides.council.get("/time-off?employee=nobody").status() == 404
+
+    _ = sides.work("ann", "2026-11-30", 60)
+    expect sides.council.get("/time-off").int_at("owed.size") == 0
+    february = sides.council.get("/months/2027-02")
+    expect february.int_at("report.time_off_taken.0.unmatched_minutes") == 10
+  })
+}

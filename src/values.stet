@@ -1,5 +1,5 @@
 // The small values that the API takes, with their limits.
-import time { Date }
+import time { Date, YearMonth }
 
 pub type Name = Text where 1 <= it.char_count() <= 200
 pub type Remark = Text where 1 <= it.char_count() <= 2_000
@@ -9,6 +9,7 @@ pub const max_lines = 1_000
 
 // A date at the plant. The range turns away a mistyped year, such as 0027.
 pub type Day = Date where 2000 <= it.year <= 2199, "must be in the years 2000 to 2199"
+pub type Month = YearMonth where 2000 <= it.year <= 2199, "must be in the years 2000 to 2199"
 
 // A department's code or an employee's personnel number.
 pub type Code = Text where is_code(it), "must be 1 to 40 letters, digits, dashes or underscores"
