@@ -174,3 +174,25 @@ pub fn overtime(party: Party) -> sql.Rows<Worked> {
 pub fn timesheets_to_submit(_: Manager) -> sql.Writable<Timesheets, sql.Everyone> {
   Timesheets.rows()
 }
+
+pub type Signatures {}
+Signatures is tables.Shared { name = "signature" }
+
+pub fn signatures(_: Party) -> sql.Rows<Signatures> { Signatures.rows().read_only() }
+
+pub fn signatures_to_give(party: Party) -> sql.Writable<Signatures, sql.Everyone> {
+  Signatures.rows().restrict_to("side = {party.side} and signed_by = {party.account_id}")
+}
+
+// Either side may be the second to sign, and so write these two.
+pub type Closings {}
+Closings is tables.Shared { name = "closing" }
+
+pub fn closings(_: Party) -> sql.Writable<Closings, sql.Everyone> { Closings.rows() }
+
+pub type CarriedTimeOff {}
+CarriedTimeOff is tables.Shared { name = "carried_time_off" }
+
+pub fn carried_time_off(_: Party) -> sql.Writable<CarriedTimeOff, sql.Everyone> {
+  CarriedTimeOff.rows()
+}

@@ -1,4 +1,5 @@
-// Reads what a month's report is made from.
+// Reads what a month's report is made from, and says which dates are closed.
+import error
 import time { Date, YearMonth }
 import server/db { Tx }
 import ./access { Party }
@@ -7,9 +8,24 @@ import ./report { DayOff, Facts, Report }
 import ./time_off { Debt }
 import ./usage { Worked }
 
-// Earlier months can still change, so what they leave owed is worked out again each time.
+pub fn is_closed(party: Party, edit tx: Tx, date: Date) -> Bool {
+  tx.one<Date>("select last_day from {access.closings(party)} where last_day >= {date} limit 1")
+    is not none
+}
+
+pub fn check_open(party: Party, edit tx: Tx, date: Date) {
+  if is_closed(party, edit tx, date) {
+    fail error.conflict("That month is closed.", code: "month_closed")
+  }
+}
+
+// It starts from what the last closing left owed. The months since then can still change, so what
+// they leave is worked out again each time.
 pub fn current_report(party: Party, edit tx: Tx, month: YearMonth, today: Date) -> Report {
-  var carried = List<Debt>()
+  var carried = tx.all<Debt>("""
+    select * from {access.carried_time_off(party)}
+    where last_day = {last_closing_before(party, edit tx, month)}
+    """)
   for earlier in open_months_before(party, edit tx, month) {
     carried =
       report.of_month(earlier, facts_of(party, edit tx, earlier, carried), today).carried_out()
@@ -20,17 +36,28 @@ pub fn current_report(party: Party, edit tx: Tx, month: YearMonth, today: Date) 
 
 // In order, and only those that have a timesheet, or a request that wasn't withdrawn.
 pub fn open_months_before(party: Party, edit tx: Tx, month: YearMonth) -> List<YearMonth> {
+  closed_through = last_closing_before(party, edit tx, month)
   first_days = tx.all<Date>("""
     select distinct date_trunc('month', date)::date as first_day
     from (
-      select date from {access.current_timesheets(party)} where date < {month.first_day()}
+      select date from {access.current_timesheets(party)}
+      where date > {closed_through} and date < {month.first_day()}
       union
       select date from {access.lines(party)} join {access.requests(party)} on request.id = request_id
-      where status <> 'withdrawn' and date < {month.first_day()}
+      where status <> 'withdrawn' and date > {closed_through} and date < {month.first_day()}
     ) dates
     order by first_day
     """)
   first_days.map(first_day => first_day.year_month())
+}
+
+// If there's none, this is a date before any that the API takes.
+fn last_closing_before(party: Party, edit tx: Tx, month: YearMonth) -> Date {
+  tx.one<Date>("""
+    select last_day from {access.closings(party)} where last_day < {month.first_day()}
+    order by last_day desc limit 1
+    """)
+    else Date { year: 1999, month: 12, day: 31 }
 }
 
 // The ids of the requests that ask for a date in the month, and have no answer yet.

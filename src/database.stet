@@ -136,5 +136,64 @@ pub Migrations is db.Schema {
       "old.is_current and not new.is_current",
     ),
     db_rules.on_delete("timesheet_is_never_removed", "timesheet", "false"),
+    // A month goes by its last day. Closing one closes every date up to then.
+    db.step(
+      "create_closing",
+      """
+        create table signature (
+          last_day date not null,
+          fingerprint text not null,
+          side text not null check (side in ('manager', 'council')),
+          signed_by bigint not null references account,
+          signed_at timestamptz not null default now(),
+          primary key (last_day, fingerprint, side));
+        create table closing (
+          last_day date primary key,
+          fingerprint text not null,
+          report json not null);
+        create table carried_time_off (
+          last_day date not null references closing,
+          employee text not null references employee,
+          request_id bigint not null,
+          line bigint not null,
+          worked_on date not null,
+          due_on date not null,
+          minutes bigint not null check (minutes > 0),
+          primary key (last_day, employee, request_id, line),
+          foreign key (request_id, line) references approval)
+        """,
+    ),
+    db_rules.on_insert(
+      "both_sides_close",
+      "closing",
+      """
+        2 = (
+          select count(*) from signature
+          where signature.last_day = new.last_day and signature.fingerprint = new.fingerprint)
+        """,
+    ),
+    db_rules.on_insert(
+      "closing_carries_what_is_owed",
+      "closing",
+      """
+        (new.report -> 'total_minutes' ->> 'time_off_owed')::bigint = (
+          select coalesce(sum(minutes), 0) from carried_time_off carried
+          where carried.last_day = new.last_day)
+        """,
+    ),
+    db_rules.on_insert(
+      "no_timesheet_in_closed_month",
+      "timesheet",
+      "not exists (select 1 from closing where last_day >= new.date)",
+    ),
+    db_rules.on_insert(
+      "no_request_in_closed_month",
+      "request_line",
+      "not exists (select 1 from closing where last_day >= new.date)",
+    ),
+    db_rules.on_update("closing_is_never_edited", "closing", "false"),
+    db_rules.on_delete("closing_is_never_removed", "closing", "false"),
+    db_rules.on_update("carried_is_never_edited", "carried_time_off", "false"),
+    db_rules.on_delete("carried_is_never_removed", "carried_time_off", "false"),
   ]
 }

@@ -11,6 +11,7 @@ import server/row
 import server/verbs { Verbs }
 import ./access { Manager, Party }
 import ./approvals { Approval, TimeOffTerms }
+import ./books
 import ./plant
 import ./usage { Outcome, Use, Worked }
 import ./values { Code, Day, HeadCount, Remark, SomeMinutes, max_lines }
@@ -52,6 +53,8 @@ pub data Line is Row {
 // A date may be in the past, which is how a manager asks for consent afterward.
 fn ask(manager: Manager, edit tx: Tx, new: NewRequest) -> Created<Added> {
   plant.check_departments(manager.party, edit tx, new.lines.map(line => line.department))
+  earliest = new.lines.map(line => line.date).min() else panic("a request has a line")
+  books.check_open(manager.party, edit tx, earliest)
   added = row.required(tx.execute_one<Added>("""
     insert into {access.requests_to_make(manager)} (reason, asked_by)
     values ({new.reason}, {manager.party.account_id}) returning *

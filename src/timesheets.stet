@@ -9,6 +9,7 @@ import server/http
 import server/owned
 import server/verbs { Verbs }
 import ./access { Manager, Party }
+import ./books
 import ./plant
 import ./values { Code, Day, Minutes }
 import ./workday { Fault, Periods, Shift, Workday }
@@ -42,6 +43,7 @@ data NewVersion is Row {
 fn submit(manager: Manager, edit tx: Tx, employee: Code, date: Day, sheet: Submitted) {
   plant.check_employee(manager.party, edit tx, employee)
   plant.check_departments(manager.party, edit tx, [sheet.department])
+  books.check_open(manager.party, edit tx, date)
   Submitted { department, scheduled, worked, time_off_minutes } = sheet
   day = Workday { scheduled, worked, time_off_minutes }
   checked = workday.check(day, date, Clock.now()) catch fault { fail refusal(fault) }
