@@ -8,6 +8,7 @@ import time
 import server/db { Schema }
 import server/scenarios { Reply, TestClient, anonymous, as_user, kill, start, wait }
 import server/test_db
+import ./model { Agreed, Answer, DayIndex, Hours, Length, Model, Person, Sheet, Shop, Terms }
 import ./workday
 
 with scenarios
@@ -622,4 +623,112 @@ test "the database keeps a closed month as it is" {
       """)
     expect database_refuses("insert into closing select '2027-02-28', 'f', report from closing")
   })
+}
+
+// ## Against a plain model
+
+type Action =
+  | agree_late(Terms)
+  | overtime(Person, DayIndex, Length)
+  | overtime_elsewhere(Person, DayIndex, Length)
+  | time_off(Person, DayIndex, Length)
+  | close_next_month
+
+type Agreements = List<Terms> where it.size <= 6
+type Actions = List<Action> where it.size <= 14
+
+fn Sides.agree_to(self, terms: Terms) {
+  rest = if terms.rest is :no_rest { none } else { some((terms.rest.percent, terms.rest.due_on)) }
+  _ = @agree(model.days[terms.day], terms.heads, terms.minutes, rest)
+  wait(1s)
+}
+
+// The server's report, in the model's terms.
+fn Sides.answer(self, month: Str) -> Answer {
+  shown = json.parse(@council.get("/months/{month}").json_at("report"))
+  var hours = Map.of(Person.all, person => (person, Hours {}))
+  var owed = Map.of(Person.all, person => (person, List<Text>()))
+  for row in shown.at("with_consent").items() {
+    edit own = hours[person_in(row)]
+    minutes = row.at("minutes").int()
+    if row.at("is_late").bool() { own.late += minutes } else { own.in_advance += minutes }
+  }
+
+  for row in shown.at("without_consent").items() {
+    hours[person_in(row)].without_consent += row.at("minutes").int()
+  }
+
+  for row in shown.at("time_off_owed").items() {
+    for _ in 0..row.at("minutes").int() { owed[person_in(row)].push(row.at("due_on").text()) }
+  }
+
+  Answer { hours, unused: shown.at("total_minutes").at("unused_approvals").int(), owed }
+}
+
+fn person_in(row: json.Node) -> Person {
+  Person.from_name(row.at("employee").text()) else panic("that's one of the three")
+}
+
+fn compare_with_model(in_advance: [Terms], actions: [Action]) {
+  with_server(() => {
+    sides = set_up_plant()
+    _ = sides.manager.put("/employees/cem", `{"name":"Cem"}`)
+    var plain = Model {}, months_closed = 0
+    for terms in in_advance {
+      sides.agree_to(terms)
+      plain.agreed.push(Agreed { terms, is_late: false })
+    }
+
+    skip_to("2027-05-03", 9)
+    for action in actions {
+      match action {
+        :agree_late(terms) => if terms.day < 2 * months_closed {
+          expect sides.ask([line(model.days[terms.day], 1, 1)]).status() == 409
+        } else {
+          sides.agree_to(terms)
+          plain.agreed.push(Agreed { terms, is_late: true })
+        }
+        :overtime(person, day, minutes)
+            | :overtime_elsewhere(person, day, minutes)
+            | :time_off(person, day, minutes) => {
+          shop: Shop = if action is :overtime_elsewhere(_, _, _) { :press } else { :paint }
+          extra = if action is :time_off(_, _, _) { -minutes } else { minutes }
+          status = sides.work(person.name, model.days[day], extra, shop.name).status()
+          expect status == if day < 2 * months_closed { 409 } else { 204 }
+          if status == 204 { plain.sheets[(person, day)] = Sheet { shop, extra } }
+        }
+        :close_next_month => if months_closed < 2 {
+          expect sides.close("2027-0{3 + months_closed}").text_at("status") == "closed"
+          months_closed += 1
+        }
+      }
+
+      expect sides.answer("2027-03") == plain.answer(0, 1)
+      expect sides.answer("2027-04") == plain.answer(2, 3)
+      expect sides.answer("2027-05") == plain.answer(4, 3)
+    }
+  })
+}
+
+test "the server agrees with the model" (in_advance: Agreements, actions: Actions) {
+  set_time_limit(120s)
+  compare_with_model(in_advance, actions)
+}
+
+test "the server agrees with the model when every kind of step meets on the same days" {
+  in_advance = [
+    Terms { day: 1, heads: 1, minutes: 30, rest: :longer_later },
+    Terms { day: 1, heads: 2, minutes: 45, rest: :soon },
+  ]
+  compare_with_model(in_advance, [
+    :overtime(:cem, 1, 90),
+    :overtime(:bo, 1, 50),
+    :overtime(:ann, 1, 50),
+    :time_off(:cem, 2, 50),
+    :agree_late(Terms { day: 1, heads: 2, minutes: 41, rest: :longer_later }),
+    :close_next_month,
+    :overtime_elsewhere(:ann, 1, 10),
+    :time_off(:bo, 3, 20),
+    :close_next_month,
+  ])
 }
