@@ -5,7 +5,9 @@ import keys { FakeKeys }
 import sql
 import tasks
 import time
+import server/access_test { Customer }
 import server/db { Schema }
+import server/request_search
 import server/scenarios { Reply, TestClient, anonymous, as_user, kill, start, wait }
 import server/test_db
 import ./model { Agreed, Answer, DayIndex, Hours, Length, Model, Person, Sheet, Shop, Terms }
@@ -731,4 +733,54 @@ test "the server agrees with the model when every kind of step meets on the same
     :time_off(:bo, 3, 20),
     :close_next_month,
   ])
+}
+
+// ## Every route
+
+// There's one plant, which all of its accounts share, so what's kept apart here is the roles.
+fn set_up_customer(name: Str) -> Customer {
+  (manager, council) = (add_account("{name} M", "manager"), add_account("{name} C", "council"))
+  sides = Sides { manager, council }
+  for path in ["departments/paint", "departments/press", "employees/{name}", "employees/{name}2"] {
+    _ = manager.put("/{path}", json.object().text("name", name).finish())
+  }
+
+  _ = sides.agree("2027-02-01", 2, 60, (100, "2027-03-31"))
+  _ = sides.work(name, "2027-02-01", 90)
+  _ = sides.work(name, "2027-02-02", -30)
+  withdrawn = sides.ask([line("2027-03-02", 1, 60)]).int_at("id")
+  _ = manager.post("/requests/{withdrawn}/withdrawal", "")
+  _ = sides.ask([line("2027-03-02", 1, 60)])
+  _ = sign(manager, "2027-01", sides.fingerprint("2027-01"))
+  _ = sign(council, "2026-12", sides.fingerprint("2026-12"))
+  for path in ["/departments", "/employees"] {
+    _ = council.get("{path}?after={council.get("{path}?limit=1").text_at("next")}")
+  }
+
+  Customer {
+    people: [manager, council],
+    staff: [admin()],
+    staff_only: ["POST /accounts", "/accounts/:id/token"],
+    never_changes: [
+      ([manager], "select * from approval"),
+      ([manager], "select * from request where status = 'decided'"),
+      ([manager], "select * from signature where side = 'council'"),
+      ([council], "select * from timesheet"),
+      ([council], "select * from request_line"),
+      ([council], "select * from signature where side = 'manager'"),
+    ],
+    refused: [(admin(), "/* except /accounts/* /healthz")],
+  }
+}
+
+test "on every route, each side keeps to its own part" {
+  set_time_limit(5m)
+  access_test.run(with_server, set_up_customer, [:shared("/*")], read_rows: test_db.rows)
+}
+
+test "no request makes the server panic or break a rule of the database" (
+  seed: request_search.Seed,
+) {
+  set_time_limit(5m)
+  request_search.run(with_server, seed, set_up_customer)
 }
