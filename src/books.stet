@@ -2,11 +2,16 @@
 import error
 import time { Date, YearMonth }
 import server/db { Tx }
+import server/http
 import ./access { Party }
 import ./approvals { Approval }
 import ./report { DayOff, Facts, Report }
 import ./time_off { Debt }
 import ./usage { Worked }
+
+// For a route that goes through a whole plant's overtime. With the default memory, a month of
+// 75,000 timesheets with overtime couldn't be closed.
+pub const whole_plant_limits = http.Options { cpu: 10s, memory: 1 << 30 }
 
 pub fn is_closed(party: Party, edit tx: Tx, date: Date) -> Bool {
   tx.one<Date>("select last_day from {access.closings(party)} where last_day >= {date} limit 1")

@@ -18,8 +18,7 @@ import ./time_off { Debt }
 import ./values { Code, Month }
 
 pub fn add_routes(edit router: http.Router<Text>) {
-  // Each of these goes through a whole plant's overtime.
-  router.with(http.Options { cpu: 10s }, group => {
+  router.with(books.whole_plant_limits, group => {
     group.query("GET /months/:month", show_month)
     group.query("GET /time-off", show_time_off)
     group.change("POST /months/:month/signatures", sign)

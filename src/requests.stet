@@ -19,7 +19,7 @@ import ./values { Code, Day, HeadCount, Remark, SomeMinutes, max_lines }
 pub fn add_routes(edit router: http.Router<Text>) {
   router.change("POST /requests", ask)
   router.read("GET /requests", list_requests)
-  router.query("GET /requests/:id", show_request)
+  router.with(books.whole_plant_limits, group => group.query("GET /requests/:id", show_request))
   router.change("POST /requests/:id/withdrawal", withdraw)
 }
 

@@ -1,0 +1,121 @@
+#!/usr/bin/env python3
+"""Runs a busy month through two copies of the built server, from the largest request to closing.
+
+EMPLOYEES and DAYS make the plant larger, for timing it by hand.
+"""
+import http.client
+import json
+import os
+import subprocess
+import threading
+import time
+from concurrent.futures import ThreadPoolExecutor
+
+EMPLOYEES = int(os.environ.get("EMPLOYEES", 400))
+DAYS = int(os.environ.get("DAYS", 10))
+DEPARTMENTS = 20
+PORTS = [int(os.environ["PORT"]) + copy for copy in range(2)]
+ADMIN = "the admin's token for this script"
+local = threading.local()
+
+
+def call(token, method, path, body=None, copy=0):
+    if not hasattr(local, "connections"):
+        local.connections = [http.client.HTTPConnection("127.0.0.1", port, timeout=60) for port in PORTS]
+    connection = local.connections[copy]
+    headers = {"authorization": f"Bearer {token}", "content-type": "application/json"}
+    connection.request(method, path, None if body is None else json.dumps(body), headers)
+    reply = connection.getresponse()
+    text = reply.read()
+    assert reply.status < 300, (method, path, reply.status, text)
+    return json.loads(text) if text else None
+
+
+def timed(label, action):
+    began = time.monotonic()
+    result = action()
+    print(f"{label}: {time.monotonic() - began:.2f} s", flush=True)
+    return result
+
+
+def wait_for(port):
+    for _ in range(600):
+        try:
+            connection = http.client.HTTPConnection("127.0.0.1", port, timeout=5)
+            connection.request("GET", "/healthz")
+            if connection.getresponse().status == 200:
+                return
+        except OSError:
+            pass
+        time.sleep(0.1)
+    raise SystemExit("the server didn't start")
+
+
+def add_account(role):
+    account = call(ADMIN, "POST", "/accounts", {"name": role, "role": role})
+    return call(ADMIN, "POST", f"/accounts/{account['id']}/token")["token"]
+
+
+def run():
+    manager, council = add_account("manager"), add_account("council")
+    for department in range(DEPARTMENTS):
+        call(manager, "PUT", f"/departments/d{department}", {"name": "A department"})
+    for employee in range(EMPLOYEES):
+        call(manager, "PUT", f"/employees/{employee}", {"name": "An employee"})
+
+    # The most lines that a request takes, as 30-minute places for everyone. They go round the
+    # month's 25 first dates twice, so each person has 60 of their 90 minutes covered.
+    lines = [
+        {"department": f"d{n % DEPARTMENTS}", "date": f"2025-01-{n // DEPARTMENTS % 25 + 1:02}",
+         "head_count": 100_000, "minutes_each": 2880}
+        for n in range(1000)
+    ]
+    request = timed("ask", lambda: call(manager, "POST", "/requests", {"reason": "ü" * 2000, "lines": lines}))
+    approved = [
+        {"line": n + 1, "head_count": 100_000, "minutes_each": 30,
+         "time_off": {"percent": 150, "due_on": "2025-03-31"}}
+        for n in range(1000)
+    ]
+    timed("decide", lambda: call(council, "POST", f"/requests/{request['id']}/decision", {"approved": approved}))
+
+    def submit(job):
+        employee, day = job % EMPLOYEES, job // EMPLOYEES + 1
+        start, end = f"2025-01-{day:02}T07:00:00+01:00", f"2025-01-{day:02}T16:30:00+01:00"
+        sheet = {"department": f"d{employee % DEPARTMENTS}", "scheduled": {"start": start, "minutes": 480},
+                 "worked": [{"start": start, "end": end}]}
+        call(manager, "PUT", f"/timesheets/{employee}/2025-01-{day:02}", sheet, copy=job % 2)
+
+    sheets = EMPLOYEES * DAYS
+    with ThreadPoolExecutor(8) as pool:
+        timed(f"{sheets} timesheets", lambda: list(pool.map(submit, range(sheets))))
+
+    shown = timed("show the request", lambda: call(council, "GET", f"/requests/{request['id']}"))
+    assert sum(len(line["approval"]["used_by"]) for line in shown["lines"]) == 2 * sheets
+
+    month = timed("report", lambda: call(council, "GET", "/months/2025-01"))
+    totals = month["report"]["total_minutes"]
+    assert totals["with_late_consent"] == 60 * sheets and totals["without_consent"] == 30 * sheets, totals
+
+    signing = {"fingerprint": month["fingerprint"]}
+    timed("sign", lambda: call(manager, "POST", "/months/2025-01/signatures", signing))
+    signed = timed("close", lambda: call(council, "POST", "/months/2025-01/signatures", signing, copy=1))
+    assert signed == {"status": "closed"}
+    assert timed("closed report", lambda: call(manager, "GET", "/months/2025-01"))["report"] == month["report"]
+
+    owed = timed("time off", lambda: call(council, "GET", "/time-off"))["owed"]
+    assert sum(row["minutes"] for row in owed) == 90 * sheets
+
+
+servers = [
+    subprocess.Popen([os.environ["PROGRAM"]], env={**os.environ, "PORT": str(port), "ADMIN_TOKEN": ADMIN})
+    for port in PORTS
+]
+try:
+    for port in PORTS:
+        wait_for(port)
+    run()
+finally:
+    for server in servers:
+        server.terminate()
+    for server in servers:
+        server.wait()
