@@ -75,6 +75,7 @@ pub fn Balance.add(edit self, take debt: Debt) {
 pub fn Balance.take_off(edit self, taken_on: Date, taken: Minutes) -> List<Settlement> {
   claim @owed() + result.sum(settlement => settlement.minutes) == (old self).owed()
   claim result.sum(settlement => settlement.minutes) <= taken
+  claim every settlement in result { settlement.promise.worked_on < taken_on }
 
   @debts.sort_by(debt => debt.promise.turn())
   settled = settle(edit @debts, taken_on, taken)
