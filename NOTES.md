@@ -4,11 +4,11 @@
 The spec is a brief, so these are decisions that the owner may want to reverse.
 
 - **What are a line's "hours"?** An amount for each person on one date, and not a window on the clock or a pool. Three heads for two hours lets three people work up to two hours each. One person can't use another's share.
-- **What is overtime?** The minutes worked in a day beyond those scheduled for it. They are taken to be the day's last minutes, which fixes when the overtime began.
+- **What is overtime?** The minutes worked in a day beyond those scheduled for it. It begins on arrival for someone who starts before their shift, and otherwise once the scheduled minutes have been worked.
 - **What if consent comes while overtime is under way?** All of that person's minutes under it are late.
 - **Who gets an approval when too many people worked?** Requests name no people, so a fixed rule picks them (below). It doesn't try every combination. If people can only be covered by adding several approvals together, it may show minutes as without consent that another split would cover.
 - **Does overtime without consent earn time off?** No. Only a condition of the council's does. The council can attach one to a late consent.
-- **Can a closed month be corrected?** No. It takes no more timesheets, requests or consent, and can't be reopened.
+- **Can a closed month be corrected?** No. It takes no more timesheets, requests or consent, and can't be reopened. Nor can a signature be taken back, even by revoking its account's token.
 - **Who holds the admin's token?** It can make an account for either side, so it should be someone whom both trust.
 
 ## Rules that must always hold
@@ -22,3 +22,13 @@ The spec is a brief, so these are decisions that the owner may want to reverse.
 ## Other rules
 - Consent given in advance is matched first, the longest approval first, and then the earliest decided. Late consent is matched to what's left, in the order in which it was given.
 - An approval's places go to those with the most overtime still uncovered. Ties go by personnel number, compared as text.
+- Lateness goes by when the council's decision reached the service. An approval as a whole is late if it was late for anyone who used it, or if nobody did and it came after its date.
+- A request may be for a past date in an open month. It can't be edited, and any manager may withdraw it while it's pending. Any council account decides for the council.
+- Dates are those in Europe/Berlin. A working day belongs to the date on which its work began, even past midnight, and work that resumes on a later date after 11 hours' rest is a new day. It has one department, and spans at most 48 hours.
+- A timesheet is for time that has passed, in whole minutes. A mistaken one is voided by a correction with nothing worked. Overtime that breaks the law's limits is recorded like any other.
+- Time off is scheduled time that wasn't worked, and is marked on that day's timesheet. It settles what's due first, and then the oldest overtime. Any more than was owed is shown as unmatched, and isn't set against later overtime.
+- Time off has to be due after its line's date. It's overdue from the day after it's due, and stays owed. A past month's report shows it as it stood at that month's end.
+- A month can be signed once it's over, no request for it is pending, and each earlier month that has a timesheet, or a request that wasn't withdrawn, is closed. Earlier months that have neither close with it.
+- A signature only counts while the report is the one that was signed.
+- Both sides see everything. The admin sees only the accounts.
+- A request has at most 1,000 lines, a line at most 100,000 heads, and time off is 1 to 1,000 percent. Dates are in the years 2000 to 2199.
