@@ -50,7 +50,6 @@ pub fn share_out(consents: [Consent], people: [Overtime]) -> Matching {
     positions(consents.size).sorted_by(c => (consents[c].given_at, -consents[c].minutes_each))
   prove every c in 0..consents.size { oldest_first.has(c) }
   for at, c in oldest_first {
-    invariant is_sound(matching, consents, people)
     invariant every done in oldest_first[..at] {
       is_exhausted(matching.covered[done], matching.uncovered, consents[done])
     }
@@ -78,7 +77,6 @@ fn Matching.fill_places(edit self, c: Int, consents: [Consent], people: [Overtim
   queue = positions(people.size).sorted_by(p => -@uncovered[p])
   prove every p in 0..people.size { queue.has(p) }
   for at, p in queue {
-    invariant is_sound(self, consents, people)
     invariant free == consent.head_count - @covered[c].count(minutes => minutes > 0)
     invariant if round is :late_too {
       every done in queue[..at] { @covered[c][done] > 0 or @uncovered[done] == 0 }

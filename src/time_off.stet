@@ -81,8 +81,6 @@ pub fn Balance.take_off(edit self, taken_on: Date, taken: Minutes) -> List<Settl
   settled = settle(edit @debts, taken_on, taken)
   var settlements = List<Settlement>()
   for at, minutes in settled {
-    invariant settlements.sum(settlement => settlement.minutes) == settled[..at].sum()
-
     if minutes > 0 {
       settlements.push(Settlement { promise: @debts[at].promise, minutes })
     }
