@@ -477,6 +477,35 @@ test "time off is followed from month to month, and through a correction" {
   })
 }
 
+// Marks time off in an eight-hour shift, on a timesheet of Ann's that has no work.
+fn Sides.take_off(self, date: Str, shift_start: Moment, minutes: Int) -> Reply {
+  body = json.object()
+    .text("department", "paint")
+    .put("scheduled", workday.Shift { start: shift_start, minutes: 480 })
+    .put("worked", List<workday.Period>())
+    .int("time_off_minutes", minutes)
+  @manager.put("/timesheets/ann/{date}", body.finish())
+}
+
+test "a shift can't be taken off twice, after it was worked, or before it has passed" {
+  with_server(() => {
+    sides = set_up_plant()
+    _ = sides.agree("2027-02-01", 1, 480, (200, "2027-03-31"))
+    _ = sides.work("ann", "2027-02-01", 480)
+    expect sides.take_off("2027-02-08", at("2027-02-08", 6), 480).status() == 204
+    expect is_refused(sides.take_off("2027-02-09", at("2027-02-08", 6), 480), 400, "wrong_date")
+
+    _ = sides.work("ann", "2027-02-10", 120, hour: 6)
+    expect is_refused(sides.take_off("2027-02-11", at("2027-02-10", 6), 120), 400, "wrong_date")
+
+    for start in [at("2027-03-01", 6), at("2027-03-02", 22)] {
+      expect is_refused(sides.take_off("2027-03-01", start, 120), 400, "in_the_future")
+    }
+
+    expect sides.total("2027-03", "time_off_owed") == 480
+  })
+}
+
 // ## Closing
 
 fn Sides.fingerprint(self, month: Str) -> Text {

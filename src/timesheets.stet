@@ -76,7 +76,8 @@ fn refusal(fault: Fault) -> error.Error {
     :not_whole_minutes => "Give times in whole minutes."
     :periods_out_of_order => "Each period has to end after it starts, and before the next starts."
     :day_too_long => "A working day can't span more than 48 hours."
-    :wrong_date => "Work belongs to the date on which it began at the plant."
+    :wrong_date =>
+      "A day belongs to the date on which its work began, or its shift if there was none."
     :time_off_not_free => "Time off has to be scheduled time that wasn't worked."
   }
 

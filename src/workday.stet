@@ -58,12 +58,20 @@ pub fn check(take day: Workday, date: Date, now: Moment) -> Checked fails Fault 
     if begins_a_day and calendar.date_at(period.start) != date { fail Fault.wrong_date }
   }
 
-  if day.time_off_minutes > 0
-      and day.worked_minutes() + day.time_off_minutes > day.scheduled_minutes() {
-    fail Fault.time_off_not_free
-  }
-
+  if day.time_off_minutes > 0 { check_time_off(day, date, now) }
   Checked { day }
+}
+
+fn check_time_off(day: Workday, date: Date, now: Moment) fails Fault {
+  shift = day.scheduled else fail Fault.time_off_not_free
+  if day.worked_minutes() + day.time_off_minutes > shift.minutes { fail Fault.time_off_not_free }
+  if shift.period().end > now { fail Fault.in_the_future }
+
+  // Time off settles the overtime of earlier dates, so it can't be moved to a date of one's choice.
+  if calendar.date_at(shift.start) != date
+      and not day.worked.any(period => period.overlaps(shift.period())) {
+    fail Fault.wrong_date
+  }
 }
 
 pub fn Checked.overtime(self) -> Overtime? {
@@ -86,6 +94,10 @@ fn Workday.start_of_overtime(self) -> Moment {
   panic("more was worked than scheduled")
 }
 
+// A shift's breaks aren't known, so this is the least that it lasts.
+fn Shift.period(self) -> Period { Period { start: @start, end: @start + 1m * @minutes } }
+
+fn Period.overlaps(self, other: Period) -> Bool { @start < other.end and other.start < @end }
 fn Workday.scheduled_minutes(self) -> Int { @scheduled?.minutes else 0 }
 fn Workday.worked_minutes(self) -> Int { @worked.sum(period => period.minutes()) }
 fn Period.minutes(self) -> Int { (@end - @start).seconds() / 60 }

@@ -8,9 +8,11 @@ fn date(text: Str) -> Date { Date.parse(text) else panic("that's a date") }
 // On 2027-02-01, at the plant. An hour from 24 on is in the days after.
 fn at(hour: Int) -> Moment { moment("2027-02-01T00:00:00+01:00") + 1h * hour }
 
+fn shift_at(hour: Int) -> Shift { Shift { start: at(hour), minutes: 480 } }
+
 fn day_of(hours: [(Int, Int)], time_off_minutes: Minutes = 0) -> Workday {
   worked = hours.map(((start, end)) => Period { start: at(start), end: at(end) })
-  Workday { scheduled: Shift { start: at(7), minutes: 480 }, worked, time_off_minutes }
+  Workday { scheduled: shift_at(7), worked, time_off_minutes }
 }
 
 fn overtime_in(day: Workday, on: Str = "2027-02-01", now: Moment = at(9000)) -> Overtime? {
@@ -68,6 +70,26 @@ test "time off is a part of the shift that wasn't worked" {
   expect overtime_in(day_of([(7, 13)], 120)) is none
   expect overtime_in(day_of([(7, 13)], 121)) fails :time_off_not_free
   expect overtime_in(Workday { worked: [], time_off_minutes: 1 }) fails :time_off_not_free
+}
+
+test "time off counts once its shift has passed" {
+  expect overtime_in(day_of([], 480), now: at(6)) fails :in_the_future
+  expect overtime_in(day_of([(7, 13)], 120), now: at(15) - 1s) fails :in_the_future
+  expect overtime_in(day_of([(7, 13)], 120), now: at(15)) succeeds
+
+  // A day that's cut short without time off needn't wait.
+  expect overtime_in(day_of([(7, 13)]), now: at(13)) succeeds
+}
+
+test "time off is on the date of its shift, or of the work in that shift" {
+  expect overtime_in(day_of([], 480)) succeeds
+  expect overtime_in(day_of([], 480), each("2027-01-31", "2027-02-02")) fails :wrong_date
+  expect overtime_in(day_of([(31, 32)], 60), "2027-02-02") fails :wrong_date
+
+  late_for_the_night = Workday { ..day_of([(25, 30)], 180), scheduled: shift_at(22) }
+  expect overtime_in(late_for_the_night, "2027-02-02") succeeds
+  early_for_midnight = Workday { ..day_of([(23, 29)], 120), scheduled: shift_at(24) }
+  expect overtime_in(early_for_midnight) succeeds
 }
 
 type Gap = Int where 0 <= it <= 60
