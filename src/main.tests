@@ -231,13 +231,17 @@ test "of two decisions and a withdrawal at once, only one counts" {
   })
 }
 
-// Whether the database itself refuses a write that no route should send.
-fn database_refuses(statement: Sql) -> Bool {
+// Sends a write that no route should, and returns the rule by which the database refuses it. Any
+// other error fails the test, so that a mistyped statement can't pass for a refused one.
+fn rule_against(statement: Sql) -> Text? {
   with db.Pool = db.new_pool(), db.Db = test_db.of_scene() {
-    _ = db.execute(db.unchecked(statement)) catch _ { return true }
+    _ = db.execute(db.unchecked(statement)) catch e {
+      reason = "{e.reason}"
+      return reason.strip_prefix("it broke the rule ") else fail e
+    }
   }
 
-  false
+  none
 }
 
 test "the database keeps a decision within the request, the council's, and final" {
@@ -245,18 +249,21 @@ test "the database keeps a decision within the request, the council's, and final
     sides = set_up_plant()
     for _ in 0..2 { _ = sides.ask([line("2027-03-02", 3, 120)]) }
     _ = sides.decide(1, [approval(1, 2, 60)])
-    expect database_refuses("update approval set head_count = 3")
-    expect database_refuses("delete from approval")
-    expect database_refuses("update request_line set date = '2027-03-09'")
-    expect database_refuses("update request set ended_at = '2027-01-01' where id = 1")
-    expect database_refuses("insert into approval values (2, 1, 4, 120)")
-    expect database_refuses("insert into approval values (2, 1, 3, 121)")
-    expect database_refuses(
+    expect rule_against("update approval set head_count = 3") == "approval_is_never_edited"
+    expect rule_against("delete from approval") == "approval_is_never_removed"
+    expect rule_against("update request_line set date = '2027-03-09'") == "line_is_never_edited"
+    expect rule_against("update request set ended_at = '2027-01-01' where id = 1")
+      == "request_ends_once"
+    expect rule_against("insert into approval values (2, 1, 4, 120)")
+      == "approval_is_within_request"
+    expect rule_against("insert into approval values (2, 1, 3, 121)")
+      == "approval_is_within_request"
+    expect rule_against(
       "update request set status = 'decided', ended_by = 2, ended_at = now() where id = 2"
-    )
-    expect not database_refuses(
+    ) == "only_the_council_decides"
+    expect rule_against(
       "update request set status = 'decided', ended_by = 3, ended_at = now() where id = 2"
-    )
+    ) is none
   })
 }
 
@@ -337,14 +344,15 @@ test "no minute is on two timesheets, even if they come at once" {
     expect replies.count(reply => is_refused(reply, 409, "overlap")) == 1
     expect sides.work("ann", "2027-02-01", 60, hour: 22).status() == 204
     expect sides.work("ann", "2027-02-02", 0).status() == 204
-    expect database_refuses("""
+    expect rule_against("""
       insert into timesheet (employee, date, department, workday, started_at, ended_at,
         overtime_minutes, time_off_minutes, submitted_by)
       select employee, date + 1, department, workday, started_at, ended_at, 0, 0, 2
       from timesheet where date = '2027-02-02' and is_current
       """)
-    expect database_refuses("update timesheet set department = 'press'")
-    expect database_refuses("delete from timesheet")
+      == "no_minute_on_two_timesheets"
+    expect rule_against("update timesheet set department = 'press'") == "timesheet_is_only_replaced"
+    expect rule_against("delete from timesheet") == "timesheet_is_never_removed"
   })
 }
 
@@ -636,23 +644,28 @@ test "the database keeps a closed month as it is" {
     _ = sides.agree("2027-01-04", 1, 60, (100, "2027-03-31"))
     _ = sides.work("ann", "2027-01-04", 60)
     _ = sides.close("2027-01")
-    expect database_refuses("delete from carried_time_off")
-    expect database_refuses("update carried_time_off set minutes = 1")
-    expect database_refuses("update closing set fingerprint = 'another'")
-    expect database_refuses("insert into request_line values (1, 2, 'paint', '2027-01-31', 1, 1)")
-    expect database_refuses("""
+    expect rule_against("delete from carried_time_off") == "carried_is_never_removed"
+    expect rule_against("update carried_time_off set minutes = 1") == "carried_is_never_edited"
+    expect rule_against("update closing set fingerprint = 'another'") == "closing_is_never_edited"
+    expect rule_against("insert into request_line values (1, 2, 'paint', '2027-01-31', 1, 1)")
+      == "no_request_in_closed_month"
+    expect rule_against("""
       insert into timesheet (employee, date, department, workday, overtime_minutes, time_off_minutes, submitted_by)
       select 'bo', date, department, workday, 0, 0, 2 from timesheet
       """)
+      == "no_timesheet_in_closed_month"
 
     // One closing has no signatures, and the next has them but carries nothing.
-    expect database_refuses("""
+    expect rule_against("""
       insert into closing values ('2027-02-28', 'f', '\{"total_minutes": \{"time_off_owed": 0}}')
       """)
-    expect not database_refuses("""
+      == "both_sides_close"
+    expect rule_against("""
       insert into signature values ('2027-02-28', 'f', 'manager', 2), ('2027-02-28', 'f', 'council', 3)
       """)
-    expect database_refuses("insert into closing select '2027-02-28', 'f', report from closing")
+      is none
+    expect rule_against("insert into closing select '2027-02-28', 'f', report from closing")
+      == "closing_carries_what_is_owed"
   })
 }
 
