@@ -195,5 +195,30 @@ pub Migrations is db.Schema {
     db_rules.on_delete("closing_is_never_removed", "closing", "false"),
     db_rules.on_update("carried_is_never_edited", "carried_time_off", "false"),
     db_rules.on_delete("carried_is_never_removed", "carried_time_off", "false"),
+    // A timesheet with neither work nor time off is void, and holds no shift.
+    db_rules.on_insert(
+      "shift_with_time_off_is_free",
+      "timesheet",
+      """
+        not exists (
+          select 1 from timesheet other,
+            jsonb_to_record(new.workday -> 'scheduled') as own (start timestamptz, minutes int),
+            jsonb_to_record(other.workday -> 'scheduled') as theirs (start timestamptz, minutes int)
+          where other.employee = new.employee and other.is_current and other.date <> new.date
+            and other.date between new.date - 5 and new.date + 5
+            and new.time_off_minutes + other.time_off_minutes > 0
+            and (new.time_off_minutes > 0 or new.started_at is not null)
+            and (other.time_off_minutes > 0 or other.started_at is not null)
+            and (
+              (own.start, own.minutes * interval '1 minute')
+                overlaps (theirs.start, theirs.minutes * interval '1 minute')
+              or new.time_off_minutes > 0
+                and (own.start, own.minutes * interval '1 minute')
+                  overlaps (other.started_at, other.ended_at)
+              or other.time_off_minutes > 0
+                and (theirs.start, theirs.minutes * interval '1 minute')
+                  overlaps (new.started_at, new.ended_at)))
+        """,
+    ),
   ]
 }

@@ -11,7 +11,8 @@ import server/request_search
 import server/scenarios { Reply, TestClient, anonymous, as_user, kill, start, wait }
 import server/test_db
 import ./model { Agreed, Answer, DayIndex, Hours, Length, Model, Person, Sheet, Shop, Terms }
-import ./workday
+import ./values { Minutes }
+import ./workday { Period, Shift, Workday }
 
 with scenarios
 
@@ -233,9 +234,9 @@ test "of two decisions and a withdrawal at once, only one counts" {
 
 // Sends a write that no route should, and returns the rule by which the database refuses it. Any
 // other error fails the test, so that a mistyped statement can't pass for a refused one.
-fn rule_against(statement: Sql) -> Text? {
+fn rule_against(statement: sql.Statement) -> Text? {
   with db.Pool = db.new_pool(), db.Db = test_db.of_scene() {
-    _ = db.execute(db.unchecked(statement)) catch e {
+    _ = db.execute(statement) catch e {
       reason = "{e.reason}"
       return reason.strip_prefix("it broke the rule ") else fail e
     }
@@ -285,15 +286,15 @@ fn Sides.work(
   hour: Int = 7,
 ) -> Reply {
   begins = at(date, hour)
-  worked: List<workday.Period> = if extra == -480 {
+  worked: List<Period> = if extra == -480 {
     []
   } else {
-    [workday.Period { start: begins, end: begins + 8h + 1m * extra }]
+    [Period { start: begins, end: begins + 8h + 1m * extra }]
   }
 
   body = json.object()
     .text("department", department)
-    .put("scheduled", workday.Shift { start: begins, minutes: 480 })
+    .put("scheduled", Shift { start: begins, minutes: 480 })
     .put("worked", worked)
     .int("time_off_minutes", max(-extra, 0))
   @manager.put("/timesheets/{employee}/{date}", body.finish())
@@ -485,14 +486,26 @@ test "time off is followed from month to month, and through a correction" {
   })
 }
 
-// Marks time off in an eight-hour shift, on a timesheet of Ann's that has no work.
-fn Sides.take_off(self, date: Str, shift_start: Moment, minutes: Int) -> Reply {
-  body = json.object()
-    .text("department", "paint")
-    .put("scheduled", workday.Shift { start: shift_start, minutes: 480 })
-    .put("worked", List<workday.Period>())
-    .int("time_off_minutes", minutes)
-  @manager.put("/timesheets/ann/{date}", body.finish())
+// A timesheet of Ann's, with an eight-hour shift unless it's a free day. Hours count from the start
+// of its date.
+data AnnsDay { date: Str, shift: Int?, worked: (Int, Int)? = none, off: Minutes = 0 }
+
+fn AnnsDay.workday(self) -> Workday {
+  var day = Workday { worked: [], time_off_minutes: @off }
+  if @shift is some(hour) {
+    day.scheduled = Shift { start: at(@date, hour), minutes: 480 }
+  }
+
+  if @worked is some((start, end)) {
+    day.worked.push(Period { start: at(@date, start), end: at(@date, end) })
+  }
+
+  day
+}
+
+fn Sides.submit(self, day: AnnsDay) -> Reply {
+  body = json.encode(day.workday()).trim_prefix("\{")
+  @manager.put("/timesheets/ann/{day.date}", `{"department":"paint",` + body)
 }
 
 test "a shift can't be taken off twice, after it was worked, or before it has passed" {
@@ -500,17 +513,77 @@ test "a shift can't be taken off twice, after it was worked, or before it has pa
     sides = set_up_plant()
     _ = sides.agree("2027-02-01", 1, 480, (200, "2027-03-31"))
     _ = sides.work("ann", "2027-02-01", 480)
-    expect sides.take_off("2027-02-08", at("2027-02-08", 6), 480).status() == 204
-    expect is_refused(sides.take_off("2027-02-09", at("2027-02-08", 6), 480), 400, "wrong_date")
+    expect sides.submit(AnnsDay { date: "2027-02-08", shift: 6, off: 480 }).status() == 204
+    again = AnnsDay { date: "2027-02-09", shift: 6 - 24, off: 480 }
+    expect is_refused(sides.submit(again), 400, "wrong_date")
 
     _ = sides.work("ann", "2027-02-10", 120, hour: 6)
-    expect is_refused(sides.take_off("2027-02-11", at("2027-02-10", 6), 120), 400, "wrong_date")
+    worked = AnnsDay { date: "2027-02-11", shift: 6 - 24, off: 120 }
+    expect is_refused(sides.submit(worked), 400, "wrong_date")
 
-    for start in [at("2027-03-01", 6), at("2027-03-02", 22)] {
-      expect is_refused(sides.take_off("2027-03-01", start, 120), 400, "in_the_future")
+    for shift in [6, 24 + 22] {
+      ahead = AnnsDay { date: "2027-03-01", shift, off: 120 }
+      expect is_refused(sides.submit(ahead), 400, "in_the_future")
     }
 
     expect sides.total("2027-03", "time_off_owed") == 480
+  })
+}
+
+// Sends a timesheet straight to the database.
+fn rule_against_day(sheet: AnnsDay) -> Text? {
+  day = sheet.workday()
+  rule_against("""
+    insert into timesheet (employee, date, department, workday, started_at, ended_at,
+      overtime_minutes, time_off_minutes, submitted_by)
+    values ('ann', {sheet.date}::text::date, 'paint', {json.encode(day)}::text::jsonb, {day.worked.first()?.start},
+      {day.worked.last()?.end}, 0, {day.time_off_minutes}, 2)
+    """)
+}
+
+const night_off = AnnsDay { date: "2027-02-08", shift: 22, off: 480 }
+
+test "a shift with time off is on no other timesheet, whichever comes first" {
+  other = each(
+    AnnsDay { date: "2027-02-09", shift: 5, off: 480 },
+    AnnsDay { date: "2027-02-09", shift: -2, worked: (2, 6), off: 240 },
+    AnnsDay { date: "2027-02-09", shift: -2, worked: (6, 14) },
+    AnnsDay { date: "2027-02-09", shift: none, worked: (5, 7) },
+    AnnsDay { date: "2027-02-07", shift: none, worked: (23, 47) },
+  )
+  (first, second) = each((night_off, other), (other, night_off))
+  with_server(() => {
+    sides = set_up_plant()
+    expect sides.submit(first).status() == 204
+    expect is_refused(sides.submit(second), 409, "overlap")
+    expect rule_against_day(second) == "shift_with_time_off_is_free"
+
+    // Voiding the first frees its shift.
+    expect sides.submit(AnnsDay { date: first.date, shift: first.shift }).status() == 204
+    expect sides.submit(second).status() == 204
+    expect sides.submit(AnnsDay { date: first.date, shift: first.shift }).status() == 204
+  })
+}
+
+test "a shift with time off may touch the days around it, and can be corrected" {
+  with_server(() => {
+    sides = set_up_plant()
+    before = AnnsDay { date: "2027-02-07", shift: none, worked: (23, 46) }
+    after = AnnsDay { date: "2027-02-09", shift: 6, worked: (6, 8), off: 360 }
+    for day in [before, after, night_off, AnnsDay { ..night_off, off: 60 }, before, after] {
+      expect sides.submit(day).status() == 204
+    }
+
+    expect sides.work("bo", "2027-02-08", -480, hour: 22).status() == 204
+  })
+}
+
+test "of time off and work in the same shift at once, only one counts" {
+  with_server(() => {
+    sides = set_up_plant()
+    days = [night_off, AnnsDay { date: "2027-02-09", shift: none, worked: (1, 3) }]
+    statuses = simulate(only: [], () => tasks.map_index(2, i => sides.submit(days[i]).status()))
+    expect statuses.sorted() == [204, 409]
   })
 }
 

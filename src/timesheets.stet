@@ -62,6 +62,7 @@ fn submit(manager: Manager, edit tx: Tx, employee: Code, date: Day, sheet: Submi
   }
 
   check_no_overlap(manager.party, edit tx, new)
+  check_time_off_is_free(manager.party, edit tx, new)
   versions = access.timesheets_to_submit(manager)
   tx.execute("""
     update {versions} set is_current = false
@@ -96,6 +97,28 @@ fn check_no_overlap(party: Party, edit tx: Tx, new: NewVersion) {
     """)
   if other is some(id) {
     fail error.conflict("Timesheet {id} already has some of that time.", code: "overlap")
+  }
+}
+
+data Neighbor is Row { id: Int, workday: json.AsText<Workday> }
+
+// A rule of the database refuses this too. A shift may begin on the date before or after its
+// timesheet's, so it reaches two dates further than work does.
+fn check_time_off_is_free(party: Party, edit tx: Tx, new: NewVersion) {
+  neighbors = tx.all<Neighbor>("""
+    select id, workday from {access.current_timesheets(party)}
+    where employee = {new.employee} and date <> {new.date}
+      and date between {new.date}::date - 5 and {new.date}::date + 5
+      and time_off_minutes + {new.time_off_minutes} > 0
+    order by date
+    """)
+  for other in neighbors {
+    if new.workday.value.shares_time_off_with(other.workday.value) {
+      fail error.conflict(
+        "A shift with time off can't overlap another day's shift or work. See timesheet {other.id}.",
+        code: "overlap",
+      )
+    }
   }
 }
 

@@ -94,6 +94,26 @@ fn Workday.start_of_overtime(self) -> Moment {
   panic("more was worked than scheduled")
 }
 
+// Whether one person can't have had both days, since a shift with time off is on the other too.
+pub fn Workday.shares_time_off_with(self, other: Workday) -> Bool {
+  @has_time_off_in(other) or other.has_time_off_in(self)
+}
+
+// The other day's breaks count as its work, so time off comes either before or after all of that.
+fn Workday.has_time_off_in(self, other: Workday) -> Bool {
+  shift = @scheduled else return false
+  if @time_off_minutes == 0 or other.is_void() { return false }
+
+  (other.span_of_work() is some(span) and shift.period().overlaps(span))
+    or (other.scheduled is some(theirs) and shift.period().overlaps(theirs.period()))
+}
+
+fn Workday.is_void(self) -> Bool { @worked.is_empty() and @time_off_minutes == 0 }
+
+fn Workday.span_of_work(self) -> Period? {
+  Period { start: try @worked.first()?.start, end: try @worked.last()?.end }
+}
+
 // A shift's breaks aren't known, so this is the least that it lasts.
 fn Shift.period(self) -> Period { Period { start: @start, end: @start + 1m * @minutes } }
 
