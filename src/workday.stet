@@ -31,8 +31,21 @@ const daily_rest = 11h
 
 // A working day that has been checked against its date.
 pub type Checked { day: Workday }
+  claim is_in_order(@day.worked)
+  claim is_in_whole_minutes(@day.worked)
 
 pub fn check(take day: Workday, date: Date, now: Moment) -> Checked fails Fault {
+  claim if succeeds {
+    result.day == day and every period in day.worked { period.end <= now }
+  }
+
+  // Time off is a part of a shift that has passed, and that the day's work leaves room for.
+  claim if succeeds and day.time_off_minutes > 0 {
+    day.scheduled is some(shift)
+      and shift.start + 1m * shift.minutes <= now
+      and time_worked(day) + day.time_off_minutes * minute <= shift.minutes * minute
+  }
+
   if date > calendar.date_at(now) { fail Fault.in_the_future }
 
   // A shift and its first work can be on either side of a midnight.
@@ -58,6 +71,7 @@ pub fn check(take day: Workday, date: Date, now: Moment) -> Checked fails Fault 
     if begins_a_day and calendar.date_at(period.start) != date { fail Fault.wrong_date }
   }
 
+  prove is_in_whole_minutes(day.worked)
   if day.time_off_minutes > 0 { check_time_off(day, date, now) }
   Checked { day }
 }
@@ -75,6 +89,22 @@ fn check_time_off(day: Workday, date: Date, now: Moment) fails Fault {
 }
 
 pub fn Checked.overtime(self) -> Overtime? {
+  // All that was worked beyond the schedule is overtime, and nothing else is.
+  claim (result is none) == (time_worked(@day) <= time_scheduled(@day))
+  claim if result is some(overtime) {
+    overtime.minutes * minute == time_worked(@day) - time_scheduled(@day)
+      and is_start_of_overtime(@day, overtime.began_at)
+  }
+
+  // Consent can't look timely because the start is put too late. Before it, they had worked no more
+  // than their schedule, and none of that before their shift.
+  claim if result is some(overtime) {
+    time_worked_before(@day.worked, overtime.began_at) <= time_scheduled(@day)
+      and if @day.scheduled is some(shift) {
+        time_worked_before(@day.worked, min(overtime.began_at, shift.start)) == 0
+      }
+  }
+
   minutes = @day.worked_minutes() - @day.scheduled_minutes()
   if minutes <= 0 { return none }
   Overtime { minutes, began_at: @day.start_of_overtime() }
@@ -83,10 +113,16 @@ pub fn Checked.overtime(self) -> Overtime? {
 // Someone who came in early began their overtime then. Anyone else began it once they had worked
 // their scheduled minutes.
 fn Workday.start_of_overtime(self) -> Moment {
+  proved require is_in_order(@worked) and is_in_whole_minutes(@worked)
+  claim is_start_of_overtime(self, result)
+
   if @scheduled is some(shift) and @worked[0].start < shift.start { return @worked[0].start }
 
   var left = @scheduled_minutes()
-  for period in @worked {
+  for at, period in @worked {
+    invariant left >= 0
+    invariant left * minute == time_scheduled(self) - @worked[..at].sum(done => length(done))
+
     if period.minutes() > left { return period.start + 1m * left }
     left -= period.minutes()
   }
@@ -96,6 +132,9 @@ fn Workday.start_of_overtime(self) -> Moment {
 
 // Whether one person can't have had both days, since a shift with time off is on the other too.
 pub fn Workday.shares_time_off_with(self, other: Workday) -> Bool {
+  claim if not result { keeps_clear(self, other) and keeps_clear(other, self) }
+  claim if @time_off_minutes == 0 and other.time_off_minutes == 0 { not result }
+
   @has_time_off_in(other) or other.has_time_off_in(self)
 }
 
@@ -119,6 +158,61 @@ fn Shift.period(self) -> Period { Period { start: @start, end: @start + 1m * @mi
 
 fn Period.overlaps(self, other: Period) -> Bool { @start < other.end and other.start < @end }
 fn Workday.scheduled_minutes(self) -> Int { @scheduled?.minutes else 0 }
-fn Workday.worked_minutes(self) -> Int { @worked.sum(period => period.minutes()) }
+
+fn Workday.worked_minutes(self) -> Int {
+  claim if is_in_whole_minutes(@worked) { result * minute == time_worked(self) }
+
+  @worked.sum(period => period.minutes())
+}
+
 fn Period.minutes(self) -> Int { (@end - @start).seconds() / 60 }
 fn is_whole_minute(moment: Moment) -> Bool { moment.micros() % 60_000_000 == 0 }
+
+// ## The terms of the claims
+
+// Their times are in microseconds, so that nothing is rounded.
+const minute = 60_000_000
+
+spec fn length(period: Period) -> Int { period.end.micros() - period.start.micros() }
+spec fn time_worked(day: Workday) -> Int { day.worked.sum(period => length(period)) }
+spec fn time_scheduled(day: Workday) -> Int { (day.scheduled?.minutes else 0) * minute }
+
+spec fn time_worked_before(periods: [Period], moment: Moment) -> Int {
+  periods.sum(period => max(min(period.end, moment).micros() - period.start.micros(), 0))
+}
+
+spec fn is_in_order(periods: [Period]) -> Bool {
+  every j in 0..periods.size {
+    periods[j].start < periods[j].end and every i in 0..j { periods[i].end <= periods[j].start }
+  }
+}
+
+spec fn is_in_whole_minutes(periods: [Period]) -> Bool {
+  every period in periods {
+    period.start.micros() % minute == 0 and period.end.micros() % minute == 0
+  }
+}
+
+// They were at work then, and had either just come in early, or just worked their schedule.
+spec fn is_start_of_overtime(day: Workday, moment: Moment) -> Bool {
+  came_early = day.scheduled is some(shift)
+    and any period in day.worked { period.start < shift.start }
+  (any period in day.worked { period.start <= moment < period.end })
+    and time_worked_before(day.worked, moment) == if came_early { 0 } else { time_scheduled(day) }
+}
+
+// No moment of a shift with time off is worked on the other day, or is in its shift with time off.
+spec fn keeps_clear(day: Workday, other: Workday) -> Bool {
+  every moment: Moment {
+    if is_in_shift_with_time_off(day, moment) and is_in_order(other.worked) {
+      not is_in_shift_with_time_off(other, moment)
+        and not other.worked.any(period => period.start <= moment < period.end)
+    }
+  }
+}
+
+spec fn is_in_shift_with_time_off(day: Workday, moment: Moment) -> Bool {
+  day.time_off_minutes > 0
+    and day.scheduled is some(shift)
+    and shift.start <= moment < shift.start + 1m * shift.minutes
+}
