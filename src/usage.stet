@@ -29,7 +29,12 @@ pub type Use {
 
 pub Use is Json
 
-pub data Outcome { approval: Approval, used_by: List<Use> }
+pub type Outcome { pub readonly approval: Approval, pub readonly used_by: List<Use> }
+  // It stays within what the council agreed to, and shows when that was.
+  claim @used_by.size <= @approval.head_count
+  claim every use in @used_by {
+    0 < use.minutes <= @approval.minutes_each and use.consent_given_at == @approval.decided_at
+  }
 
 // An approval that nobody used is late if it came after its date.
 pub fn Outcome.is_late(self) -> Bool {
@@ -47,47 +52,166 @@ pub data WithoutConsent is Json { date: Date, department: Text, employee: Text, 
 // Both lists are by date and then department, whatever order the rows came in.
 pub data Usage { outcomes: List<Outcome> = [], without_consent: List<WithoutConsent> = [] }
 
-data Group { approved: List<Approval> = [], worked: List<Worked> = [] }
+// A department on a date. Approvals and overtime only meet within one.
+data Site { date: Date, department: Text }
+Site is Ordered
 
-pub fn match_up(take approved: List<Approval>, take worked: List<Worked>) -> Usage {
-  var groups = Map<(Date, Text), Group>()
-  for approval in take approved {
-    groups.get_or_insert((approval.date, approval.department), Group {}).approved.push(approval)
+fn site_of(approval: Approval) -> Site {
+  Site { date: approval.date, department: approval.department }
+}
+
+fn Worked.site(self) -> Site { Site { date: @date, department: @department } }
+
+pub fn match_up(approved: [Approval], worked: [Worked]) -> Usage {
+  // Each person's overtime in each department on each date is shown once, and as theirs.
+  claim every whose: PersonDay { result.minutes_of(whose) == overtime_of(worked, whose) }
+
+  // Each approval has one outcome, and is only used for overtime of its own department and date.
+  claim every approval: Approval {
+    result.approvals().count_of(approval) == approved.count_of(approval)
   }
 
-  for day in take worked {
-    groups.get_or_insert((day.date, day.department), Group {}).worked.push(day)
-  }
+  claim every outcome in result.outcomes { is_drawn_from(outcome, worked) }
 
+  // Nobody has two places in one approval, or is without consent while one has room for them. The
+  // database keeps to one timesheet for a person and date.
+  claim if has_each_day_once(worked) { result.is_fair() }
+
+  approved_at = approved.group_by(approval => site_of(approval))
+  worked_at = worked.group_by(day => day.site())
+  sites = Set.of(approved_at.keys() + worked_at.keys()).keys().sorted()
   var usage = Usage {}
-  for key in groups.keys().sorted() {
-    edit group = groups.get(key) else panic("that's one of its keys")
-    group.approved.sort_by(approval => (approval.request_id, approval.line))
-    group.worked.sort_by(day => day.employee[..])
-    usage.add(group)
+  for at, site in sites {
+    invariant every whose: PersonDay {
+      usage.minutes_of(whose)
+        == if sites[..at].has(whose.site()) { overtime_of(worked, whose) } else { 0 }
+    }
+
+    invariant every approval: Approval {
+      usage.approvals().count_of(approval)
+        == if sites[..at].has(site_of(approval)) { approved.count_of(approval) } else { 0 }
+    }
+
+    invariant every outcome in usage.outcomes { sites[..at].has(site_of(outcome.approval)) }
+    invariant every row in usage.without_consent { sites[..at].has(row.site()) }
+    invariant every outcome in usage.outcomes { is_drawn_from(outcome, worked) }
+    invariant if has_each_day_once(worked) { usage.is_fair() }
+
+    approved_here =
+      rows_at(approved_at, site).sorted_by(approval => (approval.request_id, approval.line))
+    worked_here = rows_at(worked_at, site).sorted_by(day => day.employee[..])
+    prove not sites[..at].has(site)
+    prove is_permutation(approved_here, approved.filter(approval => site_of(approval) == site))
+    prove is_permutation(worked_here, worked.filter(day => day.site() == site))
+    prove every whose: PersonDay {
+      overtime_of(worked_here, whose)
+        == if whose.site() == site { overtime_of(worked, whose) } else { 0 }
+    }
+
+    prove every approval: Approval {
+      approved_here.count_of(approval)
+        == if site_of(approval) == site { approved.count_of(approval) } else { 0 }
+    }
+
+    prove every day in worked_here { worked.has(day) }
+    prove if has_each_day_once(worked) { worked_here.all_distinct(day => day.employee) }
+    Usage { outcomes, without_consent } = take match_site(site, approved_here, worked_here)
+    usage.outcomes.append(outcomes)
+    usage.without_consent.append(without_consent)
+  }
+
+  prove every approval in approved { sites.has(site_of(approval)) }
+  prove every approval: Approval {
+    sites.has(site_of(approval)) or approved.count_of(approval) == 0
   }
 
   usage
 }
 
-fn Usage.add(edit self, group: Group) {
-  consents = group.approved.map(approval => consent_of(approval))
-  shares = matching.share_out(consents, group.worked.map(day => day.overtime()))
-  for c, approval in group.approved {
-    var taken = List<Use>()
-    for p, minutes in shares.covered[c] {
-      if minutes > 0 { taken.push(use_of(consents[c], group.worked[p], minutes)) }
-    }
+inline fn rows_at<T>(groups: Map<Site, List<T>>, site: Site) -> [T] {
+  if groups.get(site) is some(rows) { rows } else { [] }
+}
 
-    @outcomes.push(Outcome { approval, used_by: taken })
+fn match_site(site: Site, approved: [Approval], worked: [Worked]) -> Usage {
+  proved require every approval in approved { site_of(approval) == site }
+  proved require every day in worked { day.site() == site }
+  claim every whose: PersonDay { result.minutes_of(whose) == overtime_of(worked, whose) }
+  claim result.approvals() == approved
+  claim every outcome in result.outcomes { is_drawn_from(outcome, worked) }
+  claim every row in result.without_consent { row.site() == site }
+  claim if worked.all_distinct(day => day.employee) { result.is_fair() }
+
+  consents = approved.map(approval => consent_of(approval))
+  shares = matching.share_out(consents, worked.map(day => day.overtime()))
+  outcomes = List.filled_by(approved.size, c => outcome_of(approved[c], worked, shares.covered[c]))
+  prove every whose: PersonDay {
+    outcomes.sum(outcome => outcome.minutes_of(whose))
+      == shares.covered.sum(row => share_of(worked, row, whose))
   }
 
-  for p, minutes in shares.uncovered {
-    Worked { date, department, employee, .. } = group.worked[p]
+  prove every whose: PersonDay {
+    shares.covered.sum(row => share_of(worked, row, whose))
+        + share_of(worked, shares.uncovered, whose)
+      == overtime_of(worked, whose)
+  } by {
+    shares_add_up(shares, worked, whose)
+  }
+
+  Usage { outcomes, without_consent: without_consent_of(worked, shares.uncovered) }
+}
+
+// `covered` has the minutes of each of `worked` that are under this approval.
+fn outcome_of(approval: Approval, worked: [Worked], covered: [Minutes]) -> Outcome {
+  proved require covered.size == worked.size and matching.is_within(covered, consent_of(approval))
+  proved require every day in worked { day.site() == site_of(approval) }
+  claim result.approval == approval and is_drawn_from(result, worked)
+  claim every whose: PersonDay { result.minutes_of(whose) == share_of(worked, covered, whose) }
+  claim result.used_by.size == covered.count(minutes => minutes > 0)
+  claim if worked.all_distinct(day => day.employee) {
+    result.used_by.all_distinct(use => use.employee)
+  }
+
+  claim every p, minutes in covered {
+    minutes == 0 or any use in result.used_by { use.employee == worked[p].employee }
+  }
+
+  claim every use in result.used_by {
+    any p, minutes in covered {
+      use.employee == worked[p].employee and use.minutes == minutes
+    }
+  }
+
+  var used_by = List<Use>()
+  for p, minutes in covered {
     if minutes > 0 {
-      @without_consent.push(WithoutConsent { date, department, employee, minutes })
+      used_by.push(use_of(consent_of(approval), worked[p], minutes))
     }
   }
+
+  Outcome { approval, used_by }
+}
+
+fn without_consent_of(worked: [Worked], uncovered: [Minutes]) -> List<WithoutConsent> {
+  proved require uncovered.size == worked.size
+  claim every whose: PersonDay {
+    without_consent_for(result, whose) == share_of(worked, uncovered, whose)
+  }
+
+  claim every row in result {
+    any p, day in worked {
+      uncovered[p] > 0 and day.employee == row.employee and day.site() == row.site()
+    }
+  }
+
+  var rows = List<WithoutConsent>()
+  for p, minutes in uncovered {
+    Worked { date, department, employee, .. } = worked[p]
+    if minutes > 0 {
+      rows.push(WithoutConsent { date, department, employee, minutes })
+    }
+  }
+
+  rows
 }
 
 fn use_of(consent: Consent, day: Worked, minutes: Minutes) -> Use {
@@ -110,4 +234,110 @@ fn consent_of(approval: Approval) -> Consent {
 
 fn Worked.overtime(self) -> Overtime {
   Overtime { minutes: @overtime_minutes, began_at: @overtime_began_at }
+}
+
+// ## The terms of the claims
+
+pub data PersonDay { employee: Text, department: Text, date: Date }
+
+pub spec fn PersonDay.matches(self, employee: Text, department: Text, date: Date) -> Bool {
+  @employee == employee and @department == department and @date == date
+}
+
+pub spec fn overtime_of(worked: [Worked], whose: PersonDay) -> Int {
+  worked.sum(day => if whose.matches(day.employee, day.department, day.date) {
+    day.overtime_minutes
+  } else {
+    0
+  })
+}
+
+pub spec fn Outcome.minutes_of(self, whose: PersonDay) -> Int {
+  @used_by.sum(use => if whose.matches(use.employee, @approval.department, @approval.date) {
+    use.minutes
+  } else {
+    0
+  })
+}
+
+pub spec fn without_consent_for(rows: [WithoutConsent], whose: PersonDay) -> Int {
+  rows.sum(row => if whose.matches(row.employee, row.department, row.date) {
+    row.minutes
+  } else {
+    0
+  })
+}
+
+pub spec fn Usage.minutes_of(self, whose: PersonDay) -> Int {
+  @outcomes.sum(outcome => outcome.minutes_of(whose)) + without_consent_for(@without_consent, whose)
+}
+
+pub spec fn Usage.approvals(self) -> [Approval] { @outcomes.map(outcome => outcome.approval) }
+
+// Each use is of a day in the approval's department and on its date, and shows when that day's
+// overtime began.
+pub spec fn is_drawn_from(outcome: Outcome, worked: [Worked]) -> Bool {
+  every use in outcome.used_by {
+    any day in worked {
+      day.employee == use.employee
+        and day.department == outcome.approval.department
+        and day.date == outcome.approval.date
+        and day.overtime_began_at == use.overtime_began_at
+    }
+  }
+}
+
+pub spec fn has_each_day_once(worked: [Worked]) -> Bool {
+  worked.all_distinct(day => (day.employee, day.date))
+}
+
+pub spec fn Usage.is_fair(self) -> Bool {
+  every outcome in @outcomes {
+    outcome.used_by.all_distinct(use => use.employee) and every row in @without_consent {
+      row.site() != site_of(outcome.approval) or outcome.has_no_room_for(row.employee)
+    }
+  }
+}
+
+// Their own place is used in full, or they have none and every place is taken.
+pub spec fn Outcome.has_no_room_for(self, employee: Text) -> Bool {
+  (every use in @used_by {
+    use.employee != employee or use.minutes == @approval.minutes_each
+  }) and (@used_by.size == @approval.head_count or @used_by.any(use => use.employee == employee))
+}
+
+spec fn PersonDay.site(self) -> Site { Site { date: @date, department: @department } }
+spec fn WithoutConsent.site(self) -> Site { Site { date: @date, department: @department } }
+
+// A row of a Matching has minutes for each of `worked`. These are one person's.
+spec fn share_of(worked: [Worked], row: [Minutes], whose: PersonDay) -> Int {
+  range_list(0, worked.size).sum(p => share_at(worked, p, row.get(p) else 0, whose))
+}
+
+spec fn share_at(worked: [Worked], p: Int, minutes: Int, whose: PersonDay) -> Int {
+  if worked.get(p) is some(day) and whose.matches(day.employee, day.department, day.date) {
+    minutes
+  } else {
+    0
+  }
+}
+
+// `share_out` adds up each person's column, and an outcome is made from a row.
+proof fn shares_add_up(shares: matching.Matching, worked: [Worked], whose: PersonDay) {
+  require shares.uncovered.size == worked.size
+  require every p, day in worked {
+    shares.covered.sum(row => row.get(p) else 0) + shares.uncovered[p] == day.overtime_minutes
+  }
+
+  claim shares.covered.sum(row => share_of(worked, row, whose))
+      + share_of(worked, shares.uncovered, whose)
+    == overtime_of(worked, whose)
+
+  sum_by_rows_or_columns(
+    shares.covered,
+    range_list(0, worked.size),
+    (row, p) => share_at(worked, p, row.get(p) else 0, whose),
+    row => share_of(worked, row, whose),
+    p => share_at(worked, p, shares.covered.sum(row => row.get(p) else 0), whose),
+  )
 }
