@@ -5,7 +5,7 @@ import json { Json }
 import sql { Row }
 import time { Date, YearMonth }
 import ./approvals { Approval }
-import ./time_off { Balance, Debt, OwedMinutes, Promise }
+import ./time_off { Balance, Debt, OwedMinutes, Promise, owed_under }
 import ./usage { Outcome, Use, WithoutConsent, Worked }
 import ./values { Minutes }
 
@@ -80,21 +80,28 @@ pub data Report is Json {
 
 // The result doesn't depend on the order of the rows, nor on `today` once the month is over.
 pub fn of_month(month: YearMonth, facts: Facts, today: Date) -> Report {
+  // Time off that was carried in or earned is still owed or shown as settled, promise by promise.
+  claim every promise: Promise {
+    still_owed_under(result.time_off_owed, promise) + taken_under(result.time_off_taken, promise)
+      == owed_under(facts.carried, promise)
+        + earned_under(usage.match_up(facts.approved, facts.worked).outcomes, promise)
+  }
+
+  // It's only settled by that person's own days off, and each of those counts once.
+  claim is_permutation(result.time_off_taken.map(taken => taken.day()), facts.days_off)
+  claim every taken in result.time_off_taken { taken.settles_own_overtime() }
+
   matched = usage.match_up(facts.approved, facts.worked)
   with_consent = matched.outcomes.flat_map(outcome => uses_of(outcome))
   unused_approvals = matched.outcomes.filter_map(outcome => unused_part(outcome))
   earned = matched.outcomes.flat_map(outcome => debts_from(outcome))
 
-  var balances = Map<Text, Balance>()
-  for debt in facts.carried + earned {
-    balances.get_or_insert(debt.promise.employee, Balance()).add(debt)
+  prove every promise: Promise {
+    owed_under(earned, promise) == earned_under(matched.outcomes, promise)
   }
 
-  var time_off_taken = List<Taken>()
-  for day in facts.days_off.sorted_by(day => (day.date, day.employee[..])) {
-    time_off_taken.push(take_off(edit balances.get_or_insert(day.employee, Balance()), day))
-  }
-
+  var balances = balances_of(facts.carried + earned)
+  time_off_taken = take_days_off(edit balances, facts.days_off)
   time_off_owed = still_owed(balances, month, today)
   total_minutes = Totals {
     overtime: facts.worked.sum(day => Int(day.overtime_minutes)),
@@ -161,6 +168,10 @@ fn unused_part(outcome: Outcome) -> Unused? {
 }
 
 fn debts_from(outcome: Outcome) -> List<Debt> {
+  claim every promise: Promise {
+    owed_under(result, promise) == earned_under_one(outcome, promise)
+  }
+
   Approval { date, request_id, line, .. } = outcome.approval
   terms = outcome.approval.time_off() else return []
   outcome.used_by.map(use => Debt {
@@ -175,7 +186,67 @@ fn debts_from(outcome: Outcome) -> List<Debt> {
   })
 }
 
+// By employee.
+type Balances = Map<Text, Balance>
+
+fn balances_of(debts: [Debt]) -> Balances {
+  claim are_their_own(result)
+  claim every promise: Promise { balance_under(result, promise) == owed_under(debts, promise) }
+
+  var balances = Balances()
+  for at, debt in debts {
+    invariant are_their_own(balances)
+    invariant every promise: Promise {
+      balance_under(balances, promise) == owed_under(debts[..at], promise)
+    }
+
+    balances.get_or_insert(debt.promise.employee, Balance()).add(debt)
+  }
+
+  balances
+}
+
+fn take_days_off(edit balances: Balances, days_off: [DayOff]) -> List<Taken> {
+  proved require are_their_own(balances)
+  claim are_their_own(balances)
+  claim every promise: Promise {
+    balance_under(balances, promise) + taken_under(result, promise)
+      == balance_under(old balances, promise)
+  }
+
+  claim is_permutation(result.map(taken => taken.day()), days_off)
+  claim every taken in result { taken.settles_own_overtime() }
+
+  var all_taken = List<Taken>()
+  in_order = days_off.sorted_by(day => (day.date, day.employee[..]))
+  for at, day in in_order {
+    invariant are_their_own(balances)
+    invariant every promise: Promise {
+      balance_under(balances, promise) + taken_under(all_taken, promise)
+        == balance_under(old balances, promise)
+    }
+
+    invariant all_taken.map(taken => taken.day()) == in_order[..at]
+    invariant every taken in all_taken { taken.settles_own_overtime() }
+
+    all_taken.push(take_off(edit balances.get_or_insert(day.employee, Balance()), day))
+  }
+
+  all_taken
+}
+
 fn take_off(edit balance: Balance, day: DayOff) -> Taken {
+  proved require is_own(balance, day.employee)
+  claim is_own(balance, day.employee) and result.day() == day and result.settles_own_overtime()
+  claim every promise: Promise {
+    owed_under(balance.debts, promise) + result.settled_under(promise)
+      == owed_under((old balance).debts, promise)
+  }
+
+  claim every promise: Promise {
+    promise.employee == day.employee or result.settled_under(promise) == 0
+  }
+
   settled = balance.take_off(day.date, day.time_off_minutes).map(part => Settled {
     promise: Flat(part.promise),
     minutes: part.minutes,
@@ -191,14 +262,99 @@ fn take_off(edit balance: Balance, day: DayOff) -> Taken {
   }
 }
 
-fn still_owed(balances: Map<Text, Balance>, month: YearMonth, today: Date) -> List<Owed> {
+fn still_owed(balances: Balances, month: YearMonth, today: Date) -> List<Owed> {
+  proved require are_their_own(balances)
+  claim every promise: Promise {
+    still_owed_under(result, promise) == balance_under(balances, promise)
+  }
+
   var owed = List<Owed>()
-  for employee in balances.keys().sorted() {
-    for debt in balances[employee].debts.sorted_by(debt => debt.promise.turn()) {
-      is_overdue = debt.promise.due_on < today and debt.promise.due_on <= month.last_day()
-      owed.push(Owed { promise: Flat(debt.promise), minutes: debt.minutes, is_overdue })
+  employees = balances.keys().sorted()
+  for at, employee in employees {
+    invariant every promise: Promise {
+      still_owed_under(owed, promise)
+        == if employees[..at].has(promise.employee) { balance_under(balances, promise) } else { 0 }
+    }
+
+    prove not employees[..at].has(employee)
+    owed.append(owed_to(balances[employee], month, today))
+    prove every promise: Promise {
+      promise.employee == employee or owed_under(balances[employee].debts, promise) == 0
     }
   }
 
   owed
+}
+
+fn owed_to(balance: Balance, month: YearMonth, today: Date) -> List<Owed> {
+  claim every promise: Promise {
+    still_owed_under(result, promise) == owed_under(balance.debts, promise)
+  }
+
+  balance.debts.sorted_by(debt => debt.promise.turn()).map(debt => Owed {
+    promise: Flat(debt.promise),
+    minutes: debt.minutes,
+    is_overdue: debt.promise.due_on < today and debt.promise.due_on <= month.last_day(),
+  })
+}
+
+// ## The terms of the claims
+
+pub spec fn still_owed_under(rows: [Owed], promise: Promise) -> Int {
+  rows.sum(row => if row.promise.value == promise { row.minutes } else { 0 })
+}
+
+pub spec fn taken_under(days: [Taken], promise: Promise) -> Int {
+  days.sum(taken => taken.settled_under(promise))
+}
+
+pub spec fn Taken.settled_under(self, promise: Promise) -> Int {
+  @settled.sum(part => if part.promise.value == promise { part.minutes } else { 0 })
+}
+
+pub spec fn earned_under(outcomes: [Outcome], promise: Promise) -> Int {
+  outcomes.sum(outcome => earned_under_one(outcome, promise))
+}
+
+// The council's percentage of that person's minutes, rounded up.
+pub spec fn earned_under_one(outcome: Outcome, promise: Promise) -> Int {
+  approval = outcome.approval
+  percent = approval.time_off_percent else return 0
+  is_its_promise = (promise.request_id, promise.line) == (approval.request_id, approval.line)
+    and promise.worked_on == approval.date
+    and approval.time_off_due_on == promise.due_on
+  outcome.used_by.sum(use => if is_its_promise and use.employee == promise.employee {
+    (use.minutes * percent).ceil_div(100)
+  } else {
+    0
+  })
+}
+
+pub spec fn Taken.day(self) -> DayOff {
+  DayOff { employee: @employee, date: @date, time_off_minutes: @minutes }
+}
+
+// It settles no more than was taken, and only that person's overtime from earlier dates.
+pub spec fn Taken.settles_own_overtime(self) -> Bool {
+  @unmatched_minutes >= 0
+    and @settled.sum(part => part.minutes) + @unmatched_minutes == @minutes
+    and every part in @settled {
+      part.promise.value.employee == @employee and part.promise.value.worked_on < @date
+    }
+}
+
+spec fn is_own(balance: Balance, employee: Text) -> Bool {
+  every debt in balance.debts { debt.promise.employee == employee }
+}
+
+spec fn are_their_own(balances: Balances) -> Bool {
+  every employee, balance in balances { is_own(balance, employee) }
+}
+
+spec fn balance_under(balances: Balances, promise: Promise) -> Int {
+  if balances.get(promise.employee) is some(balance) {
+    owed_under(balance.debts, promise)
+  } else {
+    0
+  }
 }

@@ -45,6 +45,13 @@ pub fn settle(edit debts: List<Debt>, taken_on: Date, taken: Minutes) -> List<Mi
   claim result.sum() == taken
     or every debt in debts { debt.minutes == 0 or debt.promise.worked_on >= taken_on }
 
+  // Nor does one go ahead of another in the list that could be settled.
+  claim every j in 0..debts.size {
+    every i in 0..j {
+      result[j] == 0 or debts[i].minutes == 0 or debts[i].promise.worked_on >= taken_on
+    }
+  }
+
   var settled = List<Minutes>(), left = taken
   for edit debt in debts {
     minutes = if debt.promise.worked_on < taken_on { min(left, debt.minutes) } else { 0 }
@@ -77,10 +84,36 @@ pub fn Balance.take_off(edit self, taken_on: Date, taken: Minutes) -> List<Settl
   claim result.sum(settlement => settlement.minutes) <= taken
   claim every settlement in result { settlement.promise.worked_on < taken_on }
 
+  // Each promise goes down by just what's reported for it, so no minute moves to another due date.
+  claim every promise: Promise {
+    owed_under(@debts, promise) + settled_under(result, promise) == owed_under(old @debts, promise)
+  }
+
+  claim every settlement in result { (old @debts).any(debt => debt.promise == settlement.promise) }
+  claim every left in @debts { (old @debts).any(debt => debt.promise == left.promise) }
+
+  // What it could have settled is only left if the time off ran out, on what was due no later.
+  claim every left in @debts {
+    if left.promise.worked_on < taken_on {
+      result.sum(settlement => settlement.minutes) == taken
+        and every settlement in result { settlement.promise.due_on <= left.promise.due_on }
+    }
+  }
+
   @debts.sort_by(debt => debt.promise.turn())
+  spec in_turn = @debts
   settled = settle(edit @debts, taken_on, taken)
   var settlements = List<Settlement>()
   for at, minutes in settled {
+    invariant every promise: Promise {
+      owed_under(@debts[..at], promise) + settled_under(settlements, promise)
+        == owed_under(in_turn[..at], promise)
+    }
+
+    invariant every settlement in settlements {
+      any i in 0..at { settled[i] > 0 and @debts[i].promise == settlement.promise }
+    }
+
     if minutes > 0 {
       settlements.push(Settlement { promise: @debts[at].promise, minutes })
     }
@@ -91,3 +124,11 @@ pub fn Balance.take_off(edit self, taken_on: Date, taken: Minutes) -> List<Settl
 }
 
 pub fn Promise.turn(self) -> (Date, Date, Int, Int) { (@due_on, @worked_on, @request_id, @line) }
+
+pub spec fn owed_under(debts: [Debt], promise: Promise) -> Int {
+  debts.sum(debt => if debt.promise == promise { debt.minutes } else { 0 })
+}
+
+pub spec fn settled_under(settlements: [Settlement], promise: Promise) -> Int {
+  settlements.sum(settlement => if settlement.promise == promise { settlement.minutes } else { 0 })
+}
