@@ -6,7 +6,7 @@ import sql { Row }
 import time { Date, YearMonth }
 import ./approvals { Approval }
 import ./time_off { Balance, Debt, OwedMinutes, Promise, owed_under }
-import ./usage { Outcome, Use, WithoutConsent, Worked }
+import ./usage { Outcome, PersonDay, Use, WithoutConsent, Worked }
 import ./values { Minutes }
 
 // A current timesheet that has time off.
@@ -80,6 +80,40 @@ pub data Report is Json {
 
 // The result doesn't depend on the order of the rows, nor on `today` once the month is over.
 pub fn of_month(month: YearMonth, facts: Facts, today: Date) -> Report {
+  // Each person's overtime in each department on each date is shown once, and as theirs.
+  claim every whose: PersonDay {
+    with_consent_for(result.with_consent, whose)
+        + usage.without_consent_for(result.without_consent, whose)
+      == usage.overtime_of(facts.worked, whose)
+  }
+
+  // Each row is within its approval, and shows the times of that decision and that timesheet.
+  claim every row in result.with_consent {
+    facts.approved.any(approval => row.is_under(approval))
+      and facts.worked.any(day => row.is_from(day))
+  }
+
+  // No approval has more rows than heads, and those of its minutes that have no row are unused.
+  claim every id: LineId {
+    heads_shown(result.with_consent, id) <= heads_agreed(facts.approved, id)
+      and minutes_shown(result.with_consent, id) + minutes_unused(result.unused_approvals, id)
+        == minutes_agreed(facts.approved, id)
+  }
+
+  // The totals count as late just the minutes whose consent came after their overtime began.
+  claim result.total_minutes.with_late_consent == result.with_consent.sum(row => {
+    if row.use.value.overtime_began_at < row.use.value.consent_given_at {
+      row.use.value.minutes
+    } else {
+      0
+    }
+  })
+
+  // The rows are those of `match_up`, which claims more.
+  claim result.with_consent
+    == usage.match_up(facts.approved, facts.worked).outcomes.flat_map(outcome => uses_of(outcome))
+  claim result.without_consent == usage.match_up(facts.approved, facts.worked).without_consent
+
   // Time off that was carried in or earned is still owed or shown as settled, promise by promise.
   claim every promise: Promise {
     still_owed_under(result.time_off_owed, promise) + taken_under(result.time_off_taken, promise)
@@ -92,12 +126,18 @@ pub fn of_month(month: YearMonth, facts: Facts, today: Date) -> Report {
   claim every taken in result.time_off_taken { taken.settles_own_overtime() }
 
   matched = usage.match_up(facts.approved, facts.worked)
-  with_consent = matched.outcomes.flat_map(outcome => uses_of(outcome))
-  unused_approvals = matched.outcomes.filter_map(outcome => unused_part(outcome))
-  earned = matched.outcomes.flat_map(outcome => debts_from(outcome))
+  prove is_permutation(matched.approvals(), facts.approved)
+  with_consent = all_uses(matched.outcomes)
+  unused_approvals = unused_parts(matched.outcomes)
+  earned = all_debts(matched.outcomes)
+  prove every row in with_consent { facts.approved.any(approval => row.is_under(approval)) }
+  prove every row in with_consent { facts.worked.any(day => row.is_from(day)) }
+  prove every id: LineId {
+    heads_agreed(matched.approvals(), id) == heads_agreed(facts.approved, id)
+  }
 
-  prove every promise: Promise {
-    owed_under(earned, promise) == earned_under(matched.outcomes, promise)
+  prove every id: LineId {
+    minutes_agreed(matched.approvals(), id) == minutes_agreed(facts.approved, id)
   }
 
   var balances = balances_of(facts.carried + earned)
@@ -145,12 +185,64 @@ pub fn Report.carried_out(self) -> List<Debt> {
   @time_off_owed.map(owed => Debt { promise: owed.promise.value, minutes: owed.minutes })
 }
 
+fn all_uses(outcomes: [Outcome]) -> List<WithConsent> {
+  claim result == outcomes.flat_map(outcome => uses_of(outcome))
+  claim every whose: PersonDay {
+    with_consent_for(result, whose) == outcomes.sum(outcome => outcome.minutes_of(whose))
+  }
+
+  claim every id: LineId {
+    heads_shown(result, id) <= heads_agreed(outcomes.map(outcome => outcome.approval), id)
+  }
+
+  claim every id: LineId { minutes_shown(result, id) == minutes_used(outcomes, id) }
+  claim every row in result {
+    any outcome in outcomes {
+      row.is_under(outcome.approval) and outcome.used_by.has(row.use.value)
+    }
+  }
+
+  var rows = List<WithConsent>()
+  for outcome in outcomes { rows.append(uses_of(outcome)) }
+  rows
+}
+
 fn uses_of(outcome: Outcome) -> List<WithConsent> {
+  claim every whose: PersonDay { with_consent_for(result, whose) == outcome.minutes_of(whose) }
+  claim every id: LineId {
+    heads_shown(result, id) <= heads_agreed([outcome.approval], id)
+  }
+
+  claim every id: LineId { minutes_shown(result, id) == minutes_used([outcome], id) }
+  claim every row in result {
+    row.is_under(outcome.approval) and outcome.used_by.has(row.use.value)
+  }
+
   Approval { date, department, request_id, line, .. } = outcome.approval
   outcome.used_by.map(use => WithConsent { date, department, request_id, line, use: Flat(use) })
 }
 
+fn unused_parts(outcomes: [Outcome]) -> List<Unused> {
+  claim every id: LineId {
+    minutes_unused(result, id) + minutes_used(outcomes, id)
+      == minutes_agreed(outcomes.map(outcome => outcome.approval), id)
+  }
+
+  var rows = List<Unused>()
+  for outcome in outcomes {
+    if unused_part(outcome) is some(row) { rows.push(row) }
+  }
+
+  rows
+}
+
 fn unused_part(outcome: Outcome) -> Unused? {
+  claim (result?.unused_minutes else 0) + outcome.used_by.sum(use => use.minutes)
+    == outcome.approval.head_count * outcome.approval.minutes_each
+  claim if result is some(row) {
+    row.request_id == outcome.approval.request_id and row.line == outcome.approval.line
+  }
+
   Approval { date, department, request_id, line, head_count, minutes_each, .. } = outcome.approval
   unused_minutes = head_count * minutes_each - outcome.used_minutes()
   if unused_minutes == 0 { return none }
@@ -165,6 +257,14 @@ fn unused_part(outcome: Outcome) -> Unused? {
     unused_minutes,
     is_late: outcome.is_late(),
   }
+}
+
+fn all_debts(outcomes: [Outcome]) -> List<Debt> {
+  claim every promise: Promise {
+    owed_under(result, promise) == earned_under(outcomes, promise)
+  }
+
+  outcomes.flat_map(outcome => debts_from(outcome))
 }
 
 fn debts_from(outcome: Outcome) -> List<Debt> {
@@ -299,6 +399,65 @@ fn owed_to(balance: Balance, month: YearMonth, today: Date) -> List<Owed> {
 }
 
 // ## The terms of the claims
+
+pub spec fn with_consent_for(rows: [WithConsent], whose: PersonDay) -> Int {
+  rows.sum(row => if whose.matches(row.use.value.employee, row.department, row.date) {
+    row.use.value.minutes
+  } else {
+    0
+  })
+}
+
+pub spec fn WithConsent.is_under(self, approval: Approval) -> Bool {
+  @request_id == approval.request_id
+    and @line == approval.line
+    and @department == approval.department
+    and @date == approval.date
+    and @use.value.minutes <= approval.minutes_each
+    and @use.value.consent_given_at == approval.decided_at
+}
+
+pub spec fn WithConsent.is_from(self, day: Worked) -> Bool {
+  @use.value.employee == day.employee
+    and @department == day.department
+    and @date == day.date
+    and @use.value.overtime_began_at == day.overtime_began_at
+}
+
+// A request's id, and the number of one of its lines.
+pub type LineId = (Int, Int)
+
+pub spec fn heads_agreed(approved: [Approval], id: LineId) -> Int {
+  approved.sum(row => if (row.request_id, row.line) == id { row.head_count } else { 0 })
+}
+
+pub spec fn heads_shown(rows: [WithConsent], id: LineId) -> Int {
+  rows.count(row => (row.request_id, row.line) == id)
+}
+
+pub spec fn minutes_agreed(approved: [Approval], id: LineId) -> Int {
+  approved.sum(row => if (row.request_id, row.line) == id {
+    row.head_count * row.minutes_each
+  } else {
+    0
+  })
+}
+
+pub spec fn minutes_shown(rows: [WithConsent], id: LineId) -> Int {
+  rows.sum(row => if (row.request_id, row.line) == id { row.use.value.minutes } else { 0 })
+}
+
+spec fn minutes_used(outcomes: [Outcome], id: LineId) -> Int {
+  outcomes.sum(outcome => if (outcome.approval.request_id, outcome.approval.line) == id {
+    outcome.used_by.sum(use => use.minutes)
+  } else {
+    0
+  })
+}
+
+pub spec fn minutes_unused(rows: [Unused], id: LineId) -> Int {
+  rows.sum(row => if (row.request_id, row.line) == id { row.unused_minutes } else { 0 })
+}
 
 pub spec fn still_owed_under(rows: [Owed], promise: Promise) -> Int {
   rows.sum(row => if row.promise.value == promise { row.minutes } else { 0 })

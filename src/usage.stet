@@ -38,6 +38,9 @@ pub type Outcome { pub readonly approval: Approval, pub readonly used_by: List<U
 
 // An approval that nobody used is late if it came after its date.
 pub fn Outcome.is_late(self) -> Bool {
+  claim @used_by.is_empty()
+    or result == @used_by.any(use => use.overtime_began_at < @approval.decided_at)
+
   if @used_by.is_empty() {
     return calendar.date_at(@approval.decided_at) > @approval.date
   }
