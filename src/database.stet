@@ -220,5 +220,36 @@ pub Migrations is db.Schema {
                   overlaps (new.started_at, new.ended_at)))
         """,
     ),
+    // `now()` is when the transaction began. So these say that a request comes whole, that an
+    // answer does too, and that neither can be backdated.
+    db_rules.on_insert(
+      "request_begins_pending",
+      "request",
+      "new.status = 'pending' and new.asked_at = now()",
+    ),
+    db_rules.on_insert(
+      "line_comes_with_its_request",
+      "request_line",
+      "exists (select 1 from request where request.id = new.request_id and asked_at = now())",
+    ),
+    db_rules.on_delete("line_is_never_removed", "request_line", "false"),
+    db_rules.on_update(
+      "request_is_only_ended_now",
+      "request",
+      """
+        new.ended_at = now()
+          and (new.id, new.reason, new.asked_by, new.asked_at)
+            = (old.id, old.reason, old.asked_by, old.asked_at)
+        """,
+    ),
+    db_rules.on_insert(
+      "approval_comes_with_its_decision",
+      "approval",
+      """
+        exists (
+          select 1 from request
+          where request.id = new.request_id and status = 'decided' and ended_at = now())
+        """,
+    ),
   ]
 }

@@ -268,6 +268,44 @@ test "the database keeps a decision within the request, the council's, and final
   })
 }
 
+test "the database takes consent only as a part of the decision, at the time that it's made" {
+  with_server(() => {
+    sides = set_up_plant()
+    for _ in 0..3 {
+      _ = sides.ask([line("2027-03-02", 3, 120), line("2027-03-03", 1, 30)])
+    }
+
+    _ = sides.decide(1, [approval(1, 2, 60)], [2])
+    _ = sides.manager.post("/requests/2/withdrawal", "")
+
+    // The line was refused in the first, withdrawn in the second, and is pending in the third.
+    for id in 1..=3 {
+      expect rule_against("insert into approval values ({id}, 2, 1, 30)")
+        == "approval_comes_with_its_decision"
+      expect rule_against("insert into request_line values ({id}, 3, 'paint', '2027-03-04', 1, 1)")
+        == "line_comes_with_its_request"
+      expect rule_against("delete from request_line where request_id = {id} and line = 2")
+        == "line_is_never_removed"
+    }
+
+    expect rule_against("""
+      insert into request (reason, status, asked_by, ended_by, ended_at)
+      values ('Decided from the start', 'decided', 2, 2, now())
+      """)
+      == "request_begins_pending"
+    expect rule_against("""
+      update request set status = 'decided', ended_by = 3, ended_at = asked_at where id = 3
+      """)
+      == "request_is_only_ended_now"
+    expect rule_against("""
+      update request set status = 'decided', ended_by = 3, ended_at = now(), asked_at = now()
+      where id = 3
+      """)
+      == "request_is_only_ended_now"
+    expect sides.decide(3, [approval(2, 1, 30)], [1]).status() == 204
+  })
+}
+
 // ## Timesheets
 
 // This hour of a winter's date at the plant.
