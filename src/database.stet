@@ -251,5 +251,61 @@ pub Migrations is db.Schema {
           where request.id = new.request_id and status = 'decided' and ended_at = now())
         """,
     ),
+    db_rules.on_update(
+      "closed_month_keeps_its_timesheets",
+      "timesheet",
+      "not exists (select 1 from closing where last_day >= old.date)",
+    ),
+    db_rules.on_update(
+      "replaced_timesheet_is_kept_as_it_was",
+      "timesheet",
+      """
+        (new.id, new.employee, new.date, new.department, new.workday, new.started_at, new.ended_at,
+          new.overtime_minutes, new.overtime_began_at, new.time_off_minutes, new.submitted_by,
+          new.submitted_at)
+        is not distinct from
+        (old.id, old.employee, old.date, old.department, old.workday, old.started_at, old.ended_at,
+          old.overtime_minutes, old.overtime_began_at, old.time_off_minutes, old.submitted_by,
+          old.submitted_at)
+        """,
+    ),
+    db_rules.on_update(
+      "replaced_timesheet_has_a_successor",
+      "timesheet",
+      """
+        exists (
+          select 1 from timesheet successor
+          where successor.employee = old.employee and successor.date = old.date
+            and successor.is_current)
+        """,
+    ),
+    db_rules.on_update("signature_is_never_edited", "signature", "false"),
+    db_rules.on_delete("signature_is_never_removed", "signature", "false"),
+    db_rules.on_insert(
+      "each_side_signs_for_itself",
+      "signature",
+      "exists (select 1 from account where account.id = new.signed_by and role = new.side)",
+    ),
+    // The last signature is committed together with its closing.
+    db_rules.on_insert(
+      "no_signature_in_closed_month",
+      "signature",
+      """
+        not exists (
+          select 1 from closing
+          where closing.last_day >= new.last_day
+            and (closing.last_day, closing.fingerprint) <> (new.last_day, new.fingerprint))
+        """,
+    ),
+    // Otherwise its decision would add consent to a closed month.
+    db_rules.on_insert(
+      "closing_leaves_no_request_pending",
+      "closing",
+      """
+        not exists (
+          select 1 from request join request_line on request_line.request_id = request.id
+          where request.status = 'pending' and request_line.date <= new.last_day)
+        """,
+    ),
   ]
 }

@@ -780,6 +780,66 @@ test "the database keeps a closed month as it is" {
   })
 }
 
+test "the database lets a timesheet be replaced only by another, and only in an open month" {
+  with_server(() => {
+    sides = set_up_plant()
+    for date in ["2027-01-31", "2027-02-01"] { _ = sides.work("ann", date, 60) }
+    _ = sides.close("2027-01")
+    expect rule_against("update timesheet set is_current = false where date = '2027-01-31'")
+      == "closed_month_keeps_its_timesheets"
+    expect rule_against("update timesheet set is_current = false where date = '2027-02-01'")
+      == "replaced_timesheet_has_a_successor"
+    expect rule_against("""
+      update timesheet set is_current = false, overtime_minutes = 1 where date = '2027-02-01'
+      """)
+      == "replaced_timesheet_is_kept_as_it_was"
+    expect sides.work("ann", "2027-02-01", 30).status() == 204
+  })
+}
+
+test "the database keeps each signature, and takes one only from its side, for an open month" {
+  with_server(() => {
+    sides = set_up_plant()
+    _ = sides.close("2027-01")
+    expect rule_against("delete from signature") == "signature_is_never_removed"
+    expect rule_against("update signature set signed_at = now()") == "signature_is_never_edited"
+    expect rule_against("insert into signature values ('2027-02-28', 'f', 'council', 2)")
+      == "each_side_signs_for_itself"
+    expect rule_against("insert into signature values ('2027-01-31', 'f', 'council', 3)")
+      == "no_signature_in_closed_month"
+    expect rule_against("""
+      insert into signature select '2026-12-31', fingerprint, side, signed_by from signature
+      """)
+      == "no_signature_in_closed_month"
+  })
+}
+
+// Signs a month's current report for both sides without closing it, as no route would. Returns the
+// report and its fingerprint.
+fn Sides.sign_in_database(self, month: Str, last_day: Str) -> (Text, Text) {
+  shown = @council.get("/months/{month}")
+  fingerprint = shown.text_at("fingerprint")
+  expect rule_against("""
+    insert into signature
+    select {last_day}::text::date, {fingerprint}, role, id from account where role <> 'admin'
+    """)
+    is none
+  (shown.json_at("report"), fingerprint)
+}
+
+test "the database closes no month that has a request pending" {
+  with_server(() => {
+    sides = set_up_plant()
+    for date in ["2027-01-31", "2027-03-01"] { _ = sides.ask([line(date, 1, 60)]) }
+    (report, fingerprint) = sides.sign_in_database("2027-02", "2027-02-28")
+    closing: sql.Statement =
+      "insert into closing values ('2027-02-28', {fingerprint}, {report}::text::json)"
+    expect rule_against(closing) == "closing_leaves_no_request_pending"
+    _ = sides.decide(1, [], [1])
+    expect rule_against(closing) is none
+  })
+}
+
 // ## Against a plain model
 
 type Action =
