@@ -307,5 +307,50 @@ pub Migrations is db.Schema {
           where request.status = 'pending' and request_line.date <= new.last_day)
         """,
     ),
+    db.step(
+      "closing_keeps_the_signed_report",
+      """
+        alter table closing add constraint closing_keeps_the_signed_report
+          check (fingerprint = encode(sha256(convert_to(report::text, 'UTF8')), 'hex'))
+        """,
+    ),
+    // A rule copies the columns that it reads of its own row, which takes seconds for a large
+    // report. So these two look the row up again. This one also refuses a row that's carried later.
+    db_rules.always(
+      "closing_carries_its_total",
+      "closing",
+      """
+        exists (
+          select 1 from closing kept
+          where kept.last_day = closing.last_day
+            and (kept.report -> 'total_minutes' ->> 'time_off_owed')::bigint = (
+              select coalesce(sum(carried.minutes), 0) from carried_time_off carried
+              where carried.last_day = closing.last_day))
+        """,
+    ),
+    db_rules.drop("closing_carries_what_is_owed"),
+    db_rules.on_insert(
+      "closing_carries_each_promise",
+      "closing",
+      """
+        not exists (
+          select 1
+          from (
+            select owed.employee, owed.request_id, owed.line, owed.worked_on, owed.due_on,
+              owed.minutes
+            from closing kept, json_to_recordset(kept.report -> 'time_off_owed') as owed (
+              employee text, request_id bigint, line bigint, worked_on date, due_on date,
+              minutes bigint)
+            where kept.last_day = new.last_day
+            union all
+            select carried.employee, carried.request_id, carried.line, carried.worked_on,
+              carried.due_on, -carried.minutes
+            from carried_time_off carried where carried.last_day = new.last_day
+          ) promise
+          group by promise.employee, promise.request_id, promise.line, promise.worked_on,
+            promise.due_on
+          having sum(promise.minutes) <> 0)
+        """,
+    ),
   ]
 }

@@ -237,6 +237,7 @@ test "of two decisions and a withdrawal at once, only one counts" {
 fn rule_against(statement: sql.Statement) -> Text? {
   with db.Pool = db.new_pool(), db.Db = test_db.of_scene() {
     _ = db.execute(statement) catch e {
+      if e.cause is :constraint(name) { return name }
       reason = "{e.reason}"
       return reason.strip_prefix("it broke the rule ") else fail e
     }
@@ -757,7 +758,9 @@ test "the database keeps a closed month as it is" {
     _ = sides.close("2027-01")
     expect rule_against("delete from carried_time_off") == "carried_is_never_removed"
     expect rule_against("update carried_time_off set minutes = 1") == "carried_is_never_edited"
-    expect rule_against("update closing set fingerprint = 'another'") == "closing_is_never_edited"
+    expect rule_against("update closing set fingerprint = 'another'")
+      == "closing_keeps_the_signed_report"
+    expect rule_against("update closing set report = report") == "closing_is_never_edited"
     expect rule_against("insert into request_line values (1, 2, 'paint', '2027-01-31', 1, 1)")
       == "no_request_in_closed_month"
     expect rule_against("""
@@ -767,16 +770,14 @@ test "the database keeps a closed month as it is" {
       == "no_timesheet_in_closed_month"
 
     // One closing has no signatures, and the next has them but carries nothing.
-    expect rule_against("""
-      insert into closing values ('2027-02-28', 'f', '\{"total_minutes": \{"time_off_owed": 0}}')
-      """)
-      == "both_sides_close"
-    expect rule_against("""
-      insert into signature values ('2027-02-28', 'f', 'manager', 2), ('2027-02-28', 'f', 'council', 3)
-      """)
-      is none
-    expect rule_against("insert into closing select '2027-02-28', 'f', report from closing")
-      == "closing_carries_what_is_owed"
+    february = sides.council.get("/months/2027-02")
+    closing: sql.Statement = """
+      insert into closing
+      values ('2027-02-28', {february.text_at("fingerprint")}, {february.json_at("report")}::text::json)
+      """
+    expect rule_against(closing) == "both_sides_close"
+    _ = sides.sign_in_database("2027-02", "2027-02-28")
+    expect rule_against(closing) == "closing_carries_its_total"
   })
 }
 
@@ -837,6 +838,39 @@ test "the database closes no month that has a request pending" {
     expect rule_against(closing) == "closing_leaves_no_request_pending"
     _ = sides.decide(1, [], [1])
     expect rule_against(closing) is none
+  })
+}
+
+// Closes January, and carries over one promise of 60 minutes.
+fn january(
+  report: Str,
+  fingerprint: Str,
+  employee: Str,
+  due_on: Str = "2027-03-31",
+) -> sql.Statement {
+  """
+    with closed as (insert into closing values ('2027-01-31', {fingerprint}, {report}::text::json))
+    insert into carried_time_off
+    values ('2027-01-31', {employee}, 1, 1, '2027-01-04', {due_on}::text::date, 60)
+    """
+}
+
+test "the database closes a month only with the signed report, and each promise that it shows" {
+  with_server(() => {
+    sides = set_up_plant()
+    _ = sides.agree("2027-01-04", 2, 60, (100, "2027-03-31"))
+    _ = sides.work("ann", "2027-01-04", 60)
+    (signed, fingerprint) = sides.sign_in_database("2027-01", "2027-01-31")
+    expect rule_against(january(signed, fingerprint, "bo")) == "closing_carries_each_promise"
+    expect rule_against(january(signed, fingerprint, "ann", "2027-04-30"))
+      == "closing_carries_each_promise"
+    expect rule_against(january(signed.replace("ann", "bo"), fingerprint, "bo"))
+      == "closing_keeps_the_signed_report"
+    expect rule_against(january(signed, fingerprint, "ann")) is none
+    expect rule_against("""
+      insert into carried_time_off values ('2027-01-31', 'bo', 1, 1, '2027-01-04', '2027-03-31', 60)
+      """)
+      == "closing_carries_its_total"
   })
 }
 
