@@ -195,31 +195,37 @@ pub Migrations is db.Schema {
     db_rules.on_delete("closing_is_never_removed", "closing", "false"),
     db_rules.on_update("carried_is_never_edited", "carried_time_off", "false"),
     db_rules.on_delete("carried_is_never_removed", "carried_time_off", "false"),
-    // A timesheet with neither work nor time off is void, and holds no shift.
+    // No minute is worked on two timesheets, and a shift with time off is on no other. A timesheet
+    // with neither work nor time off is void, and holds no shift. As two rules, these would make
+    // each write slower.
     db_rules.on_insert(
-      "shift_with_time_off_is_free",
+      "timesheets_do_not_overlap",
       "timesheet",
       """
         not exists (
-          select 1 from timesheet other,
-            jsonb_to_record(new.workday -> 'scheduled') as own (start timestamptz, minutes int),
-            jsonb_to_record(other.workday -> 'scheduled') as theirs (start timestamptz, minutes int)
+          select 1 from timesheet other
           where other.employee = new.employee and other.is_current and other.date <> new.date
             and other.date between new.date - 5 and new.date + 5
-            and new.time_off_minutes + other.time_off_minutes > 0
-            and (new.time_off_minutes > 0 or new.started_at is not null)
-            and (other.time_off_minutes > 0 or other.started_at is not null)
             and (
-              (own.start, own.minutes * interval '1 minute')
-                overlaps (theirs.start, theirs.minutes * interval '1 minute')
-              or new.time_off_minutes > 0
-                and (own.start, own.minutes * interval '1 minute')
-                  overlaps (other.started_at, other.ended_at)
-              or other.time_off_minutes > 0
-                and (theirs.start, theirs.minutes * interval '1 minute')
-                  overlaps (new.started_at, new.ended_at)))
+              other.started_at < new.ended_at and other.ended_at > new.started_at
+              or new.time_off_minutes + other.time_off_minutes > 0
+                and (new.time_off_minutes > 0 or new.started_at is not null)
+                and (other.time_off_minutes > 0 or other.started_at is not null)
+                and exists (
+                  select 1
+                  from jsonb_to_record(new.workday -> 'scheduled') as own (start timestamptz, minutes int),
+                    jsonb_to_record(other.workday -> 'scheduled') as theirs (start timestamptz, minutes int)
+                  where (own.start, own.minutes * interval '1 minute')
+                      overlaps (theirs.start, theirs.minutes * interval '1 minute')
+                    or new.time_off_minutes > 0
+                      and (own.start, own.minutes * interval '1 minute')
+                        overlaps (other.started_at, other.ended_at)
+                    or other.time_off_minutes > 0
+                      and (theirs.start, theirs.minutes * interval '1 minute')
+                        overlaps (new.started_at, new.ended_at))))
         """,
     ),
+    db_rules.drop("no_minute_on_two_timesheets"),
     // `now()` is when the transaction began. So these say that a request comes whole, that an
     // answer does too, and that neither can be backdated.
     db_rules.on_insert(

@@ -390,7 +390,7 @@ test "no minute is on two timesheets, even if they come at once" {
       select employee, date + 1, department, workday, started_at, ended_at, 0, 0, 2
       from timesheet where date = '2027-02-02' and is_current
       """)
-      == "no_minute_on_two_timesheets"
+      == "timesheets_do_not_overlap"
     expect rule_against("update timesheet set department = 'press'") == "timesheet_is_only_replaced"
     expect rule_against("delete from timesheet") == "timesheet_is_never_removed"
   })
@@ -595,7 +595,7 @@ test "a shift with time off is on no other timesheet, whichever comes first" {
     sides = set_up_plant()
     expect sides.submit(first).status() == 204
     expect is_refused(sides.submit(second), 409, "overlap")
-    expect rule_against_day(second) == "shift_with_time_off_is_free"
+    expect rule_against_day(second) == "timesheets_do_not_overlap"
 
     // Voiding the first frees its shift.
     expect sides.submit(AnnsDay { date: first.date, shift: first.shift }).status() == 204

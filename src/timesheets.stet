@@ -62,7 +62,6 @@ fn submit(manager: Manager, edit tx: Tx, employee: Code, date: Day, sheet: Submi
   }
 
   check_no_overlap(manager.party, edit tx, new)
-  check_time_off_is_free(manager.party, edit tx, new)
   versions = access.timesheets_to_submit(manager)
   tx.execute("""
     update {versions} set is_current = false
@@ -85,34 +84,27 @@ fn refusal(fault: Fault) -> error.Error {
   error.bad_request(reason, code: "{fault}")
 }
 
-// A rule of the database refuses this too, but can't name the other timesheet. A working day
-// reaches two dates ahead, or three when the clocks go forward.
+data Neighbor is Row { id: Int, workday: json.AsText<Workday>, shares_work: Bool? }
+
+// A rule of the database refuses these too, but can't name the other timesheet. A working day
+// reaches two dates ahead, or three when the clocks go forward. A shift may begin on the date
+// before or after its timesheet's, which adds two more.
 fn check_no_overlap(party: Party, edit tx: Tx, new: NewVersion) {
-  other = tx.one<Int>("""
-    select id from {access.current_timesheets(party)}
-    where employee = {new.employee} and date <> {new.date}
-      and date between {new.date}::date - 3 and {new.date}::date + 3
-      and started_at < {new.ended_at} and ended_at > {new.started_at}
-    limit 1
-    """)
-  if other is some(id) {
-    fail error.conflict("Timesheet {id} already has some of that time.", code: "overlap")
-  }
-}
-
-data Neighbor is Row { id: Int, workday: json.AsText<Workday> }
-
-// A rule of the database refuses this too. A shift may begin on the date before or after its
-// timesheet's, so it reaches two dates further than work does.
-fn check_time_off_is_free(party: Party, edit tx: Tx, new: NewVersion) {
   neighbors = tx.all<Neighbor>("""
-    select id, workday from {access.current_timesheets(party)}
-    where employee = {new.employee} and date <> {new.date}
-      and date between {new.date}::date - 5 and {new.date}::date + 5
-      and time_off_minutes + {new.time_off_minutes} > 0
-    order by date
+    select * from (
+      select id, workday, time_off_minutes,
+        started_at < {new.ended_at} and ended_at > {new.started_at} as shares_work
+      from {access.current_timesheets(party)}
+      where employee = {new.employee} and date <> {new.date}
+        and date between {new.date}::date - 5 and {new.date}::date + 5
+    ) neighbor
+    where shares_work or time_off_minutes + {new.time_off_minutes} > 0
     """)
   for other in neighbors {
+    if other.shares_work == true {
+      fail error.conflict("Timesheet {other.id} already has some of that time.", code: "overlap")
+    }
+
     if new.workday.value.shares_time_off_with(other.workday.value) {
       fail error.conflict(
         "A shift with time off can't overlap another day's shift or work. See timesheet {other.id}.",
