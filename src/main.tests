@@ -10,7 +10,7 @@ import server/db { Schema }
 import server/request_search
 import server/scenarios { Reply, TestClient, anonymous, as_user, kill, start, wait }
 import server/test_db
-import ./model { Agreed, Answer, DayIndex, Hours, Length, Model, Person, Sheet, Shop, Terms }
+import ./model { Agreed, Answer, DayIndex, Length, Model, Person, Sheet, Shop, Terms, Unused, Used }
 import ./values { Minutes }
 import ./workday { Period, Shift, Workday }
 
@@ -878,54 +878,107 @@ test "the database closes a month only with the signed report, and each promise 
 
 type Action =
   | agree_late(Terms)
-  | overtime(Person, DayIndex, Length)
-  | overtime_elsewhere(Person, DayIndex, Length)
+  | overtime(Person, DayIndex, Length, Shop)
+  | early_overtime(Person, DayIndex, Length, Shop)
   | time_off(Person, DayIndex, Length)
   | close_next_month
 
 type Agreements = List<Terms> where it.size <= 6
 type Actions = List<Action> where it.size <= 14
 
-fn Sides.agree_to(self, terms: Terms) {
-  rest = if terms.rest is :no_rest { none } else { some((terms.rest.percent, terms.rest.due_on)) }
-  _ = @agree(model.days[terms.day], terms.heads, terms.minutes, rest)
+// Gives consent on the server and in the model, where it has its request's id as its number.
+fn Sides.agree_to(self, agreed: Agreed, edit plain: Model) {
+  Terms { day, shop, heads, minutes, rest } = agreed.terms
+  id = @ask([line(model.days[day], heads, minutes, shop.name)]).int_at("id")
+  time_off = if rest is :no_rest { none } else { some((rest.percent, rest.due_on)) }
+  expect @decide(id, [approval(1, heads, minutes, time_off)]).status() == 204
+  plain.agreed.push(agreed)
+  expect id == plain.agreed.size
   wait(1s)
+}
+
+fn Sides.hand_in(self, person: Person, day: DayIndex, sheet: Sheet) -> Reply {
+  shift = Shift { start: at(model.days[day], 7), minutes: 480 }
+  start = if sheet.came_early { shift.start - 1m * sheet.extra } else { shift.start }
+  body = json.object()
+    .text("department", sheet.shop.name)
+    .put("scheduled", shift)
+    .put("worked", [Period { start, end: start + 8h + 1m * sheet.extra }])
+    .int("time_off_minutes", max(-sheet.extra, 0))
+  @manager.put("/timesheets/{person}/{model.days[day]}", body.finish())
 }
 
 // The server's report, in the model's terms.
 fn Sides.answer(self, month: Str) -> Answer {
   shown = json.parse(@council.get("/months/{month}").json_at("report"))
-  var hours = Map.of(Person.all, person => (person, Hours {}))
-  var owed = Map.of(Person.all, person => (person, List<Text>()))
+  var answer = Answer {}
   for row in shown.at("with_consent").items() {
-    edit own = hours[person_in(row)]
-    minutes = row.at("minutes").int()
-    if row.at("is_late").bool() { own.late += minutes } else { own.in_advance += minutes }
+    key = (row.at("request_id").int(), person_in(row))
+    expect answer.used.put(key, use_in(row, row.at("date").text())) is none
   }
 
   for row in shown.at("without_consent").items() {
-    hours[person_in(row)].without_consent += row.at("minutes").int()
+    day = model.days.find(row.at("date").text()) else panic("that's one of the four")
+    shop = Shop.from_name(row.at("department").text()) else panic("that's one of the two")
+    expect answer.without_consent.put((day, shop, person_in(row)), row.at("minutes").int()) is none
+  }
+
+  for row in shown.at("unused_approvals").items() {
+    unused = Unused {
+      heads: row.at("unused_heads").int(),
+      minutes: row.at("unused_minutes").int(),
+      is_late: row.at("is_late").bool(),
+    }
+
+    expect answer.unused.put(row.at("request_id").int(), unused) is none
   }
 
   for row in shown.at("time_off_owed").items() {
-    for _ in 0..row.at("minutes").int() { owed[person_in(row)].push(row.at("due_on").text()) }
+    key = (row.at("request_id").int(), person_in(row), row.at("due_on").text())
+    expect answer.owed.put(key, row.at("minutes").int()) is none
   }
 
-  Answer { hours, unused: shown.at("total_minutes").at("unused_approvals").int(), owed }
+  expect shown.at("total_minutes").at("unused_approvals").int()
+    == answer.unused.values().sum(unused => unused.minutes)
+  answer
+}
+
+// What the requests' own pages show. Each has the time of its decision on every use.
+fn Sides.uses_by_request(self, count: Int) -> Map<(Int, Person), Used> {
+  var used = Map<(Int, Person), Used>()
+  for id in 1..=count {
+    shown = json.parse(@council.get("/requests/{id}").body)
+    asked = shown.at("lines").item(0)
+    for row in asked.at("approval").at("used_by").items() {
+      expect row.at("consent_given_at").text() == shown.at("ended_at").text()
+      expect used.put((id, person_in(row)), use_in(row, asked.at("date").text())) is none
+    }
+  }
+
+  used
 }
 
 fn person_in(row: json.Node) -> Person {
   Person.from_name(row.at("employee").text()) else panic("that's one of the three")
 }
 
-fn compare_with_model(in_advance: [Terms], actions: [Action]) {
+fn use_in(row: json.Node, date: Str) -> Used {
+  began = (row.at("overtime_began_at").decode<Moment>() - at(date, 0)) / 1m
+  Used { minutes: row.at("minutes").int(), began, is_late: row.at("is_late").bool() }
+}
+
+fn compare_with_model(weeks_before: [Terms], at_noon: [Terms], actions: [Action]) {
   with_server(() => {
     sides = set_up_plant()
     _ = sides.manager.put("/employees/cem", `{"name":"Cem"}`)
     var plain = Model {}, months_closed = 0
-    for terms in in_advance {
-      sides.agree_to(terms)
-      plain.agreed.push(Agreed { terms, is_late: false })
+    for terms in weeks_before {
+      sides.agree_to(Agreed { terms, when: :weeks_before }, edit plain)
+    }
+
+    for same_day in at_noon.sorted_by(terms => terms.day).chunks_by(terms => terms.day) {
+      skip_to(model.days[same_day[0].day], 12)
+      for terms in same_day { sides.agree_to(Agreed { terms, when: :at_noon }, edit plain) }
     }
 
     skip_to("2027-05-03", 9)
@@ -934,17 +987,20 @@ fn compare_with_model(in_advance: [Terms], actions: [Action]) {
         :agree_late(terms) => if terms.day < 2 * months_closed {
           expect sides.ask([line(model.days[terms.day], 1, 1)]).status() == 409
         } else {
-          sides.agree_to(terms)
-          plain.agreed.push(Agreed { terms, is_late: true })
+          sides.agree_to(Agreed { terms, when: :afterward }, edit plain)
         }
-        :overtime(person, day, minutes)
-            | :overtime_elsewhere(person, day, minutes)
+        :overtime(person, day, minutes, _)
+            | :early_overtime(person, day, minutes, _)
             | :time_off(person, day, minutes) => {
-          shop: Shop = if action is :overtime_elsewhere(_, _, _) { :press } else { :paint }
-          extra = if action is :time_off(_, _, _) { -minutes } else { minutes }
-          status = sides.work(person.name, model.days[day], extra, shop.name).status()
+          sheet = match action {
+            :overtime(_, _, _, shop) => Sheet { shop, extra: minutes }
+            :early_overtime(_, _, _, shop) => Sheet { shop, extra: minutes, came_early: true }
+            else => Sheet { shop: :paint, extra: -minutes }
+          }
+
+          status = sides.hand_in(person, day, sheet).status()
           expect status == if day < 2 * months_closed { 409 } else { 204 }
-          if status == 204 { plain.sheets[(person, day)] = Sheet { shop, extra } }
+          if status == 204 { plain.sheets[(person, day)] = sheet }
         }
         :close_next_month => if months_closed < 2 {
           expect sides.close("2027-0{3 + months_closed}").text_at("status") == "closed"
@@ -956,12 +1012,18 @@ fn compare_with_model(in_advance: [Terms], actions: [Action]) {
       expect sides.answer("2027-04") == plain.answer(2, 3)
       expect sides.answer("2027-05") == plain.answer(4, 3)
     }
+
+    expect sides.uses_by_request(plain.agreed.size) == plain.answer(0, 3).used
   })
 }
 
-test "the server agrees with the model" (in_advance: Agreements, actions: Actions) {
+test "the server agrees with the model" (
+  weeks_before: Agreements,
+  at_noon: Agreements,
+  actions: Actions,
+) {
   set_time_limit(120s)
-  compare_with_model(in_advance, actions)
+  compare_with_model(weeks_before, at_noon, actions)
 }
 
 test "the server agrees with the model when every kind of step meets on the same days" {
@@ -969,16 +1031,37 @@ test "the server agrees with the model when every kind of step meets on the same
     Terms { day: 1, heads: 1, minutes: 30, rest: :longer_later },
     Terms { day: 1, heads: 2, minutes: 45, rest: :soon },
   ]
-  compare_with_model(in_advance, [
-    :overtime(:cem, 1, 90),
-    :overtime(:bo, 1, 50),
-    :overtime(:ann, 1, 50),
-    :time_off(:cem, 2, 50),
-    :agree_late(Terms { day: 1, heads: 2, minutes: 41, rest: :longer_later }),
+  compare_with_model(
+    in_advance,
+    [],
+    [
+      :overtime(:cem, 1, 90, :paint),
+      :overtime(:bo, 1, 50, :paint),
+      :overtime(:ann, 1, 50, :paint),
+      :time_off(:cem, 2, 50),
+      :agree_late(Terms { day: 1, heads: 2, minutes: 41, rest: :longer_later }),
+      :close_next_month,
+      :overtime(:ann, 1, 10, :press),
+      :time_off(:bo, 3, 20),
+      :close_next_month,
+    ],
+  )
+}
+
+test "the server agrees with the model when a consent is late for some, in two departments" {
+  in_advance = [Terms { day: 1, shop: :press, heads: 1, minutes: 20, rest: :soon }]
+  at_noon = [
+    Terms { day: 1, heads: 2, minutes: 45, rest: :longer_later },
+    Terms { day: 1, shop: :press, heads: 2, minutes: 60, rest: :longer_later },
+  ]
+  compare_with_model(in_advance, at_noon, [
+    :early_overtime(:ann, 1, 90, :paint),
+    :early_overtime(:bo, 1, 80, :paint),
+    :overtime(:cem, 1, 10, :paint),
+    :early_overtime(:bo, 1, 70, :press),
+    :agree_late(Terms { day: 1, shop: :press, heads: 1, minutes: 90, rest: :soon }),
     :close_next_month,
-    :overtime_elsewhere(:ann, 1, 10),
-    :time_off(:bo, 3, 20),
-    :close_next_month,
+    :time_off(:bo, 2, 30),
   ])
 }
 

@@ -15,68 +15,114 @@ pub table Rest | percent: Int | due_on: Str {
   longer_later | 125          | "2027-06-30"
 }
 
-pub data Terms { day: DayIndex, heads: Heads, minutes: Length, rest: Rest }
-pub data Agreed { terms: Terms, is_late: Bool }
+pub data Terms { day: DayIndex, shop: Shop = :paint, heads: Heads, minutes: Length, rest: Rest }
+
+// Every shift is from 07:00 to 15:00. So consent at noon is late just for those who came in early.
+pub type When = weeks_before | at_noon | afterward
+pub data Agreed { terms: Terms, when: When }
 
 // `extra` is overtime, or time off if it's negative.
-pub data Sheet { shop: Shop, extra: Int }
+pub data Sheet { shop: Shop, extra: Int, came_early: Bool = false }
 
-// Every agreement is for the paint shop. They're listed in the order in which they were made.
+// Agreements are listed in the order in which they were made, and numbered from 1.
 pub data Model { agreed: List<Agreed> = [], sheets: Map<(Person, Int), Sheet> = Map() }
 
-pub data Hours { in_advance: Int = 0, late: Int = 0, without_consent: Int = 0 }
-pub data Answer { hours: Map<Person, Hours>, unused: Int, owed: Map<Person, List<Text>> }
+// `began` is in minutes from the start of the day.
+pub data Used { minutes: Int, began: Int, is_late: Bool }
+pub data Unused { heads: Int, minutes: Int, is_late: Bool }
 
-// The hours of days `first` to `last`, and the due date of each minute that's owed after them.
+// An Int in a key is an agreement's number, except for the day in `without_consent`.
+pub data Answer {
+  used: Map<(Int, Person), Used> = Map(),
+  without_consent: Map<(Int, Shop, Person), Int> = Map(),
+  unused: Map<Int, Unused> = Map(),
+  owed: Map<(Int, Person, Text), Int> = Map(),
+}
+
+// The hours of days `first` to `last`, and what's owed after them, with its due date.
 pub fn Model.answer(self, first: Int, last: Int) -> Answer {
-  var hours = Map.of(Person.all, person => (person, Hours {})), unused = 0
-  var owed = Map.of(Person.all, person => (person, List<Text>()))
+  var answer = Answer {}
+
+  // For each minute that's owed, its due date, its day and its agreement.
+  var owed = Map.of(Person.all, person => (person, List<(Text, Int, Int)>()))
   for day in 0..=last {
-    counts = if day >= first { 1 } else { 0 }
-    var left = Map<Person, Int>()
     for person in Person.all {
-      sheet = @sheets.get((person, day)) else Sheet { shop: :paint, extra: 0 }
-      left[person] = if sheet.shop is :paint { max(sheet.extra, 0) } else { 0 }
-      hours[person].without_consent += max(sheet.extra, 0) * counts
       owed[person].sort()
-      for _ in 0..-sheet.extra {
+      for _ in 0..-(@sheets.get((person, day))?.extra else 0) {
         if not owed[person].is_empty() { owed[person].remove(0) }
       }
     }
 
-    todays = @agreed.filter(agreed => agreed.terms.day == day)
-    timely = todays.filter(agreed => not agreed.is_late).sorted_by(agreed => -agreed.terms.minutes)
-    for agreed in timely + todays.filter(agreed => agreed.is_late) {
-      var waiting = Person.all.map(person => person)
-      for _ in 0..agreed.terms.heads {
-        person =
-          waiting.remove(waiting.find_min_by(one => -left[one]) else panic("someone is left"))
-        var hundredths = 0
-        for _ in 0..agreed.terms.minutes {
-          if left[person] == 0 {
-            unused += counts
-            continue
-          }
-
-          left[person] -= 1
-          hours[person].without_consent -= counts
-          if agreed.is_late {
-            hours[person].late += counts
-          } else {
-            hours[person].in_advance += counts
-          }
-
-          hundredths += agreed.terms.rest.percent
-        }
-
-        while hundredths > 0 {
-          owed[person].push(agreed.terms.rest.due_on)
-          hundredths -= 100
-        }
+    var earlier = Answer {}
+    edit hours = if day >= first { answer } else { earlier }
+    for shop in Shop.all { @share_out(day, shop, edit hours) }
+    for (number, person), used in hours.used {
+      terms = @agreed[number - 1].terms
+      if terms.day != day { continue }
+      for _ in 0..used.minutes * terms.rest.percent by 100 {
+        owed[person].push((terms.rest.due_on, day, number))
       }
     }
   }
 
-  for person in Person.all { owed[person].sort() }
-  Answer { hours, unused, owed }
+  for person, minutes in owed {
+    for (due_on, _, number) in minutes { answer.owed.increment((number, person, due_on)) }
+  }
+
+  answer
+}
+
+fn Model.share_out(self, day: Int, shop: Shop, edit answer: Answer) {
+  var left = Map<Person, Int>()
+  for person in Person.all {
+    if @sheets.get((person, day)) is some(sheet) and sheet.shop == shop and sheet.extra > 0 {
+      left[person] = sheet.extra
+    }
+  }
+
+  here = List.filled_by(@agreed.size, at => at + 1).filter(number => {
+    @agreed[number - 1].terms.day == day and @agreed[number - 1].terms.shop == shop
+  })
+
+  for number in here.sorted_by(number => -@agreed[number - 1].terms.minutes) {
+    @hand_out(number, false, edit left, edit answer)
+  }
+
+  for number in here {
+    @hand_out(number, true, edit left, edit answer)
+    Agreed { terms, when } = @agreed[number - 1]
+    uses = Person.all.filter_map(person => answer.used.get((number, person)))
+    minutes = terms.heads * terms.minutes - uses.sum(used => used.minutes)
+    is_late = when is :afterward or uses.any(used => used.is_late)
+    if minutes > 0 {
+      answer.unused[number] = Unused { heads: terms.heads - uses.size, minutes, is_late }
+    }
+  }
+
+  for person, minutes in left {
+    if minutes > 0 { answer.without_consent[(day, shop, person)] = minutes }
+  }
+}
+
+// Gives an agreement's free places to those for whom it's late, or to those for whom it isn't.
+fn Model.hand_out(
+  self,
+  number: Int,
+  is_late: Bool,
+  edit left: Map<Person, Int>,
+  edit answer: Answer,
+) {
+  Agreed { terms, when } = @agreed[number - 1]
+  for person in left.keys().sorted_by(person => -left[person]) {
+    sheet = @sheets[(person, terms.day)]
+    if is_late != (when is :afterward or (when is :at_noon and sheet.came_early)) { continue }
+    if Person.all.count(other => answer.used.has((number, other))) == terms.heads { return }
+
+    began = if sheet.came_early { 7 * 60 - sheet.extra } else { 15 * 60 }
+    for _ in 0..terms.minutes {
+      if left[person] == 0 { break }
+      left[person] -= 1
+      answer.used.get_or_insert((number, person), Used { minutes: 0, began, is_late }).minutes += 1
+    }
+  }
 }
