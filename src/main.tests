@@ -10,7 +10,7 @@ import server/db { Schema }
 import server/request_search
 import server/scenarios { Reply, TestClient, anonymous, as_user, kill, start, wait }
 import server/test_db
-import ./model { Agreed, Answer, DayIndex, Length, Model, Person, Sheet, Shop, Terms, Unused, Used }
+import ./model { Agreed, Answer, DayIndex, Length, Model, Person, Sheet, Shop, Terms, Used }
 import ./values { Minutes }
 import ./workday { Period, Shift, Workday }
 
@@ -898,7 +898,7 @@ fn Sides.agree_to(self, agreed: Agreed, edit plain: Model) {
 }
 
 fn Sides.hand_in(self, person: Person, day: DayIndex, sheet: Sheet) -> Reply {
-  shift = Shift { start: at(model.days[day], 7), minutes: 480 }
+  shift = Shift { start: model.at(day, 7), minutes: 480 }
   start = if sheet.came_early { shift.start - 1m * sheet.extra } else { shift.start }
   body = json.object()
     .text("department", sheet.shop.name)
@@ -908,39 +908,8 @@ fn Sides.hand_in(self, person: Person, day: DayIndex, sheet: Sheet) -> Reply {
   @manager.put("/timesheets/{person}/{model.days[day]}", body.finish())
 }
 
-// The server's report, in the model's terms.
 fn Sides.answer(self, month: Str) -> Answer {
-  shown = json.parse(@council.get("/months/{month}").json_at("report"))
-  var answer = Answer {}
-  for row in shown.at("with_consent").items() {
-    key = (row.at("request_id").int(), person_in(row))
-    expect answer.used.put(key, use_in(row, row.at("date").text())) is none
-  }
-
-  for row in shown.at("without_consent").items() {
-    day = model.days.find(row.at("date").text()) else panic("that's one of the four")
-    shop = Shop.from_name(row.at("department").text()) else panic("that's one of the two")
-    expect answer.without_consent.put((day, shop, person_in(row)), row.at("minutes").int()) is none
-  }
-
-  for row in shown.at("unused_approvals").items() {
-    unused = Unused {
-      heads: row.at("unused_heads").int(),
-      minutes: row.at("unused_minutes").int(),
-      is_late: row.at("is_late").bool(),
-    }
-
-    expect answer.unused.put(row.at("request_id").int(), unused) is none
-  }
-
-  for row in shown.at("time_off_owed").items() {
-    key = (row.at("request_id").int(), person_in(row), row.at("due_on").text())
-    expect answer.owed.put(key, row.at("minutes").int()) is none
-  }
-
-  expect shown.at("total_minutes").at("unused_approvals").int()
-    == answer.unused.values().sum(unused => unused.minutes)
-  answer
+  model.read_report(@council.get("/months/{month}").json_at("report"))
 }
 
 // What the requests' own pages show. Each has the time of its decision on every use.
@@ -951,20 +920,12 @@ fn Sides.uses_by_request(self, count: Int) -> Map<(Int, Person), Used> {
     asked = shown.at("lines").item(0)
     for row in asked.at("approval").at("used_by").items() {
       expect row.at("consent_given_at").text() == shown.at("ended_at").text()
-      expect used.put((id, person_in(row)), use_in(row, asked.at("date").text())) is none
+      expect used.put((id, model.person_in(row)), model.use_in(row, asked.at("date").text()))
+        is none
     }
   }
 
   used
-}
-
-fn person_in(row: json.Node) -> Person {
-  Person.from_name(row.at("employee").text()) else panic("that's one of the three")
-}
-
-fn use_in(row: json.Node, date: Str) -> Used {
-  began = (row.at("overtime_began_at").decode<Moment>() - at(date, 0)) / 1m
-  Used { minutes: row.at("minutes").int(), began, is_late: row.at("is_late").bool() }
 }
 
 fn compare_with_model(weeks_before: [Terms], at_noon: [Terms], actions: [Action]) {
@@ -977,7 +938,7 @@ fn compare_with_model(weeks_before: [Terms], at_noon: [Terms], actions: [Action]
     }
 
     for same_day in at_noon.sorted_by(terms => terms.day).chunks_by(terms => terms.day) {
-      skip_to(model.days[same_day[0].day], 12)
+      skip_to(model.days[same_day[0].day], 11)  // which is noon in summer time
       for terms in same_day { sides.agree_to(Agreed { terms, when: :at_noon }, edit plain) }
     }
 

@@ -1,6 +1,8 @@
 // A slow, plain version of the rules in NOTES.md, which calls nothing of the server's. It counts
 // single minutes, and starts again from the first day for every question, so it knows nothing of
 // closing a month.
+import json
+import time
 
 pub type Person = ann | bo | cem
 pub type Shop = paint | press
@@ -125,4 +127,55 @@ fn Model.hand_out(
       answer.used.get_or_insert((number, person), Used { minutes: 0, began, is_late }).minutes += 1
     }
   }
+}
+
+// ## A report's JSON, in the model's terms
+
+pub fn read_report(report: Str) -> Answer {
+  shown = json.parse(report)
+  var answer = Answer {}
+  for row in shown.at("with_consent").items() {
+    key = (row.at("request_id").int(), person_in(row))
+    expect answer.used.put(key, use_in(row, row.at("date").text())) is none
+  }
+
+  for row in shown.at("without_consent").items() {
+    day = day_of(row.at("date").text())
+    shop = Shop.from_name(row.at("department").text()) else panic("that's one of the two")
+    expect answer.without_consent.put((day, shop, person_in(row)), row.at("minutes").int()) is none
+  }
+
+  for row in shown.at("unused_approvals").items() {
+    unused = Unused {
+      heads: row.at("unused_heads").int(),
+      minutes: row.at("unused_minutes").int(),
+      is_late: row.at("is_late").bool(),
+    }
+
+    expect answer.unused.put(row.at("request_id").int(), unused) is none
+  }
+
+  for row in shown.at("time_off_owed").items() {
+    key = (row.at("request_id").int(), person_in(row), row.at("due_on").text())
+    expect answer.owed.put(key, row.at("minutes").int()) is none
+  }
+
+  expect shown.at("total_minutes").at("unused_approvals").int()
+    == answer.unused.values().sum(unused => unused.minutes)
+  answer
+}
+
+pub fn person_in(row: json.Node) -> Person {
+  Person.from_name(row.at("employee").text()) else panic("that's one of the three")
+}
+
+pub fn use_in(row: json.Node, date: Str) -> Used {
+  began = (row.at("overtime_began_at").decode<Moment>() - at(day_of(date), 0)) / 1m
+  Used { minutes: row.at("minutes").int(), began, is_late: row.at("is_late").bool() }
+}
+
+fn day_of(date: Str) -> Int { days.find(date) else panic("that's one of the four") }
+
+pub fn at(day: Int, hour: Int) -> Moment {
+  (time.parse("{days[day]}T00:00:00+02:00") else panic("that's a date")) + 1h * hour
 }

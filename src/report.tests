@@ -1,6 +1,7 @@
 import json
 import time { Date, YearMonth }
 import ./approvals { Approval }
+import ./model { Agreed, Length, Model, Person, Sheet, Shop }
 import ./usage { Worked }
 import ./values { Minutes }
 
@@ -64,4 +65,79 @@ test "what's owed is carried through a month in which nothing happens" {
   carried = of_month(this_month, facts(), march(31)).carried_out()
   quiet = Facts { carried, approved: [], worked: [], days_off: [] }
   expect carried.size == 1 and of_month(next_month, quiet, march(31)).carried_out() == carried
+}
+
+// ## Against the plain model
+
+fn date_of(text: Str) -> Date { Date.parse(text) else panic("that's a date") }
+
+// The rows that the database would have for days `first` to `last`.
+fn facts_in(plain: Model, first: Int, last: Int, take carried: List<Debt>) -> Facts {
+  var rows = Facts { carried, approved: [], worked: [], days_off: [] }
+  for at, agreed in plain.agreed {
+    model.Terms { day, shop, heads, minutes, rest } = agreed.terms
+    if not first <= day <= last { continue }
+    given_at = match agreed.when {
+      :weeks_before => model.at(0, -500)
+      :at_noon => model.at(day, 12)
+      :afterward => model.at(3, 500)
+    }
+
+    rows.approved.push(Approval {
+      request_id: at + 1,
+      line: 1,
+      department: shop.name,
+      date: date_of(model.days[day]),
+      head_count: heads,
+      minutes_each: minutes,
+      time_off_percent: if rest is :no_rest { none } else { rest.percent },
+      time_off_due_on: if rest is :no_rest { none } else { date_of(rest.due_on) },
+      decided_at: given_at + 1s * at,
+    })
+  }
+
+  for (person, day), sheet in plain.sheets {
+    if not first <= day <= last { continue }
+    date = date_of(model.days[day])
+    if sheet.extra < 0 {
+      rows.days_off.push(DayOff { employee: person.name, date, time_off_minutes: -sheet.extra })
+    } else {
+      rows.worked.push(Worked {
+        employee: person.name,
+        department: sheet.shop.name,
+        date,
+        overtime_minutes: sheet.extra,
+        overtime_began_at: if sheet.came_early {
+          model.at(day, 7) - 1m * sheet.extra
+        } else {
+          model.at(day, 15)
+        },
+      })
+    }
+  }
+
+  rows
+}
+
+type Kind = stays_late | comes_early | takes_off
+
+// This needs no server, so it tries far more cases than main.tests can, and everyone has a
+// timesheet on every day.
+test "two months' reports agree with the model" (
+  agreed: List<Agreed>,
+  sheets: [[(Kind, Shop, Length); 4]; 3],
+) {
+  var plain = Model { agreed: agreed.sorted_by(one => Int(one.when)) }
+  for person in Person.all {
+    for day, (kind, shop, minutes) in sheets[Int(person)] {
+      extra = if kind is :takes_off { -minutes } else { minutes }
+      plain.sheets[(person, day)] = Sheet { shop, extra, came_early: kind is :comes_early }
+    }
+  }
+
+  today = next_month.last_day()
+  first = of_month(this_month, facts_in(plain, 0, 1, []), today)
+  second = of_month(next_month, facts_in(plain, 2, 3, first.carried_out()), today)
+  expect model.read_report(json.encode(first)) == plain.answer(0, 1)
+  expect model.read_report(json.encode(second)) == plain.answer(2, 3)
 }
