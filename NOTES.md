@@ -6,7 +6,9 @@ The spec is a brief, so these are decisions that the owner may want to reverse.
 - **What are a line's "hours"?** An amount for each person on one date, and not a window on the clock or a pool. Three heads for two hours lets three people work up to two hours each. One person can't use another's share.
 - **What is overtime?** The minutes worked in a day beyond those scheduled for it. It begins on arrival for someone who starts before their shift, and otherwise once the scheduled minutes have been worked.
 - **What if consent comes while overtime is under way?** All of that person's minutes under it are late.
-- **Who gets an approval when too many people worked?** Requests name no people, so a fixed rule picks them (below). It doesn't try every combination. If people can only be covered by adding several approvals together, it may show minutes as without consent that another split would cover.
+- **Who gets an approval when too many people worked?** Requests name no people, so a fixed rule picks them (below). Everyone is covered if each has a long enough place, in approvals that came before any of them began their overtime. Otherwise the rule may show minutes as without consent that another split would cover, since it doesn't try every combination:
+  - *With late consent,* even if each person has a place that fits. Two people work 60 and 120 minutes, with 1 × 60 agreed in advance or first, and 1 × 120 agreed late. The short place goes to the longer overtime, so each has 60 minutes left, and the late place covers only one of them. One more late consent would cover the other.
+  - *Where approvals have to be added together.* Two people work 70 and 60 minutes, with 1 × 60, 1 × 40 and 1 × 30 agreed. 10 minutes are left, though 40 and 30 would fit.
 - **Does overtime without consent earn time off?** No. Only a condition of the council's does. The council can attach one to a late consent.
 - **Can a closed month be corrected?** No. It takes no more timesheets, requests or consent, and can't be reopened. Nor can a signature be taken back, even by revoking its account's token.
 - **Who holds the admin's token?** It can make an account for either side, so it should be someone whom both trust.
@@ -20,7 +22,7 @@ The spec is a brief, so these are decisions that the owner may want to reverse.
 6. A month closes only when both sides have signed the same, current report, and then nothing in it changes.
 
 ## Other rules
-- Consent given in advance is matched first, the longest approval first, and then the earliest decided. Late consent is matched to what's left, in the order in which it was given.
+- Consent given in advance is matched first, the longest approval first, and then the earliest decided. Late consent is matched to what's left, in the order in which it was given. A consent that's in advance for some and late for others takes part in both rounds, so its places go to the former first.
 - An approval's places go to those with the most overtime still uncovered. Ties go by personnel number, compared as text.
 - Lateness goes by when the council's decision reached the service. An approval as a whole is late if it was late for anyone who used it, or if nobody did and it came after its date.
 - A request may be for a past date in an open month. It can't be edited, and any manager may withdraw it while it's pending. Any council account decides for the council.

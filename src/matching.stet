@@ -36,7 +36,8 @@ pub fn share_out(consents: [Consent], people: [Overtime]) -> Matching {
   }
 
   // Consent in advance goes first, so that late consent can never take over its minutes. Giving the
-  // longest places to the longest overtime covers everyone if there's a fitting place for each.
+  // longest places to the longest overtime covers everyone if there's a fitting place for each, in
+  // consents that are in advance for all of them. NOTES.md says when it falls short.
   longest_first =
     positions(consents.size).sorted_by(c => (-consents[c].minutes_each, consents[c].given_at))
   for c in longest_first {

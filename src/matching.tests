@@ -40,7 +40,7 @@ test "there may be no consent, or no overtime" {
   expect share_out([consent(1, 60)], []) == Matching { covered: [[]], uncovered: [] }
 }
 
-test "everyone is covered if there's a long enough place for each" (
+test "everyone is covered if there's a long enough place in advance for each" (
   places: List<(SomeMinutes, Minutes)>,
 ) {
   consents = places.map(((minutes_each, _)) => consent(1, minutes_each))
@@ -50,6 +50,37 @@ test "everyone is covered if there's a long enough place for each" (
 
 type Few = Int where 1 <= it <= 3
 type Hour = Int where 14 <= it <= 18
+
+test "that holds with several heads to a consent, whatever other consent there is" (
+  fitting: List<(SomeMinutes, Minutes, Minutes?)>,
+  others: List<(Few, SomeMinutes, Hour)>,
+) {
+  var consents = others.map(((heads, minutes, hour)) => consent(heads, minutes, hour))
+  var people = List<Overtime>()
+  for (minutes_each, first, second) in fitting {
+    consents.push(consent(if second is none { 1 } else { 2 }, minutes_each))
+    people += worked([min(first, minutes_each), min(second else 0, minutes_each)])
+  }
+
+  expect share_out(consents, people).uncovered.all(minutes => minutes == 0)
+}
+
+// The next three are the shortfalls that NOTES.md describes. Another split would cover everyone.
+test "a short place in advance goes to the longest overtime, though a late one would fit it" {
+  expect share_out([consent(1, 60), consent(1, 120, 20)], worked([60, 120]))
+    == Matching { covered: [[0, 60], [60, 0]], uncovered: [0, 60] }
+}
+
+test "a short late place goes to the longest overtime, though a later one would fit it" {
+  expect share_out([consent(1, 60, 19), consent(1, 120, 20)], worked([60, 120])).uncovered
+    == [0, 60]
+  expect share_out([consent(1, 120, 19), consent(1, 60, 20)], worked([60, 120])).uncovered == [0, 0]
+}
+
+test "places aren't added together to fit" {
+  expect share_out([consent(1, 60), consent(1, 40), consent(1, 30)], worked([70, 60])).uncovered
+    == [10, 0]
+}
 
 test "one more late consent changes nothing that the others cover" (
   given: List<(Few, SomeMinutes, Hour)>,
