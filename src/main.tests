@@ -464,6 +464,29 @@ test "an approval is for its own department and date, and shares them with other
   })
 }
 
+test "each line of a request shows its own approval and uses" {
+  with_server(() => {
+    sides = set_up_plant()
+    lines = [
+      line("2027-02-01", 1, 60),
+      line("2027-02-01", 1, 60, "press"),
+      line("2027-02-02", 1, 60),
+    ]
+    id = sides.ask(lines).int_at("id")
+    _ = sides.decide(id, [approval(3, 1, 30), approval(2, 1, 20)], [1])
+    _ = sides.work("bo", "2027-02-01", 60, "press")
+    for date in ["2027-02-01", "2027-02-02"] { _ = sides.work("ann", date, 60) }
+
+    shown = sides.council.get("/requests/{id}")
+    expect not shown.json_at("lines.0").contains("approval")
+    for (position, employee, minutes) in [(1, "bo", 20), (2, "ann", 30)] {
+      expect shown.int_at("lines.{position}.approval.used_by.size") == 1
+      expect shown.text_at("lines.{position}.approval.used_by.0.employee") == employee
+      expect shown.int_at("lines.{position}.approval.used_by.0.minutes") == minutes
+    }
+  })
+}
+
 // ## Reports
 
 fn Sides.total(self, month: Str, name: Str) -> Int {

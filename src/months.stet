@@ -98,6 +98,14 @@ data Signed is Json { status: Status }
 
 // The second side's signature closes the month.
 fn sign(party: Party, edit tx: Tx, month: Month, signing: Signing) -> Signed {
+  // What's closed is the report that this transaction made, and that the caller signed.
+  claim before close(_, _, closed, kept) {
+    check_ready(month: month) returned _
+      and (last books.current_report(month: month) returned current and identical(current, closed))
+      and kept == document_of(closed)
+      and kept.fingerprint == signing.fingerprint
+  }
+
   date = today()
   check_ready(party, edit tx, month, date)
   report = books.current_report(party, edit tx, month, date)
