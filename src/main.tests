@@ -11,7 +11,7 @@ import server/request_search
 import server/scenarios { Reply, TestClient, anonymous, as_user, kill, start, wait }
 import server/test_db
 import ./model { Agreed, Answer, DayIndex, Length, Model, Person, Sheet, Shop, Terms, Used }
-import ./values { Minutes }
+import ./values { Minutes, SomeMinutes }
 import ./workday { Period, Shift, Workday }
 
 with scenarios
@@ -548,14 +548,20 @@ test "time off is followed from month to month, and through a correction" {
   })
 }
 
-// A timesheet of Ann's, with an eight-hour shift unless it's a free day. Hours count from the start
+// A timesheet of Ann's, with a shift unless it's a free day. Hours count from the start
 // of its date.
-data AnnsDay { date: Str, shift: Int?, worked: (Int, Int)? = none, off: Minutes = 0 }
+data AnnsDay {
+  date: Str,
+  shift: Int?,
+  scheduled: SomeMinutes = 480,
+  worked: (Int, Int)? = none,
+  off: Minutes = 0,
+}
 
 fn AnnsDay.workday(self) -> Workday {
   var day = Workday { worked: [], time_off_minutes: @off }
   if @shift is some(hour) {
-    day.scheduled = Shift { start: at(@date, hour), minutes: 480 }
+    day.scheduled = Shift { start: at(@date, hour), minutes: @scheduled }
   }
 
   if @worked is some((start, end)) {
@@ -624,6 +630,17 @@ test "a shift with time off is on no other timesheet, whichever comes first" {
     expect sides.submit(AnnsDay { date: first.date, shift: first.shift }).status() == 204
     expect sides.submit(second).status() == 204
     expect sides.submit(AnnsDay { date: first.date, shift: first.shift }).status() == 204
+  })
+}
+
+test "the longest shift with time off is still seen from four dates later" {
+  with_server(() => {
+    sides = set_up_plant()
+    longest = AnnsDay { date: "2027-02-08", shift: 47, scheduled: 2880, worked: (23, 48), off: 60 }
+    later = AnnsDay { date: "2027-02-12", shift: -2, worked: (0, 6) }
+    expect sides.submit(longest).status() == 204
+    expect is_refused(sides.submit(later), 409, "overlap")
+    expect rule_against_day(later) == "timesheets_do_not_overlap"
   })
 }
 
@@ -894,6 +911,39 @@ test "the database closes a month only with the signed report, and each promise 
       insert into carried_time_off values ('2027-01-31', 'bo', 1, 1, '2027-01-04', '2027-03-31', 60)
       """)
       == "closing_carries_its_total"
+  })
+}
+
+// The migrations of the first release.
+const first_steps = 26
+
+test "a database from the first release takes the later rules, and keeps what's owed" {
+  inserts: List<Sql> = [
+    """
+      insert into account (name, role) values ('Meier', 'manager'), ('Roth', 'council');
+      insert into department values ('paint', 'Paint');
+      insert into employee values ('ann', 'Ann');
+      insert into request (reason, status, asked_by, ended_by, ended_at)
+        values ('A rush order', 'decided', 2, 3, '2027-01-02');
+      insert into request_line values (1, 1, 'paint', '2027-01-04', 1, 60);
+      insert into approval values (1, 1, 1, 60, 100, '2027-03-31');
+      with closed as (
+        insert into closing
+        select '2027-01-31', encode(sha256(report::bytea), 'hex'), report::json
+        from (values ('\{"total_minutes":\{"time_off_owed":60}}')) kept (report) returning *
+      ), signed as (
+        insert into signature
+        select last_day, fingerprint, role, id from closed, account where role <> 'admin'
+      )
+      insert into carried_time_off values ('2027-01-31', 'ann', 1, 1, '2027-01-04', '2027-03-31', 60)
+      """,
+  ]
+  test_db.run(main, database.Migrations.steps[..first_steps], inserts: inserts, () => {
+    sides = set_up_plant()
+    expect sides.work("ann", "2027-02-01", -20).status() == 204
+    expect sides.close("2027-02").text_at("status") == "closed"
+    expect sides.total("2027-03", "time_off_owed") == 40
+    expect rule_against("delete from signature") == "signature_is_never_removed"
   })
 }
 
