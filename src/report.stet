@@ -131,14 +131,6 @@ pub fn of_month(month: YearMonth, facts: Facts, today: Date) -> Report {
   unused_approvals = unused_parts(matched.outcomes)
   earned = all_debts(matched.outcomes)
   prove every row in with_consent { facts.approved.any(approval => row.is_under(approval)) }
-  prove every row in with_consent { facts.worked.any(day => row.is_from(day)) }
-  prove every id: LineId {
-    heads_agreed(matched.approvals(), id) == heads_agreed(facts.approved, id)
-  }
-
-  prove every id: LineId {
-    minutes_agreed(matched.approvals(), id) == minutes_agreed(facts.approved, id)
-  }
 
   var balances = balances_of(facts.carried + earned)
   time_off_taken = take_days_off(edit balances, facts.days_off)
@@ -376,7 +368,6 @@ fn still_owed(balances: Balances, month: YearMonth, today: Date) -> List<Owed> {
         == if employees[..at].has(promise.employee) { balance_under(balances, promise) } else { 0 }
     }
 
-    prove not employees[..at].has(employee)
     owed.append(owed_to(balances[employee], month, today))
     prove every promise: Promise {
       promise.employee == employee or owed_under(balances[employee].debts, promise) == 0

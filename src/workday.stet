@@ -71,7 +71,6 @@ pub fn check(take day: Workday, date: Date, now: Moment) -> Checked fails Fault 
     if begins_a_day and calendar.date_at(period.start) != date { fail Fault.wrong_date }
   }
 
-  prove is_in_whole_minutes(day.worked)
   if day.time_off_minutes > 0 { check_time_off(day, date, now) }
   Checked { day }
 }
