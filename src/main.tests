@@ -548,6 +548,18 @@ test "time off is followed from month to month, and through a correction" {
   })
 }
 
+test "time off that's corrected counts once, and is owed again if it's taken back" {
+  with_server(() => {
+    sides = set_up_plant()
+    _ = sides.agree("2027-02-01", 1, 120, (100, "2027-03-31"))
+    _ = sides.work("ann", "2027-02-01", 120)
+    for (minutes_off, owed) in [(60, 60), (60, 60), (20, 100), (0, 120)] {
+      expect sides.work("ann", "2027-02-02", -minutes_off).status() == 204
+      expect sides.total("2027-03", "time_off_owed") == owed
+    }
+  })
+}
+
 // A timesheet of Ann's, with a shift unless it's a free day. Hours count from the start
 // of its date.
 data AnnsDay {
@@ -718,6 +730,16 @@ test "months close in order, once they're over and their requests are answered" 
     expect sides.council.get("/months/2027-01").text_at("status") == "closed"
     expect is_refused(sides.work("ann", "2027-01-15", 60), 409, "month_closed")
     expect sides.council.get("/months/2027-03").text_at("status") == "open"
+  })
+}
+
+test "an earlier month's request keeps a month open, unless it's withdrawn" {
+  with_server(() => {
+    sides = set_up_plant()
+    id = sides.ask([line("2027-01-31", 1, 60)]).int_at("id")
+    expect is_refused(sides.close("2027-02"), 409, "earlier_month_open")
+    _ = sides.manager.post("/requests/{id}/withdrawal", "")
+    expect sides.close("2027-02").text_at("status") == "closed"
   })
 }
 

@@ -52,6 +52,12 @@ test "the order of the rows doesn't matter" {
     == json.encode(of_month(this_month, facts(), march(10)))
 }
 
+test "days off are taken in the order of their dates" {
+  days_off = [20, 9].map(day => DayOff { employee: "ann", date: march(day), time_off_minutes: 60 })
+  taken = of_month(this_month, Facts { ..facts(), days_off }, march(31)).time_off_taken
+  expect taken.map(day => (day.date.day, day.unmatched_minutes)) == [(9, 0), (20, 30)]
+}
+
 test "time off is overdue after its date, as things stood at the month's end" {
   (april, may) = (next_month.first_day(), next_month.last_day().plus_days(1) else panic("May"))
   expect of_month(this_month, facts(), march(31)).total_minutes.time_off_overdue == 0
