@@ -560,6 +560,18 @@ test "time off that's corrected counts once, and is owed again if it's taken bac
   })
 }
 
+test "time off on a month's first or last day counts in that month alone" {
+  with_server(() => {
+    sides = set_up_plant()
+    _ = sides.agree("2027-01-04", 1, 120, (100, "2027-03-31"))
+    _ = sides.work("ann", "2027-01-04", 120)
+    _ = sides.work("ann", "2027-01-31", -10)
+    _ = sides.work("ann", "2027-02-01", -20)
+    expect sides.total("2027-01", "time_off_owed") == 110
+    expect sides.total("2027-02", "time_off_owed") == 90
+  })
+}
+
 // A timesheet of Ann's, with a shift unless it's a free day. Hours count from the start
 // of its date.
 data AnnsDay {
@@ -730,6 +742,16 @@ test "months close in order, once they're over and their requests are answered" 
     expect sides.council.get("/months/2027-01").text_at("status") == "closed"
     expect is_refused(sides.work("ann", "2027-01-15", 60), 409, "month_closed")
     expect sides.council.get("/months/2027-03").text_at("status") == "open"
+  })
+}
+
+test "a month is over at the plant's midnight" {
+  with_server(() => {
+    sides = set_up_plant()
+    skip_to("2027-03-31", 22)  // which is 23:00 in summer time
+    expect is_refused(sides.close("2027-03"), 409, "month_not_over")
+    skip_to("2027-03-31", 23)
+    expect sides.close("2027-03").text_at("status") == "closed"
   })
 }
 
