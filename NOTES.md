@@ -10,6 +10,7 @@ The spec is a brief, so these are decisions that the owner may want to reverse.
   - *With late consent,* even if each person has a place that fits. Two people work 60 and 120 minutes, with 1 × 60 agreed in advance or first, and 1 × 120 agreed late. The short place goes to the longer overtime, so each has 60 minutes left, and the late place covers only one of them. One more late consent would cover the other.
   - *Where approvals have to be added together.* Two people work 70 and 60 minutes, with 1 × 60, 1 × 40 and 1 × 30 agreed. 10 minutes are left, though 40 and 30 would fit.
 - **Does overtime without consent earn time off?** No. Only a condition of the council's does. The council can attach one to a late consent.
+- **When is a shift over?** A timesheet doesn't give the shift's breaks, so it's taken to last just its scheduled minutes. Time off in it can be marked from then on, and not ahead of time. The shift itself is taken on the manager's word, as the hours are.
 - **Can a closed month be corrected?** No. It takes no more timesheets, requests or consent, and can't be reopened. Nor can a signature be taken back, even by revoking its account's token.
 - **Who holds the admin's token?** It can make an account for either side, so it should be someone whom both trust.
 
@@ -29,7 +30,7 @@ The spec is a brief, so these are decisions that the owner may want to reverse.
 - Dates are those in Europe/Berlin. A working day belongs to the date on which its work began, even past midnight, and work that resumes on a later date after 11 hours' rest is a new day. It has one department, and spans at most 48 hours.
 - A timesheet is for time that has passed, in whole minutes. A mistaken one is voided by a correction with no work and no time off. Overtime that breaks the law's limits is recorded like any other.
 - Time off is scheduled time that wasn't worked, and is marked on that day's timesheet once the shift has passed. That's the date on which the shift began, unless some of it was worked, and the work began on another. It settles what's due first, and then the oldest overtime. Any more than was owed is shown as unmatched, and isn't set against later overtime.
-- A shift with time off can't overlap the work or the shift on another of that person's timesheets, unless that one is void. Whichever comes second is refused. A shift is taken to last its scheduled minutes, since its breaks aren't known.
+- A shift with time off can't overlap the work or the shift on another of that person's timesheets, unless that one is void. Whichever comes second is refused.
 - Time off has to be due after its line's date. It's overdue from the day after it's due, and stays owed. A past month's report shows it as it stood at that month's end.
 - A month can be signed once it's over, no request for it is pending, and each earlier month that has a timesheet, or a request that wasn't withdrawn, is closed. Earlier months that have neither close with it.
 - A signature only counts while the report is the one that was signed.

@@ -64,16 +64,28 @@ call $COUNCIL GET /time-off
 Amounts are in minutes. A list takes `limit`, and `after` with the last page's `next`. A write that's repeated with the same `Idempotency-Key` header is done once, apart from making a token. An error is `{"error": …}`, and has a `code` if a rule refused the request. `GET /healthz` needs no token.
 
 ## What's proved
-- **Matching.** Among one department's approvals and overtime for one date, each person's minutes under approvals and without consent add up to exactly their overtime. No approval covers more people, or more minutes for one person, than it allows. Nobody is left without consent while an approval has a free place for them, or their own place has room.
-- **Late consent.** A person's use of an approval is marked late exactly when the time that it shows for the consent is after the one for the start of their overtime.
-- **Time off.** It's the council's percentage of the minutes, rounded up. When a person takes time off, what they're owed goes down by exactly what's reported as settled, by no more than they took, and only for overtime from earlier dates. The list that a month hands on has every promise that its report shows as owed, with the same minutes.
+These hold for every input, of the code that computes from rows. A proof can't see what a SQL statement reads or writes, so each stops there, and at the JSON that's sent.
+
+- **A day's overtime.** It's exactly what was worked beyond the schedule. It's taken to begin on arrival for someone who came in early, and otherwise at the first moment of work after the scheduled minutes.
+- **Matching.** In a month's report, and in the matching that a request's page is taken from, each person's minutes under approvals and without consent add up to exactly their overtime in that department on that date. An approval covers only its own department and date, no more people than its head count, and no more minutes for one of them than it allows. Nobody is left without consent while an approval has a free place for them, or their own place has room. That, and the limit for one person, rely on the database having one current timesheet for a person and date. In a report, each approval's used and unused minutes add up to what was agreed.
+- **Late consent.** A use of an approval shows the time of that approval's decision and the start of that person's overtime, and is late exactly when the decision came after the start. The report's total of late minutes follows that, and so does the mark on an approval that somebody used.
+- **Time off on a timesheet.** It's only accepted for a shift whose scheduled minutes have passed, and only as far as the day's work leaves room. If two days pass the test for overlap, no moment of a shift with time off on one is worked on the other, or is in a shift with time off there.
+- **Time off that's owed.** It's the council's percentage of the minutes, rounded up. For each person, approval and due date, what a month began with and earned is exactly what its report shows as settled or still owed. Each day off counts once, and settles no more than was taken, and only that person's overtime from earlier dates. Within one person's balance, what's due first is settled first, and time off is left over only if there's nothing that it could settle. The list that a month hands on has every promise that its report shows as owed, with the same minutes.
+- **Signing.** The route only closes a month with the report that it has just worked out, in the same transaction, and whose fingerprint the caller sent.
 
 ## What's checked as it runs
-- Every report's totals have to add up, for the overtime and for the time off.
-- The database refuses a decision on a pending request that isn't the council's, an approval above what was asked, an edit to either, a minute on two of a person's timesheets, and a timesheet or request in a closed month. It refuses a closing that lacks a side's signature, or doesn't carry over the total that's owed, and any edit to one.
+Every report's totals have to add up, for the overtime and for the time off. The database refuses these, whichever route or program sends them:
+- **Consent.** A decision that isn't a council account's, or is backdated. An approval that's above what was asked, or isn't saved together with its decision. An edit to a request, a decision or an approval, and a line that's added or removed later.
+- **Timesheets.** A minute worked on two of a person's timesheets, and a shift with time off that overlaps the work or the shift on another. Any change to a timesheet but replacing it with a new version.
+- **Closing.** A signature by the other side's account, and any change to one. A closing that lacks a side's signature, has a request pending, keeps another report than the signed one, or doesn't carry over exactly the promises that its report shows as owed.
+- **A closed month.** A new or replaced timesheet, a request, a signature, and any change to its closing or to what it carried over.
+
+The database doesn't check that a timesheet's totals follow from its periods, or that a signed report follows from the rows. Someone who can alter its tables can also remove its rules.
 
 ## What's only tested
-- Working out from a timesheet how much overtime it has and when that began, and finding the approvals and timesheets of a department and date, and marking an approval as a whole as late.
-- Who gets a place first, which promise is settled first, and putting the report together from the proved parts. Generated runs compare the server with a plain model.
-- Saving and reading back the time off at a closing, also through crashes and races, and who may call each route.
-- Size. A month of 75,000 timesheets, each with overtime under two approvals, took under a second to report and 7 seconds to close. test/large_plant.py runs a smaller one.
+- Saving a timesheet and a decision with the right values, reading the right rows for a month, a request or the test for overlap, and sending the result. That includes working through the open months since the last closing. Generated runs compare the server with a plain model, row by row, with two departments and with consent that's late for only some.
+- Which date a day's work or time off belongs to, and that a valid timesheet is accepted. That time off comes after the overtime that it settles rests on those dates, and on the test for overlap.
+- Who gets a place first, that consent in advance is used first, and that days off are taken in the order of their dates. Many more runs compare the report alone with the model.
+- When time off is overdue, whether an approval that nobody used is late, and its count of unused heads.
+- When a month may be signed, closing through crashes and races, and who may call each route.
+- Size. A month of 75,000 timesheets, each with overtime under two approvals, took under 2 seconds to report and about 10 to close. test/large_plant.py runs a smaller one.
