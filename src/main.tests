@@ -657,6 +657,22 @@ test "a shift with time off is on no other timesheet, whichever comes first" {
   })
 }
 
+test "a night shift can't count on both of its dates, whichever comes first" {
+  evening = AnnsDay { date: "2027-02-08", shift: 22, worked: (22, 24) }
+  morning = AnnsDay { date: "2027-02-09", shift: -2, worked: (0, 8) }
+  (first, second) = each((evening, morning), (morning, evening))
+  with_server(() => {
+    sides = set_up_plant()
+    expect sides.submit(first).status() == 204
+    expect is_refused(sides.submit(second), 409, "overlap")
+
+    // As one day, its ten hours show their overtime.
+    expect sides.submit(AnnsDay { ..morning, worked: none }).status() == 204
+    expect sides.submit(AnnsDay { ..evening, worked: (22, 32) }).status() == 204
+    expect sides.total("2027-02", "without_consent") == 120
+  })
+}
+
 test "the longest shift with time off is still seen from four dates later" {
   with_server(() => {
     sides = set_up_plant()
