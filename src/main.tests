@@ -622,14 +622,19 @@ test "a shift can't be taken off twice, after it was worked, or before it has pa
   })
 }
 
-// Sends a timesheet straight to the database.
+// Sends a timesheet straight to the database, in place of any that its date has.
 fn rule_against_day(sheet: AnnsDay) -> Text? {
   day = sheet.workday()
   rule_against("""
+    with replaced as (
+      update timesheet set is_current = false
+      where date = {sheet.date}::text::date and is_current returning id
+    )
     insert into timesheet (employee, date, department, workday, started_at, ended_at,
       overtime_minutes, time_off_minutes, submitted_by)
-    values ('ann', {sheet.date}::text::date, 'paint', {json.encode(day)}::text::jsonb, {day.worked.first()?.start},
-      {day.worked.last()?.end}, 0, {day.time_off_minutes}, 2)
+    select 'ann', {sheet.date}::text::date, 'paint', {json.encode(day)}::text::jsonb,
+      {day.worked.first()?.start}, {day.worked.last()?.end}, 0, {day.time_off_minutes}, 2
+    from (select count(*) from replaced) first
     """)
 }
 
@@ -703,6 +708,69 @@ test "of time off and work in the same shift at once, only one counts" {
     days = [night_off, AnnsDay { date: "2027-02-09", shift: none, worked: (1, 3) }]
     statuses = simulate(only: [], () => tasks.map_index(2, i => sides.submit(days[i]).status()))
     expect statuses.sorted() == [204, 409]
+  })
+}
+
+// Hours count from the start of February 8th.
+fn AnnsDay.hours(self, start: Int, end: Int) -> Set<Int> {
+  midnight = (at(@date, 0) - at("2027-02-08", 0)) / 1h
+  Set.of(List.filled_by(end - start, hour => midnight + start + hour))
+}
+
+fn AnnsDay.hours_worked(self) -> Set<Int> {
+  (start, end) = @worked else return Set()
+  @hours(start, end)
+}
+
+fn AnnsDay.hours_scheduled(self) -> Set<Int> {
+  start = @shift else return Set()
+  if @worked is none and @off == 0 { Set() } else { @hours(start, start + @scheduled / 60) }
+}
+
+fn AnnsDay.takes_an_hour_of(self, other: AnnsDay) -> Bool {
+  @hours_worked().has_any(other.hours_worked())
+    or @hours_scheduled().has_any(other.hours_scheduled())
+    or (@off > 0 and @hours_scheduled().has_any(other.hours_worked()))
+}
+
+// Each of these shifts with each of these stretches of work, with and without time off, as far as
+// that makes a valid day.
+fn days_on(date: Str, shifts: [Int?], stretches: [(Int, Int)?]) -> List<AnnsDay> {
+  var days = List<AnnsDay>()
+  for shift in shifts {
+    for worked in stretches {
+      for off in [Minutes(0), 240] {
+        day = AnnsDay { date, shift, worked, off }
+        on = time.Date.parse(date) else panic("that's a date")
+        _ = workday.check(day.workday(), on, Clock.now()) catch _ { continue }
+        days.push(day)
+      }
+    }
+  }
+
+  days
+}
+
+test "a day is refused just when it shares an hour of work or of a shift with another" {
+  set_time_limit(120s)
+  is_in_order = each(true, false)
+  with_server(() => {
+    sides = set_up_plant()
+    earlier = days_on("2027-02-08", [none, 16, 20, 24], [none, (20, 24), (20, 28)])
+    later = days_on("2027-02-09", [none, -4, 0, 4], [none, (0, 4), (4, 8)])
+    (firsts, seconds) = if is_in_order { (earlier, later) } else { (later, earlier) }
+    for first in firsts {
+      expect sides.submit(AnnsDay { date: seconds[0].date, shift: none }).status() == 204
+      expect sides.submit(first).status() == 204
+      for second in seconds {
+        if first.takes_an_hour_of(second) or second.takes_an_hour_of(first) {
+          expect is_refused(sides.submit(second), 409, "overlap")
+          expect rule_against_day(second) == "timesheets_do_not_overlap"
+        } else {
+          expect sides.submit(second).status() == 204
+        }
+      }
+    }
   })
 }
 

@@ -132,7 +132,13 @@ fn Workday.start_of_overtime(self) -> Moment {
 // Whether one person can't have had both days, since a shift with time off is on the other too.
 pub fn Workday.shares_time_off_with(self, other: Workday) -> Bool {
   claim if not result { keeps_clear(self, other) and keeps_clear(other, self) }
-  claim if @time_off_minutes == 0 and other.time_off_minutes == 0 { not result }
+
+  // No moment is scheduled twice, which would excuse twice the work. Without time off, days clash
+  // for no other reason.
+  claim if not result { not is_scheduled_twice(self, other) }
+  claim if result and @time_off_minutes == 0 and other.time_off_minutes == 0 {
+    is_scheduled_twice(self, other)
+  }
 
   @has_time_off_in(other) or other.has_time_off_in(self)
 }
@@ -198,6 +204,19 @@ spec fn is_start_of_overtime(day: Workday, moment: Moment) -> Bool {
     and any period in day.worked { period.start < shift.start }
   (any period in day.worked { period.start <= moment < period.end })
     and time_worked_before(day.worked, moment) == if came_early { 0 } else { time_scheduled(day) }
+}
+
+spec fn is_scheduled_twice(day: Workday, other: Workday) -> Bool {
+  any moment: Moment {
+    counts_as_scheduled(day, moment) and counts_as_scheduled(other, moment)
+  }
+}
+
+// A shift counts once there's work or time off to set against it.
+spec fn counts_as_scheduled(day: Workday, moment: Moment) -> Bool {
+  (day.worked.size > 0 or day.time_off_minutes > 0)
+    and day.scheduled is some(shift)
+    and shift.start <= moment < shift.start + 1m * shift.minutes
 }
 
 // No moment of a shift with time off is worked on the other day, or is in its shift with time off.
