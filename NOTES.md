@@ -30,7 +30,7 @@ The spec is a brief, so these are decisions that the owner may want to reverse.
 - Dates are those in Europe/Berlin. A working day belongs to the date on which its work began, even past midnight, and work that resumes on a later date after 11 hours' rest is a new day. It has one department, and spans at most 48 hours.
 - A timesheet is for time that has passed, in whole minutes. A mistaken one is voided by a correction with no work and no time off. Overtime that breaks the law's limits is recorded like any other.
 - Time off is scheduled time that wasn't worked, and is marked on that day's timesheet once the shift has passed. That's the date on which the shift began, unless some of it was worked, and the work began on another. It settles what's due first, and then the oldest overtime. Any more than was owed is shown as unmatched, and isn't set against later overtime.
-- A shift with time off can't overlap the work or the shift on another of that person's timesheets, unless that one is void. Whichever comes second is refused.
+- A shift can't overlap the shift on another of that person's timesheets, nor the work there if it has time off. Whichever comes second is refused. A void timesheet holds no shift.
 - Time off has to be due after its line's date. It's overdue from the day after it's due, and stays owed. A past month's report shows it as it stood at that month's end.
 - A month can be signed once it's over, no request for it is pending, and each earlier month that has a timesheet, or a request that wasn't withdrawn, is closed. Earlier months that have neither close with it.
 - A signature only counts while the report is the one that was signed.

@@ -69,14 +69,15 @@ These hold for every input, of the code that computes from rows. A proof can't s
 - **A day's overtime.** It's exactly what was worked beyond the schedule. It's taken to begin on arrival for someone who came in early, and otherwise at the first moment of work after the scheduled minutes.
 - **Matching.** In a month's report, and in the matching that a request's page is taken from, each person's minutes under approvals and without consent add up to exactly their overtime in that department on that date. An approval covers only its own department and date, no more people than its head count, and no more minutes for one of them than it allows. Nobody is left without consent while an approval has a free place for them, or their own place has room. That, and the limit for one person, rely on the database having one current timesheet for a person and date. In a report, each approval's used and unused minutes add up to what was agreed.
 - **Late consent.** A use of an approval shows the time of that approval's decision and the start of that person's overtime, and is late exactly when the decision came after the start. The report's total of late minutes follows that, and so does the mark on an approval that somebody used.
-- **Time off on a timesheet.** It's only accepted for a shift whose scheduled minutes have passed, and only as far as the day's work leaves room. If two days pass the test for overlap, no moment of a shift with time off on one is worked on the other, or is in a shift with time off there.
+- **Time off on a timesheet.** It's only accepted for a shift whose scheduled minutes have passed, and only as far as the day's work leaves room.
+- **Two timesheets.** If two days pass the test for overlap, no moment is in the shifts of both, unless one is void, and none that's in a shift with time off is worked on the other day.
 - **Time off that's owed.** It's the council's percentage of the minutes, rounded up. For each person, approval and due date, what a month began with and earned is exactly what its report shows as settled or still owed. Each day off counts once, and settles no more than was taken, and only that person's overtime from earlier dates. Within one person's balance, what's due first is settled first, and time off is left over only if there's nothing that it could settle. The list that a month hands on has every promise that its report shows as owed, with the same minutes.
 - **Signing.** The route only closes a month with the report that it has just worked out, in the same transaction, and whose fingerprint the caller sent.
 
 ## What's checked as it runs
 Every report's totals have to add up, for the overtime and for the time off. The database refuses these, whichever route or program sends them:
 - **Consent.** A decision that isn't a council account's, or is backdated. An approval that's above what was asked, or isn't saved together with its decision. An edit to a request, a decision or an approval, and a line that's added or removed later.
-- **Timesheets.** A minute worked on two of a person's timesheets, and a shift with time off that overlaps the work or the shift on another. Any change to a timesheet but replacing it with a new version.
+- **Timesheets.** A minute that's worked on two of a person's timesheets, or scheduled on two, and work in a shift that has time off on another. Any change to a timesheet but replacing it with a new version.
 - **Closing.** A signature by the other side's account, and any change to one. A closing that lacks a side's signature, has a request pending, keeps another report than the signed one, or doesn't carry over exactly the promises that its report shows as owed.
 - **A closed month.** A new or replaced timesheet, a request, a signature, and any change to its closing or to what it carried over.
 

@@ -358,5 +358,33 @@ pub Migrations is db.Schema {
           having sum(promise.minutes) <> 0)
         """,
     ),
+    // No minute is worked on two timesheets or scheduled on two, and none is worked in a shift with
+    // time off on another. A void timesheet holds no shift.
+    db_rules.on_insert(
+      "timesheets_share_no_time",
+      "timesheet",
+      """
+        new.started_at is null and new.time_off_minutes = 0
+          or not exists (
+            select 1
+            from timesheet other,
+              jsonb_to_record(new.workday -> 'scheduled') as own (start timestamptz, minutes int),
+              jsonb_to_record(other.workday -> 'scheduled') as theirs (start timestamptz, minutes int)
+            where other.employee = new.employee and other.is_current and other.date <> new.date
+              and other.date between new.date - 5 and new.date + 5
+              and (other.started_at is not null or other.time_off_minutes > 0)
+              and (
+                other.started_at < new.ended_at and other.ended_at > new.started_at
+                or (own.start, own.minutes * interval '1 minute')
+                  overlaps (theirs.start, theirs.minutes * interval '1 minute')
+                or new.time_off_minutes > 0
+                  and (own.start, own.minutes * interval '1 minute')
+                    overlaps (other.started_at, other.ended_at)
+                or other.time_off_minutes > 0
+                  and (theirs.start, theirs.minutes * interval '1 minute')
+                    overlaps (new.started_at, new.ended_at)))
+        """,
+    ),
+    db_rules.drop("timesheets_do_not_overlap"),
   ]
 }

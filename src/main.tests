@@ -390,7 +390,7 @@ test "no minute is on two timesheets, even if they come at once" {
       select employee, date + 1, department, workday, started_at, ended_at, 0, 0, 2
       from timesheet where date = '2027-02-02' and is_current
       """)
-      == "timesheets_do_not_overlap"
+      == "timesheets_share_no_time"
     expect rule_against("update timesheet set department = 'press'") == "timesheet_is_only_replaced"
     expect rule_against("delete from timesheet") == "timesheet_is_never_removed"
   })
@@ -653,7 +653,7 @@ test "a shift with time off is on no other timesheet, whichever comes first" {
     sides = set_up_plant()
     expect sides.submit(first).status() == 204
     expect is_refused(sides.submit(second), 409, "overlap")
-    expect rule_against_day(second) == "timesheets_do_not_overlap"
+    expect rule_against_day(second) == "timesheets_share_no_time"
 
     // Voiding the first frees its shift.
     expect sides.submit(AnnsDay { date: first.date, shift: first.shift }).status() == 204
@@ -685,7 +685,7 @@ test "the longest shift with time off is still seen from four dates later" {
     later = AnnsDay { date: "2027-02-12", shift: -2, worked: (0, 6) }
     expect sides.submit(longest).status() == 204
     expect is_refused(sides.submit(later), 409, "overlap")
-    expect rule_against_day(later) == "timesheets_do_not_overlap"
+    expect rule_against_day(later) == "timesheets_share_no_time"
   })
 }
 
@@ -765,7 +765,7 @@ test "a day is refused just when it shares an hour of work or of a shift with an
       for second in seconds {
         if first.takes_an_hour_of(second) or second.takes_an_hour_of(first) {
           expect is_refused(sides.submit(second), 409, "overlap")
-          expect rule_against_day(second) == "timesheets_do_not_overlap"
+          expect rule_against_day(second) == "timesheets_share_no_time"
         } else {
           expect sides.submit(second).status() == 204
         }

@@ -91,23 +91,19 @@ data Neighbor is Row { id: Int, workday: json.AsText<Workday>, shares_work: Bool
 // before or after its timesheet's, which adds two more.
 fn check_no_overlap(party: Party, edit tx: Tx, new: NewVersion) {
   neighbors = tx.all<Neighbor>("""
-    select * from (
-      select id, workday, time_off_minutes,
-        started_at < {new.ended_at} and ended_at > {new.started_at} as shares_work
-      from {access.current_timesheets(party)}
-      where employee = {new.employee} and date <> {new.date}
-        and date between {new.date}::date - 5 and {new.date}::date + 5
-    ) neighbor
-    where shares_work or time_off_minutes + {new.time_off_minutes} > 0
+    select id, workday, started_at < {new.ended_at} and ended_at > {new.started_at} as shares_work
+    from {access.current_timesheets(party)}
+    where employee = {new.employee} and date <> {new.date}
+      and date between {new.date}::date - 5 and {new.date}::date + 5
     """)
   for other in neighbors {
     if other.shares_work == true {
       fail error.conflict("Timesheet {other.id} already has some of that time.", code: "overlap")
     }
 
-    if new.workday.value.shares_time_off_with(other.workday.value) {
+    if new.workday.value.shares_a_shift_with(other.workday.value) {
       fail error.conflict(
-        "A shift with time off can't overlap another day's shift or work. See timesheet {other.id}.",
+        "Timesheet {other.id} has an overlapping shift, or one day is worked in the other's time off.",
         code: "overlap",
       )
     }

@@ -129,8 +129,9 @@ fn Workday.start_of_overtime(self) -> Moment {
   panic("more was worked than scheduled")
 }
 
-// Whether one person can't have had both days, since a shift with time off is on the other too.
-pub fn Workday.shares_time_off_with(self, other: Workday) -> Bool {
+// Whether one person can't have had both days, since their shifts overlap, or one was worked in the
+// other's time off.
+pub fn Workday.shares_a_shift_with(self, other: Workday) -> Bool {
   claim if not result { keeps_clear(self, other) and keeps_clear(other, self) }
 
   // No moment is scheduled twice, which would excuse twice the work. Without time off, days clash
@@ -140,16 +141,19 @@ pub fn Workday.shares_time_off_with(self, other: Workday) -> Bool {
     is_scheduled_twice(self, other)
   }
 
-  @has_time_off_in(other) or other.has_time_off_in(self)
+  if @is_void() or other.is_void() { return false }
+
+  (@scheduled is some(own)
+      and other.scheduled is some(theirs)
+      and own.period().overlaps(theirs.period()))
+    or @has_time_off_in(other)
+    or other.has_time_off_in(self)
 }
 
 // The other day's breaks count as its work, so time off comes either before or after all of that.
 fn Workday.has_time_off_in(self, other: Workday) -> Bool {
   shift = @scheduled else return false
-  if @time_off_minutes == 0 or other.is_void() { return false }
-
-  (other.span_of_work() is some(span) and shift.period().overlaps(span))
-    or (other.scheduled is some(theirs) and shift.period().overlaps(theirs.period()))
+  @time_off_minutes > 0 and other.span_of_work() is some(span) and shift.period().overlaps(span)
 }
 
 fn Workday.is_void(self) -> Bool { @worked.is_empty() and @time_off_minutes == 0 }
