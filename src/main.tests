@@ -662,6 +662,19 @@ test "a shift with time off is on no other timesheet, whichever comes first" {
   })
 }
 
+test "work on a free day can't be set against the shift of the day before or after" {
+  with_server(() => {
+    sides = set_up_plant()
+    saturday = AnnsDay { date: "2027-02-06", shift: none, worked: (7, 15) }
+    expect sides.submit(saturday).status() == 204
+    for shift in [7 - 24, 7 + 24] {
+      expect is_refused(sides.submit(AnnsDay { ..saturday, shift }), 400, "wrong_date")
+    }
+
+    expect sides.total("2027-02", "without_consent") == 480
+  })
+}
+
 test "a night shift can't count on both of its dates, whichever comes first" {
   evening = AnnsDay { date: "2027-02-08", shift: 22, worked: (22, 24) }
   morning = AnnsDay { date: "2027-02-09", shift: -2, worked: (0, 8) }
