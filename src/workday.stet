@@ -46,6 +46,13 @@ pub fn check(take day: Workday, date: Date, now: Moment) -> Checked fails Fault 
       and time_worked(day) + day.time_off_minutes * minute <= shift.minutes * minute
   }
 
+  // A day's work begins on its date. A shift that counts for it does too, unless they worked in it.
+  claim if succeeds and day.worked.size > 0 { calendar.date_at(day.worked[0].start) == date }
+  claim if succeeds and day.scheduled is some(shift) and calendar.date_at(shift.start) != date {
+    (every moment: Moment { not counts_as_scheduled(day, moment) })
+      or any moment: Moment { counts_as_scheduled(day, moment) and is_at_work(day, moment) }
+  }
+
   if date > calendar.date_at(now) { fail Fault.in_the_future }
 
   // A shift and its first work can be on either side of a midnight.
@@ -202,11 +209,15 @@ spec fn is_in_whole_minutes(periods: [Period]) -> Bool {
   }
 }
 
+spec fn is_at_work(day: Workday, moment: Moment) -> Bool {
+  any period in day.worked { period.start <= moment < period.end }
+}
+
 // They were at work then, and had either just come in early, or just worked their schedule.
 spec fn is_start_of_overtime(day: Workday, moment: Moment) -> Bool {
   came_early = day.scheduled is some(shift)
     and any period in day.worked { period.start < shift.start }
-  (any period in day.worked { period.start <= moment < period.end })
+  is_at_work(day, moment)
     and time_worked_before(day.worked, moment) == if came_early { 0 } else { time_scheduled(day) }
 }
 
