@@ -27,9 +27,9 @@ The spec is a brief, so these are decisions that the owner may want to reverse.
 - An approval's places go to those with the most overtime still uncovered. Ties go by personnel number, compared as text.
 - Lateness goes by when the council's decision reached the service. An approval as a whole is late if it was late for anyone who used it, or if nobody did and it came after its date.
 - A request may be for a past date in an open month. It can't be edited, and any manager may withdraw it while it's pending. Any council account decides for the council.
-- Dates are those in Europe/Berlin. A working day belongs to the date on which its work began, even past midnight, and work that resumes on a later date after 11 hours' rest is a new day. It has one department, and spans at most 48 hours.
+- Dates are those in Europe/Berlin. A working day belongs to the date on which its work began, even past midnight, and work that resumes on a later date after 11 hours' rest is a new day. It has one department, and spans at most 48 hours. Its shift begins on the same date, or on the one before or after if some of that shift was worked.
 - A timesheet is for time that has passed, in whole minutes. A mistaken one is voided by a correction with no work and no time off. Overtime that breaks the law's limits is recorded like any other.
-- Time off is scheduled time that wasn't worked, and is marked on that day's timesheet once the shift has passed. That's the date on which the shift began, unless some of it was worked, and the work began on another. It settles what's due first, and then the oldest overtime. Any more than was owed is shown as unmatched, and isn't set against later overtime.
+- Time off is scheduled time that wasn't worked, and is marked on that day's timesheet once the shift has passed. It settles what's due first, and then the oldest overtime. Any more than was owed is shown as unmatched, and isn't set against later overtime.
 - A shift can't overlap the shift on another of that person's timesheets, nor the work there if it has time off. Whichever comes second is refused. A void timesheet holds no shift.
 - Time off has to be due after its line's date. It's overdue from the day after it's due, and stays owed. A past month's report shows it as it stood at that month's end.
 - A month can be signed once it's over, no request for it is pending, and each earlier month that has a timesheet, or a request that wasn't withdrawn, is closed. Earlier months that have neither close with it.

@@ -66,6 +66,7 @@ Amounts are in minutes. A list takes `limit`, and `after` with the last page's `
 ## What's proved
 These hold for every input, of the code that computes from rows. A proof can't see what a SQL statement reads or writes, so each stops there, and at the JSON that's sent.
 
+- **A day's date.** A timesheet is only accepted if its work begins on its date. A shift from another date only counts for it if some of that shift was worked.
 - **A day's overtime.** It's exactly what was worked beyond the schedule. It's taken to begin on arrival for someone who came in early, and otherwise at the first moment of work after the scheduled minutes.
 - **Matching.** In a month's report, and in the matching that a request's page is taken from, each person's minutes under approvals and without consent add up to exactly their overtime in that department on that date. An approval covers only its own department and date, no more people than its head count, and no more minutes for one of them than it allows. Nobody is left without consent while an approval has a free place for them, or their own place has room. That, and the limit for one person, rely on the database having one current timesheet for a person and date. In a report, each approval's used and unused minutes add up to what was agreed.
 - **Late consent.** A use of an approval shows the time of that approval's decision and the start of that person's overtime, and is late exactly when the decision came after the start. The report's total of late minutes follows that, and so does the mark on an approval that somebody used.
@@ -85,7 +86,7 @@ The database doesn't check that a timesheet's totals follow from its periods, or
 
 ## What's only tested
 - Saving a timesheet and a decision with the right values, reading the right rows for a month, a request or the test for overlap, and sending the result. That includes working through the open months since the last closing. Generated runs compare the server with a plain model, row by row, with two departments and with consent that's late for only some.
-- Which date a day's work or time off belongs to, and that a valid timesheet is accepted. That time off comes after the overtime that it settles rests on those dates, and on the test for overlap.
+- Which date a moment has at the plant, that work after a night's rest is a new day, and that a valid timesheet is accepted. That time off comes after the overtime that it settles rests on the dates, and on the test for overlap.
 - Who gets a place first, that consent in advance is used first, and that days off are taken in the order of their dates. Many more runs compare the report alone with the model.
 - When time off is overdue, whether an approval that nobody used is late, and its count of unused heads.
 - When a month may be signed, closing through crashes and races, and who may call each route.

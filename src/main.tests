@@ -644,7 +644,7 @@ test "a shift with time off is on no other timesheet, whichever comes first" {
   other = each(
     AnnsDay { date: "2027-02-09", shift: 5, off: 480 },
     AnnsDay { date: "2027-02-09", shift: -2, worked: (2, 6), off: 240 },
-    AnnsDay { date: "2027-02-09", shift: -2, worked: (6, 14) },
+    AnnsDay { date: "2027-02-09", shift: 5, worked: (6, 14) },
     AnnsDay { date: "2027-02-09", shift: none, worked: (5, 7) },
     AnnsDay { date: "2027-02-07", shift: none, worked: (23, 47) },
   )

@@ -77,7 +77,7 @@ fn refusal(fault: Fault) -> error.Error {
     :periods_out_of_order => "Each period has to end after it starts, and before the next starts."
     :day_too_long => "A working day can't span more than 48 hours."
     :wrong_date =>
-      "A day belongs to the date on which its work began, or its shift if there was none."
+      "A day's work has to begin on its date. So does its shift, unless some of that was worked."
     :time_off_not_free => "Time off has to be scheduled time that wasn't worked."
   }
 

@@ -78,20 +78,24 @@ pub fn check(take day: Workday, date: Date, now: Moment) -> Checked fails Fault 
     if begins_a_day and calendar.date_at(period.start) != date { fail Fault.wrong_date }
   }
 
-  if day.time_off_minutes > 0 { check_time_off(day, date, now) }
-  Checked { day }
-}
+  if day.time_off_minutes > 0 { check_time_off(day, now) }
 
-fn check_time_off(day: Workday, date: Date, now: Moment) fails Fault {
-  shift = day.scheduled else fail Fault.time_off_not_free
-  if day.worked_minutes() + day.time_off_minutes > shift.minutes { fail Fault.time_off_not_free }
-  if shift.period().end > now { fail Fault.in_the_future }
-
-  // Time off settles the overtime of earlier dates, so it can't be moved to a date of one's choice.
-  if calendar.date_at(shift.start) != date
+  // Otherwise another day's shift could excuse this day's work, or its time off could be moved to a
+  // date of one's choice.
+  if not day.is_void()
+      and day.scheduled is some(shift)
+      and calendar.date_at(shift.start) != date
       and not day.worked.any(period => period.overlaps(shift.period())) {
     fail Fault.wrong_date
   }
+
+  Checked { day }
+}
+
+fn check_time_off(day: Workday, now: Moment) fails Fault {
+  shift = day.scheduled else fail Fault.time_off_not_free
+  if day.worked_minutes() + day.time_off_minutes > shift.minutes { fail Fault.time_off_not_free }
+  if shift.period().end > now { fail Fault.in_the_future }
 }
 
 pub fn Checked.overtime(self) -> Overtime? {

@@ -54,6 +54,13 @@ test "work belongs to the plant's date on which it began" {
   expect overtime_in(day_of([]), "2027-02-03") fails :wrong_date
 }
 
+test "a shift from another date counts only if some of it was worked" {
+  expect overtime_in(Workday { ..day_of([(23, 32)]), scheduled: shift_at(24) })?.minutes == 60
+  expect overtime_in(Workday { ..day_of([(0, 9)]), scheduled: shift_at(-2) })?.minutes == 60
+  expect overtime_in(Workday { ..day_of([(16, 24)]), scheduled: shift_at(24) }) fails :wrong_date
+  expect overtime_in(Workday { ..day_of([(6, 14)]), scheduled: shift_at(-2) }) fails :wrong_date
+}
+
 test "an impossible day is refused" {
   expect overtime_in(day_of([(7, 12), (11, 15)])) fails :periods_out_of_order
   expect overtime_in(day_of([(7, 7)])) fails :periods_out_of_order
