@@ -73,6 +73,11 @@ test "an impossible day is refused" {
   }) fails :not_whole_minutes
 }
 
+test "a shift that begins within a minute is refused" {
+  shift = Shift { start: at(7) + 30s, minutes: 480 }
+  expect overtime_in(Workday { ..day_of([(7, 17)]), scheduled: shift }) fails :not_whole_minutes
+}
+
 test "time off is a part of the shift that wasn't worked" {
   expect overtime_in(day_of([(7, 13)], 120)) is none
   expect overtime_in(day_of([(7, 13)], 121)) fails :time_off_not_free
