@@ -115,6 +115,11 @@ pub fn Checked.overtime(self) -> Overtime? {
       }
   }
 
+  // Nor can consent look late for the sake of some seconds. To have come in early takes a minute.
+  claim if result is some(overtime) and @day.scheduled is some(shift) {
+    overtime.began_at >= shift.start or overtime.began_at + 1m <= shift.start
+  }
+
   minutes = @day.worked_minutes() - @day.scheduled_minutes()
   if minutes <= 0 { return none }
   Overtime { minutes, began_at: @day.start_of_overtime() }
