@@ -33,6 +33,7 @@ const daily_rest = 11h
 pub type Checked { day: Workday }
   claim is_in_order(@day.worked)
   claim is_in_whole_minutes(@day.worked)
+  claim if @day.scheduled is some(shift) { shift.start.micros() % minute == 0 }
 
 pub fn check(take day: Workday, date: Date, now: Moment) -> Checked fails Fault {
   claim if succeeds {
@@ -55,10 +56,11 @@ pub fn check(take day: Workday, date: Date, now: Moment) -> Checked fails Fault 
 
   if date > calendar.date_at(now) { fail Fault.in_the_future }
 
-  // A shift and its first work can be on either side of a midnight.
-  if day.scheduled is some(shift)
-      and time.days_between(date, calendar.date_at(shift.start)).abs() > 1 {
-    fail Fault.wrong_date
+  if day.scheduled is some(shift) {
+    if not is_whole_minute(shift.start) { fail Fault.not_whole_minutes }
+
+    // A shift and its first work can be on either side of a midnight.
+    if time.days_between(date, calendar.date_at(shift.start)).abs() > 1 { fail Fault.wrong_date }
   }
 
   for at, period in day.worked {
