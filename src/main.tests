@@ -8,7 +8,7 @@ import time
 import server/access_test { Customer }
 import server/db { Schema }
 import server/request_search
-import server/scenarios { Reply, TestClient, anonymous, as_user, kill, start, wait }
+import server/scenarios { Reply, TestClient, anonymous, as_user, kill, set_peer, start, wait }
 import server/test_db
 import ./model { Agreed, Answer, DayIndex, Length, Model, Person, Sheet, Shop, Terms, Used }
 import ./values { Minutes, SomeMinutes }
@@ -913,6 +913,31 @@ test "a month closes when both sides sign at once" {
     }))
 
     expect statuses.sorted() == ["closed", "open"]
+  })
+}
+
+// A large month takes seconds to close. Here a slow database makes a small one take as long.
+fn Sides.close_january_slowly(self, write: fn(Int) -> Reply) {
+  _ = @agree("2027-01-04", 1, 60, (100, "2027-03-31"))
+  _ = @work("ann", "2027-01-04", 60)
+  seen = @fingerprint("2027-01")
+  _ = sign(@manager, "2027-01", seen)
+  set_peer("sql", :slow(200ms))
+  replies = tasks.map_index(16, turn => if turn == 0 {
+    sign(@council, "2027-01", seen)
+  } else {
+    wait(2s * (turn - 1))
+    write(turn)
+  })
+
+  expect replies[0].status() == 200 and replies[0].text_at("status") == "closed"
+  expect replies[1..].all(reply => reply.status() < 300)
+}
+
+test "a slow closing gets through while the next month's timesheets keep coming" {
+  with_server(() => {
+    sides = set_up_plant()
+    sides.close_january_slowly(turn => sides.work("bo", "2027-02-{turn.zero_pad(2)}", 30))
   })
 }
 
