@@ -916,28 +916,43 @@ test "a month closes when both sides sign at once" {
   })
 }
 
-// A large month takes seconds to close. Here a slow database makes a small one take as long.
-fn Sides.close_january_slowly(self, write: fn(Int) -> Reply) {
+// A large month takes seconds to close, and a slow database makes this small one take as long. That
+// slows the other writes too, so they come one after another. All of them have to succeed.
+fn Sides.close_january_among(self, delay: Duration, write: fn(Int) -> Reply) {
   _ = @agree("2027-01-04", 1, 60, (100, "2027-03-31"))
   _ = @work("ann", "2027-01-04", 60)
   seen = @fingerprint("2027-01")
   _ = sign(@manager, "2027-01", seen)
-  set_peer("sql", :slow(200ms))
-  replies = tasks.map_index(16, turn => if turn == 0 {
-    sign(@council, "2027-01", seen)
+  set_peer("sql", :slow(delay))
+  _ = tasks.map_index(2, task => if task == 0 {
+    expect sign(@council.with_timeout(3m), "2027-01", seen).body == `{"status":"closed"}`
   } else {
-    wait(2s * (turn - 1))
-    write(turn)
+    for turn in 1..=28 { expect write(turn).status() < 300 }
   })
-
-  expect replies[0].status() == 200 and replies[0].text_at("status") == "closed"
-  expect replies[1..].all(reply => reply.status() < 300)
 }
+
+fn february(day: Int) -> Text { "2027-02-{day.zero_pad(2)}" }
 
 test "a slow closing gets through while the next month's timesheets keep coming" {
   with_server(() => {
     sides = set_up_plant()
-    sides.close_january_slowly(turn => sides.work("bo", "2027-02-{turn.zero_pad(2)}", 30))
+    sides.close_january_among(200ms, turn => sides.work("bo", february(turn), 30))
+  })
+}
+
+test "no kind of write for another month keeps a slow closing from getting through" {
+  set_time_limit(120s)
+  (delay, first) = (each(100ms, 300ms, 500ms), each(0..5))
+  with_server(() => {
+    sides = set_up_plant()
+    for day in 1..=28 { _ = sides.ask([line(february(day), 1, 60)]) }
+    sides.close_january_among(delay, turn => match (first + turn / 4) % 5 {
+      0 => sides.work("bo", february(turn), 30)
+      1 => sides.ask([line(february(turn), 1, 60)])
+      2 => sides.decide(turn, [approval(1, 1, 60)])
+      3 => sides.manager.post("/requests/{turn}/withdrawal", "")
+      else => sides.manager.put("/employees/ann", json.object().text("name", "Ann {turn}").finish())
+    })
   })
 }
 

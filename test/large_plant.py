@@ -21,7 +21,7 @@ local = threading.local()
 
 def call(token, method, path, body=None, copy=0):
     if not hasattr(local, "connections"):
-        local.connections = [http.client.HTTPConnection("127.0.0.1", port, timeout=60) for port in PORTS]
+        local.connections = [http.client.HTTPConnection("127.0.0.1", port, timeout=200) for port in PORTS]
     connection = local.connections[copy]
     headers = {"authorization": f"Bearer {token}", "content-type": "application/json"}
     connection.request(method, path, None if body is None else json.dumps(body), headers)
@@ -98,7 +98,23 @@ def run():
 
     signing = {"fingerprint": month["fingerprint"]}
     timed("sign", lambda: call(manager, "POST", "/months/2025-01/signatures", signing))
-    signed = timed("close", lambda: call(council, "POST", "/months/2025-01/signatures", signing, copy=1))
+
+    # The next month's timesheets keep coming, to both copies, while this one closes.
+    is_done = threading.Event()
+
+    def feed(employee):
+        while not is_done.wait(0.2):
+            call(manager, "PUT", f"/timesheets/{employee}/2025-02-03", {"department": "d0", "worked": []},
+                 copy=employee % 2)
+
+    with ThreadPoolExecutor(4) as pool:
+        feeds = [pool.submit(feed, employee) for employee in range(4)]
+        try:
+            signed = timed("close", lambda: call(council, "POST", "/months/2025-01/signatures", signing, copy=1))
+        finally:
+            is_done.set()
+    for one in feeds:
+        one.result()
     assert signed == {"status": "closed"}
     assert timed("closed report", lambda: call(manager, "GET", "/months/2025-01"))["report"] == month["report"]
 
