@@ -33,6 +33,7 @@ The spec is a brief, so these are decisions that the owner may want to reverse.
 - A shift can't overlap the shift on another of that person's timesheets, nor the work there if it has time off. Whichever comes second is refused. A void timesheet holds no shift.
 - Time off has to be due after its line's date. It's overdue from the day after it's due, and stays owed. A past month's report shows it as it stood at that month's end.
 - A month can be signed once it's over, no request for it is pending, and each earlier month that has a timesheet, or a request that wasn't withdrawn, is closed. Earlier months that have neither close with it.
+- Closing a large month can take a minute if other writes keep coming, and those may wait up to 15 seconds for it. A closing that takes longer than that by itself needs a quiet moment. A write that gets 503 with `Retry-After` wasn't saved, and can be sent again.
 - A signature only counts while the report is the one that was signed.
 - Both sides see everything. The admin sees only the accounts.
 - A request has at most 1,000 lines, a line at most 100,000 heads, and time off is 1 to 1,000 percent. Dates are in the years 2000 to 2199.

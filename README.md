@@ -89,5 +89,5 @@ The database doesn't check that a timesheet's totals follow from its periods, or
 - Which date a moment has at the plant, that work after a night's rest is a new day, and that a valid timesheet is accepted. That time off comes after the overtime that it settles rests on the dates, and on the test for overlap.
 - Who gets a place first, that consent in advance is used first, and that days off are taken in the order of their dates. Many more runs compare the report alone with the model.
 - When time off is overdue, whether an approval that nobody used is late, and its count of unused heads.
-- When a month may be signed, closing through crashes and races, and who may call each route.
+- When a month may be signed, closing through crashes, races and a stream of other writes, and who may call each route.
 - Size. A month of 75,000 timesheets, each with overtime under two approvals, took under 2 seconds to report and about 10 to close. test/large_plant.py runs a smaller one.

@@ -46,6 +46,10 @@ fn main() {
   // Transactions behave as if they ran one at a time, across all copies of the server. So what a
   // handler has checked is still true when it commits.
   var opened = db.open_from_settings(db.all_serializable())
+
+  // A closing conflicts with the writes of every month, and a large one takes many seconds. Once it
+  // has lost to them a few times, they wait for it. This is the longest that a request will wait.
+  opened.max_write_pause = 15s
   opened.migrate<database.Migrations>()
 
   // Up to four cores serve requests. They share what's created above, and the database's

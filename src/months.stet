@@ -21,8 +21,11 @@ pub fn add_routes(edit router: http.Router<Text>) {
   router.with(books.whole_plant_limits, group => {
     group.query("GET /months/:month", show_month)
     group.query("GET /time-off", show_time_off)
-    group.change("POST /months/:month/signatures", sign)
   })
+
+  // A closing may be run several times before other writes make way for it (main.stet).
+  closing_limits = http.Options { ..books.whole_plant_limits, time_limit: 3m }
+  router.with(closing_limits, group => group.change("POST /months/:month/signatures", sign))
 }
 
 fn today() -> Date { calendar.date_at(Clock.now()) }
