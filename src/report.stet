@@ -109,6 +109,11 @@ pub fn of_month(month: YearMonth, facts: Facts, today: Date) -> Report {
     }
   })
 
+  // An approval that's partly unused is marked as late just if it was for someone who used it.
+  claim every row in result.unused_approvals {
+    usage.match_up(facts.approved, facts.worked).outcomes.any(outcome => row.is_left_by(outcome))
+  }
+
   // The rows are those of `match_up`, which claims more.
   claim result.with_consent
     == usage.match_up(facts.approved, facts.worked).outcomes.flat_map(outcome => uses_of(outcome))
@@ -220,6 +225,8 @@ fn unused_parts(outcomes: [Outcome]) -> List<Unused> {
       == minutes_agreed(outcomes.map(outcome => outcome.approval), id)
   }
 
+  claim every row in result { outcomes.any(outcome => row.is_left_by(outcome)) }
+
   var rows = List<Unused>()
   for outcome in outcomes {
     if unused_part(outcome) is some(row) { rows.push(row) }
@@ -231,9 +238,7 @@ fn unused_parts(outcomes: [Outcome]) -> List<Unused> {
 fn unused_part(outcome: Outcome) -> Unused? {
   claim (result?.unused_minutes else 0) + outcome.used_by.sum(use => use.minutes)
     == outcome.approval.head_count * outcome.approval.minutes_each
-  claim if result is some(row) {
-    row.request_id == outcome.approval.request_id and row.line == outcome.approval.line
-  }
+  claim if result is some(row) { row.is_left_by(outcome) }
 
   Approval { date, department, request_id, line, head_count, minutes_each, .. } = outcome.approval
   unused_minutes = head_count * minutes_each - outcome.used_minutes()
@@ -413,6 +418,14 @@ pub spec fn WithConsent.is_from(self, day: Worked) -> Bool {
     and @department == day.department
     and @date == day.date
     and @use.value.overtime_began_at == day.overtime_began_at
+}
+
+pub spec fn Unused.is_left_by(self, outcome: Outcome) -> Bool {
+  @request_id == outcome.approval.request_id
+    and @line == outcome.approval.line
+    and if outcome.used_by.size > 0 {
+      @is_late == outcome.used_by.any(use => use.overtime_began_at < outcome.approval.decided_at)
+    }
 }
 
 // A request's id, and the number of one of its lines.
