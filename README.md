@@ -69,7 +69,7 @@ These hold for every input, of the code that computes from rows. A proof can't s
 - **A day's date.** A timesheet is only accepted if its work begins on its date. A shift from another date only counts for it if some of that shift was worked.
 - **A day's overtime.** It's exactly what was worked beyond the schedule. It's taken to begin on arrival for someone who came in early, and otherwise at the first moment of work after the scheduled minutes.
 - **Matching.** In a month's report, and in the matching that a request's page is taken from, each person's minutes under approvals and without consent add up to exactly their overtime in that department on that date. An approval covers only its own department and date, no more people than its head count, and no more minutes for one of them than it allows. Nobody is left without consent while an approval has a free place for them, or their own place has room. That, and the limit for one person, rely on the database having one current timesheet for a person and date. In a report, each approval's used and unused minutes add up to what was agreed.
-- **Late consent.** A use of an approval shows the time of that approval's decision and the start of that person's overtime, and is late exactly when the decision came after the start. The report's total of late minutes follows that, and so does the mark on an approval that somebody used.
+- **Late consent.** A use of an approval shows the time of that approval's decision and the start of that person's overtime, and is late exactly when the decision came after the start. The report's total of late minutes follows that, and so does the report's mark on an approval that was partly used.
 - **Time off on a timesheet.** It's only accepted for a shift whose scheduled minutes have passed, and only as far as the day's work leaves room.
 - **Two timesheets.** If two days pass the test for overlap, no moment is in the shifts of both, unless one is void, and none that's in a shift with time off is worked on the other day.
 - **Time off that's owed.** It's the council's percentage of the minutes, rounded up. For each person, approval and due date, what a month began with and earned is exactly what its report shows as settled or still owed. Each day off counts once, and settles no more than was taken, and only that person's overtime from earlier dates. Within one person's balance, what's due first is settled first, and time off is left over only if there's nothing that it could settle. The list that a month hands on has every promise that its report shows as owed, with the same minutes.
@@ -82,12 +82,12 @@ Every report's totals have to add up, for the overtime and for the time off. The
 - **Closing.** A signature by the other side's account, and any change to one. A closing that lacks a side's signature, has a request pending, keeps another report than the signed one, or doesn't carry over exactly the promises that its report shows as owed.
 - **A closed month.** A new or replaced timesheet, a request, a signature, and any change to its closing or to what it carried over.
 
-The database doesn't check that a timesheet's totals follow from its periods, or that a signed report follows from the rows. Someone who can alter its tables can also remove its rules.
+The database doesn't check that a timesheet's totals follow from its periods, that its times fit its date, or that a signed report follows from the rows. Someone who can alter its tables can also remove its rules.
 
 ## What's only tested
 - Saving a timesheet and a decision with the right values, reading the right rows for a month, a request or the test for overlap, and sending the result. That includes working through the open months since the last closing. Generated runs compare the server with a plain model, row by row, with two departments and with consent that's late for only some.
 - Which date a moment has at the plant, that work after a night's rest is a new day, and that a valid timesheet is accepted. That time off comes after the overtime that it settles rests on the dates, and on the test for overlap.
 - Who gets a place first, that consent in advance is used first, and that days off are taken in the order of their dates. Many more runs compare the report alone with the model.
-- When time off is overdue, whether an approval that nobody used is late, and its count of unused heads.
+- When time off is overdue, whether an approval that nobody used is late, the count of unused heads, and the late mark on a request's page.
 - When a month may be signed, closing through crashes, races and a stream of other writes, and who may call each route.
-- Size. A month of 75,000 timesheets, each with overtime under two approvals, took under 2 seconds to report and about 10 to close. test/large_plant.py runs a smaller one.
+- Size. A month of 75,000 timesheets, each with overtime under two approvals, took under 2 seconds to report and about 10 to close. Closing takes longer with each promise of time off that's still open: 450,000 took about 15 seconds. test/large_plant.py runs a smaller month.
