@@ -5,7 +5,7 @@ The spec is a brief, so these are decisions that the owner may want to reverse.
 
 - **What are a line's "hours"?** An amount for each person on one date, and not a window on the clock or a pool. Three heads for two hours lets three people work up to two hours each. One person can't use another's share.
 - **What is overtime?** The minutes worked in a day beyond those scheduled for it. It begins on arrival for someone who starts before their shift, and otherwise once the scheduled minutes have been worked. So for someone who arrives a minute early and stays two hours late, consent at noon is late for all of it.
-- **May unbroken work be cut at midnight?** Yes, if the two timesheets don't share a shift. Work from 14:00 to 02:00 can be handed in as two days, and its last two hours then count for the second date. They use that date's approvals, or show no overtime at all if that date's own shift wasn't worked in full. Refusing it needs a rule for which break begins a new day, that still allows a double shift.
+- **May unbroken work be cut at midnight?** Yes, if the two timesheets don't share a shift. Work from 14:00 to 02:00 can be handed in as two days, and its last two hours then count for the second date. They use that date's approvals, or fill up its shift if that wasn't worked in full, and then show as no overtime. Refusing it needs a rule for which break begins a new day, that still allows a double shift.
 - **What if consent comes while overtime is under way?** All of that person's minutes under it are late.
 - **Who gets an approval when too many people worked?** Requests name no people, so a fixed rule picks them (below). Everyone is covered if each has a long enough place, in approvals that came before any of them began their overtime. Otherwise the rule may show minutes as without consent that another split would cover, since it doesn't try every combination:
   - *With late consent,* even if each person has a place that fits. Two people work 60 and 120 minutes, with 1 × 60 agreed in advance or first, and 1 × 120 agreed late. The short place goes to the longer overtime, so each has 60 minutes left, and the late place covers only one of them. One more late consent would cover the other.
