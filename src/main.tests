@@ -8,7 +8,9 @@ import time
 import server/access_test { Customer }
 import server/db { Schema }
 import server/request_search
-import server/scenarios { Reply, TestClient, anonymous, as_user, kill, set_peer, start, wait }
+import server/scenarios {
+  Reply, TestClient, anonymous, as_user, kill, move_clock, set_peer, start, wait,
+}
 import server/test_db
 import ./model { Agreed, Answer, DayIndex, Length, Model, Person, Sheet, Shop, Terms, Used }
 import ./values { Minutes, SomeMinutes }
@@ -595,9 +597,11 @@ fn AnnsDay.workday(self) -> Workday {
   day
 }
 
-fn Sides.submit(self, day: AnnsDay) -> Reply {
-  body = json.encode(day.workday()).trim_prefix("\{")
-  @manager.put("/timesheets/ann/{day.date}", `{"department":"paint",` + body)
+fn Sides.submit(self, day: AnnsDay) -> Reply { @submit_on(day.date, day.workday()) }
+
+fn Sides.submit_on(self, date: Str, day: Workday, department: Str = "paint") -> Reply {
+  body = json.encode(day).trim_prefix("\{")
+  @manager.put("/timesheets/ann/{date}", "\{\"department\":\"{department}\",{body}")
 }
 
 test "a shift can't be taken off twice, after it was worked, or before it has passed" {
@@ -784,6 +788,157 @@ test "a day is refused just when it shares an hour of work or of a shift with an
         }
       }
     }
+  })
+}
+
+// ## Work that's cut at midnight
+
+// A day of work from and to each of these times, with an eight-hour shift unless it's a free day.
+fn workday_of(shift: Moment?, worked: [(Moment, Moment)]) -> Workday {
+  Workday {
+    scheduled: shift.map(start => Shift { start, minutes: 480 }),
+    worked: worked.map(((start, end)) => Period { start, end }),
+  }
+}
+
+fn november(day: Int, hour: Int) -> Moment { at("2026-11-{day.zero_pad(2)}", hour) }
+
+fn Sides.count_versions(self) -> Int {
+  @council.get("/timesheets?employee=ann").int_at("items.size")
+}
+
+const late_shift = AnnsDay { date: "2026-11-02", shift: 14, worked: (14, 24) }
+
+fn rest_of_the_night_and_next_shift() -> Workday {
+  workday_of(november(3, 14), [
+    (november(3, 0), november(3, 2)),
+    (november(3, 16), november(3, 22)),
+  ])
+}
+
+test "a night that's cut at midnight is refused, and counts in full once it's sent whole" {
+  with_server(() => {
+    move_clock(november(1, 12) - Clock.now())
+    sides = set_up_plant()
+    _ = sides.agree("2026-11-02", 1, 240, (100, "2027-01-31"))
+    skip_to("2026-11-04", 9)
+    expect sides.submit(late_shift).status() == 204
+    refusal = sides.submit_on("2026-11-03", rest_of_the_night_and_next_shift())
+    expect is_refused(refusal, 409, "same_day")
+    expect refusal.text_at("error")
+      == "This and timesheet 1 are one day's work. Put that work on the date on which it began."
+
+    expect sides.submit(AnnsDay { ..late_shift, worked: (14, 26) }).status() == 204
+    expect sides.submit(AnnsDay { date: "2026-11-03", shift: 14, worked: (16, 22) }).status() == 204
+    expect sides.total("2026-11", "with_consent_in_advance") == 240
+    expect sides.total("2026-11", "unused_approvals") == 0
+    expect sides.total("2026-11", "time_off_owed") == 240
+  })
+}
+
+test "the first half of a night is refused if it comes second, whatever its department" {
+  department = each("paint", "press")
+  with_server(() => {
+    sides = set_up_plant()
+    expect sides.submit_on("2026-11-03", rest_of_the_night_and_next_shift()).status() == 204
+    refusal = sides.submit_on("2026-11-02", late_shift.workday(), department)
+    expect is_refused(refusal, 409, "same_day")
+    expect sides.count_versions() == 1
+
+    // Someone else's night has nothing to do with hers.
+    expect sides.work("bo", "2026-11-02", 120, hour: 14).status() == 204
+  })
+}
+
+test "half of a night shift can't pass for a free day's work, whichever half has the shift" {
+  (fridays, saturdays) = each((some(22), none), (none, some(-2)))
+  with_server(() => {
+    sides = set_up_plant()
+    friday = AnnsDay { date: "2026-11-06", shift: fridays, worked: (22, 24) }
+    saturday = AnnsDay { date: "2026-11-07", shift: saturdays, worked: (0, 6) }
+    expect sides.submit(friday).status() == 204
+    expect is_refused(sides.submit(saturday), 409, "same_day")
+  })
+}
+
+test "a break of more than 60 minutes begins a new day, and a correction can't shorten it" {
+  with_server(() => {
+    sides = set_up_plant()
+    until = workday_of(november(2, 14), [(november(2, 14), november(2, 23) + 30m)])
+    expect sides.submit_on("2026-11-02", until).status() == 204
+    after_60 = workday_of(none, [(november(3, 0) + 30m, november(3, 2))])
+    expect is_refused(sides.submit_on("2026-11-03", after_60), 409, "same_day")
+    after_61 = workday_of(none, [(november(3, 0) + 31m, november(3, 2))])
+    expect sides.submit_on("2026-11-03", after_61).status() == 204
+    shown = sides.council.get("/months/2026-11")
+    expect shown.json_at("report.without_consent")
+      == `[{"date":"2026-11-02","department":"paint","employee":"ann","minutes":90},`
+        + `{"date":"2026-11-03","department":"paint","employee":"ann","minutes":89}]`
+
+    longer = workday_of(november(2, 14), [(november(2, 14), november(2, 23) + 31m)])
+    expect is_refused(sides.submit_on("2026-11-02", longer), 409, "same_day")
+    expect sides.council.get("/months/2026-11").body == shown.body
+  })
+}
+
+test "a double shift is two days, if it's cut where the second shift begins" {
+  night = AnnsDay { date: "2026-11-02", shift: 22, worked: (22, 30) }
+  morning = AnnsDay { date: "2026-11-03", shift: 6, worked: (6, 14) }
+  (first, second) = each((night, morning), (morning, night))
+  with_server(() => {
+    sides = set_up_plant()
+    for day in [first, second] { expect sides.submit(day).status() == 204 }
+    for version in 0..2 {
+      expect sides.council.get("/timesheets").int_at("items.{version}.overtime_minutes") == 0
+    }
+  })
+}
+
+test "a double shift can't be cut at midnight" {
+  night = AnnsDay { date: "2026-11-02", shift: 22, worked: (22, 24) }
+  morning = AnnsDay { date: "2026-11-03", shift: 6, worked: (0, 14) }
+  (first, second) = each((night, morning), (morning, night))
+  with_server(() => {
+    sides = set_up_plant()
+    expect sides.submit(first).status() == 204
+    expect is_refused(sides.submit(second), 409, "same_day")
+  })
+}
+
+const small_hours = AnnsDay { date: "2026-11-03", shift: none, worked: (0, 2) }
+
+test "a voided day holds nothing up" {
+  with_server(() => {
+    sides = set_up_plant()
+    expect sides.submit(late_shift).status() == 204
+    expect is_refused(sides.submit(small_hours), 409, "same_day")
+    expect sides.submit(AnnsDay { ..late_shift, worked: none }).status() == 204
+    expect sides.submit(small_hours).status() == 204
+  })
+}
+
+test "the rest of a night is accepted once the month in which it began is closed" {
+  with_server(() => {
+    sides = set_up_plant()
+    rest = AnnsDay { ..small_hours, date: "2026-11-01" }
+    expect sides.submit(AnnsDay { ..late_shift, date: "2026-10-31" }).status() == 204
+    expect is_refused(sides.submit(rest), 409, "same_day")
+    signed = sides.council.get("/months/2026-10").json_at("report")
+    expect sides.close("2026-10").text_at("status") == "closed"
+    expect sides.submit(rest).status() == 204
+    expect sides.total("2026-11", "without_consent") == 120
+    expect sides.council.get("/months/2026-10").json_at("report") == signed
+  })
+}
+
+test "of two halves of a night at once, only one counts" {
+  with_server(() => {
+    sides = set_up_plant()
+    days = [late_shift, small_hours]
+    replies = simulate(only: [], () => tasks.map_index(2, i => sides.submit(days[i])))
+    expect replies.count(reply => reply.status() == 204) == 1
+    expect replies.count(reply => is_refused(reply, 409, "same_day")) == 1
+    expect sides.count_versions() == 1
   })
 }
 
