@@ -13,6 +13,7 @@ import server/scenarios {
 }
 import server/test_db
 import ./model { Agreed, Answer, DayIndex, Length, Model, Person, Sheet, Shop, Terms, Used }
+import ./nights { Arrival, Departure, Entry, Nights, Roster, Season }
 import ./values { Minutes, SomeMinutes }
 import ./workday { Period, Shift, Workday }
 
@@ -750,6 +751,14 @@ fn AnnsDay.takes_an_hour_of(self, other: AnnsDay) -> Bool {
     or (@off > 0 and @hours_scheduled().has_any(other.hours_worked()))
 }
 
+// Whether this day's work goes on from the earlier one's after an hour at most, and not in a shift
+// of its own date.
+fn AnnsDay.goes_on_from(self, earlier: AnnsDay) -> Bool {
+  (start, _) = @worked else return false
+  if @shift is some(shift) and 0 <= shift <= start < shift + @scheduled / 60 { return false }
+  earlier.hours_worked().has_any(@hours(start - 2, start))
+}
+
 // Each of these shifts with each of these stretches of work, with and without time off, as far as
 // that makes a valid day.
 fn days_on(date: Str, shifts: [Int?], stretches: [(Int, Int)?]) -> List<AnnsDay> {
@@ -768,7 +777,7 @@ fn days_on(date: Str, shifts: [Int?], stretches: [(Int, Int)?]) -> List<AnnsDay>
   days
 }
 
-test "a day is refused just when it shares an hour of work or of a shift with another" {
+test "a day is refused just when it shares an hour of work or of a shift, or splits a day's work" {
   set_time_limit(120s)
   is_in_order = each(true, false)
   with_server(() => {
@@ -780,9 +789,12 @@ test "a day is refused just when it shares an hour of work or of a shift with an
       expect sides.submit(AnnsDay { date: seconds[0].date, shift: none }).status() == 204
       expect sides.submit(first).status() == 204
       for second in seconds {
+        is_split = if is_in_order { second.goes_on_from(first) } else { first.goes_on_from(second) }
         if first.takes_an_hour_of(second) or second.takes_an_hour_of(first) {
           expect is_refused(sides.submit(second), 409, "overlap")
           expect rule_against_day(second) == "timesheets_share_no_time"
+        } else if is_split {
+          expect is_refused(sides.submit(second), 409, "same_day")
         } else {
           expect sides.submit(second).status() == 204
         }
@@ -940,6 +952,57 @@ test "of two halves of a night at once, only one counts" {
     expect replies.count(reply => is_refused(reply, 409, "same_day")) == 1
     expect sides.count_versions() == 1
   })
+}
+
+// Hands in each timesheet on the server and in the model, and closes the month between the lists.
+fn compare_nights(season: Season, while_open: [Entry], once_closed: [Entry] = []) {
+  with_server(() => {
+    sides = set_up_plant()
+    var plain = Nights { season }
+    for entry in while_open { sides.compare_entry(entry, edit plain) }
+    expect sides.close(season.month).text_at("status") == "closed"
+    plain.is_month_closed = true
+    for entry in once_closed { sides.compare_entry(entry, edit plain) }
+
+    listed = json.parse(sides.council.get("/timesheets?is_current=true").body).at("items").items()
+    expect listed.map(row => row.at("workday").decode<Workday>())
+      == plain.days.keys().sorted().map(on => plain.days[on])
+  })
+}
+
+fn Sides.compare_entry(self, entry: Entry, edit plain: Nights) {
+  day = entry.workday(plain.season)
+  reply = @submit_on(plain.season.date(entry.on), day)
+  if plain.hand_in(entry.on, day) is some((status, code)) {
+    expect is_refused(reply, status, code)
+  } else {
+    expect reply.status() == 204
+  }
+}
+
+test "no order of timesheets, corrections and closing splits a day's work" (
+  season: Season,
+  while_open: [Entry; 30],
+  once_closed: [Entry; 15],
+) {
+  set_time_limit(120s)
+  compare_nights(season, while_open, once_closed)
+}
+
+test "each break between two dates counts as long as it really was, whichever comes first" {
+  set_time_limit(120s)
+  (season, departure, is_in_order) = (each(Season.all), each(Departure.all), each(true, false))
+  earlier = Entry { on: 0, arrival: :afternoon, departure, roster: :free }
+  var entries = List<Entry>()
+  for arrival in Arrival.all {
+    for roster in Roster.all {
+      later = Entry { on: 1, arrival, departure: :at_23, roster }
+      (first, second) = if is_in_order { (earlier, later) } else { (later, earlier) }
+      entries += [Entry { ..second, arrival: :absent }, first, second]
+    }
+  }
+
+  compare_nights(season, entries)
 }
 
 // ## Closing
