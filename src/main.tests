@@ -628,20 +628,21 @@ test "a shift can't be taken off twice, after it was worked, or before it has pa
 }
 
 // Sends a timesheet straight to the database, in place of any that its date has.
-fn rule_against_day(sheet: AnnsDay) -> Text? {
-  day = sheet.workday()
+fn rule_against_on(date: Str, day: Workday) -> Text? {
   rule_against("""
     with replaced as (
       update timesheet set is_current = false
-      where date = {sheet.date}::text::date and is_current returning id
+      where date = {date}::text::date and is_current returning id
     )
     insert into timesheet (employee, date, department, workday, started_at, ended_at,
       overtime_minutes, time_off_minutes, submitted_by)
-    select 'ann', {sheet.date}::text::date, 'paint', {json.encode(day)}::text::jsonb,
+    select 'ann', {date}::text::date, 'paint', {json.encode(day)}::text::jsonb,
       {day.worked.first()?.start}, {day.worked.last()?.end}, 0, {day.time_off_minutes}, 2
     from (select count(*) from replaced) first
     """)
 }
+
+fn rule_against_day(sheet: AnnsDay) -> Text? { rule_against_on(sheet.date, sheet.workday()) }
 
 const night_off = AnnsDay { date: "2027-02-08", shift: 22, off: 480 }
 
@@ -794,6 +795,7 @@ test "a day is refused just when it shares an hour of work or of a shift, or spl
           expect is_refused(sides.submit(second), 409, "overlap")
           expect rule_against_day(second) == "timesheets_share_no_time"
         } else if is_split {
+          expect rule_against_day(second) == "one_day_stays_on_one_date"
           expect is_refused(sides.submit(second), 409, "same_day")
         } else {
           expect sides.submit(second).status() == 204
@@ -954,6 +956,17 @@ test "of two halves of a night at once, only one counts" {
   })
 }
 
+test "the database refuses to split a day's work, even three dates later" {
+  longest = ("2026-11-02", workday_of(none, [(november(2, 23) + 30m, november(4, 23) + 30m)]))
+  an_hour_later = ("2026-11-05", workday_of(none, [(november(5, 0) + 30m, november(5, 2))]))
+  (first, second) = each((longest, an_hour_later), (an_hour_later, longest))
+  with_server(() => {
+    sides = set_up_plant()
+    expect sides.submit_on(first.0, first.1).status() == 204
+    expect rule_against_on(second.0, second.1) == "one_day_stays_on_one_date"
+  })
+}
+
 // Hands in each timesheet on the server and in the model, and closes the month between the lists.
 fn compare_nights(season: Season, while_open: [Entry], once_closed: [Entry] = []) {
   with_server(() => {
@@ -971,9 +984,13 @@ fn compare_nights(season: Season, while_open: [Entry], once_closed: [Entry] = []
 }
 
 fn Sides.compare_entry(self, entry: Entry, edit plain: Nights) {
-  day = entry.workday(plain.season)
-  reply = @submit_on(plain.season.date(entry.on), day)
+  (date, day) = (plain.season.date(entry.on), entry.workday(plain.season))
+  reply = @submit_on(date, day)
   if plain.hand_in(entry.on, day) is some((status, code)) {
+    if code == "same_day" {
+      expect rule_against_on(date, day) == "one_day_stays_on_one_date"
+    }
+
     expect is_refused(reply, status, code)
   } else {
     expect reply.status() == 204
