@@ -945,6 +945,21 @@ test "the rest of a night is accepted once the month in which it began is closed
   })
 }
 
+test "a day that goes on from another, and has an overlap too, is refused for the overlap" {
+  between = each(
+    AnnsDay { date: "2026-11-03", shift: none, worked: (0, 31) },
+    AnnsDay { date: "2026-11-03", shift: -3, worked: (0, 30) },
+  )
+  with_server(() => {
+    sides = set_up_plant()
+    for day in [late_shift, AnnsDay { date: "2026-11-04", shift: none, worked: (6, 14) }] {
+      expect sides.submit(day).status() == 204
+    }
+
+    expect is_refused(sides.submit(between), 409, "overlap")
+  })
+}
+
 test "of two halves of a night at once, only one counts" {
   with_server(() => {
     sides = set_up_plant()
@@ -956,13 +971,14 @@ test "of two halves of a night at once, only one counts" {
   })
 }
 
-test "the database refuses to split a day's work, even three dates later" {
+test "the route and the database refuse to split a day's work, even three dates later" {
   longest = ("2026-11-02", workday_of(none, [(november(2, 23) + 30m, november(4, 23) + 30m)]))
   an_hour_later = ("2026-11-05", workday_of(none, [(november(5, 0) + 30m, november(5, 2))]))
   (first, second) = each((longest, an_hour_later), (an_hour_later, longest))
   with_server(() => {
     sides = set_up_plant()
     expect sides.submit_on(first.0, first.1).status() == 204
+    expect is_refused(sides.submit_on(second.0, second.1), 409, "same_day")
     expect rule_against_on(second.0, second.1) == "one_day_stays_on_one_date"
   })
 }

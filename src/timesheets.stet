@@ -61,7 +61,9 @@ fn submit(manager: Manager, edit tx: Tx, employee: Code, date: Day, sheet: Submi
     time_off_minutes,
   }
 
-  check_no_overlap(manager.party, edit tx, new)
+  neighbors = neighbors_of(manager.party, edit tx, new)
+  check_no_overlap(new, neighbors)
+  check_not_split(manager.party, edit tx, new, neighbors)
   versions = access.timesheets_to_submit(manager)
   tx.execute("""
     update {versions} set is_current = false
@@ -84,18 +86,22 @@ fn refusal(fault: Fault) -> error.Error {
   error.bad_request(reason, code: "{fault}")
 }
 
-data Neighbor is Row { id: Int, workday: json.AsText<Workday>, shares_work: Bool? }
+data Neighbor is Row { id: Int, date: Date, workday: json.AsText<Workday>, shares_work: Bool? }
 
-// A rule of the database refuses these too, but can't name the other timesheet. A working day
-// reaches two dates ahead, or three when the clocks go forward. A shift may begin on the date
-// before or after its timesheet's, which adds two more.
-fn check_no_overlap(party: Party, edit tx: Tx, new: NewVersion) {
-  neighbors = tx.all<Neighbor>("""
-    select id, workday, started_at < {new.ended_at} and ended_at > {new.started_at} as shares_work
+// A working day reaches two dates ahead, or three when the clocks go forward. A shift may begin on
+// the date before or after its timesheet's, which adds two more.
+fn neighbors_of(party: Party, edit tx: Tx, new: NewVersion) -> List<Neighbor> {
+  tx.all<Neighbor>("""
+    select id, date, workday,
+      started_at < {new.ended_at} and ended_at > {new.started_at} as shares_work
     from {access.current_timesheets(party)}
     where employee = {new.employee} and date <> {new.date}
       and date between {new.date}::date - 5 and {new.date}::date + 5
     """)
+}
+
+// Rules of the database refuse what this and the next check do, but can't name the other timesheet.
+fn check_no_overlap(new: NewVersion, neighbors: [Neighbor]) {
   for other in neighbors {
     if other.shares_work == true {
       fail error.conflict("Timesheet {other.id} already has some of that time.", code: "overlap")
@@ -105,6 +111,25 @@ fn check_no_overlap(party: Party, edit tx: Tx, new: NewVersion) {
       fail error.conflict(
         "Timesheet {other.id} has an overlapping shift, or one day is worked in the other's time off.",
         code: "overlap",
+      )
+    }
+  }
+}
+
+fn check_not_split(party: Party, edit tx: Tx, new: NewVersion, neighbors: [Neighbor]) {
+  for other in neighbors {
+    is_split = if other.date < new.date {
+      // Once the earlier date is closed, the rest of its work could be recorded nowhere else.
+      new.workday.value.goes_on_from(new.date, other.workday.value)
+        and not books.is_closed(party, edit tx, other.date)
+    } else {
+      other.workday.value.goes_on_from(other.date, new.workday.value)
+    }
+
+    if is_split {
+      fail error.conflict(
+        "This and timesheet {other.id} are one day's work. Put that work on the date on which it began.",
+        code: "same_day",
       )
     }
   }

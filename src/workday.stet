@@ -29,6 +29,9 @@ pub type Fault =
 // The rest between two working days, by section 5 of the Working Time Act.
 const daily_rest = 11h
 
+// Work that resumes within this is the same day's, even on another date's timesheet.
+const longest_break = 60m
+
 // A working day that has been checked against its date.
 pub type Checked { day: Workday }
   claim is_in_order(@day.worked)
@@ -174,6 +177,31 @@ fn Workday.has_time_off_in(self, other: Workday) -> Bool {
   @time_off_minutes > 0 and other.span_of_work() is some(span) and shift.period().overlaps(span)
 }
 
+// Whether this day, on its `date`, is the rest of an earlier date's work. The second half of a
+// double shift is a day of its own.
+pub fn Workday.goes_on_from(self, date: Date, earlier: Workday) -> Bool {
+  // Days pass for two only if all of their work is over an hour apart, or as a double shift.
+  claim if not result and is_in_order(@worked) and is_in_order(earlier.worked) {
+    begins_in_shift_of(self, date) or every before in earlier.worked {
+      every after in @worked { after.start - before.end > 60m }
+    }
+  }
+
+  // And those always do.
+  claim if result {
+    not begins_in_shift_of(self, date) and any before in earlier.worked {
+      any after in @worked { after.start - before.end <= 60m }
+    }
+  }
+
+  start = @worked.first()?.start else return false
+  earlier_end = earlier.worked.last()?.end else return false
+  is_double_shift = @scheduled is some(shift)
+    and shift.start <= start < shift.period().end
+    and calendar.date_at(shift.start) == date
+  start - earlier_end <= longest_break and not is_double_shift
+}
+
 fn Workday.is_void(self) -> Bool { @worked.is_empty() and @time_off_minutes == 0 }
 
 fn Workday.span_of_work(self) -> Period? {
@@ -243,6 +271,13 @@ spec fn counts_as_scheduled(day: Workday, moment: Moment) -> Bool {
   (day.worked.size > 0 or day.time_off_minutes > 0)
     and day.scheduled is some(shift)
     and shift.start <= moment < shift.start + 1m * shift.minutes
+}
+
+spec fn begins_in_shift_of(day: Workday, date: Date) -> Bool {
+  day.worked.size > 0
+    and counts_as_scheduled(day, day.worked[0].start)
+    and day.scheduled is some(shift)
+    and calendar.date_at(shift.start) == date
 }
 
 // No moment of a shift with time off is worked on the other day, or is in its shift with time off.
