@@ -1379,6 +1379,44 @@ test "a database from the first release takes the later rules, and keeps what's 
   })
 }
 
+// The migrations from when a day's work could still be split over two dates.
+const steps_with_split_days = 47
+
+test "a night that was stored in halves can be closed as it is, or mended from its later date" {
+  inserts: List<Sql> = [
+    """
+      insert into account (name, role) values ('Meier', 'manager');
+      insert into department values ('paint', 'Paint');
+      insert into employee values ('ann', 'Ann');
+      insert into timesheet (employee, date, department, workday, started_at, ended_at,
+        overtime_minutes, overtime_began_at, time_off_minutes, submitted_by)
+      select 'ann', date::date, 'paint',
+        jsonb_build_object('worked', jsonb_build_array(jsonb_build_object('start', since, 'end', until))),
+        since::timestamptz, until::timestamptz, minutes, since::timestamptz, 0, 2
+      from (values
+        ('2026-11-02', '2026-11-02T22:00:00+01:00', '2026-11-03T00:00:00+01:00', 120),
+        ('2026-11-03', '2026-11-03T00:00:00+01:00', '2026-11-03T02:00:00+01:00', 120)
+      ) half (date, since, until, minutes)
+      """,
+  ]
+  is_mended = each(false, true)
+  test_db.run(main, database.Migrations.steps[..steps_with_split_days], inserts: inserts, () => {
+    sides = set_up_plant()
+    evening = AnnsDay { date: "2026-11-02", shift: none, worked: (22, 24) }
+    for half in [evening, small_hours] { expect is_refused(sides.submit(half), 409, "same_day") }
+    expect sides.work("ann", "2026-11-04", 0).status() == 204
+    if is_mended {
+      expect sides.submit(AnnsDay { ..small_hours, worked: none }).status() == 204
+      expect sides.submit(AnnsDay { ..evening, worked: (22, 26) }).status() == 204
+    }
+
+    expect sides.close("2026-11").text_at("status") == "closed"
+    rows = json.parse(sides.council.get("/months/2026-11").json_at("report.without_consent"))
+    expect rows.root().items().map(row => row.at("minutes").int())
+      == if is_mended { [240] } else { [120, 120] }
+  })
+}
+
 // ## Against a plain model
 
 type Action =
