@@ -10,6 +10,7 @@ import subprocess
 import threading
 import time
 from concurrent.futures import ThreadPoolExecutor
+from datetime import datetime, timedelta
 
 EMPLOYEES = int(os.environ.get("EMPLOYEES", 400))
 DAYS = int(os.environ.get("DAYS", 10))
@@ -19,7 +20,7 @@ ADMIN = "the admin's token for this script"
 local = threading.local()
 
 
-def call(token, method, path, body=None, copy=0):
+def send(token, method, path, body, copy):
     if not hasattr(local, "connections"):
         local.connections = [http.client.HTTPConnection("127.0.0.1", port, timeout=200) for port in PORTS]
     connection = local.connections[copy]
@@ -27,8 +28,13 @@ def call(token, method, path, body=None, copy=0):
     connection.request(method, path, None if body is None else json.dumps(body), headers)
     reply = connection.getresponse()
     text = reply.read()
-    assert reply.status < 300, (method, path, reply.status, text)
-    return json.loads(text) if text else None
+    return reply.status, json.loads(text) if text else None
+
+
+def call(token, method, path, body=None, copy=0):
+    status, answer = send(token, method, path, body, copy)
+    assert status < 300, (method, path, status, answer)
+    return answer
 
 
 def timed(label, action):
@@ -120,6 +126,20 @@ def run():
 
     owed = timed("time off", lambda: call(council, "GET", "/time-off"))["owed"]
     assert sum(row["minutes"] for row in owed) == 90 * sheets
+
+    # Two of the longest days, with the most periods and an hour between them, go to both copies at once.
+    def submit_half(job):
+        employee, half = divmod(job, 2)
+        start = datetime.fromisoformat("2025-03-03T22:00:00+01:00") + timedelta(hours=49 * half)
+        marks = [(start + timedelta(minutes=2880 * n // 99)).isoformat() for n in range(100)]
+        sheet = {"department": "d0", "worked": [{"start": marks[n], "end": marks[n + 1]} for n in range(0, 100, 2)]}
+        status, answer = send(manager, "PUT", f"/timesheets/{employee}/{start.date()}", sheet, copy=half)
+        return status, answer and answer.get("code")
+
+    with ThreadPoolExecutor(8) as pool:
+        answers = timed("split days", lambda: list(pool.map(submit_half, range(2 * EMPLOYEES))))
+    for pair in zip(answers[::2], answers[1::2]):
+        assert set(pair) == {(204, None), (409, "same_day")}, pair
 
 
 servers = [
