@@ -1,20 +1,7 @@
 # Notes
 
 ## Open questions
-The spec is a brief, so these are decisions that the owner may want to reverse.
-
-- **What are a line's "hours"?** An amount for each person on one date, and not a window on the clock or a pool. Three heads for two hours lets three people work up to two hours each. One person can't use another's share.
-- **What is overtime?** The minutes worked in a day beyond those scheduled for it. It begins on arrival for someone who starts before their shift, and otherwise once the scheduled minutes have been worked. So for someone who arrives a minute early and stays two hours late, consent at noon is late for all of it.
-- **May unbroken work be cut at midnight?** Yes, if the two timesheets don't share a shift. Work from 14:00 to 02:00 can be handed in as two days, and its last two hours then count for the second date. They use that date's approvals, or fill up its shift if that wasn't worked in full, and then show as no overtime. Refusing it needs a rule for which break begins a new day, that still allows a double shift.
-- **What if consent comes while overtime is under way?** All of that person's minutes under it are late.
-- **Who gets an approval when too many people worked?** Requests name no people, so a fixed rule picks them (below). Everyone is covered if each has a long enough place, in approvals that came before any of them began their overtime. Otherwise the rule may show minutes as without consent that another split would cover, since it doesn't try every combination:
-  - *With late consent,* even if each person has a place that fits. Two people work 60 and 120 minutes, with 1 × 60 agreed in advance or first, and 1 × 120 agreed late. The short place goes to the longer overtime, so each has 60 minutes left, and the late place covers only one of them. One more late consent would cover the other.
-  - *Where approvals have to be added together.* Two people work 70 and 60 minutes, with 1 × 60, 1 × 40 and 1 × 30 agreed. 10 minutes are left, though 40 and 30 would fit.
-- **Does overtime without consent earn time off?** No. Only a condition of the council's does. The council can attach one to a late consent.
-- **Should an approval with time off be used first?** It isn't, since matching ignores the condition. With 1 × 60 agreed without time off, and then 1 × 60 with it, someone who works 60 minutes is owed nothing. And in an open month, a colleague's timesheet with longer overtime can take a person's place, and the time off with it.
-- **When is a shift over?** A timesheet doesn't give the shift's breaks, so it's taken to last just its scheduled minutes. Time off in it can be marked from then on, and not ahead of time. The shift itself is taken on the manager's word, as the hours are.
-- **Can a closed month be corrected?** No. It takes no more timesheets, requests or consent, and can't be reopened. Nor can a signature be taken back, even by revoking its account's token. Nothing checks that all timesheets are in, so one that's missing at the closing is shut out, as is all of an earlier month that's still empty.
-- **Who holds the admin's token?** It can make an account for either side, or take a new token for someone's account and act in their name. So it should be someone whom both trust.
+- **Where does one day's work go if it's too long for one timesheet?** A timesheet spans at most 48 hours and has at most 50 periods. If work goes on beyond that on a later date, with no break of over 60 minutes, the rest is refused on either date, unless it's a double shift. It can only be recorded once the first date's month is closed, and never if it's in that month too. Allowing it would take a third exception to rule 7.
 
 ## Rules that must always hold
 1. No overtime minute is counted twice or goes missing. It's under exactly one approval, or shown as without consent.
@@ -23,20 +10,33 @@ The spec is a brief, so these are decisions that the owner may want to reverse.
 4. Time off that I'm owed only goes away when I take it afterward, or when the overtime is matched anew in an open month. Closing a month never erases it.
 5. Only the council gives consent, never for more than was asked, and its answer is final.
 6. A month closes only when both sides have signed the same, current report, and then nothing in it changes.
+7. No order of handing in or correcting timesheets splits one day's work over two dates, even if both arrive at once. Only a break of more than 60 minutes begins a new day. The two exceptions are a double shift, and an earlier date whose month is closed. Timesheets that were stored before this rule stay as they are.
 
 ## Other rules
+- A line's hours are an amount for each person on one date, and not a window on the clock or a pool. Three heads for two hours lets three people work up to two hours each. One person can't use another's share.
+- Overtime is the minutes worked in a day beyond those scheduled for it. It begins on arrival for someone who starts before their shift, and otherwise once the scheduled minutes have been worked.
+- If consent comes while overtime is under way, all of that person's minutes under it are late. So for someone who arrives a minute early and stays two hours late, consent at noon is late for all of it.
 - Consent given in advance is matched first, the longest approval first, and then the earliest decided. Late consent is matched to what's left, in the order in which it was given. A consent that's in advance for some and late for others takes part in both rounds, so its places go to the former first.
 - An approval's places go to those with the most overtime still uncovered. Ties go by personnel number, compared as text.
+- Matching doesn't try every split. Everyone is covered if each has a long enough place, in approvals that came before any of them began their overtime. Otherwise it may show minutes as without consent that another split would cover:
+  - *With late consent,* even if each person has a place that fits. Two people work 60 and 120 minutes, with 1 × 60 agreed in advance or first, and 1 × 120 agreed late. The short place goes to the longer overtime, so each has 60 minutes left, and the late place covers only one of them. One more late consent would cover the other.
+  - *Where approvals have to be added together.* Two people work 70 and 60 minutes, with 1 × 60, 1 × 40 and 1 × 30 agreed. 10 minutes are left, though 40 and 30 would fit.
+- Matching ignores time-off conditions. With 1 × 60 agreed without time off, and then 1 × 60 with it, someone who works 60 minutes is owed nothing. And in an open month, a colleague's timesheet with longer overtime can take a person's place, and the time off with it.
+- Overtime without consent earns no time off. Only a condition of the council's does, which it can attach to a late consent too.
 - Lateness goes by when the council's decision reached the service. An approval as a whole is late if it was late for anyone who used it, or if nobody did and it came after its date.
 - A request may be for a past date in an open month. It can't be edited, and any manager may withdraw it while it's pending. Any council account decides for the council.
 - Dates are those in Europe/Berlin. All the work on a timesheet belongs to the date on which it began, even past midnight, and work that resumes on a later date after 11 hours' rest is a new day. It has one department, and spans at most 48 hours. Its shift begins on the same date, or on the one before or after if some of that shift was worked.
 - A timesheet is for time that has passed, in whole minutes. A mistaken one is voided by a correction with no work and no time off. Overtime that breaks the law's limits is recorded like any other.
+- A shift is taken on the manager's word, as the hours are. A timesheet doesn't give its breaks, so it lasts just its scheduled minutes.
 - Time off is scheduled time that wasn't worked, and is marked on that day's timesheet once the shift has passed. It settles what's due first, and then the oldest overtime. Any more than was owed is shown as unmatched, and isn't set against later overtime.
 - A shift can't overlap the shift on another of that person's timesheets, nor the work there if it has time off. Whichever comes second is refused. A void timesheet holds no shift.
+- A timesheet that has an overlap and also splits a day's work is refused for the overlap.
 - Time off has to be due after its line's date. It's overdue from the day after it's due, and stays owed. A past month's report shows it as it stood at that month's end.
 - A month can be signed once it's over, no request for it is pending, and each earlier month that has a timesheet, or a request that wasn't withdrawn, is closed. Earlier months that have neither close with it.
+- A closed month takes no more timesheets, corrections, requests or consent, and can't be reopened. Nothing checks that all timesheets are in, so one that's missing at the closing is shut out, as is all of an earlier month that's still empty.
 - Closing a large month can take a minute if other writes keep coming, and those may wait up to 15 seconds for it. A closing that takes longer than that by itself needs a quiet moment. A write that gets 503 with `Retry-After` wasn't saved, and can be sent again.
-- A signature only counts while the report is the one that was signed.
+- A signature only counts while the report is the one that was signed. It can't be taken back, even by revoking its account's token.
 - A revoked token is refused at once, but a request that had already begun with it may still finish.
+- Both sides trust the admin, who can make an account for either side, or take a new token for someone's account and act in their name.
 - Both sides see everything. The admin sees only the accounts.
 - A request has at most 1,000 lines, a line at most 100,000 heads, and time off is 1 to 1,000 percent. Dates are in the years 2000 to 2199.

@@ -63,6 +63,20 @@ call $COUNCIL GET /time-off
 
 Amounts are in minutes. A list takes `limit`, and `after` with the last page's `next`. A write that's repeated with the same `Idempotency-Key` header is done once, apart from making a token. An error is `{"error": …}`, and has a `code` if a rule refused the request. `GET /healthz` needs no token.
 
+## For whoever connects a time clock
+**Send a night whole, on the date on which it began.** Work from 14:00 to 02:00 is one timesheet, even if the clock ends its day at midnight or the department changes.
+
+If a person's work on one date begins 60 minutes or less after their work on an earlier date ends, it's one day's work. Whichever timesheet comes second, even as a correction, gets 409 `same_day`, which names the other, and nothing is saved. The service never joins or moves work. If the later date already has a part of the night, correct or void that timesheet first, and then send the whole night.
+
+There are two exceptions:
+- **A double shift.** The later work begins during its own timesheet's shift, and that shift starts on that timesheet's date.
+- **The earlier date's month is closed.** The rest of the night then counts for the later date.
+
+After a break of more than 60 minutes, the date is taken on the manager's word. Timesheets that were stored before this rule aren't checked again, and their months can be reported and closed as they are.
+
+## For the council
+Matching ignores time-off conditions when it picks an approval. To be sure of time off, attach the condition to every approval for that department and date.
+
 ## What's proved
 These hold for every input, of the code that computes from rows. A proof can't see what a SQL statement reads or writes, so each stops there, and at the JSON that's sent.
 
@@ -72,20 +86,22 @@ These hold for every input, of the code that computes from rows. A proof can't s
 - **Late consent.** A use of an approval shows the time of that approval's decision and the start of that person's overtime, and is late exactly when the decision came after the start. The report's total of late minutes follows that, and so does the report's mark on an approval that was partly used.
 - **Time off on a timesheet.** It's only accepted for a shift whose scheduled minutes have passed, and only as far as the day's work leaves room.
 - **Two timesheets.** If two days pass the test for overlap, no moment is in the shifts of both, unless one is void, and none that's in a shift with time off is worked on the other day.
+- **One day's work on two dates.** Two days whose periods are in order pass the test for a split day exactly when all of the later one's work is more than 60 minutes after all of the earlier one's, or it begins during its own shift, which starts on its date. Which timesheets the route compares, and the exception for a closed month, are only tested, and checked by the database.
 - **Time off that's owed.** It's the council's percentage of the minutes, rounded up. For each person, approval and due date, what a month began with and earned is exactly what its report shows as settled or still owed. Each day off counts once, and settles no more than was taken, and only that person's overtime from earlier dates. Within one person's balance, what's due first is settled first, and time off is left over only if there's nothing that it could settle. The list that a month hands on has every promise that its report shows as owed, with the same minutes.
 - **Signing.** The route only closes a month with the report that it has just worked out, in the same transaction, and whose fingerprint the caller sent.
 
 ## What's checked as it runs
 Every report's totals have to add up, for the overtime and for the time off. The database refuses these, whichever route or program sends them:
 - **Consent.** A decision that isn't a council account's, or is backdated. An approval that's above what was asked, or isn't saved together with its decision. An edit to a request, a decision or an approval, and a line that's added or removed later.
-- **Timesheets.** A minute that's worked on two of a person's timesheets, or scheduled on two, and work in a shift that has time off on another. Any change to a timesheet but replacing it with a new version.
+- **Timesheets.** A minute that's worked on two of a person's timesheets, or scheduled on two, and work in a shift that has time off on another. A new timesheet that splits one day's work over two dates, apart from the two exceptions. Any change to a timesheet but replacing it with a new version.
 - **Closing.** A signature by the other side's account, and any change to one. A closing that lacks a side's signature, has a request pending, keeps another report than the signed one, or doesn't carry over exactly the promises that its report shows as owed.
 - **A closed month.** A new or replaced timesheet, a request, a signature, and any change to its closing or to what it carried over.
 
 The database doesn't check that a timesheet's totals follow from its periods, that its times fit its date, or that a signed report follows from the rows. Someone who can alter its tables can also remove its rules.
 
 ## What's only tested
-- Saving a timesheet and a decision with the right values, reading the right rows for a month, a request or the test for overlap, and sending the result. That includes working through the open months since the last closing. Generated runs compare the server with a plain model, row by row, with two departments and with consent that's late for only some.
+- Saving a timesheet and a decision with the right values, reading the right rows for a month, a request or the tests for overlap and for a split day, and sending the result. That includes working through the open months since the last closing. Generated runs compare the server with a plain model, row by row, with two departments and with consent that's late for only some.
+- That the route answers `same_day` just for a split day. Generated runs compare it with a second plain model, through corrections, a closing and the nights when the clocks change. Other tests send both halves at once.
 - Which date a moment has at the plant, that work after a night's rest is a new day, and that a valid timesheet is accepted. That time off comes after the overtime that it settles rests on the dates, and on the test for overlap.
 - Who gets a place first, that consent in advance is used first, and that days off are taken in the order of their dates. Many more runs compare the report alone with the model.
 - When time off is overdue, whether an approval that nobody used is late, the count of unused heads, and the late mark on a request's page.
