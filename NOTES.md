@@ -1,16 +1,19 @@
 # Notes
 
 ## Open questions
-- **Where does one day's work go if it's too long for one timesheet?** A timesheet spans at most 48 hours and has at most 50 periods. If work goes on beyond that on a later date, with no break of over 60 minutes, the rest is refused on either date, unless it's a double shift. It can only be recorded once the first date's month is closed, and never if it's in that month too. Allowing it would take a third exception to rule 7.
+- **Should a supplement be able to make late consent look timely?** Lateness goes by the new timesheet in both directions. If that has the overtime begin later, minutes that were signed as late show as in advance on the request's page. The signed report stays as it is, but no report points to the change, as `now_late_minutes` does for the opposite one.
+- **Should `now_late_minutes` be given again by a later month's supplement for the same day?** For now it is, since those minutes are still signed as in advance. So it can't be added up over months.
 
 ## Rules that must always hold
-1. No overtime minute is counted twice or goes missing. It's under exactly one approval, or shown as without consent.
-2. An approval never covers more people, or more minutes for a person, than the council agreed to, nor another department or date.
+1. Over all months' reports together, no overtime minute is counted twice or goes missing. It's under exactly one approval, or shown as without consent.
+2. Over all months' reports together, an approval never covers more people, or more minutes for a person, than the council agreed to, nor another department or date.
 3. Consent that was given after the overtime began is always shown as late.
-4. Time off that I'm owed only goes away when I take it afterward, or when the overtime is matched anew in an open month. Closing a month never erases it.
+4. Time off that I'm owed only goes away when I take it afterward, or when the overtime is matched anew in an open month. Closing a month never erases it, and no minute off settles twice.
 5. Only the council gives consent, never for more than was asked, and its answer is final.
-6. A month closes only when both sides have signed the same, current report, and then nothing in it changes.
-7. No order of handing in or correcting timesheets splits one day's work over two dates, even if both arrive at once. Only a break of more than 60 minutes begins a new day. The two exceptions are a double shift, and an earlier date whose month is closed. Timesheets that were stored before this rule stay as they are.
+6. A month closes only when both sides have signed the same, current report, and then that report never changes.
+7. No order of handing in or correcting timesheets splits one day's work over two dates, even if both arrive at once. Only a break of more than 60 minutes begins a new day. The one exception is a double shift. Timesheets that are already stored stay as they are.
+8. A supplement only adds to what was signed. It never changes a closed month's report, nor takes a signed place from anyone.
+9. A supplement that arrives during a closing is either in the report that both sides signed, or booked in the next month.
 
 ## Other rules
 - A line's hours are an amount for each person on one date, and not a window on the clock or a pool. Three heads for two hours lets three people work up to two hours each. One person can't use another's share.
@@ -26,14 +29,20 @@
 - Lateness goes by when the council's decision reached the service. An approval as a whole is late if it was late for anyone who used it, or if nobody did and it came after its date.
 - A request may be for a past date in an open month. It can't be edited, and any manager may withdraw it while it's pending. Any council account decides for the council.
 - Dates are those in Europe/Berlin. All the work on a timesheet belongs to the date on which it began, even past midnight, and work that resumes on a later date after 11 hours' rest is a new day. It has one department, and spans at most 48 hours. Its shift begins on the same date, or on the one before or after if some of that shift was worked.
+- One day's work that goes on for over 48 hours, or has over 50 periods, fits on no timesheet. Its rest is refused on a later date too, unless it's a double shift.
 - A timesheet is for time that has passed, in whole minutes. A mistaken one is voided by a correction with no work and no time off. Overtime that breaks the law's limits is recorded like any other.
 - A shift is taken on the manager's word, as the hours are. A timesheet doesn't give its breaks, so it lasts just its scheduled minutes.
-- Time off is scheduled time that wasn't worked, and is marked on that day's timesheet once the shift has passed. It settles what's due first, and then the oldest overtime. Any more than was owed is shown as unmatched, and isn't set against later overtime.
+- Time off is scheduled time that wasn't worked, and is marked on that day's timesheet once the shift has passed. It settles what's due first, and then the oldest overtime. Any more than was owed is shown as unmatched, and isn't set against later overtime. It does settle earlier overtime that a supplement brings.
 - A shift can't overlap the shift on another of that person's timesheets, nor the work there if it has time off. Whichever comes second is refused. A void timesheet holds no shift.
 - A timesheet that has an overlap and also splits a day's work is refused for the overlap.
 - Time off has to be due after its line's date. It's overdue from the day after it's due, and stays owed. A past month's report shows it as it stood at that month's end.
-- A month can be signed once it's over, no request for it is pending, and each earlier month that has a timesheet, or a request that wasn't withdrawn, is closed. Earlier months that have neither close with it.
-- A closed month takes no more timesheets, corrections, requests or consent, and can't be reopened. Nothing checks that all timesheets are in, so one that's missing at the closing is shut out, as is all of an earlier month that's still empty.
+- A month can be signed once it's over, no request for it is pending, and each earlier month that has a timesheet, a supplement booked in it, or a request that wasn't withdrawn, is closed. Earlier months that have none of those close with it.
+- A closed month takes no more ordinary timesheets, requests or consent, and can't be reopened. Nothing checks that all timesheets are in. One that's missing or too short at the closing takes a supplement, even if its month was closed empty.
+- A supplement is booked in the month after the last closed one. It has to pass every other check on a timesheet, and is then compared with its day as last signed, where a missing day is empty. Its reason can't be blank, and has at most 2,000 characters, as a request's does.
+- A supplement's added overtime first fills the room in that person's own signed place. The places that no signed report has used are then matched among that month's supplements, by their added minutes. Nobody gets two places in one approval. Lateness goes by the new timesheet.
+- Time off is earned on all of a person's minutes under an approval, rounded up once. A supplement earns that less what was earned there before, with the same due date and in the same row.
+- Added time off, and time off that signed reports left unmatched, settle what's owed in the order of their dates. The latter is listed again only as far as it now settles something. A day that has both gets one row, and its added minutes are used first. What was signed as settled stands.
+- A night that's stored in halves has to be mended from its later date before either half takes a supplement. If that date is closed too, and its half was signed as overtime, a supplement can't take that away.
 - Closing a large month can take a minute if other writes keep coming, and those may wait up to 15 seconds for it. A closing that takes longer than that by itself needs a quiet moment. A write that gets 503 with `Retry-After` wasn't saved, and can be sent again.
 - A signature only counts while the report is the one that was signed. It can't be taken back, even by revoking its account's token.
 - A revoked token is refused at once, but a request that had already begun with it may still finish.
