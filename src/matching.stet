@@ -11,15 +11,23 @@ pub data Consent { head_count: HeadCount, minutes_each: SomeMinutes, given_at: M
 
 pub fn Consent.is_late_for(self, overtime: Overtime) -> Bool { @given_at > overtime.began_at }
 
-// `covered[c][p]` is the minutes of person p that consent c covers, and `uncovered[p]` is the rest.
-pub data Matching { covered: List<List<Minutes>>, uncovered: List<Minutes> }
+// `places[c][p]` is the minutes of person p that consent c covers.
+pub type Places = List<List<Minutes>>
 
-// Where people or consents tie, the earlier in its list comes first.
-pub fn share_out(consents: [Consent], people: [Overtime]) -> Matching {
+// `uncovered[p]` is the rest of person p's minutes.
+pub data Matching { covered: Places, uncovered: List<Minutes> }
+
+// The people's minutes come on top of those that are `signed`, and the result covers both. Where
+// people or consents tie, the earlier in its list comes first.
+pub fn share_out(consents: [Consent], people: [Overtime], signed: Places) -> Matching {
+  proved require signed.size == consents.size and every row in signed { row.size == people.size }
   claim has_shape(result, consents, people)
 
   // No minute is covered twice, and none goes missing.
-  claim every p in 0..people.size { adds_up(result, people, p) }
+  claim every p in 0..people.size { adds_up(result, people, signed, p) }
+
+  // Nobody loses a minute of a signed place.
+  claim keeps(result, signed)
 
   // Each consent stays within both its hours and its head count.
   claim every c in 0..consents.size { is_within(result.covered[c], consents[c]) }
@@ -30,9 +38,10 @@ pub fn share_out(consents: [Consent], people: [Overtime]) -> Matching {
     is_exhausted(result.covered[c], result.uncovered, consents[c])
   }
 
-  var matching = Matching {
-    covered: List.filled(consents.size, List.filled(people.size, Minutes(0))),
-    uncovered: people.map(person => person.minutes),
+  var matching = Matching { covered: signed, uncovered: people.map(person => person.minutes) }
+  for c, consent in consents {
+    if not consent.allows(signed[c]) { panic("signed reports keep within their approvals") }
+    matching.fill_own_places(c, consent)
   }
 
   // Consent in advance goes first, so that late consent can never take over its minutes. Giving the
@@ -61,6 +70,21 @@ pub fn share_out(consents: [Consent], people: [Overtime]) -> Matching {
   matching
 }
 
+fn Consent.allows(self, row: [Minutes]) -> Bool {
+  row.count(minutes => minutes > 0) <= @head_count and row.all(minutes => minutes <= @minutes_each)
+}
+
+// Those who already have a place in consent c use the room that's left in it.
+fn Matching.fill_own_places(edit self, c: Int, consent: Consent) {
+  for p in 0..@uncovered.size {
+    if @covered[c][p] == 0 { continue }
+
+    minutes = min(@uncovered[p], consent.minutes_each - @covered[c][p])
+    @covered[c][p] += minutes
+    @uncovered[p] -= minutes
+  }
+}
+
 type Round = in_advance | late_too
 
 // Gives the free places of consent c to those who have the most overtime still uncovered.
@@ -69,6 +93,8 @@ fn Matching.fill_places(edit self, c: Int, consents: [Consent], people: [Overtim
   claim is_sound(self, consents, people)
   claim every other in 0..consents.size { other == c or @covered[other] == (old @covered)[other] }
   claim every p in 0..people.size { @uncovered[p] <= (old @uncovered)[p] }
+  claim every p in 0..people.size { total_of(self, p) == total_of(old self, p) }
+  claim keeps(self, old @covered)
   claim if round is :late_too { is_exhausted(@covered[c], @uncovered, consents[c]) }
 
   consent = consents[c]
@@ -104,8 +130,18 @@ pub spec fn has_shape(matching: Matching, consents: [Consent], people: [Overtime
     and every row in matching.covered { row.size == people.size }
 }
 
-pub spec fn adds_up(matching: Matching, people: [Overtime], p: Int) -> Bool {
-  matching.covered.sum(row => row.get(p) else 0) + matching.uncovered[p] == people[p].minutes
+spec fn total_of(matching: Matching, p: Int) -> Int {
+  matching.covered.sum(row => row.get(p) else 0) + matching.uncovered[p]
+}
+
+pub spec fn adds_up(matching: Matching, people: [Overtime], signed: Places, p: Int) -> Bool {
+  total_of(matching, p) == signed.sum(row => row.get(p) else 0) + people[p].minutes
+}
+
+pub spec fn keeps(matching: Matching, signed: Places) -> Bool {
+  every c, row in signed {
+    every p, minutes in row { matching.covered[c][p] >= minutes }
+  }
 }
 
 pub spec fn is_within(row: [Minutes], consent: Consent) -> Bool {
@@ -124,7 +160,6 @@ pub spec fn is_exhausted(row: [Minutes], uncovered: [Minutes], consent: Consent)
 // What holds at every step. A place that's taken is used in full, unless its holder needs no more.
 spec fn is_sound(matching: Matching, consents: [Consent], people: [Overtime]) -> Bool {
   has_shape(matching, consents, people)
-    and (every p in 0..people.size { adds_up(matching, people, p) })
     and (every c in 0..consents.size { is_within(matching.covered[c], consents[c]) })
     and every c in 0..consents.size {
       every p in 0..people.size {

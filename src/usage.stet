@@ -145,7 +145,8 @@ fn match_site(site: Site, approved: [Approval], worked: [Worked]) -> Usage {
   claim if worked.all_distinct(day => day.employee) { result.is_fair() }
 
   consents = approved.map(approval => consent_of(approval))
-  shares = matching.share_out(consents, worked.map(day => day.overtime()))
+  signed = List.filled(approved.size, List.filled(worked.size, Minutes(0)))
+  shares = matching.share_out(consents, worked.map(day => day.overtime()), signed)
   outcomes = List.filled_by(approved.size, c => outcome_of(approved[c], worked, shares.covered[c]))
   prove every whose: PersonDay {
     outcomes.sum(outcome => outcome.minutes_of(whose))
