@@ -12,7 +12,8 @@ import ./values { Minutes }
 // A current timesheet that has time off.
 pub data DayOff is Row { employee: Text, date: Date, time_off_minutes: Minutes }
 
-// The month's own rows, and what was owed when it began.
+// The month's own rows, and what was owed when it began. Where a supplement that's booked in it has
+// overtime, `approved` and `worked` also have all the rows of that closed date and department.
 pub data Facts {
   carried: List<Debt>,
   approved: List<Approval>,
@@ -96,9 +97,14 @@ pub fn of_month(month: YearMonth, facts: Facts, today: Date) -> Report {
   // No approval has more rows than heads, and those of its minutes that have no row are unused.
   claim every id: LineId {
     heads_shown(result.with_consent, id) <= heads_agreed(facts.approved, id)
-      and minutes_shown(result.with_consent, id) + minutes_unused(result.unused_approvals, id)
-        == minutes_agreed(facts.approved, id)
+      and if not is_closed_line(facts.approved, id, month) {
+        minutes_shown(result.with_consent, id) + minutes_unused(result.unused_approvals, id)
+          == minutes_agreed(facts.approved, id)
+      }
   }
+
+  // A closed date's approval was listed as unused in its own month.
+  claim every row in result.unused_approvals { row.date >= month.first_day() }
 
   // The totals count as late just the minutes whose consent came after their overtime began.
   claim result.total_minutes.with_late_consent == result.with_consent.sum(row => {
@@ -133,11 +139,12 @@ pub fn of_month(month: YearMonth, facts: Facts, today: Date) -> Report {
   matched = usage.match_up(facts.approved, facts.worked)
   prove is_permutation(matched.approvals(), facts.approved)
   with_consent = all_uses(matched.outcomes)
-  unused_approvals = unused_parts(matched.outcomes)
+  unused_approvals = unused_parts(matched.outcomes, month)
   earned = all_debts(matched.outcomes)
   prove every row in with_consent { facts.approved.any(approval => row.is_under(approval)) }
 
-  var balances = balances_of(facts.carried + earned)
+  var balances = balances_of(facts.carried)
+  add_earned(edit balances, earned, month)
   time_off_taken = take_days_off(edit balances, facts.days_off)
   time_off_owed = still_owed(balances, month, today)
   total_minutes = Totals {
@@ -195,7 +202,7 @@ fn all_uses(outcomes: [Outcome]) -> List<WithConsent> {
   claim every id: LineId { minutes_shown(result, id) == minutes_used(outcomes, id) }
   claim every row in result {
     any outcome in outcomes {
-      row.is_under(outcome.approval) and outcome.used_by.has(row.use.value)
+      row.is_under(outcome.approval) and outcome.used_by.any(use => use.added() == row.use.value)
     }
   }
 
@@ -212,23 +219,33 @@ fn uses_of(outcome: Outcome) -> List<WithConsent> {
 
   claim every id: LineId { minutes_shown(result, id) == minutes_used([outcome], id) }
   claim every row in result {
-    row.is_under(outcome.approval) and outcome.used_by.has(row.use.value)
+    row.is_under(outcome.approval) and outcome.used_by.any(use => use.added() == row.use.value)
   }
 
   Approval { date, department, request_id, line, .. } = outcome.approval
-  outcome.used_by.map(use => WithConsent { date, department, request_id, line, use: Flat(use) })
-}
-
-fn unused_parts(outcomes: [Outcome]) -> List<Unused> {
-  claim every id: LineId {
-    minutes_unused(result, id) + minutes_used(outcomes, id)
-      == minutes_agreed(outcomes.map(outcome => outcome.approval), id)
+  var rows = List<WithConsent>()
+  for use in outcome.used_by {
+    if use.added_minutes() > 0 {
+      rows.push(WithConsent { date, department, request_id, line, use: Flat(use.added()) })
+    }
   }
 
+  rows
+}
+
+fn unused_parts(outcomes: [Outcome], month: YearMonth) -> List<Unused> {
+  claim every id: LineId {
+    is_closed_line(outcomes.map(outcome => outcome.approval), id, month)
+      or minutes_unused(result, id) + minutes_used(outcomes, id)
+        == minutes_agreed(outcomes.map(outcome => outcome.approval), id)
+  }
+
+  claim every row in result { row.date >= month.first_day() }
   claim every row in result { outcomes.any(outcome => row.is_left_by(outcome)) }
 
   var rows = List<Unused>()
   for outcome in outcomes {
+    if outcome.approval.date < month.first_day() { continue }
     if unused_part(outcome) is some(row) { rows.push(row) }
   }
 
@@ -236,12 +253,15 @@ fn unused_parts(outcomes: [Outcome]) -> List<Unused> {
 }
 
 fn unused_part(outcome: Outcome) -> Unused? {
-  claim (result?.unused_minutes else 0) + outcome.used_by.sum(use => use.minutes)
+  claim (result?.unused_minutes else 0)
+      + outcome.used_by.sum(use => use.minutes - use.signed_minutes)
     == outcome.approval.head_count * outcome.approval.minutes_each
-  claim if result is some(row) { row.is_left_by(outcome) }
+  claim if result is some(row) {
+    row.is_left_by(outcome) and row.date == outcome.approval.date
+  }
 
   Approval { date, department, request_id, line, head_count, minutes_each, .. } = outcome.approval
-  unused_minutes = head_count * minutes_each - outcome.used_minutes()
+  unused_minutes = head_count * minutes_each - outcome.added_minutes()
   if unused_minutes == 0 { return none }
 
   unused_heads = head_count - outcome.used_by.size
@@ -271,16 +291,24 @@ fn debts_from(outcome: Outcome) -> List<Debt> {
 
   Approval { date, request_id, line, .. } = outcome.approval
   terms = outcome.approval.time_off() else return []
-  outcome.used_by.map(use => Debt {
-    promise: Promise {
+  var debts = List<Debt>()
+  for use in outcome.used_by {
+    minutes = time_off.earned(use.minutes, terms.percent)
+      - time_off.earned(use.signed_minutes, terms.percent)
+    if minutes == 0 { continue }
+
+    promise = Promise {
       employee: use.employee,
       request_id,
       line,
       worked_on: date,
       due_on: terms.due_on,
-    },
-    minutes: time_off.earned(use.minutes, terms.percent),
-  })
+    }
+
+    debts.push(Debt { promise, minutes })
+  }
+
+  debts
 }
 
 // By employee.
@@ -301,6 +329,31 @@ fn balances_of(debts: [Debt]) -> Balances {
   }
 
   balances
+}
+
+// Only a supplement can add to a promise that was carried in, so the others needn't look for one.
+fn add_earned(edit balances: Balances, earned: [Debt], month: YearMonth) {
+  proved require are_their_own(balances)
+  claim are_their_own(balances)
+  claim every promise: Promise {
+    balance_under(balances, promise)
+      == balance_under(old balances, promise) + owed_under(earned, promise)
+  }
+
+  for at, debt in earned {
+    invariant are_their_own(balances)
+    invariant every promise: Promise {
+      balance_under(balances, promise)
+        == balance_under(old balances, promise) + owed_under(earned[..at], promise)
+    }
+
+    edit balance = balances.get_or_insert(debt.promise.employee, Balance())
+    if debt.promise.worked_on < month.first_day() {
+      balance.top_up(debt)
+    } else {
+      balance.add(debt)
+    }
+  }
 }
 
 fn take_days_off(edit balances: Balances, days_off: [DayOff]) -> List<Taken> {
@@ -431,6 +484,12 @@ pub spec fn Unused.is_left_by(self, outcome: Outcome) -> Bool {
 // A request's id, and the number of one of its lines.
 pub type LineId = (Int, Int)
 
+pub spec fn is_closed_line(approved: [Approval], id: LineId, month: YearMonth) -> Bool {
+  any row in approved {
+    (row.request_id, row.line) == id and row.date < month.first_day()
+  }
+}
+
 pub spec fn heads_agreed(approved: [Approval], id: LineId) -> Int {
   approved.sum(row => if (row.request_id, row.line) == id { row.head_count } else { 0 })
 }
@@ -453,7 +512,7 @@ pub spec fn minutes_shown(rows: [WithConsent], id: LineId) -> Int {
 
 spec fn minutes_used(outcomes: [Outcome], id: LineId) -> Int {
   outcomes.sum(outcome => if (outcome.approval.request_id, outcome.approval.line) == id {
-    outcome.used_by.sum(use => use.minutes)
+    outcome.used_by.sum(use => use.minutes - use.signed_minutes)
   } else {
     0
   })
@@ -479,7 +538,8 @@ pub spec fn earned_under(outcomes: [Outcome], promise: Promise) -> Int {
   outcomes.sum(outcome => earned_under_one(outcome, promise))
 }
 
-// The council's percentage of that person's minutes, rounded up.
+// The council's percentage of all that person's minutes, rounded up, less what the signed ones
+// earned.
 pub spec fn earned_under_one(outcome: Outcome, promise: Promise) -> Int {
   approval = outcome.approval
   percent = approval.time_off_percent else return 0
@@ -487,7 +547,7 @@ pub spec fn earned_under_one(outcome: Outcome, promise: Promise) -> Int {
     and promise.worked_on == approval.date
     and approval.time_off_due_on == promise.due_on
   outcome.used_by.sum(use => if is_its_promise and use.employee == promise.employee {
-    (use.minutes * percent).ceil_div(100)
+    (use.minutes * percent).ceil_div(100) - (use.signed_minutes * percent).ceil_div(100)
   } else {
     0
   })

@@ -2,8 +2,8 @@ import json
 import time { Date, YearMonth }
 import ./approvals { Approval }
 import ./model { Agreed, Length, Model, Person, Sheet, Shop }
-import ./usage { Worked }
-import ./values { Minutes }
+import ./usage { SignedUse, Worked }
+import ./values { Minutes, Percent }
 
 fn march(day: Int) -> Date { Date.of(2027, 3, day) else panic("March has that day") }
 
@@ -71,6 +71,48 @@ test "what's owed is carried through a month in which nothing happens" {
   carried = of_month(this_month, facts(), march(31)).carried_out()
   quiet = Facts { carried, approved: [], worked: [], days_off: [] }
   expect carried.size == 1 and of_month(next_month, quiet, march(31)).carried_out() == carried
+}
+
+// ## Minutes that are added to a closed date
+
+// March was signed with Ann's 41 minutes alone. She and Bo now add these.
+fn april_with(anns: Minutes, bos: Minutes, percent: Percent = 150) -> Report {
+  approved = [Approval { ..facts().approved[0], time_off_percent: percent }]
+  first = Facts { carried: [], approved, worked: [worked("ann", 41)], days_off: [] }
+  signed = SignedUse {
+    request_id: 1,
+    line: 1,
+    minutes: 41,
+    consent_given_at: approved[0].decided_at,
+    is_late: false,
+  }
+
+  added = Facts {
+    ..first,
+    carried: of_month(this_month, first, next_month.last_day()).carried_out(),
+    worked: [Worked { ..worked("ann", anns), signed: [signed] }, worked("bo", bos)],
+  }
+
+  of_month(next_month, added, next_month.last_day())
+}
+
+test "only added minutes are listed, and their approval isn't unused again" {
+  report = april_with(0, 70)
+  expect report.with_consent.map(row => "{row.use.value.employee} {row.use.value.minutes}")
+    == ["bo 60"]
+  expect report.without_consent.map(row => "{row.employee} {row.minutes}") == ["bo 10"]
+  expect report.total_minutes.overtime == 70 and report.unused_approvals.is_empty()
+}
+
+test "time off is rounded up once, and owed in one row" {
+  report = april_with(1, 0)
+  expect report.total_minutes.time_off_carried_in == 62
+    and report.total_minutes.time_off_earned == 1
+  expect report.time_off_owed.map(row => row.minutes) == [63]
+}
+
+test "added minutes that earn nothing more leave what's owed as it is" {
+  expect april_with(19, 0, percent: 1).time_off_owed.map(row => row.minutes) == [1]
 }
 
 // ## Against the plain model

@@ -78,6 +78,20 @@ pub fn Balance.add(edit self, take debt: Debt) {
   @debts.push(debt)
 }
 
+// Like `add`, for a promise that may be here already.
+pub fn Balance.top_up(edit self, take debt: Debt) {
+  claim every promise: Promise {
+    owed_under(@debts, promise) == owed_under(old @debts, promise) + owed_under([debt], promise)
+  }
+
+  claim every left in @debts {
+    left.promise == debt.promise or (old @debts).any(before => before.promise == left.promise)
+  }
+
+  at = @debts.find_where(owed => owed.promise == debt.promise) else return @add(debt)
+  @debts[at].minutes += debt.minutes
+}
+
 // What's due first is settled first, and then the oldest overtime.
 pub fn Balance.take_off(edit self, taken_on: Date, taken: Minutes) -> List<Settlement> {
   claim @owed() + result.sum(settlement => settlement.minutes) == (old self).owed()

@@ -7,27 +7,66 @@ import ./calendar
 import ./matching { Consent, Overtime }
 import ./values { Minutes }
 
-// A current timesheet that has overtime.
-pub data Worked is Row {
+// A row in which a signed report shows some of a day's overtime under an approval.
+pub data SignedUse is Row {
+  request_id: Int,
+  line: Int,
+  minutes: Minutes,
+  consent_given_at: Moment,
+  is_late: Bool,
+}
+
+// A current timesheet that has overtime. `overtime_minutes` leaves out what's already signed, so on
+// a closed date it's what a supplement adds, or 0.
+pub data Worked {
   employee: Text,
   department: Text,
   date: Date,
   overtime_minutes: Minutes,
   overtime_began_at: Moment,
+  signed: List<SignedUse> = [],
 }
 
-// One person's minutes under one approval.
+pub Worked is Row { skip signed }
+
+fn Worked.signed_under(self, approval: Approval) -> Minutes {
+  claim result == signed_place(self, approval)
+
+  @signed.sum(use => if (use.request_id, use.line) == (approval.request_id, approval.line) {
+    Int(use.minutes)
+  } else {
+    0
+  })
+}
+
+// The minutes that were signed as in advance, but whose consent this timesheet shows to be late.
+pub fn Worked.now_late_minutes(self) -> Int {
+  @signed.sum(use => if not use.is_late and @overtime_began_at < use.consent_given_at {
+    Int(use.minutes)
+  } else {
+    0
+  })
+}
+
+// One person's minutes under one approval. `signed_minutes` of them are in signed reports.
 pub type Use {
   pub readonly employee: Text,
   pub readonly minutes: Minutes,
   pub readonly overtime_began_at: Moment,
   pub readonly consent_given_at: Moment,
   pub readonly is_late: Bool,
+  pub readonly signed_minutes: Minutes = 0,
 }
   // Consent that was given afterward is always shown as late, and no other is.
   claim @is_late == (@overtime_began_at < @consent_given_at)
+  claim @signed_minutes <= @minutes
 
-pub Use is Json
+pub Use is Json { skip signed_minutes }
+
+pub fn Use.added_minutes(self) -> Minutes { @minutes - @signed_minutes }
+
+// The part that a report has yet to count.
+pub fn Use.added(self) -> Use { Use { ..self, minutes: @added_minutes(), signed_minutes: 0 } }
 
 pub type Outcome { pub readonly approval: Approval, pub readonly used_by: List<Use> }
   // It stays within what the council agreed to, and shows when that was.
@@ -48,7 +87,7 @@ pub fn Outcome.is_late(self) -> Bool {
   @used_by.any(use => use.is_late)
 }
 
-pub fn Outcome.used_minutes(self) -> Int { @used_by.sum(use => use.minutes) }
+pub fn Outcome.added_minutes(self) -> Int { @used_by.sum(use => use.added_minutes()) }
 
 pub data WithoutConsent is Json { date: Date, department: Text, employee: Text, minutes: Minutes }
 
@@ -76,6 +115,9 @@ pub fn match_up(approved: [Approval], worked: [Worked]) -> Usage {
 
   claim every outcome in result.outcomes { is_drawn_from(outcome, worked) }
 
+  // Everyone keeps their signed place, so those count toward the approval's heads and minutes.
+  claim every outcome in result.outcomes { keeps_signed_places(outcome, worked) }
+
   // Nobody has two places in one approval, or is without consent while one has room for them. The
   // database keeps to one timesheet for a person and date.
   claim if has_each_day_once(worked) { result.is_fair() }
@@ -98,6 +140,7 @@ pub fn match_up(approved: [Approval], worked: [Worked]) -> Usage {
     invariant every outcome in usage.outcomes { sites[..at].has(site_of(outcome.approval)) }
     invariant every row in usage.without_consent { sites[..at].has(row.site()) }
     invariant every outcome in usage.outcomes { is_drawn_from(outcome, worked) }
+    invariant every outcome in usage.outcomes { keeps_signed_places(outcome, worked) }
     invariant if has_each_day_once(worked) { usage.is_fair() }
 
     approved_here =
@@ -141,11 +184,12 @@ fn match_site(site: Site, approved: [Approval], worked: [Worked]) -> Usage {
   claim every whose: PersonDay { result.minutes_of(whose) == overtime_of(worked, whose) }
   claim result.approvals() == approved
   claim every outcome in result.outcomes { is_drawn_from(outcome, worked) }
+  claim every outcome in result.outcomes { keeps_signed_places(outcome, worked) }
   claim every row in result.without_consent { row.site() == site }
   claim if worked.all_distinct(day => day.employee) { result.is_fair() }
 
   consents = approved.map(approval => consent_of(approval))
-  signed = List.filled(approved.size, List.filled(worked.size, Minutes(0)))
+  signed = approved.map(approval => worked.map(day => day.signed_under(approval)))
   shares = matching.share_out(consents, worked.map(day => day.overtime()), signed)
   outcomes = List.filled_by(approved.size, c => outcome_of(approved[c], worked, shares.covered[c]))
   prove every whose: PersonDay {
@@ -168,7 +212,9 @@ fn match_site(site: Site, approved: [Approval], worked: [Worked]) -> Usage {
 fn outcome_of(approval: Approval, worked: [Worked], covered: [Minutes]) -> Outcome {
   proved require covered.size == worked.size and matching.is_within(covered, consent_of(approval))
   proved require every day in worked { day.site() == site_of(approval) }
+  proved require every p, day in worked { signed_place(day, approval) <= covered[p] }
   claim result.approval == approval and is_drawn_from(result, worked)
+  claim keeps_signed_places(result, worked)
   claim every whose: PersonDay { result.minutes_of(whose) == share_of(worked, covered, whose) }
   claim result.used_by.size == covered.count(minutes => minutes > 0)
   claim if worked.all_distinct(day => day.employee) {
@@ -187,9 +233,7 @@ fn outcome_of(approval: Approval, worked: [Worked], covered: [Minutes]) -> Outco
 
   var used_by = List<Use>()
   for p, minutes in covered {
-    if minutes > 0 {
-      used_by.push(use_of(consent_of(approval), worked[p], minutes))
-    }
+    if minutes > 0 { used_by.push(use_of(approval, worked[p], minutes)) }
   }
 
   Outcome { approval, used_by }
@@ -218,13 +262,17 @@ fn without_consent_of(worked: [Worked], uncovered: [Minutes]) -> List<WithoutCon
   rows
 }
 
-fn use_of(consent: Consent, day: Worked, minutes: Minutes) -> Use {
+fn use_of(approval: Approval, day: Worked, minutes: Minutes) -> Use {
+  proved require signed_place(day, approval) <= minutes
+
+  consent = consent_of(approval)
   Use {
     employee: day.employee,
     minutes,
     overtime_began_at: day.overtime_began_at,
     consent_given_at: consent.given_at,
     is_late: consent.is_late_for(day.overtime()),
+    signed_minutes: day.signed_under(approval),
   }
 }
 
@@ -258,7 +306,7 @@ pub spec fn overtime_of(worked: [Worked], whose: PersonDay) -> Int {
 
 pub spec fn Outcome.minutes_of(self, whose: PersonDay) -> Int {
   @used_by.sum(use => if whose.matches(use.employee, @approval.department, @approval.date) {
-    use.minutes
+    use.minutes - use.signed_minutes
   } else {
     0
   })
@@ -279,7 +327,7 @@ pub spec fn Usage.minutes_of(self, whose: PersonDay) -> Int {
 pub spec fn Usage.approvals(self) -> [Approval] { @outcomes.map(outcome => outcome.approval) }
 
 // Each use is of a day in the approval's department and on its date, and shows when that day's
-// overtime began.
+// overtime began, and how much of it was signed under this approval.
 pub spec fn is_drawn_from(outcome: Outcome, worked: [Worked]) -> Bool {
   every use in outcome.used_by {
     any day in worked {
@@ -287,8 +335,27 @@ pub spec fn is_drawn_from(outcome: Outcome, worked: [Worked]) -> Bool {
         and day.department == outcome.approval.department
         and day.date == outcome.approval.date
         and day.overtime_began_at == use.overtime_began_at
+        and signed_place(day, outcome.approval) == use.signed_minutes
     }
   }
+}
+
+pub spec fn keeps_signed_places(outcome: Outcome, worked: [Worked]) -> Bool {
+  every day in worked {
+    if day.site() == site_of(outcome.approval) and signed_place(day, outcome.approval) > 0 {
+      any use in outcome.used_by {
+        use.employee == day.employee and use.signed_minutes == signed_place(day, outcome.approval)
+      }
+    }
+  }
+}
+
+pub spec fn signed_place(day: Worked, approval: Approval) -> Int {
+  day.signed.sum(use => if use.request_id == approval.request_id and use.line == approval.line {
+    use.minutes
+  } else {
+    0
+  })
 }
 
 pub spec fn has_each_day_once(worked: [Worked]) -> Bool {
