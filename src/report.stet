@@ -9,8 +9,28 @@ import ./time_off { Balance, Debt, OwedMinutes, Promise, owed_under }
 import ./usage { Outcome, PersonDay, Use, WithoutConsent, Worked }
 import ./values { Minutes }
 
-// A current timesheet that has time off.
-pub data DayOff is Row { employee: Text, date: Date, time_off_minutes: Minutes }
+// A current timesheet that has time off. On a closed date, `time_off_minutes` is what a supplement
+// adds, and `signed_unmatched` is what signed reports have left unmatched.
+pub data DayOff {
+  employee: Text,
+  date: Date,
+  time_off_minutes: Minutes,
+  signed_unmatched: Minutes = 0,
+}
+
+pub DayOff is Row { skip signed_unmatched }
+
+// A current supplement, with what it adds to its day as that was last signed.
+pub data Supplement is Json, Row {
+  date: Date,
+  employee: Text,
+  reason: Text,
+  added_overtime_minutes: Minutes,
+  added_time_off_minutes: Minutes,
+}
+
+// A person has one current timesheet for a date.
+pub type EmployeeDate = (Text, Date)
 
 // The month's own rows, and what was owed when it began. Where a supplement that's booked in it has
 // overtime, `approved` and `worked` also have all the rows of that closed date and department.
@@ -19,6 +39,7 @@ pub data Facts {
   approved: List<Approval>,
   worked: List<Worked>,
   days_off: List<DayOff>,
+  supplements: List<Supplement> = [],
 }
 
 pub data WithConsent is Json {
@@ -53,6 +74,9 @@ pub data Taken is Json {
 
 pub data Owed is Json { promise: Flat<Promise>, minutes: OwedMinutes, is_overdue: Bool }
 
+// `now_late_minutes` were signed as in advance, and are in no total of this report.
+pub data Booked is Json { supplement: Flat<Supplement>, now_late_minutes: Int }
+
 // Each total is added up from its own source, so a report that loses a minute can't be made.
 pub data Totals is Json {
   overtime: Int,
@@ -69,6 +93,8 @@ pub data Totals is Json {
   where overtime == with_consent_in_advance + with_late_consent + without_consent
     and time_off_owed == time_off_carried_in + time_off_earned - time_off_settled
 
+// With no supplements their list is left out, so a report from before they existed keeps its
+// fingerprint.
 pub data Report is Json {
   month: YearMonth,
   total_minutes: Totals,
@@ -77,6 +103,7 @@ pub data Report is Json {
   unused_approvals: List<Unused>,
   time_off_taken: List<Taken>,
   time_off_owed: List<Owed>,
+  supplements: List<Booked>?,
 }
 
 // The result doesn't depend on the order of the rows, nor on `today` once the month is over.
@@ -133,8 +160,10 @@ pub fn of_month(month: YearMonth, facts: Facts, today: Date) -> Report {
   }
 
   // It's only settled by that person's own days off, and each of those counts once.
-  claim is_permutation(result.time_off_taken.map(taken => taken.day()), facts.days_off)
-  claim every taken in result.time_off_taken { taken.settles_own_overtime() }
+  claim every whose: EmployeeDate { counts_once(result.time_off_taken, facts.days_off, whose) }
+  claim every taken in result.time_off_taken {
+    taken.settles_own_overtime() and facts.days_off.any(day => taken.is_for(day))
+  }
 
   matched = usage.match_up(facts.approved, facts.worked)
   prove is_permutation(matched.approvals(), facts.approved)
@@ -176,7 +205,22 @@ pub fn of_month(month: YearMonth, facts: Facts, today: Date) -> Report {
     unused_approvals,
     time_off_taken,
     time_off_owed,
+    supplements: booked(facts.supplements, facts.worked),
   }
+}
+
+fn booked(supplements: [Supplement], worked: [Worked]) -> List<Booked>? {
+  if supplements.is_empty() { return none }
+
+  var now_late = Map<EmployeeDate, Int>()
+  for day in worked {
+    if not day.signed.is_empty() { now_late[(day.employee, day.date)] = day.now_late_minutes() }
+  }
+
+  supplements.sorted_by(one => (one.date, one.employee[..])).map(one => Booked {
+    supplement: Flat(one),
+    now_late_minutes: now_late.get((one.employee, one.date)) else 0,
+  })
 }
 
 // What the next month begins with.
@@ -364,8 +408,10 @@ fn take_days_off(edit balances: Balances, days_off: [DayOff]) -> List<Taken> {
       == balance_under(old balances, promise)
   }
 
-  claim is_permutation(result.map(taken => taken.day()), days_off)
-  claim every taken in result { taken.settles_own_overtime() }
+  claim every whose: EmployeeDate { counts_once(result, days_off, whose) }
+  claim every taken in result {
+    taken.settles_own_overtime() and days_off.any(day => taken.is_for(day))
+  }
 
   var all_taken = List<Taken>()
   in_order = days_off.sorted_by(day => (day.date, day.employee[..]))
@@ -376,10 +422,13 @@ fn take_days_off(edit balances: Balances, days_off: [DayOff]) -> List<Taken> {
         == balance_under(old balances, promise)
     }
 
-    invariant all_taken.map(taken => taken.day()) == in_order[..at]
-    invariant every taken in all_taken { taken.settles_own_overtime() }
+    invariant every whose: EmployeeDate { counts_once(all_taken, in_order[..at], whose) }
+    invariant every taken in all_taken {
+      taken.settles_own_overtime() and days_off.any(off => taken.is_for(off))
+    }
 
-    all_taken.push(take_off(edit balances.get_or_insert(day.employee, Balance()), day))
+    taken = take_off(edit balances.get_or_insert(day.employee, Balance()), day)
+    if taken.minutes > 0 { all_taken.push(taken) }
   }
 
   all_taken
@@ -387,7 +436,7 @@ fn take_days_off(edit balances: Balances, days_off: [DayOff]) -> List<Taken> {
 
 fn take_off(edit balance: Balance, day: DayOff) -> Taken {
   proved require is_own(balance, day.employee)
-  claim is_own(balance, day.employee) and result.day() == day and result.settles_own_overtime()
+  claim is_own(balance, day.employee) and result.is_for(day) and result.settles_own_overtime()
   claim every promise: Promise {
     owed_under(balance.debts, promise) + result.settled_under(promise)
       == owed_under((old balance).debts, promise)
@@ -397,17 +446,21 @@ fn take_off(edit balance: Balance, day: DayOff) -> Taken {
     promise.employee == day.employee or result.settled_under(promise) == 0
   }
 
-  settled = balance.take_off(day.date, day.time_off_minutes).map(part => Settled {
-    promise: Flat(part.promise),
-    minutes: part.minutes,
-    was_overdue: day.date > part.promise.due_on,
-  })
+  settled = balance.take_off(day.date, day.time_off_minutes + day.signed_unmatched)
+    .map(part => Settled {
+      promise: Flat(part.promise),
+      minutes: part.minutes,
+      was_overdue: day.date > part.promise.due_on,
+    })
 
+  // What was signed as unmatched is only listed again as far as it now settles something.
+  settled_minutes = settled.sum(part => Int(part.minutes))
+  minutes = max(day.time_off_minutes, settled_minutes)
   Taken {
     date: day.date,
     employee: day.employee,
-    minutes: day.time_off_minutes,
-    unmatched_minutes: day.time_off_minutes - settled.sum(part => Int(part.minutes)),
+    minutes,
+    unmatched_minutes: minutes - settled_minutes,
     settled,
   }
 }
@@ -553,8 +606,25 @@ pub spec fn earned_under_one(outcome: Outcome, promise: Promise) -> Int {
   })
 }
 
-pub spec fn Taken.day(self) -> DayOff {
-  DayOff { employee: @employee, date: @date, time_off_minutes: @minutes }
+// It has that day's minutes. Any more are from what was signed as unmatched, and all settle
+// something.
+pub spec fn Taken.is_for(self, day: DayOff) -> Bool {
+  @employee == day.employee
+    and @date == day.date
+    and day.time_off_minutes <= @minutes <= day.time_off_minutes + day.signed_unmatched
+    and (@minutes == day.time_off_minutes or @unmatched_minutes == 0)
+}
+
+// No day has two rows, and only one that adds no minutes can go without.
+pub spec fn counts_once(rows: [Taken], days: [DayOff], whose: EmployeeDate) -> Bool {
+  listed = rows.sum(row => if (row.employee, row.date) == whose { row.minutes } else { 0 })
+  unsigned =
+    days.sum(day => if (day.employee, day.date) == whose { day.time_off_minutes } else { 0 })
+  unmatched =
+    days.sum(day => if (day.employee, day.date) == whose { day.signed_unmatched } else { 0 })
+  unsigned <= listed <= unsigned + unmatched
+    and rows.count(row => (row.employee, row.date) == whose)
+      <= days.count(day => (day.employee, day.date) == whose)
 }
 
 // It settles no more than was taken, and only that person's overtime from earlier dates.

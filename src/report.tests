@@ -115,6 +115,37 @@ test "added minutes that earn nothing more leave what's owed as it is" {
   expect april_with(19, 0, percent: 1).time_off_owed.map(row => row.minutes) == [1]
 }
 
+test "time off that was signed as unmatched is listed again only as far as it settles something" {
+  // Ann earns 90 minutes on the 2nd.
+  for (day, added, signed_unmatched, rows) in [
+    (2, 0, 100, ""),
+    (9, 0, 100, "90 with 0 unmatched"),
+    (9, 0, 30, "30 with 0 unmatched"),
+    (9, 20, 100, "90 with 0 unmatched"),
+    (9, 100, 30, "100 with 10 unmatched"),
+  ] {
+    off = DayOff { employee: "ann", date: march(day), time_off_minutes: added, signed_unmatched }
+    taken = of_month(next_month, Facts { ..facts(), days_off: [off] }, march(31)).time_off_taken
+    expect taken.map(row => "{row.minutes} with {row.unmatched_minutes} unmatched").join(", ")
+      == rows
+  }
+}
+
+test "supplements are listed by date and personnel number, and not at all if there are none" {
+  expect not json.encode(of_month(this_month, facts(), march(31))).contains("supplements")
+
+  supplements = [(3, "10"), (2, "9"), (2, "10")].map(((day, employee)) => Supplement {
+    date: march(day),
+    employee,
+    reason: "Forgotten",
+    added_overtime_minutes: 0,
+    added_time_off_minutes: 0,
+  })
+
+  listed = of_month(next_month, Facts { ..facts(), supplements }, march(31)).supplements else []
+  expect listed.map(row => row.supplement.value) == supplements.reversed()
+}
+
 // ## Against the plain model
 
 fn date_of(text: Str) -> Date { Date.parse(text) else panic("that's a date") }
