@@ -410,5 +410,83 @@ pub Migrations is db.Schema {
             and not exists (select 1 from closing where last_day >= least(new.date, other.date)))
         """,
     ),
+    // A supplement is a timesheet that counts in a later month, `booked_in`, such as 2026-11. What
+    // counts there is what it has beyond the minutes that were already signed for its day.
+    db.step(
+      "add_supplements",
+      """
+        alter table timesheet
+          add column reason text,
+          add column booked_in text,
+          add column signed_overtime_minutes bigint not null default 0,
+          add column signed_time_off_minutes bigint not null default 0,
+          add constraint supplement_has_a_reason check ((reason is null) = (booked_in is null)),
+          add constraint only_a_supplement_is_partly_signed
+            check (booked_in is not null or signed_overtime_minutes + signed_time_off_minutes = 0),
+          add constraint supplement_only_adds check (
+            signed_overtime_minutes between 0 and overtime_minutes
+              and signed_time_off_minutes between 0 and time_off_minutes);
+        create index supplement_by_month on timesheet (booked_in) where booked_in is not null
+        """,
+    ),
+    // A closed date takes only a supplement, for the next month to be closed, which begins from
+    // that day as it was last signed. As two rules, these would make each write slower.
+    db_rules.on_insert(
+      "closed_date_takes_only_supplements",
+      "timesheet",
+      """
+        (new.booked_in is not null) = exists (select 1 from closing where last_day >= new.date)
+          and (
+            new.booked_in is null
+            or new.booked_in = (select to_char(max(last_day) + 1, 'YYYY-MM') from closing)
+              and coalesce(
+                (
+                  select signed.overtime_minutes = new.signed_overtime_minutes
+                    and signed.time_off_minutes = new.signed_time_off_minutes
+                    and (signed.overtime_minutes = 0 or signed.department = new.department)
+                  from timesheet signed
+                  where signed.employee = new.employee and signed.date = new.date
+                    and signed.booked_in is distinct from new.booked_in
+                  order by signed.id desc limit 1
+                ),
+                new.signed_overtime_minutes + new.signed_time_off_minutes = 0))
+        """,
+    ),
+    db_rules.drop("no_timesheet_in_closed_month"),
+    // A replaced timesheet needs a successor, and on a closed date that can only be a supplement.
+    db_rules.drop("closed_month_keeps_its_timesheets"),
+    db_rules.on_update(
+      "replaced_supplement_is_kept_as_it_was",
+      "timesheet",
+      """
+        (new.reason, new.booked_in, new.signed_overtime_minutes, new.signed_time_off_minutes)
+        is not distinct from
+        (old.reason, old.booked_in, old.signed_overtime_minutes, old.signed_time_off_minutes)
+        """,
+    ),
+    // The month after the previous closing can't be skipped if it has supplements, nor closed
+    // without one of them. The first test saves reading a large report.
+    db_rules.on_insert(
+      "closing_lists_each_supplement",
+      "closing",
+      """
+        not exists (
+          select 1 from timesheet
+          where booked_in = (
+            select to_char(max(last_day) + 1, 'YYYY-MM') from closing where last_day < new.last_day))
+          or not exists (
+            select booked_in, employee, date, overtime_minutes - signed_overtime_minutes,
+              time_off_minutes - signed_time_off_minutes
+            from timesheet
+            where is_current and booked_in = (
+              select to_char(max(last_day) + 1, 'YYYY-MM') from closing where last_day < new.last_day)
+            except
+            select to_char(kept.last_day, 'YYYY-MM'), listed.employee, listed.date,
+              listed.added_overtime_minutes, listed.added_time_off_minutes
+            from closing kept, json_to_recordset(kept.report -> 'supplements') as listed (
+              employee text, date date, added_overtime_minutes bigint, added_time_off_minutes bigint)
+            where kept.last_day = new.last_day)
+        """,
+    ),
   ]
 }

@@ -1239,7 +1239,7 @@ test "the database keeps a closed month as it is" {
       insert into timesheet (employee, date, department, workday, overtime_minutes, time_off_minutes, submitted_by)
       select 'bo', date, department, workday, 0, 0, 2 from timesheet
       """)
-      == "no_timesheet_in_closed_month"
+      == "closed_date_takes_only_supplements"
 
     // One closing has no signatures, and the next has them but carries nothing.
     february = sides.council.get("/months/2027-02")
@@ -1259,7 +1259,9 @@ test "the database lets a timesheet be replaced only by another, and only in an 
     for date in ["2027-01-31", "2027-02-01"] { _ = sides.work("ann", date, 60) }
     _ = sides.close("2027-01")
     expect rule_against("update timesheet set is_current = false where date = '2027-01-31'")
-      == "closed_month_keeps_its_timesheets"
+      == "replaced_timesheet_has_a_successor"
+    expect rule_against_on("2027-01-31", Workday { worked: [] })
+      == "closed_date_takes_only_supplements"
     expect rule_against("update timesheet set is_current = false where date = '2027-02-01'")
       == "replaced_timesheet_has_a_successor"
     expect rule_against("""
@@ -1414,6 +1416,90 @@ test "a night that was stored in halves can be closed as it is, or mended from i
     rows = json.parse(sides.council.get("/months/2026-11").json_at("report.without_consent"))
     expect rows.root().items().map(row => row.at("minutes").int())
       == if is_mended { [240] } else { [120, 120] }
+  })
+}
+
+// ## Supplements in the database
+
+// A supplement of Ann's. Each pair is its minutes, and how many of them it takes to be signed.
+data RawSupplement {
+  date: Str = "2027-01-04",
+  booked_in: Str = "2027-02",
+  department: Str = "paint",
+  overtime: (Int, Int) = (0, 0),
+  time_off: (Int, Int) = (0, 0),
+}
+
+fn rule_against_supplement(raw: RawSupplement) -> Text? {
+  rule_against("""
+    with replaced as (
+      update timesheet set is_current = false
+      where date = {raw.date}::text::date and is_current returning id
+    )
+    insert into timesheet (employee, date, department, workday, submitted_by, reason, booked_in,
+      overtime_began_at, overtime_minutes, signed_overtime_minutes, time_off_minutes,
+      signed_time_off_minutes)
+    select 'ann', {raw.date}::text::date, {raw.department}, '\{"worked":[]}', 2, 'Forgotten',
+      {raw.booked_in}, case when {raw.overtime.0 > 0} then now() end, {raw.overtime.0},
+      {raw.overtime.1}, {raw.time_off.0}, {raw.time_off.1}
+    from (select count(*) from replaced) first
+    """)
+}
+
+test "the database takes a supplement only for the next month, and on top of what was signed" {
+  with_server(() => {
+    sides = set_up_plant()
+    expect rule_against_supplement(RawSupplement {}) == "closed_date_takes_only_supplements"
+    for minutes in [90, 60] { _ = sides.work("ann", "2027-01-04", minutes) }
+    _ = sides.work("ann", "2027-01-05", -30)
+    _ = sides.close("2027-01")
+
+    good = RawSupplement { overtime: (70, 60) }
+    for bad in [
+      RawSupplement { ..good, booked_in: "2027-01" },
+      RawSupplement { ..good, booked_in: "2027-03" },
+      RawSupplement { ..good, department: "press" },
+      RawSupplement { overtime: (70, 0) },
+      RawSupplement { date: "2027-01-05", time_off: (40, 20) },
+      RawSupplement { date: "2027-01-06", overtime: (70, 60) },
+      RawSupplement { date: "2027-02-01" },
+    ] {
+      expect rule_against_supplement(bad) == "closed_date_takes_only_supplements"
+    }
+
+    expect rule_against_supplement(RawSupplement { overtime: (59, 60) }) == "supplement_only_adds"
+    for raw in [
+      good,
+      RawSupplement { overtime: (60, 60) },
+      RawSupplement { date: "2027-01-05", department: "press", time_off: (40, 30) },
+    ] {
+      expect rule_against_supplement(raw) is none
+    }
+
+    expect rule_against("""
+      with replaced as (
+        update timesheet set is_current = false, reason = 'Another'
+        where date = '2027-01-04' and is_current returning *
+      )
+      insert into timesheet (employee, date, department, workday, submitted_by, reason, booked_in,
+        overtime_began_at, overtime_minutes, signed_overtime_minutes, time_off_minutes)
+      select employee, date, department, workday, 2, reason, booked_in, now(), 60, 60, 0 from replaced
+      """)
+      == "replaced_supplement_is_kept_as_it_was"
+  })
+}
+
+test "the database closes no month that leaves out a supplement, or skips its month" {
+  (month, last_day) = each(("2026-11", "2026-11-30"), ("2026-12", "2026-12-31"))
+  with_server(() => {
+    sides = set_up_plant()
+    _ = sides.close("2026-10")
+    (report, fingerprint) = sides.sign_in_database(month, last_day)
+    expect rule_against_supplement(RawSupplement { date: "2026-10-05", booked_in: "2026-11" })
+      is none
+    expect rule_against(
+      "insert into closing values ({last_day}::text::date, {fingerprint}, {report}::text::json)"
+    ) == "closing_lists_each_supplement"
   })
 }
 
