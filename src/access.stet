@@ -5,6 +5,7 @@ import error
 import json { Json }
 import keys
 import sql { Row }
+import time { YearMonth }
 import server/auth
 import server/http { SignedIn, Staff }
 import server/tables
@@ -164,10 +165,23 @@ pub fn current_timesheets(party: Party) -> sql.Rows<Timesheets> {
   timesheet_versions(party).where("is_current")
 }
 
+// These count in the month of their own date, and supplements in the one that they're booked in.
+pub fn ordinary_timesheets(party: Party) -> sql.Rows<Timesheets> {
+  current_timesheets(party).where("booked_in is null")
+}
+
+pub fn supplements(party: Party) -> sql.Rows<Timesheets> {
+  current_timesheets(party).where("booked_in is not null")
+}
+
+pub fn supplements_in(party: Party, month: YearMonth) -> sql.Rows<Timesheets> {
+  current_timesheets(party).where("booked_in = {month}")
+}
+
 pub fn overtime(party: Party) -> sql.Rows<Worked> {
   """
     select employee, department, date, overtime_minutes, overtime_began_at
-    from {current_timesheets(party)} where overtime_began_at is not null
+    from {ordinary_timesheets(party)} where overtime_began_at is not null
     """
 }
 

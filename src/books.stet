@@ -5,7 +5,8 @@ import server/db { Tx }
 import server/http
 import ./access { Party }
 import ./approvals { Approval }
-import ./report { DayOff, Facts, Report }
+import ./report { DayOff, Facts, Report, Supplement }
+import ./signed
 import ./time_off { Debt }
 import ./usage { Worked }
 
@@ -24,6 +25,16 @@ pub fn check_open(party: Party, edit tx: Tx, date: Date) {
   }
 }
 
+// A supplement for a closed date is booked in the month after the last closed one.
+pub fn booking_month(party: Party, edit tx: Tx, date: Date) -> YearMonth {
+  closed_through = tx.one<Date>("""
+    select last_day from {access.closings(party)} where last_day >= {date}
+    order by last_day desc limit 1
+    """)
+    else fail error.conflict("That month is open, so send a timesheet.", code: "month_open")
+  closed_through.year_month().plus_months(1) else panic("a closed month is before the year 2200")
+}
+
 // It starts from what the last closing left owed. The months since then can still change, so what
 // they leave is worked out again each time.
 pub fn current_report(party: Party, edit tx: Tx, month: YearMonth, today: Date) -> Report {
@@ -39,14 +50,18 @@ pub fn current_report(party: Party, edit tx: Tx, month: YearMonth, today: Date) 
   report.of_month(month, facts_of(party, edit tx, month, carried), today)
 }
 
-// In order, and only those that have a timesheet, or a request that wasn't withdrawn.
+// In order, and only those that have a timesheet, a supplement booked in them, or a request that
+// wasn't withdrawn.
 pub fn open_months_before(party: Party, edit tx: Tx, month: YearMonth) -> List<YearMonth> {
   closed_through = last_closing_before(party, edit tx, month)
   first_days = tx.all<Date>("""
     select distinct date_trunc('month', date)::date as first_day
     from (
-      select date from {access.current_timesheets(party)}
+      select date from {access.ordinary_timesheets(party)}
       where date > {closed_through} and date < {month.first_day()}
+      union
+      select (booked_in || '-01')::date from {access.supplements(party)}
+      where booked_in > {closed_through.year_month()} and booked_in < {month}
       union
       select date from {access.lines(party)} join {access.requests(party)} on request.id = request_id
       where status <> 'withdrawn' and date > {closed_through} and date < {month.first_day()}
@@ -77,7 +92,7 @@ pub fn pending_requests(party: Party, edit tx: Tx, month: YearMonth) -> List<Int
 
 fn facts_of(party: Party, edit tx: Tx, month: YearMonth, take carried: List<Debt>) -> Facts {
   (first, last) = (month.first_day(), month.last_day())
-  Facts {
+  var facts = Facts {
     carried,
     approved: tx.all<Approval>(
       "select * from {access.approved_lines(party)} where date between {first} and {last}"
@@ -86,8 +101,25 @@ fn facts_of(party: Party, edit tx: Tx, month: YearMonth, take carried: List<Debt
       "select * from {access.overtime(party)} where date between {first} and {last}"
     ),
     days_off: tx.all<DayOff>("""
-      select employee, date, time_off_minutes from {access.current_timesheets(party)}
+      select employee, date, time_off_minutes from {access.ordinary_timesheets(party)}
       where time_off_minutes > 0 and date between {first} and {last}
       """),
+    supplements: tx.all<Supplement>("""
+      select date, employee, reason,
+        overtime_minutes - signed_overtime_minutes as added_overtime_minutes,
+        time_off_minutes - signed_time_off_minutes as added_time_off_minutes
+      from {access.supplements_in(party, month)} where reason is not null
+      """),
   }
+
+  if facts.supplements.is_empty() { return facts }
+
+  with_overtime = access.supplements_in(party, month).where("overtime_minutes > 0")
+  facts.approved += tx.all<Approval>("""
+    select * from {access.approved_lines(party)}
+    where (date, department) in (select date, department from {with_overtime})
+    """)
+  facts.worked += signed.overtime_around(party, edit tx, with_overtime)
+  facts.days_off += signed.days_off(party, edit tx, month)
+  facts
 }

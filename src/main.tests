@@ -600,9 +600,12 @@ fn AnnsDay.workday(self) -> Workday {
 
 fn Sides.submit(self, day: AnnsDay) -> Reply { @submit_on(day.date, day.workday()) }
 
+fn body_of(day: Workday, department: Str = "paint") -> Text {
+  "\{\"department\":\"{department}\",{json.encode(day).trim_prefix("\{")}"
+}
+
 fn Sides.submit_on(self, date: Str, day: Workday, department: Str = "paint") -> Reply {
-  body = json.encode(day).trim_prefix("\{")
-  @manager.put("/timesheets/ann/{date}", "\{\"department\":\"{department}\",{body}")
+  @manager.put("/timesheets/ann/{date}", body_of(day, department))
 }
 
 test "a shift can't be taken off twice, after it was worked, or before it has passed" {
@@ -1419,6 +1422,145 @@ test "a night that was stored in halves can be closed as it is, or mended from i
   })
 }
 
+// ## Supplements
+
+// A time of day such as 15:01, in October 2026's summer time.
+fn clock(date: Str, time_of_day: Str) -> Moment {
+  time.parse("{date}T{time_of_day}:00+02:00") else panic("that's a time")
+}
+
+// A day that has a shift of 480 minutes from 06:00, unless it's a free one.
+data Hours {
+  until: Str,
+  from: Str = "06:00",
+  date: Str = "2026-10-05",
+  off: Minutes = 0,
+  department: Str = "paint",
+  is_free: Bool = false,
+}
+
+fn Hours.body(self) -> Text {
+  shift = if @is_free { none } else { some(clock(@date, "06:00")) }
+  day = workday_of(shift, [(clock(@date, @from), clock(@date, @until))])
+  body_of(Workday { ..day, time_off_minutes: @off }, @department)
+}
+
+fn with_reason(body: Str, reason: Str = "Forgotten") -> Text {
+  "\{\"reason\":{json.quote(reason)},{body.trim_prefix("\{")}"
+}
+
+fn Sides.record(self, employee: Str, hours: Hours) -> Reply {
+  @manager.put("/timesheets/{employee}/{hours.date}", hours.body())
+}
+
+fn Sides.supplement(self, employee: Str, hours: Hours, reason: Str = "Forgotten") -> Reply {
+  @manager.put("/supplements/{employee}/{hours.date}", with_reason(hours.body(), reason))
+}
+
+// The council agrees to 2 x 120 minutes on October 5th, and Ann works 61 of them. It's then
+// January.
+fn open_october(consent_at: Moment = clock("2026-10-01", "10:00")) -> Sides {
+  move_clock(consent_at - Clock.now())
+  sides = set_up_plant()
+  _ = sides.manager.put("/employees/cem", `{"name":"Cem"}`)
+  _ = sides.agree("2026-10-05", 2, 120, (125, "2026-11-30"))
+  skip_to("2027-01-09", 9)
+  expect sides.record("ann", Hours { until: "15:01" }).status() == 204
+  sides
+}
+
+fn closed_october(consent_at: Moment = clock("2026-10-01", "10:00")) -> Sides {
+  sides = open_october(consent_at)
+  expect sides.close("2026-10").text_at("status") == "closed"
+  sides
+}
+
+// These fields of each row in one of a report's lists.
+fn Sides.rows(self, month: Str, list: Str, fields: [Str] = ["employee", "minutes"]) -> List<Text> {
+  shown = json.parse(@council.get("/months/{month}").json_at("report.{list}"))
+  shown.root().items().map(row => {
+    fields.map(field => row.at(field).json().text().replace("\"", "")).join(" ")
+  })
+}
+
+test "a missing timesheet is booked in the next open month, and its own stays as it was signed" {
+  with_server(() => {
+    sides = closed_october()
+    october = sides.council.get("/months/2026-10").body
+    bos = Hours { until: "16:30" }
+    expect is_refused(sides.record("bo", bos), 409, "month_closed")
+    expect Sides { ..sides, manager: sides.council }.supplement("bo", bos).status() == 403
+    for blank in ["", " \t\n", "\u{a0}"] {
+      expect sides.supplement("bo", bos, blank).status() == 400
+    }
+
+    expect sides.supplement("bo", bos).status() == 204
+    expect is_refused(
+      sides.supplement("bo", Hours { ..bos, date: "2026-11-02" }),
+      409,
+      "month_open",
+    )
+
+    november = sides.council.get("/months/2026-11")
+    expect november.json_at("report.total_minutes")
+      == `{"overtime":150,"with_consent_in_advance":120,"with_late_consent":0,"without_consent":30,`
+        + `"unused_approvals":0,"time_off_carried_in":77,"time_off_earned":150,"time_off_settled":0,`
+        + `"time_off_owed":227,"time_off_overdue":227}`
+    expect november.json_at("report.supplements")
+      == `[{"date":"2026-10-05","employee":"bo","reason":"Forgotten","added_overtime_minutes":150,`
+        + `"added_time_off_minutes":0,"now_late_minutes":0}]`
+    expect sides.council.get("/time-off?employee=bo").int_at("owed.0.minutes") == 150
+    expect sides.council.get("/months/2026-10").body == october
+    expect is_refused(sides.close("2026-12"), 409, "earlier_month_open")
+
+    listed = sides.council.get("/timesheets")
+    expect not listed.json_at("items.0").contains("booked_in")
+    expect listed.text_at("items.1.reason") == "Forgotten"
+    expect listed.text_at("items.1.booked_in") == "2026-11"
+  })
+}
+
+test "a supplement adds to what was signed, and can be replaced down to that" {
+  with_server(() => {
+    sides = closed_october()
+    expect sides.supplement("ann", Hours { until: "15:30" }).status() == 204
+    expect sides.rows("2026-11", "with_consent") == ["ann 29"]
+    expect sides.total("2026-11", "time_off_earned") == 36
+    expect sides.rows("2026-11", "time_off_owed") == ["ann 113"]
+    for less in [Hours { until: "15:00" }, Hours { until: "15:30", department: "press" }] {
+      expect is_refused(sides.supplement("ann", less), 409, "takes_away")
+    }
+
+    expect sides.supplement("ann", Hours { until: "15:01" }).status() == 204
+    expect sides.total("2026-11", "overtime") == 0
+    expect sides.rows("2026-11", "supplements", [
+      "added_overtime_minutes", "added_time_off_minutes",
+    ]) == ["0 0"]
+    expect sides.rows("2026-11", "time_off_owed") == ["ann 77"]
+  })
+}
+
+test "unmatched time off settles a supplement's earlier overtime, and each minute of it once" {
+  with_server(() => {
+    sides = open_october()
+    _ = sides.record("bo", Hours { date: "2026-10-02", until: "13:30", off: 30 })
+    _ = sides.record("bo", Hours { date: "2026-10-20", until: "12:20", off: 100 })
+    _ = sides.close("2026-10")
+    fields = ["date", "minutes", "unmatched_minutes", "employee"]
+
+    expect sides.supplement("bo", Hours { until: "15:00" }).status() == 204
+    expect sides.total("2026-11", "time_off_earned") == 75
+    expect sides.rows("2026-11", "time_off_taken", fields) == ["2026-10-20 75 0 bo"]
+    expect sides.close("2026-11").text_at("status") == "closed"
+
+    expect sides.supplement("bo", Hours { until: "16:00" }).status() == 204
+    expect sides.total("2026-12", "time_off_earned") == 75
+    expect sides.rows("2026-12", "time_off_taken", fields) == ["2026-10-20 25 0 bo"]
+    expect sides.rows("2026-12", "time_off_owed", ["employee", "minutes", "is_overdue"])
+      == ["ann 77 true", "bo 50 true"]
+  })
+}
+
 // ## Supplements in the database
 
 // A supplement of Ann's. Each pair is its minutes, and how many of them it takes to be signed.
@@ -1657,6 +1799,18 @@ test "the server agrees with the model when a consent is late for some, in two d
 
 // ## Every route
 
+fn with_a_closed_year(scene: fn()) {
+  with_server(() => {
+    sides = Sides {
+      manager: add_account("Meier", "manager"),
+      council: add_account("Roth", "council"),
+    }
+
+    expect sides.close("2026-12").text_at("status") == "closed"
+    scene()
+  })
+}
+
 // There's one plant, which all of its accounts share, so what's kept apart here is the roles.
 fn set_up_customer(name: Str) -> Customer {
   (manager, council) = (add_account("{name} M", "manager"), add_account("{name} C", "council"))
@@ -1671,8 +1825,13 @@ fn set_up_customer(name: Str) -> Customer {
   withdrawn = sides.ask([line("2027-03-02", 1, 60)]).int_at("id")
   _ = manager.post("/requests/{withdrawn}/withdrawal", "")
   _ = sides.ask([line("2027-03-02", 1, 60)])
-  _ = sign(manager, "2027-01", sides.fingerprint("2027-01"))
-  _ = sign(council, "2026-12", sides.fingerprint("2026-12"))
+
+  // Each supplement changes January's report, so that it stays open.
+  for (signer, until) in [(manager, "15:00"), (council, "16:00")] {
+    _ = sides.supplement(name, Hours { until })
+    _ = sign(signer, "2027-01", sides.fingerprint("2027-01"))
+  }
+
   for path in ["/departments", "/employees"] {
     _ = council.get("{path}?after={council.get("{path}?limit=1").text_at("next")}")
   }
@@ -1695,12 +1854,12 @@ fn set_up_customer(name: Str) -> Customer {
 
 test "on every route, each side keeps to its own part" {
   set_time_limit(5m)
-  access_test.run(with_server, set_up_customer, [:shared("/*")], read_rows: test_db.rows)
+  access_test.run(with_a_closed_year, set_up_customer, [:shared("/*")], read_rows: test_db.rows)
 }
 
 test "no request makes the server panic or break a rule of the database" (
   seed: request_search.Seed,
 ) {
   set_time_limit(5m)
-  request_search.run(with_server, seed, set_up_customer)
+  request_search.run(with_a_closed_year, seed, set_up_customer)
 }

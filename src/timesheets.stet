@@ -1,9 +1,10 @@
 // Managers submit one timesheet for each person and date. A correction replaces it, and the earlier
-// versions are kept for both sides to see.
+// versions are kept for both sides to see. Once its month is closed, only a supplement replaces it.
 import error
+import format { Flat }
 import json { Json }
 import sql { Row }
-import time { Date }
+import time { Date, YearMonth }
 import server/db { Page, Tx }
 import server/http
 import server/owned
@@ -11,11 +12,12 @@ import server/verbs { Verbs }
 import ./access { Manager, Party }
 import ./books
 import ./plant
-import ./values { Code, Day, Minutes }
+import ./values { Code, Day, Minutes, Remark }
 import ./workday { Fault, Periods, Shift, Workday }
 
 pub fn add_routes(edit router: http.Router<Text>) {
   router.change("PUT /timesheets/:employee/:date", submit)
+  router.change("PUT /supplements/:employee/:date", supplement)
   router.read("GET /timesheets", list_timesheets)
 }
 
@@ -26,7 +28,8 @@ data Submitted is Json {
   time_off_minutes: Minutes = 0,
 }
 
-// The columns after `workday` are worked out from it, so that a report needn't read it.
+// The five columns after `workday` are worked out from it, so that a report needn't read it. The
+// last four are a supplement's.
 data NewVersion is Row {
   employee: Text,
   date: Date,
@@ -38,12 +41,66 @@ data NewVersion is Row {
   overtime_minutes: Int,
   overtime_began_at: Moment?,
   time_off_minutes: Int,
+  reason: Text? = none,
+  booked_in: YearMonth? = none,
+  signed_overtime_minutes: Int = 0,
+  signed_time_off_minutes: Int = 0,
 }
 
 fn submit(manager: Manager, edit tx: Tx, employee: Code, date: Day, sheet: Submitted) {
   plant.check_employee(manager.party, edit tx, employee)
   plant.check_departments(manager.party, edit tx, [sheet.department])
   books.check_open(manager.party, edit tx, date)
+  save(manager, edit tx, checked_version(manager, edit tx, employee, date, sheet))
+}
+
+type Reason = Remark where not it.is_blank(), "can't be blank"
+data Supplemented is Json { sheet: Flat<Submitted>, reason: Reason }
+data SignedDay is Row { department: Text, overtime_minutes: Int, time_off_minutes: Int }
+
+fn supplement(manager: Manager, edit tx: Tx, employee: Code, date: Day, body: Supplemented) {
+  plant.check_employee(manager.party, edit tx, employee)
+  plant.check_departments(manager.party, edit tx, [body.sheet.value.department])
+  booked_in = books.booking_month(manager.party, edit tx, date)
+  var new = checked_version(manager, edit tx, employee, date, body.sheet.value)
+  new.reason = body.reason
+  new.booked_in = booked_in
+
+  // Only the supplements that are booked in that month have yet to be signed.
+  last_signed = tx.one<SignedDay>("""
+    select * from {access.timesheet_versions(manager.party)}
+    where employee = {employee} and date = {date} and booked_in is distinct from {booked_in}
+    order by id desc limit 1
+    """)
+  if last_signed is some(signed) {
+    if new.takes_away_from(signed) {
+      fail error.conflict(
+        "A supplement can't lessen the signed overtime or time off, or move that overtime to another department.",
+        code: "takes_away",
+      )
+    }
+
+    new.signed_overtime_minutes = signed.overtime_minutes
+    new.signed_time_off_minutes = signed.time_off_minutes
+  }
+
+  save(manager, edit tx, new)
+}
+
+fn NewVersion.takes_away_from(self, signed: SignedDay) -> Bool {
+  @overtime_minutes < signed.overtime_minutes
+    or @time_off_minutes < signed.time_off_minutes
+    or (signed.overtime_minutes > 0 and @department != signed.department)
+}
+
+// Checks the day by itself, and against that person's other days.
+fn checked_version(
+  manager: Manager,
+  edit tx: Tx,
+  employee: Code,
+  date: Day,
+  sheet: Submitted,
+) -> NewVersion {
   Submitted { department, scheduled, worked, time_off_minutes } = sheet
   day = Workday { scheduled, worked, time_off_minutes }
   checked = workday.check(day, date, Clock.now()) catch fault { fail refusal(fault) }
@@ -64,10 +121,14 @@ fn submit(manager: Manager, edit tx: Tx, employee: Code, date: Day, sheet: Submi
   neighbors = neighbors_of(manager.party, edit tx, new)
   check_no_overlap(new, neighbors)
   check_not_split(manager.party, edit tx, new, neighbors)
+  new
+}
+
+fn save(manager: Manager, edit tx: Tx, new: NewVersion) {
   versions = access.timesheets_to_submit(manager)
   tx.execute("""
     update {versions} set is_current = false
-    where employee = {employee} and date = {date} and is_current
+    where employee = {new.employee} and date = {new.date} and is_current
     """)
   tx.insert(versions, new)
 }
@@ -146,6 +207,8 @@ data Version is Json, Row {
   submitted_by: Int,
   submitted_at: Moment,
   is_current: Bool,
+  reason: Text?,
+  booked_in: YearMonth?,
 }
 
 data Filter is http.Query {
