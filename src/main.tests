@@ -1477,7 +1477,15 @@ fn closed_october(consent_at: Moment = clock("2026-10-01", "10:00")) -> Sides {
 
 // These fields of each row in one of a report's lists.
 fn Sides.rows(self, month: Str, list: Str, fields: [Str] = ["employee", "minutes"]) -> List<Text> {
-  shown = json.parse(@council.get("/months/{month}").json_at("report.{list}"))
+  fields_of(@council.get("/months/{month}").json_at("report.{list}"), fields)
+}
+
+fn Sides.users_of(self, id: Int) -> List<Text> {
+  fields_of(@approval_at(id, "used_by"), ["employee", "minutes", "is_late"])
+}
+
+fn fields_of(list: Str, fields: [Str]) -> List<Text> {
+  shown = json.parse(list)
   shown.root().items().map(row => {
     fields.map(field => row.at(field).json().text().replace("\"", "")).join(" ")
   })
@@ -1527,6 +1535,7 @@ test "a supplement adds to what was signed, and can be replaced down to that" {
     expect sides.rows("2026-11", "with_consent") == ["ann 29"]
     expect sides.total("2026-11", "time_off_earned") == 36
     expect sides.rows("2026-11", "time_off_owed") == ["ann 113"]
+    expect sides.users_of(1) == ["ann 90 false"]
     for less in [Hours { until: "15:00" }, Hours { until: "15:30", department: "press" }] {
       expect is_refused(sides.supplement("ann", less), 409, "takes_away")
     }
@@ -1537,6 +1546,93 @@ test "a supplement adds to what was signed, and can be replaced down to that" {
       "added_overtime_minutes", "added_time_off_minutes",
     ]) == ["0 0"]
     expect sides.rows("2026-11", "time_off_owed") == ["ann 77"]
+  })
+}
+
+test "a month's supplements share the free places, in whichever order they come" {
+  bos = ("bo", "15:00")
+  cems = ("cem", "16:30")
+  supplements = each([bos, cems], [cems, bos])
+  with_server(() => {
+    sides = closed_october()
+    for (employee, until) in supplements {
+      expect sides.supplement(employee, Hours { until }).status() == 204
+    }
+
+    expect sides.rows("2026-11", "with_consent") == ["cem 120"]
+    expect sides.rows("2026-11", "without_consent") == ["bo 60", "cem 30"]
+    expect sides.rows("2026-11", "time_off_owed") == ["ann 77", "cem 150"]
+    expect sides.users_of(1) == ["ann 61 false", "cem 120 false"]
+  })
+}
+
+test "a place that was signed for a supplement isn't taken by a later one" {
+  with_server(() => {
+    sides = closed_october()
+    _ = sides.supplement("bo", Hours { until: "15:00" })
+    expect sides.close("2026-11").text_at("status") == "closed"
+    _ = sides.supplement("cem", Hours { until: "16:30" })
+    expect sides.rows("2026-12", "with_consent").is_empty()
+    expect sides.rows("2026-12", "without_consent") == ["cem 150"]
+    expect sides.rows("2026-12", "time_off_owed") == ["ann 77", "bo 75"]
+    expect sides.users_of(1) == ["ann 61 false", "bo 60 false"]
+    expect is_refused(sides.supplement("bo", Hours { until: "14:59" }), 409, "takes_away")
+  })
+}
+
+test "a supplement that shows a signed consent to be late says so" {
+  with_server(() => {
+    sides = closed_october(consent_at: clock("2026-10-05", "10:00"))
+    expect sides.total("2026-10", "with_consent_in_advance") == 61
+    expect sides.supplement("ann", Hours { from: "05:00", until: "15:01" }).status() == 204
+    for (name, minutes) in [
+      ("overtime", 60),
+      ("with_consent_in_advance", 0),
+      ("with_late_consent", 59),
+      ("without_consent", 1),
+      ("time_off_earned", 73),
+    ] {
+      expect sides.total("2026-11", name) == minutes
+    }
+
+    expect sides.rows("2026-11", "supplements", ["now_late_minutes"]) == ["61"]
+    expect sides.users_of(1) == ["ann 120 true"]
+    expect sides.approval_at(1, "is_late") == "true"
+
+    // It does even if it adds nothing.
+    expect sides.supplement("ann", Hours { from: "05:00", until: "14:01" }).status() == 204
+    expect sides.rows("2026-11", "supplements", ["now_late_minutes"]) == ["61"]
+    expect sides.users_of(1) == ["ann 61 true"]
+  })
+}
+
+test "added time off settles only overtime from an earlier date" {
+  (date, unmatched, owed) = each(("2026-10-12", 0, 17), ("2026-10-02", 60, 77))
+  with_server(() => {
+    sides = closed_october()
+    expect sides.supplement("ann", Hours { date, until: "13:00", off: 60 }).status() == 204
+    expect sides.rows("2026-11", "time_off_taken", ["date", "minutes", "unmatched_minutes"])
+      == ["{date} 60 {unmatched}"]
+    expect sides.total("2026-11", "time_off_settled") == 60 - unmatched
+    expect sides.total("2026-11", "time_off_owed") == owed
+  })
+}
+
+test "a supplement for a month that was closed empty ends a signature, and changes no closed month" {
+  with_server(() => {
+    sides = closed_october()
+    closed = ["2026-08", "2026-09", "2026-10"]
+    before = closed.map(month => sides.council.get("/months/{month}").body)
+    seen = sides.fingerprint("2026-11")
+    expect sign(sides.council, "2026-11", seen).text_at("status") == "open"
+    free_day = Hours { date: "2026-09-07", from: "08:00", until: "10:00", is_free: true }
+    expect sides.supplement("bo", free_day).status() == 204
+    expect is_refused(sign(sides.manager, "2026-11", seen), 409, "report_changed")
+    expect sides.rows("2026-11", "without_consent", ["date", "minutes"]) == ["2026-09-07 120"]
+
+    expect sides.supplement("bo", Hours { date: "2026-08-03", until: "13:00", off: 60 }).status()
+      == 204
+    expect closed.map(month => sides.council.get("/months/{month}").body) == before
   })
 }
 

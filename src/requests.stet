@@ -13,6 +13,7 @@ import ./access { Manager, Party }
 import ./approvals { Approval, TimeOffTerms }
 import ./books
 import ./plant
+import ./signed
 import ./usage { Outcome, Use, Worked }
 import ./values { Code, Day, HeadCount, Remark, SomeMinutes, max_lines }
 
@@ -150,10 +151,16 @@ fn outcomes_of(party: Party, edit tx: Tx, id: Int) -> List<Outcome> {
     select * from {access.approved_lines(party)}
     where (date, department) in (select date, department from {lines})
     """)
-  worked = tx.all<Worked>("""
+
+  // Where there's a supplement, matching anew could take a signed place from someone.
+  supplements =
+    access.supplements(party).where("(date, department) in (select date, department from {lines})")
+  var worked = tx.all<Worked>("""
     select * from {access.overtime(party)}
-    where (date, department) in (select date, department from {lines})
+    where (date, department) in (
+      select date, department from {lines} except select date, department from {supplements})
     """)
+  worked += signed.overtime_around(party, edit tx, supplements)
   usage.match_up(approved, worked).outcomes.filter(outcome => outcome.approval.request_id == id)
 }
 
