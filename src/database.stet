@@ -488,5 +488,29 @@ pub Migrations is db.Schema {
             where kept.last_day = new.last_day)
         """,
     ),
+    // Work on two dates is more than 60 minutes apart, unless the later begins in a shift of its
+    // own date. Timesheets from before this rule may break it.
+    db_rules.on_insert(
+      "one_day_always_stays_on_one_date",
+      "timesheet",
+      """
+        not exists (
+          select 1 from timesheet other
+          where other.employee = new.employee and other.is_current and other.date <> new.date
+            and other.date between new.date - 3 and new.date + 3
+            and other.started_at <= new.ended_at + interval '60 minutes'
+            and new.started_at <= other.ended_at + interval '60 minutes'
+            and not exists (
+              select 1
+              from jsonb_to_record(
+                case when new.date > other.date then new.workday else other.workday end -> 'scheduled'
+              ) as shift (start timestamptz, minutes int)
+              where (shift.start at time zone 'Europe/Berlin')::date = greatest(new.date, other.date)
+                and greatest(new.started_at, other.started_at) >= shift.start
+                and greatest(new.started_at, other.started_at)
+                  < shift.start + shift.minutes * interval '1 minute'))
+        """,
+    ),
+    db_rules.drop("one_day_stays_on_one_date"),
   ]
 }

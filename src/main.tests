@@ -798,7 +798,7 @@ test "a day is refused just when it shares an hour of work or of a shift, or spl
           expect is_refused(sides.submit(second), 409, "overlap")
           expect rule_against_day(second) == "timesheets_share_no_time"
         } else if is_split {
-          expect rule_against_day(second) == "one_day_stays_on_one_date"
+          expect rule_against_day(second) == "one_day_always_stays_on_one_date"
           expect is_refused(sides.submit(second), 409, "same_day")
         } else {
           expect sides.submit(second).status() == 204
@@ -934,16 +934,20 @@ test "a voided day holds nothing up" {
   })
 }
 
-test "the rest of a night is accepted once the month in which it began is closed" {
+test "the rest of a night takes a supplement once the month in which it began is closed" {
   with_server(() => {
     sides = set_up_plant()
+    evening = AnnsDay { ..late_shift, date: "2026-10-31" }
     rest = AnnsDay { ..small_hours, date: "2026-11-01" }
-    expect sides.submit(AnnsDay { ..late_shift, date: "2026-10-31" }).status() == 204
+    expect sides.submit(evening).status() == 204
     expect is_refused(sides.submit(rest), 409, "same_day")
     signed = sides.council.get("/months/2026-10").json_at("report")
     expect sides.close("2026-10").text_at("status") == "closed"
-    expect sides.submit(rest).status() == 204
-    expect sides.total("2026-11", "without_consent") == 120
+    expect is_refused(sides.submit(rest), 409, "same_day")
+
+    whole = AnnsDay { ..evening, worked: (14, 26) }
+    expect sides.supplement_on(whole.date, whole.workday()).status() == 204
+    expect sides.rows("2026-11", "without_consent", ["date", "minutes"]) == ["2026-10-31 120"]
     expect sides.council.get("/months/2026-10").json_at("report") == signed
   })
 }
@@ -982,7 +986,7 @@ test "the route and the database refuse to split a day's work, even three dates 
     sides = set_up_plant()
     expect sides.submit_on(first.0, first.1).status() == 204
     expect is_refused(sides.submit_on(second.0, second.1), 409, "same_day")
-    expect rule_against_on(second.0, second.1) == "one_day_stays_on_one_date"
+    expect rule_against_on(second.0, second.1) == "one_day_always_stays_on_one_date"
   })
 }
 
@@ -993,7 +997,7 @@ fn compare_nights(season: Season, while_open: [Entry], once_closed: [Entry] = []
     var plain = Nights { season }
     for entry in while_open { sides.compare_entry(entry, edit plain) }
     expect sides.close(season.month).text_at("status") == "closed"
-    plain.is_month_closed = true
+    plain.signed = plain.days
     for entry in once_closed { sides.compare_entry(entry, edit plain) }
 
     listed = json.parse(sides.council.get("/timesheets?is_current=true").body).at("items").items()
@@ -1004,10 +1008,15 @@ fn compare_nights(season: Season, while_open: [Entry], once_closed: [Entry] = []
 
 fn Sides.compare_entry(self, entry: Entry, edit plain: Nights) {
   (date, day) = (plain.season.date(entry.on), entry.workday(plain.season))
-  reply = @submit_on(date, day)
+  var reply = @submit_on(date, day)
+  if plain.is_closed(entry.on) {
+    expect is_refused(reply, 409, "month_closed")
+    reply = @supplement_on(date, day)
+  }
+
   if plain.hand_in(entry.on, day) is some((status, code)) {
-    if code == "same_day" {
-      expect rule_against_on(date, day) == "one_day_stays_on_one_date"
+    if code == "same_day" and not plain.is_closed(entry.on) {
+      expect rule_against_on(date, day) == "one_day_always_stays_on_one_date"
     }
 
     expect is_refused(reply, status, code)
@@ -1419,6 +1428,15 @@ test "a night that was stored in halves can be closed as it is, or mended from i
     rows = json.parse(sides.council.get("/months/2026-11").json_at("report.without_consent"))
     expect rows.root().items().map(row => row.at("minutes").int())
       == if is_mended { [240] } else { [120, 120] }
+
+    // A half that was signed stays where it is, so its minutes can't count a second time.
+    whole = AnnsDay { ..evening, worked: (22, 27) }
+    reply = sides.supplement_on(whole.date, whole.workday())
+    expect if is_mended { reply.status() == 204 } else { is_refused(reply, 409, "overlap") }
+    if not is_mended {
+      void = Workday { worked: [] }
+      expect is_refused(sides.supplement_on(small_hours.date, void), 409, "takes_away")
+    }
   })
 }
 
@@ -1455,6 +1473,10 @@ fn Sides.record(self, employee: Str, hours: Hours) -> Reply {
 
 fn Sides.supplement(self, employee: Str, hours: Hours, reason: Str = "Forgotten") -> Reply {
   @manager.put("/supplements/{employee}/{hours.date}", with_reason(hours.body(), reason))
+}
+
+fn Sides.supplement_on(self, date: Str, day: Workday) -> Reply {
+  @manager.put("/supplements/ann/{date}", with_reason(body_of(day)))
 }
 
 // The council agrees to 2 x 120 minutes on October 5th, and Ann works 61 of them. It's then

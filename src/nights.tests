@@ -53,7 +53,12 @@ pub table Roster | lead: Int? {
 pub type DateIndex = Int where 0 <= it <= 3
 pub data Entry { on: DateIndex, arrival: Arrival, departure: Departure, roster: Roster }
 
-pub data Nights { season: Season, days: Map<Int, Workday> = Map(), is_month_closed: Bool = false }
+// `signed` is the days as they were when the month closed.
+pub data Nights {
+  season: Season,
+  days: Map<Int, Workday> = Map(),
+  signed: Map<Int, Workday>? = none,
+}
 
 // Each day has a break, so that it matters which of its periods are compared.
 pub fn Entry.workday(self, season: Season) -> Workday {
@@ -65,9 +70,9 @@ pub fn Entry.workday(self, season: Season) -> Workday {
   }
 }
 
-// Keeps the day, or returns the status and the code with which it's refused.
+// Keeps the day, or returns the status and the code with which it's refused. For a closed date it's
+// a supplement.
 pub fn Nights.hand_in(edit self, on: Int, day: Workday) -> (Int, Text)? {
-  if @is_closed(on) { return (409, "month_closed") }
   if day.scheduled is some(shift)
       and shift.start < @season.midnight(on)
       and shift.start + 1h <= day.worked[0].start {
@@ -77,17 +82,25 @@ pub fn Nights.hand_in(edit self, on: Int, day: Workday) -> (Int, Text)? {
   var after = copy self
   after.days[on] = day
   if after.has_pair((_, _, pause) => pause < 0m) { return (409, "overlap") }
-  if after.has_pair((earlier, later, pause) => {
-    pause <= 60m and not after.is_double_shift(later) and not @is_closed(earlier)
-  }) {
+  if after.has_pair((_, later, pause) => pause <= 60m and not after.is_double_shift(later)) {
     return (409, "same_day")
+  }
+
+  if @is_closed(on)
+      and @signed?.get(on) is some(before)
+      and overtime_in(day) < overtime_in(before) {
+    return (409, "takes_away")
   }
 
   self = after
   none
 }
 
-fn Nights.is_closed(self, on: Int) -> Bool { @is_month_closed and on < 2 }
+pub fn Nights.is_closed(self, on: Int) -> Bool { @signed is not none and on < 2 }
+
+fn overtime_in(day: Workday) -> Int {
+  day.worked.sum(period => (period.end - period.start) / 1m) - (day.scheduled?.minutes else 0)
+}
 
 // Tries any two dates that have work, with the pause between them.
 fn Nights.has_pair(self, fits: fn(Int, Int, Duration) -> Bool) -> Bool {

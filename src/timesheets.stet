@@ -120,7 +120,7 @@ fn checked_version(
 
   neighbors = neighbors_of(manager.party, edit tx, new)
   check_no_overlap(new, neighbors)
-  check_not_split(manager.party, edit tx, new, neighbors)
+  check_not_split(new, neighbors)
   new
 }
 
@@ -177,12 +177,10 @@ fn check_no_overlap(new: NewVersion, neighbors: [Neighbor]) {
   }
 }
 
-fn check_not_split(party: Party, edit tx: Tx, new: NewVersion, neighbors: [Neighbor]) {
+fn check_not_split(new: NewVersion, neighbors: [Neighbor]) {
   for other in neighbors {
     is_split = if other.date < new.date {
-      // Once the earlier date is closed, the rest of its work could be recorded nowhere else.
       new.workday.value.goes_on_from(new.date, other.workday.value)
-        and not books.is_closed(party, edit tx, other.date)
     } else {
       other.workday.value.goes_on_from(other.date, new.workday.value)
     }
