@@ -12,7 +12,7 @@ import server/scenarios {
   Reply, TestClient, anonymous, as_user, kill, move_clock, set_peer, start, wait,
 }
 import server/test_db
-import ./model { Agreed, Answer, DayIndex, Length, Model, Person, Sheet, Shop, Terms, Used }
+import ./model { Agreed, Answer, DayIndex, Length, Model, More, Person, Sheet, Shop, Terms, Used }
 import ./nights { Arrival, Departure, Entry, Nights, Roster, Season }
 import ./values { Minutes, SomeMinutes }
 import ./workday { Period, Shift, Workday }
@@ -1770,6 +1770,7 @@ type Action =
   | overtime(Person, DayIndex, Length, Shop)
   | early_overtime(Person, DayIndex, Length, Shop)
   | time_off(Person, DayIndex, Length)
+  | more(More)
   | close_next_month
 
 type Agreements = List<Terms> where it.size <= 6
@@ -1786,7 +1787,8 @@ fn Sides.agree_to(self, agreed: Agreed, edit plain: Model) {
   wait(1s)
 }
 
-fn Sides.hand_in(self, person: Person, day: DayIndex, sheet: Sheet) -> Reply {
+// Hands it in on the server and in the model, as a supplement if its day is closed.
+fn Sides.hand_in(self, person: Person, day: DayIndex, sheet: Sheet, edit plain: Model) {
   shift = Shift { start: model.at(day, 7), minutes: 480 }
   start = if sheet.came_early { shift.start - 1m * sheet.extra } else { shift.start }
   body = json.object()
@@ -1794,7 +1796,18 @@ fn Sides.hand_in(self, person: Person, day: DayIndex, sheet: Sheet) -> Reply {
     .put("scheduled", shift)
     .put("worked", [Period { start, end: start + 8h + 1m * sheet.extra }])
     .int("time_off_minutes", max(-sheet.extra, 0))
-  @manager.put("/timesheets/{person}/{model.days[day]}", body.finish())
+    .finish()
+  var reply = @manager.put("/timesheets/{person}/{model.days[day]}", body)
+  if plain.is_closed(day) {
+    expect is_refused(reply, 409, "month_closed")
+    reply = @manager.put("/supplements/{person}/{model.days[day]}", with_reason(body))
+  }
+
+  if plain.hand_in(person, day, sheet) {
+    expect reply.status() == 204
+  } else {
+    expect is_refused(reply, 409, "takes_away")
+  }
 }
 
 fn Sides.answer(self, month: Str) -> Answer {
@@ -1821,7 +1834,7 @@ fn compare_with_model(weeks_before: [Terms], at_noon: [Terms], actions: [Action]
   with_server(() => {
     sides = set_up_plant()
     _ = sides.manager.put("/employees/cem", `{"name":"Cem"}`)
-    var plain = Model {}, months_closed = 0
+    var plain = Model {}
     for terms in weeks_before {
       sides.agree_to(Agreed { terms, when: :weeks_before }, edit plain)
     }
@@ -1831,10 +1844,10 @@ fn compare_with_model(weeks_before: [Terms], at_noon: [Terms], actions: [Action]
       for terms in same_day { sides.agree_to(Agreed { terms, when: :at_noon }, edit plain) }
     }
 
-    skip_to("2027-05-03", 9)
+    skip_to("2027-06-03", 9)
     for action in actions {
       match action {
-        :agree_late(terms) => if terms.day < 2 * months_closed {
+        :agree_late(terms) => if plain.is_closed(terms.day) {
           expect sides.ask([line(model.days[terms.day], 1, 1)]).status() == 409
         } else {
           sides.agree_to(Agreed { terms, when: :afterward }, edit plain)
@@ -1848,22 +1861,19 @@ fn compare_with_model(weeks_before: [Terms], at_noon: [Terms], actions: [Action]
             else => Sheet { shop: :paint, extra: -minutes }
           }
 
-          status = sides.hand_in(person, day, sheet).status()
-          expect status == if day < 2 * months_closed { 409 } else { 204 }
-          if status == 204 { plain.sheets[(person, day)] = sheet }
+          sides.hand_in(person, day, sheet, edit plain)
         }
-        :close_next_month => if months_closed < 2 {
-          expect sides.close("2027-0{3 + months_closed}").text_at("status") == "closed"
-          months_closed += 1
+        :more(more) => sides.hand_in(more.person, more.day, plain.with_more(more), edit plain)
+        :close_next_month => if plain.months_closed < 3 {
+          expect sides.close(model.months[plain.months_closed]).text_at("status") == "closed"
+          plain.months_closed += 1
         }
       }
 
-      expect sides.answer("2027-03") == plain.answer(0, 1)
-      expect sides.answer("2027-04") == plain.answer(2, 3)
-      expect sides.answer("2027-05") == plain.answer(4, 3)
+      for number, month in model.months { expect sides.answer(month) == plain.answer(number) }
     }
 
-    expect sides.uses_by_request(plain.agreed.size) == plain.answer(0, 3).used
+    expect sides.uses_by_request(plain.agreed.size) == plain.uses()
   })
 }
 
@@ -1873,6 +1883,17 @@ test "the server agrees with the model" (
   actions: Actions,
 ) {
   set_time_limit(120s)
+  compare_with_model(weeks_before, at_noon, actions)
+}
+
+test "the server agrees with the model through three closings, with supplements after each" (
+  weeks_before: [Terms; 6],
+  at_noon: [Terms; 4],
+  handed_in: [[More; 6]; 4],
+) {
+  set_time_limit(120s)
+  actions =
+    handed_in.flat_map(sheets => sheets.map(more => Action.more(more)) + [:close_next_month])
   compare_with_model(weeks_before, at_noon, actions)
 }
 

@@ -1,12 +1,13 @@
 // A slow, plain version of the rules in NOTES.md, which calls nothing of the server's. It counts
-// single minutes, and starts again from the first day for every question, so it knows nothing of
-// closing a month.
+// single minutes, and starts again from the first day for every question, so it keeps no signed
+// report.
 import json
 import time
 
 pub type Person = ann | bo | cem
 pub type Shop = paint | press
 pub const days: [Str; 4] = ["2027-03-30", "2027-03-31", "2027-04-01", "2027-04-02"]
+pub const months: [Str; 4] = ["2027-03", "2027-04", "2027-05", "2027-06"]
 pub type DayIndex = Int where 0 <= it <= 3
 pub type Heads = Int where 1 <= it <= 2
 pub type Length = Int where 1 <= it <= 90
@@ -26,59 +27,165 @@ pub data Agreed { terms: Terms, when: When }
 // `extra` is overtime, or time off if it's negative.
 pub data Sheet { shop: Shop, extra: Int, came_early: Bool = false }
 
-// Agreements are listed in the order in which they were made, and numbered from 1.
-pub data Model { agreed: List<Agreed> = [], sheets: Map<(Person, Int), Sheet> = Map() }
+// Agreements are listed in the order in which they were made, and numbered from 1. `sheets` has the
+// timesheets that count in each month, whether they're its own or supplements.
+pub data Model {
+  agreed: List<Agreed> = [],
+  sheets: List<Map<(Person, Int), Sheet>> = List.filled(months.size, Map()),
+  months_closed: Int = 0,
+}
+
+pub fn Model.is_closed(self, day: Int) -> Bool { day / 2 < @months_closed }
+
+// The day as it stood before this month.
+pub fn Model.before(self, month: Int, person: Person, day: Int) -> Sheet? {
+  @sheets[..month].filter_map(sheets => sheets.get((person, day))).last()
+}
+
+// For a closed day it's a supplement. Returns false if that would take something away.
+pub fn Model.hand_in(edit self, person: Person, day: Int, sheet: Sheet) -> Bool {
+  month = max(day / 2, @months_closed)
+  if @before(month, person, day) is some(signed) {
+    if signed.extra > 0 and (sheet.extra < signed.extra or sheet.shop != signed.shop) {
+      return false
+    }
+
+    if signed.extra < 0 and sheet.extra > signed.extra { return false }
+  }
+
+  @sheets[month][(person, day)] = sheet
+  true
+}
+
+pub type Kind = stays_late | comes_early | takes_off
+pub data More { person: Person, day: DayIndex, kind: Kind, shop: Shop, minutes: Length }
+
+// A sheet that takes nothing away from what's signed, though it may add nothing either.
+pub fn Model.with_more(self, more: More) -> Sheet {
+  came_early = more.kind is :comes_early
+  signed = @before(@months_closed, more.person, more.day) else {
+    extra = if more.kind is :takes_off { -more.minutes } else { more.minutes }
+    return Sheet { shop: more.shop, extra, came_early }
+  }
+
+  if signed.extra < 0 {
+    return Sheet { shop: more.shop, extra: signed.extra - more.minutes / 2 }
+  }
+
+  Sheet { shop: signed.shop, extra: signed.extra + more.minutes / 2, came_early }
+}
 
 // `began` is in minutes from the start of the day.
 pub data Used { minutes: Int, began: Int, is_late: Bool }
 pub data Unused { heads: Int, minutes: Int, is_late: Bool }
+pub data Taken { minutes: Int, unmatched: Int }
+pub data Added { overtime: Int, time_off: Int, now_late: Int }
 
-// An Int in a key is an agreement's number, except for the day in `without_consent`.
+// An Int in a key is an agreement's number in `used`, `unused` and `owed`, and otherwise a day.
 pub data Answer {
   used: Map<(Int, Person), Used> = Map(),
   without_consent: Map<(Int, Shop, Person), Int> = Map(),
   unused: Map<Int, Unused> = Map(),
+  taken: Map<(Int, Person), Taken> = Map(),
   owed: Map<(Int, Person, Text), Int> = Map(),
+  supplements: Map<(Int, Person), Added> = Map(),
 }
 
-// The hours of days `first` to `last`, and what's owed after them, with its due date.
-pub fn Model.answer(self, first: Int, last: Int) -> Answer {
-  var answer = Answer {}
+// What all the months so far have counted, and the last one's report.
+data Ledger {
+  places: Map<(Int, Person), Int> = Map(),
+  in_advance: Map<(Int, Person), Int> = Map(),
+  earned: Map<(Int, Person), Int> = Map(),
+  unmatched: Map<(Int, Person), Int> = Map(),
 
   // For each minute that's owed, its due date, its day and its agreement.
-  var owed = Map.of(Person.all, person => (person, List<(Text, Int, Int)>()))
-  for day in 0..=last {
-    for person in Person.all {
-      owed[person].sort()
-      for _ in 0..-(@sheets.get((person, day))?.extra else 0) {
-        if not owed[person].is_empty() { owed[person].remove(0) }
-      }
-    }
-
-    var earlier = Answer {}
-    edit hours = if day >= first { answer } else { earlier }
-    for shop in Shop.all { @share_out(day, shop, edit hours) }
-    for (number, person), used in hours.used {
-      terms = @agreed[number - 1].terms
-      if terms.day != day { continue }
-      for _ in 0..used.minutes * terms.rest.percent by 100 {
-        owed[person].push((terms.rest.due_on, day, number))
-      }
-    }
-  }
-
-  for person, minutes in owed {
-    for (due_on, _, number) in minutes { answer.owed.increment((number, person, due_on)) }
-  }
-
-  answer
+  owed: Map<Person, List<(Text, Int, Int)>> = Map.of(Person.all, person => (person, [])),
+  answer: Answer = Answer {},
 }
 
-fn Model.share_out(self, day: Int, shop: Shop, edit answer: Answer) {
+pub fn Model.answer(self, month: Int) -> Answer { @ledger(month).answer }
+
+// What the requests' pages show.
+pub fn Model.uses(self) -> Map<(Int, Person), Used> {
+  var uses = Map<(Int, Person), Used>()
+  for (number, person), minutes in @ledger(months.size - 1).places {
+    uses[(number, person)] = Used { ..@no_use(months.size - 1, number, person), minutes }
+  }
+
+  uses
+}
+
+fn Model.ledger(self, last_month: Int) -> Ledger {
+  var ledger = Ledger {}
+  for month in 0..=last_month {
+    ledger.answer = Answer {}
+    for day in 0..days.size {
+      for person in Person.all {
+        if day / 2 < month and @sheets[month].has((person, day)) {
+          ledger.answer.supplements[(day, person)] = @supplement(month, person, day, ledger)
+        }
+
+        ledger.take_off(person, day, max(-@added(month, person, day), 0))
+      }
+
+      for shop in Shop.all { @share_out(month, day, shop, edit ledger) }
+    }
+  }
+
+  for person, minutes in ledger.owed {
+    for (due_on, _, number) in minutes { ledger.answer.owed.increment((number, person, due_on)) }
+  }
+
+  ledger
+}
+
+// Overtime, or time off if it's negative.
+fn Model.added(self, month: Int, person: Person, day: Int) -> Int {
+  sheet = @sheets[month].get((person, day)) else return 0
+  sheet.extra - (@before(month, person, day)?.extra else 0)
+}
+
+fn Model.supplement(self, month: Int, person: Person, day: Int, ledger: Ledger) -> Added {
+  var now_late = 0
+  for (number, whose), minutes in ledger.in_advance {
+    if whose == person
+        and @agreed[number - 1].terms.day == day
+        and @no_use(month, number, person).is_late {
+      now_late += minutes
+    }
+  }
+
+  added = @added(month, person, day)
+  Added { overtime: max(added, 0), time_off: max(-added, 0), now_late }
+}
+
+// Every month tries all the time off that's still unmatched, after that day's new minutes.
+fn Ledger.take_off(edit self, person: Person, day: Int, new_minutes: Int) {
+  var taken = Taken { minutes: 0, unmatched: 0 }, left = 0
+  @owed[person].sort()
+  for minute in 0..new_minutes + (@unmatched.get((day, person)) else 0) {
+    if @owed[person].find_where(((_, worked_on, _)) => worked_on < day) is some(first) {
+      @owed[person].remove(first)
+      taken.minutes += 1
+      continue
+    }
+
+    left += 1
+    if minute < new_minutes {
+      taken.minutes += 1
+      taken.unmatched += 1
+    }
+  }
+
+  @unmatched[(day, person)] = left
+  if taken.minutes > 0 { @answer.taken[(day, person)] = taken }
+}
+
+fn Model.share_out(self, month: Int, day: Int, shop: Shop, edit ledger: Ledger) {
   var left = Map<Person, Int>()
   for person in Person.all {
-    if @sheets.get((person, day)) is some(sheet) and sheet.shop == shop and sheet.extra > 0 {
-      left[person] = sheet.extra
+    if @sheets[month].get((person, day))?.shop == shop and @added(month, person, day) > 0 {
+      left[person] = @added(month, person, day)
     }
   }
 
@@ -86,46 +193,84 @@ fn Model.share_out(self, day: Int, shop: Shop, edit answer: Answer) {
     @agreed[number - 1].terms.day == day and @agreed[number - 1].terms.shop == shop
   })
 
+  for person in left.keys() {
+    for number in here {
+      if ledger.places.has((number, person)) {
+        @fill(month, number, person, edit left, edit ledger)
+      }
+    }
+  }
+
   for number in here.sorted_by(number => -@agreed[number - 1].terms.minutes) {
-    @hand_out(number, false, edit left, edit answer)
+    @hand_out(month, number, false, edit left, edit ledger)
   }
 
   for number in here {
-    @hand_out(number, true, edit left, edit answer)
+    @hand_out(month, number, true, edit left, edit ledger)
     Agreed { terms, when } = @agreed[number - 1]
-    uses = Person.all.filter_map(person => answer.used.get((number, person)))
+    uses = Person.all.filter_map(person => ledger.answer.used.get((number, person)))
     minutes = terms.heads * terms.minutes - uses.sum(used => used.minutes)
     is_late = when is :afterward or uses.any(used => used.is_late)
-    if minutes > 0 {
-      answer.unused[number] = Unused { heads: terms.heads - uses.size, minutes, is_late }
+    if minutes > 0 and day / 2 == month {
+      ledger.answer.unused[number] = Unused { heads: terms.heads - uses.size, minutes, is_late }
     }
   }
 
   for person, minutes in left {
-    if minutes > 0 { answer.without_consent[(day, shop, person)] = minutes }
+    if minutes > 0 { ledger.answer.without_consent[(day, shop, person)] = minutes }
   }
 }
 
 // Gives an agreement's free places to those for whom it's late, or to those for whom it isn't.
 fn Model.hand_out(
   self,
+  month: Int,
   number: Int,
   is_late: Bool,
   edit left: Map<Person, Int>,
-  edit answer: Answer,
+  edit ledger: Ledger,
 ) {
-  Agreed { terms, when } = @agreed[number - 1]
+  heads = @agreed[number - 1].terms.heads
   for person in left.keys().sorted_by(person => -left[person]) {
-    sheet = @sheets[(person, terms.day)]
-    if is_late != (when is :afterward or (when is :at_noon and sheet.came_early)) { continue }
-    if Person.all.count(other => answer.used.has((number, other))) == terms.heads { return }
+    if is_late != @no_use(month, number, person).is_late { continue }
+    if Person.all.count(other => ledger.places.has((number, other))) == heads { return }
 
-    began = if sheet.came_early { 7 * 60 - sheet.extra } else { 15 * 60 }
-    for _ in 0..terms.minutes {
-      if left[person] == 0 { break }
-      left[person] -= 1
-      answer.used.get_or_insert((number, person), Used { minutes: 0, began, is_late }).minutes += 1
+    @fill(month, number, person, edit left, edit ledger)
+  }
+}
+
+// Moves a person's minutes into their one place in an agreement, and owes them the time off.
+fn Model.fill(
+  self,
+  month: Int,
+  number: Int,
+  person: Person,
+  edit left: Map<Person, Int>,
+  edit ledger: Ledger,
+) {
+  terms = @agreed[number - 1].terms
+  key = (number, person)
+  used = @no_use(month, number, person)
+  while left[person] > 0 and (ledger.places.get(key) else 0) < terms.minutes {
+    left[person] -= 1
+    ledger.places.increment(key)
+    ledger.answer.used.get_or_insert(key, used).minutes += 1
+    if not used.is_late { ledger.in_advance.increment(key) }
+    while (ledger.earned.get(key) else 0) * 100 < ledger.places[key] * terms.rest.percent {
+      ledger.earned.increment(key)
+      ledger.owed[person].push((terms.rest.due_on, terms.day, number))
     }
+  }
+}
+
+// A use with no minutes yet, by the person's timesheet as it stands in that month.
+fn Model.no_use(self, month: Int, number: Int, person: Person) -> Used {
+  Agreed { terms, when } = @agreed[number - 1]
+  sheet = @before(month + 1, person, terms.day) else panic("they worked on that day")
+  Used {
+    minutes: 0,
+    began: if sheet.came_early { 7 * 60 - sheet.extra } else { 15 * 60 },
+    is_late: when is :afterward or (when is :at_noon and sheet.came_early),
   }
 }
 
@@ -153,6 +298,23 @@ pub fn read_report(report: Str) -> Answer {
     }
 
     expect answer.unused.put(row.at("request_id").int(), unused) is none
+  }
+
+  for row in shown.at("time_off_taken").items() {
+    taken = Taken { minutes: row.at("minutes").int(), unmatched: row.at("unmatched_minutes").int() }
+    expect answer.taken.put((day_of(row.at("date").text()), person_in(row)), taken) is none
+  }
+
+  if shown.at("supplements").as_list() is some(rows) {
+    for row in rows {
+      added = Added {
+        overtime: row.at("added_overtime_minutes").int(),
+        time_off: row.at("added_time_off_minutes").int(),
+        now_late: row.at("now_late_minutes").int(),
+      }
+
+      expect answer.supplements.put((day_of(row.at("date").text()), person_in(row)), added) is none
+    }
   }
 
   for row in shown.at("time_off_owed").items() {

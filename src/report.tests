@@ -1,7 +1,7 @@
 import json
 import time { Date, YearMonth }
 import ./approvals { Approval }
-import ./model { Agreed, Length, Model, Person, Sheet, Shop }
+import ./model { Agreed, Kind, Length, Model, More, Person, Shop }
 import ./usage { SignedUse, Worked }
 import ./values { Minutes, Percent }
 
@@ -150,12 +150,20 @@ test "supplements are listed by date and personnel number, and not at all if the
 
 fn date_of(text: Str) -> Date { Date.parse(text) else panic("that's a date") }
 
-// The rows that the database would have for days `first` to `last`.
-fn facts_in(plain: Model, first: Int, last: Int, take carried: List<Debt>) -> Facts {
-  var rows = Facts { carried, approved: [], worked: [], days_off: [] }
+// The rows that the database would have for the month after the `signed` ones. It's given every
+// closed day, though it needs only some.
+fn facts_in(plain: Model, signed: [Report]) -> Facts {
+  month = signed.size
+  var rows = Facts {
+    carried: signed.last()?.carried_out() else [],
+    approved: [],
+    worked: [],
+    days_off: [],
+  }
+
   for at, agreed in plain.agreed {
     model.Terms { day, shop, heads, minutes, rest } = agreed.terms
-    if not first <= day <= last { continue }
+    if day / 2 > month { continue }
     given_at = match agreed.when {
       :weeks_before => model.at(0, -500)
       :at_noon => model.at(day, 12)
@@ -175,30 +183,78 @@ fn facts_in(plain: Model, first: Int, last: Int, take carried: List<Debt>) -> Fa
     })
   }
 
-  for (person, day), sheet in plain.sheets {
-    if not first <= day <= last { continue }
-    date = date_of(model.days[day])
-    if sheet.extra < 0 {
-      rows.days_off.push(DayOff { employee: person.name, date, time_off_minutes: -sheet.extra })
-    } else {
-      rows.worked.push(Worked {
-        employee: person.name,
-        department: sheet.shop.name,
-        date,
-        overtime_minutes: sheet.extra,
-        overtime_began_at: if sheet.came_early {
-          model.at(day, 7) - 1m * sheet.extra
-        } else {
-          model.at(day, 15)
-        },
-      })
-    }
+  for person in Person.all {
+    for day in 0..model.days.size { add_day(edit rows, plain, signed, person, day) }
   }
 
   rows
 }
 
-type Kind = stays_late | comes_early | takes_off
+fn add_day(edit rows: Facts, plain: Model, signed: [Report], person: Person, day: Int) {
+  sheet = plain.before(signed.size + 1, person, day) else return
+  signed_extra = plain.before(signed.size, person, day)?.extra else 0
+  (employee, date, added) = (person.name, date_of(model.days[day]), sheet.extra - signed_extra)
+  if day / 2 < signed.size and plain.sheets[signed.size].has((person, day)) {
+    rows.supplements.push(Supplement {
+      date,
+      employee,
+      reason: "Forgotten",
+      added_overtime_minutes: max(added, 0),
+      added_time_off_minutes: max(-added, 0),
+    })
+  }
+
+  if sheet.extra < 0 {
+    signed_unmatched = -signed_extra - settled_in(signed, employee, date)
+    rows.days_off.push(DayOff { employee, date, time_off_minutes: -added, signed_unmatched })
+    return
+  }
+
+  shown = signed
+    .flat_map(report => report.with_consent)
+    .filter(row => row.use.value.employee == employee and row.date == date)
+  rows.worked.push(Worked {
+    employee,
+    department: sheet.shop.name,
+    date,
+    overtime_minutes: added,
+    overtime_began_at: if sheet.came_early {
+      model.at(day, 7) - 1m * sheet.extra
+    } else {
+      model.at(day, 15)
+    },
+    signed: shown.map(row => SignedUse {
+      request_id: row.request_id,
+      line: row.line,
+      minutes: row.use.value.minutes,
+      consent_given_at: row.use.value.consent_given_at,
+      is_late: row.use.value.is_late,
+    }),
+  })
+}
+
+fn settled_in(reports: [Report], employee: Str, date: Date) -> Int {
+  reports
+    .flat_map(report => report.time_off_taken)
+    .filter(row => row.employee == employee and row.date == date)
+    .sum(row => row.settled.sum(part => Int(part.minutes)))
+}
+
+// Hands in each list of timesheets, and then closes the next month.
+fn run_months(agreed: [Agreed], handed_in: [List<More>]) -> (Model, List<Report>) {
+  var plain = Model { agreed: agreed.sorted_by(one => Int(one.when)) }, reports = List<Report>()
+  for at, sheets in handed_in {
+    for more in sheets {
+      expect plain.hand_in(more.person, more.day, plain.with_more(more))
+    }
+
+    month = date_of("{model.months[at]}-01").year_month()
+    reports.push(of_month(month, facts_in(plain, reports), date_of("2027-07-01")))
+    plain.months_closed += 1
+  }
+
+  (plain, reports)
+}
 
 // This needs no server, so it tries far more cases than main.tests can, and everyone has a
 // timesheet on every day.
@@ -206,17 +262,53 @@ test "two months' reports agree with the model" (
   agreed: List<Agreed>,
   sheets: [[(Kind, Shop, Length); 4]; 3],
 ) {
-  var plain = Model { agreed: agreed.sorted_by(one => Int(one.when)) }
+  var all = List<More>()
   for person in Person.all {
     for day, (kind, shop, minutes) in sheets[Int(person)] {
-      extra = if kind is :takes_off { -minutes } else { minutes }
-      plain.sheets[(person, day)] = Sheet { shop, extra, came_early: kind is :comes_early }
+      all.push(More { person, day, kind, shop, minutes })
     }
   }
 
-  today = next_month.last_day()
-  first = of_month(this_month, facts_in(plain, 0, 1, []), today)
-  second = of_month(next_month, facts_in(plain, 2, 3, first.carried_out()), today)
-  expect model.read_report(json.encode(first)) == plain.answer(0, 1)
-  expect model.read_report(json.encode(second)) == plain.answer(2, 3)
+  (plain, reports) = run_months(agreed, [all, []])
+  for at, report in reports {
+    expect model.read_report(json.encode(report)) == plain.answer(at)
+  }
+}
+
+test "four months' reports with supplements agree with the model" (
+  agreed: [Agreed; 12],
+  handed_in: [[More; 6]; 4],
+) {
+  (plain, reports) = run_months(agreed, handed_in.map(sheets => copy sheets[..]))
+  for at, report in reports {
+    expect model.read_report(json.encode(report)) == plain.answer(at)
+  }
+}
+
+test "over all reports, each minute counts once and no approval covers more than was agreed" (
+  agreed: [Agreed; 12],
+  handed_in: [[More; 6]; 4],
+) {
+  (plain, reports) = run_months(agreed, handed_in.map(sheets => copy sheets[..]))
+  with_consent = reports.flat_map(report => report.with_consent)
+  without_consent = reports.flat_map(report => report.without_consent)
+  for person in Person.all {
+    for day in 0..model.days.size {
+      (date, extra) = (date_of(model.days[day]), plain.before(4, person, day)?.extra else 0)
+      covered =
+        with_consent.filter(row => row.date == date and row.use.value.employee == person.name)
+      uncovered = without_consent.filter(row => row.date == date and row.employee == person.name)
+      expect covered.sum(row => Int(row.use.value.minutes)) + uncovered.sum(row => Int(row.minutes))
+        == max(extra, 0)
+      expect settled_in(reports, person.name, date) <= max(-extra, 0)
+    }
+  }
+
+  for at, one in plain.agreed {
+    places = with_consent
+      .filter(row => row.request_id == at + 1)
+      .group_by(row => copy row.use.value.employee)
+    expect places.size <= one.terms.heads
+    expect places.all((_, rows) => rows.sum(row => Int(row.use.value.minutes)) <= one.terms.minutes)
+  }
 }
