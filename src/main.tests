@@ -1679,6 +1679,149 @@ test "unmatched time off settles a supplement's earlier overtime, and each minut
   })
 }
 
+test "every check on a timesheet applies to a supplement, before it's compared with the signed one" {
+  with_server(() => {
+    sides = closed_october()
+    less = Hours { until: "14:00" }
+    expect sides.supplement("nobody", less).status() == 404
+    unknown = Hours { ..less, department: "foundry" }
+    expect is_refused(sides.supplement("ann", unknown), 400, "unknown_department")
+    expect is_refused(
+      sides.supplement("ann", Hours { until: "05:00" }),
+      400,
+      "periods_out_of_order",
+    )
+    expect sides.manager.put("/supplements/ann/2026-10-05", less.body()).status() == 400
+    misspelled = with_reason(less.body().replace("time_off_minutes", "time_off"))
+    expect sides.manager.put("/supplements/ann/2026-10-05", misspelled).status() == 400
+    expect sides.supplement("bo", less, "A \u{0} in it").status() == 400
+
+    night = workday_of(none, [(clock("2026-10-04", "22:00"), clock("2026-10-05", "04:00"))])
+    expect sides.supplement_on("2026-10-04", night).status() == 204
+    for (from, code) in [("03:00", "overlap"), ("05:00", "same_day"), ("05:01", "takes_away")] {
+      expect is_refused(sides.supplement("ann", Hours { from, until: "08:00" }), 409, code)
+    }
+
+    expect sides.count_versions() == 2
+  })
+}
+
+test "a supplement can't take signed time off away, but may move a day that has no overtime" {
+  with_server(() => {
+    sides = open_october()
+    day_off = Hours { date: "2026-10-12", until: "13:00", off: 30 }
+    _ = sides.record("ann", day_off)
+    _ = sides.close("2026-10")
+    for less in [Hours { ..day_off, off: 29 }, Hours { ..day_off, off: 0, until: "15:00" }] {
+      expect is_refused(sides.supplement("ann", less), 409, "takes_away")
+    }
+
+    expect sides.supplement("ann", Hours { ..day_off, off: 50, department: "press" }).status()
+      == 204
+    expect sides.rows("2026-11", "time_off_taken") == ["ann 20"]
+    expect sides.rows("2026-11", "time_off_owed") == ["ann 27"]
+  })
+}
+
+test "supplements that race the last signature are in the signed report, or in the next month" {
+  with_server(() => {
+    sides = closed_october()
+    _ = sides.supplement("ann", Hours { until: "15:30" })
+    seen = sides.fingerprint("2026-11")
+    _ = sign(sides.manager, "2026-11", seen)
+    statuses = simulate(only: [], () => tasks.map_index(3, i => match i {
+      0 => sign(sides.council, "2026-11", seen).status()
+      1 => sides.supplement("ann", Hours { until: "15:40" }).status()
+      else => sides.supplement("bo", Hours { until: "15:00" }).status()
+    }))
+
+    if statuses == [200, 204, 204] {
+      expect sides.rows("2026-11", "with_consent") == ["ann 29"]
+      expect sides.rows("2026-12", "with_consent") == ["ann 10", "bo 60"]
+    } else {
+      expect statuses == [409, 204, 204]
+      expect sides.rows("2026-11", "with_consent") == ["ann 39", "bo 60"]
+      expect sides.total("2026-12", "overtime") == 0
+    }
+  })
+}
+
+test "a supplement that comes while a slow closing is under way counts once" {
+  delay = each(0..16)
+  with_server(() => {
+    sides = closed_october()
+    seen = sides.fingerprint("2026-11")
+    _ = sign(sides.manager, "2026-11", seen)
+    set_peer("sql", :slow(100ms))
+    statuses = tasks.map_index(2, task => if task == 0 {
+      sign(sides.council, "2026-11", seen).status()
+    } else {
+      wait(150ms * delay)
+      sides.supplement("bo", Hours { until: "15:00" }).status()
+    })
+
+    overtime = [sides.total("2026-11", "overtime"), sides.total("2026-12", "overtime")]
+    expect (statuses == [200, 204] and overtime == [0, 60])
+      or (statuses == [409, 204] and overtime == [60, 0])
+  })
+}
+
+test "of two supplements for one day at once, one is current and counts" {
+  with_server(() => {
+    sides = closed_october()
+    statuses = simulate(only: [], () => tasks.map_index(2, i => {
+      sides.supplement("ann", Hours { until: "15:{11 + 10 * i}" }).status()
+    }))
+
+    expect statuses == [204, 204] and sides.count_versions() == 3
+    current = sides.council.get("/timesheets?is_current=true").int_at("items.0.overtime_minutes")
+    expect sides.total("2026-11", "overtime") == current - 61
+  })
+}
+
+// As the build from before supplements made it.
+const old_october: Str = `{"month":"2026-10","total_minutes":{"overtime":61,"with_consent_in_advance":61,"with_late_consent":0,"without_consent":0,"unused_approvals":179,"time_off_carried_in":0,"time_off_earned":77,"time_off_settled":0,"time_off_owed":77,"time_off_overdue":0},"with_consent":[{"date":"2026-10-05","department":"paint","request_id":1,"line":1,"employee":"ann","minutes":61,"overtime_began_at":"2026-10-05T12:00:00.000Z","consent_given_at":"2026-10-01T08:00:00.000Z","is_late":false}],"without_consent":[],"unused_approvals":[{"date":"2026-10-05","department":"paint","request_id":1,"line":1,"unused_heads":1,"unused_minutes":179,"is_late":false}],"time_off_taken":[],"time_off_owed":[{"employee":"ann","request_id":1,"line":1,"worked_on":"2026-10-05","due_on":"2026-11-30","minutes":77,"is_overdue":false}]}`
+
+test "a month that an older build signed keeps its report, and takes supplements once it's closed" {
+  var inserts: List<Sql> = [
+    """
+      insert into account (name, role) values ('Meier', 'manager'), ('Roth', 'council');
+      insert into department values ('paint', 'Paint');
+      insert into employee values ('ann', 'Ann');
+      insert into timesheet (employee, date, department, workday, overtime_minutes,
+        overtime_began_at, time_off_minutes, submitted_by)
+      values ('ann', '2026-10-05', 'paint', '\{"worked":[]}', 61, '2026-10-05T12:00:00Z', 0, 2);
+      insert into request (reason, status, asked_by, ended_by, ended_at)
+        values ('A rush order', 'decided', 2, 3, '2026-10-01T08:00:00Z');
+      insert into request_line values (1, 1, 'paint', '2026-10-05', 2, 120);
+      insert into approval values (1, 1, 2, 120, 125, '2026-11-30')
+      """,
+  ]
+  is_closed = each(false, true)
+  if is_closed {
+    inserts.push("""
+      with closed as (
+        insert into closing
+        select '2026-10-31', encode(sha256(report::bytea), 'hex'), report::json
+        from (values ({old_october}::text)) kept (report) returning *
+      ), signed as (
+        insert into signature
+        select last_day, fingerprint, role, id from closed, account where role <> 'admin'
+      )
+      insert into carried_time_off values ('2026-10-31', 'ann', 1, 1, '2026-10-05', '2026-11-30', 77)
+      """)
+  }
+
+  test_db.run(main, database.Migrations.steps[..first_steps], inserts: inserts, () => {
+    sides = set_up_plant()
+    if not is_closed { expect sides.close("2026-10").text_at("status") == "closed" }
+    expect sides.supplement("ann", Hours { until: "15:30" }).status() == 204
+    expect sides.rows("2026-11", "time_off_owed") == ["ann 113"]
+    expect sides.users_of(1) == ["ann 90 false"]
+    expect sides.council.get("/months/2026-10").json_at("report") == old_october
+  })
+}
+
 // ## Supplements in the database
 
 // A supplement of Ann's. Each pair is its minutes, and how many of them it takes to be signed.
