@@ -1,5 +1,6 @@
 #!/usr/bin/env python3
-"""Runs a busy month through two copies of the built server, from the largest request to closing.
+"""Runs a busy month through two copies of the built server, from the largest request to closing,
+and then a supplement for each of its timesheets.
 
 EMPLOYEES and DAYS make the plant larger, for timing it by hand.
 """
@@ -84,12 +85,12 @@ def run():
     ]
     timed("decide", lambda: call(council, "POST", f"/requests/{request['id']}/decision", {"approved": approved}))
 
-    def submit(job):
+    def submit(job, route="timesheets", until="16:30", **more):
         employee, day = job % EMPLOYEES, job // EMPLOYEES + 1
-        start, end = f"2025-01-{day:02}T07:00:00+01:00", f"2025-01-{day:02}T16:30:00+01:00"
+        start, end = f"2025-01-{day:02}T07:00:00+01:00", f"2025-01-{day:02}T{until}:00+01:00"
         sheet = {"department": f"d{employee % DEPARTMENTS}", "scheduled": {"start": start, "minutes": 480},
-                 "worked": [{"start": start, "end": end}]}
-        call(manager, "PUT", f"/timesheets/{employee}/2025-01-{day:02}", sheet, copy=job % 2)
+                 "worked": [{"start": start, "end": end}], **more}
+        call(manager, "PUT", f"/{route}/{employee}/2025-01-{day:02}", sheet, copy=job % 2)
 
     sheets = EMPLOYEES * DAYS
     with ThreadPoolExecutor(8) as pool:
@@ -127,6 +128,26 @@ def run():
     owed = timed("time off", lambda: call(council, "GET", "/time-off"))["owed"]
     assert sum(row["minutes"] for row in owed) == 90 * sheets
 
+    # Every day was ten minutes longer. Everyone's places are full, so none of that has consent.
+    def add(job, until="16:40"):
+        submit(job, "supplements", until, reason="ü" * (2000 if job < EMPLOYEES else 20))
+
+    add(0)
+    timed("report with one supplement", lambda: call(council, "GET", "/months/2025-02"))
+    with ThreadPoolExecutor(8) as pool:
+        timed(f"{sheets} supplements", lambda: list(pool.map(add, range(sheets))))
+
+    again = timed("show the supplemented request", lambda: call(council, "GET", f"/requests/{request['id']}"))
+    assert again == shown
+    february = timed("report with supplements", lambda: call(council, "GET", "/months/2025-02"))
+    assert len(february["report"]["supplements"]) == sheets
+    assert february["report"]["total_minutes"]["without_consent"] == 10 * sheets
+    signing = {"fingerprint": february["fingerprint"]}
+    call(manager, "POST", "/months/2025-02/signatures", signing)
+    signed = timed("close with supplements", lambda: call(council, "POST", "/months/2025-02/signatures", signing))
+    assert signed == {"status": "closed"}
+    assert call(manager, "GET", "/months/2025-01")["report"] == month["report"]
+
     # Two of the longest days, with the most periods and an hour between them, go to both copies at once.
     def submit_half(job):
         employee, half = divmod(job, 2)
@@ -140,6 +161,16 @@ def run():
         answers = timed("split days", lambda: list(pool.map(submit_half, range(2 * EMPLOYEES))))
     for pair in zip(answers[::2], answers[1::2]):
         assert set(pair) == {(204, None), (409, "same_day")}, pair
+
+    # A supplement goes to one copy while March closes on the other. It counts in March or in April.
+    signing = {"fingerprint": call(council, "GET", "/months/2025-03")["fingerprint"]}
+    call(manager, "POST", "/months/2025-03/signatures", signing)
+    with ThreadPoolExecutor(1) as pool:
+        closing = pool.submit(send, council, "POST", "/months/2025-03/signatures", signing, 1)
+        time.sleep(0.05)
+        add(0, "16:45")
+    booked = [len(call(council, "GET", f"/months/2025-0{n}")["report"].get("supplements", [])) for n in (3, 4)]
+    assert (closing.result()[0], booked) in [(200, [0, 1]), (409, [1, 0])], (closing.result(), booked)
 
 
 servers = [
