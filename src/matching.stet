@@ -40,8 +40,16 @@ pub fn share_out(consents: [Consent], people: [Overtime], signed: Places) -> Mat
 
   var matching = Matching { covered: signed, uncovered: people.map(person => person.minutes) }
   for c, consent in consents {
+    invariant has_shape(matching, consents, people) and keeps(matching, signed)
+    invariant every p in 0..people.size { adds_up(matching, people, signed, p) }
+    invariant every done in 0..c {
+      is_sound_row(matching.covered[done], matching.uncovered, consents[done])
+    }
+
+    invariant every later in c..consents.size { matching.covered[later] == signed[later] }
+
     if not consent.allows(signed[c]) { panic("signed reports keep within their approvals") }
-    matching.fill_own_places(c, consent)
+    matching.fill_own_places(c, consents, people)
   }
 
   // Consent in advance goes first, so that late consent can never take over its minutes. Giving the
@@ -50,7 +58,8 @@ pub fn share_out(consents: [Consent], people: [Overtime], signed: Places) -> Mat
   longest_first =
     positions(consents.size).sorted_by(c => (-consents[c].minutes_each, consents[c].given_at))
   for c in longest_first {
-    invariant is_sound(matching, consents, people)
+    invariant is_sound(matching, consents, people) and keeps(matching, signed)
+    invariant every p in 0..people.size { adds_up(matching, people, signed, p) }
 
     matching.fill_places(c, consents, people, :in_advance)
   }
@@ -60,6 +69,8 @@ pub fn share_out(consents: [Consent], people: [Overtime], signed: Places) -> Mat
     positions(consents.size).sorted_by(c => (consents[c].given_at, -consents[c].minutes_each))
   prove every c in 0..consents.size { oldest_first.has(c) }
   for at, c in oldest_first {
+    invariant is_sound(matching, consents, people) and keeps(matching, signed)
+    invariant every p in 0..people.size { adds_up(matching, people, signed, p) }
     invariant every done in oldest_first[..at] {
       is_exhausted(matching.covered[done], matching.uncovered, consents[done])
     }
@@ -71,15 +82,25 @@ pub fn share_out(consents: [Consent], people: [Overtime], signed: Places) -> Mat
 }
 
 fn Consent.allows(self, row: [Minutes]) -> Bool {
+  claim result == is_within(row, self)
+
   row.count(minutes => minutes > 0) <= @head_count and row.all(minutes => minutes <= @minutes_each)
 }
 
 // Those who already have a place in consent c use the room that's left in it.
-fn Matching.fill_own_places(edit self, c: Int, consent: Consent) {
-  for p in 0..@uncovered.size {
+fn Matching.fill_own_places(edit self, c: Int, consents: [Consent], people: [Overtime]) {
+  proved require 0 <= c < consents.size and has_shape(self, consents, people)
+  proved require is_within(@covered[c], consents[c])
+  claim has_shape(self, consents, people) and is_sound_row(@covered[c], @uncovered, consents[c])
+  claim every other in 0..consents.size { other == c or @covered[other] == (old @covered)[other] }
+  claim every p in 0..people.size { @uncovered[p] <= (old @uncovered)[p] }
+  claim every p in 0..people.size { total_of(self, p) == total_of(old self, p) }
+  claim keeps(self, old @covered)
+
+  for p in 0..people.size {
     if @covered[c][p] == 0 { continue }
 
-    minutes = min(@uncovered[p], consent.minutes_each - @covered[c][p])
+    minutes = min(@uncovered[p], consents[c].minutes_each - @covered[c][p])
     @covered[c][p] += minutes
     @uncovered[p] -= minutes
   }
@@ -157,15 +178,16 @@ pub spec fn is_exhausted(row: [Minutes], uncovered: [Minutes], consent: Consent)
   }
 }
 
-// What holds at every step. A place that's taken is used in full, unless its holder needs no more.
+// What holds at every step, once the signed places are filled.
 spec fn is_sound(matching: Matching, consents: [Consent], people: [Overtime]) -> Bool {
-  has_shape(matching, consents, people)
-    and (every c in 0..consents.size { is_within(matching.covered[c], consents[c]) })
-    and every c in 0..consents.size {
-      every p in 0..people.size {
-        matching.covered[c][p] == 0
-          or matching.covered[c][p] == consents[c].minutes_each
-          or matching.uncovered[p] == 0
-      }
-    }
+  has_shape(matching, consents, people) and every c in 0..consents.size {
+    is_sound_row(matching.covered[c], matching.uncovered, consents[c])
+  }
+}
+
+// A place that's taken is used in full, unless its holder needs no more.
+spec fn is_sound_row(row: [Minutes], uncovered: [Minutes], consent: Consent) -> Bool {
+  is_within(row, consent) and every p in 0..row.size {
+    row[p] == 0 or row[p] == consent.minutes_each or uncovered[p] == 0
+  }
 }

@@ -121,6 +121,17 @@ pub fn of_month(month: YearMonth, facts: Facts, today: Date) -> Report {
       and facts.worked.any(day => row.is_from(day))
   }
 
+  // Added minutes stay within one person's limit, together with those that are signed for them.
+  claim every row in result.with_consent {
+    any approval in facts.approved {
+      any day in facts.worked {
+        row.is_under(approval)
+          and row.is_from(day)
+          and row.use.value.minutes + usage.signed_place(day, approval) <= approval.minutes_each
+      }
+    }
+  }
+
   // No approval has more rows than heads, and those of its minutes that have no row are unused.
   claim every id: LineId {
     heads_shown(result.with_consent, id) <= heads_agreed(facts.approved, id)
@@ -268,7 +279,11 @@ fn uses_of(outcome: Outcome) -> List<WithConsent> {
 
   Approval { date, department, request_id, line, .. } = outcome.approval
   var rows = List<WithConsent>()
-  for use in outcome.used_by {
+  for at, use in outcome.used_by {
+    invariant rows.sum(row => row.use.value.minutes)
+      == outcome.used_by[..at].sum(done => done.minutes - done.signed_minutes)
+    invariant every row in rows { row.request_id == request_id and row.line == line }
+
     if use.added_minutes() > 0 {
       rows.push(WithConsent { date, department, request_id, line, use: Flat(use.added()) })
     }

@@ -191,31 +191,48 @@ fn match_site(site: Site, approved: [Approval], worked: [Worked]) -> Usage {
   consents = approved.map(approval => consent_of(approval))
   signed = approved.map(approval => worked.map(day => day.signed_under(approval)))
   shares = matching.share_out(consents, worked.map(day => day.overtime()), signed)
-  outcomes = List.filled_by(approved.size, c => outcome_of(approved[c], worked, shares.covered[c]))
+  outcomes = List.filled_by(
+    approved.size,
+    c => outcome_of(approved[c], worked, shares.covered[c], signed[c]),
+  )
   prove every whose: PersonDay {
     outcomes.sum(outcome => outcome.minutes_of(whose))
       == shares.covered.sum(row => share_of(worked, row, whose))
+        - signed.sum(row => share_of(worked, row, whose))
   }
 
   prove every whose: PersonDay {
     shares.covered.sum(row => share_of(worked, row, whose))
         + share_of(worked, shares.uncovered, whose)
-      == overtime_of(worked, whose)
+      == signed.sum(row => share_of(worked, row, whose)) + overtime_of(worked, whose)
   } by {
-    shares_add_up(shares, worked, whose)
+    shares_add_up(shares, signed, worked, whose)
   }
 
   Usage { outcomes, without_consent: without_consent_of(worked, shares.uncovered) }
 }
 
-// `covered` has the minutes of each of `worked` that are under this approval.
-fn outcome_of(approval: Approval, worked: [Worked], covered: [Minutes]) -> Outcome {
+// `covered` has the minutes of each of `worked` that are under this approval, and `signed` has
+// those that already were.
+fn outcome_of(
+  approval: Approval,
+  worked: [Worked],
+  covered: [Minutes],
+  signed: [Minutes],
+) -> Outcome {
   proved require covered.size == worked.size and matching.is_within(covered, consent_of(approval))
   proved require every day in worked { day.site() == site_of(approval) }
-  proved require every p, day in worked { signed_place(day, approval) <= covered[p] }
+  proved require signed.size == worked.size
+  proved require every p, day in worked {
+    signed_place(day, approval) == signed[p] and signed[p] <= covered[p]
+  }
+
   claim result.approval == approval and is_drawn_from(result, worked)
   claim keeps_signed_places(result, worked)
-  claim every whose: PersonDay { result.minutes_of(whose) == share_of(worked, covered, whose) }
+  claim every whose: PersonDay {
+    result.minutes_of(whose) == share_of(worked, covered, whose) - share_of(worked, signed, whose)
+  }
+
   claim result.used_by.size == covered.count(minutes => minutes > 0)
   claim if worked.all_distinct(day => day.employee) {
     result.used_by.all_distinct(use => use.employee)
@@ -233,7 +250,19 @@ fn outcome_of(approval: Approval, worked: [Worked], covered: [Minutes]) -> Outco
 
   var used_by = List<Use>()
   for p, minutes in covered {
-    if minutes > 0 { used_by.push(use_of(approval, worked[p], minutes)) }
+    invariant every whose: PersonDay {
+      used_by.sum(use => if whose.matches(use.employee, approval.department, approval.date) {
+        use.minutes - use.signed_minutes
+      } else {
+        0
+      })
+        == range_list(0, p).sum(done => share_at(worked, done, covered.get(done) else 0, whose))
+          - range_list(0, p).sum(done => share_at(worked, done, signed.get(done) else 0, whose))
+    }
+
+    if minutes > 0 {
+      used_by.push(use_of(consent_of(approval), worked[p], minutes, signed[p]))
+    }
   }
 
   Outcome { approval, used_by }
@@ -262,17 +291,16 @@ fn without_consent_of(worked: [Worked], uncovered: [Minutes]) -> List<WithoutCon
   rows
 }
 
-fn use_of(approval: Approval, day: Worked, minutes: Minutes) -> Use {
-  proved require signed_place(day, approval) <= minutes
+fn use_of(consent: Consent, day: Worked, minutes: Minutes, signed_minutes: Minutes) -> Use {
+  proved require signed_minutes <= minutes
 
-  consent = consent_of(approval)
   Use {
     employee: day.employee,
     minutes,
     overtime_began_at: day.overtime_began_at,
     consent_given_at: consent.given_at,
     is_late: consent.is_late_for(day.overtime()),
-    signed_minutes: day.signed_under(approval),
+    signed_minutes,
   }
 }
 
@@ -394,21 +422,35 @@ spec fn share_at(worked: [Worked], p: Int, minutes: Int, whose: PersonDay) -> In
 }
 
 // `share_out` adds up each person's column, and an outcome is made from a row.
-proof fn shares_add_up(shares: matching.Matching, worked: [Worked], whose: PersonDay) {
+proof fn shares_add_up(
+  shares: matching.Matching,
+  signed: matching.Places,
+  worked: [Worked],
+  whose: PersonDay,
+) {
   require shares.uncovered.size == worked.size
   require every p, day in worked {
-    shares.covered.sum(row => row.get(p) else 0) + shares.uncovered[p] == day.overtime_minutes
+    shares.covered.sum(row => row.get(p) else 0) + shares.uncovered[p]
+      == signed.sum(row => row.get(p) else 0) + day.overtime_minutes
   }
 
   claim shares.covered.sum(row => share_of(worked, row, whose))
       + share_of(worked, shares.uncovered, whose)
-    == overtime_of(worked, whose)
+    == signed.sum(row => share_of(worked, row, whose)) + overtime_of(worked, whose)
+
+  shares_by_column(shares.covered, worked, whose)
+  shares_by_column(signed, worked, whose)
+}
+
+proof fn shares_by_column(places: matching.Places, worked: [Worked], whose: PersonDay) {
+  claim places.sum(row => share_of(worked, row, whose)) == range_list(0, worked.size)
+    .sum(p => share_at(worked, p, places.sum(row => row.get(p) else 0), whose))
 
   sum_by_rows_or_columns(
-    shares.covered,
+    places,
     range_list(0, worked.size),
     (row, p) => share_at(worked, p, row.get(p) else 0, whose),
     row => share_of(worked, row, whose),
-    p => share_at(worked, p, shares.covered.sum(row => row.get(p) else 0), whose),
+    p => share_at(worked, p, places.sum(row => row.get(p) else 0), whose),
   )
 }
