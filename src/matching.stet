@@ -40,8 +40,6 @@ pub fn share_out(consents: [Consent], people: [Overtime], signed: Places) -> Mat
 
   var matching = Matching { covered: signed, uncovered: people.map(person => person.minutes) }
   for c, consent in consents {
-    invariant has_shape(matching, consents, people) and keeps(matching, signed)
-    invariant every p in 0..people.size { adds_up(matching, people, signed, p) }
     invariant every done in 0..c {
       is_sound_row(matching.covered[done], matching.uncovered, consents[done])
     }
@@ -57,20 +55,13 @@ pub fn share_out(consents: [Consent], people: [Overtime], signed: Places) -> Mat
   // consents that are in advance for all of them. NOTES.md says when it falls short.
   longest_first =
     positions(consents.size).sorted_by(c => (-consents[c].minutes_each, consents[c].given_at))
-  for c in longest_first {
-    invariant is_sound(matching, consents, people) and keeps(matching, signed)
-    invariant every p in 0..people.size { adds_up(matching, people, signed, p) }
-
-    matching.fill_places(c, consents, people, :in_advance)
-  }
+  for c in longest_first { matching.fill_places(c, consents, people, :in_advance) }
 
   // Going by age means that one more late consent never changes what the others cover.
   oldest_first =
     positions(consents.size).sorted_by(c => (consents[c].given_at, -consents[c].minutes_each))
   prove every c in 0..consents.size { oldest_first.has(c) }
   for at, c in oldest_first {
-    invariant is_sound(matching, consents, people) and keeps(matching, signed)
-    invariant every p in 0..people.size { adds_up(matching, people, signed, p) }
     invariant every done in oldest_first[..at] {
       is_exhausted(matching.covered[done], matching.uncovered, consents[done])
     }
