@@ -42,7 +42,7 @@
 - A supplement's added overtime first fills the room in that person's own signed place. The places that no signed report has used are then matched among that month's supplements, by their added minutes. Nobody gets two places in one approval. Lateness goes by the new timesheet.
 - Time off is earned on all of a person's minutes under an approval, rounded up once. A supplement earns that less what was earned there before, with the same due date and in the same row.
 - Added time off, and time off that signed reports left unmatched, settle what's owed in the order of their dates. The latter is listed again only as far as it now settles something. A day that has both gets one row, and its added minutes are used first. What was signed as settled stands.
-- A night that's stored in halves has to be mended from its later date before either half takes a supplement. If that date is closed too, and its half was signed as overtime, a supplement can't take that away.
+- A night that's stored in halves has to be mended from its later date before a supplement can give it whole. If that date is closed too, and its half was signed as overtime, a supplement can't take that away.
 - Closing a large month can take a minute if other writes keep coming, and those may wait up to 15 seconds for it. A closing that takes longer than that by itself needs a quiet moment. A write that gets 503 with `Retry-After` wasn't saved, and can be sent again.
 - A signature only counts while the report is the one that was signed. It can't be taken back, even by revoking its account's token.
 - A revoked token is refused at once, but a request that had already begun with it may still finish.

@@ -1,6 +1,6 @@
 # Overtime With Council Consent
 
-An HTTP service on Postgres for one plant. Managers ask the works council for overtime, and the council approves, trims or refuses each line, and may require time off in return. The service matches timesheets to those approvals. Both sides see the hours worked without consent, the unused approvals and the time off still owed, and a month closes when both have signed that report. [NOTES.md](NOTES.md) has the rules and the open questions.
+An HTTP service on Postgres for one plant. Managers ask the works council for overtime, and the council approves, trims or refuses each line, and may require time off in return. The service matches timesheets to those approvals. Both sides see the hours worked without consent, the unused approvals and the time off still owed, and a month closes when both have signed that report. Hours that turn up after that are booked in the next open month. [NOTES.md](NOTES.md) has the rules and the open questions.
 
 ## Running it
 Postgres 14 or later has to be installed.
@@ -55,24 +55,32 @@ call $COUNCIL GET /time-off
 | Manager | `POST /requests`; `POST /requests/:id/withdrawal` | Asks for overtime; withdraws a pending request |
 | Council | `POST /requests/:id/decision` | Puts each line, numbered from 1, in `approved` or `refused`. It may have a `note` |
 | Manager | `PUT /timesheets/:employee/:date` | Submits or corrects a day's work and time off. A free day has no `scheduled` |
+| Manager | `PUT /supplements/:employee/:date` | Does that for a closed date, with a `reason` |
 | Both sides | `GET /departments`, `GET /employees`, `GET /requests?status=` | Lists them |
 | Both sides | `GET /requests/:id` | Shows each line's approval, who used it, and whether it was late |
-| Both sides | `GET /timesheets?employee=&department=&from=&to=&is_current=` | Lists every version |
+| Both sides | `GET /timesheets?employee=&department=&from=&to=&is_current=` | Lists every version. A supplement has its `reason` and `booked_in` |
 | Both sides | `GET /months/:month`; `POST /months/:month/signatures` | Shows the report; signs its `fingerprint` |
 | Both sides | `GET /time-off?employee=` | Shows what's owed today |
 
 Amounts are in minutes. A list takes `limit`, and `after` with the last page's `next`. A write that's repeated with the same `Idempotency-Key` header is done once, apart from making a token. An error is `{"error": …}`, and has a `code` if a rule refused the request. `GET /healthz` needs no token.
+
+## Hours that turn up after their month is closed
+Send the whole day as a supplement: a timesheet's body, and a `reason` that isn't blank. It becomes that day's current timesheet. An open date gets 409 `month_open`.
+
+**A supplement only adds.** If it has less overtime or less time off than the day as last signed, or moves signed overtime to another department, it gets 409 `takes_away`. So a timesheet that was signed too long, or in the wrong department, can't be put right.
+
+It's booked in the month after the last closed one, which then has to be closed before any later month. Until then another supplement can replace it, down to what was signed. The closed month's report stays as it is.
+
+In the report of the month that it's booked in, the added minutes are rows in the usual lists, under their own date, and are in the totals. Time off that was signed as unmatched is listed again as far as it now settles something. The list `supplements` has each one's `date`, `employee`, `reason`, `added_overtime_minutes`, `added_time_off_minutes` and `now_late_minutes`. That last is the minutes signed as in advance whose consent the new timesheet shows to be late, and is in no total. A report with no supplements has no such list. A request's page shows signed and added minutes together.
 
 ## For whoever connects a time clock
 **Send a night whole, on the date on which it began.** Work from 14:00 to 02:00 is one timesheet, even if the clock ends its day at midnight or the department changes.
 
 If a person's work on one date begins 60 minutes or less after their work on an earlier date ends, it's one day's work. Whichever timesheet comes second, even as a correction, gets 409 `same_day`, which names the other, and nothing is saved. The service never joins or moves work. If the later date already has a part of the night, correct or void that timesheet first, and then send the whole night.
 
-There are two exceptions:
-- **A double shift.** The later work begins during its own timesheet's shift, and that shift starts on that timesheet's date.
-- **The earlier date's month is closed.** The rest of the night then counts for the later date.
+If the first date's month is closed, send the whole night as a supplement. The one exception is **a double shift,** where the later work begins during its own timesheet's shift, and that shift starts on that timesheet's date.
 
-After a break of more than 60 minutes, the date is taken on the manager's word. Timesheets that were stored before this rule aren't checked again, and their months can be reported and closed as they are.
+After a break of more than 60 minutes, the date is taken on the manager's word. Timesheets that are already stored aren't checked again, and their months can be reported and closed as they are.
 
 ## For the council
 Matching ignores time-off conditions when it picks an approval. To be sure of time off, attach the condition to every approval for that department and date.
@@ -82,28 +90,31 @@ These hold for every input, of the code that computes from rows. A proof can't s
 
 - **A day's date.** A timesheet is only accepted if its work begins on its date. A shift from another date only counts for it if some of that shift was worked.
 - **A day's overtime.** It's exactly what was worked beyond the schedule. It's taken to begin on arrival for someone who came in early, and otherwise at the first moment of work after the scheduled minutes.
-- **Matching.** In a month's report, and in the matching that a request's page is taken from, each person's minutes under approvals and without consent add up to exactly their overtime in that department on that date. An approval covers only its own department and date, no more people than its head count, and no more minutes for one of them than it allows. Nobody is left without consent while an approval has a free place for them, or their own place has room. That, and the limit for one person, rely on the database having one current timesheet for a person and date. In a report, each approval's used and unused minutes add up to what was agreed.
+- **Matching.** In a month's report, and in the matching that a request's page is taken from, each person's minutes under approvals and without consent add up to exactly their overtime in that department on that date, leaving out what's already signed. An approval covers only its own department and date, no more people than its head count, and no more minutes for one of them than it allows. Nobody is left without consent while an approval has a free place for them, or their own place has room. That, and the limit for one person, rely on the database having one current timesheet for a person and date. In a report, each of that month's own approvals has used and unused minutes that add up to what was agreed.
+- **Supplements.** Given the places that signed reports show, nobody loses a minute of theirs, and signed and added minutes together stay within each approval's heads and its minutes for one person. A closed date's approval isn't listed as unused. Finding those places, and what a supplement adds, is only tested.
 - **Late consent.** A use of an approval shows the time of that approval's decision and the start of that person's overtime, and is late exactly when the decision came after the start. The report's total of late minutes follows that, and so does the report's mark on an approval that was partly used.
 - **Time off on a timesheet.** It's only accepted for a shift whose scheduled minutes have passed, and only as far as the day's work leaves room.
 - **Two timesheets.** If two days pass the test for overlap, no moment is in the shifts of both, unless one is void, and none that's in a shift with time off is worked on the other day.
-- **One day's work on two dates.** Two days whose periods are in order pass the test for a split day exactly when all of the later one's work is more than 60 minutes after all of the earlier one's, or it begins during its own shift, which starts on its date. Which timesheets the route compares, and the exception for a closed month, are only tested, and checked by the database.
-- **Time off that's owed.** It's the council's percentage of the minutes, rounded up. For each person, approval and due date, what a month began with and earned is exactly what its report shows as settled or still owed. Each day off counts once, and settles no more than was taken, and only that person's overtime from earlier dates. Within one person's balance, what's due first is settled first, and time off is left over only if there's nothing that it could settle. The list that a month hands on has every promise that its report shows as owed, with the same minutes.
+- **One day's work on two dates.** Two days whose periods are in order pass the test for a split day exactly when all of the later one's work is more than 60 minutes after all of the earlier one's, or it begins during its own shift, which starts on its date. Which timesheets the route compares is only tested, and checked by the database.
+- **Time off that's owed.** It's the council's percentage of all of a person's minutes under an approval, rounded up, less the same for those that are already signed. For each person, approval and due date, what a month began with and earned is exactly what its report shows as settled or still owed. Each day off counts once, and settles no more than was taken, and only that person's overtime from earlier dates. A closed day settles no more than its added minutes and those that were found to be unmatched, and the latter are only listed as far as they settle something. Finding them is only tested. Within one person's balance, what's due first is settled first, and time off is left over only if there's nothing that it could settle. The list that a month hands on has every promise that its report shows as owed, with the same minutes.
 - **Signing.** The route only closes a month with the report that it has just worked out, in the same transaction, and whose fingerprint the caller sent.
 
 ## What's checked as it runs
-Every report's totals have to add up, for the overtime and for the time off. The database refuses these, whichever route or program sends them:
+Every report's totals have to add up, for the overtime and for the time off, and the signed places that it begins from have to be within their approvals. The database refuses these, whichever route or program sends them:
 - **Consent.** A decision that isn't a council account's, or is backdated. An approval that's above what was asked, or isn't saved together with its decision. An edit to a request, a decision or an approval, and a line that's added or removed later.
-- **Timesheets.** A minute that's worked on two of a person's timesheets, or scheduled on two, and work in a shift that has time off on another. A new timesheet that splits one day's work over two dates, apart from the two exceptions. Any change to a timesheet but replacing it with a new version.
+- **Timesheets.** A minute that's worked on two of a person's timesheets, or scheduled on two, and work in a shift that has time off on another. A new timesheet that splits one day's work over two dates, apart from a double shift. Any change to a timesheet but replacing it with a new version.
+- **Supplements.** One for an open date, or that isn't booked in the month after the last closed one. One that takes away from its day as last signed, or misstates what was signed. A closing that leaves out a supplement or its added minutes, or skips the month that it's booked in.
 - **Closing.** A signature by the other side's account, and any change to one. A closing that lacks a side's signature, has a request pending, keeps another report than the signed one, or doesn't carry over exactly the promises that its report shows as owed.
-- **A closed month.** A new or replaced timesheet, a request, a signature, and any change to its closing or to what it carried over.
+- **A closed month.** A new or replaced timesheet other than by a supplement, a request, a signature, and any change to its closing or to what it carried over.
 
 The database doesn't check that a timesheet's totals follow from its periods, that its times fit its date, or that a signed report follows from the rows. Someone who can alter its tables can also remove its rules.
 
 ## What's only tested
-- Saving a timesheet and a decision with the right values, reading the right rows for a month, a request or the tests for overlap and for a split day, and sending the result. That includes working through the open months since the last closing. Generated runs compare the server with a plain model, row by row, with two departments and with consent that's late for only some.
-- That the route answers `same_day` just for a split day. Generated runs compare it with a second plain model, through corrections, a closing and the nights when the clocks change. Other tests send both halves at once.
+- Saving a timesheet and a decision with the right values, reading the right rows for a month, a request or the tests for overlap and for a split day, and sending the result. That includes working through the open months since the last closing. Generated runs compare the server with a plain model, row by row, with two departments, with consent that's late for only some, and with supplements through three closings.
+- That the route answers `same_day` just for a split day. Generated runs compare it with a second plain model, through corrections, a closing, supplements and the nights when the clocks change. Other tests send both halves at once.
 - Which date a moment has at the plant, that work after a night's rest is a new day, and that a valid timesheet is accepted. That time off comes after the overtime that it settles rests on the dates, and on the test for overlap.
 - Who gets a place first, that consent in advance is used first, and that days off are taken in the order of their dates. Many more runs compare the report alone with the model.
+- That added minutes fill their own signed place first, that a promise is owed in one row, and the list of supplements with its `now_late_minutes`. That over all months' reports together each minute counts once and no approval is exceeded, and that a closed month's report stays as it is.
 - When time off is overdue, whether an approval that nobody used is late, the count of unused heads, and the late mark on a request's page.
-- When a month may be signed, closing through crashes, races and a stream of other writes, and who may call each route.
-- Size. A month of 75,000 timesheets, each with overtime under two approvals, took under 2 seconds to report and about 10 to close. Closing takes longer with each promise of time off that's still open: 450,000 took about 15 seconds. test/large_plant.py runs a smaller month.
+- When a month may be signed, closing through crashes, races and a stream of other writes, a supplement that arrives during a closing, and who may call each route.
+- Size. A month of 75,000 timesheets, each with overtime under two approvals, took under 2 seconds to report and about 10 to close. Closing takes longer with each promise of time off that's still open: 450,000 took about 15 seconds. With a supplement for each of those 75,000 timesheets, the next month took about 5 seconds to report and 10 to close. A month with supplements reads the signed reports since their dates, so it's slower the further back they go: one supplement for that large month added about a second. test/large_plant.py runs a smaller month.
