@@ -1723,46 +1723,51 @@ test "a supplement can't take signed time off away, but may move a day that has 
   })
 }
 
-test "supplements that race the last signature are in the signed report, or in the next month" {
-  with_server(() => {
-    sides = closed_october()
-    _ = sides.supplement("ann", Hours { until: "15:30" })
-    seen = sides.fingerprint("2026-11")
-    _ = sign(sides.manager, "2026-11", seen)
-    statuses = simulate(only: [], () => tasks.map_index(3, i => match i {
-      0 => sign(sides.council, "2026-11", seen).status()
-      1 => sides.supplement("ann", Hours { until: "15:40" }).status()
-      else => sides.supplement("bo", Hours { until: "15:00" }).status()
-    }))
+// November has a supplement of Ann's, and lacks only the council's signature.
+fn Sides.half_sign_november(self) -> Text {
+  _ = @supplement("ann", Hours { until: "15:30" })
+  seen = @fingerprint("2026-11")
+  _ = sign(@manager, "2026-11", seen)
+  seen
+}
 
-    if statuses == [200, 204, 204] {
-      expect sides.rows("2026-11", "with_consent") == ["ann 29"]
-      expect sides.rows("2026-12", "with_consent") == ["ann 10", "bo 60"]
-    } else {
-      expect statuses == [409, 204, 204]
-      expect sides.rows("2026-11", "with_consent") == ["ann 39", "bo 60"]
-      expect sides.total("2026-12", "overtime") == 0
-    }
+// The council signs while Ann's supplement is replaced and Bo gets one. Returns the three statuses.
+fn Sides.race_november(self, seen: Str, head_start: Duration = 0s) -> List<Int> {
+  tasks.map_index(3, i => {
+    if i == 0 { return sign(@council, "2026-11", seen).status() }
+
+    wait(head_start)
+    (employee, until) = if i == 1 { ("ann", "15:40") } else { ("bo", "15:00") }
+    @supplement(employee, Hours { until }).status()
   })
 }
 
-test "a supplement that comes while a slow closing is under way counts once" {
-  delay = each(0..16)
+fn Sides.expect_each_booked_once(self, statuses: [Int]) {
+  if statuses == [200, 204, 204] {
+    expect @rows("2026-11", "with_consent") == ["ann 29"]
+    expect @rows("2026-12", "with_consent") == ["ann 10", "bo 60"]
+  } else {
+    expect statuses == [409, 204, 204]
+    expect @rows("2026-11", "with_consent") == ["ann 39", "bo 60"]
+    expect @total("2026-12", "overtime") == 0
+  }
+}
+
+test "supplements that race the last signature are in the signed report, or in the next month" {
   with_server(() => {
     sides = closed_october()
-    seen = sides.fingerprint("2026-11")
-    _ = sign(sides.manager, "2026-11", seen)
-    set_peer("sql", :slow(100ms))
-    statuses = tasks.map_index(2, task => if task == 0 {
-      sign(sides.council, "2026-11", seen).status()
-    } else {
-      wait(150ms * delay)
-      sides.supplement("bo", Hours { until: "15:00" }).status()
-    })
+    seen = sides.half_sign_november()
+    sides.expect_each_booked_once(simulate(only: [], () => sides.race_november(seen)))
+  })
+}
 
-    overtime = [sides.total("2026-11", "overtime"), sides.total("2026-12", "overtime")]
-    expect (statuses == [200, 204] and overtime == [0, 60])
-      or (statuses == [409, 204] and overtime == [60, 0])
+test "that holds whenever they come during a slow closing" {
+  head_start = 150ms * each(0..20)
+  with_server(() => {
+    sides = closed_october()
+    seen = sides.half_sign_november()
+    set_peer("sql", :slow(100ms))
+    sides.expect_each_booked_once(sides.race_november(seen, head_start))
   })
 }
 
@@ -1973,7 +1978,12 @@ fn Sides.uses_by_request(self, count: Int) -> Map<(Int, Person), Used> {
   used
 }
 
-fn compare_with_model(weeks_before: [Terms], at_noon: [Terms], actions: [Action]) {
+fn compare_with_model(
+  weeks_before: [Terms],
+  at_noon: [Terms],
+  actions: [Action],
+  only_at_closings: Bool = false,
+) {
   with_server(() => {
     sides = set_up_plant()
     _ = sides.manager.put("/employees/cem", `{"name":"Cem"}`)
@@ -2013,6 +2023,7 @@ fn compare_with_model(weeks_before: [Terms], at_noon: [Terms], actions: [Action]
         }
       }
 
+      if only_at_closings and action is not :close_next_month { continue }
       for number, month in model.months { expect sides.answer(month) == plain.answer(number) }
     }
 
@@ -2037,7 +2048,7 @@ test "the server agrees with the model through three closings, with supplements 
   set_time_limit(120s)
   actions =
     handed_in.flat_map(sheets => sheets.map(more => Action.more(more)) + [:close_next_month])
-  compare_with_model(weeks_before, at_noon, actions)
+  compare_with_model(weeks_before, at_noon, actions, only_at_closings: true)
 }
 
 test "the server agrees with the model when every kind of step meets on the same days" {

@@ -1,8 +1,8 @@
 #!/usr/bin/env python3
 """Runs a busy month through two copies of the built server, from the largest request to closing,
-and then a supplement for each of its timesheets.
+and then supplements for some of its days.
 
-EMPLOYEES and DAYS make the plant larger, for timing it by hand.
+EMPLOYEES, DAYS and SUPPLEMENTED_DAYS make the plant larger, for timing it by hand.
 """
 import http.client
 import json
@@ -15,6 +15,7 @@ from datetime import datetime, timedelta
 
 EMPLOYEES = int(os.environ.get("EMPLOYEES", 400))
 DAYS = int(os.environ.get("DAYS", 10))
+SUPPLEMENTS = EMPLOYEES * int(os.environ.get("SUPPLEMENTED_DAYS", 2))
 DEPARTMENTS = 20
 PORTS = [int(os.environ["PORT"]) + copy for copy in range(2)]
 ADMIN = "the admin's token for this script"
@@ -128,20 +129,20 @@ def run():
     owed = timed("time off", lambda: call(council, "GET", "/time-off"))["owed"]
     assert sum(row["minutes"] for row in owed) == 90 * sheets
 
-    # Every day was ten minutes longer. Everyone's places are full, so none of that has consent.
+    # The first days were ten minutes longer. Everyone's places are full, so none of that has consent.
     def add(job, until="16:40"):
         submit(job, "supplements", until, reason="ü" * (2000 if job < EMPLOYEES else 20))
 
     add(0)
     timed("report with one supplement", lambda: call(council, "GET", "/months/2025-02"))
     with ThreadPoolExecutor(8) as pool:
-        timed(f"{sheets} supplements", lambda: list(pool.map(add, range(sheets))))
+        timed(f"{SUPPLEMENTS} supplements", lambda: list(pool.map(add, range(SUPPLEMENTS))))
 
     again = timed("show the supplemented request", lambda: call(council, "GET", f"/requests/{request['id']}"))
     assert again == shown
     february = timed("report with supplements", lambda: call(council, "GET", "/months/2025-02"))
-    assert len(february["report"]["supplements"]) == sheets
-    assert february["report"]["total_minutes"]["without_consent"] == 10 * sheets
+    assert len(february["report"]["supplements"]) == SUPPLEMENTS
+    assert february["report"]["total_minutes"]["without_consent"] == 10 * SUPPLEMENTS
     signing = {"fingerprint": february["fingerprint"]}
     call(manager, "POST", "/months/2025-02/signatures", signing)
     signed = timed("close with supplements", lambda: call(council, "POST", "/months/2025-02/signatures", signing))
