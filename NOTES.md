@@ -1,8 +1,9 @@
 # Notes
 
 ## Open questions
-- **Should a supplement be able to make late consent look timely?** Lateness goes by the new timesheet in both directions. If that has the overtime begin later, minutes that were signed as late show as in advance on the request's page. The signed report stays as it is, but no report points to the change, as `now_late_minutes` does for the opposite one.
-- **Should `now_late_minutes` be given again by a later month's supplement for the same day?** For now it is, since those minutes are still signed as in advance. So it can't be added up over months.
+- **Should a change of the grace reach closed months?** The ticket says that it holds for every timesheet, but rules 4, 6 and 8 keep what was signed. So a closed month keeps the grace that it was closed with, in its report, on its requests' pages and in the time off that it left owed.
+- **What should a supplement add if the grace has changed since its day was signed?** For now it counts by today's grace, and is set against the minutes that were really signed. Say 05:57–16:00 was signed as 123 minutes, and the grace is now 5. A supplement until 16:30 counts 150 and adds 27, and one until 16:02 gets `takes_away`. After the grace is lowered, a supplement with unchanged times can add minutes.
+- **Should `now_late_minutes` keep someone late once it's signed?** For now it doesn't, since those minutes are still signed as in advance. So if another supplement has the overtime begin after the consent again, the request's page shows them as in advance again.
 
 ## Rules that must always hold
 1. Over all months' reports together, no overtime minute is counted twice or goes missing. It's under exactly one approval, or shown as without consent.
@@ -14,11 +15,16 @@
 7. No order of handing in or correcting timesheets splits one day's work over two dates, even if both arrive at once. Only a break of more than 60 minutes begins a new day. The one exception is a double shift. Timesheets that are already stored stay as they are.
 8. A supplement only adds to what was signed. It never changes a closed month's report, nor takes a signed place from anyone.
 9. A supplement that arrives during a closing is either in the report that both sides signed, or booked in the next month.
+10. Only the council sets the grace.
+11. Grace never adds overtime to a day, and takes none from a day without a shift.
+12. Until a grace is set, every report and fingerprint is as it was before there was one.
 
 ## Other rules
 - A line's hours are an amount for each person on one date, and not a window on the clock or a pool. Three heads for two hours lets three people work up to two hours each. One person can't use another's share.
 - Overtime is the minutes worked in a day beyond those scheduled for it. It begins on arrival for someone who starts before their shift, and otherwise once the scheduled minutes have been worked.
-- If consent comes while overtime is under way, all of that person's minutes under it are late. So for someone who arrives a minute early and stays two hours late, consent at noon is late for all of it.
+- On a day with a shift, work that begins no more than the grace before it counts only from the shift's start, and overtime that's then no more than the grace is none. Wherever these rules speak of overtime, they mean what counts. Only the checks on a timesheet and the list of timesheets go by the clock.
+- Open months, and the supplements that are booked in them, go by the current grace. A month that was closed empty keeps the grace of the month that closed it.
+- If consent comes while overtime is under way, all of that person's minutes under it are late. So for someone who arrives earlier than the grace allows and stays two hours late, consent at noon is late for all of it.
 - Consent given in advance is matched first, the longest approval first, and then the earliest decided. Late consent is matched to what's left, in the order in which it was given. A consent that's in advance for some and late for others takes part in both rounds, so its places go to the former first.
 - An approval's places go to those with the most overtime still uncovered. Ties go by personnel number, compared as text.
 - Matching doesn't try every split. Everyone is covered if each has a long enough place, in approvals that came before any of them began their overtime. Otherwise it may show minutes as without consent that another split would cover:
@@ -39,7 +45,8 @@
 - A month can be signed once it's over, no request for it is pending, and each earlier month that has a timesheet, a supplement booked in it, or a request that wasn't withdrawn, is closed. Earlier months that have none of those close with it.
 - A closed month takes no more ordinary timesheets, requests or consent, and can't be reopened. Nothing checks that all timesheets are in. One that's missing or too short at the closing takes a supplement, even if its month was closed empty.
 - A supplement is booked in the month after the last closed one. It has to pass every other check on a timesheet, and is then compared with its day as last signed, where a missing day is empty. Its reason can't be blank, and has at most 2,000 characters, as a request's does.
-- A supplement's added overtime first fills the room in that person's own signed place. The places that no signed report has used are then matched among that month's supplements, by their added minutes. Nobody gets two places in one approval. Lateness goes by the new timesheet.
+- A supplement's added overtime first fills the room in that person's own signed place. The places that no signed report has used are then matched among that month's supplements, by their added minutes. Nobody gets two places in one approval. Lateness goes by the new timesheet, but on a request's page, someone who was signed as late under an approval stays late there. If the new timesheet would make them timely, the page gives the earliest start that a signed report has for their day.
+- If a larger grace leaves a waiting supplement with less overtime than was signed, it adds none, and what was signed stands. Later supplements are still compared with all that was signed.
 - Time off is earned on all of a person's minutes under an approval, rounded up once. A supplement earns that less what was earned there before, with the same due date and in the same row.
 - Added time off, and time off that signed reports left unmatched, settle what's owed in the order of their dates. The latter is listed again only as far as it now settles something. A day that has both gets one row, and its added minutes are used first. What was signed as settled stands.
 - A night that's stored in halves has to be mended from its later date before a supplement can give it whole. If that date is closed too, and its half was signed as overtime, a supplement can't take that away.
