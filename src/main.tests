@@ -2112,12 +2112,15 @@ fn set_up_customer(name: Str) -> Customer {
     _ = manager.put("/{path}", json.object().text("name", name).finish())
   }
 
+  // This one stays pending, for the test to withdraw. It comes first, since the test only tries the
+  // first few ids that it has seen, and the accounts' are among those.
+  _ = sides.ask([line("2027-03-02", 1, 60)])
+
   _ = sides.agree("2027-02-01", 2, 60, (100, "2027-03-31"))
   _ = sides.work(name, "2027-02-01", 90)
   _ = sides.work(name, "2027-02-02", -30)
   withdrawn = sides.ask([line("2027-03-02", 1, 60)]).int_at("id")
   _ = manager.post("/requests/{withdrawn}/withdrawal", "")
-  _ = sides.ask([line("2027-03-02", 1, 60)])
 
   // Each supplement changes January's report, so that it stays open.
   for (signer, until) in [(manager, "15:00"), (council, "16:00")] {
@@ -2139,6 +2142,7 @@ fn set_up_customer(name: Str) -> Customer {
       ([manager], "select * from signature where side = 'council'"),
       ([council], "select * from timesheet"),
       ([council], "select * from request_line"),
+      ([council], "select * from request where status = 'withdrawn'"),
       ([council], "select * from signature where side = 'manager'"),
     ],
     refused: [(admin(), "/* except /accounts/* /healthz")],
