@@ -71,7 +71,9 @@ Send the whole day as a supplement: a timesheet's body, and a `reason` that isn'
 
 It's booked in the month after the last closed one, which then has to be closed before any later month. Until then another supplement can replace it, down to what was signed. The closed month's report stays as it is.
 
-In the report of the month that it's booked in, the added minutes are rows in the usual lists, under their own date, and are in the totals. Time off that was signed as unmatched is listed again as far as it now settles something. The list `supplements` has each one's `date`, `employee`, `reason`, `added_overtime_minutes`, `added_time_off_minutes` and `now_late_minutes`. That last is the minutes signed as in advance whose consent the new timesheet shows to be late, and is in no total. A report with no supplements has no such list. A request's page shows signed and added minutes together.
+In the report of the month that it's booked in, the added minutes are rows in the usual lists, under their own date, and are in the totals. Time off that was signed as unmatched is listed again as far as it now settles something. The list `supplements` has each one's `date`, `employee`, `reason`, `added_overtime_minutes`, `added_time_off_minutes` and `now_late_minutes`. That last is the minutes signed as in advance whose consent the new timesheet shows to be late, and is in no total. A later month's supplement for the same day may give those minutes again, so `now_late_minutes` can't be added up over months. A report with no supplements has no such list.
+
+A request's page shows signed and added minutes together. If a supplement would make consent look timely that was signed as late, the page keeps that person late, with the earliest start of overtime that was signed.
 
 ## For whoever connects a time clock
 **Send a night whole, on the date on which it began.** Work from 14:00 to 02:00 is one timesheet, even if the clock ends its day at midnight or the department changes.

@@ -1628,6 +1628,61 @@ test "a supplement that shows a signed consent to be late says so" {
   })
 }
 
+// The council agrees to 120 minutes each at 10:00 on October 5th. It's then January.
+fn agreed_at_ten(head_count: Int = 2, time_of_day: Str = "10:00") -> Sides {
+  move_clock(clock("2026-10-05", time_of_day) - Clock.now())
+  sides = set_up_plant()
+  _ = sides.manager.put("/employees/cem", `{"name":"Cem"}`)
+  _ = sides.agree("2026-10-05", head_count, 120, (100, "2026-11-30"))
+  skip_to("2027-01-09", 9)
+  sides
+}
+
+// Who used the approval on October 5th, for how long, from when, and whether it was late.
+fn Sides.page_of(self, id: Int) -> List<Text> { uses_in(@approval_at(id, "used_by")) }
+
+fn uses_in(list: Str) -> List<Text> {
+  shown = json.parse(list)
+  shown.root().items().map(row => {
+    began = (row.at("overtime_began_at").decode<Moment>() - clock("2026-10-05", "00:00")) / 1m
+    time_of_day = "{(began / 60).zero_pad(2)}:{(began % 60).zero_pad(2)}"
+    when = if row.at("is_late").bool() { "late" } else { "in advance" }
+    "{row.at("employee").text()} {row.at("minutes").int()} from {time_of_day} {when}"
+  })
+}
+
+test "a supplement can't make consent that was signed as late look timely" {
+  with_server(() => {
+    sides = agreed_at_ten()
+    _ = sides.record("ann", Hours { from: "05:00", until: "14:30" })
+    _ = sides.close("2026-10")
+    expect sides.total("2026-10", "with_late_consent") == 90
+    expect sides.supplement("ann", Hours { until: "15:30" }).status() == 204
+    expect sides.total("2026-11", "overtime") == 0
+    expect sides.page_of(1) == ["ann 90 from 05:00 late"]
+    expect sides.approval_at(1, "is_late") == "true"
+
+    // A start that's still before the consent is shown as it's given.
+    _ = sides.supplement("ann", Hours { from: "05:30", until: "15:00" })
+    expect sides.page_of(1) == ["ann 90 from 05:30 late"]
+  })
+}
+
+test "someone who is kept late has the earliest start that was signed" {
+  with_server(() => {
+    sides = agreed_at_ten()
+    _ = sides.record("ann", Hours { from: "05:00", until: "14:00" })
+    _ = sides.record("bo", Hours { until: "14:10" })
+    _ = sides.close("2026-10")
+    for (month, from, until) in [("2026-11", "04:30", "14:00"), ("2026-12", "06:00", "15:40")] {
+      expect sides.supplement("ann", Hours { from, until }).status() == 204
+      expect sides.close(month).text_at("status") == "closed"
+    }
+
+    expect sides.page_of(1) == ["ann 100 from 04:30 late", "bo 10 from 14:00 in advance"]
+  })
+}
+
 test "added time off settles only overtime from an earlier date" {
   (date, unmatched, owed) = each(("2026-10-12", 0, 17), ("2026-10-02", 60, 77))
   with_server(() => {
@@ -2087,6 +2142,16 @@ test "the server agrees with the model when a consent is late for some, in two d
     :agree_late(Terms { day: 1, shop: :press, heads: 1, minutes: 90, rest: :soon }),
     :close_next_month,
     :time_off(:bo, 2, 30),
+  ])
+}
+
+test "the server agrees with the model when only one of a person's consents was signed as late" {
+  at_noon = [60, 30].map(minutes => Terms { day: 1, heads: 1, minutes, rest: :soon })
+  compare_with_model([], at_noon, [
+    :early_overtime(:ann, 1, 50, :paint),
+    :close_next_month,
+    :overtime(:ann, 1, 80, :paint),
+    :close_next_month,
   ])
 }
 

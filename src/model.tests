@@ -108,8 +108,21 @@ pub fn Model.answer(self, month: Int) -> Answer { @ledger(month).answer }
 // What the requests' pages show.
 pub fn Model.uses(self) -> Map<(Int, Person), Used> {
   var uses = Map<(Int, Person), Used>()
+  signed = List.filled_by(@months_closed, month => @answer(month).used)
   for (number, person), minutes in @ledger(months.size - 1).places {
-    uses[(number, person)] = Used { ..@no_use(months.size - 1, number, person), minutes }
+    var used = Used { ..@no_use(months.size - 1, number, person), minutes }
+    if not used.is_late and signed.any(rows => rows.get((number, person))?.is_late == true) {
+      used.is_late = true
+      for rows in signed {
+        for (other, whose), row in rows {
+          if whose == person and @agreed[other - 1].terms.day == @agreed[number - 1].terms.day {
+            used.began = min(used.began, row.began)
+          }
+        }
+      }
+    }
+
+    uses[(number, person)] = used
   }
 
   uses

@@ -83,6 +83,7 @@ fn april_with(anns: Minutes, bos: Minutes, percent: Percent = 150) -> Report {
     request_id: 1,
     line: 1,
     minutes: 41,
+    overtime_began_at: first.worked[0].overtime_began_at,
     consent_given_at: approved[0].decided_at,
     is_late: false,
   }
@@ -227,6 +228,7 @@ fn add_day(edit rows: Facts, plain: Model, signed: [Report], person: Person, day
       request_id: row.request_id,
       line: row.line,
       minutes: row.use.value.minutes,
+      overtime_began_at: row.use.value.overtime_began_at,
       consent_given_at: row.use.value.consent_given_at,
       is_late: row.use.value.is_late,
     }),

@@ -160,8 +160,12 @@ fn outcomes_of(party: Party, edit tx: Tx, id: Int) -> List<Outcome> {
     where (date, department) in (
       select date, department from {lines} except select date, department from {supplements})
     """)
-  worked += signed.overtime_around(party, edit tx, supplements)
-  usage.match_up(approved, worked).outcomes.filter(outcome => outcome.approval.request_id == id)
+  around = signed.overtime_around(party, edit tx, supplements)
+  signed_uses = Map.of(around, day => ((day.employee, day.date), day.signed))
+  worked += around
+  usage.match_up(approved, worked).outcomes
+    .filter(outcome => outcome.approval.request_id == id)
+    .map(outcome => outcome.kept_late(signed_uses))
 }
 
 fn view_of(outcome: Outcome) -> ApprovalView {

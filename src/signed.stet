@@ -39,7 +39,7 @@ pub fn overtime_around(
     select used.*
     from {access.closings(party)}, json_to_recordset(report -> 'with_consent') as used (
       employee text, date date, department text, request_id bigint, line bigint, minutes bigint,
-      consent_given_at timestamptz, is_late boolean)
+      overtime_began_at timestamptz, consent_given_at timestamptz, is_late boolean)
     where last_day = any({last_days}) and date = any({dates}) and department = any({departments})
     """)
     .group_by(row => (row.employee, row.date))

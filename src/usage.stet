@@ -12,6 +12,7 @@ pub data SignedUse is Row {
   request_id: Int,
   line: Int,
   minutes: Minutes,
+  overtime_began_at: Moment,
   consent_given_at: Moment,
   is_late: Bool,
 }
@@ -88,6 +89,41 @@ pub fn Outcome.is_late(self) -> Bool {
 }
 
 pub fn Outcome.added_minutes(self) -> Int { @used_by.sum(use => use.added_minutes()) }
+
+// The signed rows of each person's date.
+pub type SignedUses = Map<(Text, Date), List<SignedUse>>
+
+// Whoever was signed as late under this approval stays late, whatever a supplement has said since.
+pub fn Outcome.kept_late(self, signed: SignedUses) -> Outcome {
+  claim result.approval == @approval and result.used_by.size == @used_by.size
+  claim every i, use in @used_by {
+    if signed.get((use.employee, @approval.date)) is some(rows) {
+      is_kept_late(result.used_by[i], use, @approval, rows)
+    } else {
+      result.used_by[i] == use
+    }
+  }
+
+  used_by = @used_by.map(use => match signed.get((use.employee, @approval.date)) {
+    some(rows) => use.kept_late(@approval, rows)
+    none => use
+  })
+
+  Outcome { approval: @approval, used_by }
+}
+
+fn Use.kept_late(self, approval: Approval, signed: [SignedUse]) -> Use {
+  claim is_kept_late(result, self, approval, signed)
+
+  was_late = signed.any(
+    row => (row.request_id, row.line) == (approval.request_id, approval.line)
+      and row.overtime_began_at < @consent_given_at
+  )
+  if @is_late or not was_late { return self }
+
+  earliest = signed.map(row => row.overtime_began_at).min() else panic("one of them was late")
+  Use { ..self, overtime_began_at: earliest, is_late: true }
+}
 
 pub data WithoutConsent is Json { date: Date, department: Text, employee: Text, minutes: Minutes }
 
@@ -384,6 +420,24 @@ pub spec fn signed_place(day: Worked, approval: Approval) -> Int {
   } else {
     0
   })
+}
+
+// It's the same use. If it would be timely but was signed as late, it has the earliest signed
+// start.
+pub spec fn is_kept_late(shown: Use, use: Use, approval: Approval, signed: [SignedUse]) -> Bool {
+  was_late = any row in signed {
+    row.request_id == approval.request_id
+      and row.line == approval.line
+      and row.overtime_began_at < use.consent_given_at
+  }
+
+  if use.is_late or not was_late { return shown == use }
+
+  shown.is_late
+    and (shown.employee, shown.minutes) == (use.employee, use.minutes)
+    and shown.consent_given_at == use.consent_given_at
+    and (any row in signed { row.overtime_began_at == shown.overtime_began_at })
+    and every row in signed { shown.overtime_began_at <= row.overtime_began_at }
 }
 
 pub spec fn has_each_day_once(worked: [Worked]) -> Bool {
