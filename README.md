@@ -54,9 +54,11 @@ call $COUNCIL GET /time-off
 | Manager | `PUT /departments/:code`, `PUT /employees/:number` | Adds or renames one |
 | Manager | `POST /requests`; `POST /requests/:id/withdrawal` | Asks for overtime; withdraws a pending request |
 | Council | `POST /requests/:id/decision` | Puts each line, numbered from 1, in `approved` or `refused`. It may have a `note` |
+| Council | `PUT /grace` | Sets the plant's grace, as in `{"minutes": 5}` |
 | Manager | `PUT /timesheets/:employee/:date` | Submits or corrects a day's work and time off. A free day has no `scheduled` |
 | Manager | `PUT /supplements/:employee/:date` | Does that for a closed date, with a `reason` |
 | Both sides | `GET /departments`, `GET /employees`, `GET /requests?status=` | Lists them |
+| Both sides | `GET /grace` | Shows the grace, in the form that sets it |
 | Both sides | `GET /requests/:id` | Shows each line's approval, who used it, and whether it was late |
 | Both sides | `GET /timesheets?employee=&department=&from=&to=&is_current=` | Lists every version. A supplement has its `reason` and `booked_in` |
 | Both sides | `GET /months/:month`; `POST /months/:month/signatures` | Shows the report; signs its `fingerprint` |

@@ -120,6 +120,12 @@ Employees is tables.Shared { name = "employee" }
 pub fn employees(_: Party) -> sql.Rows<Employees> { Employees.rows().read_only() }
 pub fn employees_to_edit(_: Manager) -> sql.Writable<Employees, sql.Everyone> { Employees.rows() }
 
+pub type PlantGrace {}
+PlantGrace is tables.Shared { name = "grace" }
+
+pub fn grace(_: Party) -> sql.Rows<PlantGrace> { PlantGrace.rows().read_only() }
+pub fn grace_to_set(_: Council) -> sql.Writable<PlantGrace, sql.Everyone> { PlantGrace.rows() }
+
 pub type Requests {}
 
 Requests is tables.Shared {

@@ -512,5 +512,22 @@ pub Migrations is db.Schema {
         """,
     ),
     db_rules.drop("one_day_stays_on_one_date"),
+    // This always has one row.
+    db.step(
+      "create_grace",
+      """
+        create table grace (
+          is_the_one boolean primary key default true check (is_the_one),
+          minutes bigint not null check (minutes between 0 and 15),
+          set_by bigint references account);
+        insert into grace (minutes) values (0)
+        """,
+    ),
+    db_rules.on_update(
+      "only_the_council_sets_the_grace",
+      "grace",
+      "exists (select 1 from account where account.id = new.set_by and role = 'council')",
+    ),
+    db_rules.on_delete("grace_is_never_removed", "grace", "false"),
   ]
 }

@@ -13,6 +13,7 @@ import ./access { Role }
 import ./accounts
 import ./database
 import ./decisions
+import ./grace
 import ./months
 import ./plant
 import ./requests
@@ -21,6 +22,7 @@ import ./timesheets
 fn add_routes(edit router: http.Router<Text>) {
   accounts.add_routes(edit router)
   plant.add_routes(edit router)
+  grace.add_routes(edit router)
   requests.add_routes(edit router)
   decisions.add_routes(edit router)
   timesheets.add_routes(edit router)

@@ -1966,6 +1966,48 @@ test "the database closes no month that leaves out a supplement, or skips its mo
   })
 }
 
+// ## Grace
+
+fn Sides.set_grace(self, minutes: Int) {
+  expect @council.put("/grace", json.object().int("minutes", minutes).finish()).status() == 204
+}
+
+fn Sides.both_read_grace(self, body: Str) -> Bool {
+  @manager.get("/grace").body == body and @council.get("/grace").body == body
+}
+
+test "only the council sets the grace, from 0 to 15 minutes, and both sides read it" {
+  with_server(() => {
+    sides = set_up_plant()
+    expect sides.both_read_grace(`{"minutes":0}`)
+    for other in [sides.manager, admin()] {
+      expect other.put("/grace", `{"minutes":5}`).status() == 403
+    }
+
+    for bad in [`{"minutes":16}`, `{"minutes":-1}`, `{"minutes":2.5}`, `{}`] {
+      expect sides.council.put("/grace", bad).status() == 400
+    }
+
+    expect sides.both_read_grace(`{"minutes":0}`)
+    for minutes in [15, 5] { sides.set_grace(minutes) }
+    expect sides.both_read_grace(`{"minutes":5}`)
+    kill()
+    start([])
+    expect sides.both_read_grace(`{"minutes":5}`)
+  })
+}
+
+test "the database keeps one grace, which only a council account sets" {
+  with_server(() => {
+    _ = set_up_plant()
+    expect rule_against("update grace set minutes = 5, set_by = 2")
+      == "only_the_council_sets_the_grace"
+    expect rule_against("delete from grace") == "grace_is_never_removed"
+    expect rule_against("insert into grace values (false, 5, 3)") == "grace_is_the_one_check"
+    expect rule_against("update grace set minutes = 5, set_by = 3") is none
+  })
+}
+
 // ## Against a plain model
 
 type Action =
@@ -2203,6 +2245,7 @@ fn set_up_customer(name: Str) -> Customer {
     staff_only: ["POST /accounts", "/accounts/:id/token"],
     never_changes: [
       ([manager], "select * from approval"),
+      ([manager], "select * from grace"),
       ([manager], "select * from request where status = 'decided'"),
       ([manager], "select * from signature where side = 'council'"),
       ([council], "select * from timesheet"),

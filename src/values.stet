@@ -26,6 +26,9 @@ pub const longest_day_minutes = 48 * 60
 pub type Minutes = Int where 0 <= it <= longest_day_minutes
 pub type SomeMinutes = Int where 1 <= it <= longest_day_minutes
 
+// The minutes at the clock that the council lets pass.
+pub type Grace = Int where 0 <= it <= 15
+
 pub type HeadCount = Int where 1 <= it <= 100_000
 
 // Of the overtime, as time off. 100 is a minute for a minute.
