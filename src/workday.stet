@@ -3,7 +3,7 @@ import json { Json }
 import time { Date }
 import ./calendar
 import ./matching { Overtime }
-import ./values { Minutes, SomeMinutes, longest_day_minutes }
+import ./values { Grace, Minutes, SomeMinutes, longest_day_minutes }
 
 // A stretch of work with no break in it.
 pub data Period is Json { start: Moment, end: Moment }
@@ -108,7 +108,7 @@ pub fn Checked.overtime(self) -> Overtime? {
   claim (result is none) == (time_worked(@day) <= time_scheduled(@day))
   claim if result is some(overtime) {
     overtime.minutes * minute == time_worked(@day) - time_scheduled(@day)
-      and is_start_of_overtime(@day, overtime.began_at)
+      and is_start_of_overtime(@day, 0, overtime.began_at)
   }
 
   // Consent can't look timely because the start is put too late. Before it, they had worked no more
@@ -125,29 +125,78 @@ pub fn Checked.overtime(self) -> Overtime? {
     overtime.began_at >= shift.start or overtime.began_at + 1m <= shift.start
   }
 
-  minutes = @day.worked_minutes() - @day.scheduled_minutes()
-  if minutes <= 0 { return none }
-  Overtime { minutes, began_at: @day.start_of_overtime() }
+  @day.counted_overtime(0)
 }
 
-// Someone who came in early began their overtime then. Anyone else began it once they had worked
-// their scheduled minutes.
-fn Workday.start_of_overtime(self) -> Moment {
-  proved require is_in_order(@worked) and is_in_whole_minutes(@worked)
-  claim is_start_of_overtime(self, result)
+// The overtime that counts with this grace. A stored day isn't checked again, since it may be from
+// before one of the checks.
+pub fn Workday.counted_overtime(self, grace: Grace) -> Overtime? {
+  claim if is_well_formed(self) {
+    beyond = time_worked(self) - time_let_pass(self, grace) - time_scheduled(self)
+    (result is none) == (beyond <= if @scheduled is none { 0 } else { grace * minute })
+      and if result is some(overtime) {
+        overtime.minutes * minute == beyond and is_start_of_overtime(self, grace, overtime.began_at)
+      }
+  }
 
-  if @scheduled is some(shift) and @worked[0].start < shift.start { return @worked[0].start }
+  // Grace never adds overtime. It takes none from a day without a shift, and from any other no more
+  // than twice its own length.
+  claim if is_well_formed(self) {
+    taken = max(time_worked(self) - time_scheduled(self), 0) - (result?.minutes else 0) * minute
+    0 <= taken <= if @scheduled is none { 0 } else { 2 * grace * minute }
+  }
 
-  var left = @scheduled_minutes()
+  let_pass = @minutes_let_pass(grace)
+  minutes = @worked_minutes() - let_pass - @scheduled_minutes()
+  if minutes <= 0 or (@scheduled is not none and minutes <= grace) { return none }
+
+  // Someone who came in early began their overtime then. Anyone else began it once they had worked
+  // their scheduled minutes.
+  began_at = if @came_early(grace) {
+    @worked[0].start
+  } else {
+    @moment_after(let_pass + @scheduled_minutes())
+  }
+
+  Overtime { minutes, began_at }
+}
+
+fn Workday.came_early(self, grace: Grace) -> Bool {
+  @scheduled is some(shift)
+    and @worked.first() is some(first)
+    and shift.start - first.start > 1m * grace
+}
+
+// The minutes before the shift, of someone who came in within the grace.
+fn Workday.minutes_let_pass(self, grace: Grace) -> Int {
+  claim if is_well_formed(self) {
+    result * minute == time_let_pass(self, grace) and 0 <= result <= grace
+  }
+
+  shift = @scheduled else return 0
+  if @came_early(grace) { return 0 }
+
+  proof work_fits_its_span(@worked, shift.start)
+  @worked.sum(period => period.minutes_before(shift.start))
+}
+
+// The first moment of work after this many minutes of it.
+fn Workday.moment_after(self, minutes: Int) -> Moment {
+  claim if is_well_formed(self) and minutes >= 0 {
+    is_at_work(self, result) and time_worked_before(@worked, result) == minutes * minute
+  }
+
+  var left = minutes
   for at, period in @worked {
-    invariant left >= 0
-    invariant left * minute == time_scheduled(self) - @worked[..at].sum(done => length(done))
+    invariant if is_well_formed(self) and minutes >= 0 {
+      left >= 0 and left * minute == minutes * minute - @worked[..at].sum(done => length(done))
+    }
 
     if period.minutes() > left { return period.start + 1m * left }
     left -= period.minutes()
   }
 
-  panic("more was worked than scheduled")
+  panic("more than that was worked")
 }
 
 // Whether one person can't have had both days, since their shifts overlap, or one was worked in the
@@ -221,6 +270,11 @@ fn Workday.worked_minutes(self) -> Int {
 }
 
 fn Period.minutes(self) -> Int { (@end - @start).seconds() / 60 }
+
+fn Period.minutes_before(self, moment: Moment) -> Int {
+  if moment <= @start { 0 } else { Period { start: @start, end: min(@end, moment) }.minutes() }
+}
+
 fn is_whole_minute(moment: Moment) -> Bool { moment.micros() % 60_000_000 == 0 }
 
 // ## The terms of the claims
@@ -236,6 +290,15 @@ spec fn time_worked_before(periods: [Period], moment: Moment) -> Int {
   periods.sum(period => max(min(period.end, moment).micros() - period.start.micros(), 0))
 }
 
+proof fn work_fits_its_span(periods: [Period], moment: Moment) {
+  claim if periods.size > 0 and is_in_order(periods) {
+    time_worked_before(periods, moment)
+      <= max(min(periods[periods.size - 1].end, moment).micros() - periods[0].start.micros(), 0)
+  }
+
+  if periods.size > 1 { work_fits_its_span(periods[..periods.size - 1], moment) }
+}
+
 spec fn is_in_order(periods: [Period]) -> Bool {
   every j in 0..periods.size {
     periods[j].start < periods[j].end and every i in 0..j { periods[i].end <= periods[j].start }
@@ -248,16 +311,33 @@ spec fn is_in_whole_minutes(periods: [Period]) -> Bool {
   }
 }
 
+// As every Checked day is.
+spec fn is_well_formed(day: Workday) -> Bool {
+  is_in_order(day.worked)
+    and is_in_whole_minutes(day.worked)
+    and if day.scheduled is some(shift) { shift.start.micros() % minute == 0 }
+}
+
 spec fn is_at_work(day: Workday, moment: Moment) -> Bool {
   any period in day.worked { period.start <= moment < period.end }
 }
 
 // They were at work then, and had either just come in early, or just worked their schedule.
-spec fn is_start_of_overtime(day: Workday, moment: Moment) -> Bool {
-  came_early = day.scheduled is some(shift)
-    and any period in day.worked { period.start < shift.start }
+spec fn is_start_of_overtime(day: Workday, grace: Grace, moment: Moment) -> Bool {
   is_at_work(day, moment)
-    and time_worked_before(day.worked, moment) == if came_early { 0 } else { time_scheduled(day) }
+    and time_worked_before(day.worked, moment)
+      == if is_early(day, grace) { 0 } else { time_let_pass(day, grace) + time_scheduled(day) }
+}
+
+spec fn is_early(day: Workday, grace: Grace) -> Bool {
+  day.scheduled is some(shift) and any period in day.worked {
+    period.start.micros() + grace * minute < shift.start.micros()
+  }
+}
+
+spec fn time_let_pass(day: Workday, grace: Grace) -> Int {
+  shift = day.scheduled else return 0
+  if is_early(day, grace) { 0 } else { time_worked_before(day.worked, shift.start) }
 }
 
 spec fn is_scheduled_twice(day: Workday, other: Workday) -> Bool {

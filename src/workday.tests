@@ -1,6 +1,6 @@
 import time { Date }
 import ./matching { Overtime }
-import ./values { Minutes, SomeMinutes }
+import ./values { Grace, Minutes, SomeMinutes }
 
 fn moment(text: Str) -> Moment { time.parse(text) else panic("that's a time") }
 fn date(text: Str) -> Date { Date.parse(text) else panic("that's a date") }
@@ -120,6 +120,70 @@ test "overtime agrees with a list of each minute worked" (stretches: Stretches, 
 
   expect overtime_in(day)?.began_at == minutes.get(scheduled)
   expect (overtime_in(day)?.minutes else 0) == max(minutes.size - scheduled, 0)
+}
+
+// ## Grace
+
+// In minutes from the start of a shift of 480.
+fn clocked(stretches: [(Int, Int)]) -> Workday {
+  worked =
+    stretches.map(((start, end)) => Period { start: at(7) + 1m * start, end: at(7) + 1m * end })
+  Workday { scheduled: shift_at(7), worked }
+}
+
+test "minutes before the shift don't count within the grace, and otherwise all do" {
+  expect clocked([(-5, 540)]).counted_overtime(5) == Overtime { minutes: 60, began_at: at(15) }
+  expect clocked([(-6, 540)]).counted_overtime(5) == Overtime { minutes: 66, began_at: at(7) - 6m }
+}
+
+test "a break before the shift is only left out once" {
+  expect clocked([(-5, -3), (-1, 540)]).counted_overtime(5)
+    == Overtime { minutes: 60, began_at: at(15) }
+  expect clocked([(-5, -3), (10, 540)]).counted_overtime(5)
+    == Overtime { minutes: 50, began_at: at(15) + 10m }
+}
+
+test "overtime within the grace is none, unless the day has no shift" {
+  expect clocked([(-5, 485)]).counted_overtime(5) is none
+  expect clocked([(0, 486)]).counted_overtime(5)?.minutes == 6
+  expect Workday { ..clocked([(0, 4)]), scheduled: none }.counted_overtime(5)?.minutes == 4
+}
+
+test "an old timesheet whose shift begins within a minute is still counted" {
+  day = Workday { ..clocked([(-3, 540)]), scheduled: Shift { start: at(7) + 30s, minutes: 480 } }
+  expect day.counted_overtime(5) == Overtime { minutes: 60, began_at: at(15) }
+}
+
+type Few = Int where 1 <= it <= 12
+type ShortStretches = List<(Few, Few)> where it.size <= 8
+
+test "what counts agrees with a list of each minute worked" (
+  stretches: ShortStretches,
+  scheduled: Few?,
+  grace: Grace,
+) {
+  shift = scheduled.map(minutes => Shift { start: at(7), minutes })
+  var day = Workday { scheduled: shift, worked: [] }
+  var clock = at(7) - 18m, minutes = List<Moment>()
+  for (gap, length) in stretches {
+    start = clock + 1m * (gap - 1) * 2
+    clock = start + 1m * length
+    day.worked.push(Period { start, end: clock })
+    for minute in 0..length { minutes.push(start + 1m * minute) }
+  }
+
+  is_early = minutes.any(minute => minute < at(7) - 1m * grace)
+  if shift is not none and not is_early { minutes.retain(minute => minute >= at(7)) }
+  beyond = minutes.size - (scheduled else 0)
+  expect day.counted_overtime(grace)
+    == if beyond <= 0 or (shift is not none and beyond <= grace) {
+      none
+    } else {
+      some(Overtime {
+        minutes: beyond,
+        began_at: minutes[if is_early { 0 } else { scheduled else 0 }],
+      })
+    }
 }
 
 test "no timesheet makes the check panic" (day: Workday, on: Date, now: Moment) {
