@@ -11,7 +11,6 @@ import server/http { SignedIn, Staff }
 import server/tables
 import server/verbs { NoDatabase }
 import ./approvals { Approval }
-import ./usage { Worked }
 
 // ## Callers
 
@@ -182,13 +181,6 @@ pub fn supplements(party: Party) -> sql.Rows<Timesheets> {
 
 pub fn supplements_in(party: Party, month: YearMonth) -> sql.Rows<Timesheets> {
   current_timesheets(party).where("booked_in = {month}")
-}
-
-pub fn overtime(party: Party) -> sql.Rows<Worked> {
-  """
-    select employee, department, date, overtime_minutes, overtime_began_at
-    from {ordinary_timesheets(party)} where overtime_began_at is not null
-    """
 }
 
 pub fn timesheets_to_submit(_: Manager) -> sql.Writable<Timesheets, sql.Everyone> {

@@ -5,10 +5,10 @@ import server/db { Tx }
 import server/http
 import ./access { Party }
 import ./approvals { Approval }
+import ./counted
 import ./report { DayOff, Facts, Report, Supplement }
 import ./signed
 import ./time_off { Debt }
-import ./usage { Worked }
 
 // For a route that goes through a whole plant's overtime. With the default memory, a month of
 // 75,000 timesheets with overtime couldn't be closed.
@@ -92,13 +92,16 @@ pub fn pending_requests(party: Party, edit tx: Tx, month: YearMonth) -> List<Int
 
 fn facts_of(party: Party, edit tx: Tx, month: YearMonth, take carried: List<Debt>) -> Facts {
   (first, last) = (month.first_day(), month.last_day())
+  graces = counted.graces(party, edit tx)
   var facts = Facts {
+    grace: graces.on(last),
     carried,
     approved: tx.all<Approval>(
       "select * from {access.approved_lines(party)} where date between {first} and {last}"
     ),
-    worked: tx.all<Worked>(
-      "select * from {access.overtime(party)} where date between {first} and {last}"
+    worked: graces.overtime(
+      edit tx,
+      access.ordinary_timesheets(party).where("date between {first} and {last}"),
     ),
     days_off: tx.all<DayOff>("""
       select employee, date, time_off_minutes from {access.ordinary_timesheets(party)}

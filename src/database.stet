@@ -529,5 +529,19 @@ pub Migrations is db.Schema {
       "exists (select 1 from account where account.id = new.set_by and role = 'council')",
     ),
     db_rules.on_delete("grace_is_never_removed", "grace", "false"),
+    db.step(
+      "add_grace_to_closing",
+      "alter table closing add column grace_minutes bigint not null default 0",
+    ),
+    db_rules.on_insert(
+      "closing_keeps_the_current_grace",
+      "closing",
+      """
+        exists (
+          select 1 from closing kept, grace
+          where kept.last_day = new.last_day and kept.grace_minutes = grace.minutes
+            and coalesce((kept.report ->> 'grace_minutes')::bigint, 0) = grace.minutes)
+        """,
+    ),
   ]
 }

@@ -2008,6 +2008,165 @@ test "the database keeps one grace, which only a council account sets" {
   })
 }
 
+fn with_grace(minutes: Int = 5, consent_at: Str = "10:00") -> Sides {
+  sides = agreed_at_ten(time_of_day: consent_at)
+  sides.set_grace(minutes)
+  sides
+}
+
+fn Sides.with_consent(self, month: Str) -> List<Text> {
+  uses_in(@council.get("/months/{month}").json_at("report.with_consent"))
+}
+
+const three_minutes_early = Hours { from: "05:57", until: "16:00" }
+
+test "an open month follows the grace at once, and the list of timesheets stays as clocked" {
+  with_server(() => {
+    sides = agreed_at_ten()
+    _ = sides.record("ann", three_minutes_early)
+    first = sides.council.get("/months/2026-10")
+    expect sides.with_consent("2026-10") == ["ann 120 from 05:57 late"]
+    expect sides.total("2026-10", "without_consent") == 3 and not first.contains("grace_minutes")
+
+    sides.set_grace(5)
+    expect sides.council.get("/months/2026-10").int_at("report.grace_minutes") == 5
+    expect sides.total("2026-10", "overtime") == 120
+    expect sides.with_consent("2026-10") == ["ann 120 from 14:00 in advance"]
+    expect sides.page_of(1) == ["ann 120 from 14:00 in advance"]
+    listed = sides.council.get("/timesheets")
+    expect listed.int_at("items.0.overtime_minutes") == 123
+    expect listed.text_at("items.0.overtime_began_at") == "2026-10-05T03:57:00.000Z"
+
+    sides.set_grace(0)
+    expect sides.council.get("/months/2026-10").body == first.body
+  })
+}
+
+test "someone who comes a minute earlier than the grace has all of their minutes counted" {
+  with_server(() => {
+    sides = with_grace()
+    _ = sides.record("ann", Hours { from: "05:55", until: "15:00" })
+    _ = sides.record("bo", Hours { from: "05:54", until: "15:00" })
+    expect sides.with_consent("2026-10")
+      == ["ann 60 from 14:00 in advance", "bo 66 from 05:54 late"]
+    expect sides.total("2026-10", "unused_approvals") == 114
+    expect sides.total("2026-10", "time_off_owed") == 126
+  })
+}
+
+test "overtime within the grace is none, except on a day without a shift" {
+  with_server(() => {
+    sides = with_grace()
+    date = "2026-10-06"
+    _ = sides.record("ann", Hours { date, from: "05:55", until: "14:05" })
+    _ = sides.record("bo", Hours { date, until: "14:06" })
+    _ = sides.record("cem", Hours { date, from: "08:00", until: "08:04", is_free: true })
+    expect sides.total("2026-10", "overtime") == 10
+    expect sides.rows("2026-10", "without_consent") == ["bo 6", "cem 4"]
+  })
+}
+
+test "within the grace, overtime begins once the schedule is worked from the shift's start" {
+  (consent_at, when) = each(("14:28", "in advance"), ("14:31", "late"))
+  with_server(() => {
+    sides = with_grace(consent_at: consent_at)
+    worked = [("05:57", "10:00"), ("10:30", "15:30")].map(
+      ((from, until)) => (clock("2026-10-05", from), clock("2026-10-05", until))
+    )
+    _ = sides.submit_on("2026-10-05", workday_of(clock("2026-10-05", "06:00"), worked))
+    expect sides.with_consent("2026-10") == ["ann 60 from 14:30 {when}"]
+  })
+}
+
+// There's one place and no grace, so Bo's two minutes in advance take it from Ann.
+fn one_place_for_two() -> Sides {
+  sides = agreed_at_ten(head_count: 1)
+  _ = sides.record("ann", three_minutes_early)
+  _ = sides.record("bo", Hours { until: "14:02" })
+  sides
+}
+
+fn Sides.owed_today(self) -> List<Text> {
+  fields_of(@council.get("/time-off").json_at("owed"), ["employee", "minutes"])
+}
+
+test "a new grace can move a place and its time off, and ends a signature" {
+  with_server(() => {
+    sides = one_place_for_two()
+    expect sides.owed_today() == ["bo 2"]
+    expect sides.rows("2026-10", "without_consent") == ["ann 123"]
+    seen = sides.fingerprint("2026-10")
+    expect sign(sides.council, "2026-10", seen).text_at("status") == "open"
+
+    sides.set_grace(5)
+    expect is_refused(sign(sides.manager, "2026-10", seen), 409, "report_changed")
+    expect sides.with_consent("2026-10") == ["ann 120 from 14:00 in advance"]
+    expect sides.owed_today() == ["ann 120"]
+    expect not sides.council.get("/months/2026-10").contains(`"bo"`)
+  })
+}
+
+test "a timesheet is checked by its clocked times, whatever the grace" {
+  with_server(() => {
+    sides = with_grace()
+    early = Hours { from: "05:57", until: "13:00", off: 60 }
+    expect is_refused(sides.record("ann", early), 400, "time_off_not_free")
+    expect sides.record("ann", Hours { ..early, off: 57 }).status() == 204
+  })
+}
+
+test "a new grace changes nothing of a closed month, even one that was closed empty" {
+  (closed_with, later) = each((0, 5), (5, 0), (5, 1))
+  with_server(() => {
+    sides = one_place_for_two()
+    sides.set_grace(closed_with)
+    paths = ["/months/2026-09", "/months/2026-10", "/requests/1", "/time-off"]
+    expect sides.close("2026-10").text_at("status") == "closed"
+    signed = paths.map(path => sides.council.get(path).body)
+
+    sides.set_grace(later)
+    expect paths.map(path => sides.council.get(path).body) == signed
+    expect sides.close("2026-12").text_at("status") == "closed"
+    expect paths.map(path => sides.council.get(path).body) == signed
+  })
+}
+
+test "a grace that races the last signature keeps the month open, or leaves it as signed" {
+  head_start = 200ms * each(0..10)
+  with_server(() => {
+    sides = one_place_for_two()
+    seen = sides.fingerprint("2026-10")
+    _ = sign(sides.manager, "2026-10", seen)
+    set_peer("sql", :slow(100ms))
+    statuses = tasks.map_index(2, i => {
+      if i == 0 { return sign(sides.council, "2026-10", seen).status() }
+
+      wait(head_start)
+      sides.council.put("/grace", `{"minutes":5}`).status()
+    })
+
+    is_closed = statuses == [200, 204]
+    expect is_closed or statuses == [409, 204]
+    expect (sides.fingerprint("2026-10") == seen) == is_closed
+    expect sides.page_of(1) == sides.with_consent("2026-10")
+    expect sides.owed_today() == [if is_closed { "bo 2" } else { "ann 120" }]
+  })
+}
+
+test "the database closes a month only with the current grace, as its report gives it" {
+  with_server(() => {
+    sides = set_up_plant()
+    sides.set_grace(5)
+    (report, fingerprint) = sides.sign_in_database("2027-01", "2027-01-31")
+    for (current, kept) in [(4, 5), (4, 4), (5, 0), (5, 5)] {
+      sides.set_grace(current)
+      expect rule_against(
+        "insert into closing values ('2027-01-31', {fingerprint}, {report}::text::json, {kept})"
+      ) == if (current, kept) == (5, 5) { none } else { some("closing_keeps_the_current_grace") }
+    }
+  })
+}
+
 // ## Against a plain model
 
 type Action =

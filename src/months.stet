@@ -156,8 +156,9 @@ data Carried is Row { last_day: Date, debt: Debt }
 fn close(party: Party, edit tx: Tx, report: Report, document: Document) {
   last_day = report.month.last_day()
   tx.execute("""
-    insert into {access.closings(party)} (last_day, fingerprint, report)
-    values ({last_day}, {document.fingerprint}, {json.AsText(document.report)})
+    insert into {access.closings(party)} (last_day, fingerprint, report, grace_minutes)
+    values ({last_day}, {document.fingerprint}, {json.AsText(document.report)},
+      {report.grace_minutes else 0})
     """)
   carried = report.carried_out().map(debt => Carried { last_day, debt })
   _ = tx.insert_all(access.carried_time_off(party), carried)

@@ -7,7 +7,7 @@ import time { Date, YearMonth }
 import ./approvals { Approval }
 import ./time_off { Balance, Debt, OwedMinutes, Promise, owed_under }
 import ./usage { Outcome, PersonDay, Use, WithoutConsent, Worked }
-import ./values { Minutes }
+import ./values { Grace, Minutes }
 
 // A current timesheet that has time off. On a closed date, `time_off_minutes` is what a supplement
 // adds, and `signed_unmatched` is what signed reports have left unmatched.
@@ -34,7 +34,9 @@ pub type EmployeeDate = (Text, Date)
 
 // The month's own rows, and what was owed when it began. Where a supplement that's booked in it has
 // overtime, `approved` and `worked` also have all the rows of that closed date and department.
+// `worked` has the overtime that counts with the month's `grace`.
 pub data Facts {
+  grace: Grace = 0,
   carried: List<Debt>,
   approved: List<Approval>,
   worked: List<Worked>,
@@ -93,10 +95,11 @@ pub data Totals is Json {
   where overtime == with_consent_in_advance + with_late_consent + without_consent
     and time_off_owed == time_off_carried_in + time_off_earned - time_off_settled
 
-// With no supplements their list is left out, so a report from before they existed keeps its
-// fingerprint.
+// A grace of 0 and an empty list of supplements are left out, so a report from before they existed
+// keeps its fingerprint.
 pub data Report is Json {
   month: YearMonth,
+  grace_minutes: Grace?,
   total_minutes: Totals,
   with_consent: List<WithConsent>,
   without_consent: List<WithoutConsent>,
@@ -210,6 +213,7 @@ pub fn of_month(month: YearMonth, facts: Facts, today: Date) -> Report {
 
   Report {
     month,
+    grace_minutes: if facts.grace == 0 { none } else { facts.grace },
     total_minutes,
     with_consent,
     without_consent: matched.without_consent,

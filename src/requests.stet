@@ -12,9 +12,10 @@ import server/verbs { Verbs }
 import ./access { Manager, Party }
 import ./approvals { Approval, TimeOffTerms }
 import ./books
+import ./counted
 import ./plant
 import ./signed
-import ./usage { Outcome, Use, Worked }
+import ./usage { Outcome, Use }
 import ./values { Code, Day, HeadCount, Remark, SomeMinutes, max_lines }
 
 pub fn add_routes(edit router: http.Router<Text>) {
@@ -155,11 +156,12 @@ fn outcomes_of(party: Party, edit tx: Tx, id: Int) -> List<Outcome> {
   // Where there's a supplement, matching anew could take a signed place from someone.
   supplements =
     access.supplements(party).where("(date, department) in (select date, department from {lines})")
-  var worked = tx.all<Worked>("""
-    select * from {access.overtime(party)}
-    where (date, department) in (
+  others = access.ordinary_timesheets(party).where("""
+    (date, department) in (
       select date, department from {lines} except select date, department from {supplements})
     """)
+  graces = counted.graces(party, edit tx)
+  var worked = graces.overtime(edit tx, others)
   around = signed.overtime_around(party, edit tx, supplements)
   signed_uses = Map.of(around, day => ((day.employee, day.date), day.signed))
   worked += around
