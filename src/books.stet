@@ -109,7 +109,6 @@ fn facts_of(party: Party, edit tx: Tx, month: YearMonth, take carried: List<Debt
       """),
     supplements: tx.all<Supplement>("""
       select date, employee, reason,
-        overtime_minutes - signed_overtime_minutes as added_overtime_minutes,
         time_off_minutes - signed_time_off_minutes as added_time_off_minutes
       from {access.supplements_in(party, month)} where reason is not null
       """),
@@ -122,7 +121,13 @@ fn facts_of(party: Party, edit tx: Tx, month: YearMonth, take carried: List<Debt
     select * from {access.approved_lines(party)}
     where (date, department) in (select date, department from {with_overtime})
     """)
-  facts.worked += signed.overtime_around(party, edit tx, with_overtime)
+  around = signed.overtime_around(party, edit tx, graces, with_overtime)
+  added = Map.of(around, day => ((day.employee, day.date), day.overtime_minutes))
+  for edit one in facts.supplements {
+    if added.get((one.employee, one.date)) is some(minutes) { one.added_overtime_minutes = minutes }
+  }
+
+  facts.worked += around
   facts.days_off += signed.days_off(party, edit tx, month)
   facts
 }

@@ -2,7 +2,7 @@
 // change until their month is closed.
 import json
 import sql { Row }
-import time { Date }
+import time { Date, YearMonth }
 import server/db { Tx }
 import server/row
 import ./access { Party, Timesheets }
@@ -30,34 +30,49 @@ pub fn Graces.on(self, date: Date) -> Grace {
   @closings.first_where(closing => closing.last_day >= date)?.grace_minutes else @current
 }
 
-// A timesheet that has overtime by the clock.
-data Clocked is Row {
+// A timesheet's overtime by the clock. `signed_overtime_minutes` were signed before a supplement.
+pub data Clocked is Row {
   employee: Text,
   department: Text,
   date: Date,
+  booked_in: YearMonth?,
   overtime_minutes: Minutes,
-  overtime_began_at: Moment,
+  overtime_began_at: Moment?,
+  signed_overtime_minutes: Minutes,
   workday: json.AsText<Workday>?,
 }
 
-// A plant that has no grace is spared reading each day's periods.
-fn Graces.clocked(self, edit tx: Tx, timesheets: sql.Rows<Timesheets>) -> List<Clocked> {
+// A date in the month whose report it's in.
+fn Clocked.counts_on(self) -> Date { @booked_in.map(month => month.first_day()) else @date }
+
+// Those that have overtime by the clock. A plant with no grace is spared reading their periods.
+pub fn Graces.clocked(self, edit tx: Tx, timesheets: sql.Rows<Timesheets>) -> List<Clocked> {
   has_any = @current > 0 or @closings.any(closing => closing.grace_minutes > 0)
   tx.all<Clocked>("""
-    select employee, department, date, overtime_minutes, overtime_began_at,
-      case when {has_any} then workday end as workday
+    select employee, department, date, booked_in, overtime_minutes, overtime_began_at,
+      signed_overtime_minutes, case when {has_any} then workday end as workday
     from {timesheets} where overtime_began_at is not null
     """)
 }
 
-fn Graces.count(self, day: Clocked) -> Overtime? {
-  grace = @on(day.date)
-  if grace == 0 {
-    return Overtime { minutes: day.overtime_minutes, began_at: day.overtime_began_at }
-  }
+pub fn Graces.count(self, day: Clocked) -> Overtime? {
+  clocked = Overtime { minutes: day.overtime_minutes, began_at: try day.overtime_began_at }
+  grace = @on(day.counts_on())
+  if grace == 0 { return clocked }
 
   periods = day.workday else panic("it's read if there's any grace")
   periods.value.counted_overtime(grace)
+}
+
+// What all reports have for its day, up to its own. A larger grace takes nothing that was signed.
+pub fn Graces.reported_minutes(self, day: Clocked) -> Minutes {
+  max(@count(day)?.minutes else 0, day.signed_overtime_minutes)
+}
+
+// The part of that which no signed report has yet.
+pub fn Graces.unsigned_minutes(self, day: Clocked) -> Minutes {
+  is_signed = @closings.last() is some(closing) and day.counts_on() <= closing.last_day
+  if is_signed { 0 } else { @reported_minutes(day) - day.signed_overtime_minutes }
 }
 
 // All the overtime that counts in these ordinary timesheets.

@@ -543,5 +543,91 @@ pub Migrations is db.Schema {
             and coalesce((kept.report ->> 'grace_minutes')::bigint, 0) = grace.minutes)
         """,
     ),
+    // The next two replace rules that went by the clock. Each works out the overtime that counts,
+    // since a rule can't use a function or a view. What's signed for a day is the most that any of
+    // its signed versions counted, and a supplement has to count as much when it comes.
+    db_rules.on_insert(
+      "closed_date_only_gains_by_supplements",
+      "timesheet",
+      """
+        (new.booked_in is not null) = exists (select 1 from closing where last_day >= new.date)
+          and (
+            new.booked_in is null
+            or new.booked_in = (select to_char(max(last_day) + 1, 'YYYY-MM') from closing)
+              and coalesce(
+                (
+                  select signed.time_off_minutes = new.signed_time_off_minutes
+                    and (new.signed_overtime_minutes = 0 or signed.department = new.department)
+                    and (
+                      select bool_and(
+                        case when sheet.is_new then new.signed_overtime_minutes <= counted.minutes
+                          else new.signed_overtime_minutes
+                            = greatest(signed.signed_overtime_minutes, counted.minutes) end)
+                      from (
+                        values
+                          (true, new.workday, new.started_at, new.overtime_minutes,
+                            (select grace.minutes from grace)),
+                          (false, signed.workday, signed.started_at, signed.overtime_minutes, (
+                            select closing.grace_minutes from closing
+                            where closing.last_day
+                              >= coalesce((signed.booked_in || '-01')::date, signed.date)
+                            order by closing.last_day limit 1))
+                      ) sheet (is_new, workday, started_at, clocked, grace),
+                        jsonb_to_record(sheet.workday -> 'scheduled') as shift (start timestamptz),
+                        lateral (
+                          select sheet.clocked - coalesce(sum(floor(
+                            extract(epoch from least(early."end", shift.start) - early.start) / 60)), 0)
+                          from jsonb_to_recordset(sheet.workday -> 'worked')
+                            as early (start timestamptz, "end" timestamptz)
+                          where early.start < shift.start
+                            and sheet.started_at >= shift.start - sheet.grace * interval '1 minute'
+                        ) rest (minutes),
+                        lateral (
+                          select case when shift.start is null or rest.minutes > sheet.grace
+                            then rest.minutes else 0 end
+                        ) counted (minutes))
+                  from timesheet signed
+                  where signed.employee = new.employee and signed.date = new.date
+                    and signed.booked_in is distinct from new.booked_in
+                  order by signed.id desc limit 1
+                ),
+                new.signed_overtime_minutes + new.signed_time_off_minutes = 0))
+        """,
+    ),
+    db_rules.drop("closed_date_takes_only_supplements"),
+    db_rules.on_insert(
+      "closing_counts_each_supplement",
+      "closing",
+      """
+        not exists (
+          select 1 from timesheet
+          where booked_in = (
+            select to_char(max(last_day) + 1, 'YYYY-MM') from closing where last_day < new.last_day))
+          or not exists (
+            select sheet.booked_in, sheet.employee, sheet.date,
+              case when shift.start is null or rest.minutes > new.grace_minutes
+                then greatest(rest.minutes - sheet.signed_overtime_minutes, 0) else 0 end,
+              sheet.time_off_minutes - sheet.signed_time_off_minutes
+            from timesheet sheet,
+              jsonb_to_record(sheet.workday -> 'scheduled') as shift (start timestamptz),
+              lateral (
+                select sheet.overtime_minutes - coalesce(sum(floor(
+                  extract(epoch from least(early."end", shift.start) - early.start) / 60)), 0)
+                from jsonb_to_recordset(sheet.workday -> 'worked')
+                  as early (start timestamptz, "end" timestamptz)
+                where early.start < shift.start
+                  and sheet.started_at >= shift.start - new.grace_minutes * interval '1 minute'
+              ) rest (minutes)
+            where sheet.is_current and sheet.booked_in = (
+              select to_char(max(last_day) + 1, 'YYYY-MM') from closing where last_day < new.last_day)
+            except
+            select to_char(kept.last_day, 'YYYY-MM'), listed.employee, listed.date,
+              listed.added_overtime_minutes, listed.added_time_off_minutes
+            from closing kept, json_to_recordset(kept.report -> 'supplements') as listed (
+              employee text, date date, added_overtime_minutes bigint, added_time_off_minutes bigint)
+            where kept.last_day = new.last_day)
+        """,
+    ),
+    db_rules.drop("closing_lists_each_supplement"),
   ]
 }

@@ -1251,7 +1251,7 @@ test "the database keeps a closed month as it is" {
       insert into timesheet (employee, date, department, workday, overtime_minutes, time_off_minutes, submitted_by)
       select 'bo', date, department, workday, 0, 0, 2 from timesheet
       """)
-      == "closed_date_takes_only_supplements"
+      == "closed_date_only_gains_by_supplements"
 
     // One closing has no signatures, and the next has them but carries nothing.
     february = sides.council.get("/months/2027-02")
@@ -1273,7 +1273,7 @@ test "the database lets a timesheet be replaced only by another, and only in an 
     expect rule_against("update timesheet set is_current = false where date = '2027-01-31'")
       == "replaced_timesheet_has_a_successor"
     expect rule_against_on("2027-01-31", Workday { worked: [] })
-      == "closed_date_takes_only_supplements"
+      == "closed_date_only_gains_by_supplements"
     expect rule_against("update timesheet set is_current = false where date = '2027-02-01'")
       == "replaced_timesheet_has_a_successor"
     expect rule_against("""
@@ -1912,7 +1912,7 @@ fn rule_against_supplement(raw: RawSupplement) -> Text? {
 test "the database takes a supplement only for the next month, and on top of what was signed" {
   with_server(() => {
     sides = set_up_plant()
-    expect rule_against_supplement(RawSupplement {}) == "closed_date_takes_only_supplements"
+    expect rule_against_supplement(RawSupplement {}) == "closed_date_only_gains_by_supplements"
     for minutes in [90, 60] { _ = sides.work("ann", "2027-01-04", minutes) }
     _ = sides.work("ann", "2027-01-05", -30)
     _ = sides.close("2027-01")
@@ -1927,7 +1927,7 @@ test "the database takes a supplement only for the next month, and on top of wha
       RawSupplement { date: "2027-01-06", overtime: (70, 60) },
       RawSupplement { date: "2027-02-01" },
     ] {
-      expect rule_against_supplement(bad) == "closed_date_takes_only_supplements"
+      expect rule_against_supplement(bad) == "closed_date_only_gains_by_supplements"
     }
 
     expect rule_against_supplement(RawSupplement { overtime: (59, 60) }) == "supplement_only_adds"
@@ -1962,7 +1962,7 @@ test "the database closes no month that leaves out a supplement, or skips its mo
       is none
     expect rule_against(
       "insert into closing values ({last_day}::text::date, {fingerprint}, {report}::text::json)"
-    ) == "closing_lists_each_supplement"
+    ) == "closing_counts_each_supplement"
   })
 }
 
@@ -2164,6 +2164,143 @@ test "the database closes a month only with the current grace, as its report giv
         "insert into closing values ('2027-01-31', {fingerprint}, {report}::text::json, {kept})"
       ) == if (current, kept) == (5, 5) { none } else { some("closing_keeps_the_current_grace") }
     }
+  })
+}
+
+// ## Grace and supplements
+
+fn Sides.added(self, month: Str) -> List<Text> {
+  @rows(month, "supplements", ["employee", "added_overtime_minutes", "now_late_minutes"])
+}
+
+fn Sides.expect_closed(self, month: Str) { expect @close(month).text_at("status") == "closed" }
+
+test "a supplement adds, or takes away, by the overtime that counts" {
+  with_server(() => {
+    sides = with_grace()
+    _ = sides.record("ann", Hours { from: "05:57", until: "14:04" })
+    _ = sides.record("bo", Hours { until: "14:30" })
+    sides.expect_closed("2026-10")
+    expect sides.with_consent("2026-10") == ["bo 30 from 14:00 in advance"]
+    expect sides.total("2026-10", "overtime") == 30
+
+    less = Hours { from: "05:57", until: "14:27" }
+    expect is_refused(sides.supplement("bo", less), 409, "takes_away")
+    expect sides.supplement("ann", Hours { from: "05:57", until: "14:30" }).status() == 204
+    expect sides.with_consent("2026-11") == ["ann 30 from 14:00 in advance"]
+    expect sides.added("2026-11") == ["ann 30 0"]
+    expect sides.total("2026-11", "time_off_earned") == 30
+    expect sides.total("2026-11", "time_off_owed") == 60
+    sides.expect_closed("2026-11")
+  })
+}
+
+test "a supplement may drop or move minutes that never counted" {
+  with_server(() => {
+    sides = with_grace()
+    _ = sides.record("ann", Hours { from: "05:57", until: "14:04" })
+    _ = sides.record("bo", Hours { from: "05:57", until: "14:30" })
+    sides.expect_closed("2026-10")
+    expect sides.supplement("ann", Hours { until: "14:00", department: "press" }).status() == 204
+    expect sides.supplement("bo", Hours { until: "14:30" }).status() == 204
+    expect sides.added("2026-11") == ["ann 0 0", "bo 0 0"]
+    sides.expect_closed("2026-11")
+  })
+}
+
+test "after the grace is raised, a supplement is set against all that was signed" {
+  with_server(() => {
+    sides = one_place_for_two()
+    sides.expect_closed("2026-10")
+    sides.set_grace(5)
+    less = Hours { from: "05:57", until: "16:02" }
+    expect is_refused(sides.supplement("ann", less), 409, "takes_away")
+    expect sides.supplement("ann", Hours { ..less, until: "16:30" }).status() == 204
+    expect sides.rows("2026-11", "without_consent") == ["ann 27"]
+    expect sides.page_of(1) == ["bo 2 from 14:00 in advance"]
+    sides.expect_closed("2026-11")
+  })
+}
+
+test "after the grace is lowered, a closed day gains only by its own supplement" {
+  with_server(() => {
+    sides = with_grace()
+    anns = Hours { from: "05:57", until: "15:00" }
+    _ = sides.record("ann", anns)
+    _ = sides.record("bo", Hours { until: "14:04" })
+    sides.expect_closed("2026-10")
+    sides.set_grace(0)
+    expect sides.supplement("ann", anns).status() == 204
+    expect sides.added("2026-11") == ["ann 3 60"] and sides.total("2026-11", "overtime") == 3
+    expect sides.page_of(1) == ["ann 63 from 05:57 late"]
+    sides.expect_closed("2026-11")
+
+    sides.set_grace(5)
+    expect sides.page_of(1) == ["ann 63 from 05:57 late"]
+  })
+}
+
+test "a grace that's raised under a waiting supplement takes nothing that was signed" {
+  with_server(() => {
+    sides = agreed_at_ten()
+    _ = sides.record("ann", Hours { from: "05:57", until: "15:00" })
+    _ = sides.record("bo", Hours { until: "14:03" })
+    sides.expect_closed("2026-10")
+    signed: List<Text> = ["ann 63 from 05:57 late", "bo 3 from 14:00 in advance"]
+    _ = sides.supplement("ann", Hours { from: "05:57", until: "15:01" })
+    _ = sides.supplement("bo", Hours { until: "14:05" })
+    _ = sides.supplement("cem", Hours { until: "14:30" })
+    expect sides.added("2026-11") == ["ann 1 0", "bo 2 0", "cem 30 0"]
+
+    sides.set_grace(5)
+    expect sides.added("2026-11") == ["ann 0 0", "bo 0 0", "cem 30 0"]
+    expect sides.rows("2026-11", "without_consent") == ["cem 30"]
+    expect sides.page_of(1) == signed and sides.owed_today() == ["ann 63", "bo 3"]
+    sides.expect_closed("2026-11")
+    expect sides.page_of(1) == signed
+
+    // Those minutes can't be added a second time, nor be moved.
+    for less in [Hours { until: "14:00" }, Hours { until: "14:10", department: "press" }] {
+      expect is_refused(sides.supplement("bo", less), 409, "takes_away")
+    }
+
+    expect sides.supplement("bo", Hours { until: "14:10" }).status() == 204
+    expect sides.added("2026-12") == ["bo 7 0"]
+    sides.expect_closed("2026-12")
+  })
+}
+
+// Sends Ann's signed October 5th again, but with this many minutes by the clock, and said to be
+// signed.
+fn rule_against_again(clocked: Int, signed: Int) -> Text? {
+  rule_against("""
+    with replaced as (update timesheet set is_current = false where is_current returning *)
+    insert into timesheet (employee, date, department, workday, started_at, ended_at, submitted_by,
+      reason, booked_in, overtime_began_at, overtime_minutes, signed_overtime_minutes, time_off_minutes)
+    select employee, date, department, workday, started_at, ended_at, 2, 'Forgotten', '2026-11',
+      overtime_began_at, {clocked}, {signed}, 0
+    from replaced
+    """)
+}
+
+test "the database checks a supplement, and its month's closing, by the overtime that counts" {
+  with_server(() => {
+    sides = set_up_plant()
+    sides.set_grace(5)
+    _ = sides.record("ann", three_minutes_early)
+    sides.expect_closed("2026-10")
+    for (clocked, signed) in [(130, 123), (122, 120)] {
+      expect rule_against_again(clocked, signed) == "closed_date_only_gains_by_supplements"
+    }
+
+    expect rule_against_again(123, 120) is none
+    (report, fingerprint) = sides.sign_in_database("2026-11", "2026-11-30")
+    closing: sql.Statement =
+      "insert into closing values ('2026-11-30', {fingerprint}, {report}::text::json, 5)"
+    expect rule_against_again(124, 120) is none
+    expect rule_against(closing) == "closing_counts_each_supplement"
+    expect rule_against_again(123, 120) is none
+    expect rule_against(closing) is none
   })
 }
 

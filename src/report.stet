@@ -21,13 +21,15 @@ pub data DayOff {
 pub DayOff is Row { skip signed_unmatched }
 
 // A current supplement, with what it adds to its day as that was last signed.
-pub data Supplement is Json, Row {
+pub data Supplement is Json {
   date: Date,
   employee: Text,
   reason: Text,
-  added_overtime_minutes: Minutes,
+  added_overtime_minutes: Minutes = 0,
   added_time_off_minutes: Minutes,
 }
+
+pub Supplement is Row { skip added_overtime_minutes }
 
 // A person has one current timesheet for a date.
 pub type EmployeeDate = (Text, Date)

@@ -162,7 +162,7 @@ fn outcomes_of(party: Party, edit tx: Tx, id: Int) -> List<Outcome> {
     """)
   graces = counted.graces(party, edit tx)
   var worked = graces.overtime(edit tx, others)
-  around = signed.overtime_around(party, edit tx, supplements)
+  around = signed.overtime_around(party, edit tx, graces, supplements)
   signed_uses = Map.of(around, day => ((day.employee, day.date), day.signed))
   worked += around
   usage.match_up(approved, worked).outcomes

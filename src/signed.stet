@@ -4,6 +4,7 @@ import sql { Row }
 import time { Date, YearMonth }
 import server/db { Tx }
 import ./access { Party, Timesheets }
+import ./counted { Clocked, Graces }
 import ./report { DayOff, EmployeeDate }
 import ./usage { SignedUse, Worked }
 import ./values { Minutes }
@@ -14,17 +15,15 @@ data ShownUse is Row { employee: Text, date: Date, department: Text, use: Signed
 pub fn overtime_around(
   party: Party,
   edit tx: Tx,
+  graces: Graces,
   supplements: sql.Rows<Timesheets>,
 ) -> List<Worked> {
-  var worked = tx.all<Worked>("""
-    select employee, department, date, overtime_began_at,
-      case when booked_in > (select to_char(max(last_day), 'YYYY-MM') from {access.closings(party)})
-        then overtime_minutes - signed_overtime_minutes else 0 end as overtime_minutes
-    from {access.current_timesheets(party)}
-    where overtime_began_at is not null
-      and (date, department) in (select date, department from {supplements})
-    """)
-  if worked.is_empty() { return worked }
+  clocked = graces.clocked(
+    edit tx,
+    access.current_timesheets(party)
+      .where("(date, department) in (select date, department from {supplements})"),
+  )
+  if clocked.is_empty() { return [] }
 
   // A report can be large, so only those that counted some of this overtime are read.
   last_days = tx.all<Date>("""
@@ -33,8 +32,8 @@ pub fn overtime_around(
       select coalesce(booked_in, to_char(date, 'YYYY-MM')) from {access.timesheet_versions(party)}
       where (date, department) in (select date, department from {supplements}))
     """)
-  dates = Set.of(worked.map(day => day.date)).keys()
-  departments = Set.of(worked.map(day => day.department)).keys()
+  dates = Set.of(clocked.map(day => day.date)).keys()
+  departments = Set.of(clocked.map(day => day.department)).keys()
   shown = tx.all<ShownUse>("""
     select used.*
     from {access.closings(party)}, json_to_recordset(report -> 'with_consent') as used (
@@ -44,13 +43,18 @@ pub fn overtime_around(
     """)
     .group_by(row => (row.employee, row.date))
 
-  // Whoever has a signed place is in `worked`, since a supplement can't take their overtime away or
-  // move it to another department.
-  for edit day in worked {
-    if shown.get((day.employee, day.date)) is some(rows) { day.signed = rows.map(row => row.use) }
-  }
+  // Whoever has a signed place is in `clocked`, since a supplement can't take their overtime away
+  // or move it to another department.
+  clocked.filter_map(day => {
+    Clocked { employee, department, date, .. } = day
+    signed = shown.get((employee, date)).map(rows => rows.map(row => row.use)) else []
 
-  worked
+    // A larger grace may have left it no overtime. Its places then stand as they were signed.
+    overtime_began_at =
+      graces.count(day)?.began_at else try signed.map(use => use.overtime_began_at).max()
+    overtime_minutes = graces.unsigned_minutes(day)
+    Worked { employee, department, date, overtime_minutes, overtime_began_at, signed }
+  })
 }
 
 data ClosedDayOff is Row { employee: Text, date: Date, minutes: Minutes, signed_minutes: Minutes }

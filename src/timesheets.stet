@@ -11,8 +11,9 @@ import server/owned
 import server/verbs { Verbs }
 import ./access { Manager, Party }
 import ./books
+import ./counted { Clocked }
 import ./plant
-import ./values { Code, Day, Minutes, Remark }
+import ./values { Code, Day, Grace, Minutes, Remark }
 import ./workday { Fault, Periods, Shift, Workday }
 
 pub fn add_routes(edit router: http.Router<Text>) {
@@ -28,8 +29,8 @@ data Submitted is Json {
   time_off_minutes: Minutes = 0,
 }
 
-// The five columns after `workday` are worked out from it, so that a report needn't read it. The
-// last four are a supplement's.
+// The five columns after `workday` are worked out from it by the clock, so that a report with no
+// grace needn't read it. The last four are a supplement's, and its signed overtime is what counted.
 data NewVersion is Row {
   employee: Text,
   date: Date,
@@ -56,7 +57,7 @@ fn submit(manager: Manager, edit tx: Tx, employee: Code, date: Day, sheet: Submi
 
 type Reason = Remark where not it.is_blank(), "can't be blank"
 data Supplemented is Json { sheet: Flat<Submitted>, reason: Reason }
-data SignedDay is Row { department: Text, overtime_minutes: Int, time_off_minutes: Int }
+data SignedDay is Row { clocked: Clocked, time_off_minutes: Int }
 
 fn supplement(manager: Manager, edit tx: Tx, employee: Code, date: Day, body: Supplemented) {
   plant.check_employee(manager.party, edit tx, employee)
@@ -73,24 +74,24 @@ fn supplement(manager: Manager, edit tx: Tx, employee: Code, date: Day, body: Su
     order by id desc limit 1
     """)
   if last_signed is some(signed) {
-    if new.takes_away_from(signed) {
+    graces = counted.graces(manager.party, edit tx)
+    new.signed_overtime_minutes = graces.reported_minutes(signed.clocked)
+    new.signed_time_off_minutes = signed.time_off_minutes
+    if new.takes_away(signed.clocked.department, graces.on(booked_in.first_day())) {
       fail error.conflict(
         "A supplement can't lessen the signed overtime or time off, or move that overtime to another department.",
         code: "takes_away",
       )
     }
-
-    new.signed_overtime_minutes = signed.overtime_minutes
-    new.signed_time_off_minutes = signed.time_off_minutes
   }
 
   save(manager, edit tx, new)
 }
 
-fn NewVersion.takes_away_from(self, signed: SignedDay) -> Bool {
-  @overtime_minutes < signed.overtime_minutes
-    or @time_off_minutes < signed.time_off_minutes
-    or (signed.overtime_minutes > 0 and @department != signed.department)
+fn NewVersion.takes_away(self, signed_department: Str, grace: Grace) -> Bool {
+  (@workday.value.counted_overtime(grace)?.minutes else 0) < @signed_overtime_minutes
+    or @time_off_minutes < @signed_time_off_minutes
+    or (@signed_overtime_minutes > 0 and @department != signed_department)
 }
 
 // Checks the day by itself, and against that person's other days.

@@ -17,8 +17,8 @@ pub data SignedUse is Row {
   is_late: Bool,
 }
 
-// A current timesheet that has overtime. `overtime_minutes` leaves out what's already signed, so on
-// a closed date it's what a supplement adds, or 0.
+// A current timesheet's overtime, as far as it counts. `overtime_minutes` leaves out what's already
+// signed, so on a closed date it's what a supplement adds, or 0.
 pub data Worked {
   employee: Text,
   department: Text,
@@ -27,8 +27,6 @@ pub data Worked {
   overtime_began_at: Moment,
   signed: List<SignedUse> = [],
 }
-
-pub Worked is Row { skip signed }
 
 fn Worked.signed_under(self, approval: Approval) -> Minutes {
   claim result == signed_place(self, approval)
