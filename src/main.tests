@@ -14,7 +14,7 @@ import server/scenarios {
 import server/test_db
 import ./model { Agreed, Answer, DayIndex, Length, Model, More, Person, Sheet, Shop, Terms, Used }
 import ./nights { Arrival, Departure, Entry, Nights, Roster, Season }
-import ./values { Minutes, SomeMinutes }
+import ./values { Grace, Minutes, SomeMinutes }
 import ./workday { Period, Shift, Workday }
 
 with scenarios
@@ -2312,6 +2312,7 @@ type Action =
   | early_overtime(Person, DayIndex, Length, Shop)
   | time_off(Person, DayIndex, Length)
   | more(More)
+  | set_grace(Grace)
   | close_next_month
 
 type Agreements = List<Terms> where it.size <= 6
@@ -2331,7 +2332,7 @@ fn Sides.agree_to(self, agreed: Agreed, edit plain: Model) {
 // Hands it in on the server and in the model, as a supplement if its day is closed.
 fn Sides.hand_in(self, person: Person, day: DayIndex, sheet: Sheet, edit plain: Model) {
   shift = Shift { start: model.at(day, 7), minutes: 480 }
-  start = if sheet.came_early { shift.start - 1m * sheet.extra } else { shift.start }
+  start = shift.start - 1m * sheet.early
   body = json.object()
     .text("department", sheet.shop.name)
     .put("scheduled", shift)
@@ -2403,13 +2404,17 @@ fn compare_with_model(
             | :time_off(person, day, minutes) => {
           sheet = match action {
             :overtime(_, _, _, shop) => Sheet { shop, extra: minutes }
-            :early_overtime(_, _, _, shop) => Sheet { shop, extra: minutes, came_early: true }
+            :early_overtime(_, _, _, shop) => Sheet { shop, extra: minutes, early: minutes }
             else => Sheet { shop: :paint, extra: -minutes }
           }
 
           sides.hand_in(person, day, sheet, edit plain)
         }
         :more(more) => sides.hand_in(more.person, more.day, plain.with_more(more), edit plain)
+        :set_grace(minutes) => {
+          sides.set_grace(minutes)
+          plain.set_grace(minutes)
+        }
         :close_next_month => if plain.months_closed < 3 {
           expect sides.close(model.months[plain.months_closed]).text_at("status") == "closed"
           plain.months_closed += 1
@@ -2442,6 +2447,35 @@ test "the server agrees with the model through three closings, with supplements 
   actions =
     handed_in.flat_map(sheets => sheets.map(more => Action.more(more)) + [:close_next_month])
   compare_with_model(weeks_before, at_noon, actions, only_at_closings: true)
+}
+
+// With two days in one department, supplements meet signed days. With short times, the grace
+// decides.
+type Few = Int where 1 <= it <= 24
+
+test "the server agrees with the model when the grace changes around each month's timesheets" (
+  weeks_before: [Terms; 4],
+  at_noon: [Terms; 6],
+  months: [(Grace, [(Person, Bool, model.Kind, Few); 6], Grace); 4],
+) {
+  set_time_limit(120s)
+  var actions = List<Action>()
+  for (before, sheets, after) in months {
+    actions.push(:set_grace(before))
+    for (person, is_in_april, kind, minutes) in sheets {
+      day = if is_in_april { 2 } else { 1 }
+      actions.push(:more(More { person, day, kind, shop: :paint, minutes }))
+    }
+
+    actions += [:set_grace(after), :close_next_month]
+  }
+
+  compare_with_model(
+    weeks_before.map(terms => Terms { ..terms, day: 1 + terms.day % 2, shop: :paint }),
+    at_noon.map(terms => Terms { ..terms, day: 1 + terms.day % 2, shop: :paint }),
+    actions,
+    only_at_closings: true,
+  )
 }
 
 test "the server agrees with the model when every kind of step meets on the same days" {

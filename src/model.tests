@@ -24,15 +24,29 @@ pub data Terms { day: DayIndex, shop: Shop = :paint, heads: Heads, minutes: Leng
 pub type When = weeks_before | at_noon | afterward
 pub data Agreed { terms: Terms, when: When }
 
-// `extra` is overtime, or time off if it's negative.
-pub data Sheet { shop: Shop, extra: Int, came_early: Bool = false }
+// `extra` is overtime by the clock, or time off if it's negative. Work began `early` minutes before
+// the shift.
+pub data Sheet { shop: Shop, extra: Int, early: Int = 0 }
+
+// The overtime that counts, or the time off.
+fn Sheet.counted(self, grace: Int) -> Int {
+  if @extra < 0 { return @extra }
+
+  overtime = if @early <= grace { @extra - @early } else { @extra }
+  if overtime <= grace { 0 } else { overtime }
+}
 
 // Agreements are listed in the order in which they were made, and numbered from 1. `sheets` has the
 // timesheets that count in each month, whether they're its own or supplements.
 pub data Model {
   agreed: List<Agreed> = [],
   sheets: List<Map<(Person, Int), Sheet>> = List.filled(months.size, Map()),
+  graces: List<Int> = List.filled(months.size, 0),
   months_closed: Int = 0,
+}
+
+pub fn Model.set_grace(edit self, minutes: Int) {
+  for month in @months_closed..months.size { @graces[month] = minutes }
 }
 
 pub fn Model.is_closed(self, day: Int) -> Bool { day / 2 < @months_closed }
@@ -42,37 +56,59 @@ pub fn Model.before(self, month: Int, person: Person, day: Int) -> Sheet? {
   @sheets[..month].filter_map(sheets => sheets.get((person, day))).last()
 }
 
+// What the months before this one have counted of the day. Nothing that's counted goes away.
+fn Model.counted_before(self, month: Int, person: Person, day: Int) -> Int {
+  var counted = 0
+  for earlier in 0..month {
+    sheet = @sheets[earlier].get((person, day)) else continue
+    if sheet.counted(@graces[earlier]).abs() > counted.abs() {
+      counted = sheet.counted(@graces[earlier])
+    }
+  }
+
+  counted
+}
+
 // For a closed day it's a supplement. Returns false if that would take something away.
 pub fn Model.hand_in(edit self, person: Person, day: Int, sheet: Sheet) -> Bool {
   month = max(day / 2, @months_closed)
-  if @before(month, person, day) is some(signed) {
-    if signed.extra > 0 and (sheet.extra < signed.extra or sheet.shop != signed.shop) {
-      return false
-    }
-
-    if signed.extra < 0 and sheet.extra > signed.extra { return false }
+  (signed, counted) = (@counted_before(month, person, day), sheet.counted(@graces[month]))
+  if signed > 0 and (counted < signed or sheet.shop != @before(month, person, day)?.shop) {
+    return false
   }
+
+  if signed < 0 and counted > signed { return false }
 
   @sheets[month][(person, day)] = sheet
   true
 }
 
-pub type Kind = stays_late | comes_early | takes_off
+pub type Kind = stays_late | comes_early | takes_off | clocks_in_early
 pub data More { person: Person, day: DayIndex, kind: Kind, shop: Shop, minutes: Length }
 
-// A sheet that takes nothing away from what's signed, though it may add nothing either.
+fn More.sheet(self, shop: Shop, extra: Int) -> Sheet {
+  early = match @kind {
+    :comes_early => extra
+    :clocks_in_early => 1 + @minutes % 8
+    else => 0
+  }
+
+  Sheet { shop, extra, early }
+}
+
+// A sheet that by the clock takes nothing away from what's signed, though it may add nothing
+// either.
 pub fn Model.with_more(self, more: More) -> Sheet {
-  came_early = more.kind is :comes_early
   signed = @before(@months_closed, more.person, more.day) else {
     extra = if more.kind is :takes_off { -more.minutes } else { more.minutes }
-    return Sheet { shop: more.shop, extra, came_early }
+    return more.sheet(more.shop, extra)
   }
 
   if signed.extra < 0 {
     return Sheet { shop: more.shop, extra: signed.extra - more.minutes / 2 }
   }
 
-  Sheet { shop: signed.shop, extra: signed.extra + more.minutes / 2, came_early }
+  more.sheet(signed.shop, signed.extra + more.minutes / 2)
 }
 
 // `began` is in minutes from the start of the day.
@@ -83,6 +119,7 @@ pub data Added { overtime: Int, time_off: Int, now_late: Int }
 
 // An Int in a key is an agreement's number in `used`, `unused` and `owed`, and otherwise a day.
 pub data Answer {
+  grace: Int = 0,
   used: Map<(Int, Person), Used> = Map(),
   without_consent: Map<(Int, Shop, Person), Int> = Map(),
   unused: Map<Int, Unused> = Map(),
@@ -110,19 +147,22 @@ pub fn Model.uses(self) -> Map<(Int, Person), Used> {
   var uses = Map<(Int, Person), Used>()
   signed = List.filled_by(@months_closed, month => @answer(month).used)
   for (number, person), minutes in @ledger(months.size - 1).places {
-    var used = Used { ..@no_use(months.size - 1, number, person), minutes }
-    if not used.is_late and signed.any(rows => rows.get((number, person))?.is_late == true) {
-      used.is_late = true
-      for rows in signed {
-        for (other, whose), row in rows {
-          if whose == person and @agreed[other - 1].terms.day == @agreed[number - 1].terms.day {
-            used.began = min(used.began, row.began)
-          }
+    Agreed { terms, when } = @agreed[number - 1]
+    var signed_starts = List<Int>()
+    for rows in signed {
+      for (other, whose), row in rows {
+        if whose == person and @agreed[other - 1].terms.day == terms.day {
+          signed_starts.push(row.began)
         }
       }
     }
 
-    uses[(number, person)] = used
+    signed_starts.sort()
+    var began =
+      @start(months.size - 1, person, terms.day) else signed_starts[signed_starts.size - 1]
+    was_late = signed.any(rows => rows.get((number, person))?.is_late == true)
+    if was_late and not when.is_late_for(began) { began = signed_starts[0] }
+    uses[(number, person)] = Used { minutes, began, is_late: was_late or when.is_late_for(began) }
   }
 
   uses
@@ -131,7 +171,7 @@ pub fn Model.uses(self) -> Map<(Int, Person), Used> {
 fn Model.ledger(self, last_month: Int) -> Ledger {
   var ledger = Ledger {}
   for month in 0..=last_month {
-    ledger.answer = Answer {}
+    ledger.answer = Answer { grace: @graces[month] }
     for day in 0..days.size {
       for person in Person.all {
         if day / 2 < month and @sheets[month].has((person, day)) {
@@ -154,8 +194,7 @@ fn Model.ledger(self, last_month: Int) -> Ledger {
 
 // Overtime, or time off if it's negative.
 fn Model.added(self, month: Int, person: Person, day: Int) -> Int {
-  sheet = @sheets[month].get((person, day)) else return 0
-  sheet.extra - (@before(month, person, day)?.extra else 0)
+  @counted_before(month + 1, person, day) - @counted_before(month, person, day)
 }
 
 fn Model.supplement(self, month: Int, person: Person, day: Int, ledger: Ledger) -> Added {
@@ -279,19 +318,27 @@ fn Model.fill(
 // A use with no minutes yet, by the person's timesheet as it stands in that month.
 fn Model.no_use(self, month: Int, number: Int, person: Person) -> Used {
   Agreed { terms, when } = @agreed[number - 1]
-  sheet = @before(month + 1, person, terms.day) else panic("they worked on that day")
-  Used {
-    minutes: 0,
-    began: if sheet.came_early { 7 * 60 - sheet.extra } else { 15 * 60 },
-    is_late: when is :afterward or (when is :at_noon and sheet.came_early),
-  }
+  began = @start(month, person, terms.day) else (15 * 60)
+  Used { minutes: 0, began, is_late: when.is_late_for(began) }
+}
+
+// When the day's overtime began, by its timesheet as it stands in that month, if any counts.
+fn Model.start(self, month: Int, person: Person, day: Int) -> Int? {
+  booked_in = try @sheets[..month + 1].find_last_where(sheets => sheets.has((person, day)))
+  (sheet, grace) = (@sheets[booked_in][(person, day)], @graces[booked_in])
+  if sheet.counted(grace) <= 0 { return none }
+  if sheet.early > grace { 7 * 60 - sheet.early } else { 15 * 60 }
+}
+
+fn When.is_late_for(self, began: Int) -> Bool {
+  self is :afterward or (self is :at_noon and began < 12 * 60)
 }
 
 // ## A report's JSON, in the model's terms
 
 pub fn read_report(report: Str) -> Answer {
   shown = json.parse(report)
-  var answer = Answer {}
+  var answer = Answer { grace: shown.at("grace_minutes").opt_int() else 0 }
   for row in shown.at("with_consent").items() {
     key = (row.at("request_id").int(), person_in(row))
     expect answer.used.put(key, use_in(row, row.at("date").text())) is none

@@ -219,8 +219,8 @@ fn add_day(edit rows: Facts, plain: Model, signed: [Report], person: Person, day
     department: sheet.shop.name,
     date,
     overtime_minutes: added,
-    overtime_began_at: if sheet.came_early {
-      model.at(day, 7) - 1m * sheet.extra
+    overtime_began_at: if sheet.early > 0 {
+      model.at(day, 7) - 1m * sheet.early
     } else {
       model.at(day, 15)
     },
