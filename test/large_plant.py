@@ -1,6 +1,6 @@
 #!/usr/bin/env python3
 """Runs a busy month through two copies of the built server, from the largest request to closing,
-and then supplements for some of its days.
+and then supplements for some of its days, with a grace.
 
 EMPLOYEES, DAYS and SUPPLEMENTED_DAYS make the plant larger, for timing it by hand.
 """
@@ -43,6 +43,10 @@ def timed(label, action):
     began = time.monotonic()
     result = action()
     print(f"{label}: {time.monotonic() - began:.2f} s", flush=True)
+
+    # The server drops a connection that's idle for minutes, as this thread's are in a large run.
+    for connection in local.connections:
+        connection.close()
     return result
 
 
@@ -86,10 +90,10 @@ def run():
     ]
     timed("decide", lambda: call(council, "POST", f"/requests/{request['id']}/decision", {"approved": approved}))
 
-    def submit(job, route="timesheets", until="16:30", **more):
+    def submit(job, route="timesheets", since="07:00", until="16:30", **more):
         employee, day = job % EMPLOYEES, job // EMPLOYEES + 1
-        start, end = f"2025-01-{day:02}T07:00:00+01:00", f"2025-01-{day:02}T{until}:00+01:00"
-        sheet = {"department": f"d{employee % DEPARTMENTS}", "scheduled": {"start": start, "minutes": 480},
+        shift, start, end = (f"2025-01-{day:02}T{clock}:00+01:00" for clock in ("07:00", since, until))
+        sheet = {"department": f"d{employee % DEPARTMENTS}", "scheduled": {"start": shift, "minutes": 480},
                  "worked": [{"start": start, "end": end}], **more}
         call(manager, "PUT", f"/{route}/{employee}/2025-01-{day:02}", sheet, copy=job % 2)
 
@@ -103,6 +107,13 @@ def run():
     month = timed("report", lambda: call(council, "GET", "/months/2025-01"))
     totals = month["report"]["total_minutes"]
     assert totals["with_late_consent"] == 60 * sheets and totals["without_consent"] == 30 * sheets, totals
+
+    # Everyone came on time and stayed long, so the largest grace takes nothing.
+    call(council, "PUT", "/grace", {"minutes": 15}, copy=1)
+    with_grace = timed("report with a grace", lambda: call(council, "GET", "/months/2025-01"))
+    assert with_grace["report"] == {**month["report"], "grace_minutes": 15}
+    assert timed("show the request with a grace", lambda: call(council, "GET", f"/requests/{request['id']}")) == shown
+    call(council, "PUT", "/grace", {"minutes": 0})
 
     signing = {"fingerprint": month["fingerprint"]}
     timed("sign", lambda: call(manager, "POST", "/months/2025-01/signatures", signing))
@@ -130,8 +141,11 @@ def run():
     assert sum(row["minutes"] for row in owed) == 90 * sheets
 
     # The first days were ten minutes longer. Everyone's places are full, so none of that has consent.
+    # They also began five minutes early, which doesn't count.
+    call(council, "PUT", "/grace", {"minutes": 5})
+
     def add(job, until="16:40"):
-        submit(job, "supplements", until, reason="ü" * (2000 if job < EMPLOYEES else 20))
+        submit(job, "supplements", "06:55", until, reason="ü" * (2000 if job < EMPLOYEES else 20))
 
     add(0)
     timed("report with one supplement", lambda: call(council, "GET", "/months/2025-02"))
