@@ -66,10 +66,19 @@ call $COUNCIL GET /time-off
 
 Amounts are in minutes. A list takes `limit`, and `after` with the last page's `next`. A write that's repeated with the same `Idempotency-Key` header is done once, apart from making a token. An error is `{"error": …}`, and has a `code` if a rule refused the request. `GET /healthz` needs no token.
 
+## A few minutes' grace at the clock
+The council sets the plant's grace, from 0 to 15 minutes. It starts at 0. On a day that has a shift:
+- If work begins no more than the grace before the shift, the minutes before the shift don't count, toward overtime or toward when it began. Someone who comes earlier has all of them counted.
+- If the overtime is then no more than the grace, the day has none. Otherwise all of it counts.
+
+Open months follow a change at once, with the supplements that are booked in them, their requests' pages and what's owed. So a report that one side signed under another grace has to be signed again. A report gives `grace_minutes`, unless that's 0. Timesheets are checked and listed by their clocked times, overtime included.
+
+**A closed month keeps the grace that it was closed with,** in its report, on its requests' pages and in the time off that it left owed. A supplement for it counts by the current grace, and is set against the minutes that were signed. If a larger grace later leaves it with fewer than those, it adds none.
+
 ## Hours that turn up after their month is closed
 Send the whole day as a supplement: a timesheet's body, and a `reason` that isn't blank. It becomes that day's current timesheet. An open date gets 409 `month_open`.
 
-**A supplement only adds.** If it has less overtime or less time off than the day as last signed, or moves signed overtime to another department, it gets 409 `takes_away`. So a timesheet that was signed too long, or in the wrong department, can't be put right.
+**A supplement only adds.** If it has less overtime that counts, or less time off, than the day as last signed, or moves signed overtime to another department, it gets 409 `takes_away`. So a timesheet that was signed too long, or in the wrong department, can't be put right.
 
 It's booked in the month after the last closed one, which then has to be closed before any later month. Until then another supplement can replace it, down to what was signed. The closed month's report stays as it is.
 
@@ -93,10 +102,11 @@ Matching ignores time-off conditions when it picks an approval. To be sure of ti
 These hold for every input, of the code that computes from rows. A proof can't see what a SQL statement reads or writes, so each stops there, and at the JSON that's sent.
 
 - **A day's date.** A timesheet is only accepted if its work begins on its date. A shift from another date only counts for it if some of that shift was worked.
-- **A day's overtime.** It's exactly what was worked beyond the schedule. It's taken to begin on arrival for someone who came in early, and otherwise at the first moment of work after the scheduled minutes.
+- **A day's overtime by the clock.** It's exactly what was worked beyond the schedule. It's taken to begin on arrival for someone who came in early, and otherwise at the first moment of work after the scheduled minutes.
+- **Grace.** For a day whose periods are in order and whose times are whole minutes, as they are in any timesheet that's accepted, the overtime that counts and its start follow the two rules above exactly. Grace never adds overtime, takes none from a day without a shift, and takes at most twice its own length from any other. Which grace a timesheet gets is only tested.
 - **Matching.** In a month's report, and in the matching that a request's page is taken from, each person's minutes under approvals and without consent add up to exactly their overtime in that department on that date, leaving out what's already signed. An approval covers only its own department and date, no more people than its head count, and no more minutes for one of them than it allows. Nobody is left without consent while an approval has a free place for them, or their own place has room. That, and the limit for one person, rely on the database having one current timesheet for a person and date. In a report, each of that month's own approvals has used and unused minutes that add up to what was agreed.
 - **Supplements.** Given the places that signed reports show, nobody loses a minute of theirs, and signed and added minutes together stay within each approval's heads and its minutes for one person. A closed date's approval isn't listed as unused. Finding those places, and what a supplement adds, is only tested.
-- **Late consent.** A use of an approval shows the time of that approval's decision and the start of that person's overtime, and is late exactly when the decision came after the start. The report's total of late minutes follows that, and so does the report's mark on an approval that was partly used.
+- **Late consent.** A use of an approval shows the time of that approval's decision and the start of that person's overtime, and is late exactly when the decision came after the start. The report's total of late minutes follows that, and so does the report's mark on an approval that was partly used. Given a person's signed rows, one who was signed as late under an approval is kept late with the same minutes, and with the earliest signed start if they'd otherwise be timely. Finding those rows for a request's page is only tested.
 - **Time off on a timesheet.** It's only accepted for a shift whose scheduled minutes have passed, and only as far as the day's work leaves room.
 - **Two timesheets.** If two days pass the test for overlap, no moment is in the shifts of both, unless one is void, and none that's in a shift with time off is worked on the other day.
 - **One day's work on two dates.** Two days whose periods are in order pass the test for a split day exactly when all of the later one's work is more than 60 minutes after all of the earlier one's, or it begins during its own shift, which starts on its date. Which timesheets the route compares is only tested, and checked by the database.
@@ -107,7 +117,8 @@ These hold for every input, of the code that computes from rows. A proof can't s
 Every report's totals have to add up, for the overtime and for the time off, and the signed places that it begins from have to be within their approvals. The database refuses these, whichever route or program sends them:
 - **Consent.** A decision that isn't a council account's, or is backdated. An approval that's above what was asked, or isn't saved together with its decision. An edit to a request, a decision or an approval, and a line that's added or removed later.
 - **Timesheets.** A minute that's worked on two of a person's timesheets, or scheduled on two, and work in a shift that has time off on another. A new timesheet that splits one day's work over two dates, apart from a double shift. Any change to a timesheet but replacing it with a new version.
-- **Supplements.** One for an open date, or that isn't booked in the month after the last closed one. One that takes away from its day as last signed, or misstates what was signed. A closing that leaves out a supplement or its added minutes, or skips the month that it's booked in.
+- **Grace.** A change that isn't a council account's. A closing whose report doesn't give the current grace.
+- **Supplements.** One for an open date, or that isn't booked in the month after the last closed one. One that takes away from its day as last signed, or misstates what was signed, both by the overtime that counts. A closing that leaves out a supplement or its added minutes, or skips the month that it's booked in.
 - **Closing.** A signature by the other side's account, and any change to one. A closing that lacks a side's signature, has a request pending, keeps another report than the signed one, or doesn't carry over exactly the promises that its report shows as owed.
 - **A closed month.** A new or replaced timesheet other than by a supplement, a request, a signature, and any change to its closing or to what it carried over.
 
@@ -115,10 +126,11 @@ The database doesn't check that a timesheet's totals follow from its periods, th
 
 ## What's only tested
 - Saving a timesheet and a decision with the right values, reading the right rows for a month, a request or the tests for overlap and for a split day, and sending the result. That includes working through the open months since the last closing. Generated runs compare the server with a plain model, row by row, with two departments, with consent that's late for only some, and with supplements through three closings.
+- That open months follow the grace, that closed ones keep theirs, even if it changes during a closing, and that reports and fingerprints are unchanged while it's 0. Generated runs compare the server with the model while the grace changes between supplements and closings.
 - That the route answers `same_day` just for a split day. Generated runs compare it with a second plain model, through corrections, a closing, supplements and the nights when the clocks change. Other tests send both halves at once.
 - Which date a moment has at the plant, that work after a night's rest is a new day, and that a valid timesheet is accepted. That time off comes after the overtime that it settles rests on the dates, and on the test for overlap.
 - Who gets a place first, that consent in advance is used first, and that days off are taken in the order of their dates. Many more runs compare the report alone with the model.
 - That added minutes fill their own signed place first, that a promise is owed in one row, and the list of supplements with its `now_late_minutes`. That over all months' reports together each minute counts once and no approval is exceeded, and that a closed month's report stays as it is.
 - When time off is overdue, whether an approval that nobody used is late, the count of unused heads, and the late mark on a request's page.
 - When a month may be signed, closing through crashes, races and a stream of other writes, a supplement that arrives during a closing, and who may call each route.
-- Size. A month of 75,000 timesheets, each with overtime under two approvals, took under 2 seconds to report and about 10 to close. Closing takes longer with each promise of time off that's still open: 450,000 took about 15 seconds. With a supplement for each of those 75,000 timesheets, the next month took about 5 seconds to report and 10 to close. A month with supplements reads the signed reports since their dates, so it's slower the further back they go: one supplement for that large month added about a second. test/large_plant.py runs a smaller month.
+- Size. A month of 75,000 timesheets, each with overtime under two approvals, took under 2 seconds to report and about 10 to close. Closing takes longer with each promise of time off that's still open: 450,000 took about 15 seconds. With a supplement for each of those 75,000 timesheets, the next month took about 5 seconds to report and 10 to close. A month with supplements reads the signed reports since their dates, so it's slower the further back they go: one supplement for that large month added about a second. A grace added under 0.2 seconds to that month's report, and about a second if every timesheet had 50 periods. test/large_plant.py runs a smaller month.
