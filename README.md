@@ -99,19 +99,36 @@ After a break of more than 60 minutes, the date is taken on the manager's word. 
 Matching ignores time-off conditions when it picks an approval. To be sure of time off, attach the condition to every approval for that department and date.
 
 ## What's proved
-These hold for every input, of the code that computes from rows. A proof can't see what a SQL statement reads or writes, so each stops there, and at the JSON that's sent.
+These rules hold for every input to the code that checks a day or works out a report. The proofs don't cover what's read from the database, saved there or sent as JSON, nor, apart from signing, that a route calls that code and acts on its answer. The next two sections say how those are checked.
 
+**Timesheets.** Here a shift lasts just its scheduled minutes, since its breaks aren't known.
 - **A day's date.** A timesheet is only accepted if its work begins on its date. A shift from another date only counts for it if some of that shift was worked.
-- **A day's overtime by the clock.** It's exactly what was worked beyond the schedule. It's taken to begin on arrival for someone who came in early, and otherwise at the first moment of work after the scheduled minutes.
-- **Grace.** For a day whose periods are in order and whose times are whole minutes, as they are in any timesheet that's accepted, the overtime that counts and its start follow the two rules above exactly. Grace never adds overtime, takes none from a day without a shift, and takes at most twice its own length from any other. Which grace a timesheet gets is only tested.
-- **Matching.** In a month's report, and in the matching that a request's page is taken from, each person's minutes under approvals and without consent add up to exactly their overtime in that department on that date, leaving out what's already signed. An approval covers only its own department and date, no more people than its head count, and no more minutes for one of them than it allows. Nobody is left without consent while an approval has a free place for them, or their own place has room. That, and the limit for one person, rely on the database having one current timesheet for a person and date. In a report, each of that month's own approvals has used and unused minutes that add up to what was agreed.
-- **Supplements.** Given the places that signed reports show, nobody loses a minute of theirs, and signed and added minutes together stay within each approval's heads and its minutes for one person. A closed date's approval isn't listed as unused. Finding those places, and what a supplement adds, is only tested.
-- **Late consent.** A use of an approval shows the time of that approval's decision and the start of that person's overtime, and is late exactly when the decision came after the start. The report's total of late minutes follows that, and so does the report's mark on an approval that was partly used. Given a person's signed rows, one who was signed as late under an approval is kept late with the same minutes, and with the earliest signed start if they'd otherwise be timely. Finding those rows for a request's page is only tested.
-- **Time off on a timesheet.** It's only accepted for a shift whose scheduled minutes have passed, and only as far as the day's work leaves room.
-- **Two timesheets.** If two days pass the test for overlap, no moment is in the shifts of both, unless one is void, and none that's in a shift with time off is worked on the other day.
-- **One day's work on two dates.** Two days whose periods are in order pass the test for a split day exactly when all of the later one's work is more than 60 minutes after all of the earlier one's, or it begins during its own shift, which starts on its date. Which timesheets the route compares is only tested, and checked by the database.
-- **Time off that's owed.** It's the council's percentage of all of a person's minutes under an approval, rounded up, less the same for those that are already signed. For each person, approval and due date, what a month began with and earned is exactly what its report shows as settled or still owed. Each day off counts once, and settles no more than was taken, and only that person's overtime from earlier dates. A closed day settles no more than its added minutes and those that were found to be unmatched, and the latter are only listed as far as they settle something. Finding them is only tested. Within one person's balance, what's due first is settled first, and time off is left over only if there's nothing that it could settle. The list that a month hands on has every promise that its report shows as owed, with the same minutes.
-- **Signing.** The route only closes a month with the report that it has just worked out, in the same transaction, and whose fingerprint the caller sent.
+- **Overtime by the clock.** It's exactly what was worked beyond the schedule. It begins on arrival for someone who came in early, and otherwise at the first moment of work after the scheduled minutes.
+- **Grace.** On any accepted timesheet, the overtime that counts and its start follow [the two rules for the grace](#a-few-minutes-grace-at-the-clock) exactly. Grace never adds overtime, takes none from a day without a shift, and takes at most twice its own length from any other. That reports and requests' pages apply it, and which grace each timesheet gets, is only tested.
+- **Taking time off.** It's only accepted for a shift that has passed, and only as far as the day's work leaves room.
+- **No shift counts twice.** The shifts on two of a person's timesheets can't overlap, unless one timesheet is void. Nor can one have work during the other's shift, if that has time off. That no minute is *worked* on both isn't proved, but the database checks it.
+- **One day's work stays on one date.** Work on a later date passes as a new day exactly when it all comes more than 60 minutes after the earlier date's work, or is a double shift.
+
+For the last two, the proof is about comparing two timesheets. Finding the ones to compare is only tested, and checked by the database.
+
+**Matching,** in a report and on a request's page. This relies on the database keeping one current timesheet for a person and date.
+- **Each minute counts once.** A person's minutes with and without consent add up to exactly their overtime in that department on that date, apart from what's already signed.
+- **No approval is exceeded.** It covers only its own department and date, no more people than its head count, and no more minutes for each than it allows.
+- **No place is held back.** Nobody is left without consent while an approval has a free place for them, or their own place has room.
+- **Unused approvals.** For each approval of a report's own month, the used and unused minutes add up to what was agreed. One from an earlier month isn't listed as unused again.
+- **Supplements.** Nobody loses a minute of a signed place, and signed and added minutes together stay within the approval.
+- **Late consent.** Each row shows when the council decided and when that person's overtime began, and is late exactly when the decision came after that. The same goes for a report's total of late minutes, and for its late mark on a partly used approval.
+- **Signed as late.** On a request's page, someone with a late row in a signed report stays late under that approval. If a supplement would make them timely, the page gives the earliest start that was signed. This doesn't extend to a later report's added minutes, which go by the new timesheet, nor to minutes that were only signed as `now_late_minutes`.
+
+Finding what was signed, and working out what a supplement adds, is only tested.
+
+**Time off that's owed.**
+- **Earning it.** It's the council's percentage of all of a person's minutes under an approval, rounded up, less what their signed minutes already earned.
+- **None is lost in a report.** For each person, approval and due date, what a month began with and earned is exactly what its report shows as settled or still owed. The list that it hands on has all that's still owed, to the minute. That a closing saves this list is checked by the database, and that the next month begins with it is only tested.
+- **No day off settles too much.** Each counts once, settles no more than was taken, and settles only that person's overtime from earlier dates. On a closed date it can only use the minutes that a supplement adds, and those that were signed as unmatched. Finding those is only tested.
+- **A day off settles all that it can, beginning with what's due first.** This is proved only of the step that settles one day off. That a report puts all of each day's minutes through that step is only tested.
+
+**Signing.** A month is only closed with the report that was worked out in that same transaction, and whose fingerprint the caller sent. That both sides signed it, and that it's the report that's saved, isn't proved, but the database checks it.
 
 ## What's checked as it runs
 Every report's totals have to add up, for the overtime and for the time off, and the signed places that it begins from have to be within their approvals. The database refuses these, whichever route or program sends them:
@@ -131,6 +148,6 @@ The database doesn't check that a timesheet's totals follow from its periods, th
 - Which date a moment has at the plant, that work after a night's rest is a new day, and that a valid timesheet is accepted. That time off comes after the overtime that it settles rests on the dates, and on the test for overlap.
 - Who gets a place first, that consent in advance is used first, and that days off are taken in the order of their dates. Many more runs compare the report alone with the model.
 - That added minutes fill their own signed place first, that a promise is owed in one row, and the list of supplements with its `now_late_minutes`. That over all months' reports together each minute counts once and no approval is exceeded, and that a closed month's report stays as it is.
-- When time off is overdue, whether an approval that nobody used is late, the count of unused heads, and the late mark on a request's page.
+- When time off is overdue, whether an approval that nobody used is late, the count of unused heads, the totals of unused and overdue minutes, and an approval's late mark on a request's page.
 - When a month may be signed, closing through crashes, races and a stream of other writes, a supplement that arrives during a closing, and who may call each route.
 - Size. A month of 75,000 timesheets, each with overtime under two approvals, took under 2 seconds to report and about 10 to close. Closing takes longer with each promise of time off that's still open: 450,000 took about 15 seconds. With a supplement for each of those 75,000 timesheets, the next month took about 5 seconds to report and 10 to close. A month with supplements reads the signed reports since their dates, so it's slower the further back they go: one supplement for that large month added about a second. A grace added under 0.2 seconds to that month's report, and about a second if every timesheet had 50 periods. test/large_plant.py runs a smaller month.
