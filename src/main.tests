@@ -2372,6 +2372,18 @@ fn Sides.uses_by_request(self, count: Int) -> Map<(Int, Person), Used> {
   used
 }
 
+// A statement takes no time in a test. So to see that an answer doesn't go through whole signed
+// reports, which takes longer with every month that's closed, this empties them.
+fn empty_signed_reports() {
+  expect rule_against("""
+    do $$ begin
+      alter table closing disable trigger user, drop constraint closing_keeps_the_signed_report;
+      update closing set report = 'null';
+    end $$
+    """)
+    is none
+}
+
 fn compare_with_model(
   weeks_before: [Terms],
   at_noon: [Terms],
@@ -2423,6 +2435,11 @@ fn compare_with_model(
 
       if only_at_closings and action is not :close_next_month { continue }
       for number, month in model.months { expect sides.answer(month) == plain.answer(number) }
+    }
+
+    empty_signed_reports()
+    for number in plain.months_closed..model.months.size {
+      expect sides.answer(model.months[number]) == plain.answer(number)
     }
 
     expect sides.uses_by_request(plain.agreed.size) == plain.uses()
