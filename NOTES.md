@@ -18,6 +18,7 @@
 10. Only the council sets the grace.
 11. Grace never adds overtime to a day, and takes none from a day without a shift.
 12. Until a grace is set, every report and fingerprint is as it was before there was one.
+13. Old supplements never keep an open month from being read and closed.
 
 ## Other rules
 - A line's hours are an amount for each person on one date, and not a window on the clock or a pool. Three heads for two hours lets three people work up to two hours each. One person can't use another's share.

@@ -9,6 +9,8 @@ Postgres 14 or later has to be installed.
     stet run        # serves http://127.0.0.1:8080, on a development database
     stet release    # builds it into out/, to run on the Postgres that DATABASE_URL names
 
+On a database from an earlier build, the first start copies rows out of each signed report before it serves. That takes about two seconds for a month of 75,000 timesheets.
+
 `HOST` and `PORT` say where it listens, and `HOSTS` lists the names that it answers to. Then, on a new database, with the same `ADMIN_TOKEN`:
 
 ```sh
@@ -120,7 +122,7 @@ For the last two, the proof is about comparing two timesheets. Finding the ones 
 - **Late consent.** Each row shows when the council decided and when that person's overtime began, and is late exactly when the decision came after that. The same goes for a report's total of late minutes, and for its late mark on a partly used approval.
 - **Signed as late.** On a request's page, someone with a late row in a signed report stays late under that approval. If a supplement would make them timely, the page gives the earliest start that was signed. This doesn't extend to a later report's added minutes, which go by the new timesheet, nor to minutes that were only signed as `now_late_minutes`.
 
-Finding what was signed, and working out what a supplement adds, is only tested.
+Finding what was signed, and working out what a supplement adds, is only tested. So is counting the places that are signed for a person's colleagues, which a report takes off the head count before it matches supplements.
 
 **Time off that's owed.**
 - **Earning it.** It's the council's percentage of all of a person's minutes under an approval, rounded up, less what their signed minutes already earned.
@@ -137,7 +139,7 @@ Every report's totals have to add up, for the overtime and for the time off, and
 - **Grace.** A change that isn't a council account's. A closing whose report doesn't give the current grace.
 - **Supplements.** One for an open date, or that isn't booked in the month after the last closed one. One that takes away from its day as last signed, or misstates what was signed, both by the overtime that counts. A closing that leaves out a supplement or its added minutes, or skips the month that it's booked in.
 - **Closing.** A signature by the other side's account, and any change to one. A closing that lacks a side's signature, has a request pending, keeps another report than the signed one, or doesn't carry over exactly the promises that its report shows as owed.
-- **A closed month.** A new or replaced timesheet other than by a supplement, a request, a signature, and any change to its closing or to what it carried over.
+- **A closed month.** A new or replaced timesheet other than by a supplement, a request, a signature, and any change to its closing, to what it carried over, or to the copies of its report's rows that supplements build on.
 
 The database doesn't check that a timesheet's totals follow from its periods, that its times fit its date, or that a signed report follows from the rows. Someone who can alter its tables can also remove its rules.
 
@@ -150,4 +152,5 @@ The database doesn't check that a timesheet's totals follow from its periods, th
 - That added minutes fill their own signed place first, that a promise is owed in one row, and the list of supplements with its `now_late_minutes`. That over all months' reports together each minute counts once and no approval is exceeded, and that a closed month's report stays as it is.
 - When time off is overdue, whether an approval that nobody used is late, the count of unused heads, the totals of unused and overdue minutes, and an approval's late mark on a request's page.
 - When a month may be signed, closing through crashes, races and a stream of other writes, a supplement that arrives during a closing, and who may call each route.
-- Size. A month of 75,000 timesheets, each with overtime under two approvals, took under 2 seconds to report and about 10 to close. Closing takes longer with each promise of time off that's still open: 450,000 took about 15 seconds. With a supplement for each of those 75,000 timesheets, the next month took about 5 seconds to report and 10 to close. A month with supplements reads the signed reports since their dates, so it's slower the further back they go: one supplement for that large month added about a second. A grace added under 0.2 seconds to that month's report, and about a second if every timesheet had 50 periods. test/large_plant.py runs a smaller month.
+- Size. A month of 75,000 timesheets, each with overtime under two approvals, took under 2 seconds to report and about 10 to close. Closing takes longer with each promise of time off that's still open: 450,000 took about 15 seconds. With a supplement for each of those 75,000 timesheets, the next month took about 5 seconds to report and 10 to close. A grace added under 0.2 seconds to that month's report, and about a second if every timesheet had 50 periods. test/large_plant.py runs a smaller month.
+- That old supplements don't hold up an open month. No open month or request's page reads a whole signed report. With three closed years of that size, a month with a supplement for each of them took about a second to report, and one with 16,560, for every department on every day with overtime, about 6. slow/three_years.py runs that, by hand.

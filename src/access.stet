@@ -208,3 +208,14 @@ CarriedTimeOff is tables.Shared { name = "carried_time_off" }
 pub fn carried_time_off(_: Party) -> sql.Writable<CarriedTimeOff, sql.Everyone> {
   CarriedTimeOff.rows()
 }
+
+// The rows of all signed reports' `with_consent` and `time_off_taken`, which the database copies.
+pub type SignedUses {}
+SignedUses is tables.Shared { name = "signed_use" }
+
+pub fn signed_uses(_: Party) -> sql.Rows<SignedUses> { SignedUses.rows().read_only() }
+
+pub type SignedDaysOff {}
+SignedDaysOff is tables.Shared { name = "signed_day_off" }
+
+pub fn signed_days_off(_: Party) -> sql.Rows<SignedDaysOff> { SignedDaysOff.rows().read_only() }

@@ -117,17 +117,14 @@ fn facts_of(party: Party, edit tx: Tx, month: YearMonth, take carried: List<Debt
   if facts.supplements.is_empty() { return facts }
 
   with_overtime = access.supplements_in(party, month).where("overtime_minutes > 0")
-  facts.approved += tx.all<Approval>("""
-    select * from {access.approved_lines(party)}
-    where (date, department) in (select date, department from {with_overtime})
-    """)
-  around = signed.overtime_around(party, edit tx, graces, with_overtime)
-  added = Map.of(around, day => ((day.employee, day.date), day.overtime_minutes))
+  supplemented = signed.overtime(party, edit tx, graces, with_overtime)
+  facts.approved += signed.approvals_left(party, edit tx, with_overtime, supplemented)
+  added = Map.of(supplemented, day => ((day.employee, day.date), day.overtime_minutes))
   for edit one in facts.supplements {
     if added.get((one.employee, one.date)) is some(minutes) { one.added_overtime_minutes = minutes }
   }
 
-  facts.worked += around
+  facts.worked += supplemented
   facts.days_off += signed.days_off(party, edit tx, month)
   facts
 }

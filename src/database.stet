@@ -629,5 +629,53 @@ pub Migrations is db.Schema {
         """,
     ),
     db_rules.drop("closing_lists_each_supplement"),
+    // A signed report is too large to read for a few of its rows. So the database copies those that
+    // supplements build on out of each one, and takes no other write to the copies.
+    db.step(
+      "copy_signed_rows",
+      """
+        create table signed_use (
+          date date not null,
+          department text not null,
+          employee text not null,
+          request_id bigint not null,
+          line bigint not null,
+          minutes bigint not null,
+          overtime_began_at timestamptz not null,
+          consent_given_at timestamptz not null,
+          is_late boolean not null);
+        create table signed_day_off (
+          date date not null,
+          employee text not null,
+          minutes bigint not null,
+          unmatched_minutes bigint not null);
+        create function copy_signed_rows(report json) returns void language sql as $$
+          with lists as (
+            select * from json_to_record(report) as lists (with_consent json, time_off_taken json)
+          ), uses as (
+            insert into signed_use
+            select used.* from lists, json_populate_recordset(null::signed_use, with_consent) used
+          )
+          insert into signed_day_off
+          select taken.* from lists, json_populate_recordset(null::signed_day_off, time_off_taken) taken
+        $$;
+        create function copy_closing() returns trigger language plpgsql as $$
+          begin perform copy_signed_rows(new.report); return null; end
+        $$;
+        create trigger closing_is_copied after insert on closing
+          for each row execute function copy_closing();
+        select copy_signed_rows(report) from closing;
+        create index signed_use_by_date on signed_use (date, department, employee);
+        create index signed_day_off_by_employee on signed_day_off (employee, date);
+        analyze signed_use, signed_day_off;
+        create function refuse_write() returns trigger language plpgsql as $$
+          begin raise check_violation using constraint = tg_name; end
+        $$;
+        create trigger only_a_closing_writes_it before insert or update or delete on signed_use
+          when (pg_trigger_depth() = 0) execute function refuse_write();
+        create trigger only_a_closing_writes_it before insert or update or delete on signed_day_off
+          when (pg_trigger_depth() = 0) execute function refuse_write()
+        """,
+    ),
   ]
 }

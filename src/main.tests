@@ -1966,6 +1966,21 @@ test "the database closes no month that leaves out a supplement, or skips its mo
   })
 }
 
+test "the database lets only a closing write the copies of signed rows" {
+  with_server(() => {
+    _ = closed_october()
+    writes: List<sql.Statement> = [
+      "insert into signed_use select * from signed_use",
+      "update signed_use set is_late = false",
+      "delete from signed_use",
+      "insert into signed_day_off values ('2026-10-06', 'ann', 60, 0)",
+      "update signed_day_off set minutes = 0",
+      "delete from signed_day_off",
+    ]
+    for write in writes { expect rule_against(write) == "only_a_closing_writes_it" }
+  })
+}
+
 // ## Grace
 
 fn Sides.set_grace(self, minutes: Int) {

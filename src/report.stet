@@ -35,7 +35,7 @@ pub Supplement is Row { skip added_overtime_minutes }
 pub type EmployeeDate = (Text, Date)
 
 // The month's own rows, and what was owed when it began. Where a supplement that's booked in it has
-// overtime, `approved` and `worked` also have all the rows of that closed date and department.
+// overtime, `worked` also has that day, and `approved` has what others have left of its approvals.
 // `worked` has the overtime that counts with the month's `grace`.
 pub data Facts {
   grace: Grace = 0,

@@ -162,7 +162,9 @@ fn outcomes_of(party: Party, edit tx: Tx, id: Int) -> List<Outcome> {
     """)
   graces = counted.graces(party, edit tx)
   var worked = graces.overtime(edit tx, others)
-  around = signed.overtime_around(party, edit tx, graces, supplements)
+  beside_supplements = access.current_timesheets(party)
+    .where("(date, department) in (select date, department from {supplements})")
+  around = signed.overtime(party, edit tx, graces, beside_supplements)
   signed_uses = Map.of(around, day => ((day.employee, day.date), day.signed))
   worked += around
   usage.match_up(approved, worked).outcomes

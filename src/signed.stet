@@ -1,50 +1,34 @@
 // Reads the closed dates that supplements touch. What's already counted there is taken from the
-// signed reports themselves, and never matched anew, so no place or settlement can move.
+// signed reports' rows, and never matched anew, so no place or settlement can move.
 import sql { Row }
 import time { Date, YearMonth }
 import server/db { Tx }
 import ./access { Party, Timesheets }
+import ./approvals { Approval }
 import ./counted { Clocked, Graces }
-import ./report { DayOff, EmployeeDate }
+import ./report { DayOff }
 import ./usage { SignedUse, Worked }
 import ./values { Minutes }
 
-data ShownUse is Row { employee: Text, date: Date, department: Text, use: SignedUse }
+data ShownUse is Row { employee: Text, date: Date, use: SignedUse }
 
-// Everyone's overtime in the departments and on the dates of these supplements.
-pub fn overtime_around(
+// The overtime in these current timesheets of closed dates, with what's signed of it.
+pub fn overtime(
   party: Party,
   edit tx: Tx,
   graces: Graces,
-  supplements: sql.Rows<Timesheets>,
+  timesheets: sql.Rows<Timesheets>,
 ) -> List<Worked> {
-  clocked = graces.clocked(
-    edit tx,
-    access.current_timesheets(party)
-      .where("(date, department) in (select date, department from {supplements})"),
-  )
+  clocked = graces.clocked(edit tx, timesheets)
   if clocked.is_empty() { return [] }
 
-  // A report can be large, so only those that counted some of this overtime are read.
-  last_days = tx.all<Date>("""
-    select last_day from {access.closings(party)}
-    where to_char(last_day, 'YYYY-MM') in (
-      select coalesce(booked_in, to_char(date, 'YYYY-MM')) from {access.timesheet_versions(party)}
-      where (date, department) in (select date, department from {supplements}))
-    """)
-  dates = Set.of(clocked.map(day => day.date)).keys()
-  departments = Set.of(clocked.map(day => day.department)).keys()
+  // A supplement can't take signed overtime away, or move it to another department.
   shown = tx.all<ShownUse>("""
-    select used.*
-    from {access.closings(party)}, json_to_recordset(report -> 'with_consent') as used (
-      employee text, date date, department text, request_id bigint, line bigint, minutes bigint,
-      overtime_began_at timestamptz, consent_given_at timestamptz, is_late boolean)
-    where last_day = any({last_days}) and date = any({dates}) and department = any({departments})
+    select signed_use.*
+    from {timesheets} join {access.signed_uses(party)} using (date, department, employee)
     """)
     .group_by(row => (row.employee, row.date))
 
-  // Whoever has a signed place is in `clocked`, since a supplement can't take their overtime away
-  // or move it to another department.
   clocked.filter_map(day => {
     Clocked { employee, department, date, .. } = day
     signed = shown.get((employee, date)).map(rows => rows.map(row => row.use)) else []
@@ -57,39 +41,72 @@ pub fn overtime_around(
   })
 }
 
-data ClosedDayOff is Row { employee: Text, date: Date, minutes: Minutes, signed_minutes: Minutes }
-data SettledBy is Row { employee: Text, date: Date, minutes: Int }
+data SignedHeads is Row { request_id: Int, line: Int, heads: Int }
 
-// The time off on closed dates of those who have a supplement in this month, from their earliest
-// one's date on. Any other that was left unmatched still has nothing to settle.
+// The approvals that these supplements, whose overtime is `worked`, can use. Each is without the
+// places that are signed for anyone else, so that their colleagues' days needn't be read.
+pub fn approvals_left(
+  party: Party,
+  edit tx: Tx,
+  supplements: sql.Rows<Timesheets>,
+  worked: [Worked],
+) -> List<Approval> {
+  rows = tx.all<SignedHeads>("""
+    select places.*
+    from (select distinct date, department from {supplements}) site, lateral (
+      select request_id, line, count(distinct employee) as heads from {access.signed_uses(party)}
+      where (date, department) = (site.date, site.department) group by request_id, line
+    ) places
+    """)
+  var others = Map.of(rows, row => ((row.request_id, row.line), row.heads))
+  for day in worked {
+    for id in Set.of(day.signed.map(use => (use.request_id, use.line))) { others[id] -= 1 }
+  }
+
+  approved = tx.all<Approval>("""
+    select * from {access.approved_lines(party)}
+    where (date, department) in (select date, department from {supplements})
+    """)
+  approved.filter_map(approval => {
+    left = approval.head_count - (others.get((approval.request_id, approval.line)) else 0)
+    if left == 0 { none } else { some(Approval { ..approval, head_count: left }) }
+  })
+}
+
+data ClosedDayOff is Row {
+  employee: Text,
+  date: Date,
+  minutes: Minutes,
+  signed_minutes: Minutes,
+  settled_minutes: Int,
+}
+
+// The time off in this month's supplements, and what was signed as unmatched for the same people,
+// from their earliest one's date on. Any other that was left unmatched still has nothing to settle.
 pub fn days_off(party: Party, edit tx: Tx, month: YearMonth) -> List<DayOff> {
+  (supplements, signed) = (access.supplements_in(party, month), access.signed_days_off(party))
   days = tx.all<ClosedDayOff>("""
     select employee, date, time_off_minutes as minutes,
       case when booked_in = {month} then signed_time_off_minutes else time_off_minutes end
-        as signed_minutes
+        as signed_minutes,
+      (
+        select coalesce(sum(minutes - unmatched_minutes), 0)::bigint from {signed}
+        where (employee, date) = (timesheet.employee, timesheet.date)
+      ) as settled_minutes
     from {access.current_timesheets(party)}
-      join (
-        select employee, min(date) as since from {access.supplements_in(party, month)}
-        group by employee
+    where (employee, date) in (
+      select employee, date from {supplements} where time_off_minutes > 0
+      union
+      select employee, date
+      from {signed} join (
+        select employee, min(date) as since from {supplements} group by employee
       ) earliest using (employee)
-    where time_off_minutes > 0 and date >= since and date < {month.first_day()}
+      where unmatched_minutes > 0 and date >= since)
     """)
-  earliest = days.map(day => day.date).min() else return []
-
-  // Any report since then may have listed one of those days again.
-  employees = Set.of(days.map(day => day.employee)).keys()
-  rows = tx.all<SettledBy>("""
-    select employee, date, sum(minutes - unmatched_minutes)::bigint as minutes
-    from {access.closings(party)}, json_to_recordset(report -> 'time_off_taken') as taken (
-      employee text, date date, minutes bigint, unmatched_minutes bigint)
-    where last_day >= {earliest} and employee = any({employees})
-    group by employee, date
-    """)
-  settled = Map.of(rows, row => ((row.employee, row.date), row.minutes))
   days.map(day => DayOff {
     employee: day.employee,
     date: day.date,
     time_off_minutes: day.minutes - day.signed_minutes,
-    signed_unmatched: day.signed_minutes - (settled.get((day.employee, day.date)) else 0),
+    signed_unmatched: day.signed_minutes - day.settled_minutes,
   })
 }
