@@ -2319,6 +2319,72 @@ test "the database checks a supplement, and its month's closing, by the overtime
   })
 }
 
+// ## Clocking in across midnight
+
+// A day of October 2026, and a time of day.
+type InOctober = (Int, Str)
+
+fn october(when: InOctober) -> Moment { clock("2026-10-{when.0.zero_pad(2)}", when.1) }
+
+fn shift_of(start: InOctober, from: InOctober, until: InOctober) -> Workday {
+  workday_of(october(start), [(october(from), october(until))])
+}
+
+test "clocking in just before a midnight shift loses no day" {
+  with_server(() => {
+    move_clock(october((4, "10:00")) - Clock.now())
+    sides = set_up_plant()
+    sides.set_grace(5)
+    for date in ["2026-10-05", "2026-10-06"] { _ = sides.agree(date, 1, 120, (100, "2026-11-30")) }
+    skip_to("2027-01-09", 9)
+    first = shift_of((5, "00:00"), (5, "00:00"), (5, "10:00"))
+    second = shift_of((6, "00:00"), (5, "23:57"), (6, "10:00"))
+    expect sides.submit_on("2026-10-05", first).status() == 204
+    expect is_refused(sides.submit_on("2026-10-05", second), 400, "wrong_date")
+    expect sides.submit_on("2026-10-06", second).status() == 204
+    expect sides.total("2026-10", "with_consent_in_advance") == 240
+    expect sides.total("2026-10", "unused_approvals") == 0
+    expect sides.total("2026-10", "time_off_owed") == 240
+
+    // Nor can a supplement put the second day in the place of the first.
+    sides.expect_closed("2026-10")
+    expect is_refused(sides.supplement_on("2026-10-05", second), 400, "wrong_date")
+    expect sides.supplement_on("2026-10-06", second).status() == 204
+  })
+}
+
+test "arriving after midnight for a night shift loses no day" {
+  with_server(() => {
+    sides = agreed_at_ten()
+    late = shift_of((5, "22:00"), (6, "00:05"), (6, "09:05"))
+    expect is_refused(sides.submit_on("2026-10-06", late), 400, "wrong_date")
+    expect sides.submit_on("2026-10-05", late).status() == 204
+    next = shift_of((6, "22:00"), (6, "22:00"), (7, "06:00"))
+    expect sides.submit_on("2026-10-06", next).status() == 204
+    expect sides.rows("2026-10", "with_consent", ["date", "minutes", "is_late"])
+      == ["2026-10-05 60 false"]
+  })
+}
+
+test "work has its shift's date from four hours before it, if some of that shift is worked" {
+  (from, until, accepted) = each(
+    ("22:00", (8, "10:00"), "2026-10-08"),
+    ("21:59", (8, "10:00"), "2026-10-07"),
+    ("22:00", (7, "23:00"), "neither"),
+  )
+  with_server(() => {
+    sides = set_up_plant()
+    for date in ["2026-10-07", "2026-10-08"] {
+      reply = sides.submit_on(date, shift_of((8, "02:00"), (7, from), until))
+      expect if date == accepted {
+        reply.status() == 204
+      } else {
+        is_refused(reply, 400, "wrong_date")
+      }
+    }
+  })
+}
+
 // ## Against a plain model
 
 type Action =
