@@ -50,8 +50,19 @@ pub fn check(take day: Workday, date: Date, now: Moment) -> Checked fails Fault 
       and time_worked(day) + day.time_off_minutes * minute <= shift.minutes * minute
   }
 
-  // A day's work begins on its date. A shift that counts for it does too, unless they worked in it.
-  claim if succeeds and day.worked.size > 0 { calendar.date_at(day.worked[0].start) == date }
+  // Work that begins in its shift, or at most four hours before it, has that shift's date. So
+  // clocking in early or late can't put it in the place of another day. Other work has its own.
+  claim if succeeds and day.worked.size > 0 {
+    start = day.worked[0].start
+    if day.scheduled is some(shift)
+        and shift.start - 4h <= start < shift.start + 1m * shift.minutes {
+      calendar.date_at(shift.start) == date
+    } else {
+      calendar.date_at(start) == date
+    }
+  }
+
+  // A shift that counts for a day begins on its date, unless they worked in it.
   claim if succeeds and day.scheduled is some(shift) and calendar.date_at(shift.start) != date {
     (every moment: Moment { not counts_as_scheduled(day, moment) })
       or any moment: Moment { counts_as_scheduled(day, moment) and is_at_work(day, moment) }

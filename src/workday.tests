@@ -104,6 +104,38 @@ test "time off is on the date of its shift, or of the work in that shift" {
   expect overtime_in(early_for_midnight) succeeds
 }
 
+type HourOfDay = Int where 0 <= it <= 23
+type ShiftHours = Int where 1 <= it <= 48
+type WorkHours = Int where 1 <= it <= 12
+
+test "however someone clocks in for a shift, just one date takes that work" (
+  hour: HourOfDay,
+  scheduled: ShiftHours,
+  length: WorkHours,
+) {
+  shift = Shift { start: at(hour), minutes: 60 * scheduled }
+  first = date("2027-02-01")
+  for lead in [301, 241, 240, 3, 0, -5, -125, 1 - shift.minutes, -shift.minutes] {
+    start = shift.start - 1m * lead
+    day = Workday { scheduled: shift, worked: [Period { start, end: start + 1h * length }] }
+    taken_by = [-1, 0, 1, 2, 3].filter(later => {
+      _ = check(day, first.plus_days(later) else panic("that's a date"), at(9000)) catch _ {
+        return false
+      }
+
+      true
+    })
+
+    began_on = (60 * hour - lead).floor_div(24 * 60)
+    works_some_of_it = -shift.minutes < lead < 60 * length
+    if began_on != 0 and not works_some_of_it {
+      expect taken_by.is_empty()
+    } else {
+      expect taken_by == [if lead <= 240 { 0 } else { began_on }]
+    }
+  }
+}
+
 type Gap = Int where 0 <= it <= 60
 type Length = Int where 1 <= it <= 200
 type Stretches = List<(Gap, Length)> where it.size <= 8
