@@ -35,7 +35,9 @@
 - Overtime without consent earns no time off. Only a condition of the council's does, which it can attach to a late consent too.
 - Lateness goes by when the council's decision reached the service. An approval as a whole is late if it was late for anyone who used it, or if nobody did and it came after its date.
 - A request may be for a past date in an open month. It can't be edited, and any manager may withdraw it while it's pending. Any council account decides for the council.
-- Dates are those in Europe/Berlin. All the work on a timesheet belongs to the date on which it began, even past midnight, and work that resumes on a later date after 11 hours' rest is a new day. It has one department, and spans at most 48 hours. Its shift begins on the same date, or on the one before or after if some of that shift was worked.
+- Dates are those in Europe/Berlin. Work that begins during its shift, or at most four hours before it, belongs to the date on which that shift begins. Other work belongs to the date on which it began. That goes for all the work on a timesheet, even past midnight, but work that resumes after 11 hours' rest on a later date than the timesheet's is a new day. A timesheet has one department, and spans at most 48 hours. If its work and its shift begin on different dates, some of that shift has to be worked.
+- A stored timesheet stays on its date. If it's signed under another date than its shift's, that date still takes a supplement whose work begins in or near that shift. The shift's times may be corrected, so long as it overlaps the signed one and begins on the same date.
+- Someone who is late for a night shift may work it after a later date's work. Those are one day's work too if they're 60 minutes or less apart, and never a double shift.
 - One day's work that goes on for over 48 hours, or has over 50 periods, fits on no timesheet. Its rest is refused on a later date too, unless it's a double shift.
 - A timesheet is for time that has passed, in whole minutes. A mistaken one is voided by a correction with no work and no time off. Overtime that breaks the law's limits is recorded like any other.
 - A shift is taken on the manager's word, as the hours are. A timesheet doesn't give its breaks, so it lasts just its scheduled minutes.

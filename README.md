@@ -89,7 +89,11 @@ In the report of the month that it's booked in, the added minutes are rows in th
 A request's page shows signed and added minutes together. If a supplement would make consent look timely that was signed as late, the page keeps that person late, with the earliest start of overtime that was signed.
 
 ## For whoever connects a time clock
-**Send a night whole, on the date on which it began.** Work from 14:00 to 02:00 is one timesheet, even if the clock ends its day at midnight or the department changes.
+**Send work for the date on which its shift begins,** if it begins during that shift or at most four hours before it. So clocking in at 23:57 for a shift from 00:00 goes on the later date, and at 00:05 for a shift from 22:00 on the earlier. If work begins on another date than its shift, some of that shift has to be worked. Other work goes on the date on which it begins. Any other date gets 400 `wrong_date`.
+
+A timesheet that an earlier build stored under another date stays there. To correct it in an open month, void it and send it for its shift's date. Do that before you send another day for the date that it's on, which would replace it. Once it's signed, send its supplements for the date that it's on.
+
+**Send a night whole.** Work from 14:00 to 02:00 is one timesheet, even if the clock ends its day at midnight or the department changes.
 
 If a person's work on one date begins 60 minutes or less after their work on an earlier date ends, it's one day's work. Whichever timesheet comes second, even as a correction, gets 409 `same_day`, which names the other, and nothing is saved. The service never joins or moves work. If the later date already has a part of the night, correct or void that timesheet first, and then send the whole night.
 
@@ -104,12 +108,12 @@ Matching ignores time-off conditions when it picks an approval. To be sure of ti
 These rules hold for every input to the code that checks a day or works out a report. The proofs don't cover what's read from the database, saved there or sent as JSON, nor, apart from signing, that a route calls that code and acts on its answer. The next two sections say how those are checked.
 
 **Timesheets.** Here a shift lasts just its scheduled minutes, since its breaks aren't known.
-- **A day's date.** A timesheet is only accepted if its work begins on its date. A shift from another date only counts for it if some of that shift was worked.
+- **A day's date.** Work that begins in its shift, or at most four hours before it, is only accepted for that shift's date, or as a supplement where that shift was signed. Other work is only accepted for the date on which it begins. A shift only counts for another date's timesheet or work if some of it was worked.
 - **Overtime by the clock.** It's exactly what was worked beyond the schedule. It begins on arrival for someone who came in early, and otherwise at the first moment of work after the scheduled minutes.
 - **Grace.** On any accepted timesheet, the overtime that counts and its start follow [the two rules for the grace](#a-few-minutes-grace-at-the-clock) exactly. Grace never adds overtime, takes none from a day without a shift, and takes at most twice its own length from any other. That reports and requests' pages apply it, and which grace each timesheet gets, is only tested.
 - **Taking time off.** It's only accepted for a shift that has passed, and only as far as the day's work leaves room.
 - **No shift counts twice.** The shifts on two of a person's timesheets can't overlap, unless one timesheet is void. Nor can one have work during the other's shift, if that has time off. That no minute is *worked* on both isn't proved, but the database checks it.
-- **One day's work stays on one date.** Work on a later date passes as a new day exactly when it all comes more than 60 minutes after the earlier date's work, or is a double shift.
+- **One day's work stays on one date.** Work on a later date passes as a new day exactly when it all comes more than 60 minutes after the earlier date's work, or more than 60 before it, or is a double shift.
 
 For the last two, the proof is about comparing two timesheets. Finding the ones to compare is only tested, and checked by the database.
 
@@ -147,7 +151,7 @@ The database doesn't check that a timesheet's totals follow from its periods, th
 - Saving a timesheet and a decision with the right values, reading the right rows for a month, a request or the tests for overlap and for a split day, and sending the result. That includes working through the open months since the last closing. Generated runs compare the server with a plain model, row by row, with two departments, with consent that's late for only some, and with supplements through three closings.
 - That open months follow the grace, that closed ones keep theirs, even if it changes during a closing, and that reports and fingerprints are unchanged while it's 0. Generated runs compare the server with the model while the grace changes between supplements and closings.
 - That the route answers `same_day` just for a split day. Generated runs compare it with a second plain model, through corrections, a closing, supplements and the nights when the clocks change. Other tests send both halves at once.
-- Which date a moment has at the plant, that work after a night's rest is a new day, and that a valid timesheet is accepted. That time off comes after the overtime that it settles rests on the dates, and on the test for overlap.
+- Which date a moment has at the plant, that work after a night's rest is a new day, and that a valid timesheet is accepted, for just one date. That time off comes after the overtime that it settles rests on the dates, and on the test for overlap.
 - Who gets a place first, that consent in advance is used first, and that days off are taken in the order of their dates. Many more runs compare the report alone with the model.
 - That added minutes fill their own signed place first, that a promise is owed in one row, and the list of supplements with its `now_late_minutes`. That over all months' reports together each minute counts once and no approval is exceeded, and that a closed month's report stays as it is.
 - When time off is overdue, whether an approval that nobody used is late, the count of unused heads, the totals of unused and overdue minutes, and an approval's late mark on a request's page.

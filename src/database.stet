@@ -677,5 +677,28 @@ pub Migrations is db.Schema {
           when (pg_trigger_depth() = 0) execute function refuse_write()
         """,
     ),
+    // The same rule as before, over more dates, since work may now begin on another than its own.
+    db_rules.on_insert(
+      "one_day_is_never_split",
+      "timesheet",
+      """
+        not exists (
+          select 1 from timesheet other
+          where other.employee = new.employee and other.is_current and other.date <> new.date
+            and other.date between new.date - 5 and new.date + 5
+            and other.started_at <= new.ended_at + interval '60 minutes'
+            and new.started_at <= other.ended_at + interval '60 minutes'
+            and not exists (
+              select 1
+              from jsonb_to_record(
+                case when new.date > other.date then new.workday else other.workday end -> 'scheduled'
+              ) as shift (start timestamptz, minutes int)
+              where (shift.start at time zone 'Europe/Berlin')::date = greatest(new.date, other.date)
+                and greatest(new.started_at, other.started_at) >= shift.start
+                and greatest(new.started_at, other.started_at)
+                  < shift.start + shift.minutes * interval '1 minute'))
+        """,
+    ),
+    db_rules.drop("one_day_always_stays_on_one_date"),
   ]
 }

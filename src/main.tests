@@ -12,6 +12,7 @@ import server/scenarios {
   Reply, TestClient, anonymous, as_user, kill, move_clock, set_peer, start, wait,
 }
 import server/test_db
+import ./matching { Overtime }
 import ./model { Agreed, Answer, DayIndex, Length, Model, More, Person, Sheet, Shop, Terms, Used }
 import ./nights { Arrival, Departure, Entry, Nights, Roster, Season }
 import ./values { Grace, Minutes, SomeMinutes }
@@ -631,28 +632,32 @@ test "a shift can't be taken off twice, after it was worked, or before it has pa
 }
 
 // Sends a timesheet straight to the database, in place of any that its date has.
-fn rule_against_on(date: Str, day: Workday) -> Text? {
+fn rule_against_on(date: Str, day: Workday, overtime: Overtime? = none) -> Text? {
   rule_against("""
     with replaced as (
       update timesheet set is_current = false
       where date = {date}::text::date and is_current returning id
     )
     insert into timesheet (employee, date, department, workday, started_at, ended_at,
-      overtime_minutes, time_off_minutes, submitted_by)
+      overtime_minutes, overtime_began_at, time_off_minutes, submitted_by)
     select 'ann', {date}::text::date, 'paint', {json.encode(day)}::text::jsonb,
-      {day.worked.first()?.start}, {day.worked.last()?.end}, 0, {day.time_off_minutes}, 2
+      {day.worked.first()?.start}, {day.worked.last()?.end}, {overtime?.minutes else 0},
+      {overtime?.began_at}, {day.time_off_minutes}, 2
     from (select count(*) from replaced) first
     """)
 }
 
 fn rule_against_day(sheet: AnnsDay) -> Text? { rule_against_on(sheet.date, sheet.workday()) }
 
+// Stores it as an earlier build would have, which gave all work the date on which it began.
+fn store(sheet: AnnsDay) { expect rule_against_day(sheet) is none }
+
 const night_off = AnnsDay { date: "2027-02-08", shift: 22, off: 480 }
 
 test "a shift with time off is on no other timesheet, whichever comes first" {
   other = each(
     AnnsDay { date: "2027-02-09", shift: 5, off: 480 },
-    AnnsDay { date: "2027-02-09", shift: -2, worked: (2, 6), off: 240 },
+    AnnsDay { date: "2027-02-09", shift: 2, worked: (2, 6), off: 240 },
     AnnsDay { date: "2027-02-09", shift: 5, worked: (6, 14) },
     AnnsDay { date: "2027-02-09", shift: none, worked: (5, 7) },
     AnnsDay { date: "2027-02-07", shift: none, worked: (23, 47) },
@@ -668,6 +673,21 @@ test "a shift with time off is on no other timesheet, whichever comes first" {
     expect sides.submit(AnnsDay { date: first.date, shift: first.shift }).status() == 204
     expect sides.submit(second).status() == 204
     expect sides.submit(AnnsDay { date: first.date, shift: first.shift }).status() == 204
+  })
+}
+
+test "a shift that's stored under the next date is on no other timesheet either" {
+  late = AnnsDay { date: "2027-02-09", shift: -2, worked: (2, 6), off: 240 }
+  with_server(() => {
+    sides = set_up_plant()
+    store(late)
+    expect is_refused(sides.submit(night_off), 409, "overlap")
+    expect rule_against_day(night_off) == "timesheets_share_no_time"
+
+    expect sides.submit(AnnsDay { date: late.date, shift: late.shift }).status() == 204
+    expect sides.submit(night_off).status() == 204
+    expect is_refused(sides.submit(late), 400, "wrong_date")
+    expect rule_against_day(late) == "timesheets_share_no_time"
   })
 }
 
@@ -687,11 +707,16 @@ test "work on a free day can't be set against the shift of the day before or aft
 test "a night shift can't count on both of its dates, whichever comes first" {
   evening = AnnsDay { date: "2027-02-08", shift: 22, worked: (22, 24) }
   morning = AnnsDay { date: "2027-02-09", shift: -2, worked: (0, 8) }
-  (first, second) = each((evening, morning), (morning, evening))
+  is_morning_stored = each(false, true)
   with_server(() => {
     sides = set_up_plant()
-    expect sides.submit(first).status() == 204
-    expect is_refused(sides.submit(second), 409, "overlap")
+    if is_morning_stored {
+      store(morning)
+      expect is_refused(sides.submit(evening), 409, "overlap")
+    } else {
+      expect sides.submit(evening).status() == 204
+      expect is_refused(sides.submit(morning), 400, "wrong_date")
+    }
 
     // As one day, its ten hours show their overtime.
     expect sides.submit(AnnsDay { ..morning, worked: none }).status() == 204
@@ -704,7 +729,7 @@ test "the longest shift with time off is still seen from four dates later" {
   with_server(() => {
     sides = set_up_plant()
     longest = AnnsDay { date: "2027-02-08", shift: 47, scheduled: 2880, worked: (23, 48), off: 60 }
-    later = AnnsDay { date: "2027-02-12", shift: -2, worked: (0, 6) }
+    later = AnnsDay { date: "2027-02-12", shift: 0, worked: (-2, 6) }
     expect sides.submit(longest).status() == 204
     expect is_refused(sides.submit(later), 409, "overlap")
     expect rule_against_day(later) == "timesheets_share_no_time"
@@ -755,12 +780,12 @@ fn AnnsDay.takes_an_hour_of(self, other: AnnsDay) -> Bool {
     or (@off > 0 and @hours_scheduled().has_any(other.hours_worked()))
 }
 
-// Whether this day's work goes on from the earlier one's after an hour at most, and not in a shift
+// Whether this day's work is an hour at most from the earlier date's, and doesn't begin in a shift
 // of its own date.
 fn AnnsDay.goes_on_from(self, earlier: AnnsDay) -> Bool {
-  (start, _) = @worked else return false
+  (start, end) = @worked else return false
   if @shift is some(shift) and 0 <= shift <= start < shift + @scheduled / 60 { return false }
-  earlier.hours_worked().has_any(@hours(start - 2, start))
+  earlier.hours_worked().has_any(@hours(start - 2, end + 2))
 }
 
 // Each of these shifts with each of these stretches of work, with and without time off, as far as
@@ -786,8 +811,9 @@ test "a day is refused just when it shares an hour of work or of a shift, or spl
   is_in_order = each(true, false)
   with_server(() => {
     sides = set_up_plant()
-    earlier = days_on("2027-02-08", [none, 16, 20, 24], [none, (20, 24), (20, 28)])
-    later = days_on("2027-02-09", [none, -4, 0, 4], [none, (0, 4), (4, 8)])
+    earlier =
+      days_on("2027-02-08", [none, 16, 20, 24], [none, (20, 24), (20, 28), (19, 25), (26, 28)])
+    later = days_on("2027-02-09", [none, -4, 0, 4], [none, (0, 4), (4, 8), (-2, 1)])
     (firsts, seconds) = if is_in_order { (earlier, later) } else { (later, earlier) }
     for first in firsts {
       expect sides.submit(AnnsDay { date: seconds[0].date, shift: none }).status() == 204
@@ -798,7 +824,7 @@ test "a day is refused just when it shares an hour of work or of a shift, or spl
           expect is_refused(sides.submit(second), 409, "overlap")
           expect rule_against_day(second) == "timesheets_share_no_time"
         } else if is_split {
-          expect rule_against_day(second) == "one_day_always_stays_on_one_date"
+          expect rule_against_day(second) == "one_day_is_never_split"
           expect is_refused(sides.submit(second), 409, "same_day")
         } else {
           expect sides.submit(second).status() == 204
@@ -868,13 +894,14 @@ test "the first half of a night is refused if it comes second, whatever its depa
 }
 
 test "half of a night shift can't pass for a free day's work, whichever half has the shift" {
-  (fridays, saturdays) = each((some(22), none), (none, some(-2)))
+  (fridays, saturdays, status, code) =
+    each((some(22), none, 409, "same_day"), (none, some(-2), 400, "wrong_date"))
   with_server(() => {
     sides = set_up_plant()
     friday = AnnsDay { date: "2026-11-06", shift: fridays, worked: (22, 24) }
     saturday = AnnsDay { date: "2026-11-07", shift: saturdays, worked: (0, 6) }
     expect sides.submit(friday).status() == 204
-    expect is_refused(sides.submit(saturday), 409, "same_day")
+    expect is_refused(sides.submit(saturday), status, code)
   })
 }
 
@@ -955,11 +982,11 @@ test "the rest of a night takes a supplement once the month in which it began is
 test "a day that goes on from another, and has an overlap too, is refused for the overlap" {
   between = each(
     AnnsDay { date: "2026-11-03", shift: none, worked: (0, 31) },
-    AnnsDay { date: "2026-11-03", shift: -3, worked: (0, 30) },
+    AnnsDay { date: "2026-11-03", shift: 23, worked: (0, 30) },
   )
   with_server(() => {
     sides = set_up_plant()
-    for day in [late_shift, AnnsDay { date: "2026-11-04", shift: none, worked: (6, 14) }] {
+    for day in [late_shift, AnnsDay { date: "2026-11-04", shift: 6, worked: (6, 14) }] {
       expect sides.submit(day).status() == 204
     }
 
@@ -986,7 +1013,36 @@ test "the route and the database refuse to split a day's work, even three dates 
     sides = set_up_plant()
     expect sides.submit_on(first.0, first.1).status() == 204
     expect is_refused(sides.submit_on(second.0, second.1), 409, "same_day")
-    expect rule_against_on(second.0, second.1) == "one_day_always_stays_on_one_date"
+    expect rule_against_on(second.0, second.1) == "one_day_is_never_split"
+  })
+}
+
+test "they do five dates later too, if that work began late in the longest shift" {
+  longest = AnnsDay { date: "2026-11-02", shift: 23, scheduled: 2880, worked: (70, 118) }
+  an_hour_later = AnnsDay { date: "2026-11-07", shift: 0, worked: (-1, 8) }
+  (first, second) = each((longest, an_hour_later), (an_hour_later, longest))
+  with_server(() => {
+    sides = set_up_plant()
+    expect sides.submit(first).status() == 204
+    expect is_refused(sides.submit(second), 409, "same_day")
+    expect rule_against_day(second) == "one_day_is_never_split"
+  })
+}
+
+test "the break decides just the same if the later date's work came first" {
+  (until, is_split) = each((3, true), (2, false))
+  night = AnnsDay { date: "2026-11-02", shift: 22, worked: (28, 30) }
+  before_it = AnnsDay { ..small_hours, worked: (0, until) }
+  (first, second) = each((night, before_it), (before_it, night))
+  with_server(() => {
+    sides = set_up_plant()
+    expect sides.submit(first).status() == 204
+    if is_split {
+      expect is_refused(sides.submit(second), 409, "same_day")
+      expect rule_against_day(second) == "one_day_is_never_split"
+    } else {
+      expect sides.submit(second).status() == 204
+    }
   })
 }
 
@@ -1016,7 +1072,7 @@ fn Sides.compare_entry(self, entry: Entry, edit plain: Nights) {
 
   if plain.hand_in(entry.on, day) is some((status, code)) {
     if code == "same_day" and not plain.is_closed(entry.on) {
-      expect rule_against_on(date, day) == "one_day_always_stays_on_one_date"
+      expect rule_against_on(date, day) == "one_day_is_never_split"
     }
 
     expect is_refused(reply, status, code)
@@ -2382,6 +2438,24 @@ test "work has its shift's date from four hours before it, if some of that shift
         is_refused(reply, 400, "wrong_date")
       }
     }
+  })
+}
+
+test "a timesheet that's stored under another date than its shift's is supplemented there" {
+  with_server(() => {
+    sides = set_up_plant()
+    stored = shift_of((8, "00:00"), (7, "23:57"), (8, "10:00"))
+    overtime = Overtime { minutes: 123, began_at: october((7, "23:57")) }
+    expect rule_against_on("2026-10-07", stored, overtime) is none
+    longer = shift_of((8, "00:00"), (7, "23:57"), (8, "10:30"))
+    expect is_refused(sides.submit_on("2026-10-07", longer), 400, "wrong_date")
+    sides.expect_closed("2026-10")
+
+    expect is_refused(sides.supplement_on("2026-10-08", longer), 409, "overlap")
+    expect sides.supplement_on("2026-10-07", longer).status() == 204
+    expect sides.rows("2026-11", "without_consent", ["date", "minutes"]) == ["2026-10-07 30"]
+    sides.expect_closed("2026-11")
+    expect sides.supplement_on("2026-10-07", longer).status() == 204
   })
 }
 

@@ -22,6 +22,7 @@ fn Season.midnight(self, on: Int) -> Moment {
 
 // In minutes from the midnight that begins its date. A day without one is void.
 pub table Arrival | minutes: Int? {
+  just_before_0   | -1
   at_0            | 0
   at_0_01         | 1
   at_1            | 60
@@ -73,9 +74,9 @@ pub fn Entry.workday(self, season: Season) -> Workday {
 // Keeps the day, or returns the status and the code with which it's refused. For a closed date it's
 // a supplement.
 pub fn Nights.hand_in(edit self, on: Int, day: Workday) -> (Int, Text)? {
-  if day.scheduled is some(shift)
-      and shift.start < @season.midnight(on)
-      and shift.start + 1h <= day.worked[0].start {
+  // Work begins at most a minute before its shift here, and never after its date.
+  if (day.scheduled?.start else day.worked.first()?.start) is some(start)
+      and start < @season.midnight(on) {
     return (400, "wrong_date")
   }
 

@@ -63,9 +63,6 @@ fn supplement(manager: Manager, edit tx: Tx, employee: Code, date: Day, body: Su
   plant.check_employee(manager.party, edit tx, employee)
   plant.check_departments(manager.party, edit tx, [body.sheet.value.department])
   booked_in = books.booking_month(manager.party, edit tx, date)
-  var new = checked_version(manager, edit tx, employee, date, body.sheet.value)
-  new.reason = body.reason
-  new.booked_in = booked_in
 
   // Only the supplements that are booked in that month have yet to be signed.
   last_signed = tx.one<SignedDay>("""
@@ -73,6 +70,10 @@ fn supplement(manager: Manager, edit tx: Tx, employee: Code, date: Day, body: Su
     where employee = {employee} and date = {date} and booked_in is distinct from {booked_in}
     order by id desc limit 1
     """)
+  signed_day = last_signed?.clocked.workday?.value
+  var new = checked_version(manager, edit tx, employee, date, body.sheet.value, signed_day)
+  new.reason = body.reason
+  new.booked_in = booked_in
   if last_signed is some(signed) {
     graces = counted.graces(manager.party, edit tx)
     new.signed_overtime_minutes = graces.reported_minutes(signed.clocked)
@@ -101,10 +102,11 @@ fn checked_version(
   employee: Code,
   date: Day,
   sheet: Submitted,
+  signed: Workday? = none,
 ) -> NewVersion {
   Submitted { department, scheduled, worked, time_off_minutes } = sheet
   day = Workday { scheduled, worked, time_off_minutes }
-  checked = workday.check(day, date, Clock.now()) catch fault { fail refusal(fault) }
+  checked = workday.check(day, date, Clock.now(), signed) catch fault { fail refusal(fault) }
   overtime = checked.overtime()
   new = NewVersion {
     employee,
@@ -140,8 +142,7 @@ fn refusal(fault: Fault) -> error.Error {
     :not_whole_minutes => "Give times in whole minutes."
     :periods_out_of_order => "Each period has to end after it starts, and before the next starts."
     :day_too_long => "A working day can't span more than 48 hours."
-    :wrong_date =>
-      "A day's work has to begin on its date. So does its shift, unless some of that was worked."
+    :wrong_date => "Work that begins in its shift, or at most four hours before it, has that shift's date. Other work has the date on which it begins. If the two begin on different dates, some of the shift has to be worked."
     :time_off_not_free => "Time off has to be scheduled time that wasn't worked."
   }
 
@@ -150,15 +151,15 @@ fn refusal(fault: Fault) -> error.Error {
 
 data Neighbor is Row { id: Int, date: Date, workday: json.AsText<Workday>, shares_work: Bool? }
 
-// A working day reaches two dates ahead, or three when the clocks go forward. A shift may begin on
-// the date before or after its timesheet's, which adds two more.
+// Work that begins late in the longest shift reaches four dates ahead, or five when the clocks go
+// forward. A timesheet may also begin on the date before its own.
 fn neighbors_of(party: Party, edit tx: Tx, new: NewVersion) -> List<Neighbor> {
   tx.all<Neighbor>("""
     select id, date, workday,
       started_at < {new.ended_at} and ended_at > {new.started_at} as shares_work
     from {access.current_timesheets(party)}
     where employee = {new.employee} and date <> {new.date}
-      and date between {new.date}::date - 5 and {new.date}::date + 5
+      and date between {new.date}::date - 6 and {new.date}::date + 6
     """)
 }
 

@@ -32,13 +32,18 @@ const daily_rest = 11h
 // Work that resumes within this is the same day's, even on another date's timesheet.
 const longest_break = 60m
 
+// Work that begins no more than this before its shift has that shift's date.
+const earliest_arrival = 4h
+
 // A working day that has been checked against its date.
 pub type Checked { day: Workday }
   claim is_in_order(@day.worked)
   claim is_in_whole_minutes(@day.worked)
   claim if @day.scheduled is some(shift) { shift.start.micros() % minute == 0 }
 
-pub fn check(take day: Workday, date: Date, now: Moment) -> Checked fails Fault {
+// For a supplement, `signed` is that date's day as it was last signed.
+pub fn check(take day: Workday, date: Date, now: Moment, signed: Workday? = none) -> Checked
+    fails Fault {
   claim if succeeds {
     result.day == day and every period in day.worked { period.end <= now }
   }
@@ -56,16 +61,19 @@ pub fn check(take day: Workday, date: Date, now: Moment) -> Checked fails Fault 
     start = day.worked[0].start
     if day.scheduled is some(shift)
         and shift.start - 4h <= start < shift.start + 1m * shift.minutes {
-      calendar.date_at(shift.start) == date
+      calendar.date_at(shift.start) == date or is_signed_shift(shift, signed)
     } else {
       calendar.date_at(start) == date
     }
   }
 
-  // A shift that counts for a day begins on its date, unless they worked in it.
+  // A shift only counts for another date's timesheet or work if they worked in it.
   claim if succeeds and day.scheduled is some(shift) and calendar.date_at(shift.start) != date {
-    (every moment: Moment { not counts_as_scheduled(day, moment) })
-      or any moment: Moment { counts_as_scheduled(day, moment) and is_at_work(day, moment) }
+    (every moment: Moment { not counts_as_scheduled(day, moment) }) or works_in_its_shift(day)
+  }
+
+  claim if succeeds and day.worked.size > 0 and calendar.date_at(day.worked[0].start) != date {
+    works_in_its_shift(day)
   }
 
   if date > calendar.date_at(now) { fail Fault.in_the_future }
@@ -89,23 +97,44 @@ pub fn check(take day: Workday, date: Date, now: Moment) -> Checked fails Fault 
     if period.end > now { fail Fault.in_the_future }
     if period.end - day.worked[0].start > 1m * longest_day_minutes { fail Fault.day_too_long }
 
+    if at == 0 and not day.may_begin_at(period.start, date, signed) { fail Fault.wrong_date }
+
     // Otherwise the next day's work could be listed here, and use this date's approvals.
-    begins_a_day = at == 0 or period.start - day.worked[at - 1].end >= daily_rest
-    if begins_a_day and calendar.date_at(period.start) != date { fail Fault.wrong_date }
+    follows_a_rest = at > 0 and period.start - day.worked[at - 1].end >= daily_rest
+    if follows_a_rest and calendar.date_at(period.start) != date { fail Fault.wrong_date }
   }
 
   if day.time_off_minutes > 0 { check_time_off(day, now) }
 
-  // Otherwise another day's shift could excuse this day's work, or its time off could be moved to a
-  // date of one's choice.
-  if not day.is_void()
-      and day.scheduled is some(shift)
-      and calendar.date_at(shift.start) != date
-      and not day.worked.any(period => period.overlaps(shift.period())) {
-    fail Fault.wrong_date
+  // Otherwise another day's shift could excuse this day's work, or its work or time off could be
+  // moved to a date of one's choice.
+  if not day.is_void() and day.scheduled is some(shift) {
+    begins_on_date = calendar.date_at(shift.start) == date
+      and calendar.date_at(day.worked.first()?.start else shift.start) == date
+    if not begins_on_date and not day.worked.any(period => period.overlaps(shift.period())) {
+      fail Fault.wrong_date
+    }
   }
 
   Checked { day }
+}
+
+// Whether work from `start` on belongs to this date. A shift that was signed under another date
+// than its own can still be supplemented there.
+fn Workday.may_begin_at(self, start: Moment, date: Date, signed: Workday?) -> Bool {
+  if @scheduled is some(shift) and shift.start - earliest_arrival <= start < shift.period().end {
+    calendar.date_at(shift.start) == date or (signed is some(day) and day.holds(shift))
+  } else {
+    calendar.date_at(start) == date
+  }
+}
+
+// Whether that's this day's shift, though its times may have been corrected.
+fn Workday.holds(self, shift: Shift) -> Bool {
+  not @is_void()
+    and @scheduled is some(own)
+    and calendar.date_at(own.start) == calendar.date_at(shift.start)
+    and own.period().overlaps(shift.period())
 }
 
 fn check_time_off(day: Workday, now: Moment) fails Fault {
@@ -237,29 +266,28 @@ fn Workday.has_time_off_in(self, other: Workday) -> Bool {
   @time_off_minutes > 0 and other.span_of_work() is some(span) and shift.period().overlaps(span)
 }
 
-// Whether this day, on its `date`, is the rest of an earlier date's work. The second half of a
-// double shift is a day of its own.
+// Whether this day, on its `date`, and an earlier date's are one day's work. The second half of a
+// double shift is a day of its own. Someone who is late for a night shift may work it after a later
+// date's work, so either can come first.
 pub fn Workday.goes_on_from(self, date: Date, earlier: Workday) -> Bool {
   // Days pass for two only if all of their work is over an hour apart, or as a double shift.
   claim if not result and is_in_order(@worked) and is_in_order(earlier.worked) {
-    begins_in_shift_of(self, date) or every before in earlier.worked {
-      every after in @worked { after.start - before.end > 60m }
-    }
+    begins_in_shift_of(self, date) or is_well_before(earlier, self) or is_well_before(self, earlier)
   }
 
   // And those always do.
   claim if result {
-    not begins_in_shift_of(self, date) and any before in earlier.worked {
-      any after in @worked { after.start - before.end <= 60m }
-    }
+    not begins_in_shift_of(self, date)
+      and not is_well_before(earlier, self)
+      and not is_well_before(self, earlier)
   }
 
-  start = @worked.first()?.start else return false
-  earlier_end = earlier.worked.last()?.end else return false
+  own = @span_of_work() else return false
+  theirs = earlier.span_of_work() else return false
   is_double_shift = @scheduled is some(shift)
-    and shift.start <= start < shift.period().end
+    and shift.start <= own.start < shift.period().end
     and calendar.date_at(shift.start) == date
-  start - earlier_end <= longest_break and not is_double_shift
+  max(own.start - theirs.end, theirs.start - own.end) <= longest_break and not is_double_shift
 }
 
 fn Workday.is_void(self) -> Bool { @worked.is_empty() and @time_off_minutes == 0 }
@@ -362,6 +390,26 @@ spec fn counts_as_scheduled(day: Workday, moment: Moment) -> Bool {
   (day.worked.size > 0 or day.time_off_minutes > 0)
     and day.scheduled is some(shift)
     and shift.start <= moment < shift.start + 1m * shift.minutes
+}
+
+spec fn works_in_its_shift(day: Workday) -> Bool {
+  any moment: Moment { counts_as_scheduled(day, moment) and is_at_work(day, moment) }
+}
+
+// The signed day has some of that shift, as one that begins on the same date.
+spec fn is_signed_shift(shift: Shift, signed: Workday?) -> Bool {
+  signed is some(day)
+    and day.scheduled is some(own)
+    and calendar.date_at(own.start) == calendar.date_at(shift.start)
+    and any moment: Moment {
+      counts_as_scheduled(day, moment) and shift.start <= moment < shift.start + 1m * shift.minutes
+    }
+}
+
+spec fn is_well_before(first: Workday, second: Workday) -> Bool {
+  every before in first.worked {
+    every after in second.worked { after.start - before.end > 60m }
+  }
 }
 
 spec fn begins_in_shift_of(day: Workday, date: Date) -> Bool {

@@ -45,7 +45,7 @@ test "the nights when the clocks change are an hour shorter and an hour longer" 
   expect overtime_in(Workday { worked: [autumn] }, "2027-10-30")?.minutes == 540
 }
 
-test "work belongs to the plant's date on which it began" {
+test "work belongs to the plant's date on which it began, unless it's in or near its shift" {
   expect overtime_in(day_of([(0, 9)])) succeeds
   expect overtime_in(day_of([(22, 26), (27, 32)])) succeeds
   expect overtime_in(day_of([(-1, 9)])) fails :wrong_date
@@ -55,10 +55,38 @@ test "work belongs to the plant's date on which it began" {
 }
 
 test "a shift from another date counts only if some of it was worked" {
-  expect overtime_in(Workday { ..day_of([(23, 32)]), scheduled: shift_at(24) })?.minutes == 60
-  expect overtime_in(Workday { ..day_of([(0, 9)]), scheduled: shift_at(-2) })?.minutes == 60
+  early = Workday { ..day_of([(23, 32)]), scheduled: shift_at(24) }
+  expect overtime_in(early, "2027-02-02")?.minutes == 60
+  late = Workday { ..day_of([(0, 9)]), scheduled: shift_at(-2) }
+  expect overtime_in(late, "2027-01-31")?.minutes == 60
+  expect overtime_in(Workday { ..day_of([(19, 28)]), scheduled: shift_at(24) })?.minutes == 60
   expect overtime_in(Workday { ..day_of([(16, 24)]), scheduled: shift_at(24) }) fails :wrong_date
   expect overtime_in(Workday { ..day_of([(6, 14)]), scheduled: shift_at(-2) }) fails :wrong_date
+}
+
+test "after a late start in the night, work that follows a rest is the next date's" {
+  expect overtime_in(Workday { ..day_of([(25, 30), (40, 42)]), scheduled: shift_at(22) }) succeeds
+  expect overtime_in(Workday {
+    ..day_of([(25, 30), (41, 42)]),
+    scheduled: shift_at(22),
+  }) fails :wrong_date
+}
+
+test "only a shift that was signed under another date can be supplemented there" {
+  signed = Workday { ..day_of([(0, 9)]), scheduled: shift_at(-2) }
+  (on, now) = (date("2027-02-01"), at(9000))
+  expect check(signed, on, now) fails :wrong_date
+  for (shift, start) in [(-2, 0), (-2, -3), (-1, 0)] {
+    day = Workday { ..day_of([(start, 10)]), scheduled: shift_at(shift) }
+    expect check(day, on, now, signed) succeeds
+    expect check(day, on, now, day_of([(0, 9)])) fails :wrong_date
+    expect check(day, on, now, Workday { ..signed, worked: [] }) fails :wrong_date
+  }
+
+  for (shift, start) in [(-18, -18), (24, 23), (-2, -7)] {
+    day = Workday { ..day_of([(start, start + 12)]), scheduled: shift_at(shift) }
+    expect check(day, on, now, signed) fails :wrong_date
+  }
 }
 
 test "an impossible day is refused" {
@@ -93,15 +121,17 @@ test "time off counts once its shift has passed" {
   expect overtime_in(day_of([(7, 13)]), now: at(13)) succeeds
 }
 
-test "time off is on the date of its shift, or of the work in that shift" {
+test "time off is on the date of its shift, even if the work in it begins on another" {
   expect overtime_in(day_of([], 480)) succeeds
   expect overtime_in(day_of([], 480), each("2027-01-31", "2027-02-02")) fails :wrong_date
   expect overtime_in(day_of([(31, 32)], 60), "2027-02-02") fails :wrong_date
 
   late_for_the_night = Workday { ..day_of([(25, 30)], 180), scheduled: shift_at(22) }
-  expect overtime_in(late_for_the_night, "2027-02-02") succeeds
+  expect overtime_in(late_for_the_night) succeeds
+  expect overtime_in(late_for_the_night, "2027-02-02") fails :wrong_date
   early_for_midnight = Workday { ..day_of([(23, 29)], 120), scheduled: shift_at(24) }
-  expect overtime_in(early_for_midnight) succeeds
+  expect overtime_in(early_for_midnight, "2027-02-02") succeeds
+  expect overtime_in(early_for_midnight) fails :wrong_date
 }
 
 type HourOfDay = Int where 0 <= it <= 23
@@ -218,6 +248,6 @@ test "what counts agrees with a list of each minute worked" (
     }
 }
 
-test "no timesheet makes the check panic" (day: Workday, on: Date, now: Moment) {
-  _ = check(day, on, now).overtime() catch _ {}
+test "no timesheet makes the check panic" (day: Workday, on: Date, now: Moment, signed: Workday?) {
+  _ = check(day, on, now, signed).overtime() catch _ {}
 }
