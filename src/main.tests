@@ -1739,6 +1739,38 @@ test "someone who is kept late has the earliest start that was signed" {
   })
 }
 
+test "consent that was signed as now late stays late after another supplement" {
+  with_server(() => {
+    sides = agreed_at_ten()
+    _ = sides.record("ann", Hours { until: "16:00" })
+    sides.expect_closed("2026-10")
+    _ = sides.supplement("ann", Hours { from: "05:00", until: "16:00" })
+    sides.expect_closed("2026-11")
+    expect sides.supplement("ann", Hours { until: "17:00" }).status() == 204
+    expect sides.page_of(1) == ["ann 120 from 05:00 late"]
+    expect sides.approval_at(1, "is_late") == "true"
+    expect sides.added("2026-12") == ["ann 0 120"]
+    expect sides.council.get("/timesheets?is_current=true").text_at("items.0.overtime_began_at")
+      == "2026-10-05T12:00:00.000Z"
+  })
+}
+
+test "added minutes are late if a signed version was, but not for one that was never signed" {
+  with_server(() => {
+    sides = agreed_at_ten()
+    _ = sides.record("ann", Hours { from: "05:00", until: "14:30" })
+    for from in ["04:00", "06:00"] { _ = sides.record("bo", Hours { from, until: "16:00" }) }
+    sides.expect_closed("2026-10")
+    for (employee, from) in [("ann", "06:00"), ("bo", "05:00"), ("bo", "06:00")] {
+      expect sides.supplement(employee, Hours { from, until: "16:00" }).status() == 204
+    }
+
+    expect sides.with_consent("2026-11") == ["ann 30 from 05:00 late"]
+    expect sides.added("2026-11") == ["ann 30 0", "bo 0 0"]
+    expect sides.page_of(1) == ["ann 120 from 05:00 late", "bo 120 from 14:00 in advance"]
+  })
+}
+
 test "added time off settles only overtime from an earlier date" {
   (date, unmatched, owed) = each(("2026-10-12", 0, 17), ("2026-10-02", 60, 77))
   with_server(() => {
