@@ -2559,6 +2559,36 @@ fn Sides.uses_by_request(self, count: Int) -> Map<(Int, Person), Used> {
   used
 }
 
+// Whatever the rules for a supplement are, neither a later report nor a page may show someone's day
+// as timely where a signed report has shown it as late.
+fn Sides.expect_late_to_stay_late(self, plain: Model) {
+  (reports, pages) =
+    (model.months.map(month => @answer(month)), @uses_by_request(plain.agreed.size))
+  for month, signed in reports[..plain.months_closed] {
+    for shown in reports[month + 1..].map(report => report.used) + [pages] {
+      for whose, use in shown {
+        expect use.is_late or signed.used.get(whose)?.is_late != true
+      }
+    }
+
+    for (day, person), added in signed.supplements {
+      var late_on_pages = 0
+      for (number, whose), use in pages {
+        if use.is_late and whose == person and plain.agreed[number - 1].terms.day == day {
+          late_on_pages += use.minutes
+        }
+      }
+
+      expect late_on_pages >= added.now_late
+      for later in reports[month + 1..] {
+        if later.supplements.get((day, person)) is some(again) {
+          expect again.now_late >= added.now_late
+        }
+      }
+    }
+  }
+}
+
 // A statement takes no time in a test. So to see that an answer doesn't go through whole signed
 // reports, which takes longer with every month that's closed, this empties them.
 fn empty_signed_reports() {
@@ -2624,6 +2654,7 @@ fn compare_with_model(
       for number, month in model.months { expect sides.answer(month) == plain.answer(number) }
     }
 
+    sides.expect_late_to_stay_late(plain)
     empty_signed_reports()
     for number in plain.months_closed..model.months.size {
       expect sides.answer(model.months[number]) == plain.answer(number)
@@ -2729,6 +2760,21 @@ test "the server agrees with the model when only one of a person's consents was 
     :overtime(:ann, 1, 80, :paint),
     :close_next_month,
   ])
+}
+
+test "the server agrees with the model whichever of a day's versions begin before the consent" {
+  set_time_limit(120s)
+  var actions = List<Action>()
+  for _ in 0..4 {
+    kind = each(model.Kind.stays_late, model.Kind.comes_early)
+    actions += [
+      :more(More { person: :ann, day: 1, kind, shop: :paint, minutes: 20 }),
+      :close_next_month,
+    ]
+  }
+
+  at_noon = Terms { day: 1, heads: 1, minutes: each(20, 90), rest: :soon }
+  compare_with_model([], [at_noon], actions, only_at_closings: true)
 }
 
 // ## Every route

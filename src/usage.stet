@@ -27,6 +27,8 @@ pub data Worked {
   overtime_began_at: Moment,
   signed: List<SignedUse> = [],
 }
+  // Otherwise consent that was signed as late could look timely.
+  where signed.all(use => overtime_began_at <= use.overtime_began_at)
 
 fn Worked.signed_under(self, approval: Approval) -> Minutes {
   claim result == signed_place(self, approval)
