@@ -3,7 +3,6 @@
 ## Open questions
 - **Should a change of the grace reach closed months?** The ticket says that it holds for every timesheet, but rules 4, 6 and 8 keep what was signed. So a closed month keeps the grace that it was closed with, in its report, on its requests' pages and in the time off that it left owed.
 - **What should a supplement add if the grace has changed since its day was signed?** For now it counts by today's grace, and is set against the minutes that were really signed. Say 05:57–16:00 was signed as 123 minutes, and the grace is now 5. A supplement until 16:30 counts 150 and adds 27, and one until 16:02 gets `takes_away`. After the grace is lowered, a supplement with unchanged times can add minutes.
-- **Should `now_late_minutes` keep someone late once it's signed?** For now it doesn't, since those minutes are still signed as in advance. So if another supplement has the overtime begin after the consent again, the request's page shows them as in advance again.
 
 ## Rules that must always hold
 1. Over all months' reports together, no overtime minute is counted twice or goes missing. It's under exactly one approval, or shown as without consent.
@@ -19,6 +18,7 @@
 11. Grace never adds overtime to a day, and takes none from a day without a shift.
 12. Until a grace is set, every report and fingerprint is as it was before there was one.
 13. Old supplements never keep an open month from being read and closed.
+14. Once a signed report shows consent as late for someone's day, nothing makes it look timely.
 
 ## Other rules
 - A line's hours are an amount for each person on one date, and not a window on the clock or a pool. Three heads for two hours lets three people work up to two hours each. One person can't use another's share.
@@ -48,7 +48,8 @@
 - A month can be signed once it's over, no request for it is pending, and each earlier month that has a timesheet, a supplement booked in it, or a request that wasn't withdrawn, is closed. Earlier months that have none of those close with it.
 - A closed month takes no more ordinary timesheets, requests or consent, and can't be reopened. Nothing checks that all timesheets are in. One that's missing or too short at the closing takes a supplement, even if its month was closed empty.
 - A supplement is booked in the month after the last closed one. It has to pass every other check on a timesheet, and is then compared with its day as last signed, where a missing day is empty. Its reason can't be blank, and has at most 2,000 characters, as a request's does.
-- A supplement's added overtime first fills the room in that person's own signed place. The places that no signed report has used are then matched among that month's supplements, by their added minutes. Nobody gets two places in one approval. Lateness goes by the new timesheet, but on a request's page, someone who was signed as late under an approval stays late there. If the new timesheet would make them timely, the page gives the earliest start that a signed report has for their day.
+- A supplement's added overtime first fills the room in that person's own signed place. The places that no signed report has used are then matched among that month's supplements, by their added minutes. Nobody gets two places in one approval.
+- A supplemented day's overtime begins at the earliest of its own start and the starts that its signed versions had, as those counted then. A version that had no overtime, or was replaced before it was signed, has none.
 - If a larger grace leaves a waiting supplement with less overtime than was signed, it adds none, and what was signed stands. Later supplements are still compared with all that was signed.
 - Time off is earned on all of a person's minutes under an approval, rounded up once. A supplement earns that less what was earned there before, with the same due date and in the same row.
 - Added time off, and time off that signed reports left unmatched, settle what's owed in the order of their dates. The latter is listed again only as far as it now settles something. A day that has both gets one row, and its added minutes are used first. What was signed as settled stands.

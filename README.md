@@ -84,9 +84,9 @@ Send the whole day as a supplement: a timesheet's body, and a `reason` that isn'
 
 It's booked in the month after the last closed one, which then has to be closed before any later month. Until then another supplement can replace it, down to what was signed. The closed month's report stays as it is.
 
-In the report of the month that it's booked in, the added minutes are rows in the usual lists, under their own date, and are in the totals. Time off that was signed as unmatched is listed again as far as it now settles something. The list `supplements` has each one's `date`, `employee`, `reason`, `added_overtime_minutes`, `added_time_off_minutes` and `now_late_minutes`. That last is the minutes signed as in advance whose consent the new timesheet shows to be late, and is in no total. A later month's supplement for the same day may give those minutes again, so `now_late_minutes` can't be added up over months. A report with no supplements has no such list.
+In the report of the month that it's booked in, the added minutes are rows in the usual lists, under their own date, and are in the totals. Time off that was signed as unmatched is listed again as far as it now settles something. The list `supplements` has each one's `date`, `employee`, `reason`, `added_overtime_minutes`, `added_time_off_minutes` and `now_late_minutes`. That last is the minutes signed as in advance whose consent a supplement has shown to be late, and is in no total. A later month's supplement for the same day gives those minutes again, so `now_late_minutes` can't be added up over months. A report with no supplements has no such list.
 
-A request's page shows signed and added minutes together. If a supplement would make consent look timely that was signed as late, the page keeps that person late, with the earliest start of overtime that was signed.
+**A supplement can't make late consent look timely.** Its day's overtime begins at the earliest of its own start and the starts that the day's signed versions had, as those counted then. That goes for matching, reports, `now_late_minutes` and requests' pages, which show signed and added minutes together. The list of timesheets goes by each version's clock.
 
 ## For whoever connects a time clock
 **Send work for the date on which its shift begins,** if it begins during that shift or at most four hours before it. So clocking in at 23:57 for a shift from 00:00 goes on the later date, and at 00:05 for a shift from 22:00 on the earlier. If work begins on another date than its shift, some of that shift has to be worked. Other work goes on the date on which it begins. Any other date gets 400 `wrong_date`.
@@ -124,7 +124,7 @@ For the last two, the proof is about comparing two timesheets. Finding the ones 
 - **Unused approvals.** For each approval of a report's own month, the used and unused minutes add up to what was agreed. One from an earlier month isn't listed as unused again.
 - **Supplements.** Nobody loses a minute of a signed place, and signed and added minutes together stay within the approval.
 - **Late consent.** Each row shows when the council decided and when that person's overtime began, and is late exactly when the decision came after that. The same goes for a report's total of late minutes, and for its late mark on a partly used approval.
-- **Signed as late.** On a request's page, someone with a late row in a signed report stays late under that approval. If a supplement would make them timely, the page gives the earliest start that was signed. This doesn't extend to a later report's added minutes, which go by the new timesheet, nor to minutes that were only signed as `now_late_minutes`.
+- **Signed as late.** If a signed row has someone's overtime begin before a consent, that consent is late for their day, in every later report and on its request's page. This rests on a check as it runs, that a day's start is never after a signed row's. Finding the starts of signed versions that have no such row, as when minutes were only signed as `now_late_minutes`, is only tested.
 
 Finding what was signed, and working out what a supplement adds, is only tested. So is counting the places that are signed for a person's colleagues, which a report takes off the head count before it matches supplements.
 
@@ -137,7 +137,7 @@ Finding what was signed, and working out what a supplement adds, is only tested.
 **Signing.** A month is only closed with the report that was worked out in that same transaction, and whose fingerprint the caller sent. That both sides signed it, and that it's the report that's saved, isn't proved, but the database checks it.
 
 ## What's checked as it runs
-Every report's totals have to add up, for the overtime and for the time off, and the signed places that it begins from have to be within their approvals. The database refuses these, whichever route or program sends them:
+Every report's totals have to add up, for the overtime and for the time off, and the signed places that it begins from have to be within their approvals. A supplemented day's overtime can't begin after any of its signed rows says. The database refuses these, whichever route or program sends them:
 - **Consent.** A decision that isn't a council account's, or is backdated. An approval that's above what was asked, or isn't saved together with its decision. An edit to a request, a decision or an approval, and a line that's added or removed later.
 - **Timesheets.** A minute that's worked on two of a person's timesheets, or scheduled on two, and work in a shift that has time off on another. A new timesheet that splits one day's work over two dates, apart from a double shift. Any change to a timesheet but replacing it with a new version.
 - **Grace.** A change that isn't a council account's. A closing whose report doesn't give the current grace.

@@ -1718,9 +1718,9 @@ test "a supplement can't make consent that was signed as late look timely" {
     expect sides.page_of(1) == ["ann 90 from 05:00 late"]
     expect sides.approval_at(1, "is_late") == "true"
 
-    // A start that's still before the consent is shown as it's given.
+    // The signed start stands even if the new one is before the consent too.
     _ = sides.supplement("ann", Hours { from: "05:30", until: "15:00" })
-    expect sides.page_of(1) == ["ann 90 from 05:30 late"]
+    expect sides.page_of(1) == ["ann 90 from 05:00 late"]
   })
 }
 
@@ -1768,6 +1768,16 @@ test "added minutes are late if a signed version was, but not for one that was n
     expect sides.with_consent("2026-11") == ["ann 30 from 05:00 late"]
     expect sides.added("2026-11") == ["ann 30 0", "bo 0 0"]
     expect sides.page_of(1) == ["ann 120 from 05:00 late", "bo 120 from 14:00 in advance"]
+  })
+}
+
+test "a signed version that had no overtime gives the day no start" {
+  with_server(() => {
+    sides = agreed_at_ten()
+    _ = sides.record("ann", Hours { from: "05:00", until: "13:00" })
+    sides.expect_closed("2026-10")
+    expect sides.supplement("ann", Hours { until: "15:00" }).status() == 204
+    expect sides.with_consent("2026-11") == ["ann 60 from 14:00 in advance"]
   })
 }
 

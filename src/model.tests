@@ -145,24 +145,8 @@ pub fn Model.answer(self, month: Int) -> Answer { @ledger(month).answer }
 // What the requests' pages show.
 pub fn Model.uses(self) -> Map<(Int, Person), Used> {
   var uses = Map<(Int, Person), Used>()
-  signed = List.filled_by(@months_closed, month => @answer(month).used)
   for (number, person), minutes in @ledger(months.size - 1).places {
-    Agreed { terms, when } = @agreed[number - 1]
-    var signed_starts = List<Int>()
-    for rows in signed {
-      for (other, whose), row in rows {
-        if whose == person and @agreed[other - 1].terms.day == terms.day {
-          signed_starts.push(row.began)
-        }
-      }
-    }
-
-    signed_starts.sort()
-    var began =
-      @start(months.size - 1, person, terms.day) else signed_starts[signed_starts.size - 1]
-    was_late = signed.any(rows => rows.get((number, person))?.is_late == true)
-    if was_late and not when.is_late_for(began) { began = signed_starts[0] }
-    uses[(number, person)] = Used { minutes, began, is_late: was_late or when.is_late_for(began) }
+    uses[(number, person)] = Used { ..@no_use(months.size - 1, number, person), minutes }
   }
 
   uses
@@ -322,12 +306,19 @@ fn Model.no_use(self, month: Int, number: Int, person: Person) -> Used {
   Used { minutes: 0, began, is_late: when.is_late_for(began) }
 }
 
-// When the day's overtime began, by its timesheet as it stands in that month, if any counts.
-fn Model.start(self, month: Int, person: Person, day: Int) -> Int? {
-  booked_in = try @sheets[..month + 1].find_last_where(sheets => sheets.has((person, day)))
-  (sheet, grace) = (@sheets[booked_in][(person, day)], @graces[booked_in])
-  if sheet.counted(grace) <= 0 { return none }
-  if sheet.early > grace { 7 * 60 - sheet.early } else { 15 * 60 }
+// When the day's overtime began, if any counts: the earliest start that it has had up to that
+// month.
+pub fn Model.start(self, month: Int, person: Person, day: Int) -> Int? {
+  var starts = List<Int>()
+  for booked_in in 0..=month {
+    sheet = @sheets[booked_in].get((person, day)) else continue
+    grace = @graces[booked_in]
+    if sheet.counted(grace) > 0 {
+      starts.push(if sheet.early > grace { 7 * 60 - sheet.early } else { 15 * 60 })
+    }
+  }
+
+  starts.min()
 }
 
 fn When.is_late_for(self, began: Int) -> Bool {

@@ -219,11 +219,8 @@ fn add_day(edit rows: Facts, plain: Model, signed: [Report], person: Person, day
     department: sheet.shop.name,
     date,
     overtime_minutes: added,
-    overtime_began_at: if sheet.early > 0 {
-      model.at(day, 7) - 1m * sheet.early
-    } else {
-      model.at(day, 15)
-    },
+    overtime_began_at: model.at(day, 0)
+      + 1m * (plain.start(signed.size, person, day) else (15 * 60)),
     signed: shown.map(row => SignedUse {
       request_id: row.request_id,
       line: row.line,

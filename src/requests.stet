@@ -161,15 +161,11 @@ fn outcomes_of(party: Party, edit tx: Tx, id: Int) -> List<Outcome> {
       select date, department from {lines} except select date, department from {supplements})
     """)
   graces = counted.graces(party, edit tx)
-  var worked = graces.overtime(edit tx, others)
   beside_supplements = access.current_timesheets(party)
     .where("(date, department) in (select date, department from {supplements})")
-  around = signed.overtime(party, edit tx, graces, beside_supplements)
-  signed_uses = Map.of(around, day => ((day.employee, day.date), day.signed))
-  worked += around
-  usage.match_up(approved, worked).outcomes
-    .filter(outcome => outcome.approval.request_id == id)
-    .map(outcome => outcome.kept_late(signed_uses))
+  worked =
+    graces.overtime(edit tx, others) + signed.overtime(party, edit tx, graces, beside_supplements)
+  usage.match_up(approved, worked).outcomes.filter(outcome => outcome.approval.request_id == id)
 }
 
 fn view_of(outcome: Outcome) -> ApprovalView {

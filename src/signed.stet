@@ -29,13 +29,24 @@ pub fn overtime(
     """)
     .group_by(row => (row.employee, row.date))
 
+  // Each earlier report had the last version that was sent for its month.
+  earlier = graces.clocked(edit tx, access.timesheet_versions(party).where("""
+    not is_current and id in (
+      select max(id) from {access.timesheet_versions(party)}
+      where (employee, date) in (
+        select employee, date from {timesheets} where booked_in is not null)
+      group by employee, date, booked_in)
+    """))
+    .group_by(version => (version.employee, version.date))
+
   clocked.filter_map(day => {
     Clocked { employee, department, date, .. } = day
     signed = shown.get((employee, date)).map(rows => rows.map(row => row.use)) else []
 
-    // A larger grace may have left it no overtime. Its places then stand as they were signed.
-    overtime_began_at =
-      graces.count(day)?.began_at else try signed.map(use => use.overtime_began_at).max()
+    // It begins at the earliest start that it has had, so no supplement makes late consent timely.
+    versions = (earlier.get((employee, date)) else []) + [day]
+    starts = versions.filter_map(version => graces.count(version)?.began_at)
+    overtime_began_at = try (starts + signed.map(use => use.overtime_began_at)).min()
     overtime_minutes = graces.unsigned_minutes(day)
     Worked { employee, department, date, overtime_minutes, overtime_began_at, signed }
   })

@@ -18,7 +18,8 @@ pub data SignedUse is Row {
 }
 
 // A current timesheet's overtime, as far as it counts. `overtime_minutes` leaves out what's already
-// signed, so on a closed date it's what a supplement adds, or 0.
+// signed, so on a closed date it's what a supplement adds, or 0. It then began at the earliest of
+// its own start and its signed versions'.
 pub data Worked {
   employee: Text,
   department: Text,
@@ -40,7 +41,7 @@ fn Worked.signed_under(self, approval: Approval) -> Minutes {
   })
 }
 
-// The minutes that were signed as in advance, but whose consent this timesheet shows to be late.
+// The minutes that were signed as in advance, but whose consent a supplement has shown to be late.
 pub fn Worked.now_late_minutes(self) -> Int {
   @signed.sum(use => if not use.is_late and @overtime_began_at < use.consent_given_at {
     Int(use.minutes)
@@ -90,41 +91,6 @@ pub fn Outcome.is_late(self) -> Bool {
 
 pub fn Outcome.added_minutes(self) -> Int { @used_by.sum(use => use.added_minutes()) }
 
-// The signed rows of each person's date.
-pub type SignedUses = Map<(Text, Date), List<SignedUse>>
-
-// Whoever was signed as late under this approval stays late, whatever a supplement has said since.
-pub fn Outcome.kept_late(self, signed: SignedUses) -> Outcome {
-  claim result.approval == @approval and result.used_by.size == @used_by.size
-  claim every i, use in @used_by {
-    if signed.get((use.employee, @approval.date)) is some(rows) {
-      is_kept_late(result.used_by[i], use, @approval, rows)
-    } else {
-      result.used_by[i] == use
-    }
-  }
-
-  used_by = @used_by.map(use => match signed.get((use.employee, @approval.date)) {
-    some(rows) => use.kept_late(@approval, rows)
-    none => use
-  })
-
-  Outcome { approval: @approval, used_by }
-}
-
-fn Use.kept_late(self, approval: Approval, signed: [SignedUse]) -> Use {
-  claim is_kept_late(result, self, approval, signed)
-
-  was_late = signed.any(
-    row => (row.request_id, row.line) == (approval.request_id, approval.line)
-      and row.overtime_began_at < @consent_given_at
-  )
-  if @is_late or not was_late { return self }
-
-  earliest = signed.map(row => row.overtime_began_at).min() else panic("one of them was late")
-  Use { ..self, overtime_began_at: earliest, is_late: true }
-}
-
 pub data WithoutConsent is Json { date: Date, department: Text, employee: Text, minutes: Minutes }
 
 // Both lists are by date and then department, whatever order the rows came in.
@@ -157,6 +123,11 @@ pub fn match_up(approved: [Approval], worked: [Worked]) -> Usage {
   // Nobody has two places in one approval, or is without consent while one has room for them. The
   // database keeps to one timesheet for a person and date.
   claim if has_each_day_once(worked) { result.is_fair() }
+
+  // Consent that was signed as late for someone's day stays late.
+  claim if has_each_day_once(worked) {
+    every outcome in result.outcomes { stays_late(outcome, worked) }
+  }
 
   approved_at = approved.group_by(approval => site_of(approval))
   worked_at = worked.group_by(day => day.site())
@@ -422,22 +393,15 @@ pub spec fn signed_place(day: Worked, approval: Approval) -> Int {
   })
 }
 
-// It's the same use. If it would be timely but was signed as late, it has the earliest signed
-// start.
-pub spec fn is_kept_late(shown: Use, use: Use, approval: Approval, signed: [SignedUse]) -> Bool {
-  was_late = any row in signed {
-    row.request_id == approval.request_id
-      and row.line == approval.line
-      and row.overtime_began_at < use.consent_given_at
+// Nobody's consent is timely if a signed row has their day's overtime begin before it.
+pub spec fn stays_late(outcome: Outcome, worked: [Worked]) -> Bool {
+  every use in outcome.used_by {
+    every day in worked {
+      if (day.employee, day.date) == (use.employee, outcome.approval.date) {
+        use.is_late or every row in day.signed { row.overtime_began_at >= use.consent_given_at }
+      }
+    }
   }
-
-  if use.is_late or not was_late { return shown == use }
-
-  shown.is_late
-    and (shown.employee, shown.minutes) == (use.employee, use.minutes)
-    and shown.consent_given_at == use.consent_given_at
-    and (any row in signed { row.overtime_began_at == shown.overtime_began_at })
-    and every row in signed { shown.overtime_began_at <= row.overtime_began_at }
 }
 
 pub spec fn has_each_day_once(worked: [Worked]) -> Bool {
