@@ -1684,12 +1684,16 @@ test "a supplement that shows a signed consent to be late says so" {
   })
 }
 
-// The council agrees to 120 minutes each at 10:00 on October 5th. It's then January.
-fn agreed_at_ten(head_count: Int = 2, time_of_day: Str = "10:00") -> Sides {
+// The council agrees at 10:00 on October 5th. It's then January.
+fn agreed_at_ten(
+  head_count: Int = 2,
+  time_of_day: Str = "10:00",
+  minutes_each: Int = 120,
+) -> Sides {
   move_clock(clock("2026-10-05", time_of_day) - Clock.now())
   sides = set_up_plant()
   _ = sides.manager.put("/employees/cem", `{"name":"Cem"}`)
-  _ = sides.agree("2026-10-05", head_count, 120, (100, "2026-11-30"))
+  _ = sides.agree("2026-10-05", head_count, minutes_each, (100, "2026-11-30"))
   skip_to("2027-01-09", 9)
   sides
 }
@@ -2379,6 +2383,29 @@ test "a grace that's raised under a waiting supplement takes nothing that was si
 
     expect sides.supplement("bo", Hours { until: "14:10" }).status() == 204
     expect sides.added("2026-12") == ["bo 7 0"]
+    sides.expect_closed("2026-12")
+  })
+}
+
+test "a supplement counts by the grace that its date was closed with" {
+  (closed_with, later, use) = each((0, 5, "05:57 late"), (5, 0, "14:00 in advance"))
+  with_server(() => {
+    sides = agreed_at_ten(minutes_each: 240)
+    sides.set_grace(closed_with)
+    _ = sides.record("ann", three_minutes_early)
+    sides.expect_closed("2026-10")
+    sides.set_grace(later)
+    for (until, added) in [("16:00", 0), ("16:02", 2), ("16:30", 30)] {
+      expect sides.supplement("ann", Hours { ..three_minutes_early, until }).status() == 204
+      expect sides.added("2026-11") == ["ann {added} 0"]
+      expect sides.with_consent("2026-11").join("")
+        == if added == 0 { "" } else { "ann {added} from {use}" }
+    }
+
+    // It still does once it's signed, in a month that has the other grace.
+    sides.expect_closed("2026-11")
+    expect sides.supplement("ann", Hours { ..three_minutes_early, until: "16:31" }).status() == 204
+    expect sides.with_consent("2026-12") == ["ann 1 from {use}"]
     sides.expect_closed("2026-12")
   })
 }
