@@ -2678,7 +2678,10 @@ fn compare_with_model(
         }
         :more(more) => sides.hand_in(more.person, more.day, plain.with_more(more), edit plain)
         :set_grace(minutes) => {
+          // No change of the grace changes what a supplement adds.
+          added = sides.answer(model.months[plain.months_closed]).supplements
           sides.set_grace(minutes)
+          expect sides.answer(model.months[plain.months_closed]).supplements == added
           plain.set_grace(minutes)
         }
         :close_next_month => if plain.months_closed < 3 {

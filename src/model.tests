@@ -56,23 +56,18 @@ pub fn Model.before(self, month: Int, person: Person, day: Int) -> Sheet? {
   @sheets[..month].filter_map(sheets => sheets.get((person, day))).last()
 }
 
-// What the months before this one have counted of the day. Nothing that's counted goes away.
-fn Model.counted_before(self, month: Int, person: Person, day: Int) -> Int {
-  var counted = 0
-  for earlier in 0..month {
-    sheet = @sheets[earlier].get((person, day)) else continue
-    if sheet.counted(@graces[earlier]).abs() > counted.abs() {
-      counted = sheet.counted(@graces[earlier])
-    }
-  }
+// Each of a day's versions counts by the grace of that day's own month.
+fn Model.grace_on(self, day: Int) -> Int { @graces[day / 2] }
 
-  counted
+// What the months before this one have counted of the day.
+fn Model.counted_before(self, month: Int, person: Person, day: Int) -> Int {
+  @before(month, person, day)?.counted(@grace_on(day)) else 0
 }
 
 // For a closed day it's a supplement. Returns false if that would take something away.
 pub fn Model.hand_in(edit self, person: Person, day: Int, sheet: Sheet) -> Bool {
   month = max(day / 2, @months_closed)
-  (signed, counted) = (@counted_before(month, person, day), sheet.counted(@graces[month]))
+  (signed, counted) = (@counted_before(month, person, day), sheet.counted(@grace_on(day)))
   if signed > 0 and (counted < signed or sheet.shop != @before(month, person, day)?.shop) {
     return false
   }
@@ -309,10 +304,10 @@ fn Model.no_use(self, month: Int, number: Int, person: Person) -> Used {
 // When the day's overtime began, if any counts: the earliest start that it has had up to that
 // month.
 pub fn Model.start(self, month: Int, person: Person, day: Int) -> Int? {
+  grace = @grace_on(day)
   var starts = List<Int>()
   for booked_in in 0..=month {
     sheet = @sheets[booked_in].get((person, day)) else continue
-    grace = @graces[booked_in]
     if sheet.counted(grace) > 0 {
       starts.push(if sheet.early > grace { 7 * 60 - sheet.early } else { 15 * 60 })
     }
