@@ -1,8 +1,7 @@
 # Notes
 
 ## Open questions
-- **Should a change of the grace reach closed months?** The ticket says that it holds for every timesheet, but rules 4, 6 and 8 keep what was signed. So a closed month keeps the grace that it was closed with, in its report, on its requests' pages and in the time off that it left owed.
-- **What should a supplement add if the grace has changed since its day was signed?** For now it counts by today's grace, and is set against the minutes that were really signed. Say 05:57–16:00 was signed as 123 minutes, and the grace is now 5. A supplement until 16:30 counts 150 and adds 27, and one until 16:02 gets `takes_away`. After the grace is lowered, a supplement with unchanged times can add minutes.
+None.
 
 ## Rules that must always hold
 1. Over all months' reports together, no overtime minute is counted twice or goes missing. It's under exactly one approval, or shown as without consent.
@@ -19,12 +18,13 @@
 12. Until a grace is set, every report and fingerprint is as it was before there was one.
 13. Old supplements never keep an open month from being read and closed.
 14. Once a signed report shows consent as late for someone's day, nothing makes it look timely.
+15. No change of the grace changes what a supplement adds.
 
 ## Other rules
 - A line's hours are an amount for each person on one date, and not a window on the clock or a pool. Three heads for two hours lets three people work up to two hours each. One person can't use another's share.
 - Overtime is the minutes worked in a day beyond those scheduled for it. It begins on arrival for someone who starts before their shift, and otherwise once the scheduled minutes have been worked.
 - On a day with a shift, work that begins no more than the grace before it counts only from the shift's start, and overtime that's then no more than the grace is none. Wherever these rules speak of overtime, they mean what counts. Only the checks on a timesheet and the list of timesheets go by the clock.
-- Open months, and the supplements that are booked in them, go by the current grace. A month that was closed empty keeps the grace of the month that closed it.
+- Open months go by the current grace. A closed month keeps the one that it was closed with, and its supplements count by that too. A month that was closed empty keeps the grace of the month that closed it.
 - If consent comes while overtime is under way, all of that person's minutes under it are late. So for someone who arrives earlier than the grace allows and stays two hours late, consent at noon is late for all of it.
 - Consent given in advance is matched first, the longest approval first, and then the earliest decided. Late consent is matched to what's left, in the order in which it was given. A consent that's in advance for some and late for others takes part in both rounds, so its places go to the former first.
 - An approval's places go to those with the most overtime still uncovered. Ties go by personnel number, compared as text.
@@ -50,7 +50,7 @@
 - A supplement is booked in the month after the last closed one. It has to pass every other check on a timesheet, and is then compared with its day as last signed, where a missing day is empty. Its reason can't be blank, and has at most 2,000 characters, as a request's does.
 - A supplement's added overtime first fills the room in that person's own signed place. The places that no signed report has used are then matched among that month's supplements, by their added minutes. Nobody gets two places in one approval.
 - A supplemented day's overtime begins at the earliest of its own start and the starts that its signed versions had, as those counted then. A version that had no overtime, or was replaced before it was signed, has none.
-- If a larger grace leaves a waiting supplement with less overtime than was signed, it adds none, and what was signed stands. Later supplements are still compared with all that was signed.
+- A supplement that an earlier build signed under its booking month's grace stands as it counted then, and later ones are compared with all that was signed. If one that was waiting then counts less than was signed, it adds none.
 - Time off is earned on all of a person's minutes under an approval, rounded up once. A supplement earns that less what was earned there before, with the same due date and in the same row.
 - Added time off, and time off that signed reports left unmatched, settle what's owed in the order of their dates. The latter is listed again only as far as it now settles something. A day that has both gets one row, and its added minutes are used first. What was signed as settled stands.
 - A night that's stored in halves has to be mended from its later date before a supplement can give it whole. If that date is closed too, and its half was signed as overtime, a supplement can't take that away.

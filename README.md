@@ -73,9 +73,9 @@ The council sets the plant's grace, from 0 to 15 minutes. It starts at 0. On a d
 - If work begins no more than the grace before the shift, the minutes before the shift don't count, toward overtime or toward when it began. Someone who comes earlier has all of them counted.
 - If the overtime is then no more than the grace, the day has none. Otherwise all of it counts.
 
-Open months follow a change at once, with the supplements that are booked in them, their requests' pages and what's owed. So a report that one side signed under another grace has to be signed again. A report gives `grace_minutes`, unless that's 0. Timesheets are checked and listed by their clocked times, overtime included.
+Open months follow a change at once, with their requests' pages and what's owed. So a report that one side signed under another grace has to be signed again. A report gives `grace_minutes`, unless that's 0. Timesheets are checked and listed by their clocked times, overtime included.
 
-**A closed month keeps the grace that it was closed with,** in its report, on its requests' pages and in the time off that it left owed. A supplement for it counts by the current grace, and is set against the minutes that were signed. If a larger grace later leaves it with fewer than those, it adds none.
+**A closed month keeps the grace that it was closed with,** in its report, on its requests' pages and in the time off that it left owed. Its supplements count by that grace too, also for `takes_away`, so no change of the grace changes what one adds. What an earlier build signed under another grace stands, and later supplements are compared with all that was signed.
 
 ## Hours that turn up after their month is closed
 Send the whole day as a supplement: a timesheet's body, and a `reason` that isn't blank. It becomes that day's current timesheet. An open date gets 409 `month_open`.
@@ -149,7 +149,7 @@ The database doesn't check that a timesheet's totals follow from its periods, th
 
 ## What's only tested
 - Saving a timesheet and a decision with the right values, reading the right rows for a month, a request or the tests for overlap and for a split day, and sending the result. That includes working through the open months since the last closing. Generated runs compare the server with a plain model, row by row, with two departments, with consent that's late for only some, and with supplements through three closings.
-- That open months follow the grace, that closed ones keep theirs, even if it changes during a closing, and that reports and fingerprints are unchanged while it's 0. Generated runs compare the server with the model while the grace changes between supplements and closings.
+- That open months follow the grace, that closed ones and their supplements keep theirs, even if it changes during a closing, and that reports and fingerprints are unchanged while it's 0. Generated runs compare the server with the model while the grace changes between supplements and closings.
 - That the route answers `same_day` just for a split day. Generated runs compare it with a second plain model, through corrections, a closing, supplements and the nights when the clocks change. Other tests send both halves at once.
 - Which date a moment has at the plant, that work after a night's rest is a new day, and that a valid timesheet is accepted, for just one date. That time off comes after the overtime that it settles rests on the dates, and on the test for overlap.
 - Who gets a place first, that consent in advance is used first, and that days off are taken in the order of their dates. Many more runs compare the report alone with the model.

@@ -11,23 +11,27 @@ import ./usage { Worked }
 import ./values { Grace, Minutes }
 import ./workday { Workday }
 
-data ClosedWith is Row { last_day: Date, grace_minutes: Grace }
+// Under earlier builds, a supplement took the grace of the month that it was booked in.
+data ClosedWith is Row { last_day: Date, grace_minutes: Grace, supplements_took_its_grace: Bool }
 
 // The closings are in order.
 pub type Graces { closings: List<ClosedWith>, current: Grace }
 
 pub fn graces(party: Party, edit tx: Tx) -> Graces {
   Graces {
-    closings: tx.all<ClosedWith>(
-      "select last_day, grace_minutes from {access.closings(party)} order by last_day"
-    ),
+    closings: tx.all<ClosedWith>("""
+      select last_day, grace_minutes, supplements_took_its_grace from {access.closings(party)}
+      order by last_day
+      """),
     current: row.required(tx.one<Grace>("select minutes from {access.grace(party)}")),
   }
 }
 
 // A closed month keeps the grace that it was closed with, even if a later month closed it.
-pub fn Graces.on(self, date: Date) -> Grace {
-  @closings.first_where(closing => closing.last_day >= date)?.grace_minutes else @current
+pub fn Graces.on(self, date: Date) -> Grace { @closing_of(date)?.grace_minutes else @current }
+
+fn Graces.closing_of(self, date: Date) -> ClosedWith? {
+  @closings.first_where(closing => closing.last_day >= date)
 }
 
 // A timesheet's overtime by the clock. `signed_overtime_minutes` were signed before a supplement.
@@ -55,23 +59,32 @@ pub fn Graces.clocked(self, edit tx: Tx, timesheets: sql.Rows<Timesheets>) -> Li
     """)
 }
 
+// Every version counts by the grace of its date, unless it was signed under another.
+fn Graces.grace_for(self, day: Clocked) -> Grace {
+  if @closing_of(day.counts_on()) is some(closing) and closing.supplements_took_its_grace {
+    return closing.grace_minutes
+  }
+
+  @on(day.date)
+}
+
 pub fn Graces.count(self, day: Clocked) -> Overtime? {
   clocked = Overtime { minutes: day.overtime_minutes, began_at: try day.overtime_began_at }
-  grace = @on(day.counts_on())
+  grace = @grace_for(day)
   if grace == 0 { return clocked }
 
   periods = day.workday else panic("it's read if there's any grace")
   periods.value.counted_overtime(grace)
 }
 
-// What all reports have for its day, up to its own. A larger grace takes nothing that was signed.
+// What all reports have for its day, up to its own. What was signed under another grace stands.
 pub fn Graces.reported_minutes(self, day: Clocked) -> Minutes {
   max(@count(day)?.minutes else 0, day.signed_overtime_minutes)
 }
 
 // The part of that which no signed report has yet.
 pub fn Graces.unsigned_minutes(self, day: Clocked) -> Minutes {
-  is_signed = @closings.last() is some(closing) and day.counts_on() <= closing.last_day
+  is_signed = @closing_of(day.counts_on()) is not none
   if is_signed { 0 } else { @reported_minutes(day) - day.signed_overtime_minutes }
 }
 

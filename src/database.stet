@@ -700,5 +700,107 @@ pub Migrations is db.Schema {
         """,
     ),
     db_rules.drop("one_day_always_stays_on_one_date"),
+    // A supplement counts by the grace that its date was closed with. In the months that are
+    // already closed it took that of the month that it was booked in, and what they signed stands.
+    db.step(
+      "count_supplements_by_date",
+      """
+        alter table closing add column supplements_took_its_grace boolean not null default true;
+        alter table closing alter column supplements_took_its_grace set default false
+        """,
+    ),
+    // The next two are the rules for supplements from above, with that grace.
+    db_rules.on_insert(
+      "closed_date_gains_by_its_own_grace",
+      "timesheet",
+      """
+        (new.booked_in is not null) = exists (select 1 from closing where last_day >= new.date)
+          and (
+            new.booked_in is null
+            or new.booked_in = (select to_char(max(last_day) + 1, 'YYYY-MM') from closing)
+              and coalesce(
+                (
+                  select signed.time_off_minutes = new.signed_time_off_minutes
+                    and (new.signed_overtime_minutes = 0 or signed.department = new.department)
+                    and (
+                      select bool_and(
+                        case when sheet.is_new then new.signed_overtime_minutes <= counted.minutes
+                          else new.signed_overtime_minutes
+                            = greatest(signed.signed_overtime_minutes, counted.minutes) end)
+                      from (
+                        select closing.grace_minutes from closing where closing.last_day >= new.date
+                        order by closing.last_day limit 1
+                      ) own (grace),
+                        lateral (
+                          values
+                            (true, new.workday, new.started_at, new.overtime_minutes, own.grace),
+                            (false, signed.workday, signed.started_at, signed.overtime_minutes, coalesce(
+                              (
+                                select closing.grace_minutes from closing
+                                where closing.supplements_took_its_grace
+                                  and to_char(closing.last_day, 'YYYY-MM') = signed.booked_in
+                              ),
+                              own.grace))
+                        ) sheet (is_new, workday, started_at, clocked, grace),
+                        jsonb_to_record(sheet.workday -> 'scheduled') as shift (start timestamptz),
+                        lateral (
+                          select sheet.clocked - coalesce(sum(floor(
+                            extract(epoch from least(early."end", shift.start) - early.start) / 60)), 0)
+                          from jsonb_to_recordset(sheet.workday -> 'worked')
+                            as early (start timestamptz, "end" timestamptz)
+                          where early.start < shift.start
+                            and sheet.started_at >= shift.start - sheet.grace * interval '1 minute'
+                        ) rest (minutes),
+                        lateral (
+                          select case when shift.start is null or rest.minutes > sheet.grace
+                            then rest.minutes else 0 end
+                        ) counted (minutes))
+                  from timesheet signed
+                  where signed.employee = new.employee and signed.date = new.date
+                    and signed.booked_in is distinct from new.booked_in
+                  order by signed.id desc limit 1
+                ),
+                new.signed_overtime_minutes + new.signed_time_off_minutes = 0))
+        """,
+    ),
+    db_rules.drop("closed_date_only_gains_by_supplements"),
+    db_rules.on_insert(
+      "closing_counts_supplements_by_date",
+      "closing",
+      """
+        not exists (
+          select 1 from timesheet
+          where booked_in = (
+            select to_char(max(last_day) + 1, 'YYYY-MM') from closing where last_day < new.last_day))
+          or not new.supplements_took_its_grace and not exists (
+            select sheet.booked_in, sheet.employee, sheet.date,
+              case when shift.start is null or rest.minutes > own.grace
+                then greatest(rest.minutes - sheet.signed_overtime_minutes, 0) else 0 end,
+              sheet.time_off_minutes - sheet.signed_time_off_minutes
+            from timesheet sheet,
+              lateral (
+                select closing.grace_minutes from closing where closing.last_day >= sheet.date
+                order by closing.last_day limit 1
+              ) own (grace),
+              jsonb_to_record(sheet.workday -> 'scheduled') as shift (start timestamptz),
+              lateral (
+                select sheet.overtime_minutes - coalesce(sum(floor(
+                  extract(epoch from least(early."end", shift.start) - early.start) / 60)), 0)
+                from jsonb_to_recordset(sheet.workday -> 'worked')
+                  as early (start timestamptz, "end" timestamptz)
+                where early.start < shift.start
+                  and sheet.started_at >= shift.start - own.grace * interval '1 minute'
+              ) rest (minutes)
+            where sheet.is_current and sheet.booked_in = (
+              select to_char(max(last_day) + 1, 'YYYY-MM') from closing where last_day < new.last_day)
+            except
+            select to_char(kept.last_day, 'YYYY-MM'), listed.employee, listed.date,
+              listed.added_overtime_minutes, listed.added_time_off_minutes
+            from closing kept, json_to_recordset(kept.report -> 'supplements') as listed (
+              employee text, date date, added_overtime_minutes bigint, added_time_off_minutes bigint)
+            where kept.last_day = new.last_day)
+        """,
+    ),
+    db_rules.drop("closing_counts_each_supplement"),
   ]
 }

@@ -1307,7 +1307,7 @@ test "the database keeps a closed month as it is" {
       insert into timesheet (employee, date, department, workday, overtime_minutes, time_off_minutes, submitted_by)
       select 'bo', date, department, workday, 0, 0, 2 from timesheet
       """)
-      == "closed_date_only_gains_by_supplements"
+      == "closed_date_gains_by_its_own_grace"
 
     // One closing has no signatures, and the next has them but carries nothing.
     february = sides.council.get("/months/2027-02")
@@ -1329,7 +1329,7 @@ test "the database lets a timesheet be replaced only by another, and only in an 
     expect rule_against("update timesheet set is_current = false where date = '2027-01-31'")
       == "replaced_timesheet_has_a_successor"
     expect rule_against_on("2027-01-31", Workday { worked: [] })
-      == "closed_date_only_gains_by_supplements"
+      == "closed_date_gains_by_its_own_grace"
     expect rule_against("update timesheet set is_current = false where date = '2027-02-01'")
       == "replaced_timesheet_has_a_successor"
     expect rule_against("""
@@ -2014,7 +2014,7 @@ fn rule_against_supplement(raw: RawSupplement) -> Text? {
 test "the database takes a supplement only for the next month, and on top of what was signed" {
   with_server(() => {
     sides = set_up_plant()
-    expect rule_against_supplement(RawSupplement {}) == "closed_date_only_gains_by_supplements"
+    expect rule_against_supplement(RawSupplement {}) == "closed_date_gains_by_its_own_grace"
     for minutes in [90, 60] { _ = sides.work("ann", "2027-01-04", minutes) }
     _ = sides.work("ann", "2027-01-05", -30)
     _ = sides.close("2027-01")
@@ -2029,7 +2029,7 @@ test "the database takes a supplement only for the next month, and on top of wha
       RawSupplement { date: "2027-01-06", overtime: (70, 60) },
       RawSupplement { date: "2027-02-01" },
     ] {
-      expect rule_against_supplement(bad) == "closed_date_only_gains_by_supplements"
+      expect rule_against_supplement(bad) == "closed_date_gains_by_its_own_grace"
     }
 
     expect rule_against_supplement(RawSupplement { overtime: (59, 60) }) == "supplement_only_adds"
@@ -2064,7 +2064,7 @@ test "the database closes no month that leaves out a supplement, or skips its mo
       is none
     expect rule_against(
       "insert into closing values ({last_day}::text::date, {fingerprint}, {report}::text::json)"
-    ) == "closing_counts_each_supplement"
+    ) == "closing_counts_supplements_by_date"
   })
 }
 
@@ -2330,16 +2330,16 @@ test "after the grace is raised, a supplement is set against all that was signed
     sides = one_place_for_two()
     sides.expect_closed("2026-10")
     sides.set_grace(5)
-    less = Hours { from: "05:57", until: "16:02" }
+    less = Hours { from: "05:57", until: "15:59" }
     expect is_refused(sides.supplement("ann", less), 409, "takes_away")
     expect sides.supplement("ann", Hours { ..less, until: "16:30" }).status() == 204
-    expect sides.rows("2026-11", "without_consent") == ["ann 27"]
+    expect sides.rows("2026-11", "without_consent") == ["ann 30"]
     expect sides.page_of(1) == ["bo 2 from 14:00 in advance"]
     sides.expect_closed("2026-11")
   })
 }
 
-test "after the grace is lowered, a closed day gains only by its own supplement" {
+test "after the grace is lowered, a closed day gains nothing by the same times" {
   with_server(() => {
     sides = with_grace()
     anns = Hours { from: "05:57", until: "15:00" }
@@ -2348,33 +2348,33 @@ test "after the grace is lowered, a closed day gains only by its own supplement"
     sides.expect_closed("2026-10")
     sides.set_grace(0)
     expect sides.supplement("ann", anns).status() == 204
-    expect sides.added("2026-11") == ["ann 3 60"] and sides.total("2026-11", "overtime") == 3
-    expect sides.page_of(1) == ["ann 63 from 05:57 late"]
+    expect sides.added("2026-11") == ["ann 0 0"] and sides.total("2026-11", "overtime") == 0
+    expect sides.page_of(1) == ["ann 60 from 14:00 in advance"]
     sides.expect_closed("2026-11")
 
     sides.set_grace(5)
-    expect sides.page_of(1) == ["ann 63 from 05:57 late"]
+    expect sides.page_of(1) == ["ann 60 from 14:00 in advance"]
   })
 }
 
-test "a grace that's raised under a waiting supplement takes nothing that was signed" {
+test "a grace that's raised under a waiting supplement takes nothing from it" {
   with_server(() => {
     sides = agreed_at_ten()
     _ = sides.record("ann", Hours { from: "05:57", until: "15:00" })
     _ = sides.record("bo", Hours { until: "14:03" })
     sides.expect_closed("2026-10")
-    signed: List<Text> = ["ann 63 from 05:57 late", "bo 3 from 14:00 in advance"]
+    shown: List<Text> = ["ann 64 from 05:57 late", "bo 5 from 14:00 in advance"]
     _ = sides.supplement("ann", Hours { from: "05:57", until: "15:01" })
     _ = sides.supplement("bo", Hours { until: "14:05" })
     _ = sides.supplement("cem", Hours { until: "14:30" })
     expect sides.added("2026-11") == ["ann 1 0", "bo 2 0", "cem 30 0"]
 
     sides.set_grace(5)
-    expect sides.added("2026-11") == ["ann 0 0", "bo 0 0", "cem 30 0"]
+    expect sides.added("2026-11") == ["ann 1 0", "bo 2 0", "cem 30 0"]
     expect sides.rows("2026-11", "without_consent") == ["cem 30"]
-    expect sides.page_of(1) == signed and sides.owed_today() == ["ann 63", "bo 3"]
+    expect sides.page_of(1) == shown and sides.owed_today() == ["ann 64", "bo 5"]
     sides.expect_closed("2026-11")
-    expect sides.page_of(1) == signed
+    expect sides.page_of(1) == shown
 
     // Those minutes can't be added a second time, nor be moved.
     for less in [Hours { until: "14:00" }, Hours { until: "14:10", department: "press" }] {
@@ -2382,7 +2382,7 @@ test "a grace that's raised under a waiting supplement takes nothing that was si
     }
 
     expect sides.supplement("bo", Hours { until: "14:10" }).status() == 204
-    expect sides.added("2026-12") == ["bo 7 0"]
+    expect sides.added("2026-12") == ["bo 5 0"]
     sides.expect_closed("2026-12")
   })
 }
@@ -2410,6 +2410,93 @@ test "a supplement counts by the grace that its date was closed with" {
   })
 }
 
+// The migrations from when a supplement took the grace of the month that it was booked in, and two
+// reports that that build made.
+const steps_with_booked_grace = 65
+const october_with_5: Str = `{"month":"2026-10","grace_minutes":5,"total_minutes":{"overtime":240,"with_consent_in_advance":120,"with_late_consent":0,"without_consent":120,"unused_approvals":360,"time_off_carried_in":0,"time_off_earned":120,"time_off_settled":0,"time_off_owed":120,"time_off_overdue":0},"with_consent":[{"date":"2026-10-05","department":"paint","request_id":1,"line":1,"employee":"ann","minutes":120,"overtime_began_at":"2026-10-05T12:00:00.000Z","consent_given_at":"2026-10-05T08:00:00.000Z","is_late":false}],"without_consent":[{"date":"2026-10-07","department":"paint","employee":"bo","minutes":120}],"unused_approvals":[{"date":"2026-10-05","department":"paint","request_id":1,"line":1,"unused_heads":1,"unused_minutes":360,"is_late":false}],"time_off_taken":[],"time_off_owed":[{"employee":"ann","request_id":1,"line":1,"worked_on":"2026-10-05","due_on":"2026-11-30","minutes":120,"is_overdue":false}]}`
+const november_with_0: Str = `{"month":"2026-11","total_minutes":{"overtime":3,"with_consent_in_advance":0,"with_late_consent":3,"without_consent":0,"unused_approvals":0,"time_off_carried_in":120,"time_off_earned":3,"time_off_settled":0,"time_off_owed":123,"time_off_overdue":123},"with_consent":[{"date":"2026-10-05","department":"paint","request_id":1,"line":1,"employee":"ann","minutes":3,"overtime_began_at":"2026-10-05T03:57:00.000Z","consent_given_at":"2026-10-05T08:00:00.000Z","is_late":true}],"without_consent":[],"unused_approvals":[],"time_off_taken":[],"time_off_owed":[{"employee":"ann","request_id":1,"line":1,"worked_on":"2026-10-05","due_on":"2026-11-30","minutes":123,"is_overdue":true}],"supplements":[{"date":"2026-10-05","employee":"ann","reason":"Forgotten","added_overtime_minutes":3,"added_time_off_minutes":0,"now_late_minutes":120}]}`
+
+// October was closed with a grace of 5, which is now 0. It has Ann's 05:57 to 16:00, and Bo's night
+// from 23:57 on the 7th for a shift on the 8th. Ann then got a supplement with the same times.
+fn with_an_earlier_supplement(is_signed: Bool, scene: fn()) {
+  anns = json.encode(shift_of((5, "06:00"), (5, "05:57"), (5, "16:00")))
+  bos = json.encode(shift_of((8, "00:00"), (7, "23:57"), (8, "10:00")))
+  inserts: List<Sql> = [
+    """
+      insert into account (name, role) values ('Meier', 'manager'), ('Roth', 'council');
+      insert into department values ('paint', 'Paint');
+      insert into employee values ('ann', 'Ann'), ('bo', 'Bo');
+      alter table request disable trigger user;
+      alter table request_line disable trigger user;
+      alter table approval disable trigger user;
+      alter table timesheet disable trigger user;
+      alter table closing disable trigger user;
+      insert into request (reason, status, asked_by, ended_by, ended_at)
+        values ('A rush order', 'decided', 2, 3, '2026-10-05T08:00:00Z');
+      insert into request_line values (1, 1, 'paint', '2026-10-05', 2, 240);
+      insert into approval values (1, 1, 2, 240, 100, '2026-11-30')
+      """,
+    """
+      insert into timesheet (employee, date, department, workday, started_at, ended_at,
+        overtime_minutes, overtime_began_at, time_off_minutes, submitted_by, is_current, reason,
+        booked_in, signed_overtime_minutes)
+      select employee, date::date, 'paint', day::jsonb, period.start, period."end", 123, period.start,
+        0, 2, is_current, reason, booked_in, signed
+      from (values
+        ('ann', '2026-10-05', {anns}::text, false, null, null, 0),
+        ('bo', '2026-10-07', {bos}::text, true, null, null, 0),
+        ('ann', '2026-10-05', {anns}::text, true, 'Forgotten', '2026-11', 120)
+      ) sheet (employee, date, day, is_current, reason, booked_in, signed),
+        jsonb_to_recordset(day::jsonb -> 'worked') as period (start timestamptz, "end" timestamptz)
+      """,
+    """
+      with closed as (
+        insert into closing
+        select last_day::date, encode(sha256(report::bytea), 'hex'), report::json, grace
+        from (values
+          ('2026-10-31', {october_with_5}::text, 5), ('2026-11-30', {november_with_0}::text, 0)
+        ) kept (last_day, report, grace)
+        where (grace = 5 or {is_signed}) returning *
+      )
+      insert into carried_time_off
+      select last_day, 'ann', 1, 1, '2026-10-05', '2026-11-30',
+        (report -> 'total_minutes' ->> 'time_off_owed')::bigint
+      from closed
+      """,
+    "alter table timesheet enable trigger user; alter table closing enable trigger user",
+  ]
+  test_db.run(main, database.Migrations.steps[..steps_with_booked_grace], inserts: inserts, scene)
+}
+
+test "what was signed under another grace stands, and later supplements are compared with it all" {
+  with_an_earlier_supplement(is_signed: true, () => {
+    sides = set_up_plant()
+    expect sides.page_of(1) == ["ann 123 from 05:57 late"]
+    less = Hours { ..three_minutes_early, until: "16:02" }
+    expect is_refused(sides.supplement("ann", less), 409, "takes_away")
+    expect sides.supplement("ann", Hours { ..less, until: "16:30" }).status() == 204
+    expect sides.with_consent("2026-12") == ["ann 27 from 05:57 late"]
+
+    bos = with_reason(body_of(shift_of((8, "00:00"), (7, "23:57"), (8, "10:30"))))
+    expect sides.manager.put("/supplements/bo/2026-10-07", bos).status() == 204
+    expect sides.added("2026-12") == ["ann 27 120", "bo 30 0"]
+    sides.expect_closed("2026-12")
+    expect sides.council.get("/months/2026-10").json_at("report") == october_with_5
+    expect sides.council.get("/months/2026-11").json_at("report") == november_with_0
+  })
+}
+
+test "a supplement that was already waiting follows its date's grace at once" {
+  with_an_earlier_supplement(is_signed: false, () => {
+    sides = set_up_plant()
+    expect sides.added("2026-11") == ["ann 0 0"]
+    sides.expect_closed("2026-11")
+    expect sides.page_of(1) == ["ann 120 from 14:00 in advance"]
+    expect sides.supplement("ann", Hours { ..three_minutes_early, until: "16:02" }).status() == 204
+    expect sides.added("2026-12") == ["ann 2 0"]
+  })
+}
+
 // Sends Ann's signed October 5th again, but with this many minutes by the clock, and said to be
 // signed.
 fn rule_against_again(clocked: Int, signed: Int) -> Text? {
@@ -2424,21 +2511,23 @@ fn rule_against_again(clocked: Int, signed: Int) -> Text? {
 }
 
 test "the database checks a supplement, and its month's closing, by the overtime that counts" {
+  current = each(5, 0)
   with_server(() => {
     sides = set_up_plant()
     sides.set_grace(5)
     _ = sides.record("ann", three_minutes_early)
     sides.expect_closed("2026-10")
+    sides.set_grace(current)
     for (clocked, signed) in [(130, 123), (122, 120)] {
-      expect rule_against_again(clocked, signed) == "closed_date_only_gains_by_supplements"
+      expect rule_against_again(clocked, signed) == "closed_date_gains_by_its_own_grace"
     }
 
     expect rule_against_again(123, 120) is none
     (report, fingerprint) = sides.sign_in_database("2026-11", "2026-11-30")
     closing: sql.Statement =
-      "insert into closing values ('2026-11-30', {fingerprint}, {report}::text::json, 5)"
+      "insert into closing values ('2026-11-30', {fingerprint}, {report}::text::json, {current})"
     expect rule_against_again(124, 120) is none
-    expect rule_against(closing) == "closing_counts_each_supplement"
+    expect rule_against(closing) == "closing_counts_supplements_by_date"
     expect rule_against_again(123, 120) is none
     expect rule_against(closing) is none
   })

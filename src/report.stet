@@ -36,7 +36,7 @@ pub type EmployeeDate = (Text, Date)
 
 // The month's own rows, and what was owed when it began. Where a supplement that's booked in it has
 // overtime, `worked` also has that day, and `approved` has what others have left of its approvals.
-// `worked` has the overtime that counts with the month's `grace`.
+// `worked` has the overtime that counts with the month's `grace`, or on a closed date with its own.
 pub data Facts {
   grace: Grace = 0,
   carried: List<Debt>,

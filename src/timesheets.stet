@@ -78,7 +78,7 @@ fn supplement(manager: Manager, edit tx: Tx, employee: Code, date: Day, body: Su
     graces = counted.graces(manager.party, edit tx)
     new.signed_overtime_minutes = graces.reported_minutes(signed.clocked)
     new.signed_time_off_minutes = signed.time_off_minutes
-    if new.takes_away(signed.clocked.department, graces.on(booked_in.first_day())) {
+    if new.takes_away(signed.clocked.department, graces.on(date)) {
       fail error.conflict(
         "A supplement can't lessen the signed overtime or time off, or move that overtime to another department.",
         code: "takes_away",
