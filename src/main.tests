@@ -2617,6 +2617,42 @@ test "a timesheet that's stored under another date than its shift's is supplemen
   })
 }
 
+// ## Two shifts on one date
+
+// A day with a shift from 06:00 on October 5th. Hours count from the start of that date.
+fn long_day(scheduled: SomeMinutes, hours: [(Int, Int)]) -> Workday {
+  midnight = october((5, "00:00"))
+  Workday {
+    scheduled: Shift { start: midnight + 6h, minutes: scheduled },
+    worked: hours.map(((from, until)) => Period {
+      start: midnight + 1h * from,
+      end: midnight + 1h * until,
+    }),
+  }
+}
+
+test "a second shift on one date doesn't make late consent look timely" {
+  grace = each(0, 5)
+  with_server(() => {
+    sides = agreed_at_ten(head_count: 3, time_of_day: "18:00")
+    sides.set_grace(grace)
+    for (employee, day) in [
+      ("ann", long_day(960, [(6, 16), (22, 30)])),
+      ("bo", long_day(960, [(6, 12), (13, 25)])),
+      ("cem", long_day(720, [(6, 12), (14, 21)])),
+    ] {
+      expect sides.manager.put("/timesheets/{employee}/2026-10-05", body_of(day)).status() == 204
+    }
+
+    shown: List<Text> = [
+      "ann 120 from 06:00 late",
+      "bo 120 from 23:00 in advance",
+      "cem 60 from 20:00 in advance",
+    ]
+    expect sides.with_consent("2026-10") == shown and sides.page_of(1) == shown
+  })
+}
+
 // ## Against a plain model
 
 type Action =
