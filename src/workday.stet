@@ -361,11 +361,17 @@ spec fn is_at_work(day: Workday, moment: Moment) -> Bool {
   any period in day.worked { period.start <= moment < period.end }
 }
 
-// They were at work then, and had either just come in early, or just worked their schedule.
+// They were at work then, and had just worked their schedule. If they came in early or may have had
+// two shifts, they had yet to work a minute that counts.
 spec fn is_start_of_overtime(day: Workday, grace: Grace, moment: Moment) -> Bool {
   is_at_work(day, moment)
-    and time_worked_before(day.worked, moment)
-      == if is_early(day, grace) { 0 } else { time_let_pass(day, grace) + time_scheduled(day) }
+    and time_worked_before(day.worked, moment) - time_let_pass(day, grace)
+      == if is_early(day, grace) or is_long_and_broken(day) { 0 } else { time_scheduled(day) }
+}
+
+spec fn is_long_and_broken(day: Workday) -> Bool {
+  time_scheduled(day) > 720 * minute
+    and any i in 1..day.worked.size { day.worked[i].start - day.worked[i - 1].end > 60m }
 }
 
 spec fn is_early(day: Workday, grace: Grace) -> Bool {

@@ -248,6 +248,37 @@ test "what counts agrees with a list of each minute worked" (
     }
 }
 
+// ## Two shifts on one date
+
+type ShiftLength = Int where 361 <= it <= 600
+type Rest = Int where 61 <= it <= 600
+type Around = Int where -20 <= it <= 120
+
+// Each has its scheduled minutes, and how much earlier and longer than those it was worked.
+test "a second shift never puts the start of overtime later than either shift has it alone" (
+  shifts: [(ShiftLength, Few, Around); 2],
+  rest: Rest,
+  grace: Grace,
+) {
+  var alone = List<Workday>(), start = at(6)
+  for (minutes, early, longer) in shifts {
+    end = start + 1m * (early - 1 + minutes + longer)
+    scheduled = Shift { start: start + 1m * (early - 1), minutes }
+    alone.push(Workday { scheduled, worked: [Period { start, end }] })
+    start = end + 1m * rest
+  }
+
+  together = Workday {
+    scheduled: Shift { start: at(6) + 1m * (shifts[0].1 - 1), minutes: shifts[0].0 + shifts[1].0 },
+    worked: alone[0].worked + alone[1].worked,
+  }
+
+  began_at = together.counted_overtime(grace)?.began_at else return
+  for day in alone {
+    if day.counted_overtime(grace) is some(own) { expect began_at <= own.began_at }
+  }
+}
+
 test "no timesheet makes the check panic" (day: Workday, on: Date, now: Moment, signed: Workday?) {
   _ = check(day, on, now, signed).overtime() catch _ {}
 }
