@@ -22,7 +22,7 @@ None.
 
 ## Other rules
 - A line's hours are an amount for each person on one date, and not a window on the clock or a pool. Three heads for two hours lets three people work up to two hours each. One person can't use another's share.
-- Overtime is the minutes worked in a day beyond those scheduled for it. It begins on arrival for someone who starts before their shift, and otherwise once the scheduled minutes have been worked.
+- Overtime is the minutes worked in a day beyond those scheduled for it. It begins on arrival for someone who starts before their shift, and otherwise once the scheduled minutes have been worked. But if over 720 minutes are scheduled and a break lasts over 60, it begins with the first minute of work that counts. A timesheet that was stored before that rule keeps its start until it's sent again.
 - On a day with a shift, work that begins no more than the grace before it counts only from the shift's start, and overtime that's then no more than the grace is none. Wherever these rules speak of overtime, they mean what counts. Only the checks on a timesheet and the list of timesheets go by the clock.
 - Open months go by the current grace. A closed month keeps the one that it was closed with, and its supplements count by that too. A month that was closed empty keeps the grace of the month that closed it.
 - If consent comes while overtime is under way, all of that person's minutes under it are late. So for someone who arrives earlier than the grace allows and stays two hours late, consent at noon is late for all of it.

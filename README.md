@@ -101,7 +101,11 @@ If the first date's month is closed, send the whole night as a supplement. The o
 
 After a break of more than 60 minutes, the date is taken on the manager's word. Timesheets that are already stored aren't checked again, and their months can be reported and closed as they are.
 
+**Two shifts on one date** go on one timesheet, with their scheduled minutes added up. It can't say where the first one ends. So if over 720 minutes are scheduled and a break lasts over 60, its overtime begins with the first minute of work that counts. The amount of overtime is the same. Timesheets that an earlier build stored keep their start until they're sent again.
+
 ## For the council
+**Consent that's given during a day that may hold two shifts is shown as late, even if it was timely.** That's any day with over 720 minutes scheduled and a break of over 60, so decide before its work begins. Two shifts that come to 720 minutes or less, or have no such break, count as one, and consent after the first one's overtime can then be shown as in advance.
+
 Matching ignores time-off conditions when it picks an approval. To be sure of time off, attach the condition to every approval for that department and date.
 
 ## What's proved
@@ -109,8 +113,8 @@ These rules hold for every input to the code that checks a day or works out a re
 
 **Timesheets.** Here a shift lasts just its scheduled minutes, since its breaks aren't known.
 - **A day's date.** Work that begins in its shift, or at most four hours before it, is only accepted for that shift's date, or as a supplement where that shift was signed. Other work is only accepted for the date on which it begins. A shift only counts for another date's timesheet or work if some of it was worked.
-- **Overtime by the clock.** It's exactly what was worked beyond the schedule. It begins on arrival for someone who came in early, and otherwise at the first moment of work after the scheduled minutes.
-- **Grace.** On any accepted timesheet, the overtime that counts and its start follow [the two rules for the grace](#a-few-minutes-grace-at-the-clock) exactly. Grace never adds overtime, takes none from a day without a shift, and takes at most twice its own length from any other. That reports and requests' pages apply it, and which grace each timesheet gets, is only tested.
+- **Overtime by the clock.** It's exactly what was worked beyond the schedule. It begins on arrival for someone who came in early, or who has over 720 minutes scheduled and a break of over 60, and otherwise at the first moment of work after the scheduled minutes.
+- **Grace.** On any accepted timesheet, the overtime that counts and its start follow [the two rules for the grace](#a-few-minutes-grace-at-the-clock) exactly, and the rule for two shifts unless it was stored before that. Grace never adds overtime, takes none from a day without a shift, and takes at most twice its own length from any other. That reports and requests' pages apply it, and which grace each timesheet gets, is only tested.
 - **Taking time off.** It's only accepted for a shift that has passed, and only as far as the day's work leaves room.
 - **No shift counts twice.** The shifts on two of a person's timesheets can't overlap, unless one timesheet is void. Nor can one have work during the other's shift, if that has time off. That no minute is *worked* on both isn't proved, but the database checks it.
 - **One day's work stays on one date.** Work on a later date passes as a new day exactly when it all comes more than 60 minutes after the earlier date's work, or more than 60 before it, or is a double shift.

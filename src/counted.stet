@@ -43,6 +43,7 @@ pub data Clocked is Row {
   overtime_minutes: Minutes,
   overtime_began_at: Moment?,
   signed_overtime_minutes: Minutes,
+  counts_as_one_shift: Bool,
   workday: json.AsText<Workday>?,
 }
 
@@ -54,7 +55,7 @@ pub fn Graces.clocked(self, edit tx: Tx, timesheets: sql.Rows<Timesheets>) -> Li
   has_any = @current > 0 or @closings.any(closing => closing.grace_minutes > 0)
   tx.all<Clocked>("""
     select employee, department, date, booked_in, overtime_minutes, overtime_began_at,
-      signed_overtime_minutes, case when {has_any} then workday end as workday
+      signed_overtime_minutes, counts_as_one_shift, case when {has_any} then workday end as workday
     from {timesheets} where overtime_began_at is not null
     """)
 }
@@ -74,7 +75,7 @@ pub fn Graces.count(self, day: Clocked) -> Overtime? {
   if grace == 0 { return clocked }
 
   periods = day.workday else panic("it's read if there's any grace")
-  periods.value.counted_overtime(grace)
+  periods.value.counted_overtime(grace, day.counts_as_one_shift)
 }
 
 // What all reports have for its day, up to its own. What was signed under another grace stands.

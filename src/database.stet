@@ -802,5 +802,16 @@ pub Migrations is db.Schema {
         """,
     ),
     db_rules.drop("closing_counts_each_supplement"),
+    // Timesheets from before the rule for two shifts keep the start that their overtime had, which
+    // may be signed. The default is for those, and the server writes false.
+    db.step(
+      "keep_stored_starts",
+      "alter table timesheet add column counts_as_one_shift boolean not null default true",
+    ),
+    db_rules.on_update(
+      "replaced_timesheet_keeps_its_start",
+      "timesheet",
+      "new.counts_as_one_shift = old.counts_as_one_shift",
+    ),
   ]
 }

@@ -9,7 +9,7 @@ import server/access_test { Customer }
 import server/db { Schema }
 import server/request_search
 import server/scenarios {
-  Reply, TestClient, anonymous, as_user, kill, move_clock, set_peer, start, wait,
+  Reply, TestClient, anonymous, as_user, becomes_true, kill, move_clock, set_peer, start, wait,
 }
 import server/test_db
 import ./matching { Overtime }
@@ -1419,6 +1419,16 @@ test "the database closes a month only with the signed report, and each promise 
 // The migrations of the first release.
 const first_steps = 26
 
+// On the simulated network, all the later migrations take longer than `autostart` would wait.
+fn with_first_release(inserts: [Sql], scene: fn()) {
+  steps = database.Migrations.steps[..first_steps]
+  test_db.run(main, steps, autostart: false, inserts: inserts, () => {
+    start([])
+    expect becomes_true(1m, () => anonymous().get("/healthz").end is :status(200))
+    scene()
+  })
+}
+
 test "a database from the first release takes the later rules, and keeps what's owed" {
   inserts: List<Sql> = [
     """
@@ -1440,7 +1450,7 @@ test "a database from the first release takes the later rules, and keeps what's 
       insert into carried_time_off values ('2027-01-31', 'ann', 1, 1, '2027-01-04', '2027-03-31', 60)
       """,
   ]
-  test_db.run(main, database.Migrations.steps[..first_steps], inserts: inserts, () => {
+  with_first_release(inserts, () => {
     sides = set_up_plant()
     expect sides.work("ann", "2027-02-01", -20).status() == 204
     expect sides.close("2027-02").text_at("status") == "closed"
@@ -1974,7 +1984,7 @@ test "a month that an older build signed keeps its report, and takes supplements
       """)
   }
 
-  test_db.run(main, database.Migrations.steps[..first_steps], inserts: inserts, () => {
+  with_first_release(inserts, () => {
     sides = set_up_plant()
     if not is_closed { expect sides.close("2026-10").text_at("status") == "closed" }
     expect sides.supplement("ann", Hours { until: "15:30" }).status() == 204
@@ -2650,6 +2660,33 @@ test "a second shift on one date doesn't make late consent look timely" {
       "cem 60 from 20:00 in advance",
     ]
     expect sides.with_consent("2026-10") == shown and sides.page_of(1) == shown
+  })
+}
+
+test "a stored day with two shifts keeps its start, whatever the grace, until it's sent again" {
+  grace = each(0, 5)
+  with_server(() => {
+    sides = agreed_at_ten(time_of_day: "18:00")
+    sides.set_grace(grace)
+    day = long_day(960, [(6, 16), (22, 30)])
+    overtime = Overtime { minutes: 120, began_at: october((6, "04:00")) }
+    expect rule_against_on("2026-10-05", day, overtime) is none
+    sides.expect_closed("2026-10")
+    expect sides.page_of(1) == ["ann 120 from 28:00 in advance"]
+    expect rule_against("""
+      with replaced as (
+        update timesheet set is_current = false, counts_as_one_shift = false returning *
+      )
+      insert into timesheet (employee, date, department, workday, submitted_by, reason, booked_in,
+        overtime_began_at, overtime_minutes, signed_overtime_minutes, time_off_minutes)
+      select employee, date, department, workday, 2, 'Forgotten', '2026-11', now(), 120, 120, 0
+      from replaced
+      """)
+      == "replaced_timesheet_keeps_its_start"
+
+    expect sides.supplement_on("2026-10-05", day).status() == 204
+    expect sides.added("2026-11") == ["ann 0 120"]
+    expect sides.page_of(1) == ["ann 120 from 06:00 late"]
   })
 }
 

@@ -42,6 +42,7 @@ data NewVersion is Row {
   overtime_minutes: Int,
   overtime_began_at: Moment?,
   time_off_minutes: Int,
+  counts_as_one_shift: Bool = false,
   reason: Text? = none,
   booked_in: YearMonth? = none,
   signed_overtime_minutes: Int = 0,

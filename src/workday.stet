@@ -35,6 +35,10 @@ const longest_break = 60m
 // Work that begins no more than this before its shift has that shift's date.
 const earliest_arrival = 4h
 
+// A day with more scheduled than this, and a break that's longer than `longest_break`, may hold two
+// shifts.
+const longest_shift_minutes = 720
+
 // A working day that has been checked against its date.
 pub type Checked { day: Workday }
   claim is_in_order(@day.worked)
@@ -148,7 +152,7 @@ pub fn Checked.overtime(self) -> Overtime? {
   claim (result is none) == (time_worked(@day) <= time_scheduled(@day))
   claim if result is some(overtime) {
     overtime.minutes * minute == time_worked(@day) - time_scheduled(@day)
-      and is_start_of_overtime(@day, 0, overtime.began_at)
+      and is_start_of_overtime(@day, 0, overtime.began_at, as_one_shift: false)
   }
 
   // Consent can't look timely because the start is put too late. Before it, they had worked no more
@@ -169,13 +173,14 @@ pub fn Checked.overtime(self) -> Overtime? {
 }
 
 // The overtime that counts with this grace. A stored day isn't checked again, since it may be from
-// before one of the checks.
-pub fn Workday.counted_overtime(self, grace: Grace) -> Overtime? {
+// before one of the checks. If it's from before the rule for two shifts, it counts `as_one_shift`.
+pub fn Workday.counted_overtime(self, grace: Grace, as_one_shift: Bool = false) -> Overtime? {
   claim if is_well_formed(self) {
     beyond = time_worked(self) - time_let_pass(self, grace) - time_scheduled(self)
     (result is none) == (beyond <= if @scheduled is none { 0 } else { grace * minute })
       and if result is some(overtime) {
-        overtime.minutes * minute == beyond and is_start_of_overtime(self, grace, overtime.began_at)
+        overtime.minutes * minute == beyond
+          and is_start_of_overtime(self, grace, overtime.began_at, as_one_shift)
       }
   }
 
@@ -190,15 +195,29 @@ pub fn Workday.counted_overtime(self, grace: Grace) -> Overtime? {
   minutes = @worked_minutes() - let_pass - @scheduled_minutes()
   if minutes <= 0 or (@scheduled is not none and minutes <= grace) { return none }
 
-  // Someone who came in early began their overtime then. Anyone else began it once they had worked
-  // their scheduled minutes.
+  // Someone who came in early began their overtime then. A timesheet can't say where the first of
+  // two shifts ends, so theirs begins with the first minute that counts. Anyone else began it once
+  // they had worked their scheduled minutes.
   began_at = if @came_early(grace) {
     @worked[0].start
+  } else if @may_hold_two_shifts() and not as_one_shift {
+    @moment_after(let_pass)
   } else {
     @moment_after(let_pass + @scheduled_minutes())
   }
 
   Overtime { minutes, began_at }
+}
+
+fn Workday.may_hold_two_shifts(self) -> Bool {
+  claim result == is_long_and_broken(self)
+
+  if @scheduled_minutes() <= longest_shift_minutes { return false }
+  for at, period in @worked {
+    if at > 0 and period.start - @worked[at - 1].end > longest_break { return true }
+  }
+
+  false
 }
 
 fn Workday.came_early(self, grace: Grace) -> Bool {
@@ -363,10 +382,16 @@ spec fn is_at_work(day: Workday, moment: Moment) -> Bool {
 
 // They were at work then, and had just worked their schedule. If they came in early or may have had
 // two shifts, they had yet to work a minute that counts.
-spec fn is_start_of_overtime(day: Workday, grace: Grace, moment: Moment) -> Bool {
+spec fn is_start_of_overtime(
+  day: Workday,
+  grace: Grace,
+  moment: Moment,
+  as_one_shift: Bool,
+) -> Bool {
+  is_first = is_early(day, grace) or (is_long_and_broken(day) and not as_one_shift)
   is_at_work(day, moment)
     and time_worked_before(day.worked, moment) - time_let_pass(day, grace)
-      == if is_early(day, grace) or is_long_and_broken(day) { 0 } else { time_scheduled(day) }
+      == if is_first { 0 } else { time_scheduled(day) }
 }
 
 spec fn is_long_and_broken(day: Workday) -> Bool {

@@ -250,6 +250,19 @@ test "what counts agrees with a list of each minute worked" (
 
 // ## Two shifts on one date
 
+test "over 720 minutes with a break of over 60 begin overtime at the first minute that counts" {
+  for (minutes, pause, began) in [(721, 61, 0), (721, 60, 781), (720, 61, 781)] {
+    day = Workday {
+      ..clocked([(-3, 300), (300 + pause, 800 + pause)]),
+      scheduled: Shift { start: at(7), minutes },
+    }
+
+    expect day.counted_overtime(5)
+      == Overtime { minutes: 800 - minutes, began_at: at(7) + 1m * began }
+    expect day.counted_overtime(2) == Overtime { minutes: 803 - minutes, began_at: at(7) - 3m }
+  }
+}
+
 type ShiftLength = Int where 361 <= it <= 600
 type Rest = Int where 61 <= it <= 600
 type Around = Int where -20 <= it <= 120
