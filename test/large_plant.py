@@ -113,8 +113,8 @@ def run():
     with_grace = timed("report with a grace", lambda: call(council, "GET", "/months/2025-01"))
     assert with_grace["report"] == {**month["report"], "grace_minutes": 15}
     assert timed("show the request with a grace", lambda: call(council, "GET", f"/requests/{request['id']}")) == shown
-    call(council, "PUT", "/grace", {"minutes": 0})
 
+    month = with_grace
     signing = {"fingerprint": month["fingerprint"]}
     timed("sign", lambda: call(manager, "POST", "/months/2025-01/signatures", signing))
 
@@ -141,8 +141,8 @@ def run():
     assert sum(row["minutes"] for row in owed) == 90 * sheets
 
     # The first days were ten minutes longer. Everyone's places are full, so none of that has consent.
-    # They also began five minutes early, which doesn't count.
-    call(council, "PUT", "/grace", {"minutes": 5})
+    # They also began five minutes early, which doesn't count, by the grace that January was closed with.
+    call(council, "PUT", "/grace", {"minutes": 0})
 
     def add(job, until="16:40"):
         submit(job, "supplements", "06:55", until, reason="ü" * (2000 if job < EMPLOYEES else 20))
