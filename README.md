@@ -9,7 +9,7 @@ Postgres 14 or later has to be installed.
     stet run        # serves http://127.0.0.1:8080, on a development database
     stet release    # builds it into out/, to run on the Postgres that DATABASE_URL names
 
-On a database from an earlier build, the first start copies rows out of each signed report before it serves. That takes about two seconds for a month of 75,000 timesheets.
+On a database from an earlier build, the first start copies rows out of each signed report before it serves. That takes one or two seconds for each month of 75,000 timesheets.
 
 `HOST` and `PORT` say where it listens, and `HOSTS` lists the names that it answers to. Then, on a new database, with the same `ADMIN_TOKEN`:
 
@@ -104,7 +104,7 @@ After a break of more than 60 minutes, the date is taken on the manager's word. 
 **Two shifts on one date** go on one timesheet, with their scheduled minutes added up. It can't say where the first one ends. So if over 720 minutes are scheduled and a break lasts over 60, its overtime begins with the first minute of work that counts. The amount of overtime is the same. Timesheets that an earlier build stored keep their start until they're sent again.
 
 ## For the council
-**Consent that's given during a day that may hold two shifts is shown as late, even if it was timely.** That's any day with over 720 minutes scheduled and a break of over 60, so decide before its work begins. Two shifts that come to 720 minutes or less, or have no such break, count as one, and consent after the first one's overtime can then be shown as in advance.
+**Consent that's given during a day that may hold two shifts is shown as late, even if it was timely.** That's any day with over 720 minutes scheduled and a break of over 60 minutes, so decide before its work begins. Two shifts that come to 720 minutes or less, or have no such break, count as one, and consent after the first one's overtime can then be shown as in advance.
 
 Matching ignores time-off conditions when it picks an approval. To be sure of time off, attach the condition to every approval for that department and date.
 
@@ -113,7 +113,7 @@ These rules hold for every input to the code that checks a day or works out a re
 
 **Timesheets.** Here a shift lasts just its scheduled minutes, since its breaks aren't known.
 - **A day's date.** Work that begins in its shift, or at most four hours before it, is only accepted for that shift's date, or as a supplement where that shift was signed. Other work is only accepted for the date on which it begins. A shift only counts for another date's timesheet or work if some of it was worked.
-- **Overtime by the clock.** It's exactly what was worked beyond the schedule. It begins on arrival for someone who came in early, or who has over 720 minutes scheduled and a break of over 60, and otherwise at the first moment of work after the scheduled minutes.
+- **Overtime by the clock.** It's exactly what was worked beyond the schedule. It begins on arrival for someone who came in early, and on a day with over 720 minutes scheduled and a break of over 60. Otherwise it begins at the first moment of work after the scheduled minutes.
 - **Grace.** On any accepted timesheet, the overtime that counts and its start follow [the two rules for the grace](#a-few-minutes-grace-at-the-clock) exactly, and the rule for two shifts unless it was stored before that. Grace never adds overtime, takes none from a day without a shift, and takes at most twice its own length from any other. That reports and requests' pages apply it, and which grace each timesheet gets, is only tested.
 - **Taking time off.** It's only accepted for a shift that has passed, and only as far as the day's work leaves room.
 - **No shift counts twice.** The shifts on two of a person's timesheets can't overlap, unless one timesheet is void. Nor can one have work during the other's shift, if that has time off. That no minute is *worked* on both isn't proved, but the database checks it.
@@ -160,5 +160,5 @@ The database doesn't check that a timesheet's totals follow from its periods, th
 - That added minutes fill their own signed place first, that a promise is owed in one row, and the list of supplements with its `now_late_minutes`. That over all months' reports together each minute counts once and no approval is exceeded, and that a closed month's report stays as it is.
 - When time off is overdue, whether an approval that nobody used is late, the count of unused heads, the totals of unused and overdue minutes, and an approval's late mark on a request's page.
 - When a month may be signed, closing through crashes, races and a stream of other writes, a supplement that arrives during a closing, and who may call each route.
-- Size. A month of 75,000 timesheets, each with overtime under two approvals, took under 2 seconds to report and about 10 to close. Closing takes longer with each promise of time off that's still open: 450,000 took about 15 seconds. With a supplement for each of those 75,000 timesheets, the next month took about 5 seconds to report and 10 to close. A grace added under 0.2 seconds to that month's report, and about a second if every timesheet had 50 periods. test/large_plant.py runs a smaller month.
-- That old supplements don't hold up an open month. No open month or request's page reads a whole signed report. With three closed years of that size, a month with a supplement for each of them took about a second to report, and one with 16,560, for every department on every day with overtime, about 6. slow/three_years.py runs that, by hand.
+- Size. A month of 75,000 timesheets, each with overtime under two approvals, took under 2 seconds to report and about 13 to close while other writes kept coming. Closing takes longer with each promise of time off that's still open: 450,000 took about 15 seconds, and copying its report's rows adds one or two. With a supplement for each of those 75,000 timesheets, the next month took about 5 seconds to report and 10 to close. A grace added under 0.2 seconds to that month's report, and about a second if every timesheet had 50 periods. test/large_plant.py runs a smaller month.
+- That old supplements don't hold up an open month. No open month or request's page reads a whole signed report. With three closed years of that size, a month with a supplement for each of them took about a second to report, and one with 16,560, for every department on every day with overtime, 3 to 6. slow/three_years.py runs that, by hand.
