@@ -80,6 +80,10 @@ pub fn Nights.hand_in(edit self, on: Int, day: Workday) -> (Int, Text)? {
     return (400, "wrong_date")
   }
 
+  if day.worked is [first, second] and second.end - first.start > 48h {
+    return (400, "day_too_long")
+  }
+
   var after = copy self
   after.days[on] = day
   if after.has_pair((_, _, pause) => pause < 0m) { return (409, "overlap") }
