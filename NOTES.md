@@ -1,8 +1,5 @@
 # Notes
 
-## Open questions
-- **Where does a second shift go if its work begins after midnight, and after 11 hours' rest?** Say Anna works 06:00–12:00, and arrives at 00:05 for that night's shift from 22:00. The night belongs to the earlier date, but on that date's timesheet it's a new day after a rest, and gets `wrong_date`. For now it can only go on the later date, with its shift given as from 00:00 or later.
-
 ## Rules that must always hold
 1. Over all months' reports together, no overtime minute is counted twice or goes missing. It's under exactly one approval, or shown as without consent.
 2. Over all months' reports together, an approval never covers more people, or more minutes for a person, than the council agreed to, nor another department or date.

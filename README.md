@@ -1,6 +1,6 @@
 # Overtime With Council Consent
 
-An HTTP service on Postgres for one plant. Managers ask the works council for overtime, and the council approves, trims or refuses each line, and may require time off in return. The service matches timesheets to those approvals. Both sides see the hours worked without consent, the unused approvals and the time off still owed, and a month closes when both have signed that report. Hours that turn up after that are booked in the next open month. [NOTES.md](NOTES.md) has the rules and the open questions.
+An HTTP service on Postgres for one plant. Managers ask the works council for overtime, and the council approves, trims or refuses each line, and may require time off in return. The service matches timesheets to those approvals. Both sides see the hours worked without consent, the unused approvals and the time off still owed, and a month closes when both have signed that report. Hours that turn up after that are booked in the next open month. [NOTES.md](NOTES.md) has the rules.
 
 ## Running it
 Postgres 14 or later has to be installed.
@@ -102,6 +102,8 @@ If the first date's month is closed, send the whole night as a supplement. The o
 After a break of more than 60 minutes, the date is taken on the manager's word. Timesheets that are already stored aren't checked again, and their months can be reported and closed as they are.
 
 **Two shifts on one date** go on one timesheet, with their scheduled minutes added up. It can't say where the first one ends. So if over 720 minutes are scheduled and a break lasts over 60, its overtime begins with the first minute of work that counts. The amount of overtime is the same. Timesheets that an earlier build stored keep their start until they're sent again.
+
+**One second shift can't be recorded as it was scheduled.** Say Anna works 06:00–12:00, and comes back at 00:05 for that night's shift from 22:00. After 11 hours' rest that's a new day, so the first date's timesheet gets `wrong_date`, and so does the next date's with the shift from 22:00. Send the night for the later date, with what's left of its shift from 00:00.
 
 ## For the council
 **Consent that's given during a day that may hold two shifts is shown as late, even if it was timely.** That's any day with over 720 minutes scheduled and a break of over 60 minutes, so decide before its work begins. Two shifts that come to 720 minutes or less, or have no such break, count as one, and consent after the first one's overtime can then be shown as in advance.
