@@ -194,63 +194,6 @@ fn Sides.work(
   @manager.put("/timesheets/{employee}/{date}", body.finish())
 }
 
-test "a correction replaces a timesheet, and the council sees both versions" {
-  with_server(() => {
-    sides = set_up_plant()
-    for extra in [90, 30] {
-      expect sides.work("ann", "2027-02-01", extra).status() == 204
-    }
-
-    expect sides.work("bo", "2027-02-02", 0, "press").status() == 204
-
-    listed = sides.council.get("/timesheets?employee=ann")
-    expect listed.int_at("items.size") == 2
-    expect listed.int_at("items.0.overtime_minutes") == 90
-    expect listed.json_at("items.0.is_current") == "false"
-    expect listed.int_at("items.1.overtime_minutes") == 30
-    expect listed.text_at("items.1.workday.worked.0.end") == "2027-02-01T14:30:00.000Z"
-    for filter in ["department=press", "from=2027-02-02", "to=2027-02-01&is_current=true"] {
-      expect sides.council.get("/timesheets?{filter}").int_at("items.size") == 1
-    }
-  })
-}
-
-test "a timesheet is a manager's, for known people and past time" {
-  with_server(() => {
-    sides = set_up_plant()
-    expect Sides { ..sides, manager: sides.council }.work("ann", "2027-02-01", 0).status() == 403
-    expect sides.work("nobody", "2027-02-01", 0).status() == 404
-    expect is_refused(sides.work("ann", "2027-02-01", 0, "foundry"), 400, "unknown_department")
-    expect is_refused(sides.work("ann", "2027-03-01", 0), 400, "in_the_future")
-    expect is_refused(sides.work("ann", "2027-02-01", 0, hour: 24), 400, "wrong_date")
-    expect sides.council.get("/timesheets").int_at("items.size") == 0
-  })
-}
-
-test "no minute is on two timesheets, even if they come at once" {
-  with_server(() => {
-    sides = set_up_plant()
-    replies = simulate(only: [], () => tasks.map_index(2, i => match i {
-      0 => sides.work("ann", "2027-02-01", 61, hour: 22)
-      else => sides.work("ann", "2027-02-02", 0)
-    }))
-
-    expect replies.count(reply => reply.status() == 204) == 1
-    expect replies.count(reply => is_refused(reply, 409, "overlap")) == 1
-    expect sides.work("ann", "2027-02-01", 60, hour: 22).status() == 204
-    expect sides.work("ann", "2027-02-02", 0).status() == 204
-    expect rule_against("""
-      insert into timesheet (employee, date, department, workday, started_at, ended_at,
-        overtime_minutes, time_off_minutes, submitted_by)
-      select employee, date + 1, department, workday, started_at, ended_at, 0, 0, 2
-      from timesheet where date = '2027-02-02' and is_current
-      """)
-      == "timesheets_share_no_time"
-    expect rule_against("update timesheet set department = 'press'") == "timesheet_is_only_replaced"
-    expect rule_against("delete from timesheet") == "timesheet_is_never_removed"
-  })
-}
-
 // ## Matching
 
 // Time passes quickest while the server is off.
@@ -460,28 +403,6 @@ fn Sides.submit_on(self, date: Str, day: Workday, department: Str = "paint") -> 
   @manager.put("/timesheets/ann/{date}", body_of(day, department))
 }
 
-test "a shift can't be taken off twice, after it was worked, or before it has passed" {
-  with_server(() => {
-    sides = set_up_plant()
-    _ = sides.agree("2027-02-01", 1, 480, (200, "2027-03-31"))
-    _ = sides.work("ann", "2027-02-01", 480)
-    expect sides.submit(AnnsDay { date: "2027-02-08", shift: 6, off: 480 }).status() == 204
-    again = AnnsDay { date: "2027-02-09", shift: 6 - 24, off: 480 }
-    expect is_refused(sides.submit(again), 400, "wrong_date")
-
-    _ = sides.work("ann", "2027-02-10", 120, hour: 6)
-    worked = AnnsDay { date: "2027-02-11", shift: 6 - 24, off: 120 }
-    expect is_refused(sides.submit(worked), 400, "wrong_date")
-
-    for shift in [6, 24 + 22] {
-      ahead = AnnsDay { date: "2027-03-01", shift, off: 120 }
-      expect is_refused(sides.submit(ahead), 400, "in_the_future")
-    }
-
-    expect sides.total("2027-03", "time_off_owed") == 480
-  })
-}
-
 // Sends a timesheet straight to the database, in place of any that its date has.
 fn rule_against_on(date: Str, day: Workday, overtime: Overtime? = none) -> Text? {
   rule_against("""
@@ -499,115 +420,6 @@ fn rule_against_on(date: Str, day: Workday, overtime: Overtime? = none) -> Text?
 }
 
 fn rule_against_day(sheet: AnnsDay) -> Text? { rule_against_on(sheet.date, sheet.workday()) }
-
-// Stores it as an earlier build would have, which gave all work the date on which it began.
-fn store(sheet: AnnsDay) { expect rule_against_day(sheet) is none }
-
-const night_off = AnnsDay { date: "2027-02-08", shift: 22, off: 480 }
-
-test "a shift with time off is on no other timesheet, whichever comes first" {
-  other = each(
-    AnnsDay { date: "2027-02-09", shift: 5, off: 480 },
-    AnnsDay { date: "2027-02-09", shift: 2, worked: (2, 6), off: 240 },
-    AnnsDay { date: "2027-02-09", shift: 5, worked: (6, 14) },
-    AnnsDay { date: "2027-02-09", shift: none, worked: (5, 7) },
-    AnnsDay { date: "2027-02-07", shift: none, worked: (23, 47) },
-  )
-  (first, second) = each((night_off, other), (other, night_off))
-  with_server(() => {
-    sides = set_up_plant()
-    expect sides.submit(first).status() == 204
-    expect is_refused(sides.submit(second), 409, "overlap")
-    expect rule_against_day(second) == "timesheets_share_no_time"
-
-    // Voiding the first frees its shift.
-    expect sides.submit(AnnsDay { date: first.date, shift: first.shift }).status() == 204
-    expect sides.submit(second).status() == 204
-    expect sides.submit(AnnsDay { date: first.date, shift: first.shift }).status() == 204
-  })
-}
-
-test "a shift that's stored under the next date is on no other timesheet either" {
-  late = AnnsDay { date: "2027-02-09", shift: -2, worked: (2, 6), off: 240 }
-  with_server(() => {
-    sides = set_up_plant()
-    store(late)
-    expect is_refused(sides.submit(night_off), 409, "overlap")
-    expect rule_against_day(night_off) == "timesheets_share_no_time"
-
-    expect sides.submit(AnnsDay { date: late.date, shift: late.shift }).status() == 204
-    expect sides.submit(night_off).status() == 204
-    expect is_refused(sides.submit(late), 400, "wrong_date")
-    expect rule_against_day(late) == "timesheets_share_no_time"
-  })
-}
-
-test "work on a free day can't be set against the shift of the day before or after" {
-  with_server(() => {
-    sides = set_up_plant()
-    saturday = AnnsDay { date: "2027-02-06", shift: none, worked: (7, 15) }
-    expect sides.submit(saturday).status() == 204
-    for shift in [7 - 24, 7 + 24] {
-      expect is_refused(sides.submit(AnnsDay { ..saturday, shift }), 400, "wrong_date")
-    }
-
-    expect sides.total("2027-02", "without_consent") == 480
-  })
-}
-
-test "a night shift can't count on both of its dates, whichever comes first" {
-  evening = AnnsDay { date: "2027-02-08", shift: 22, worked: (22, 24) }
-  morning = AnnsDay { date: "2027-02-09", shift: -2, worked: (0, 8) }
-  is_morning_stored = each(false, true)
-  with_server(() => {
-    sides = set_up_plant()
-    if is_morning_stored {
-      store(morning)
-      expect is_refused(sides.submit(evening), 409, "overlap")
-    } else {
-      expect sides.submit(evening).status() == 204
-      expect is_refused(sides.submit(morning), 400, "wrong_date")
-    }
-
-    // As one day, its ten hours show their overtime.
-    expect sides.submit(AnnsDay { ..morning, worked: none }).status() == 204
-    expect sides.submit(AnnsDay { ..evening, worked: (22, 32) }).status() == 204
-    expect sides.total("2027-02", "without_consent") == 120
-  })
-}
-
-test "the longest shift with time off is still seen from four dates later" {
-  with_server(() => {
-    sides = set_up_plant()
-    longest = AnnsDay { date: "2027-02-08", shift: 47, scheduled: 2880, worked: (23, 48), off: 60 }
-    later = AnnsDay { date: "2027-02-12", shift: 0, worked: (-2, 6) }
-    expect sides.submit(longest).status() == 204
-    expect is_refused(sides.submit(later), 409, "overlap")
-    expect rule_against_day(later) == "timesheets_share_no_time"
-  })
-}
-
-test "a shift with time off may touch the days around it, and can be corrected" {
-  with_server(() => {
-    sides = set_up_plant()
-    before = AnnsDay { date: "2027-02-07", shift: none, worked: (23, 46) }
-    after = AnnsDay { date: "2027-02-09", shift: 6, worked: (6, 8), off: 360 }
-    for day in [before, after, night_off, AnnsDay { ..night_off, off: 60 }, before, after] {
-      expect sides.submit(day).status() == 204
-    }
-
-    expect sides.work("bo", "2027-02-08", -480, hour: 22).status() == 204
-  })
-}
-
-test "of time off and work in the same shift at once, only one counts" {
-  with_server(() => {
-    sides = set_up_plant()
-    days = [night_off, AnnsDay { date: "2027-02-09", shift: none, worked: (1, 3) }]
-    statuses = simulate(only: [], () => tasks.map_index(2, i => sides.submit(days[i]).status()))
-    expect statuses.sorted() == [204, 409]
-  })
-}
 
 // Hours count from the start of February 8th.
 fn AnnsDay.hours(self, start: Int, end: Int) -> Set<Int> {

@@ -2,15 +2,39 @@
 // simulated network and clock. The clock starts on Monday 2027-03-01, just after 10:00 at the
 // plant.
 import json
+import sql
+import time { Date }
+import tzdata
+import zone { Zone }
+import server/db
 import server/scenarios { Reply, TestClient, as_user }
 import server/test_db
 import /src/database { Migrations }
 import /src/main
+import /src/values { Minutes, SomeMinutes }
+import /src/workday { Period, Shift, Workday }
 
 pub fn with_server(scene: fn()) { test_db.run(main.main, Migrations.steps, scene) }
 
 pub fn is_refused(reply: Reply, status: Int, code: Str) -> Bool {
   reply.status() == status and reply.text_at("code") == code
+}
+
+// ## Time
+
+const berlin: Zone = tzdata.load("Europe/Berlin") else panic("tzdata has Berlin")
+
+// A time on the plant's clocks, such as "06:00". As in a timetable, "02:00+1" is on the day after
+// `date`, and "22:00-1" on the day before.
+pub fn at(date: Str, time_of_day: Str) -> Moment {
+  days = if time_of_day.size == 5 { 0 } else { time_of_day[5..].to_int() else panic("that's days") }
+  wall = zone.LocalTime {
+    date: Date.parse(date)?.plus_days(days) else panic("that's a date"),
+    time: time.TimeOfDay.parse("{time_of_day[..5]}:00") else panic("that's a time of day"),
+  }
+
+  :unique(moment) = berlin.to_moment(wall) else panic("the clocks show that time once")
+  moment
 }
 
 // ## Accounts and the plant
@@ -78,4 +102,125 @@ pub fn approval(
 pub fn Sides.decide(self, id: Int, approved: [Text], refused: [Int] = []) -> Reply {
   body = `{"approved":[` + approved.join(",") + `],"refused":` + json.encode(refused) + "}"
   @council.post("/requests/{id}/decision", body)
+}
+
+// Asks for one line, and has it approved in full. Returns the request's id.
+pub fn Sides.agree(
+  self,
+  date: Str,
+  head_count: Int,
+  minutes_each: Int,
+  time_off: (Int, Str)? = none,
+) -> Int {
+  id = @ask([line(date, head_count, minutes_each)]).int_at("id")
+  expect @decide(id, [approval(1, head_count, minutes_each, time_off)]).status() == 204
+  id
+}
+
+// ## Timesheets
+
+// The date of a test's timesheets and consent, unless it gives another.
+pub const usual_date: Str = "2026-10-05"
+
+pub data Timesheet {
+  employee: Text = "ann",
+  date: Text,
+  department: Text = "paint",
+  workday: Workday,
+}
+
+// `worked` lists the periods, as in "06:00 to 12:00, 22:00 to 06:00+1", and is "" if there are
+// none. A free day's `shift` is none. `scheduled` and `off` are in minutes.
+pub fn timesheet(
+  worked: Str,
+  date: Str = usual_date,
+  employee: Str = "ann",
+  department: Str = "paint",
+  shift: Str? = "06:00",
+  scheduled: SomeMinutes = 480,
+  off: Minutes = 0,
+) -> Timesheet {
+  periods = worked.split(',').filter(period => not period.is_empty()).map(period => {
+    [from, "to", until] = period.words().list() else panic("that's a period")
+    Period { start: at(date, from), end: at(date, until) }
+  })
+
+  workday = Workday {
+    scheduled: shift.map(start => Shift { start: at(date, start), minutes: scheduled }),
+    worked: periods,
+    time_off_minutes: off,
+  }
+
+  Timesheet { employee, date, department, workday }
+}
+
+// The correction that takes it back.
+pub fn Timesheet.voided(self) -> Timesheet {
+  Timesheet { ..self, workday: Workday { scheduled: @workday.scheduled, worked: [] } }
+}
+
+// With a reason, it's a supplement's.
+pub fn Timesheet.body(self, reason: Str? = none) -> Text {
+  var body = json.object()
+    .text("department", @department)
+    .put("worked", @workday.worked)
+    .int("time_off_minutes", @workday.time_off_minutes)
+  if @workday.scheduled is some(shift) { body = body.put("scheduled", shift) }
+  if reason is some(text) { body = body.text("reason", text) }
+  body.finish()
+}
+
+pub fn Sides.submit(self, sheet: Timesheet) -> Reply {
+  @manager.put("/timesheets/{sheet.employee}/{sheet.date}", sheet.body())
+}
+
+// ## Reports
+
+pub fn Sides.total(self, month: Str, name: Str) -> Int {
+  @council.get("/months/{month}").int_at("report.total_minutes.{name}")
+}
+
+// ## Writing straight to the database
+
+// Sends a write that no route should, and returns the rule by which the database refuses it. Any
+// other error fails the test, so that a mistyped statement can't pass for a refused one.
+pub fn rule_against(statement: sql.Statement) -> Text? {
+  with db.Pool = db.new_pool(), db.Db = test_db.of_scene() {
+    _ = db.execute(statement) catch e {
+      if e.cause is :constraint(name) { return name }
+      reason = "{e.reason}"
+      return reason.strip_prefix("it broke the rule ") else fail e
+    }
+  }
+
+  none
+}
+
+// Stores a timesheet in place of any that its day has, as a build from before the rules for a
+// shift's date and for two shifts would. A supplement is `booked_in` a month, and takes some of its
+// minutes to be signed. `replacing` is the update of the version that it replaces.
+pub fn rule_against_timesheet(
+  sheet: Timesheet,
+  booked_in: Str? = none,
+  signed_overtime: Int = 0,
+  signed_time_off: Int = 0,
+  replacing: sql.Fragment<Timesheet> = "is_current = false",
+) -> Text? {
+  Timesheet { employee, date, department, workday } = sheet
+  overtime = workday.counted_overtime(0, as_one_shift: true)
+  rule_against("""
+    with replaced as (
+      update timesheet set {replacing}
+      where employee = {employee} and date = {date}::text::date and is_current returning id
+    )
+    insert into timesheet (employee, date, department, workday, started_at, ended_at,
+      overtime_minutes, overtime_began_at, time_off_minutes, submitted_by, reason, booked_in,
+      signed_overtime_minutes, signed_time_off_minutes)
+    select {employee}, {date}::text::date, {department}, {json.encode(workday)}::text::jsonb,
+      {workday.worked.first()?.start}, {workday.worked.last()?.end}, {overtime?.minutes else 0},
+      {overtime?.began_at}, {workday.time_off_minutes}, 2,
+      case when {booked_in is not none} then 'Forgotten' end, {booked_in}, {signed_overtime},
+      {signed_time_off}
+    from (select count(*) from replaced) first
+    """)
 }
