@@ -220,154 +220,10 @@ fn Sides.approval_at(self, id: Int, path: Str) -> Text {
   @council.get("/requests/{id}").json_at("lines.0.approval.{path}")
 }
 
-test "consent is late for those whose overtime had begun, even on the same day" {
-  with_server(() => {
-    sides = set_up_plant()
-    id = sides.agree("2027-03-01", 2, 60)
-    skip_to("2027-03-02", 9)
-    _ = sides.work("ann", "2027-03-01", 60)  // from 15:00
-    expect sides.approval_at(id, "is_late") == "false"
-
-    _ = sides.work("bo", "2027-03-01", 90, hour: 2)  // from 10:00, just before the consent
-    expect sides.approval_at(id, "is_late") == "true"
-    expect sides.approval_at(id, "used_by.0.is_late") == "false"
-    expect sides.approval_at(id, "used_by.1.is_late") == "true"
-    expect sides.approval_at(id, "used_by.1.minutes") == "60"
-  })
-}
-
-test "asking in advance doesn't make a late answer timely" {
-  with_server(() => {
-    sides = set_up_plant()
-    id = sides.ask([line("2027-03-02", 1, 60)]).int_at("id")
-    skip_to("2027-03-03", 0)
-    _ = sides.decide(id, [approval(1, 1, 60)])
-    expect sides.approval_at(id, "is_late") == "true"
-    _ = sides.work("ann", "2027-03-02", 60)
-    expect sides.approval_at(id, "used_by.0.is_late") == "true"
-  })
-}
-
-test "an approval is for its own department and date, and shares them with other requests" {
-  with_server(() => {
-    sides = set_up_plant()
-    (first, second) = (sides.agree("2027-02-01", 2, 60), sides.agree("2027-02-01", 2, 60))
-    _ = sides.work("ann", "2027-02-02", 60)
-    _ = sides.work("bo", "2027-02-01", 60, "press")
-    expect sides.approval_at(first, "used_by") == "[]"
-
-    _ = sides.work("ann", "2027-02-01", 70)
-    expect sides.approval_at(first, "used_by.0.minutes") == "60"
-    expect sides.approval_at(second, "used_by.0.minutes") == "10"
-  })
-}
-
-test "each line of a request shows its own approval and uses" {
-  with_server(() => {
-    sides = set_up_plant()
-    lines = [
-      line("2027-02-01", 1, 60),
-      line("2027-02-01", 1, 60, "press"),
-      line("2027-02-02", 1, 60),
-    ]
-    id = sides.ask(lines).int_at("id")
-    _ = sides.decide(id, [approval(3, 1, 30), approval(2, 1, 20)], [1])
-    _ = sides.work("bo", "2027-02-01", 60, "press")
-    for date in ["2027-02-01", "2027-02-02"] { _ = sides.work("ann", date, 60) }
-
-    shown = sides.council.get("/requests/{id}")
-    expect not shown.json_at("lines.0").contains("approval")
-    for (position, employee, minutes) in [(1, "bo", 20), (2, "ann", 30)] {
-      expect shown.int_at("lines.{position}.approval.used_by.size") == 1
-      expect shown.text_at("lines.{position}.approval.used_by.0.employee") == employee
-      expect shown.int_at("lines.{position}.approval.used_by.0.minutes") == minutes
-    }
-  })
-}
-
 // ## Reports
 
 fn Sides.total(self, month: Str, name: Str) -> Int {
   @council.get("/months/{month}").int_at("report.total_minutes.{name}")
-}
-
-test "both sides see the same hours without consent, unused approvals and time off" {
-  with_server(() => {
-    sides = set_up_plant()
-    id = sides.ask([line("2027-03-02", 2, 120), line("2027-03-03", 2, 60)]).int_at("id")
-    expect sides.council.get("/months/2027-03").json_at("pending_requests") == "[{id}]"
-    _ = sides.decide(id, [approval(1, 1, 90, (100, "2027-03-31")), approval(2, 2, 60)])
-    skip_to("2027-03-10", 9)
-    _ = sides.work("ann", "2027-03-02", 120)
-    _ = sides.work("bo", "2027-03-02", 45)
-    _ = sides.work("bo", "2027-03-03", 20)
-    _ = sides.work("ann", "2027-03-05", -60)
-
-    shown = sides.council.get("/months/2027-03")
-    expect shown.body == sides.manager.get("/months/2027-03").body
-    expect shown.json_at("pending_requests") == "[]"
-    expect shown.int_at("report.total_minutes.with_consent_in_advance") == 110
-    expect shown.int_at("report.without_consent.0.minutes") == 30
-    expect shown.json_at("report.without_consent.1")
-      == `{"date":"2027-03-02","department":"paint","employee":"bo","minutes":45}`
-    expect shown.int_at("report.unused_approvals.size") == 1
-    expect shown.int_at("report.unused_approvals.0.unused_heads") == 1
-    expect shown.int_at("report.unused_approvals.0.unused_minutes") == 100
-    expect shown.int_at("report.time_off_owed.0.minutes") == 30
-
-    _ = sides.agree("2027-03-02", 2, 45)
-    expect sides.total("2027-03", "with_consent_in_advance") == 110
-    expect sides.total("2027-03", "with_late_consent") == 75
-    expect sides.total("2027-03", "without_consent") == 0
-    expect admin().get("/months/2027-03").status() == 403
-    expect sides.council.get("/months/2027-13").status() == 404
-  })
-}
-
-test "time off is followed from month to month, and through a correction" {
-  with_server(() => {
-    sides = set_up_plant()
-    _ = sides.agree("2026-11-30", 1, 120, (150, "2027-01-31"))
-    _ = sides.work("ann", "2026-11-30", 120)
-    _ = sides.work("ann", "2027-02-01", -100)
-    _ = sides.work("bo", "2027-02-02", -480)
-    expect sides.total("2026-12", "time_off_owed") == 180
-    expect sides.total("2026-12", "time_off_overdue") == 0
-    expect sides.total("2027-01", "time_off_overdue") == 180
-    expect sides.council.get("/time-off").int_at("owed.0.minutes") == 80
-    expect sides.council.get("/time-off?employee=ann").int_at("owed.size") == 1
-    expect sides.council.get("/time-off?employee=bo").int_at("owed.size") == 0
-    expect sides.council.get("/time-off?employee=nobody").status() == 404
-
-    _ = sides.work("ann", "2026-11-30", 60)
-    expect sides.council.get("/time-off").int_at("owed.size") == 0
-    february = sides.council.get("/months/2027-02")
-    expect february.int_at("report.time_off_taken.0.unmatched_minutes") == 10
-  })
-}
-
-test "time off that's corrected counts once, and is owed again if it's taken back" {
-  with_server(() => {
-    sides = set_up_plant()
-    _ = sides.agree("2027-02-01", 1, 120, (100, "2027-03-31"))
-    _ = sides.work("ann", "2027-02-01", 120)
-    for (minutes_off, owed) in [(60, 60), (60, 60), (20, 100), (0, 120)] {
-      expect sides.work("ann", "2027-02-02", -minutes_off).status() == 204
-      expect sides.total("2027-03", "time_off_owed") == owed
-    }
-  })
-}
-
-test "time off on a month's first or last day counts in that month alone" {
-  with_server(() => {
-    sides = set_up_plant()
-    _ = sides.agree("2027-01-04", 1, 120, (100, "2027-03-31"))
-    _ = sides.work("ann", "2027-01-04", 120)
-    _ = sides.work("ann", "2027-01-31", -10)
-    _ = sides.work("ann", "2027-02-01", -20)
-    expect sides.total("2027-01", "time_off_owed") == 110
-    expect sides.total("2027-02", "time_off_owed") == 90
-  })
 }
 
 // A timesheet of Ann's, with a shift unless it's a free day. Hours count from the start

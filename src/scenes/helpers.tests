@@ -7,7 +7,7 @@ import time { Date }
 import tzdata
 import zone { Zone }
 import server/db
-import server/scenarios { Reply, TestClient, as_user }
+import server/scenarios { Reply, TestClient, as_user, kill, start, wait }
 import server/test_db
 import /src/database { Migrations }
 import /src/main
@@ -35,6 +35,13 @@ pub fn at(date: Str, time_of_day: Str) -> Moment {
 
   :unique(moment) = berlin.to_moment(wall) else panic("the clocks show that time once")
   moment
+}
+
+// Time passes quickest while the server is off.
+pub fn skip_to(moment: Moment) {
+  kill()
+  wait(moment - Clock.now())
+  start([])
 }
 
 // ## Accounts and the plant
@@ -117,6 +124,11 @@ pub fn Sides.agree(
   id
 }
 
+// A part of the approval for a request's first line, as JSON.
+pub fn Sides.approval_at(self, id: Int, path: Str) -> Text {
+  @council.get("/requests/{id}").json_at("lines.0.approval.{path}")
+}
+
 // ## Timesheets
 
 // The date of a test's timesheets and consent, unless it gives another.
@@ -173,6 +185,9 @@ pub fn Timesheet.body(self, reason: Str? = none) -> Text {
 pub fn Sides.submit(self, sheet: Timesheet) -> Reply {
   @manager.put("/timesheets/{sheet.employee}/{sheet.date}", sheet.body())
 }
+
+// Submits a timesheet that a test builds on.
+pub fn Sides.record(self, sheet: Timesheet) { expect @submit(sheet).status() == 204 }
 
 // ## Reports
 

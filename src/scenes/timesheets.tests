@@ -67,12 +67,12 @@ test "a shift can't be taken off twice, after it was worked, or before it has pa
   with_server(() => {
     sides = set_up_plant()
     _ = sides.agree("2027-02-01", 1, 480, (200, "2027-03-31"))
-    _ = sides.submit(timesheet("06:00 to 22:00", "2027-02-01"))
+    sides.record(timesheet("06:00 to 22:00", "2027-02-01"))
     day_off = timesheet("", "2027-02-08", off: 480)
     expect sides.submit(day_off).status() == 204
     expect is_refused(sides.submit(Timesheet { ..day_off, date: "2027-02-09" }), 400, "wrong_date")
 
-    _ = sides.submit(timesheet("06:00 to 16:00", "2027-02-10"))
+    sides.record(timesheet("06:00 to 16:00", "2027-02-10"))
     worked = timesheet("", "2027-02-11", shift: "06:00-1", off: 120)
     expect is_refused(sides.submit(worked), 400, "wrong_date")
 
