@@ -195,6 +195,25 @@ pub fn Sides.total(self, month: Str, name: Str) -> Int {
   @council.get("/months/{month}").int_at("report.total_minutes.{name}")
 }
 
+// ## Closing
+
+pub fn Sides.fingerprint(self, month: Str) -> Text {
+  @council.get("/months/{month}").text_at("fingerprint")
+}
+
+pub fn sign(client: TestClient, month: Str, fingerprint: Str) -> Reply {
+  client.post("/months/{month}/signatures", json.object().text("fingerprint", fingerprint).finish())
+}
+
+// Both sides sign the current report. Returns the reply to the second.
+pub fn Sides.close(self, month: Str) -> Reply {
+  fingerprint = @fingerprint(month)
+  _ = sign(@manager, month, fingerprint)
+  sign(@council, month, fingerprint)
+}
+
+pub fn Sides.expect_closed(self, month: Str) { expect @close(month).text_at("status") == "closed" }
+
 // ## Writing straight to the database
 
 // Sends a write that no route should, and returns the rule by which the database refuses it. Any
