@@ -363,207 +363,11 @@ fn workday_of(shift: Moment?, worked: [(Moment, Moment)]) -> Workday {
   }
 }
 
-fn november(day: Int, hour: Int) -> Moment { at("2026-11-{day.zero_pad(2)}", hour) }
-
 fn Sides.count_versions(self) -> Int {
   @council.get("/timesheets?employee=ann").int_at("items.size")
 }
 
-const late_shift = AnnsDay { date: "2026-11-02", shift: 14, worked: (14, 24) }
-
-fn rest_of_the_night_and_next_shift() -> Workday {
-  workday_of(november(3, 14), [
-    (november(3, 0), november(3, 2)),
-    (november(3, 16), november(3, 22)),
-  ])
-}
-
-test "a night that's cut at midnight is refused, and counts in full once it's sent whole" {
-  with_server(() => {
-    move_clock(november(1, 12) - Clock.now())
-    sides = set_up_plant()
-    _ = sides.agree("2026-11-02", 1, 240, (100, "2027-01-31"))
-    skip_to("2026-11-04", 9)
-    expect sides.submit(late_shift).status() == 204
-    refusal = sides.submit_on("2026-11-03", rest_of_the_night_and_next_shift())
-    expect is_refused(refusal, 409, "same_day")
-    expect refusal.text_at("error")
-      == "This and timesheet 1 are one day's work. Put that work on the date on which it began."
-
-    expect sides.submit(AnnsDay { ..late_shift, worked: (14, 26) }).status() == 204
-    expect sides.submit(AnnsDay { date: "2026-11-03", shift: 14, worked: (16, 22) }).status() == 204
-    expect sides.total("2026-11", "with_consent_in_advance") == 240
-    expect sides.total("2026-11", "unused_approvals") == 0
-    expect sides.total("2026-11", "time_off_owed") == 240
-  })
-}
-
-test "the first half of a night is refused if it comes second, whatever its department" {
-  department = each("paint", "press")
-  with_server(() => {
-    sides = set_up_plant()
-    expect sides.submit_on("2026-11-03", rest_of_the_night_and_next_shift()).status() == 204
-    refusal = sides.submit_on("2026-11-02", late_shift.workday(), department)
-    expect is_refused(refusal, 409, "same_day")
-    expect sides.count_versions() == 1
-
-    // Someone else's night has nothing to do with hers.
-    expect sides.work("bo", "2026-11-02", 120, hour: 14).status() == 204
-  })
-}
-
-test "half of a night shift can't pass for a free day's work, whichever half has the shift" {
-  (fridays, saturdays, status, code) =
-    each((some(22), none, 409, "same_day"), (none, some(-2), 400, "wrong_date"))
-  with_server(() => {
-    sides = set_up_plant()
-    friday = AnnsDay { date: "2026-11-06", shift: fridays, worked: (22, 24) }
-    saturday = AnnsDay { date: "2026-11-07", shift: saturdays, worked: (0, 6) }
-    expect sides.submit(friday).status() == 204
-    expect is_refused(sides.submit(saturday), status, code)
-  })
-}
-
-test "a break of more than 60 minutes begins a new day, and a correction can't shorten it" {
-  with_server(() => {
-    sides = set_up_plant()
-    until = workday_of(november(2, 14), [(november(2, 14), november(2, 23) + 30m)])
-    expect sides.submit_on("2026-11-02", until).status() == 204
-    after_60 = workday_of(none, [(november(3, 0) + 30m, november(3, 2))])
-    expect is_refused(sides.submit_on("2026-11-03", after_60), 409, "same_day")
-    after_61 = workday_of(none, [(november(3, 0) + 31m, november(3, 2))])
-    expect sides.submit_on("2026-11-03", after_61).status() == 204
-    shown = sides.council.get("/months/2026-11")
-    expect shown.json_at("report.without_consent")
-      == `[{"date":"2026-11-02","department":"paint","employee":"ann","minutes":90},`
-        + `{"date":"2026-11-03","department":"paint","employee":"ann","minutes":89}]`
-
-    longer = workday_of(november(2, 14), [(november(2, 14), november(2, 23) + 31m)])
-    expect is_refused(sides.submit_on("2026-11-02", longer), 409, "same_day")
-    expect sides.council.get("/months/2026-11").body == shown.body
-  })
-}
-
-test "a double shift is two days, if it's cut where the second shift begins" {
-  night = AnnsDay { date: "2026-11-02", shift: 22, worked: (22, 30) }
-  morning = AnnsDay { date: "2026-11-03", shift: 6, worked: (6, 14) }
-  (first, second) = each((night, morning), (morning, night))
-  with_server(() => {
-    sides = set_up_plant()
-    for day in [first, second] { expect sides.submit(day).status() == 204 }
-    for version in 0..2 {
-      expect sides.council.get("/timesheets").int_at("items.{version}.overtime_minutes") == 0
-    }
-  })
-}
-
-test "a double shift can't be cut at midnight" {
-  night = AnnsDay { date: "2026-11-02", shift: 22, worked: (22, 24) }
-  morning = AnnsDay { date: "2026-11-03", shift: 6, worked: (0, 14) }
-  (first, second) = each((night, morning), (morning, night))
-  with_server(() => {
-    sides = set_up_plant()
-    expect sides.submit(first).status() == 204
-    expect is_refused(sides.submit(second), 409, "same_day")
-  })
-}
-
 const small_hours = AnnsDay { date: "2026-11-03", shift: none, worked: (0, 2) }
-
-test "a voided day holds nothing up" {
-  with_server(() => {
-    sides = set_up_plant()
-    expect sides.submit(late_shift).status() == 204
-    expect is_refused(sides.submit(small_hours), 409, "same_day")
-    expect sides.submit(AnnsDay { ..late_shift, worked: none }).status() == 204
-    expect sides.submit(small_hours).status() == 204
-  })
-}
-
-test "the rest of a night takes a supplement once the month in which it began is closed" {
-  with_server(() => {
-    sides = set_up_plant()
-    evening = AnnsDay { ..late_shift, date: "2026-10-31" }
-    rest = AnnsDay { ..small_hours, date: "2026-11-01" }
-    expect sides.submit(evening).status() == 204
-    expect is_refused(sides.submit(rest), 409, "same_day")
-    signed = sides.council.get("/months/2026-10").json_at("report")
-    expect sides.close("2026-10").text_at("status") == "closed"
-    expect is_refused(sides.submit(rest), 409, "same_day")
-
-    whole = AnnsDay { ..evening, worked: (14, 26) }
-    expect sides.supplement_on(whole.date, whole.workday()).status() == 204
-    expect sides.rows("2026-11", "without_consent", ["date", "minutes"]) == ["2026-10-31 120"]
-    expect sides.council.get("/months/2026-10").json_at("report") == signed
-  })
-}
-
-test "a day that goes on from another, and has an overlap too, is refused for the overlap" {
-  between = each(
-    AnnsDay { date: "2026-11-03", shift: none, worked: (0, 31) },
-    AnnsDay { date: "2026-11-03", shift: 23, worked: (0, 30) },
-  )
-  with_server(() => {
-    sides = set_up_plant()
-    for day in [late_shift, AnnsDay { date: "2026-11-04", shift: 6, worked: (6, 14) }] {
-      expect sides.submit(day).status() == 204
-    }
-
-    expect is_refused(sides.submit(between), 409, "overlap")
-  })
-}
-
-test "of two halves of a night at once, only one counts" {
-  with_server(() => {
-    sides = set_up_plant()
-    days = [late_shift, small_hours]
-    replies = simulate(only: [], () => tasks.map_index(2, i => sides.submit(days[i])))
-    expect replies.count(reply => reply.status() == 204) == 1
-    expect replies.count(reply => is_refused(reply, 409, "same_day")) == 1
-    expect sides.count_versions() == 1
-  })
-}
-
-test "the route and the database refuse to split a day's work, even three dates later" {
-  longest = ("2026-11-02", workday_of(none, [(november(2, 23) + 30m, november(4, 23) + 30m)]))
-  an_hour_later = ("2026-11-05", workday_of(none, [(november(5, 0) + 30m, november(5, 2))]))
-  (first, second) = each((longest, an_hour_later), (an_hour_later, longest))
-  with_server(() => {
-    sides = set_up_plant()
-    expect sides.submit_on(first.0, first.1).status() == 204
-    expect is_refused(sides.submit_on(second.0, second.1), 409, "same_day")
-    expect rule_against_on(second.0, second.1) == "one_day_is_never_split"
-  })
-}
-
-test "they do five dates later too, if that work began late in the longest shift" {
-  longest = AnnsDay { date: "2026-11-02", shift: 23, scheduled: 2880, worked: (70, 118) }
-  an_hour_later = AnnsDay { date: "2026-11-07", shift: 0, worked: (-1, 8) }
-  (first, second) = each((longest, an_hour_later), (an_hour_later, longest))
-  with_server(() => {
-    sides = set_up_plant()
-    expect sides.submit(first).status() == 204
-    expect is_refused(sides.submit(second), 409, "same_day")
-    expect rule_against_day(second) == "one_day_is_never_split"
-  })
-}
-
-test "the break decides just the same if the later date's work came first" {
-  (until, is_split) = each((3, true), (2, false))
-  night = AnnsDay { date: "2026-11-02", shift: 22, worked: (28, 30) }
-  before_it = AnnsDay { ..small_hours, worked: (0, until) }
-  (first, second) = each((night, before_it), (before_it, night))
-  with_server(() => {
-    sides = set_up_plant()
-    expect sides.submit(first).status() == 204
-    if is_split {
-      expect is_refused(sides.submit(second), 409, "same_day")
-      expect rule_against_day(second) == "one_day_is_never_split"
-    } else {
-      expect sides.submit(second).status() == 204
-    }
-  })
-}
 
 // Hands in each timesheet on the server and in the model, and closes the month between the lists.
 fn compare_nights(season: Season, while_open: [Entry], once_closed: [Entry] = []) {

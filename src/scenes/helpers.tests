@@ -7,7 +7,7 @@ import time { Date }
 import tzdata
 import zone { Zone }
 import server/db
-import server/scenarios { Reply, TestClient, as_user, kill, start, wait }
+import server/scenarios { Reply, TestClient, as_user, kill, move_clock, start, wait }
 import server/test_db
 import /src/database { Migrations }
 import /src/main
@@ -189,10 +189,36 @@ pub fn Sides.submit(self, sheet: Timesheet) -> Reply {
 // Submits a timesheet that a test builds on.
 pub fn Sides.record(self, sheet: Timesheet) { expect @submit(sheet).status() == 204 }
 
+pub fn Sides.supplement(self, sheet: Timesheet, reason: Str = "Forgotten") -> Reply {
+  @manager.put("/supplements/{sheet.employee}/{sheet.date}", sheet.body(reason))
+}
+
+// Of Ann's timesheets, whether or not they're current.
+pub fn Sides.count_versions(self) -> Int {
+  @council.get("/timesheets?employee=ann").int_at("items.size")
+}
+
 // ## Reports
 
 pub fn Sides.total(self, month: Str, name: Str) -> Int {
   @council.get("/months/{month}").int_at("report.total_minutes.{name}")
+}
+
+// These fields of each row in one of a report's lists, as in "ann 60".
+pub fn Sides.rows(
+  self,
+  month: Str,
+  list: Str,
+  fields: [Str] = ["employee", "minutes"],
+) -> List<Text> {
+  fields_of(@council.get("/months/{month}").json_at("report.{list}"), fields)
+}
+
+pub fn fields_of(list: Str, fields: [Str]) -> List<Text> {
+  shown = json.parse(list)
+  shown.root().items().map(row => {
+    fields.map(field => row.at(field).json().text().replace("\"", "")).join(" ")
+  })
 }
 
 // ## Closing
