@@ -363,10 +363,6 @@ fn workday_of(shift: Moment?, worked: [(Moment, Moment)]) -> Workday {
   }
 }
 
-fn Sides.count_versions(self) -> Int {
-  @council.get("/timesheets?employee=ann").int_at("items.size")
-}
-
 const small_hours = AnnsDay { date: "2026-11-03", shift: none, worked: (0, 2) }
 
 // Hands in each timesheet on the server and in the model, and closes the month between the lists.
@@ -734,121 +730,6 @@ fn fields_of(list: Str, fields: [Str]) -> List<Text> {
   })
 }
 
-test "a missing timesheet is booked in the next open month, and its own stays as it was signed" {
-  with_server(() => {
-    sides = closed_october()
-    october = sides.council.get("/months/2026-10").body
-    bos = Hours { until: "16:30" }
-    expect is_refused(sides.record("bo", bos), 409, "month_closed")
-    expect Sides { ..sides, manager: sides.council }.supplement("bo", bos).status() == 403
-    for blank in ["", " \t\n", "\u{a0}"] {
-      expect sides.supplement("bo", bos, blank).status() == 400
-    }
-
-    expect sides.supplement("bo", bos).status() == 204
-    expect is_refused(
-      sides.supplement("bo", Hours { ..bos, date: "2026-11-02" }),
-      409,
-      "month_open",
-    )
-
-    november = sides.council.get("/months/2026-11")
-    expect november.json_at("report.total_minutes")
-      == `{"overtime":150,"with_consent_in_advance":120,"with_late_consent":0,"without_consent":30,`
-        + `"unused_approvals":0,"time_off_carried_in":77,"time_off_earned":150,"time_off_settled":0,`
-        + `"time_off_owed":227,"time_off_overdue":227}`
-    expect november.json_at("report.supplements")
-      == `[{"date":"2026-10-05","employee":"bo","reason":"Forgotten","added_overtime_minutes":150,`
-        + `"added_time_off_minutes":0,"now_late_minutes":0}]`
-    expect sides.council.get("/time-off?employee=bo").int_at("owed.0.minutes") == 150
-    expect sides.council.get("/months/2026-10").body == october
-    expect is_refused(sides.close("2026-12"), 409, "earlier_month_open")
-
-    listed = sides.council.get("/timesheets")
-    expect not listed.json_at("items.0").contains("booked_in")
-    expect listed.text_at("items.1.reason") == "Forgotten"
-    expect listed.text_at("items.1.booked_in") == "2026-11"
-  })
-}
-
-test "a supplement adds to what was signed, and can be replaced down to that" {
-  with_server(() => {
-    sides = closed_october()
-    expect sides.supplement("ann", Hours { until: "15:30" }).status() == 204
-    expect sides.rows("2026-11", "with_consent") == ["ann 29"]
-    expect sides.total("2026-11", "time_off_earned") == 36
-    expect sides.rows("2026-11", "time_off_owed") == ["ann 113"]
-    expect sides.users_of(1) == ["ann 90 false"]
-    for less in [Hours { until: "15:00" }, Hours { until: "15:30", department: "press" }] {
-      expect is_refused(sides.supplement("ann", less), 409, "takes_away")
-    }
-
-    expect sides.supplement("ann", Hours { until: "15:01" }).status() == 204
-    expect sides.total("2026-11", "overtime") == 0
-    expect sides.rows("2026-11", "supplements", [
-      "added_overtime_minutes", "added_time_off_minutes",
-    ]) == ["0 0"]
-    expect sides.rows("2026-11", "time_off_owed") == ["ann 77"]
-  })
-}
-
-test "a month's supplements share the free places, in whichever order they come" {
-  bos = ("bo", "15:00")
-  cems = ("cem", "16:30")
-  supplements = each([bos, cems], [cems, bos])
-  with_server(() => {
-    sides = closed_october()
-    for (employee, until) in supplements {
-      expect sides.supplement(employee, Hours { until }).status() == 204
-    }
-
-    expect sides.rows("2026-11", "with_consent") == ["cem 120"]
-    expect sides.rows("2026-11", "without_consent") == ["bo 60", "cem 30"]
-    expect sides.rows("2026-11", "time_off_owed") == ["ann 77", "cem 150"]
-    expect sides.users_of(1) == ["ann 61 false", "cem 120 false"]
-  })
-}
-
-test "a place that was signed for a supplement isn't taken by a later one" {
-  with_server(() => {
-    sides = closed_october()
-    _ = sides.supplement("bo", Hours { until: "15:00" })
-    expect sides.close("2026-11").text_at("status") == "closed"
-    _ = sides.supplement("cem", Hours { until: "16:30" })
-    expect sides.rows("2026-12", "with_consent").is_empty()
-    expect sides.rows("2026-12", "without_consent") == ["cem 150"]
-    expect sides.rows("2026-12", "time_off_owed") == ["ann 77", "bo 75"]
-    expect sides.users_of(1) == ["ann 61 false", "bo 60 false"]
-    expect is_refused(sides.supplement("bo", Hours { until: "14:59" }), 409, "takes_away")
-  })
-}
-
-test "a supplement that shows a signed consent to be late says so" {
-  with_server(() => {
-    sides = closed_october(consent_at: clock("2026-10-05", "10:00"))
-    expect sides.total("2026-10", "with_consent_in_advance") == 61
-    expect sides.supplement("ann", Hours { from: "05:00", until: "15:01" }).status() == 204
-    for (name, minutes) in [
-      ("overtime", 60),
-      ("with_consent_in_advance", 0),
-      ("with_late_consent", 59),
-      ("without_consent", 1),
-      ("time_off_earned", 73),
-    ] {
-      expect sides.total("2026-11", name) == minutes
-    }
-
-    expect sides.rows("2026-11", "supplements", ["now_late_minutes"]) == ["61"]
-    expect sides.users_of(1) == ["ann 120 true"]
-    expect sides.approval_at(1, "is_late") == "true"
-
-    // It does even if it adds nothing.
-    expect sides.supplement("ann", Hours { from: "05:00", until: "14:01" }).status() == 204
-    expect sides.rows("2026-11", "supplements", ["now_late_minutes"]) == ["61"]
-    expect sides.users_of(1) == ["ann 61 true"]
-  })
-}
-
 // The council agrees at 10:00 on October 5th. It's then January.
 fn agreed_at_ten(
   head_count: Int = 2,
@@ -873,236 +754,6 @@ fn uses_in(list: Str) -> List<Text> {
     time_of_day = "{(began / 60).zero_pad(2)}:{(began % 60).zero_pad(2)}"
     when = if row.at("is_late").bool() { "late" } else { "in advance" }
     "{row.at("employee").text()} {row.at("minutes").int()} from {time_of_day} {when}"
-  })
-}
-
-test "a supplement can't make consent that was signed as late look timely" {
-  with_server(() => {
-    sides = agreed_at_ten()
-    _ = sides.record("ann", Hours { from: "05:00", until: "14:30" })
-    _ = sides.close("2026-10")
-    expect sides.total("2026-10", "with_late_consent") == 90
-    expect sides.supplement("ann", Hours { until: "15:30" }).status() == 204
-    expect sides.total("2026-11", "overtime") == 0
-    expect sides.page_of(1) == ["ann 90 from 05:00 late"]
-    expect sides.approval_at(1, "is_late") == "true"
-
-    // The signed start stands even if the new one is before the consent too.
-    _ = sides.supplement("ann", Hours { from: "05:30", until: "15:00" })
-    expect sides.page_of(1) == ["ann 90 from 05:00 late"]
-  })
-}
-
-test "someone who is kept late has the earliest start that was signed" {
-  with_server(() => {
-    sides = agreed_at_ten()
-    _ = sides.record("ann", Hours { from: "05:00", until: "14:00" })
-    _ = sides.record("bo", Hours { until: "14:10" })
-    _ = sides.close("2026-10")
-    for (month, from, until) in [("2026-11", "04:30", "14:00"), ("2026-12", "06:00", "15:40")] {
-      expect sides.supplement("ann", Hours { from, until }).status() == 204
-      expect sides.close(month).text_at("status") == "closed"
-    }
-
-    expect sides.page_of(1) == ["ann 100 from 04:30 late", "bo 10 from 14:00 in advance"]
-  })
-}
-
-test "consent that was signed as now late stays late after another supplement" {
-  with_server(() => {
-    sides = agreed_at_ten()
-    _ = sides.record("ann", Hours { until: "16:00" })
-    sides.expect_closed("2026-10")
-    _ = sides.supplement("ann", Hours { from: "05:00", until: "16:00" })
-    sides.expect_closed("2026-11")
-    expect sides.supplement("ann", Hours { until: "17:00" }).status() == 204
-    expect sides.page_of(1) == ["ann 120 from 05:00 late"]
-    expect sides.approval_at(1, "is_late") == "true"
-    expect sides.added("2026-12") == ["ann 0 120"]
-    expect sides.council.get("/timesheets?is_current=true").text_at("items.0.overtime_began_at")
-      == "2026-10-05T12:00:00.000Z"
-  })
-}
-
-test "added minutes are late if a signed version was, but not for one that was never signed" {
-  with_server(() => {
-    sides = agreed_at_ten()
-    _ = sides.record("ann", Hours { from: "05:00", until: "14:30" })
-    for from in ["04:00", "06:00"] { _ = sides.record("bo", Hours { from, until: "16:00" }) }
-    sides.expect_closed("2026-10")
-    for (employee, from) in [("ann", "06:00"), ("bo", "05:00"), ("bo", "06:00")] {
-      expect sides.supplement(employee, Hours { from, until: "16:00" }).status() == 204
-    }
-
-    expect sides.with_consent("2026-11") == ["ann 30 from 05:00 late"]
-    expect sides.added("2026-11") == ["ann 30 0", "bo 0 0"]
-    expect sides.page_of(1) == ["ann 120 from 05:00 late", "bo 120 from 14:00 in advance"]
-  })
-}
-
-test "a signed version that had no overtime gives the day no start" {
-  with_server(() => {
-    sides = agreed_at_ten()
-    _ = sides.record("ann", Hours { from: "05:00", until: "13:00" })
-    sides.expect_closed("2026-10")
-    expect sides.supplement("ann", Hours { until: "15:00" }).status() == 204
-    expect sides.with_consent("2026-11") == ["ann 60 from 14:00 in advance"]
-  })
-}
-
-test "added time off settles only overtime from an earlier date" {
-  (date, unmatched, owed) = each(("2026-10-12", 0, 17), ("2026-10-02", 60, 77))
-  with_server(() => {
-    sides = closed_october()
-    expect sides.supplement("ann", Hours { date, until: "13:00", off: 60 }).status() == 204
-    expect sides.rows("2026-11", "time_off_taken", ["date", "minutes", "unmatched_minutes"])
-      == ["{date} 60 {unmatched}"]
-    expect sides.total("2026-11", "time_off_settled") == 60 - unmatched
-    expect sides.total("2026-11", "time_off_owed") == owed
-  })
-}
-
-test "a supplement for a month that was closed empty ends a signature, and changes no closed month" {
-  with_server(() => {
-    sides = closed_october()
-    closed = ["2026-08", "2026-09", "2026-10"]
-    before = closed.map(month => sides.council.get("/months/{month}").body)
-    seen = sides.fingerprint("2026-11")
-    expect sign(sides.council, "2026-11", seen).text_at("status") == "open"
-    free_day = Hours { date: "2026-09-07", from: "08:00", until: "10:00", is_free: true }
-    expect sides.supplement("bo", free_day).status() == 204
-    expect is_refused(sign(sides.manager, "2026-11", seen), 409, "report_changed")
-    expect sides.rows("2026-11", "without_consent", ["date", "minutes"]) == ["2026-09-07 120"]
-
-    expect sides.supplement("bo", Hours { date: "2026-08-03", until: "13:00", off: 60 }).status()
-      == 204
-    expect closed.map(month => sides.council.get("/months/{month}").body) == before
-  })
-}
-
-test "unmatched time off settles a supplement's earlier overtime, and each minute of it once" {
-  with_server(() => {
-    sides = open_october()
-    _ = sides.record("bo", Hours { date: "2026-10-02", until: "13:30", off: 30 })
-    _ = sides.record("bo", Hours { date: "2026-10-20", until: "12:20", off: 100 })
-    _ = sides.close("2026-10")
-    fields = ["date", "minutes", "unmatched_minutes", "employee"]
-
-    expect sides.supplement("bo", Hours { until: "15:00" }).status() == 204
-    expect sides.total("2026-11", "time_off_earned") == 75
-    expect sides.rows("2026-11", "time_off_taken", fields) == ["2026-10-20 75 0 bo"]
-    expect sides.close("2026-11").text_at("status") == "closed"
-
-    expect sides.supplement("bo", Hours { until: "16:00" }).status() == 204
-    expect sides.total("2026-12", "time_off_earned") == 75
-    expect sides.rows("2026-12", "time_off_taken", fields) == ["2026-10-20 25 0 bo"]
-    expect sides.rows("2026-12", "time_off_owed", ["employee", "minutes", "is_overdue"])
-      == ["ann 77 true", "bo 50 true"]
-  })
-}
-
-test "every check on a timesheet applies to a supplement, before it's compared with the signed one" {
-  with_server(() => {
-    sides = closed_october()
-    less = Hours { until: "14:00" }
-    expect sides.supplement("nobody", less).status() == 404
-    unknown = Hours { ..less, department: "foundry" }
-    expect is_refused(sides.supplement("ann", unknown), 400, "unknown_department")
-    expect is_refused(
-      sides.supplement("ann", Hours { until: "05:00" }),
-      400,
-      "periods_out_of_order",
-    )
-    expect sides.manager.put("/supplements/ann/2026-10-05", less.body()).status() == 400
-    misspelled = with_reason(less.body().replace("time_off_minutes", "time_off"))
-    expect sides.manager.put("/supplements/ann/2026-10-05", misspelled).status() == 400
-    expect sides.supplement("bo", less, "A \u{0} in it").status() == 400
-
-    night = workday_of(none, [(clock("2026-10-04", "22:00"), clock("2026-10-05", "04:00"))])
-    expect sides.supplement_on("2026-10-04", night).status() == 204
-    for (from, code) in [("03:00", "overlap"), ("05:00", "same_day"), ("05:01", "takes_away")] {
-      expect is_refused(sides.supplement("ann", Hours { from, until: "08:00" }), 409, code)
-    }
-
-    expect sides.count_versions() == 2
-  })
-}
-
-test "a supplement can't take signed time off away, but may move a day that has no overtime" {
-  with_server(() => {
-    sides = open_october()
-    day_off = Hours { date: "2026-10-12", until: "13:00", off: 30 }
-    _ = sides.record("ann", day_off)
-    _ = sides.close("2026-10")
-    for less in [Hours { ..day_off, off: 29 }, Hours { ..day_off, off: 0, until: "15:00" }] {
-      expect is_refused(sides.supplement("ann", less), 409, "takes_away")
-    }
-
-    expect sides.supplement("ann", Hours { ..day_off, off: 50, department: "press" }).status()
-      == 204
-    expect sides.rows("2026-11", "time_off_taken") == ["ann 20"]
-    expect sides.rows("2026-11", "time_off_owed") == ["ann 27"]
-  })
-}
-
-// November has a supplement of Ann's, and lacks only the council's signature.
-fn Sides.half_sign_november(self) -> Text {
-  _ = @supplement("ann", Hours { until: "15:30" })
-  seen = @fingerprint("2026-11")
-  _ = sign(@manager, "2026-11", seen)
-  seen
-}
-
-// The council signs while Ann's supplement is replaced and Bo gets one. Returns the three statuses.
-fn Sides.race_november(self, seen: Str, head_start: Duration = 0s) -> List<Int> {
-  tasks.map_index(3, i => {
-    if i == 0 { return sign(@council, "2026-11", seen).status() }
-
-    wait(head_start)
-    (employee, until) = if i == 1 { ("ann", "15:40") } else { ("bo", "15:00") }
-    @supplement(employee, Hours { until }).status()
-  })
-}
-
-fn Sides.expect_each_booked_once(self, statuses: [Int]) {
-  if statuses == [200, 204, 204] {
-    expect @rows("2026-11", "with_consent") == ["ann 29"]
-    expect @rows("2026-12", "with_consent") == ["ann 10", "bo 60"]
-  } else {
-    expect statuses == [409, 204, 204]
-    expect @rows("2026-11", "with_consent") == ["ann 39", "bo 60"]
-    expect @total("2026-12", "overtime") == 0
-  }
-}
-
-test "supplements that race the last signature are in the signed report, or in the next month" {
-  with_server(() => {
-    sides = closed_october()
-    seen = sides.half_sign_november()
-    sides.expect_each_booked_once(simulate(only: [], () => sides.race_november(seen)))
-  })
-}
-
-test "that holds whenever they come during a slow closing" {
-  head_start = 150ms * each(0..20)
-  with_server(() => {
-    sides = closed_october()
-    seen = sides.half_sign_november()
-    set_peer("sql", :slow(100ms))
-    sides.expect_each_booked_once(sides.race_november(seen, head_start))
-  })
-}
-
-test "of two supplements for one day at once, one is current and counts" {
-  with_server(() => {
-    sides = closed_october()
-    statuses = simulate(only: [], () => tasks.map_index(2, i => {
-      sides.supplement("ann", Hours { until: "15:{11 + 10 * i}" }).status()
-    }))
-
-    expect statuses == [204, 204] and sides.count_versions() == 3
-    current = sides.council.get("/timesheets?is_current=true").int_at("items.0.overtime_minutes")
-    expect sides.total("2026-11", "overtime") == current - 61
   })
 }
 

@@ -22,6 +22,9 @@ pub fn is_refused(reply: Reply, status: Int, code: Str) -> Bool {
 
 // ## Time
 
+// The date of a test's timesheets and consent, unless it gives another.
+pub const usual_date: Str = "2026-10-05"
+
 const berlin: Zone = tzdata.load("Europe/Berlin") else panic("tzdata has Berlin")
 
 // A time on the plant's clocks, such as "06:00". As in a timetable, "02:00+1" is on the day after
@@ -35,6 +38,12 @@ pub fn at(date: Str, time_of_day: Str) -> Moment {
 
   :unique(moment) = berlin.to_moment(wall) else panic("the clocks show that time once")
   moment
+}
+
+// The other way round, for a moment on the usual date or after it.
+fn time_of_day_at(moment: Moment) -> Text {
+  days = (moment - at(usual_date, "00:00")) / 24h
+  berlin.format("%H:%M", moment) + if days == 0 { "" } else { "+{days}" }
 }
 
 // Time passes quickest while the server is off.
@@ -124,15 +133,39 @@ pub fn Sides.agree(
   id
 }
 
+// A plant whose council agreed to overtime in the paint shop on the usual date, with time off
+// that's due on November 30th. That's request 1, and it's now January.
+pub fn plant_with_consent(
+  head_count: Int = 2,
+  minutes_each: Int = 120,
+  percent: Int = 100,
+  given_at: Moment = at(usual_date, "10:00"),
+) -> Sides {
+  move_clock(given_at - Clock.now())
+  sides = set_up_plant()
+  _ = sides.agree(usual_date, head_count, minutes_each, (percent, "2026-11-30"))
+  skip_to(at("2027-01-09", "09:00"))
+  sides
+}
+
 // A part of the approval for a request's first line, as JSON.
 pub fn Sides.approval_at(self, id: Int, path: Str) -> Text {
   @council.get("/requests/{id}").json_at("lines.0.approval.{path}")
 }
 
-// ## Timesheets
+// Who used that approval, as in "ann 90 from 14:00 in advance".
+pub fn Sides.page_of(self, id: Int) -> List<Text> { uses_in(@approval_at(id, "used_by")) }
 
-// The date of a test's timesheets and consent, unless it gives another.
-pub const usual_date: Str = "2026-10-05"
+fn uses_in(list: Str) -> List<Text> {
+  shown = json.parse(list)
+  shown.root().items().map(row => {
+    began = time_of_day_at(row.at("overtime_began_at").decode<Moment>())
+    when = if row.at("is_late").bool() { "late" } else { "in advance" }
+    "{row.at("employee").text()} {row.at("minutes").int()} from {began} {when}"
+  })
+}
+
+// ## Timesheets
 
 pub data Timesheet {
   employee: Text = "ann",
@@ -212,6 +245,16 @@ pub fn Sides.rows(
   fields: [Str] = ["employee", "minutes"],
 ) -> List<Text> {
   fields_of(@council.get("/months/{month}").json_at("report.{list}"), fields)
+}
+
+// A report's rows with consent, in the words of `page_of`.
+pub fn Sides.with_consent(self, month: Str) -> List<Text> {
+  uses_in(@council.get("/months/{month}").json_at("report.with_consent"))
+}
+
+// Each supplement's person, added overtime and `now_late_minutes`, as in "ann 30 0".
+pub fn Sides.added(self, month: Str) -> List<Text> {
+  @rows(month, "supplements", ["employee", "added_overtime_minutes", "now_late_minutes"])
 }
 
 pub fn fields_of(list: Str, fields: [Str]) -> List<Text> {
