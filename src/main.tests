@@ -905,31 +905,6 @@ fn Sides.set_grace(self, minutes: Int) {
   expect @council.put("/grace", json.object().int("minutes", minutes).finish()).status() == 204
 }
 
-fn Sides.both_read_grace(self, body: Str) -> Bool {
-  @manager.get("/grace").body == body and @council.get("/grace").body == body
-}
-
-test "only the council sets the grace, from 0 to 15 minutes, and both sides read it" {
-  with_server(() => {
-    sides = set_up_plant()
-    expect sides.both_read_grace(`{"minutes":0}`)
-    for other in [sides.manager, admin()] {
-      expect other.put("/grace", `{"minutes":5}`).status() == 403
-    }
-
-    for bad in [`{"minutes":16}`, `{"minutes":-1}`, `{"minutes":2.5}`, `{}`] {
-      expect sides.council.put("/grace", bad).status() == 400
-    }
-
-    expect sides.both_read_grace(`{"minutes":0}`)
-    for minutes in [15, 5] { sides.set_grace(minutes) }
-    expect sides.both_read_grace(`{"minutes":5}`)
-    kill()
-    start([])
-    expect sides.both_read_grace(`{"minutes":5}`)
-  })
-}
-
 test "the database keeps one grace, which only a council account sets" {
   with_server(() => {
     _ = set_up_plant()
@@ -941,150 +916,11 @@ test "the database keeps one grace, which only a council account sets" {
   })
 }
 
-fn with_grace(minutes: Int = 5, consent_at: Str = "10:00") -> Sides {
-  sides = agreed_at_ten(time_of_day: consent_at)
-  sides.set_grace(minutes)
-  sides
-}
-
 fn Sides.with_consent(self, month: Str) -> List<Text> {
   uses_in(@council.get("/months/{month}").json_at("report.with_consent"))
 }
 
 const three_minutes_early = Hours { from: "05:57", until: "16:00" }
-
-test "an open month follows the grace at once, and the list of timesheets stays as clocked" {
-  with_server(() => {
-    sides = agreed_at_ten()
-    _ = sides.record("ann", three_minutes_early)
-    first = sides.council.get("/months/2026-10")
-    expect sides.with_consent("2026-10") == ["ann 120 from 05:57 late"]
-    expect sides.total("2026-10", "without_consent") == 3 and not first.contains("grace_minutes")
-
-    sides.set_grace(5)
-    expect sides.council.get("/months/2026-10").int_at("report.grace_minutes") == 5
-    expect sides.total("2026-10", "overtime") == 120
-    expect sides.with_consent("2026-10") == ["ann 120 from 14:00 in advance"]
-    expect sides.page_of(1) == ["ann 120 from 14:00 in advance"]
-    listed = sides.council.get("/timesheets")
-    expect listed.int_at("items.0.overtime_minutes") == 123
-    expect listed.text_at("items.0.overtime_began_at") == "2026-10-05T03:57:00.000Z"
-
-    sides.set_grace(0)
-    expect sides.council.get("/months/2026-10").body == first.body
-  })
-}
-
-test "someone who comes a minute earlier than the grace has all of their minutes counted" {
-  with_server(() => {
-    sides = with_grace()
-    _ = sides.record("ann", Hours { from: "05:55", until: "15:00" })
-    _ = sides.record("bo", Hours { from: "05:54", until: "15:00" })
-    expect sides.with_consent("2026-10")
-      == ["ann 60 from 14:00 in advance", "bo 66 from 05:54 late"]
-    expect sides.total("2026-10", "unused_approvals") == 114
-    expect sides.total("2026-10", "time_off_owed") == 126
-  })
-}
-
-test "overtime within the grace is none, except on a day without a shift" {
-  with_server(() => {
-    sides = with_grace()
-    date = "2026-10-06"
-    _ = sides.record("ann", Hours { date, from: "05:55", until: "14:05" })
-    _ = sides.record("bo", Hours { date, until: "14:06" })
-    _ = sides.record("cem", Hours { date, from: "08:00", until: "08:04", is_free: true })
-    expect sides.total("2026-10", "overtime") == 10
-    expect sides.rows("2026-10", "without_consent") == ["bo 6", "cem 4"]
-  })
-}
-
-test "within the grace, overtime begins once the schedule is worked from the shift's start" {
-  (consent_at, when) = each(("14:28", "in advance"), ("14:31", "late"))
-  with_server(() => {
-    sides = with_grace(consent_at: consent_at)
-    worked = [("05:57", "10:00"), ("10:30", "15:30")].map(
-      ((from, until)) => (clock("2026-10-05", from), clock("2026-10-05", until))
-    )
-    _ = sides.submit_on("2026-10-05", workday_of(clock("2026-10-05", "06:00"), worked))
-    expect sides.with_consent("2026-10") == ["ann 60 from 14:30 {when}"]
-  })
-}
-
-// There's one place and no grace, so Bo's two minutes in advance take it from Ann.
-fn one_place_for_two() -> Sides {
-  sides = agreed_at_ten(head_count: 1)
-  _ = sides.record("ann", three_minutes_early)
-  _ = sides.record("bo", Hours { until: "14:02" })
-  sides
-}
-
-fn Sides.owed_today(self) -> List<Text> {
-  fields_of(@council.get("/time-off").json_at("owed"), ["employee", "minutes"])
-}
-
-test "a new grace can move a place and its time off, and ends a signature" {
-  with_server(() => {
-    sides = one_place_for_two()
-    expect sides.owed_today() == ["bo 2"]
-    expect sides.rows("2026-10", "without_consent") == ["ann 123"]
-    seen = sides.fingerprint("2026-10")
-    expect sign(sides.council, "2026-10", seen).text_at("status") == "open"
-
-    sides.set_grace(5)
-    expect is_refused(sign(sides.manager, "2026-10", seen), 409, "report_changed")
-    expect sides.with_consent("2026-10") == ["ann 120 from 14:00 in advance"]
-    expect sides.owed_today() == ["ann 120"]
-    expect not sides.council.get("/months/2026-10").contains(`"bo"`)
-  })
-}
-
-test "a timesheet is checked by its clocked times, whatever the grace" {
-  with_server(() => {
-    sides = with_grace()
-    early = Hours { from: "05:57", until: "13:00", off: 60 }
-    expect is_refused(sides.record("ann", early), 400, "time_off_not_free")
-    expect sides.record("ann", Hours { ..early, off: 57 }).status() == 204
-  })
-}
-
-test "a new grace changes nothing of a closed month, even one that was closed empty" {
-  (closed_with, later) = each((0, 5), (5, 0), (5, 1))
-  with_server(() => {
-    sides = one_place_for_two()
-    sides.set_grace(closed_with)
-    paths = ["/months/2026-09", "/months/2026-10", "/requests/1", "/time-off"]
-    expect sides.close("2026-10").text_at("status") == "closed"
-    signed = paths.map(path => sides.council.get(path).body)
-
-    sides.set_grace(later)
-    expect paths.map(path => sides.council.get(path).body) == signed
-    expect sides.close("2026-12").text_at("status") == "closed"
-    expect paths.map(path => sides.council.get(path).body) == signed
-  })
-}
-
-test "a grace that races the last signature keeps the month open, or leaves it as signed" {
-  head_start = 200ms * each(0..10)
-  with_server(() => {
-    sides = one_place_for_two()
-    seen = sides.fingerprint("2026-10")
-    _ = sign(sides.manager, "2026-10", seen)
-    set_peer("sql", :slow(100ms))
-    statuses = tasks.map_index(2, i => {
-      if i == 0 { return sign(sides.council, "2026-10", seen).status() }
-
-      wait(head_start)
-      sides.council.put("/grace", `{"minutes":5}`).status()
-    })
-
-    is_closed = statuses == [200, 204]
-    expect is_closed or statuses == [409, 204]
-    expect (sides.fingerprint("2026-10") == seen) == is_closed
-    expect sides.page_of(1) == sides.with_consent("2026-10")
-    expect sides.owed_today() == [if is_closed { "bo 2" } else { "ann 120" }]
-  })
-}
 
 test "the database closes a month only with the current grace, as its report gives it" {
   with_server(() => {
@@ -1107,124 +943,6 @@ fn Sides.added(self, month: Str) -> List<Text> {
 }
 
 fn Sides.expect_closed(self, month: Str) { expect @close(month).text_at("status") == "closed" }
-
-test "a supplement adds, or takes away, by the overtime that counts" {
-  with_server(() => {
-    sides = with_grace()
-    _ = sides.record("ann", Hours { from: "05:57", until: "14:04" })
-    _ = sides.record("bo", Hours { until: "14:30" })
-    sides.expect_closed("2026-10")
-    expect sides.with_consent("2026-10") == ["bo 30 from 14:00 in advance"]
-    expect sides.total("2026-10", "overtime") == 30
-
-    less = Hours { from: "05:57", until: "14:27" }
-    expect is_refused(sides.supplement("bo", less), 409, "takes_away")
-    expect sides.supplement("ann", Hours { from: "05:57", until: "14:30" }).status() == 204
-    expect sides.with_consent("2026-11") == ["ann 30 from 14:00 in advance"]
-    expect sides.added("2026-11") == ["ann 30 0"]
-    expect sides.total("2026-11", "time_off_earned") == 30
-    expect sides.total("2026-11", "time_off_owed") == 60
-    sides.expect_closed("2026-11")
-  })
-}
-
-test "a supplement may drop or move minutes that never counted" {
-  with_server(() => {
-    sides = with_grace()
-    _ = sides.record("ann", Hours { from: "05:57", until: "14:04" })
-    _ = sides.record("bo", Hours { from: "05:57", until: "14:30" })
-    sides.expect_closed("2026-10")
-    expect sides.supplement("ann", Hours { until: "14:00", department: "press" }).status() == 204
-    expect sides.supplement("bo", Hours { until: "14:30" }).status() == 204
-    expect sides.added("2026-11") == ["ann 0 0", "bo 0 0"]
-    sides.expect_closed("2026-11")
-  })
-}
-
-test "after the grace is raised, a supplement is set against all that was signed" {
-  with_server(() => {
-    sides = one_place_for_two()
-    sides.expect_closed("2026-10")
-    sides.set_grace(5)
-    less = Hours { from: "05:57", until: "15:59" }
-    expect is_refused(sides.supplement("ann", less), 409, "takes_away")
-    expect sides.supplement("ann", Hours { ..less, until: "16:30" }).status() == 204
-    expect sides.rows("2026-11", "without_consent") == ["ann 30"]
-    expect sides.page_of(1) == ["bo 2 from 14:00 in advance"]
-    sides.expect_closed("2026-11")
-  })
-}
-
-test "after the grace is lowered, a closed day gains nothing by the same times" {
-  with_server(() => {
-    sides = with_grace()
-    anns = Hours { from: "05:57", until: "15:00" }
-    _ = sides.record("ann", anns)
-    _ = sides.record("bo", Hours { until: "14:04" })
-    sides.expect_closed("2026-10")
-    sides.set_grace(0)
-    expect sides.supplement("ann", anns).status() == 204
-    expect sides.added("2026-11") == ["ann 0 0"] and sides.total("2026-11", "overtime") == 0
-    expect sides.page_of(1) == ["ann 60 from 14:00 in advance"]
-    sides.expect_closed("2026-11")
-
-    sides.set_grace(5)
-    expect sides.page_of(1) == ["ann 60 from 14:00 in advance"]
-  })
-}
-
-test "a grace that's raised under a waiting supplement takes nothing from it" {
-  with_server(() => {
-    sides = agreed_at_ten()
-    _ = sides.record("ann", Hours { from: "05:57", until: "15:00" })
-    _ = sides.record("bo", Hours { until: "14:03" })
-    sides.expect_closed("2026-10")
-    shown: List<Text> = ["ann 64 from 05:57 late", "bo 5 from 14:00 in advance"]
-    _ = sides.supplement("ann", Hours { from: "05:57", until: "15:01" })
-    _ = sides.supplement("bo", Hours { until: "14:05" })
-    _ = sides.supplement("cem", Hours { until: "14:30" })
-    expect sides.added("2026-11") == ["ann 1 0", "bo 2 0", "cem 30 0"]
-
-    sides.set_grace(5)
-    expect sides.added("2026-11") == ["ann 1 0", "bo 2 0", "cem 30 0"]
-    expect sides.rows("2026-11", "without_consent") == ["cem 30"]
-    expect sides.page_of(1) == shown and sides.owed_today() == ["ann 64", "bo 5"]
-    sides.expect_closed("2026-11")
-    expect sides.page_of(1) == shown
-
-    // Those minutes can't be added a second time, nor be moved.
-    for less in [Hours { until: "14:00" }, Hours { until: "14:10", department: "press" }] {
-      expect is_refused(sides.supplement("bo", less), 409, "takes_away")
-    }
-
-    expect sides.supplement("bo", Hours { until: "14:10" }).status() == 204
-    expect sides.added("2026-12") == ["bo 5 0"]
-    sides.expect_closed("2026-12")
-  })
-}
-
-test "a supplement counts by the grace that its date was closed with" {
-  (closed_with, later, use) = each((0, 5, "05:57 late"), (5, 0, "14:00 in advance"))
-  with_server(() => {
-    sides = agreed_at_ten(minutes_each: 240)
-    sides.set_grace(closed_with)
-    _ = sides.record("ann", three_minutes_early)
-    sides.expect_closed("2026-10")
-    sides.set_grace(later)
-    for (until, added) in [("16:00", 0), ("16:02", 2), ("16:30", 30)] {
-      expect sides.supplement("ann", Hours { ..three_minutes_early, until }).status() == 204
-      expect sides.added("2026-11") == ["ann {added} 0"]
-      expect sides.with_consent("2026-11").join("")
-        == if added == 0 { "" } else { "ann {added} from {use}" }
-    }
-
-    // It still does once it's signed, in a month that has the other grace.
-    sides.expect_closed("2026-11")
-    expect sides.supplement("ann", Hours { ..three_minutes_early, until: "16:31" }).status() == 204
-    expect sides.with_consent("2026-12") == ["ann 1 from {use}"]
-    sides.expect_closed("2026-12")
-  })
-}
 
 // The migrations from when a supplement took the grace of the month that it was booked in, and two
 // reports that that build made.

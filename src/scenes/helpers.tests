@@ -165,6 +165,12 @@ fn uses_in(list: Str) -> List<Text> {
   })
 }
 
+// ## Grace
+
+pub fn Sides.set_grace(self, minutes: Int) {
+  expect @council.put("/grace", json.object().int("minutes", minutes).finish()).status() == 204
+}
+
 // ## Timesheets
 
 pub data Timesheet {
@@ -257,7 +263,12 @@ pub fn Sides.added(self, month: Str) -> List<Text> {
   @rows(month, "supplements", ["employee", "added_overtime_minutes", "now_late_minutes"])
 }
 
-pub fn fields_of(list: Str, fields: [Str]) -> List<Text> {
+// The time off that's owed, as in "ann 60".
+pub fn Sides.owed_today(self) -> List<Text> {
+  fields_of(@council.get("/time-off").json_at("owed"), ["employee", "minutes"])
+}
+
+fn fields_of(list: Str, fields: [Str]) -> List<Text> {
   shown = json.parse(list)
   shown.root().items().map(row => {
     fields.map(field => row.at(field).json().text().replace("\"", "")).join(" ")
