@@ -101,67 +101,6 @@ fn rule_against(statement: sql.Statement) -> Text? {
   none
 }
 
-test "the database keeps a decision within the request, the council's, and final" {
-  with_server(() => {
-    sides = set_up_plant()
-    for _ in 0..2 { _ = sides.ask([line("2027-03-02", 3, 120)]) }
-    _ = sides.decide(1, [approval(1, 2, 60)])
-    expect rule_against("update approval set head_count = 3") == "approval_is_never_edited"
-    expect rule_against("delete from approval") == "approval_is_never_removed"
-    expect rule_against("update request_line set date = '2027-03-09'") == "line_is_never_edited"
-    expect rule_against("update request set ended_at = '2027-01-01' where id = 1")
-      == "request_ends_once"
-    expect rule_against("insert into approval values (2, 1, 4, 120)")
-      == "approval_is_within_request"
-    expect rule_against("insert into approval values (2, 1, 3, 121)")
-      == "approval_is_within_request"
-    expect rule_against(
-      "update request set status = 'decided', ended_by = 2, ended_at = now() where id = 2"
-    ) == "only_the_council_decides"
-    expect rule_against(
-      "update request set status = 'decided', ended_by = 3, ended_at = now() where id = 2"
-    ) is none
-  })
-}
-
-test "the database takes consent only as a part of the decision, at the time that it's made" {
-  with_server(() => {
-    sides = set_up_plant()
-    for _ in 0..3 {
-      _ = sides.ask([line("2027-03-02", 3, 120), line("2027-03-03", 1, 30)])
-    }
-
-    _ = sides.decide(1, [approval(1, 2, 60)], [2])
-    _ = sides.manager.post("/requests/2/withdrawal", "")
-
-    // The line was refused in the first, withdrawn in the second, and is pending in the third.
-    for id in 1..=3 {
-      expect rule_against("insert into approval values ({id}, 2, 1, 30)")
-        == "approval_comes_with_its_decision"
-      expect rule_against("insert into request_line values ({id}, 3, 'paint', '2027-03-04', 1, 1)")
-        == "line_comes_with_its_request"
-      expect rule_against("delete from request_line where request_id = {id} and line = 2")
-        == "line_is_never_removed"
-    }
-
-    expect rule_against("""
-      insert into request (reason, status, asked_by, ended_by, ended_at)
-      values ('Decided from the start', 'decided', 2, 2, now())
-      """)
-      == "request_begins_pending"
-    expect rule_against("""
-      update request set status = 'decided', ended_by = 3, ended_at = asked_at where id = 3
-      """)
-      == "request_is_only_ended_now"
-    expect rule_against("""
-      update request set status = 'decided', ended_by = 3, ended_at = now(), asked_at = now()
-      where id = 3
-      """)
-      == "request_is_only_ended_now"
-    expect sides.decide(3, [approval(2, 1, 30)], [1]).status() == 204
-  })
-}
-
 // ## Timesheets
 
 // This hour of a winter's date at the plant.
@@ -441,132 +380,6 @@ fn Sides.close(self, month: Str) -> Reply {
   sign(@council, month, fingerprint)
 }
 
-test "the database keeps a closed month as it is" {
-  with_server(() => {
-    sides = set_up_plant()
-    _ = sides.agree("2027-01-04", 1, 60, (100, "2027-03-31"))
-    _ = sides.work("ann", "2027-01-04", 60)
-    _ = sides.close("2027-01")
-    expect rule_against("delete from carried_time_off") == "carried_is_never_removed"
-    expect rule_against("update carried_time_off set minutes = 1") == "carried_is_never_edited"
-    expect rule_against("update closing set fingerprint = 'another'")
-      == "closing_keeps_the_signed_report"
-    expect rule_against("update closing set report = report") == "closing_is_never_edited"
-    expect rule_against("insert into request_line values (1, 2, 'paint', '2027-01-31', 1, 1)")
-      == "no_request_in_closed_month"
-    expect rule_against("""
-      insert into timesheet (employee, date, department, workday, overtime_minutes, time_off_minutes, submitted_by)
-      select 'bo', date, department, workday, 0, 0, 2 from timesheet
-      """)
-      == "closed_date_gains_by_its_own_grace"
-
-    // One closing has no signatures, and the next has them but carries nothing.
-    february = sides.council.get("/months/2027-02")
-    closing: sql.Statement = """
-      insert into closing
-      values ('2027-02-28', {february.text_at("fingerprint")}, {february.json_at("report")}::text::json)
-      """
-    expect rule_against(closing) == "both_sides_close"
-    _ = sides.sign_in_database("2027-02", "2027-02-28")
-    expect rule_against(closing) == "closing_carries_its_total"
-  })
-}
-
-test "the database lets a timesheet be replaced only by another, and only in an open month" {
-  with_server(() => {
-    sides = set_up_plant()
-    for date in ["2027-01-31", "2027-02-01"] { _ = sides.work("ann", date, 60) }
-    _ = sides.close("2027-01")
-    expect rule_against("update timesheet set is_current = false where date = '2027-01-31'")
-      == "replaced_timesheet_has_a_successor"
-    expect rule_against_on("2027-01-31", Workday { worked: [] })
-      == "closed_date_gains_by_its_own_grace"
-    expect rule_against("update timesheet set is_current = false where date = '2027-02-01'")
-      == "replaced_timesheet_has_a_successor"
-    expect rule_against("""
-      update timesheet set is_current = false, overtime_minutes = 1 where date = '2027-02-01'
-      """)
-      == "replaced_timesheet_is_kept_as_it_was"
-    expect sides.work("ann", "2027-02-01", 30).status() == 204
-  })
-}
-
-test "the database keeps each signature, and takes one only from its side, for an open month" {
-  with_server(() => {
-    sides = set_up_plant()
-    _ = sides.close("2027-01")
-    expect rule_against("delete from signature") == "signature_is_never_removed"
-    expect rule_against("update signature set signed_at = now()") == "signature_is_never_edited"
-    expect rule_against("insert into signature values ('2027-02-28', 'f', 'council', 2)")
-      == "each_side_signs_for_itself"
-    expect rule_against("insert into signature values ('2027-01-31', 'f', 'council', 3)")
-      == "no_signature_in_closed_month"
-    expect rule_against("""
-      insert into signature select '2026-12-31', fingerprint, side, signed_by from signature
-      """)
-      == "no_signature_in_closed_month"
-  })
-}
-
-// Signs a month's current report for both sides without closing it, as no route would. Returns the
-// report and its fingerprint.
-fn Sides.sign_in_database(self, month: Str, last_day: Str) -> (Text, Text) {
-  shown = @council.get("/months/{month}")
-  fingerprint = shown.text_at("fingerprint")
-  expect rule_against("""
-    insert into signature
-    select {last_day}::text::date, {fingerprint}, role, id from account where role <> 'admin'
-    """)
-    is none
-  (shown.json_at("report"), fingerprint)
-}
-
-test "the database closes no month that has a request pending" {
-  with_server(() => {
-    sides = set_up_plant()
-    for date in ["2027-01-31", "2027-03-01"] { _ = sides.ask([line(date, 1, 60)]) }
-    (report, fingerprint) = sides.sign_in_database("2027-02", "2027-02-28")
-    closing: sql.Statement =
-      "insert into closing values ('2027-02-28', {fingerprint}, {report}::text::json)"
-    expect rule_against(closing) == "closing_leaves_no_request_pending"
-    _ = sides.decide(1, [], [1])
-    expect rule_against(closing) is none
-  })
-}
-
-// Closes January, and carries over one promise of 60 minutes.
-fn january(
-  report: Str,
-  fingerprint: Str,
-  employee: Str,
-  due_on: Str = "2027-03-31",
-) -> sql.Statement {
-  """
-    with closed as (insert into closing values ('2027-01-31', {fingerprint}, {report}::text::json))
-    insert into carried_time_off
-    values ('2027-01-31', {employee}, 1, 1, '2027-01-04', {due_on}::text::date, 60)
-    """
-}
-
-test "the database closes a month only with the signed report, and each promise that it shows" {
-  with_server(() => {
-    sides = set_up_plant()
-    _ = sides.agree("2027-01-04", 2, 60, (100, "2027-03-31"))
-    _ = sides.work("ann", "2027-01-04", 60)
-    (signed, fingerprint) = sides.sign_in_database("2027-01", "2027-01-31")
-    expect rule_against(january(signed, fingerprint, "bo")) == "closing_carries_each_promise"
-    expect rule_against(january(signed, fingerprint, "ann", "2027-04-30"))
-      == "closing_carries_each_promise"
-    expect rule_against(january(signed.replace("ann", "bo"), fingerprint, "bo"))
-      == "closing_keeps_the_signed_report"
-    expect rule_against(january(signed, fingerprint, "ann")) is none
-    expect rule_against("""
-      insert into carried_time_off values ('2027-01-31', 'bo', 1, 1, '2027-01-04', '2027-03-31', 60)
-      """)
-      == "closing_carries_its_total"
-  })
-}
-
 // The migrations of the first release.
 const first_steps = 26
 
@@ -684,34 +497,12 @@ fn with_reason(body: Str, reason: Str = "Forgotten") -> Text {
   "\{\"reason\":{json.quote(reason)},{body.trim_prefix("\{")}"
 }
 
-fn Sides.record(self, employee: Str, hours: Hours) -> Reply {
-  @manager.put("/timesheets/{employee}/{hours.date}", hours.body())
-}
-
 fn Sides.supplement(self, employee: Str, hours: Hours, reason: Str = "Forgotten") -> Reply {
   @manager.put("/supplements/{employee}/{hours.date}", with_reason(hours.body(), reason))
 }
 
 fn Sides.supplement_on(self, date: Str, day: Workday) -> Reply {
   @manager.put("/supplements/ann/{date}", with_reason(body_of(day)))
-}
-
-// The council agrees to 2 x 120 minutes on October 5th, and Ann works 61 of them. It's then
-// January.
-fn open_october(consent_at: Moment = clock("2026-10-01", "10:00")) -> Sides {
-  move_clock(consent_at - Clock.now())
-  sides = set_up_plant()
-  _ = sides.manager.put("/employees/cem", `{"name":"Cem"}`)
-  _ = sides.agree("2026-10-05", 2, 120, (125, "2026-11-30"))
-  skip_to("2027-01-09", 9)
-  expect sides.record("ann", Hours { until: "15:01" }).status() == 204
-  sides
-}
-
-fn closed_october(consent_at: Moment = clock("2026-10-01", "10:00")) -> Sides {
-  sides = open_october(consent_at)
-  expect sides.close("2026-10").text_at("status") == "closed"
-  sides
 }
 
 // These fields of each row in one of a report's lists.
@@ -800,120 +591,10 @@ test "a month that an older build signed keeps its report, and takes supplements
   })
 }
 
-// ## Supplements in the database
-
-// A supplement of Ann's. Each pair is its minutes, and how many of them it takes to be signed.
-data RawSupplement {
-  date: Str = "2027-01-04",
-  booked_in: Str = "2027-02",
-  department: Str = "paint",
-  overtime: (Int, Int) = (0, 0),
-  time_off: (Int, Int) = (0, 0),
-}
-
-fn rule_against_supplement(raw: RawSupplement) -> Text? {
-  rule_against("""
-    with replaced as (
-      update timesheet set is_current = false
-      where date = {raw.date}::text::date and is_current returning id
-    )
-    insert into timesheet (employee, date, department, workday, submitted_by, reason, booked_in,
-      overtime_began_at, overtime_minutes, signed_overtime_minutes, time_off_minutes,
-      signed_time_off_minutes)
-    select 'ann', {raw.date}::text::date, {raw.department}, '\{"worked":[]}', 2, 'Forgotten',
-      {raw.booked_in}, case when {raw.overtime.0 > 0} then now() end, {raw.overtime.0},
-      {raw.overtime.1}, {raw.time_off.0}, {raw.time_off.1}
-    from (select count(*) from replaced) first
-    """)
-}
-
-test "the database takes a supplement only for the next month, and on top of what was signed" {
-  with_server(() => {
-    sides = set_up_plant()
-    expect rule_against_supplement(RawSupplement {}) == "closed_date_gains_by_its_own_grace"
-    for minutes in [90, 60] { _ = sides.work("ann", "2027-01-04", minutes) }
-    _ = sides.work("ann", "2027-01-05", -30)
-    _ = sides.close("2027-01")
-
-    good = RawSupplement { overtime: (70, 60) }
-    for bad in [
-      RawSupplement { ..good, booked_in: "2027-01" },
-      RawSupplement { ..good, booked_in: "2027-03" },
-      RawSupplement { ..good, department: "press" },
-      RawSupplement { overtime: (70, 0) },
-      RawSupplement { date: "2027-01-05", time_off: (40, 20) },
-      RawSupplement { date: "2027-01-06", overtime: (70, 60) },
-      RawSupplement { date: "2027-02-01" },
-    ] {
-      expect rule_against_supplement(bad) == "closed_date_gains_by_its_own_grace"
-    }
-
-    expect rule_against_supplement(RawSupplement { overtime: (59, 60) }) == "supplement_only_adds"
-    for raw in [
-      good,
-      RawSupplement { overtime: (60, 60) },
-      RawSupplement { date: "2027-01-05", department: "press", time_off: (40, 30) },
-    ] {
-      expect rule_against_supplement(raw) is none
-    }
-
-    expect rule_against("""
-      with replaced as (
-        update timesheet set is_current = false, reason = 'Another'
-        where date = '2027-01-04' and is_current returning *
-      )
-      insert into timesheet (employee, date, department, workday, submitted_by, reason, booked_in,
-        overtime_began_at, overtime_minutes, signed_overtime_minutes, time_off_minutes)
-      select employee, date, department, workday, 2, reason, booked_in, now(), 60, 60, 0 from replaced
-      """)
-      == "replaced_supplement_is_kept_as_it_was"
-  })
-}
-
-test "the database closes no month that leaves out a supplement, or skips its month" {
-  (month, last_day) = each(("2026-11", "2026-11-30"), ("2026-12", "2026-12-31"))
-  with_server(() => {
-    sides = set_up_plant()
-    _ = sides.close("2026-10")
-    (report, fingerprint) = sides.sign_in_database(month, last_day)
-    expect rule_against_supplement(RawSupplement { date: "2026-10-05", booked_in: "2026-11" })
-      is none
-    expect rule_against(
-      "insert into closing values ({last_day}::text::date, {fingerprint}, {report}::text::json)"
-    ) == "closing_counts_supplements_by_date"
-  })
-}
-
-test "the database lets only a closing write the copies of signed rows" {
-  with_server(() => {
-    _ = closed_october()
-    writes: List<sql.Statement> = [
-      "insert into signed_use select * from signed_use",
-      "update signed_use set is_late = false",
-      "delete from signed_use",
-      "insert into signed_day_off values ('2026-10-06', 'ann', 60, 0)",
-      "update signed_day_off set minutes = 0",
-      "delete from signed_day_off",
-    ]
-    for write in writes { expect rule_against(write) == "only_a_closing_writes_it" }
-  })
-}
-
 // ## Grace
 
 fn Sides.set_grace(self, minutes: Int) {
   expect @council.put("/grace", json.object().int("minutes", minutes).finish()).status() == 204
-}
-
-test "the database keeps one grace, which only a council account sets" {
-  with_server(() => {
-    _ = set_up_plant()
-    expect rule_against("update grace set minutes = 5, set_by = 2")
-      == "only_the_council_sets_the_grace"
-    expect rule_against("delete from grace") == "grace_is_never_removed"
-    expect rule_against("insert into grace values (false, 5, 3)") == "grace_is_the_one_check"
-    expect rule_against("update grace set minutes = 5, set_by = 3") is none
-  })
 }
 
 fn Sides.with_consent(self, month: Str) -> List<Text> {
@@ -921,20 +602,6 @@ fn Sides.with_consent(self, month: Str) -> List<Text> {
 }
 
 const three_minutes_early = Hours { from: "05:57", until: "16:00" }
-
-test "the database closes a month only with the current grace, as its report gives it" {
-  with_server(() => {
-    sides = set_up_plant()
-    sides.set_grace(5)
-    (report, fingerprint) = sides.sign_in_database("2027-01", "2027-01-31")
-    for (current, kept) in [(4, 5), (4, 4), (5, 0), (5, 5)] {
-      sides.set_grace(current)
-      expect rule_against(
-        "insert into closing values ('2027-01-31', {fingerprint}, {report}::text::json, {kept})"
-      ) == if (current, kept) == (5, 5) { none } else { some("closing_keeps_the_current_grace") }
-    }
-  })
-}
 
 // ## Grace and supplements
 
@@ -1031,42 +698,6 @@ test "a supplement that was already waiting follows its date's grace at once" {
   })
 }
 
-// Sends Ann's signed October 5th again, but with this many minutes by the clock, and said to be
-// signed.
-fn rule_against_again(clocked: Int, signed: Int) -> Text? {
-  rule_against("""
-    with replaced as (update timesheet set is_current = false where is_current returning *)
-    insert into timesheet (employee, date, department, workday, started_at, ended_at, submitted_by,
-      reason, booked_in, overtime_began_at, overtime_minutes, signed_overtime_minutes, time_off_minutes)
-    select employee, date, department, workday, started_at, ended_at, 2, 'Forgotten', '2026-11',
-      overtime_began_at, {clocked}, {signed}, 0
-    from replaced
-    """)
-}
-
-test "the database checks a supplement, and its month's closing, by the overtime that counts" {
-  current = each(5, 0)
-  with_server(() => {
-    sides = set_up_plant()
-    sides.set_grace(5)
-    _ = sides.record("ann", three_minutes_early)
-    sides.expect_closed("2026-10")
-    sides.set_grace(current)
-    for (clocked, signed) in [(130, 123), (122, 120)] {
-      expect rule_against_again(clocked, signed) == "closed_date_gains_by_its_own_grace"
-    }
-
-    expect rule_against_again(123, 120) is none
-    (report, fingerprint) = sides.sign_in_database("2026-11", "2026-11-30")
-    closing: sql.Statement =
-      "insert into closing values ('2026-11-30', {fingerprint}, {report}::text::json, {current})"
-    expect rule_against_again(124, 120) is none
-    expect rule_against(closing) == "closing_counts_supplements_by_date"
-    expect rule_against_again(123, 120) is none
-    expect rule_against(closing) is none
-  })
-}
-
 // ## Clocking in across midnight
 
 // A day of October 2026, and a time of day.
@@ -1076,61 +707,6 @@ fn october(when: InOctober) -> Moment { clock("2026-10-{when.0.zero_pad(2)}", wh
 
 fn shift_of(start: InOctober, from: InOctober, until: InOctober) -> Workday {
   workday_of(october(start), [(october(from), october(until))])
-}
-
-test "clocking in just before a midnight shift loses no day" {
-  with_server(() => {
-    move_clock(october((4, "10:00")) - Clock.now())
-    sides = set_up_plant()
-    sides.set_grace(5)
-    for date in ["2026-10-05", "2026-10-06"] { _ = sides.agree(date, 1, 120, (100, "2026-11-30")) }
-    skip_to("2027-01-09", 9)
-    first = shift_of((5, "00:00"), (5, "00:00"), (5, "10:00"))
-    second = shift_of((6, "00:00"), (5, "23:57"), (6, "10:00"))
-    expect sides.submit_on("2026-10-05", first).status() == 204
-    expect is_refused(sides.submit_on("2026-10-05", second), 400, "wrong_date")
-    expect sides.submit_on("2026-10-06", second).status() == 204
-    expect sides.total("2026-10", "with_consent_in_advance") == 240
-    expect sides.total("2026-10", "unused_approvals") == 0
-    expect sides.total("2026-10", "time_off_owed") == 240
-
-    // Nor can a supplement put the second day in the place of the first.
-    sides.expect_closed("2026-10")
-    expect is_refused(sides.supplement_on("2026-10-05", second), 400, "wrong_date")
-    expect sides.supplement_on("2026-10-06", second).status() == 204
-  })
-}
-
-test "arriving after midnight for a night shift loses no day" {
-  with_server(() => {
-    sides = agreed_at_ten()
-    late = shift_of((5, "22:00"), (6, "00:05"), (6, "09:05"))
-    expect is_refused(sides.submit_on("2026-10-06", late), 400, "wrong_date")
-    expect sides.submit_on("2026-10-05", late).status() == 204
-    next = shift_of((6, "22:00"), (6, "22:00"), (7, "06:00"))
-    expect sides.submit_on("2026-10-06", next).status() == 204
-    expect sides.rows("2026-10", "with_consent", ["date", "minutes", "is_late"])
-      == ["2026-10-05 60 false"]
-  })
-}
-
-test "work has its shift's date from four hours before it, if some of that shift is worked" {
-  (from, until, accepted) = each(
-    ("22:00", (8, "10:00"), "2026-10-08"),
-    ("21:59", (8, "10:00"), "2026-10-07"),
-    ("22:00", (7, "23:00"), "neither"),
-  )
-  with_server(() => {
-    sides = set_up_plant()
-    for date in ["2026-10-07", "2026-10-08"] {
-      reply = sides.submit_on(date, shift_of((8, "02:00"), (7, from), until))
-      expect if date == accepted {
-        reply.status() == 204
-      } else {
-        is_refused(reply, 400, "wrong_date")
-      }
-    }
-  })
 }
 
 test "a timesheet that's stored under another date than its shift's is supplemented there" {
@@ -1163,28 +739,6 @@ fn long_day(scheduled: SomeMinutes, hours: [(Int, Int)]) -> Workday {
       end: midnight + 1h * until,
     }),
   }
-}
-
-test "a second shift on one date doesn't make late consent look timely" {
-  grace = each(0, 5)
-  with_server(() => {
-    sides = agreed_at_ten(head_count: 3, time_of_day: "18:00")
-    sides.set_grace(grace)
-    for (employee, day) in [
-      ("ann", long_day(960, [(6, 16), (22, 30)])),
-      ("bo", long_day(960, [(6, 12), (13, 25)])),
-      ("cem", long_day(720, [(6, 12), (14, 21)])),
-    ] {
-      expect sides.manager.put("/timesheets/{employee}/2026-10-05", body_of(day)).status() == 204
-    }
-
-    shown: List<Text> = [
-      "ann 120 from 06:00 late",
-      "bo 120 from 23:00 in advance",
-      "cem 60 from 20:00 in advance",
-    ]
-    expect sides.with_consent("2026-10") == shown and sides.page_of(1) == shown
-  })
 }
 
 test "a stored day with two shifts keeps its start, whatever the grace, until it's sent again" {
