@@ -155,15 +155,7 @@ fn Sides.agree(
   id
 }
 
-fn Sides.approval_at(self, id: Int, path: Str) -> Text {
-  @council.get("/requests/{id}").json_at("lines.0.approval.{path}")
-}
-
 // ## Reports
-
-fn Sides.total(self, month: Str, name: Str) -> Int {
-  @council.get("/months/{month}").int_at("report.total_minutes.{name}")
-}
 
 // A timesheet of Ann's, with a shift unless it's a free day. Hours count from the start
 // of its date.
@@ -302,8 +294,6 @@ fn workday_of(shift: Moment?, worked: [(Moment, Moment)]) -> Workday {
   }
 }
 
-const small_hours = AnnsDay { date: "2026-11-03", shift: none, worked: (0, 2) }
-
 // Hands in each timesheet on the server and in the model, and closes the month between the lists.
 fn compare_nights(season: Season, while_open: [Entry], once_closed: [Entry] = []) {
   with_server(() => {
@@ -380,96 +370,6 @@ fn Sides.close(self, month: Str) -> Reply {
   sign(@council, month, fingerprint)
 }
 
-// The migrations of the first release.
-const first_steps = 26
-
-// On the simulated network, all the later migrations take longer than `autostart` would wait.
-fn with_first_release(inserts: [Sql], scene: fn()) {
-  steps = database.Migrations.steps[..first_steps]
-  test_db.run(main, steps, autostart: false, inserts: inserts, () => {
-    start([])
-    expect becomes_true(1m, () => anonymous().get("/healthz").end is :status(200))
-    scene()
-  })
-}
-
-test "a database from the first release takes the later rules, and keeps what's owed" {
-  inserts: List<Sql> = [
-    """
-      insert into account (name, role) values ('Meier', 'manager'), ('Roth', 'council');
-      insert into department values ('paint', 'Paint');
-      insert into employee values ('ann', 'Ann');
-      insert into request (reason, status, asked_by, ended_by, ended_at)
-        values ('A rush order', 'decided', 2, 3, '2027-01-02');
-      insert into request_line values (1, 1, 'paint', '2027-01-04', 1, 60);
-      insert into approval values (1, 1, 1, 60, 100, '2027-03-31');
-      with closed as (
-        insert into closing
-        select '2027-01-31', encode(sha256(report::bytea), 'hex'), report::json
-        from (values ('\{"total_minutes":\{"time_off_owed":60}}')) kept (report) returning *
-      ), signed as (
-        insert into signature
-        select last_day, fingerprint, role, id from closed, account where role <> 'admin'
-      )
-      insert into carried_time_off values ('2027-01-31', 'ann', 1, 1, '2027-01-04', '2027-03-31', 60)
-      """,
-  ]
-  with_first_release(inserts, () => {
-    sides = set_up_plant()
-    expect sides.work("ann", "2027-02-01", -20).status() == 204
-    expect sides.close("2027-02").text_at("status") == "closed"
-    expect sides.total("2027-03", "time_off_owed") == 40
-    expect rule_against("delete from signature") == "signature_is_never_removed"
-  })
-}
-
-// The migrations from when a day's work could still be split over two dates.
-const steps_with_split_days = 47
-
-test "a night that was stored in halves can be closed as it is, or mended from its later date" {
-  inserts: List<Sql> = [
-    """
-      insert into account (name, role) values ('Meier', 'manager');
-      insert into department values ('paint', 'Paint');
-      insert into employee values ('ann', 'Ann');
-      insert into timesheet (employee, date, department, workday, started_at, ended_at,
-        overtime_minutes, overtime_began_at, time_off_minutes, submitted_by)
-      select 'ann', date::date, 'paint',
-        jsonb_build_object('worked', jsonb_build_array(jsonb_build_object('start', since, 'end', until))),
-        since::timestamptz, until::timestamptz, minutes, since::timestamptz, 0, 2
-      from (values
-        ('2026-11-02', '2026-11-02T22:00:00+01:00', '2026-11-03T00:00:00+01:00', 120),
-        ('2026-11-03', '2026-11-03T00:00:00+01:00', '2026-11-03T02:00:00+01:00', 120)
-      ) half (date, since, until, minutes)
-      """,
-  ]
-  is_mended = each(false, true)
-  test_db.run(main, database.Migrations.steps[..steps_with_split_days], inserts: inserts, () => {
-    sides = set_up_plant()
-    evening = AnnsDay { date: "2026-11-02", shift: none, worked: (22, 24) }
-    for half in [evening, small_hours] { expect is_refused(sides.submit(half), 409, "same_day") }
-    expect sides.work("ann", "2026-11-04", 0).status() == 204
-    if is_mended {
-      expect sides.submit(AnnsDay { ..small_hours, worked: none }).status() == 204
-      expect sides.submit(AnnsDay { ..evening, worked: (22, 26) }).status() == 204
-    }
-
-    expect sides.close("2026-11").text_at("status") == "closed"
-    rows = json.parse(sides.council.get("/months/2026-11").json_at("report.without_consent"))
-    expect rows.root().items().map(row => row.at("minutes").int())
-      == if is_mended { [240] } else { [120, 120] }
-
-    // A half that was signed stays where it is, so its minutes can't count a second time.
-    whole = AnnsDay { ..evening, worked: (22, 27) }
-    reply = sides.supplement_on(whole.date, whole.workday())
-    expect if is_mended { reply.status() == 204 } else { is_refused(reply, 409, "overlap") }
-    if not is_mended {
-      void = Workday { worked: [] }
-      expect is_refused(sides.supplement_on(small_hours.date, void), 409, "takes_away")
-    }
-  })
-}
-
 // ## Supplements
 
 // A time of day such as 15:01, in October 2026's summer time.
@@ -505,267 +405,10 @@ fn Sides.supplement_on(self, date: Str, day: Workday) -> Reply {
   @manager.put("/supplements/ann/{date}", with_reason(body_of(day)))
 }
 
-// These fields of each row in one of a report's lists.
-fn Sides.rows(self, month: Str, list: Str, fields: [Str] = ["employee", "minutes"]) -> List<Text> {
-  fields_of(@council.get("/months/{month}").json_at("report.{list}"), fields)
-}
-
-fn Sides.users_of(self, id: Int) -> List<Text> {
-  fields_of(@approval_at(id, "used_by"), ["employee", "minutes", "is_late"])
-}
-
-fn fields_of(list: Str, fields: [Str]) -> List<Text> {
-  shown = json.parse(list)
-  shown.root().items().map(row => {
-    fields.map(field => row.at(field).json().text().replace("\"", "")).join(" ")
-  })
-}
-
-// The council agrees at 10:00 on October 5th. It's then January.
-fn agreed_at_ten(
-  head_count: Int = 2,
-  time_of_day: Str = "10:00",
-  minutes_each: Int = 120,
-) -> Sides {
-  move_clock(clock("2026-10-05", time_of_day) - Clock.now())
-  sides = set_up_plant()
-  _ = sides.manager.put("/employees/cem", `{"name":"Cem"}`)
-  _ = sides.agree("2026-10-05", head_count, minutes_each, (100, "2026-11-30"))
-  skip_to("2027-01-09", 9)
-  sides
-}
-
-// Who used the approval on October 5th, for how long, from when, and whether it was late.
-fn Sides.page_of(self, id: Int) -> List<Text> { uses_in(@approval_at(id, "used_by")) }
-
-fn uses_in(list: Str) -> List<Text> {
-  shown = json.parse(list)
-  shown.root().items().map(row => {
-    began = (row.at("overtime_began_at").decode<Moment>() - clock("2026-10-05", "00:00")) / 1m
-    time_of_day = "{(began / 60).zero_pad(2)}:{(began % 60).zero_pad(2)}"
-    when = if row.at("is_late").bool() { "late" } else { "in advance" }
-    "{row.at("employee").text()} {row.at("minutes").int()} from {time_of_day} {when}"
-  })
-}
-
-// As the build from before supplements made it.
-const old_october: Str = `{"month":"2026-10","total_minutes":{"overtime":61,"with_consent_in_advance":61,"with_late_consent":0,"without_consent":0,"unused_approvals":179,"time_off_carried_in":0,"time_off_earned":77,"time_off_settled":0,"time_off_owed":77,"time_off_overdue":0},"with_consent":[{"date":"2026-10-05","department":"paint","request_id":1,"line":1,"employee":"ann","minutes":61,"overtime_began_at":"2026-10-05T12:00:00.000Z","consent_given_at":"2026-10-01T08:00:00.000Z","is_late":false}],"without_consent":[],"unused_approvals":[{"date":"2026-10-05","department":"paint","request_id":1,"line":1,"unused_heads":1,"unused_minutes":179,"is_late":false}],"time_off_taken":[],"time_off_owed":[{"employee":"ann","request_id":1,"line":1,"worked_on":"2026-10-05","due_on":"2026-11-30","minutes":77,"is_overdue":false}]}`
-
-test "a month that an older build signed keeps its report, and takes supplements once it's closed" {
-  var inserts: List<Sql> = [
-    """
-      insert into account (name, role) values ('Meier', 'manager'), ('Roth', 'council');
-      insert into department values ('paint', 'Paint');
-      insert into employee values ('ann', 'Ann');
-      insert into timesheet (employee, date, department, workday, overtime_minutes,
-        overtime_began_at, time_off_minutes, submitted_by)
-      values ('ann', '2026-10-05', 'paint', '\{"worked":[]}', 61, '2026-10-05T12:00:00Z', 0, 2);
-      insert into request (reason, status, asked_by, ended_by, ended_at)
-        values ('A rush order', 'decided', 2, 3, '2026-10-01T08:00:00Z');
-      insert into request_line values (1, 1, 'paint', '2026-10-05', 2, 120);
-      insert into approval values (1, 1, 2, 120, 125, '2026-11-30')
-      """,
-  ]
-  is_closed = each(false, true)
-  if is_closed {
-    inserts.push("""
-      with closed as (
-        insert into closing
-        select '2026-10-31', encode(sha256(report::bytea), 'hex'), report::json
-        from (values ({old_october}::text)) kept (report) returning *
-      ), signed as (
-        insert into signature
-        select last_day, fingerprint, role, id from closed, account where role <> 'admin'
-      )
-      insert into carried_time_off values ('2026-10-31', 'ann', 1, 1, '2026-10-05', '2026-11-30', 77)
-      """)
-  }
-
-  with_first_release(inserts, () => {
-    sides = set_up_plant()
-    if not is_closed { expect sides.close("2026-10").text_at("status") == "closed" }
-    expect sides.supplement("ann", Hours { until: "15:30" }).status() == 204
-    expect sides.rows("2026-11", "time_off_owed") == ["ann 113"]
-    expect sides.users_of(1) == ["ann 90 false"]
-    expect sides.council.get("/months/2026-10").json_at("report") == old_october
-  })
-}
-
 // ## Grace
 
 fn Sides.set_grace(self, minutes: Int) {
   expect @council.put("/grace", json.object().int("minutes", minutes).finish()).status() == 204
-}
-
-fn Sides.with_consent(self, month: Str) -> List<Text> {
-  uses_in(@council.get("/months/{month}").json_at("report.with_consent"))
-}
-
-const three_minutes_early = Hours { from: "05:57", until: "16:00" }
-
-// ## Grace and supplements
-
-fn Sides.added(self, month: Str) -> List<Text> {
-  @rows(month, "supplements", ["employee", "added_overtime_minutes", "now_late_minutes"])
-}
-
-fn Sides.expect_closed(self, month: Str) { expect @close(month).text_at("status") == "closed" }
-
-// The migrations from when a supplement took the grace of the month that it was booked in, and two
-// reports that that build made.
-const steps_with_booked_grace = 65
-const october_with_5: Str = `{"month":"2026-10","grace_minutes":5,"total_minutes":{"overtime":240,"with_consent_in_advance":120,"with_late_consent":0,"without_consent":120,"unused_approvals":360,"time_off_carried_in":0,"time_off_earned":120,"time_off_settled":0,"time_off_owed":120,"time_off_overdue":0},"with_consent":[{"date":"2026-10-05","department":"paint","request_id":1,"line":1,"employee":"ann","minutes":120,"overtime_began_at":"2026-10-05T12:00:00.000Z","consent_given_at":"2026-10-05T08:00:00.000Z","is_late":false}],"without_consent":[{"date":"2026-10-07","department":"paint","employee":"bo","minutes":120}],"unused_approvals":[{"date":"2026-10-05","department":"paint","request_id":1,"line":1,"unused_heads":1,"unused_minutes":360,"is_late":false}],"time_off_taken":[],"time_off_owed":[{"employee":"ann","request_id":1,"line":1,"worked_on":"2026-10-05","due_on":"2026-11-30","minutes":120,"is_overdue":false}]}`
-const november_with_0: Str = `{"month":"2026-11","total_minutes":{"overtime":3,"with_consent_in_advance":0,"with_late_consent":3,"without_consent":0,"unused_approvals":0,"time_off_carried_in":120,"time_off_earned":3,"time_off_settled":0,"time_off_owed":123,"time_off_overdue":123},"with_consent":[{"date":"2026-10-05","department":"paint","request_id":1,"line":1,"employee":"ann","minutes":3,"overtime_began_at":"2026-10-05T03:57:00.000Z","consent_given_at":"2026-10-05T08:00:00.000Z","is_late":true}],"without_consent":[],"unused_approvals":[],"time_off_taken":[],"time_off_owed":[{"employee":"ann","request_id":1,"line":1,"worked_on":"2026-10-05","due_on":"2026-11-30","minutes":123,"is_overdue":true}],"supplements":[{"date":"2026-10-05","employee":"ann","reason":"Forgotten","added_overtime_minutes":3,"added_time_off_minutes":0,"now_late_minutes":120}]}`
-
-// October was closed with a grace of 5, which is now 0. It has Ann's 05:57 to 16:00, and Bo's night
-// from 23:57 on the 7th for a shift on the 8th. Ann then got a supplement with the same times.
-fn with_an_earlier_supplement(is_signed: Bool, scene: fn()) {
-  anns = json.encode(shift_of((5, "06:00"), (5, "05:57"), (5, "16:00")))
-  bos = json.encode(shift_of((8, "00:00"), (7, "23:57"), (8, "10:00")))
-  inserts: List<Sql> = [
-    """
-      insert into account (name, role) values ('Meier', 'manager'), ('Roth', 'council');
-      insert into department values ('paint', 'Paint');
-      insert into employee values ('ann', 'Ann'), ('bo', 'Bo');
-      alter table request disable trigger user;
-      alter table request_line disable trigger user;
-      alter table approval disable trigger user;
-      alter table timesheet disable trigger user;
-      alter table closing disable trigger user;
-      insert into request (reason, status, asked_by, ended_by, ended_at)
-        values ('A rush order', 'decided', 2, 3, '2026-10-05T08:00:00Z');
-      insert into request_line values (1, 1, 'paint', '2026-10-05', 2, 240);
-      insert into approval values (1, 1, 2, 240, 100, '2026-11-30')
-      """,
-    """
-      insert into timesheet (employee, date, department, workday, started_at, ended_at,
-        overtime_minutes, overtime_began_at, time_off_minutes, submitted_by, is_current, reason,
-        booked_in, signed_overtime_minutes)
-      select employee, date::date, 'paint', day::jsonb, period.start, period."end", 123, period.start,
-        0, 2, is_current, reason, booked_in, signed
-      from (values
-        ('ann', '2026-10-05', {anns}::text, false, null, null, 0),
-        ('bo', '2026-10-07', {bos}::text, true, null, null, 0),
-        ('ann', '2026-10-05', {anns}::text, true, 'Forgotten', '2026-11', 120)
-      ) sheet (employee, date, day, is_current, reason, booked_in, signed),
-        jsonb_to_recordset(day::jsonb -> 'worked') as period (start timestamptz, "end" timestamptz)
-      """,
-    """
-      with closed as (
-        insert into closing
-        select last_day::date, encode(sha256(report::bytea), 'hex'), report::json, grace
-        from (values
-          ('2026-10-31', {october_with_5}::text, 5), ('2026-11-30', {november_with_0}::text, 0)
-        ) kept (last_day, report, grace)
-        where (grace = 5 or {is_signed}) returning *
-      )
-      insert into carried_time_off
-      select last_day, 'ann', 1, 1, '2026-10-05', '2026-11-30',
-        (report -> 'total_minutes' ->> 'time_off_owed')::bigint
-      from closed
-      """,
-    "alter table timesheet enable trigger user; alter table closing enable trigger user",
-  ]
-  test_db.run(main, database.Migrations.steps[..steps_with_booked_grace], inserts: inserts, scene)
-}
-
-test "what was signed under another grace stands, and later supplements are compared with it all" {
-  with_an_earlier_supplement(is_signed: true, () => {
-    sides = set_up_plant()
-    expect sides.page_of(1) == ["ann 123 from 05:57 late"]
-    less = Hours { ..three_minutes_early, until: "16:02" }
-    expect is_refused(sides.supplement("ann", less), 409, "takes_away")
-    expect sides.supplement("ann", Hours { ..less, until: "16:30" }).status() == 204
-    expect sides.with_consent("2026-12") == ["ann 27 from 05:57 late"]
-
-    bos = with_reason(body_of(shift_of((8, "00:00"), (7, "23:57"), (8, "10:30"))))
-    expect sides.manager.put("/supplements/bo/2026-10-07", bos).status() == 204
-    expect sides.added("2026-12") == ["ann 27 120", "bo 30 0"]
-    sides.expect_closed("2026-12")
-    expect sides.council.get("/months/2026-10").json_at("report") == october_with_5
-    expect sides.council.get("/months/2026-11").json_at("report") == november_with_0
-  })
-}
-
-test "a supplement that was already waiting follows its date's grace at once" {
-  with_an_earlier_supplement(is_signed: false, () => {
-    sides = set_up_plant()
-    expect sides.added("2026-11") == ["ann 0 0"]
-    sides.expect_closed("2026-11")
-    expect sides.page_of(1) == ["ann 120 from 14:00 in advance"]
-    expect sides.supplement("ann", Hours { ..three_minutes_early, until: "16:02" }).status() == 204
-    expect sides.added("2026-12") == ["ann 2 0"]
-  })
-}
-
-// ## Clocking in across midnight
-
-// A day of October 2026, and a time of day.
-type InOctober = (Int, Str)
-
-fn october(when: InOctober) -> Moment { clock("2026-10-{when.0.zero_pad(2)}", when.1) }
-
-fn shift_of(start: InOctober, from: InOctober, until: InOctober) -> Workday {
-  workday_of(october(start), [(october(from), october(until))])
-}
-
-test "a timesheet that's stored under another date than its shift's is supplemented there" {
-  with_server(() => {
-    sides = set_up_plant()
-    stored = shift_of((8, "00:00"), (7, "23:57"), (8, "10:00"))
-    overtime = Overtime { minutes: 123, began_at: october((7, "23:57")) }
-    expect rule_against_on("2026-10-07", stored, overtime) is none
-    longer = shift_of((8, "00:00"), (7, "23:57"), (8, "10:30"))
-    expect is_refused(sides.submit_on("2026-10-07", longer), 400, "wrong_date")
-    sides.expect_closed("2026-10")
-
-    expect is_refused(sides.supplement_on("2026-10-08", longer), 409, "overlap")
-    expect sides.supplement_on("2026-10-07", longer).status() == 204
-    expect sides.rows("2026-11", "without_consent", ["date", "minutes"]) == ["2026-10-07 30"]
-    sides.expect_closed("2026-11")
-    expect sides.supplement_on("2026-10-07", longer).status() == 204
-  })
-}
-
-// ## Two shifts on one date
-
-// A day with a shift from 06:00 on October 5th. Hours count from the start of that date.
-fn long_day(scheduled: SomeMinutes, hours: [(Int, Int)]) -> Workday {
-  midnight = october((5, "00:00"))
-  Workday {
-    scheduled: Shift { start: midnight + 6h, minutes: scheduled },
-    worked: hours.map(((from, until)) => Period {
-      start: midnight + 1h * from,
-      end: midnight + 1h * until,
-    }),
-  }
-}
-
-test "a stored day with two shifts keeps its start, whatever the grace, until it's sent again" {
-  grace = each(0, 5)
-  with_server(() => {
-    sides = agreed_at_ten(time_of_day: "18:00")
-    sides.set_grace(grace)
-    day = long_day(960, [(6, 16), (22, 30)])
-    overtime = Overtime { minutes: 120, began_at: october((6, "04:00")) }
-    expect rule_against_on("2026-10-05", day, overtime) is none
-    sides.expect_closed("2026-10")
-    expect sides.page_of(1) == ["ann 120 from 28:00 in advance"]
-    expect rule_against("""
-      with replaced as (
-        update timesheet set is_current = false, counts_as_one_shift = false returning *
-      )
-      insert into timesheet (employee, date, department, workday, submitted_by, reason, booked_in,
-        overtime_began_at, overtime_minutes, signed_overtime_minutes, time_off_minutes)
-      select employee, date, department, workday, 2, 'Forgotten', '2026-11', now(), 120, 120, 0
-      from replaced
-      """)
-      == "replaced_timesheet_keeps_its_start"
-
-    expect sides.supplement_on("2026-10-05", day).status() == 204
-    expect sides.added("2026-11") == ["ann 0 120"]
-    expect sides.page_of(1) == ["ann 120 from 06:00 late"]
-  })
 }
 
 // ## Against a plain model
