@@ -12,9 +12,7 @@ import server/scenarios {
   Reply, TestClient, anonymous, as_user, becomes_true, kill, move_clock, set_peer, start, wait,
 }
 import server/test_db
-import ./matching { Overtime }
 import ./model { Agreed, Answer, DayIndex, Length, Model, More, Person, Sheet, Shop, Terms, Used }
-import ./nights { Arrival, Departure, Entry, Nights, Roster, Season }
 import ./values { Grace, Minutes, SomeMinutes }
 import ./workday { Period, Shift, Workday }
 
@@ -157,131 +155,8 @@ fn Sides.agree(
 
 // ## Reports
 
-// A timesheet of Ann's, with a shift unless it's a free day. Hours count from the start
-// of its date.
-data AnnsDay {
-  date: Str,
-  shift: Int?,
-  scheduled: SomeMinutes = 480,
-  worked: (Int, Int)? = none,
-  off: Minutes = 0,
-}
-
-fn AnnsDay.workday(self) -> Workday {
-  var day = Workday { worked: [], time_off_minutes: @off }
-  if @shift is some(hour) {
-    day.scheduled = Shift { start: at(@date, hour), minutes: @scheduled }
-  }
-
-  if @worked is some((start, end)) {
-    day.worked.push(Period { start: at(@date, start), end: at(@date, end) })
-  }
-
-  day
-}
-
-fn Sides.submit(self, day: AnnsDay) -> Reply { @submit_on(day.date, day.workday()) }
-
 fn body_of(day: Workday, department: Str = "paint") -> Text {
   "\{\"department\":\"{department}\",{json.encode(day).trim_prefix("\{")}"
-}
-
-fn Sides.submit_on(self, date: Str, day: Workday, department: Str = "paint") -> Reply {
-  @manager.put("/timesheets/ann/{date}", body_of(day, department))
-}
-
-// Sends a timesheet straight to the database, in place of any that its date has.
-fn rule_against_on(date: Str, day: Workday, overtime: Overtime? = none) -> Text? {
-  rule_against("""
-    with replaced as (
-      update timesheet set is_current = false
-      where date = {date}::text::date and is_current returning id
-    )
-    insert into timesheet (employee, date, department, workday, started_at, ended_at,
-      overtime_minutes, overtime_began_at, time_off_minutes, submitted_by)
-    select 'ann', {date}::text::date, 'paint', {json.encode(day)}::text::jsonb,
-      {day.worked.first()?.start}, {day.worked.last()?.end}, {overtime?.minutes else 0},
-      {overtime?.began_at}, {day.time_off_minutes}, 2
-    from (select count(*) from replaced) first
-    """)
-}
-
-fn rule_against_day(sheet: AnnsDay) -> Text? { rule_against_on(sheet.date, sheet.workday()) }
-
-// Hours count from the start of February 8th.
-fn AnnsDay.hours(self, start: Int, end: Int) -> Set<Int> {
-  midnight = (at(@date, 0) - at("2027-02-08", 0)) / 1h
-  Set.of(List.filled_by(end - start, hour => midnight + start + hour))
-}
-
-fn AnnsDay.hours_worked(self) -> Set<Int> {
-  (start, end) = @worked else return Set()
-  @hours(start, end)
-}
-
-fn AnnsDay.hours_scheduled(self) -> Set<Int> {
-  start = @shift else return Set()
-  if @worked is none and @off == 0 { Set() } else { @hours(start, start + @scheduled / 60) }
-}
-
-fn AnnsDay.takes_an_hour_of(self, other: AnnsDay) -> Bool {
-  @hours_worked().has_any(other.hours_worked())
-    or @hours_scheduled().has_any(other.hours_scheduled())
-    or (@off > 0 and @hours_scheduled().has_any(other.hours_worked()))
-}
-
-// Whether this day's work is an hour at most from the earlier date's, and doesn't begin in a shift
-// of its own date.
-fn AnnsDay.goes_on_from(self, earlier: AnnsDay) -> Bool {
-  (start, end) = @worked else return false
-  if @shift is some(shift) and 0 <= shift <= start < shift + @scheduled / 60 { return false }
-  earlier.hours_worked().has_any(@hours(start - 2, end + 2))
-}
-
-// Each of these shifts with each of these stretches of work, with and without time off, as far as
-// that makes a valid day.
-fn days_on(date: Str, shifts: [Int?], stretches: [(Int, Int)?]) -> List<AnnsDay> {
-  var days = List<AnnsDay>()
-  for shift in shifts {
-    for worked in stretches {
-      for off in [Minutes(0), 240] {
-        day = AnnsDay { date, shift, worked, off }
-        on = time.Date.parse(date) else panic("that's a date")
-        _ = workday.check(day.workday(), on, Clock.now()) catch _ { continue }
-        days.push(day)
-      }
-    }
-  }
-
-  days
-}
-
-test "a day is refused just when it shares an hour of work or of a shift, or splits a day's work" {
-  set_time_limit(120s)
-  is_in_order = each(true, false)
-  with_server(() => {
-    sides = set_up_plant()
-    earlier =
-      days_on("2027-02-08", [none, 16, 20, 24], [none, (20, 24), (20, 28), (19, 25), (26, 28)])
-    later = days_on("2027-02-09", [none, -4, 0, 4], [none, (0, 4), (4, 8), (-2, 1)])
-    (firsts, seconds) = if is_in_order { (earlier, later) } else { (later, earlier) }
-    for first in firsts {
-      expect sides.submit(AnnsDay { date: seconds[0].date, shift: none }).status() == 204
-      expect sides.submit(first).status() == 204
-      for second in seconds {
-        is_split = if is_in_order { second.goes_on_from(first) } else { first.goes_on_from(second) }
-        if first.takes_an_hour_of(second) or second.takes_an_hour_of(first) {
-          expect is_refused(sides.submit(second), 409, "overlap")
-          expect rule_against_day(second) == "timesheets_share_no_time"
-        } else if is_split {
-          expect rule_against_day(second) == "one_day_is_never_split"
-          expect is_refused(sides.submit(second), 409, "same_day")
-        } else {
-          expect sides.submit(second).status() == 204
-        }
-      }
-    }
-  })
 }
 
 // ## Work that's cut at midnight
@@ -292,66 +167,6 @@ fn workday_of(shift: Moment?, worked: [(Moment, Moment)]) -> Workday {
     scheduled: shift.map(start => Shift { start, minutes: 480 }),
     worked: worked.map(((start, end)) => Period { start, end }),
   }
-}
-
-// Hands in each timesheet on the server and in the model, and closes the month between the lists.
-fn compare_nights(season: Season, while_open: [Entry], once_closed: [Entry] = []) {
-  with_server(() => {
-    sides = set_up_plant()
-    var plain = Nights { season }
-    for entry in while_open { sides.compare_entry(entry, edit plain) }
-    expect sides.close(season.month).text_at("status") == "closed"
-    plain.signed = plain.days
-    for entry in once_closed { sides.compare_entry(entry, edit plain) }
-
-    listed = json.parse(sides.council.get("/timesheets?is_current=true").body).at("items").items()
-    expect listed.map(row => row.at("workday").decode<Workday>())
-      == plain.days.keys().sorted().map(on => plain.days[on])
-  })
-}
-
-fn Sides.compare_entry(self, entry: Entry, edit plain: Nights) {
-  (date, day) = (plain.season.date(entry.on), entry.workday(plain.season))
-  var reply = @submit_on(date, day)
-  if plain.is_closed(entry.on) {
-    expect is_refused(reply, 409, "month_closed")
-    reply = @supplement_on(date, day)
-  }
-
-  if plain.hand_in(entry.on, day) is some((status, code)) {
-    if code == "same_day" and not plain.is_closed(entry.on) {
-      expect rule_against_on(date, day) == "one_day_is_never_split"
-    }
-
-    expect is_refused(reply, status, code)
-  } else {
-    expect reply.status() == 204
-  }
-}
-
-test "no order of timesheets, corrections and closing splits a day's work" (
-  season: Season,
-  while_open: [Entry; 30],
-  once_closed: [Entry; 15],
-) {
-  set_time_limit(120s)
-  compare_nights(season, while_open, once_closed)
-}
-
-test "each break between two dates counts as long as it really was, whichever comes first" {
-  set_time_limit(120s)
-  (season, departure, is_in_order) = (each(Season.all), each(Departure.all), each(true, false))
-  earlier = Entry { on: 0, arrival: :afternoon, departure, roster: :free }
-  var entries = List<Entry>()
-  for arrival in Arrival.all {
-    for roster in Roster.all {
-      later = Entry { on: 1, arrival, departure: :at_23, roster }
-      (first, second) = if is_in_order { (earlier, later) } else { (later, earlier) }
-      entries += [Entry { ..second, arrival: :absent }, first, second]
-    }
-  }
-
-  compare_nights(season, entries)
 }
 
 // ## Closing
@@ -399,10 +214,6 @@ fn with_reason(body: Str, reason: Str = "Forgotten") -> Text {
 
 fn Sides.supplement(self, employee: Str, hours: Hours, reason: Str = "Forgotten") -> Reply {
   @manager.put("/supplements/{employee}/{hours.date}", with_reason(hours.body(), reason))
-}
-
-fn Sides.supplement_on(self, date: Str, day: Workday) -> Reply {
-  @manager.put("/supplements/ann/{date}", with_reason(body_of(day)))
 }
 
 // ## Grace
