@@ -29,6 +29,23 @@ test "a month closes when both sides have signed the same, current report" {
   })
 }
 
+test "a signature counts again once its report is back, even if its token is then revoked" {
+  with_server(() => {
+    sides = set_up_plant()
+    sides.record(timesheet("06:00 to 16:00"))
+    seen = sides.fingerprint("2026-10")
+    expect sign(sides.council, "2026-10", seen).text_at("status") == "open"
+    sides.record(timesheet("06:00 to 15:00"))
+    expect sides.manager.get("/months/2026-10").json_at("signatures") == "[]"
+
+    sides.record(timesheet("06:00 to 16:00"))
+    shown = sides.manager.get("/months/2026-10")
+    expect shown.text_at("fingerprint") == seen and shown.text_at("signatures.0.side") == "council"
+    expect admin().delete("/accounts/3/token").status() == 204
+    expect sign(sides.manager, "2026-10", seen).text_at("status") == "closed"
+  })
+}
+
 test "months close in order, once they're over and their requests are answered" {
   with_server(() => {
     sides = set_up_plant()

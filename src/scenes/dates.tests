@@ -83,3 +83,20 @@ test "a second shift on one date doesn't make late consent look timely" {
     expect sides.with_consent("2026-10") == shown and sides.page_of(1) == shown
   })
 }
+
+test "a second shift that's begun after midnight and a rest only fits the later date, from 00:00" {
+  with_server(() => {
+    sides = set_up_plant()
+    sides.record(timesheet("06:00 to 12:00", scheduled: 360))
+    for as_scheduled in [
+      timesheet("06:00 to 12:00, 00:05+1 to 06:00+1", scheduled: 840),
+      timesheet("00:05 to 06:00", "2026-10-06", shift: "22:00-1"),
+    ] {
+      expect is_refused(sides.submit(as_scheduled), 400, "wrong_date")
+    }
+
+    from_midnight = timesheet("00:05 to 06:00", "2026-10-06", shift: "00:00", scheduled: 360)
+    expect sides.submit(from_midnight).status() == 204
+    expect sides.total("2026-10", "overtime") == 0
+  })
+}

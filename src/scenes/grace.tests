@@ -291,3 +291,18 @@ test "a supplement counts by the grace that its date was closed with" {
     sides.expect_closed("2026-12")
   })
 }
+
+test "a supplement for a month that was closed empty counts by the grace of the one that closed it" {
+  with_server(() => {
+    sides = set_up_plant()
+    sides.set_grace(5)
+    sides.expect_closed("2026-10")
+    sides.set_grace(0)
+    expect sides.supplement(timesheet("05:57 to 14:04", "2026-09-07")).status() == 204
+    expect sides.added("2026-11") == ["ann 0 0"] and sides.total("2026-11", "overtime") == 0
+    expect sides.supplement(timesheet("05:57 to 14:30", "2026-09-07")).status() == 204
+    expect sides.added("2026-11") == ["ann 30 0"]
+    expect sides.rows("2026-11", "without_consent") == ["ann 30"]
+    sides.expect_closed("2026-11")
+  })
+}

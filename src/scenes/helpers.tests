@@ -243,7 +243,7 @@ pub fn Sides.total(self, month: Str, name: Str) -> Int {
   @council.get("/months/{month}").int_at("report.total_minutes.{name}")
 }
 
-// These fields of each row in one of a report's lists, as in "ann 60".
+// These fields of each row in one of a report's lists.
 pub fn Sides.rows(
   self,
   month: Str,
@@ -268,7 +268,8 @@ pub fn Sides.owed_today(self) -> List<Text> {
   fields_of(@council.get("/time-off").json_at("owed"), ["employee", "minutes"])
 }
 
-fn fields_of(list: Str, fields: [Str]) -> List<Text> {
+// These fields of each row in a JSON list, as in "ann 60".
+pub fn fields_of(list: Str, fields: [Str]) -> List<Text> {
   shown = json.parse(list)
   shown.root().items().map(row => {
     fields.map(field => row.at(field).json().text().replace("\"", "")).join(" ")

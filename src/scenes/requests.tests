@@ -1,6 +1,6 @@
 // Asking for overtime, and the council's answer.
 import tasks
-import ./helpers { Sides, approval, is_refused, line, set_up_plant, with_server }
+import ./helpers { Sides, approval, is_refused, line, set_up_plant, usual_date, with_server }
 
 with helpers
 
@@ -40,6 +40,16 @@ test "a request with a bad line is refused whole" {
     expect sides.ask([good, line("0027-03-02", 1, 60)]).status() == 400
     expect sides.ask([]).status() == 400
     expect sides.council.get("/requests").int_at("items.size") == 0
+  })
+}
+
+test "a request takes 1,000 lines, 100,000 heads and a reason of 2,000 characters, and no more" {
+  (more, status) = each((0, 201), (1, 400))
+  with_server(() => {
+    sides = set_up_plant()
+    expect sides.ask(List.filled(1_000 + more, line(usual_date, 1, 60))).status() == status
+    expect sides.ask([line(usual_date, 100_000 + more, 60)]).status() == status
+    expect sides.ask([line(usual_date, 1, 60)], "ü".repeat(2_000 + more)).status() == status
   })
 }
 
@@ -90,6 +100,15 @@ test "only the council decides, on every line, within what was asked, and once" 
     expect sides.manager.get("/requests/{id}").text_at("note") == "No"
     expect is_refused(sides.decide(id, [approval(1, 3, 120)], [2]), 409, "not_pending")
     expect is_refused(sides.manager.post("/requests/{id}/withdrawal", ""), 409, "not_pending")
+  })
+}
+
+test "the council can require up to 1,000 percent time off" {
+  (percent, status) = each((1_000, 204), (1_001, 400))
+  with_server(() => {
+    sides = set_up_plant()
+    id = sides.ask([line(usual_date, 1, 60)]).int_at("id")
+    expect sides.decide(id, [approval(1, 1, 60, (percent, "2026-11-30"))]).status() == status
   })
 }
 

@@ -2,7 +2,8 @@
 import tasks
 import server/scenarios { set_peer, wait }
 import ./helpers {
-  Sides, Timesheet, at, is_refused, plant_with_consent, sign, timesheet, usual_date, with_server,
+  Sides, Timesheet, at, is_refused, plant_with_consent, set_up_plant, sign, timesheet, usual_date,
+  with_server,
 }
 
 with helpers
@@ -148,6 +149,32 @@ test "a place that was signed for a supplement isn't taken by a later one" {
   })
 }
 
+test "a place that was signed in two months counts once, beside a colleague's with no supplement" {
+  with_server(() => {
+    sides = plant_with_consent(head_count: 3)
+    _ = sides.manager.put("/employees/dora", `{"name":"Dora"}`)
+    for employee in ["ann", "bo"] {
+      sides.record(timesheet("06:00 to 14:30", employee: employee))
+    }
+
+    sides.expect_closed("2026-10")
+    expect sides.supplement(timesheet("06:00 to 15:00")).status() == 204
+    sides.expect_closed("2026-11")
+    for (employee, until) in [("ann", "16:30"), ("cem", "15:00"), ("dora", "15:30")] {
+      expect sides.supplement(timesheet("06:00 to {until}", employee: employee)).status() == 204
+    }
+
+    expect sides.with_consent("2026-12")
+      == ["ann 60 from 14:00 in advance", "dora 90 from 14:00 in advance"]
+    expect sides.rows("2026-12", "without_consent") == ["ann 30", "cem 60"]
+    expect sides.page_of(1) == [
+      "ann 120 from 14:00 in advance",
+      "bo 30 from 14:00 in advance",
+      "dora 90 from 14:00 in advance",
+    ]
+  })
+}
+
 // ## Late consent stays late
 
 test "a supplement that shows a signed consent to be late says so" {
@@ -261,6 +288,24 @@ test "added time off settles only overtime from an earlier date" {
       == ["{date} 60 {unmatched}"]
     expect sides.total("2026-11", "time_off_settled") == 60 - unmatched
     expect sides.total("2026-11", "time_off_owed") == owed
+  })
+}
+
+test "added time off is unmatched if a later day off was signed as settling the earlier overtime" {
+  with_server(() => {
+    sides = set_up_plant()
+    for date in ["2026-10-01", "2026-10-07"] {
+      _ = sides.agree(date, 1, 60, (100, "2026-11-30"))
+      sides.record(timesheet("06:00 to 15:00", date))
+    }
+
+    sides.record(timesheet("06:00 to 13:00", "2026-10-09", off: 60))
+    sides.expect_closed("2026-10")
+    expect sides.supplement(timesheet("06:00 to 13:00", off: 60)).status() == 204
+    expect sides.rows("2026-11", "time_off_taken", ["date", "minutes", "unmatched_minutes"])
+      == ["2026-10-05 60 60"]
+    expect sides.rows("2026-11", "time_off_owed", ["worked_on", "minutes"]) == ["2026-10-07 60"]
+    expect sides.owed_today() == ["ann 60"]
   })
 }
 

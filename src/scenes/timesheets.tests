@@ -1,8 +1,9 @@
 // Handing in, correcting and listing timesheets.
+import json
 import tasks
 import ./helpers {
-  Sides, Timesheet, is_refused, rule_against, rule_against_timesheet, set_up_plant, timesheet,
-  with_server,
+  Sides, Timesheet, fields_of, is_refused, rule_against, rule_against_timesheet, set_up_plant,
+  timesheet, usual_date, with_server,
 }
 
 with helpers
@@ -25,6 +26,37 @@ test "a correction replaces a timesheet, and the council sees both versions" {
     for filter in ["department=press", "from=2027-02-02", "to=2027-02-01&is_current=true"] {
       expect sides.council.get("/timesheets?{filter}").int_at("items.size") == 1
     }
+  })
+}
+
+test "timesheets are listed by date and then in the order in which they came, a page at a time" {
+  with_server(() => {
+    sides = set_up_plant()
+    sides.record(timesheet("06:00 to 16:00", "2026-10-06"))
+    for until in ["16:00", "15:00"] { sides.record(timesheet("06:00 to {until}", "2026-10-05")) }
+
+    fields = ["date", "overtime_minutes", "is_current"]
+    first = sides.council.get("/timesheets?limit=2")
+    expect fields_of(first.json_at("items"), fields)
+      == ["2026-10-05 120 false", "2026-10-05 60 true"]
+    second = sides.council.get("/timesheets?limit=2&after={first.text_at("next")}")
+    expect fields_of(second.json_at("items"), fields) == ["2026-10-06 120 true"]
+    expect json.parse(second.body).at("next").opt_text() is none
+  })
+}
+
+test "a timesheet takes 50 periods, and no more" {
+  periods = List.filled_by(50, n => "06:{n.zero_pad(2)} to 06:{(n + 1).zero_pad(2)}")
+  fifty = timesheet(periods.join(", "))
+  with_server(() => {
+    sides = set_up_plant()
+    expect sides.submit(fifty).status() == 204
+
+    // A Timesheet can't hold another, so this goes into its body.
+    earlier = json.encode(timesheet("05:59 to 06:00").workday.worked[0])
+    one_more = fifty.body().replace(`"worked":[`, `"worked":[` + "{earlier},")
+    refusal = sides.manager.put("/timesheets/ann/{usual_date}", one_more)
+    expect refusal.status() == 400 and refusal.text_at("error").contains("50")
   })
 }
 
