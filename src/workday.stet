@@ -1,11 +1,11 @@
-// One person's working day, as a timesheet gives it. This file has what the three parts share.
+// One person's working day, as a timesheet gives it. This file has what its parts share.
 import json { Json }
 import time { Date }
 import ./calendar
 import ./matching { Overtime }
 import ./values { Grace, Minutes, SomeMinutes, longest_day_minutes }
 
-part workday/checking, workday/counting, workday/comparing
+part workday/checking, workday/dates, workday/counting, workday/comparing
 
 // A stretch of work with no break in it.
 pub data Period is Json { start: Moment, end: Moment }

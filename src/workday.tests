@@ -101,6 +101,22 @@ test "an impossible day is refused" {
   }) fails :not_whole_minutes
 }
 
+test "a day that has a wrong date and another fault is refused for the one that comes first" {
+  far_shift = Workday { ..day_of([(7, 7)]), scheduled: shift_at(48) }
+  expect overtime_in(far_shift) fails :wrong_date
+  odd_shift = Shift { start: at(48) + 30s, minutes: 480 }
+  expect overtime_in(Workday { ..far_shift, scheduled: odd_shift }) fails :not_whole_minutes
+
+  expect overtime_in(day_of([(24, 24)])) fails :periods_out_of_order
+  expect overtime_in(day_of([(24, 30), (29, 31)])) fails :wrong_date
+  expect overtime_in(day_of([(7, 15), (31, 56)])) fails :day_too_long
+  expect overtime_in(day_of([(7, 15), (31, 39)], 60)) fails :wrong_date
+  expect overtime_in(Workday {
+    ..day_of([(16, 24)], 1),
+    scheduled: shift_at(24),
+  }) fails :time_off_not_free
+}
+
 test "a shift that begins within a minute is refused" {
   shift = Shift { start: at(7) + 30s, minutes: 480 }
   expect overtime_in(Workday { ..day_of([(7, 17)]), scheduled: shift }) fails :not_whole_minutes

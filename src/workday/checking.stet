@@ -1,4 +1,4 @@
-// Checks a day by itself, and against the date that it's sent for.
+// Checks a day's times, and that it's sent for the right date by the rule in dates.stet.
 part of workday
 
 pub type Fault =
@@ -8,12 +8,6 @@ pub type Fault =
   | day_too_long
   | wrong_date
   | time_off_not_free
-
-// The rest between two working days, by section 5 of the Working Time Act.
-const daily_rest = 11h
-
-// Work that begins no more than this before its shift has that shift's date.
-const earliest_arrival = 4h
 
 // A working day that has been checked against its date.
 pub type Checked { day: Workday }
@@ -56,65 +50,35 @@ pub fn check(take day: Workday, date: Date, now: Moment, signed: Workday? = none
     works_in_its_shift(day)
   }
 
+  // A day that has several faults is refused for the first, in this order.
   if date > calendar.date_at(now) { fail Fault.in_the_future }
-
-  if day.scheduled is some(shift) {
-    if not is_whole_minute(shift.start) { fail Fault.not_whole_minutes }
-
-    // A shift and its first work can be on either side of a midnight.
-    if time.days_between(date, calendar.date_at(shift.start)).abs() > 1 { fail Fault.wrong_date }
+  if day.scheduled is some(shift) and not is_whole_minute(shift.start) {
+    fail Fault.not_whole_minutes
   }
 
-  for at, period in day.worked {
-    if not is_whole_minute(period.start) or not is_whole_minute(period.end) {
-      fail Fault.not_whole_minutes
-    }
-
-    if period.end <= period.start or (at > 0 and period.start < day.worked[at - 1].end) {
-      fail Fault.periods_out_of_order
-    }
-
-    if period.end > now { fail Fault.in_the_future }
-    if period.end - day.worked[0].start > 1m * longest_day_minutes { fail Fault.day_too_long }
-
-    if at == 0 and not day.may_begin_at(period.start, date, signed) { fail Fault.wrong_date }
-
-    // Otherwise the next day's work could be listed here, and use this date's approvals.
-    follows_a_rest = at > 0 and period.start - day.worked[at - 1].end >= daily_rest
-    if follows_a_rest and calendar.date_at(period.start) != date { fail Fault.wrong_date }
+  check_date(day, :shift, date, signed)
+  for at in 0..day.worked.size {
+    check_period(day, at, now)
+    check_date(day, :period(at), date, signed)
   }
 
   if day.time_off_minutes > 0 { check_time_off(day, now) }
-
-  // Otherwise another day's shift could excuse this day's work, or its work or time off could be
-  // moved to a date of one's choice.
-  if not day.is_void() and day.scheduled is some(shift) {
-    begins_on_date = calendar.date_at(shift.start) == date
-      and calendar.date_at(day.worked.first()?.start else shift.start) == date
-    if not begins_on_date and not day.worked.any(period => period.overlaps(shift.period())) {
-      fail Fault.wrong_date
-    }
-  }
-
+  check_date(day, :whole_day, date, signed)
   Checked { day }
 }
 
-// Whether work from `start` on belongs to this date. A shift that was signed under another date
-// than its own can still be supplemented there.
-fn Workday.may_begin_at(self, start: Moment, date: Date, signed: Workday?) -> Bool {
-  if @scheduled is some(shift) and shift.start - earliest_arrival <= start < shift.period().end {
-    calendar.date_at(shift.start) == date or (signed is some(day) and day.holds(shift))
-  } else {
-    calendar.date_at(start) == date
+fn check_period(day: Workday, at: Int, now: Moment) fails Fault {
+  period = day.worked[at]
+  if not is_whole_minute(period.start) or not is_whole_minute(period.end) {
+    fail Fault.not_whole_minutes
   }
-}
 
-// Whether that's this day's shift, though its times may have been corrected.
-fn Workday.holds(self, shift: Shift) -> Bool {
-  not @is_void()
-    and @scheduled is some(own)
-    and calendar.date_at(own.start) == calendar.date_at(shift.start)
-    and own.period().overlaps(shift.period())
+  if period.end <= period.start or (at > 0 and period.start < day.worked[at - 1].end) {
+    fail Fault.periods_out_of_order
+  }
+
+  if period.end > now { fail Fault.in_the_future }
+  if period.end - day.worked[0].start > 1m * longest_day_minutes { fail Fault.day_too_long }
 }
 
 fn check_time_off(day: Workday, now: Moment) fails Fault {
