@@ -19,6 +19,11 @@ pub data Approval is Row {
   decided_at: Moment,
 }
 
+// A request's id, and the number of one of its lines.
+pub type LineId = (Int, Int)
+
+pub fn Approval.id(self) -> LineId { (@request_id, @line) }
+
 // The table has both of these columns, or neither.
 pub fn Approval.time_off(self) -> TimeOffTerms? {
   TimeOffTerms { percent: try @time_off_percent, due_on: try @time_off_due_on }

@@ -118,7 +118,11 @@ fn facts_of(party: Party, edit tx: Tx, month: YearMonth, take carried: List<Debt
 
   with_overtime = access.supplements_in(party, month).where("overtime_minutes > 0")
   supplemented = signed.overtime(party, edit tx, graces, with_overtime)
-  facts.approved += signed.approvals_left(party, edit tx, with_overtime, supplemented)
+  facts.signed_heads = signed.heads(party, edit tx, with_overtime)
+  facts.approved += tx.all<Approval>("""
+    select * from {access.approved_lines(party)}
+    where (date, department) in (select date, department from {with_overtime})
+    """)
   added = Map.of(supplemented, day => ((day.employee, day.date), day.overtime_minutes))
   for edit one in facts.supplements {
     if added.get((one.employee, one.date)) is some(minutes) { one.added_overtime_minutes = minutes }

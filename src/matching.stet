@@ -1,13 +1,14 @@
 // Shares out one department's approvals for one date among the people who worked overtime there.
 // An approval has a place for each head, and a place covers one person's minutes, up to a limit.
 
-import ./values { HeadCount, Minutes, SomeMinutes }
+import ./values { Minutes, SomeMinutes }
 
 // One person's overtime on that date.
 pub data Overtime { minutes: Minutes, began_at: Moment }
 
-// What the council agreed to for one line of a request.
-pub data Consent { head_count: HeadCount, minutes_each: SomeMinutes, given_at: Moment }
+// What the council agreed to for one line of a request. `heads_left` is the places that these
+// people can have, which is all but those that are signed for others.
+pub data Consent { heads_left: Size, minutes_each: SomeMinutes, given_at: Moment }
 
 pub fn Consent.is_late_for(self, overtime: Overtime) -> Bool { @given_at > overtime.began_at }
 
@@ -75,7 +76,7 @@ pub fn share_out(consents: [Consent], people: [Overtime], signed: Places) -> Mat
 fn Consent.allows(self, row: [Minutes]) -> Bool {
   claim result == is_within(row, self)
 
-  row.count(minutes => minutes > 0) <= @head_count and row.all(minutes => minutes <= @minutes_each)
+  row.count(minutes => minutes > 0) <= @heads_left and row.all(minutes => minutes <= @minutes_each)
 }
 
 // Those who already have a place in consent c use the room that's left in it.
@@ -110,13 +111,13 @@ fn Matching.fill_places(edit self, c: Int, consents: [Consent], people: [Overtim
   claim if round is :late_too { is_exhausted(@covered[c], @uncovered, consents[c]) }
 
   consent = consents[c]
-  var free = consent.head_count - @covered[c].count(minutes => minutes > 0)
+  var free = consent.heads_left - @covered[c].count(minutes => minutes > 0)
   if free == 0 { return }
 
   queue = positions(people.size).sorted_by(p => -@uncovered[p])
   prove every p in 0..people.size { queue.has(p) }
   for at, p in queue {
-    invariant free == consent.head_count - @covered[c].count(minutes => minutes > 0)
+    invariant free == consent.heads_left - @covered[c].count(minutes => minutes > 0)
     invariant if round is :late_too {
       every done in queue[..at] { @covered[c][done] > 0 or @uncovered[done] == 0 }
     }
@@ -157,7 +158,7 @@ pub spec fn keeps(matching: Matching, signed: Places) -> Bool {
 }
 
 pub spec fn is_within(row: [Minutes], consent: Consent) -> Bool {
-  row.count(minutes => minutes > 0) <= consent.head_count
+  row.count(minutes => minutes > 0) <= consent.heads_left
     and every minutes in row { minutes <= consent.minutes_each }
 }
 
@@ -165,7 +166,7 @@ pub spec fn is_exhausted(row: [Minutes], uncovered: [Minutes], consent: Consent)
   every p in 0..row.size {
     uncovered[p] == 0
       or row[p] == consent.minutes_each
-      or (row[p] == 0 and row.count(minutes => minutes > 0) == consent.head_count)
+      or (row[p] == 0 and row.count(minutes => minutes > 0) == consent.heads_left)
   }
 }
 

@@ -3,7 +3,7 @@ import ./values { HeadCount, Minutes, SomeMinutes }
 fn at(hour: Int) -> Moment { Moment.epoch() + 1h * hour }
 
 fn consent(head_count: HeadCount, minutes_each: SomeMinutes, hour: Int = 9) -> Consent {
-  Consent { head_count, minutes_each, given_at: at(hour) }
+  Consent { heads_left: head_count, minutes_each, given_at: at(hour) }
 }
 
 // Everyone's overtime begins at 16:00.

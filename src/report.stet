@@ -4,9 +4,9 @@ import format { Flat }
 import json { Json }
 import sql { Row }
 import time { Date, YearMonth }
-import ./approvals { Approval }
+import ./approvals { Approval, LineId }
 import ./time_off { Balance, Debt, OwedMinutes, Promise, owed_under }
-import ./usage { Outcome, PersonDay, Use, WithoutConsent, Worked }
+import ./usage { Outcome, PersonDay, SignedHeads, Use, WithoutConsent, Worked }
 import ./values { Grace, Minutes }
 
 // A current timesheet that has time off. On a closed date, `time_off_minutes` is what a supplement
@@ -35,12 +35,13 @@ pub Supplement is Row { skip added_overtime_minutes }
 pub type EmployeeDate = (Text, Date)
 
 // The month's own rows, and what was owed when it began. Where a supplement that's booked in it has
-// overtime, `worked` also has that day, and `approved` has what others have left of its approvals.
+// overtime, `worked` also has that day, and `approved` and `signed_heads` have its approvals.
 // `worked` has the overtime that counts with the month's `grace`, or on a closed date with its own.
 pub data Facts {
   grace: Grace = 0,
   carried: List<Debt>,
   approved: List<Approval>,
+  signed_heads: SignedHeads = Map(),
   worked: List<Worked>,
   days_off: List<DayOff>,
   supplements: List<Supplement> = [],
@@ -120,13 +121,8 @@ pub fn of_month(month: YearMonth, facts: Facts, today: Date) -> Report {
       == usage.overtime_of(facts.worked, whose)
   }
 
-  // Each row is within its approval, and shows the times of that decision and that timesheet.
-  claim every row in result.with_consent {
-    facts.approved.any(approval => row.is_under(approval))
-      and facts.worked.any(day => row.is_from(day))
-  }
-
-  // Added minutes stay within one person's limit, together with those that are signed for them.
+  // Each row shows the times of its decision and its timesheet. Its minutes, together with those
+  // that are signed for that person, are within its approval.
   claim every row in result.with_consent {
     any approval in facts.approved {
       any day in facts.worked {
@@ -146,6 +142,12 @@ pub fn of_month(month: YearMonth, facts: Facts, today: Date) -> Report {
       }
   }
 
+  // Those who get a new place, and all who already have a signed one, are within the head count.
+  claim every outcome in usage.match_up(facts.approved, facts.worked, facts.signed_heads).outcomes {
+    signed = facts.signed_heads.get((outcome.approval.request_id, outcome.approval.line)) else 0
+    outcome.used_by.count(use => use.signed_minutes == 0) + signed <= outcome.approval.head_count
+  }
+
   // A closed date's approval was listed as unused in its own month.
   claim every row in result.unused_approvals { row.date >= month.first_day() }
 
@@ -160,19 +162,24 @@ pub fn of_month(month: YearMonth, facts: Facts, today: Date) -> Report {
 
   // An approval that's partly unused is marked as late just if it was for someone who used it.
   claim every row in result.unused_approvals {
-    usage.match_up(facts.approved, facts.worked).outcomes.any(outcome => row.is_left_by(outcome))
+    usage.match_up(facts.approved, facts.worked, facts.signed_heads).outcomes
+      .any(outcome => row.is_left_by(outcome))
   }
 
   // The rows are those of `match_up`, which claims more.
   claim result.with_consent
-    == usage.match_up(facts.approved, facts.worked).outcomes.flat_map(outcome => uses_of(outcome))
-  claim result.without_consent == usage.match_up(facts.approved, facts.worked).without_consent
+    == usage.match_up(facts.approved, facts.worked, facts.signed_heads).outcomes
+      .flat_map(outcome => uses_of(outcome))
+  claim result.without_consent
+    == usage.match_up(facts.approved, facts.worked, facts.signed_heads).without_consent
 
   // Time off that was carried in or earned is still owed or shown as settled, promise by promise.
   claim every promise: Promise {
     still_owed_under(result.time_off_owed, promise) + taken_under(result.time_off_taken, promise)
-      == owed_under(facts.carried, promise)
-        + earned_under(usage.match_up(facts.approved, facts.worked).outcomes, promise)
+      == owed_under(facts.carried, promise) + earned_under(
+        usage.match_up(facts.approved, facts.worked, facts.signed_heads).outcomes,
+        promise,
+      )
   }
 
   // It's only settled by that person's own days off, and each of those counts once.
@@ -181,7 +188,7 @@ pub fn of_month(month: YearMonth, facts: Facts, today: Date) -> Report {
     taken.settles_own_overtime() and facts.days_off.any(day => taken.is_for(day))
   }
 
-  matched = usage.match_up(facts.approved, facts.worked)
+  matched = usage.match_up(facts.approved, facts.worked, facts.signed_heads)
   prove is_permutation(matched.approvals(), facts.approved)
   with_consent = all_uses(matched.outcomes)
   unused_approvals = unused_parts(matched.outcomes, month)
@@ -554,9 +561,6 @@ pub spec fn Unused.is_left_by(self, outcome: Outcome) -> Bool {
       @is_late == outcome.used_by.any(use => use.overtime_began_at < outcome.approval.decided_at)
     }
 }
-
-// A request's id, and the number of one of its lines.
-pub type LineId = (Int, Int)
 
 pub spec fn is_closed_line(approved: [Approval], id: LineId, month: YearMonth) -> Bool {
   any row in approved {

@@ -90,6 +90,7 @@ fn april_with(anns: Minutes, bos: Minutes, percent: Percent = 150) -> Report {
 
   added = Facts {
     ..first,
+    signed_heads: Map.of_pairs([((1, 1), 1)]),
     carried: of_month(this_month, first, next_month.last_day()).carried_out(),
     worked: [Worked { ..worked("ann", anns), signed: [signed] }, worked("bo", bos)],
   }
@@ -103,6 +104,19 @@ test "only added minutes are listed, and their approval isn't unused again" {
     == ["bo 60"]
   expect report.without_consent.map(row => "{row.employee} {row.minutes}") == ["bo 10"]
   expect report.total_minutes.overtime == 70 and report.unused_approvals.is_empty()
+}
+
+test "places that are signed for colleagues aren't given out again" {
+  for (signed, covered) in [(0, "bo cem"), (1, "cem"), (2, "")] {
+    added = Facts {
+      ..facts(),
+      signed_heads: Map.of_pairs([((1, 1), signed)]),
+      worked: [worked("bo", 40), worked("cem", 50)],
+    }
+
+    report = of_month(next_month, added, next_month.last_day())
+    expect report.with_consent.map(row => row.use.value.employee).join(" ") == covered
+  }
 }
 
 test "time off is rounded up once, and owed in one row" {
@@ -151,8 +165,8 @@ test "supplements are listed by date and personnel number, and not at all if the
 
 fn date_of(text: Str) -> Date { Date.parse(text) else panic("that's a date") }
 
-// The rows that the database would have for the month after the `signed` ones. It's given every
-// closed day, though it needs only some.
+// The rows that the database would give for the month after the `signed` ones. Of the closed days,
+// it has those with a supplement, their approvals, and any time off that they could now settle.
 fn facts_in(plain: Model, signed: [Report]) -> Facts {
   month = signed.size
   var rows = Facts {
@@ -162,16 +176,43 @@ fn facts_in(plain: Model, signed: [Report]) -> Facts {
     days_off: [],
   }
 
-  for at, agreed in plain.agreed {
-    model.Terms { day, shop, heads, minutes, rest } = agreed.terms
-    if day / 2 > month { continue }
-    given_at = match agreed.when {
+  for person in Person.all {
+    var has_earlier_supplement = false
+    for day in 0..model.days.size {
+      if plain.sheets[month].has((person, day)) {
+        add_day(edit rows, plain, signed, person, day)
+        if day / 2 < month { has_earlier_supplement = true }
+      } else if has_earlier_supplement and unmatched_in(plain, signed, person, day) > 0 {
+        add_day(edit rows, plain, signed, person, day)
+      }
+    }
+  }
+
+  rows.approved = approvals_in(plain).filter(approval => {
+    "{approval.date.year_month()}" == model.months[month]
+      or rows.worked.any(day => (day.date, day.department) == (approval.date, approval.department))
+  })
+
+  places =
+    signed.flat_map(report => report.with_consent).group_by(row => (row.request_id, row.line))
+  for approval in rows.approved {
+    shown = places.get(approval.id()) else continue
+    rows.signed_heads[approval.id()] = Set.of(shown.map(row => row.use.value.employee)).size
+  }
+
+  rows
+}
+
+fn approvals_in(plain: Model) -> List<Approval> {
+  List.filled_by(plain.agreed.size, at => {
+    model.Terms { day, shop, heads, minutes, rest } = plain.agreed[at].terms
+    given_at = match plain.agreed[at].when {
       :weeks_before => model.at(0, -500)
       :at_noon => model.at(day, 12)
       :afterward => model.at(3, 500)
     }
 
-    rows.approved.push(Approval {
+    Approval {
       request_id: at + 1,
       line: 1,
       department: shop.name,
@@ -181,14 +222,8 @@ fn facts_in(plain: Model, signed: [Report]) -> Facts {
       time_off_percent: if rest is :no_rest { none } else { rest.percent },
       time_off_due_on: if rest is :no_rest { none } else { date_of(rest.due_on) },
       decided_at: given_at + 1s * at,
-    })
-  }
-
-  for person in Person.all {
-    for day in 0..model.days.size { add_day(edit rows, plain, signed, person, day) }
-  }
-
-  rows
+    }
+  })
 }
 
 fn add_day(edit rows: Facts, plain: Model, signed: [Report], person: Person, day: Int) {
@@ -206,7 +241,7 @@ fn add_day(edit rows: Facts, plain: Model, signed: [Report], person: Person, day
   }
 
   if sheet.extra < 0 {
-    signed_unmatched = -signed_extra - settled_in(signed, employee, date)
+    signed_unmatched = unmatched_in(plain, signed, person, day)
     rows.days_off.push(DayOff { employee, date, time_off_minutes: -added, signed_unmatched })
     return
   }
@@ -230,6 +265,12 @@ fn add_day(edit rows: Facts, plain: Model, signed: [Report], person: Person, day
       is_late: row.use.value.is_late,
     }),
   })
+}
+
+// The day's time off that the signed reports have left unmatched.
+fn unmatched_in(plain: Model, signed: [Report], person: Person, day: Int) -> Int {
+  taken = max(-(plain.before(signed.size, person, day)?.extra else 0), 0)
+  taken - settled_in(signed, person.name, date_of(model.days[day]))
 }
 
 fn settled_in(reports: [Report], employee: Str, date: Date) -> Int {
@@ -281,6 +322,28 @@ test "four months' reports with supplements agree with the model" (
   (plain, reports) = run_months(agreed, handed_in.map(sheets => copy sheets[..]))
   for at, report in reports {
     expect model.read_report(json.encode(report)) == plain.answer(at)
+  }
+}
+
+// A request's page is matched in this way.
+test "a report is the same with every closed day in place of the counts of signed places" (
+  agreed: [Agreed; 12],
+  handed_in: [[More; 6]; 4],
+) {
+  (plain, reports) = run_months(agreed, handed_in.map(sheets => copy sheets[..]))
+  for at, report in reports {
+    var rows = Facts {
+      carried: reports[..at].last()?.carried_out() else [],
+      approved: approvals_in(plain).filter(approval => approval.date <= report.month.last_day()),
+      worked: [],
+      days_off: [],
+    }
+
+    for person in Person.all {
+      for day in 0..model.days.size { add_day(edit rows, plain, reports[..at], person, day) }
+    }
+
+    expect json.encode(of_month(report.month, rows, date_of("2027-07-01"))) == json.encode(report)
   }
 }
 

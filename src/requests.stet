@@ -165,7 +165,10 @@ fn outcomes_of(party: Party, edit tx: Tx, id: Int) -> List<Outcome> {
     .where("(date, department) in (select date, department from {supplements})")
   worked =
     graces.overtime(edit tx, others) + signed.overtime(party, edit tx, graces, beside_supplements)
-  usage.match_up(approved, worked).outcomes.filter(outcome => outcome.approval.request_id == id)
+
+  // Everyone who has a signed place is in `worked`, so none has to be counted apart from that.
+  usage.match_up(approved, worked, signed_heads: Map()).outcomes
+    .filter(outcome => outcome.approval.request_id == id)
 }
 
 fn view_of(outcome: Outcome) -> ApprovalView {

@@ -4,10 +4,9 @@ import sql { Row }
 import time { Date, YearMonth }
 import server/db { Tx }
 import ./access { Party, Timesheets }
-import ./approvals { Approval }
 import ./counted { Clocked, Graces }
 import ./report { DayOff }
-import ./usage { SignedUse, Worked }
+import ./usage { SignedHeads, SignedUse, Worked }
 import ./values { Minutes }
 
 data ShownUse is Row { employee: Text, date: Date, use: SignedUse }
@@ -52,36 +51,18 @@ pub fn overtime(
   })
 }
 
-data SignedHeads is Row { request_id: Int, line: Int, heads: Int }
+data Heads is Row { request_id: Int, line: Int, heads: Int }
 
-// The approvals that these supplements, whose overtime is `worked`, can use. Each is without the
-// places that are signed for anyone else, so that their colleagues' days needn't be read.
-pub fn approvals_left(
-  party: Party,
-  edit tx: Tx,
-  supplements: sql.Rows<Timesheets>,
-  worked: [Worked],
-) -> List<Approval> {
-  rows = tx.all<SignedHeads>("""
+// How many people have a signed place in each approval that these supplements can use.
+pub fn heads(party: Party, edit tx: Tx, supplements: sql.Rows<Timesheets>) -> SignedHeads {
+  rows = tx.all<Heads>("""
     select places.*
     from (select distinct date, department from {supplements}) site, lateral (
       select request_id, line, count(distinct employee) as heads from {access.signed_uses(party)}
       where (date, department) = (site.date, site.department) group by request_id, line
     ) places
     """)
-  var others = Map.of(rows, row => ((row.request_id, row.line), row.heads))
-  for day in worked {
-    for id in Set.of(day.signed.map(use => (use.request_id, use.line))) { others[id] -= 1 }
-  }
-
-  approved = tx.all<Approval>("""
-    select * from {access.approved_lines(party)}
-    where (date, department) in (select date, department from {supplements})
-    """)
-  approved.filter_map(approval => {
-    left = approval.head_count - (others.get((approval.request_id, approval.line)) else 0)
-    if left == 0 { none } else { some(Approval { ..approval, head_count: left }) }
-  })
+  Map.of(rows, row => ((row.request_id, row.line), row.heads))
 }
 
 data ClosedDayOff is Row {

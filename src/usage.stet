@@ -2,7 +2,7 @@
 import json { Json }
 import sql { Row }
 import time { Date }
-import ./approvals { Approval }
+import ./approvals { Approval, LineId }
 import ./calendar
 import ./matching { Consent, Overtime }
 import ./values { Minutes }
@@ -50,6 +50,10 @@ pub fn Worked.now_late_minutes(self) -> Int {
   })
 }
 
+// How many people have a signed place in each approval. With that, a supplement can be matched
+// without its colleagues' days. An approval can be left out if all of those are matched with it.
+pub type SignedHeads = Map<LineId, Int>
+
 // One person's minutes under one approval. `signed_minutes` of them are in signed reports.
 pub type Use {
   pub readonly employee: Text,
@@ -70,9 +74,14 @@ pub fn Use.added_minutes(self) -> Minutes { @minutes - @signed_minutes }
 // The part that a report has yet to count.
 pub fn Use.added(self) -> Use { Use { ..self, minutes: @added_minutes(), signed_minutes: 0 } }
 
-pub type Outcome { pub readonly approval: Approval, pub readonly used_by: List<Use> }
+// `other_heads` is the places that are signed for people whose days weren't matched here.
+pub type Outcome {
+  pub readonly approval: Approval,
+  pub readonly used_by: List<Use>,
+  pub readonly other_heads: Size,
+}
   // It stays within what the council agreed to, and shows when that was.
-  claim @used_by.size <= @approval.head_count
+  claim @used_by.size + @other_heads <= @approval.head_count
   claim every use in @used_by {
     0 < use.minutes <= @approval.minutes_each and use.consent_given_at == @approval.decided_at
   }
@@ -106,7 +115,7 @@ fn site_of(approval: Approval) -> Site {
 
 fn Worked.site(self) -> Site { Site { date: @date, department: @department } }
 
-pub fn match_up(approved: [Approval], worked: [Worked]) -> Usage {
+pub fn match_up(approved: [Approval], worked: [Worked], signed_heads: SignedHeads) -> Usage {
   // Each person's overtime in each department on each date is shown once, and as theirs.
   claim every whose: PersonDay { result.minutes_of(whose) == overtime_of(worked, whose) }
 
@@ -119,6 +128,9 @@ pub fn match_up(approved: [Approval], worked: [Worked]) -> Usage {
 
   // Everyone keeps their signed place, so those count toward the approval's heads and minutes.
   claim every outcome in result.outcomes { keeps_signed_places(outcome, worked) }
+
+  // So do the places that are signed for anyone else, and each signed place counts once.
+  claim every outcome in result.outcomes { counts_signed_heads(outcome, signed_heads) }
 
   // Nobody has two places in one approval, or is without consent while one has room for them. The
   // database keeps to one timesheet for a person and date.
@@ -148,6 +160,7 @@ pub fn match_up(approved: [Approval], worked: [Worked]) -> Usage {
     invariant every row in usage.without_consent { sites[..at].has(row.site()) }
     invariant every outcome in usage.outcomes { is_drawn_from(outcome, worked) }
     invariant every outcome in usage.outcomes { keeps_signed_places(outcome, worked) }
+    invariant every outcome in usage.outcomes { counts_signed_heads(outcome, signed_heads) }
     invariant if has_each_day_once(worked) { usage.is_fair() }
 
     approved_here =
@@ -168,7 +181,8 @@ pub fn match_up(approved: [Approval], worked: [Worked]) -> Usage {
 
     prove every day in worked_here { worked.has(day) }
     prove if has_each_day_once(worked) { worked_here.all_distinct(day => day.employee) }
-    Usage { outcomes, without_consent } = take match_site(site, approved_here, worked_here)
+    Usage { outcomes, without_consent } =
+      take match_site(site, approved_here, worked_here, signed_heads)
     usage.outcomes.append(outcomes)
     usage.without_consent.append(without_consent)
   }
@@ -185,22 +199,29 @@ inline fn rows_at<T>(groups: Map<Site, List<T>>, site: Site) -> [T] {
   if groups.get(site) is some(rows) { rows } else { [] }
 }
 
-fn match_site(site: Site, approved: [Approval], worked: [Worked]) -> Usage {
+fn match_site(
+  site: Site,
+  approved: [Approval],
+  worked: [Worked],
+  signed_heads: SignedHeads,
+) -> Usage {
   proved require every approval in approved { site_of(approval) == site }
   proved require every day in worked { day.site() == site }
   claim every whose: PersonDay { result.minutes_of(whose) == overtime_of(worked, whose) }
   claim result.approvals() == approved
   claim every outcome in result.outcomes { is_drawn_from(outcome, worked) }
   claim every outcome in result.outcomes { keeps_signed_places(outcome, worked) }
+  claim every outcome in result.outcomes { counts_signed_heads(outcome, signed_heads) }
   claim every row in result.without_consent { row.site() == site }
   claim if worked.all_distinct(day => day.employee) { result.is_fair() }
 
-  consents = approved.map(approval => consent_of(approval))
   signed = approved.map(approval => worked.map(day => day.signed_under(approval)))
+  others = List.filled_by(approved.size, c => heads_of_others(approved[c], signed[c], signed_heads))
+  consents = List.filled_by(approved.size, c => consent_of(approved[c], others[c]))
   shares = matching.share_out(consents, worked.map(day => day.overtime()), signed)
   outcomes = List.filled_by(
     approved.size,
-    c => outcome_of(approved[c], worked, shares.covered[c], signed[c]),
+    c => outcome_of(approved[c], worked, shares.covered[c], signed[c], others[c]),
   )
   prove every whose: PersonDay {
     outcomes.sum(outcome => outcome.minutes_of(whose))
@@ -219,6 +240,17 @@ fn match_site(site: Site, approved: [Approval], worked: [Worked]) -> Usage {
   Usage { outcomes, without_consent: without_consent_of(worked, shares.uncovered) }
 }
 
+// The approval's signed places, less those of the people here, whose minutes in it are `signed`.
+fn heads_of_others(approval: Approval, signed: [Minutes], signed_heads: SignedHeads) -> Size {
+  heads = signed_heads.get(approval.id()) else return 0
+  own = signed.count(minutes => minutes > 0)
+  if not (own <= heads <= approval.head_count) {
+    panic("signed reports keep within their approvals")
+  }
+
+  heads - own
+}
+
 // `covered` has the minutes of each of `worked` that are under this approval, and `signed` has
 // those that already were.
 fn outcome_of(
@@ -226,8 +258,10 @@ fn outcome_of(
   worked: [Worked],
   covered: [Minutes],
   signed: [Minutes],
+  other_heads: Size,
 ) -> Outcome {
-  proved require covered.size == worked.size and matching.is_within(covered, consent_of(approval))
+  proved require other_heads <= approval.head_count and covered.size == worked.size
+  proved require matching.is_within(covered, consent_of(approval, other_heads))
   proved require every day in worked { day.site() == site_of(approval) }
   proved require signed.size == worked.size
   proved require every p, day in worked {
@@ -240,7 +274,9 @@ fn outcome_of(
     result.minutes_of(whose) == share_of(worked, covered, whose) - share_of(worked, signed, whose)
   }
 
+  claim result.other_heads == other_heads
   claim result.used_by.size == covered.count(minutes => minutes > 0)
+  claim result.used_by.count(use => use.signed_minutes > 0) == signed.count(minutes => minutes > 0)
   claim if worked.all_distinct(day => day.employee) {
     result.used_by.all_distinct(use => use.employee)
   }
@@ -255,6 +291,7 @@ fn outcome_of(
     }
   }
 
+  consent = consent_of(approval, other_heads)
   var used_by = List<Use>()
   for p, minutes in covered {
     invariant every whose: PersonDay {
@@ -267,12 +304,10 @@ fn outcome_of(
           - range_list(0, p).sum(done => share_at(worked, done, signed.get(done) else 0, whose))
     }
 
-    if minutes > 0 {
-      used_by.push(use_of(consent_of(approval), worked[p], minutes, signed[p]))
-    }
+    if minutes > 0 { used_by.push(use_of(consent, worked[p], minutes, signed[p])) }
   }
 
-  Outcome { approval, used_by }
+  Outcome { approval, used_by, other_heads }
 }
 
 fn without_consent_of(worked: [Worked], uncovered: [Minutes]) -> List<WithoutConsent> {
@@ -311,9 +346,9 @@ fn use_of(consent: Consent, day: Worked, minutes: Minutes, signed_minutes: Minut
   }
 }
 
-fn consent_of(approval: Approval) -> Consent {
+fn consent_of(approval: Approval, other_heads: Size) -> Consent {
   Consent {
-    head_count: approval.head_count,
+    heads_left: approval.head_count - other_heads,
     minutes_each: approval.minutes_each,
     given_at: approval.decided_at,
   }
@@ -385,6 +420,15 @@ pub spec fn keeps_signed_places(outcome: Outcome, worked: [Worked]) -> Bool {
   }
 }
 
+// Those here who have a signed place, and the others, are together all who have one.
+pub spec fn counts_signed_heads(outcome: Outcome, signed_heads: SignedHeads) -> Bool {
+  if signed_heads.get((outcome.approval.request_id, outcome.approval.line)) is some(heads) {
+    outcome.used_by.count(use => use.signed_minutes > 0) + outcome.other_heads == heads
+  } else {
+    outcome.other_heads == 0
+  }
+}
+
 pub spec fn signed_place(day: Worked, approval: Approval) -> Int {
   day.signed.sum(use => if use.request_id == approval.request_id and use.line == approval.line {
     use.minutes
@@ -420,7 +464,9 @@ pub spec fn Usage.is_fair(self) -> Bool {
 pub spec fn Outcome.has_no_room_for(self, employee: Text) -> Bool {
   (every use in @used_by {
     use.employee != employee or use.minutes == @approval.minutes_each
-  }) and (@used_by.size == @approval.head_count or @used_by.any(use => use.employee == employee))
+  })
+    and (@used_by.size + @other_heads == @approval.head_count
+      or @used_by.any(use => use.employee == employee))
 }
 
 spec fn PersonDay.site(self) -> Site { Site { date: @date, department: @department } }
