@@ -6,7 +6,8 @@ import server/http
 import ./access { Party }
 import ./approvals { Approval }
 import ./counted
-import ./report { DayOff, Facts, Report, Supplement }
+import ./grace
+import ./report { DayOff, Facts, Report }
 import ./signed
 import ./time_off { Debt }
 
@@ -92,43 +93,23 @@ pub fn pending_requests(party: Party, edit tx: Tx, month: YearMonth) -> List<Int
 
 fn facts_of(party: Party, edit tx: Tx, month: YearMonth, take carried: List<Debt>) -> Facts {
   (first, last) = (month.first_day(), month.last_day())
-  graces = counted.graces(party, edit tx)
-  var facts = Facts {
+  ordinary = access.ordinary_timesheets(party).where("date between {first} and {last}")
+  graces = grace.read_all(party, edit tx)
+  approved = tx.all<Approval>(
+    "select * from {access.approved_lines(party)} where date between {first} and {last}"
+  )
+  worked = counted.overtime(edit tx, graces, ordinary)
+  days_off = tx.all<DayOff>(
+    "select employee, date, time_off_minutes from {ordinary} where time_off_minutes > 0"
+  )
+  added = signed.additions_in(party, edit tx, graces, month)
+  Facts {
     grace: graces.on(last),
     carried,
-    approved: tx.all<Approval>(
-      "select * from {access.approved_lines(party)} where date between {first} and {last}"
-    ),
-    worked: graces.overtime(
-      edit tx,
-      access.ordinary_timesheets(party).where("date between {first} and {last}"),
-    ),
-    days_off: tx.all<DayOff>("""
-      select employee, date, time_off_minutes from {access.ordinary_timesheets(party)}
-      where time_off_minutes > 0 and date between {first} and {last}
-      """),
-    supplements: tx.all<Supplement>("""
-      select date, employee, reason,
-        time_off_minutes - signed_time_off_minutes as added_time_off_minutes
-      from {access.supplements_in(party, month)} where reason is not null
-      """),
+    approved: approved + added.approved,
+    signed_heads: added.signed_heads,
+    worked: worked + added.worked,
+    days_off: days_off + added.days_off,
+    supplements: added.supplements,
   }
-
-  if facts.supplements.is_empty() { return facts }
-
-  with_overtime = access.supplements_in(party, month).where("overtime_minutes > 0")
-  supplemented = signed.overtime(party, edit tx, graces, with_overtime)
-  facts.signed_heads = signed.heads(party, edit tx, with_overtime)
-  facts.approved += tx.all<Approval>("""
-    select * from {access.approved_lines(party)}
-    where (date, department) in (select date, department from {with_overtime})
-    """)
-  added = Map.of(supplemented, day => ((day.employee, day.date), day.overtime_minutes))
-  for edit one in facts.supplements {
-    if added.get((one.employee, one.date)) is some(minutes) { one.added_overtime_minutes = minutes }
-  }
-
-  facts.worked += supplemented
-  facts.days_off += signed.days_off(party, edit tx, month)
-  facts
 }

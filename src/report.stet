@@ -25,11 +25,9 @@ pub data Supplement is Json {
   date: Date,
   employee: Text,
   reason: Text,
-  added_overtime_minutes: Minutes = 0,
+  added_overtime_minutes: Minutes,
   added_time_off_minutes: Minutes,
 }
-
-pub Supplement is Row { skip added_overtime_minutes }
 
 // A person has one current timesheet for a date.
 pub type EmployeeDate = (Text, Date)

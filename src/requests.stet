@@ -13,6 +13,7 @@ import ./access { Manager, Party }
 import ./approvals { Approval, TimeOffTerms }
 import ./books
 import ./counted
+import ./grace
 import ./plant
 import ./signed
 import ./usage { Outcome, Use }
@@ -160,11 +161,11 @@ fn outcomes_of(party: Party, edit tx: Tx, id: Int) -> List<Outcome> {
     (date, department) in (
       select date, department from {lines} except select date, department from {supplements})
     """)
-  graces = counted.graces(party, edit tx)
+  graces = grace.read_all(party, edit tx)
   beside_supplements = access.current_timesheets(party)
     .where("(date, department) in (select date, department from {supplements})")
-  worked =
-    graces.overtime(edit tx, others) + signed.overtime(party, edit tx, graces, beside_supplements)
+  worked = counted.overtime(edit tx, graces, others)
+    + signed.overtime(party, edit tx, graces, beside_supplements)
 
   // Everyone who has a signed place is in `worked`, so none has to be counted apart from that.
   usage.match_up(approved, worked, signed_heads: Map()).outcomes

@@ -11,9 +11,9 @@ import server/owned
 import server/verbs { Verbs }
 import ./access { Manager, Party }
 import ./books
-import ./counted { Clocked }
 import ./plant
-import ./values { Code, Day, Grace, Minutes, Remark }
+import ./signed
+import ./values { Code, Day, Minutes, Remark }
 import ./workday { Fault, Periods, Shift, Workday }
 
 pub fn add_routes(edit router: http.Router<Text>) {
@@ -30,7 +30,8 @@ data Submitted is Json {
 }
 
 // The five columns after `workday` are worked out from it by the clock, so that a report with no
-// grace needn't read it. The last four are a supplement's, and its signed overtime is what counted.
+// grace needn't read it. `counts_as_one_shift` is only true for an earlier build's. The last four
+// are a supplement's, and its signed overtime is what counted.
 data NewVersion is Row {
   employee: Text,
   date: Date,
@@ -58,42 +59,27 @@ fn submit(manager: Manager, edit tx: Tx, employee: Code, date: Day, sheet: Submi
 
 type Reason = Remark where not it.is_blank(), "can't be blank"
 data Supplemented is Json { sheet: Flat<Submitted>, reason: Reason }
-data SignedDay is Row { clocked: Clocked, time_off_minutes: Int }
 
 fn supplement(manager: Manager, edit tx: Tx, employee: Code, date: Day, body: Supplemented) {
   plant.check_employee(manager.party, edit tx, employee)
   plant.check_departments(manager.party, edit tx, [body.sheet.value.department])
   booked_in = books.booking_month(manager.party, edit tx, date)
-
-  // Only the supplements that are booked in that month have yet to be signed.
-  last_signed = tx.one<SignedDay>("""
-    select * from {access.timesheet_versions(manager.party)}
-    where employee = {employee} and date = {date} and booked_in is distinct from {booked_in}
-    order by id desc limit 1
-    """)
-  signed_day = last_signed?.clocked.workday?.value
-  var new = checked_version(manager, edit tx, employee, date, body.sheet.value, signed_day)
-  new.reason = body.reason
-  new.booked_in = booked_in
-  if last_signed is some(signed) {
-    graces = counted.graces(manager.party, edit tx)
-    new.signed_overtime_minutes = graces.reported_minutes(signed.clocked)
-    new.signed_time_off_minutes = signed.time_off_minutes
-    if new.takes_away(signed.clocked.department, graces.on(date)) {
-      fail error.conflict(
-        "A supplement can't lessen the signed overtime or time off, or move that overtime to another department.",
-        code: "takes_away",
-      )
-    }
+  last_signed = signed.day_of(manager.party, edit tx, employee, date)
+  new = checked_version(manager, edit tx, employee, date, body.sheet.value, last_signed?.workday)
+  if last_signed is some(day) and day.loses_by(new.department, new.workday.value) {
+    fail error.conflict(
+      "A supplement can't lessen the signed overtime or time off, or move that overtime to another department.",
+      code: "takes_away",
+    )
   }
 
-  save(manager, edit tx, new)
-}
-
-fn NewVersion.takes_away(self, signed_department: Str, grace: Grace) -> Bool {
-  (@workday.value.counted_overtime(grace)?.minutes else 0) < @signed_overtime_minutes
-    or @time_off_minutes < @signed_time_off_minutes
-    or (@signed_overtime_minutes > 0 and @department != signed_department)
+  save(manager, edit tx, NewVersion {
+    ..new,
+    reason: body.reason,
+    booked_in,
+    signed_overtime_minutes: last_signed?.overtime_minutes else 0,
+    signed_time_off_minutes: last_signed?.time_off_minutes else 0,
+  })
 }
 
 // Checks the day by itself, and against that person's other days.
@@ -103,11 +89,11 @@ fn checked_version(
   employee: Code,
   date: Day,
   sheet: Submitted,
-  signed: Workday? = none,
+  signed_day: Workday? = none,
 ) -> NewVersion {
   Submitted { department, scheduled, worked, time_off_minutes } = sheet
   day = Workday { scheduled, worked, time_off_minutes }
-  checked = workday.check(day, date, Clock.now(), signed) catch fault { fail refusal(fault) }
+  checked = workday.check(day, date, Clock.now(), signed_day) catch fault { fail refusal(fault) }
   overtime = checked.overtime()
   new = NewVersion {
     employee,
