@@ -6,59 +6,15 @@ the open months quick to read and close. It takes about ten minutes, so the gate
 
 To try an upgrade, name an older build in OLD_PROGRAM, which then closes the three years.
 """
-import contextlib
-import http.client
-import json
 import os
 import subprocess
-import time
+import sys
+from pathlib import Path
 
-PORT = int(os.environ.get("PORT", 8471))
-ADMIN = "the admin's token for this script"
+sys.path.insert(0, str(Path(__file__).resolve().parent.parent / "test"))
+from service import add_sides, call, serving, timed
+
 CLOSED = [f"{year}-{month:02}" for year in (2023, 2024, 2025) for month in range(1, 13)]
-
-
-def call(token, method, path, body=None):
-    with contextlib.closing(http.client.HTTPConnection("127.0.0.1", PORT, timeout=200)) as connection:
-        headers = {"authorization": f"Bearer {token}", "content-type": "application/json"}
-        connection.request(method, path, None if body is None else json.dumps(body), headers)
-        reply = connection.getresponse()
-        text = reply.read()
-    assert reply.status < 300, (method, path, reply.status, text)
-    return json.loads(text) if text else None
-
-
-def timed(label, action, limit=200):
-    began = time.monotonic()
-    result = action()
-    seconds = time.monotonic() - began
-    print(f"{label}: {seconds:.2f} s", flush=True)
-    assert seconds < limit
-    return result
-
-
-def wait_for_server():
-    for _ in range(3000):
-        with contextlib.suppress(OSError, ValueError):
-            return call(ADMIN, "GET", "/accounts")
-        time.sleep(0.1)
-    raise SystemExit("the server didn't start")
-
-
-@contextlib.contextmanager
-def serving(program):
-    server = subprocess.Popen([program], env={**os.environ, "PORT": str(PORT), "ADMIN_TOKEN": ADMIN})
-    try:
-        timed("start", wait_for_server)
-        yield add_account("manager"), add_account("council")
-    finally:
-        server.terminate()
-        server.wait()
-
-
-def add_account(role):
-    account = call(ADMIN, "POST", "/accounts", {"name": role, "role": role})
-    return call(ADMIN, "POST", f"/accounts/{account['id']}/token")["token"]
 
 
 def sql(statement):
@@ -67,16 +23,16 @@ def sql(statement):
 
 # On 23 days everyone has 90 minutes of overtime, 60 of them with consent, and 30 with time off. They
 # take all of that on the next two days. Sending the timesheets over HTTP would take an hour.
-def work(manager, council, month):
+def work(sides, month):
     lines = [
         {"department": f"d{department}", "date": f"{month}-{day:02}", "head_count": 150, "minutes_each": 30}
         for day in range(1, 24) for department in range(20) for _ in range(2)
     ]
-    request = call(manager, "POST", "/requests", {"reason": "A rush order", "lines": lines})
+    request = call(sides.manager, "POST", "/requests", {"reason": "A rush order", "lines": lines})
     approved = [{"line": n + 1, "head_count": 150, "minutes_each": 30} for n in range(len(lines))]
     for line in approved[::2]:
         line["time_off"] = {"percent": 100, "due_on": f"{month}-28"}
-    call(council, "POST", f"/requests/{request['id']}/decision", {"approved": approved})
+    call(sides.council, "POST", f"/requests/{request['id']}/decision", {"approved": approved})
     sql(f"""
         alter table timesheet disable trigger user;
         insert into timesheet (employee, date, department, workday, started_at, ended_at, overtime_minutes,
@@ -93,56 +49,54 @@ def work(manager, council, month):
         alter table timesheet enable trigger user""")
 
 
-def close(manager, council, month):
-    signing = {"fingerprint": call(council, "GET", f"/months/{month}")["fingerprint"]}
-    call(manager, "POST", f"/months/{month}/signatures", signing)
-    signed = timed(f"close {month}", lambda: call(council, "POST", f"/months/{month}/signatures", signing))
-    assert signed == {"status": "closed"}
+def close(sides, month):
+    signing = sides.sign_first(month, sides.month(month)["fingerprint"])
+    timed(f"close {month}", lambda: sides.sign_last(signing), limit=200)
 
 
-def add_15_minutes(manager, employee, date):
+def add_15_minutes(sides, employee, date):
     start, end = f"{date}T05:00:00Z", f"{date}T14:45:00Z"
     sheet = {"department": f"d{employee % 20}", "scheduled": {"start": start, "minutes": 480},
              "worked": [{"start": start, "end": end}], "reason": "A claim"}
-    call(manager, "PUT", f"/supplements/{employee}/{date}", sheet)
+    call(sides.manager, "PUT", f"/supplements/{employee}/{date}", sheet)
 
 
-def fill(manager, council):
+def fill(sides):
     for department in range(20):
-        call(manager, "PUT", f"/departments/d{department}", {"name": "A department"})
+        call(sides.manager, "PUT", f"/departments/d{department}", {"name": "A department"})
     sql("insert into employee select number, 'An employee' from generate_series(0, 2999) number")
     for month in CLOSED:
-        work(manager, council, month)
-        close(manager, council, month)
-    work(manager, council, "2026-01")
+        work(sides, month)
+        close(sides, month)
+    work(sides, "2026-01")
     for month in CLOSED:
-        add_15_minutes(manager, 0, f"{month}-03")
+        add_15_minutes(sides, 0, f"{month}-03")
 
 
-def read_and_close(manager, council, month, supplements, without_consent):
-    report = timed(month, lambda: call(council, "GET", f"/months/{month}"), limit=10)["report"]
+def read_and_close(sides, month, supplements, without_consent):
+    report = timed(month, lambda: sides.month(month), limit=10)["report"]
     assert len(report["supplements"]) == supplements
     assert report["total_minutes"]["without_consent"] == without_consent
-    timed("a later month", lambda: call(council, "GET", "/months/2026-03"), limit=10)
-    assert timed("time off", lambda: call(council, "GET", "/time-off"), limit=10) == {"owed": []}
-    close(manager, council, month)
+    timed("a later month", lambda: sides.month("2026-03"), limit=10)
+    assert timed("time off", lambda: call(sides.council, "GET", "/time-off"), limit=10) == {"owed": []}
+    close(sides, month)
 
 
-def check(manager, council):
-    timed("2026-02", lambda: call(council, "GET", "/months/2026-02"), limit=10)
-    read_and_close(manager, council, "2026-01", 36, 2_070_540)
+def check(sides):
+    timed("2026-02", lambda: sides.month("2026-02"), limit=10)
+    read_and_close(sides, "2026-01", 36, 2_070_540)
 
     # Now every department has a supplement on every day with overtime, from nearly everyone.
     dates = [f"{month}-{day:02}" for month in CLOSED for day in range(1, 24)]
     for at, date in enumerate(dates):
         for department in range(20):
-            add_15_minutes(manager, (at % 149 + 1) * 20 + department, date)
-    read_and_close(manager, council, "2026-02", 20 * len(dates), 15 * 20 * len(dates))
-    timed("the oldest request", lambda: call(council, "GET", "/requests/1"), limit=10)
+            add_15_minutes(sides, (at % 149 + 1) * 20 + department, date)
+    read_and_close(sides, "2026-02", 20 * len(dates), 15 * 20 * len(dates))
+    timed("the oldest request", lambda: call(sides.council, "GET", "/requests/1"), limit=10)
 
 
 if __name__ == "__main__":
-    with serving(os.environ.get("OLD_PROGRAM", os.environ["PROGRAM"])) as sides:
-        fill(*sides)
-    with serving(os.environ["PROGRAM"]) as sides:
-        check(*sides)
+    with serving(os.environ.get("OLD_PROGRAM", os.environ["PROGRAM"])):
+        fill(add_sides())
+    with serving():
+        check(add_sides())
