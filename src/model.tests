@@ -1,6 +1,6 @@
-// A slow, plain version of the rules in NOTES.md, which calls nothing of the server's. It counts
-// single minutes, and starts again from the first day for every question, so it keeps no signed
-// report.
+// A slow, plain version of the rules in README.md and NOTES.md, which calls nothing of the
+// server's. It counts single minutes, and starts again from the first day for every question, so it
+// keeps no signed report.
 import json
 import time
 

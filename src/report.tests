@@ -296,7 +296,7 @@ fn run_months(agreed: [Agreed], handed_in: [List<More>]) -> (Model, List<Report>
   (plain, reports)
 }
 
-// This needs no server, so it tries far more cases than main.tests can, and everyone has a
+// This needs no server, so it tries far more cases than a scene can, and everyone has a
 // timesheet on every day.
 test "two months' reports agree with the model" (
   agreed: List<Agreed>,
