@@ -5,6 +5,7 @@ import server/scenarios { anonymous, becomes_true, start }
 import server/test_db
 import /src/database { Migrations }
 import /src/main
+import /src/matching { Overtime }
 import ./helpers {
   Timesheet, at, is_refused, plant_with_consent, rule_against, rule_against_timesheet, set_up_plant,
   timesheet, usual_date, with_server,
@@ -42,10 +43,11 @@ fn with_database_of(build: Int, inserts: [Sql], scene: fn()) {
   )
 }
 
-// A timesheet, in the columns that every build has had.
-fn insert_timesheet(sheet: Timesheet) -> Sql {
+// A timesheet, in the columns that every build has had. Unless it's `stored_with` other overtime,
+// that follows from its periods.
+fn insert_timesheet(sheet: Timesheet, stored_with: Overtime? = none) -> Sql {
   Timesheet { employee, date, department, workday } = sheet
-  overtime = workday.counted_overtime(0, as_one_shift: true)
+  overtime = stored_with else workday.counted_overtime(0, as_one_shift: true)
   """
     insert into timesheet (employee, date, department, workday, started_at, ended_at,
       overtime_minutes, overtime_began_at, time_off_minutes, submitted_by)
@@ -88,8 +90,10 @@ test "a database from the first release takes the later rules, and keeps what's 
 const old_october: Str = `{"month":"2026-10","total_minutes":{"overtime":61,"with_consent_in_advance":61,"with_late_consent":0,"without_consent":0,"unused_approvals":179,"time_off_carried_in":0,"time_off_earned":77,"time_off_settled":0,"time_off_owed":77,"time_off_overdue":0},"with_consent":[{"date":"2026-10-05","department":"paint","request_id":1,"line":1,"employee":"ann","minutes":61,"overtime_began_at":"2026-10-05T12:00:00.000Z","consent_given_at":"2026-10-01T08:00:00.000Z","is_late":false}],"without_consent":[],"unused_approvals":[{"date":"2026-10-05","department":"paint","request_id":1,"line":1,"unused_heads":1,"unused_minutes":179,"is_late":false}],"time_off_taken":[],"time_off_owed":[{"employee":"ann","request_id":1,"line":1,"worked_on":"2026-10-05","due_on":"2026-11-30","minutes":77,"is_overdue":false}]}`
 
 test "a month that an older build signed keeps its report, and takes supplements once it's closed" {
+  // With no grace, the overtime counts as that build stored it, and isn't worked out again.
+  stored_with = Overtime { minutes: 61, began_at: at(usual_date, "14:00") }
   var inserts: List<Sql> = [
-    insert_timesheet(timesheet("06:00 to 15:01")),
+    insert_timesheet(timesheet("", shift: none), stored_with),
     """
       insert into request (reason, status, asked_by, ended_by, ended_at)
         values ('A rush order', 'decided', 2, 3, '2026-10-01T08:00:00Z');
