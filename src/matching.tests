@@ -56,7 +56,7 @@ test "everyone is covered if there's a long enough place in advance for each" (
 type Few = Int where 1 <= it <= 3
 type Hour = Int where 14 <= it <= 18
 
-test "that holds with several heads to a consent, whatever other consent there is" (
+test "fitting places in advance cover everyone with several heads too, whatever else is agreed" (
   fitting: List<(SomeMinutes, Minutes, Minutes?)>,
   others: List<(Few, SomeMinutes, Hour)>,
 ) {

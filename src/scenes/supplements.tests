@@ -220,7 +220,7 @@ test "a supplement can't make consent that was signed as late look timely" {
   })
 }
 
-test "someone who is kept late has the earliest start that was signed" {
+test "a day that was supplemented in two months has the earliest start that was signed" {
   with_server(() => {
     sides = plant_with_consent()
     sides.record(timesheet("05:00 to 14:00"))
